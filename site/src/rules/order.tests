@@ -1,0 +1,44 @@
+expect work_out([]) == :order([])
+
+test "buses that wait for nobody go first" {
+  expect work_out([[], [0], [1, 3], []]) == :order([0, 3, 1, 2])
+}
+
+test "a circle is named without the bus that's stuck behind it" {
+  expect work_out([[1], [2], [3], [1], []]) == :circles([[1, 2, 3]])
+}
+
+test "two circles that share a bus are both named" {
+  expect work_out([[1], [0, 2], [1]]) == :circles([[0, 1], [2, 1]])
+}
+
+type OneOfSix = Int where 0 <= it < 6
+
+test "the buses named are those that end up waiting for themselves" (
+  pairs: List<(OneOfSix, OneOfSix)>,
+) {
+  var blockers = List.filled(6, List<Int>())
+  var waits = List.filled(6, List.filled(6, false))
+  for (bus, other) in pairs {
+    blockers[bus].push(other)
+    waits[bus][other] = true
+  }
+
+  for via in 0..6 {
+    for bus in 0..6 {
+      for other in 0..6 {
+        if waits[bus][via] and waits[via][other] { waits[bus][other] = true }
+      }
+    }
+  }
+
+  named = match work_out(blockers) {
+    :order(_) => List<Int>()
+    :circles(circles) => {
+      expect circles.all(circle => Set.of(circle).size == circle.size)
+      circles.flat_map(circle => circle)
+    }
+  }
+
+  for bus in 0..6 { expect named.has(bus) == waits[bus][bus] }
+}
