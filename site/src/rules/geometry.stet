@@ -1,0 +1,158 @@
+// Plane geometry, in feet. x runs east and y runs south, as on a screen, so an angle grows
+// clockwise from east.
+import math
+
+pub data Point { x: F64, y: F64 }
+pub Point is vector
+
+pub fn Point.new(x: F64, y: F64) -> Point { Point { x, y } }
+
+pub fn Point.toward(angle: F64) -> Point { Point(angle.cos(), angle.sin()) }
+
+pub fn Point.dot(self, other: Point) -> F64 { @x * other.x + @y * other.y }
+
+pub fn Point.length(self) -> F64 { @dot(self).sqrt() }
+
+pub fn Point.angle(self) -> F64 { @y.atan2(@x) }
+
+pub fn Point.to_right(self) -> Point { Point(-@y, @x) }
+
+pub fn Point.distance_to(self, other: Point) -> F64 { (other - self).length() }
+
+pub fn Point.mix(self, other: Point, share: F64) -> Point { self + (other - self) * share }
+
+// A vector that's too short to have a direction stays as it is.
+pub fn Point.unit(self) -> Point {
+  length = @length()
+  if length < 1e-9 { self } else { self / length }
+}
+
+// The same angle, between -π and π.
+pub fn shortest_turn(angle: F64) -> F64 { (angle + math.pi).floor_mod(2.0 * math.pi) - math.pi }
+
+pub data Segment { from: Point, to: Point }
+
+pub fn Segment.nearest(self, point: Point) -> Point {
+  span = @to - @from
+  if span.dot(span) < 1e-12 { return @from }
+  @from.mix(@to, ((point - @from).dot(span) / span.dot(span)).clamp(0.0, 1.0))
+}
+
+pub fn Segment.distance_to(self, point: Point) -> F64 { @nearest(point).distance_to(point) }
+
+// This is 0 if the two cross.
+pub fn Segment.gap_to(self, other: Segment) -> F64 {
+  if @separates(other) and other.separates(self) { return 0.0 }
+  min(
+    min(@distance_to(other.from), @distance_to(other.to)),
+    min(other.distance_to(@from), other.distance_to(@to)),
+  )
+}
+
+fn Segment.separates(self, other: Segment) -> Bool {
+  across = (@to - @from).to_right()
+  across.dot(other.from - @from) * across.dot(other.to - @from) < -1e-12
+}
+
+// An upright rectangle.
+pub data Bounds { low: Point, high: Point }
+
+pub fn Bounds.around(points: [Point]) -> Bounds {
+  var low = points.first() else Point(0.0, 0.0)
+  var high = low
+  for point in points {
+    low = Point(min(low.x, point.x), min(low.y, point.y))
+    high = Point(max(high.x, point.x), max(high.y, point.y))
+  }
+
+  Bounds { low, high }
+}
+
+pub fn Bounds.size(self) -> Point { @high - @low }
+
+pub fn Bounds.center(self) -> Point { @low.mix(@high, 0.5) }
+
+pub fn Bounds.grown(self, margin: F64) -> Bounds {
+  Bounds { low: @low - margin, high: @high + margin }
+}
+
+pub fn Bounds.has(self, point: Point) -> Bool {
+  @low.x <= point.x <= @high.x and @low.y <= point.y <= @high.y
+}
+
+pub fn Bounds.is_near(self, other: Bounds, margin: F64) -> Bool {
+  @low.x - margin <= other.high.x
+    and other.low.x <= @high.x + margin
+    and @low.y - margin <= other.high.y
+    and other.low.y <= @high.y + margin
+}
+
+// A closed polygon.
+pub type Outline {
+  pub readonly corners: List<Point>,
+  pub readonly edges: List<Segment>,
+  pub readonly bounds: Bounds,
+}
+
+pub fn Outline.new(take corners: List<Point>) -> Outline {
+  count = corners.size
+  edges = List.filled_by(count, i => Segment { from: corners[i], to: corners[(i + 1) % count] })
+  bounds = Bounds.around(corners)
+  Outline { corners, edges, bounds }
+}
+
+// A point is inside if a line due east from it crosses an odd number of edges.
+pub fn Outline.has(self, point: Point) -> Bool {
+  if not @bounds.has(point) { return false }
+  var is_inside = false
+  for edge in @edges {
+    if (edge.from.y > point.y) == (edge.to.y > point.y) { continue }
+    share = (point.y - edge.from.y) / (edge.to.y - edge.from.y)
+    if point.x < edge.from.mix(edge.to, share).x { is_inside = not is_inside }
+  }
+
+  is_inside
+}
+
+pub fn Outline.distance_to_edge(self, point: Point) -> F64 {
+  var least = F64.infinity()
+  for edge in @edges { least = min(least, edge.distance_to(point)) }
+  least
+}
+
+// Whether any part of the line is inside, or less than `margin` outside.
+pub fn Outline.is_near(self, line: Segment, margin: F64) -> Bool {
+  @has(line.from) or @edges.any(edge => edge.gap_to(line) < margin)
+}
+
+pub fn Outline.comes_within(self, other: Outline, margin: F64) -> Bool {
+  @bounds.is_near(other.bounds, margin)
+    and (@edges.any(edge => other.is_near(edge, margin)) or other.corners.any(it => @has(it)))
+}
+
+pub fn length_along(line: [Point]) -> F64 {
+  var length = 0.0
+  for i in 1..line.size { length += line[i - 1].distance_to(line[i]) }
+  length
+}
+
+// Points along a line at equal steps of about `step`, including both of its ends.
+pub fn space_evenly(line: [Point], step: F64) -> List<Point> {
+  if line.size < 2 { return line }
+  length = length_along(line)
+  count = (length / step).round().to_int_clamped(0, 1_000_000)
+  var points: List<Point> = [line[0]]
+  var next = 1, passed = 0.0
+  for n in 1..count {
+    goal = length * F64(n) / F64(count)
+    while passed + line[next - 1].distance_to(line[next]) < goal {
+      passed += line[next - 1].distance_to(line[next])
+      next += 1
+    }
+
+    points.push(line[next - 1] + (line[next] - line[next - 1]).unit() * (goal - passed))
+  }
+
+  if count > 0 { points.push(line[line.size - 1]) }
+  points
+}

@@ -1,0 +1,30 @@
+fn box(left: F64, top: F64, right: F64, bottom: F64) -> Outline {
+  Outline([Point(left, top), Point(right, top), Point(right, bottom), Point(left, bottom)])
+}
+
+expect shortest_turn(350.0.to_radians()).to_degrees().is_near(-10.0, 1e-9)
+
+test "the notch of an L is outside it" {
+  corners = [(0.0, 0.0), (4.0, 0.0), (4.0, 6.0), (10.0, 6.0), (10.0, 10.0), (0.0, 10.0)]
+  shape = Outline(corners.map(((x, y)) => Point(x, y)))
+  expect shape.has(Point(2.0, 6.0)) and shape.has(Point(9.0, 7.0))
+  expect not shape.has(Point(7.0, 3.0))
+  expect shape.distance_to_edge(Point(7.0, 7.0)) == 1.0
+}
+
+test "the gap between two corners is measured on the diagonal" {
+  (a, b) = (box(0.0, 0.0, 10.0, 10.0), box(13.0, 14.0, 20.0, 20.0))
+  expect a.comes_within(b, 5.1) and not a.comes_within(b, 4.9)
+}
+
+test "outlines meet if they cross or if one is inside the other" {
+  expect box(0.0, 4.0, 10.0, 6.0).comes_within(box(4.0, 0.0, 6.0, 10.0), 0.01)
+  (large, small) = (box(0.0, 0.0, 10.0, 10.0), box(4.0, 4.0, 6.0, 6.0))
+  expect large.comes_within(small, 0.01) and small.comes_within(large, 0.01)
+}
+
+test "even steps go round a corner and over a repeated point" {
+  line = [Point(0.0, 0.0), Point(3.0, 0.0), Point(3.0, 0.0), Point(3.0, 3.0)]
+  expect space_evenly(line, 2.0) == [line[0], Point(2.0, 0.0), Point(3.0, 1.0), line[3]]
+  expect space_evenly(line[1..3], 2.0) == [line[1]]
+}
