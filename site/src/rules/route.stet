@@ -1,0 +1,80 @@
+// How a bus moves along a path, and the rule that no accepted path turns tighter than its bus can.
+import ./bus { Build, Pose, pivot_radius }
+import ./geometry { Point }
+
+// A drive is worked out in steps of about this many feet, measured at the front axle.
+pub const step_length = 1.5
+
+// An accepted path. Only this file can make one. The poses are the ones that are drawn and swept.
+pub type Route { pub readonly build: Build, pub readonly poses: List<Pose> }
+  claim every i in 1..@poses.size { is_within_lock(@build, @poses[i - 1], @poses[i]) }
+
+// To turn through an angle, a bus has to cover at least that much of its tightest circle.
+pub spec fn is_within_lock(build: Build, from: Pose, to: Pose) -> Bool {
+  (to.heading - from.heading).abs() * pivot_radius(build) <= from.at.distance_to(to.at)
+}
+
+// School buses don't back up where there are children.
+spec fn is_forward(from: Pose, to: Pose) -> Bool {
+  (to.at - from.at).dot(Point.toward(from.heading)) > 0.0
+}
+
+// `reached` is how many of the poses the bus gets through.
+pub data TooTight { reached: Size }
+
+pub fn Route.accept(build: Build, take poses: List<Pose>) -> Route {
+  claim succeeds == (every i in 1..poses.size {
+    is_within_lock(build, poses[i - 1], poses[i]) and is_forward(poses[i - 1], poses[i])
+  })
+
+  claim if succeeds {
+    identical(result.build, build) and identical(result.poses, poses)
+  }
+
+  radius = pivot_radius(build)
+  for i in 1..poses.size {
+    invariant every done in 1..i { is_forward(poses[done - 1], poses[done]) }
+
+    (from, to) = (poses[i - 1], poses[i])
+    rolled = to.at - from.at
+    is_gentle = (to.heading - from.heading).abs() * radius <= rolled.length()
+    if not (is_gentle and rolled.dot(Point.toward(from.heading)) > 0.0) {
+      fail TooTight { reached: i }
+    }
+  }
+
+  Route { build, poses }
+}
+
+// The poses of a bus whose front axle follows `track`, however hard it would have to steer. The
+// track's first point is where that axle starts.
+pub fn follow(build: Build, start: Pose, track: [Point]) -> List<Pose> {
+  claim result.size > 0 and identical(result[0], start)
+
+  var poses: List<Pose> = [start]
+  for i in 1..track.size { poses.push(steer_to(build, poses[i - 1], track[i])) }
+  poses
+}
+
+// The one arc, with the wheel held still, that brings the front axle to `target`. The rear wheels
+// can't slide sideways, and that's what makes them cut the corner.
+fn steer_to(build: Build, pose: Pose, target: Point) -> Pose {
+  (along, offset) = (Point.toward(pose.heading), target - pose.at)
+  half_turn = offset.dot(along.to_right()).atan2(offset.dot(along) + build.wheelbase)
+  heading = pose.heading + 2.0 * half_turn
+  Pose { at: target - Point.toward(heading) * build.wheelbase, heading }
+}
+
+// The smallest circle that the outer front wheel follows, to compare with the bus's `turn_radius`.
+// It's none if the path is as good as straight.
+pub fn tightest_turn(build: Build, poses: [Pose]) -> F64? {
+  var least = F64.infinity()
+  for i in 1..poses.size {
+    turn = (poses[i].heading - poses[i - 1].heading).abs()
+    if turn > 1e-3 {
+      least = min(least, poses[i - 1].at.distance_to(poses[i].at) / turn)
+    }
+  }
+
+  if least.is_finite() { (least + build.width / 2.0).hypot(build.wheelbase) } else { none }
+}
