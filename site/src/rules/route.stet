@@ -65,6 +65,13 @@ fn steer_to(build: Build, pose: Pose, target: Point) -> Pose {
   Pose { at: target - Point.toward(heading) * build.wheelbase, heading }
 }
 
+// One step forward, with the front wheels turned `steering` radians to the right.
+pub fn roll(build: Build, pose: Pose, steering: F64) -> Pose {
+  half_turn = step_length * steering.sin() / build.wheelbase / 2.0
+  step = Point.toward(pose.heading + steering + half_turn) * step_length
+  steer_to(build, pose, build.front_axle(pose) + step)
+}
+
 // The smallest circle that the outer front wheel follows, to compare with the bus's `turn_radius`.
 // It's none if the path is as good as straight.
 pub fn tightest_turn(build: Build, poses: [Pose]) -> F64? {

@@ -1,0 +1,129 @@
+// A path is a few waypoints for the front axle. This file joins them into a smooth track, and finds
+// waypoints for a line that was drawn by hand. Only Route.accept says whether a path can be driven.
+import ./bus { Build, Pose }
+import ./geometry { Point, Segment, shortest_turn, space_evenly }
+import ./route { Route, step_length }
+
+// How far along a drawn line the driver looks, in feet. It smooths out an unsteady hand.
+const look_ahead = 7.0
+
+// The driver stays a little outside the tightest turn, which leaves room for smoothing.
+const spare_radius = 1.2
+
+// How far the smooth track may stray from where the driver went, in feet.
+const most_stray = 0.5
+
+// Where the front axle is at each step, from the bay to the last waypoint.
+pub fn track(build: Build, start: Pose, waypoints: [Point]) -> List<Point> {
+  var knots: List<Point> = [build.front_axle(start)]
+  knots.extend(waypoints)
+  last = knots.size - 1
+  var curve: List<Point> = [knots[0]]
+  for i in 0..last {
+    (from, to) = (knots[i], knots[i + 1])
+    leaving = control_point(knots[max(i - 1, 0)], from, to)
+    arriving = control_point(knots[min(i + 2, last)], to, from)
+    pieces = from.distance_to(to).to_int_clamped(8, 64)
+    for n in 1..=pieces {
+      curve.push(bezier(from, leaving, arriving, to, F64(n) / F64(pieces)))
+    }
+  }
+
+  space_evenly(curve, step_length)
+}
+
+// A short neighbor limits the reach, so that a long straight doesn't bulge beside a tight corner.
+fn control_point(before: Point, knot: Point, after: Point) -> Point {
+  reach = min(knot.distance_to(after), max(1.5 * knot.distance_to(before), 10.0)) / 3.0
+  knot + ((after - knot).unit() + (knot - before).unit()).unit() * reach
+}
+
+fn bezier(a: Point, b: Point, c: Point, d: Point, t: F64) -> Point {
+  middle = b.mix(c, t)
+  a.mix(b, t).mix(middle, t).mix(middle.mix(c.mix(d, t), t), t)
+}
+
+// Waypoints that keep as near to `sketch` as the bus's steering allows.
+pub fn fit(build: Build, start: Pose, sketch: [Point]) -> List<Point> {
+  simplify(build, start, chase(build, start, sketch))
+}
+
+// Drives after a point that moves along the sketch, and returns where the front axle went.
+fn chase(build: Build, start: Pose, sketch: [Point]) -> List<Point> {
+  lock = usable_lock(build)
+  var pose = start
+  var driven: List<Point> = [build.front_axle(start)]
+  for target in space_evenly(sketch, step_length) {
+    while steering_for(build, pose, target, lock) is some(steering) {
+      pose = route.roll(build, pose, steering)
+      driven.push(build.front_axle(pose))
+    }
+  }
+
+  driven
+}
+
+// The sharpest angle that a proposed path gives the front wheels.
+pub fn usable_lock(build: Build) -> F64 {
+  build.wheelbase.atan2(bus.pivot_radius(build) * spare_radius)
+}
+
+// It's none once the target is reached, or if it's close by and driving on only leaves it behind.
+fn steering_for(build: Build, pose: Pose, target: Point, lock: F64) -> F64? {
+  offset = target - build.front_axle(pose)
+  bearing = shortest_turn(offset.angle() - pose.heading)
+  steering = bearing.clamp(-lock, lock)
+  is_missed = (bearing - steering).cos() < 0.2 and offset.length() < 3.0 * build.turn_radius
+  if offset.length() < look_ahead or is_missed { none } else { steering }
+}
+
+// Replaces a track that the bus can drive with a few waypoints. It starts with just the end, and
+// adds one wherever the smooth track first strays or turns too tightly.
+pub fn simplify(build: Build, start: Pose, driven: [Point]) -> List<Point> {
+  if driven.size < 2 { return [] }
+  var kept: List<Int> = [0, driven.size - 1]
+  loop {
+    waypoints = kept[1..].map(i => driven[i])
+    smooth = track(build, start, waypoints)
+    trouble =
+      first_stray(smooth, driven) else first_too_tight(build, start, smooth) else return waypoints
+    span = nearest_open_span(kept, trouble) else return waypoints
+    kept.insert(span + 1, sharpest_bend(driven, kept[span], kept[span + 1]))
+  }
+}
+
+// A span is open if it has a point between its ends.
+fn nearest_open_span(kept: [Int], step: Int) -> Int? {
+  open = List.filled_by(kept.size - 1, i => Int(i)).filter(i => kept[i + 1] - kept[i] > 1)
+  open.min_by(i => max(kept[i] + 1 - step, step - kept[i + 1]))
+}
+
+// The point between two others that's farthest from the straight line that joins them.
+fn sharpest_bend(line: [Point], from: Int, to: Int) -> Int {
+  chord = Segment { from: line[from], to: line[to] }
+  var best = (from + to) / 2, distance = 0.05
+  for i in from + 1..to {
+    if chord.distance_to(line[i]) > distance { (best, distance) = (i, chord.distance_to(line[i])) }
+  }
+
+  best
+}
+
+// Both tracks go in the same steps, so each point need only be compared with a few of the other's.
+fn first_stray(smooth: [Point], driven: [Point]) -> Int? {
+  for i, point in smooth {
+    var least = F64.infinity()
+    for j in max(i - 3, 1)..min(i + 4, driven.size) {
+      least = min(least, Segment { from: driven[j - 1], to: driven[j] }.distance_to(point))
+    }
+
+    if least > most_stray { return i }
+  }
+
+  none
+}
+
+fn first_too_tight(build: Build, start: Pose, smooth: [Point]) -> Int? {
+  _ = Route.accept(build, route.follow(build, start, smooth)) catch e { return e.reached }
+  none
+}
