@@ -1,0 +1,109 @@
+// The ground is lawn, with shapes laid over it. A curb is wherever the driveway meets anything
+// else.
+import ./geometry { Outline, Point, shortest_turn }
+
+// How far the site goes from its middle, each way, in feet.
+pub const site_reach = 1500.0
+
+pub type Spot = Point where it.x.abs() <= site_reach and it.y.abs() <= site_reach, "is off the site"
+
+pub fn on_site(point: Point) -> Spot {
+  Point(point.x.clamp(-site_reach, site_reach), point.y.clamp(-site_reach, site_reach))
+}
+
+// Each surface covers the ones that are listed before it.
+pub table Surface | label: Str {
+  driveway        | "Driveway"
+  lawn            | "Lawn"
+  sidewalk        | "Sidewalk"
+  building        | "Building"
+}
+
+pub type Radius = F64 where 0.0 <= it <= 200.0, "must be from 0 to 200 ft"
+pub data Corner { at: Spot, radius: Radius }
+pub data Shape { surface: Surface, corners: List<Corner> } where corners.size >= 3
+
+pub fn Shape.outline(self) -> Outline {
+  count = @corners.size
+  var points = List<Point>()
+  for i, corner in @corners {
+    points.extend(
+      round_off(@corners[(i + count - 1) % count].at, corner, @corners[(i + 1) % count].at)
+    )
+  }
+
+  Outline(points)
+}
+
+// The arc that replaces a corner. It takes at most half of each edge, so a radius that doesn't fit
+// is reduced.
+fn round_off(before: Point, corner: Corner, after: Point) -> List<Point> {
+  (arriving, leaving) = (corner.at - before, after - corner.at)
+  turn = shortest_turn(leaving.angle() - arriving.angle())
+  sharpness = (turn.abs() / 2.0).tan()
+  setback = min(corner.radius * sharpness, min(arriving.length(), leaving.length()) / 2.0)
+  if setback < 0.05 { return [corner.at] }
+
+  radius = setback / sharpness
+  inward = arriving.unit().to_right() * turn.sign()
+  center = corner.at - arriving.unit() * setback + inward * radius
+  pieces = (turn.abs().to_degrees() / 7.5).round().to_int_clamped(1, 24)
+  List.filled_by(
+    pieces + 1,
+    i => center - Point.toward(inward.angle() + turn * F64(i) / F64(pieces)) * radius,
+  )
+}
+
+// `shape` is the position of the shape that it was made from.
+pub data Region { shape: Int, surface: Surface, outline: Outline }
+
+// The regions are in order from the bottom up.
+pub type Ground { pub readonly regions: List<Region> }
+
+pub fn Ground.new(shapes: [Shape]) -> Ground {
+  regions = List.filled_by(shapes.size, i => Region {
+    shape: i,
+    surface: shapes[i].surface,
+    outline: shapes[i].outline(),
+  })
+
+  Ground { regions: regions.sorted_by(region => Int(region.surface)) }
+}
+
+pub fn Ground.region_at(self, point: Point) -> read Region? {
+  @regions.last_where(region => region.outline.has(point))
+}
+
+pub fn Ground.surface_at(self, point: Point) -> Surface { @region_at(point)?.surface else :lawn }
+
+pub fn Ground.is_paved(self, point: Point) -> Bool { @surface_at(point) == :driveway }
+
+// A bus that faces along `heading` has this curb on its right, where its door is.
+pub data Curb { at: Point, heading: F64 }
+
+pub fn Ground.nearest_curb(self, point: Point, within: F64) -> Curb? {
+  var nearest: Curb? = none, distance = within
+  for region in @regions {
+    if not region.outline.bounds.grown(distance).has(point) { continue }
+    for edge in region.outline.edges {
+      at = edge.nearest(point)
+      if at.distance_to(point) >= distance { continue }
+      along = (edge.to - edge.from).unit()
+      is_paved_on_left = @is_paved(at - along.to_right() * 0.05)
+      if is_paved_on_left == @is_paved(at + along.to_right() * 0.05) { continue }
+      nearest = Curb {
+        at,
+        heading: if is_paved_on_left { along.angle() } else { (-along).angle() },
+      }
+
+      distance = at.distance_to(point)
+    }
+  }
+
+  nearest
+}
+
+pub fn rectangle(surface: Surface, low: Point, high: Point, radius: Radius = 0.0) -> Shape {
+  corners = [low, Point(high.x, low.y), high, Point(low.x, high.y)]
+  Shape { surface, corners: corners.map(at => Corner { at: on_site(at), radius }) }
+}
