@@ -80,6 +80,10 @@ pub data Pose { at: Point, heading: F64 }
 
 pub fn Pose.ahead(self, feet: F64) -> Point { @at + Point.toward(@heading) * feet }
 
+pub fn Pose.mix(self, other: Pose, share: F64) -> Pose {
+  Pose { at: @at.mix(other.at, share), heading: @heading + (other.heading - @heading) * share }
+}
+
 // The corners of a rectangle that lies along the bus: front left, front right, rear right and rear
 // left.
 pub fn Pose.rectangle(self, ahead: F64, behind: F64, width: F64) -> List<Point> {

@@ -68,6 +68,11 @@ pub fn Bounds.around(points: [Point]) -> Bounds {
   Bounds { low, high }
 }
 
+fn Segment.bounds(self) -> Bounds {
+  low = Point(min(@from.x, @to.x), min(@from.y, @to.y))
+  Bounds { low, high: Point(max(@from.x, @to.x), max(@from.y, @to.y)) }
+}
+
 pub fn Bounds.size(self) -> Point { @high - @low }
 
 pub fn Bounds.center(self) -> Point { @low.mix(@high, 0.5) }
@@ -122,7 +127,8 @@ pub fn Outline.distance_to_edge(self, point: Point) -> F64 {
 
 // Whether any part of the line is inside, or less than `margin` outside.
 pub fn Outline.is_near(self, line: Segment, margin: F64) -> Bool {
-  @has(line.from) or @edges.any(edge => edge.gap_to(line) < margin)
+  @bounds.is_near(line.bounds(), margin)
+    and (@has(line.from) or @edges.any(edge => edge.gap_to(line) < margin))
 }
 
 pub fn Outline.comes_within(self, other: Outline, margin: F64) -> Bool {

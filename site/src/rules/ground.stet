@@ -81,26 +81,30 @@ pub fn Ground.is_paved(self, point: Point) -> Bool { @surface_at(point) == :driv
 // A bus that faces along `heading` has this curb on its right, where its door is.
 pub data Curb { at: Point, heading: F64 }
 
-pub fn Ground.nearest_curb(self, point: Point, within: F64) -> Curb? {
+// With `running`, it only looks at curbs whose heading is within a right angle of that.
+pub fn Ground.nearest_curb(self, point: Point, within: F64, running: F64? = none) -> Curb? {
   var nearest: Curb? = none, distance = within
   for region in @regions {
     if not region.outline.bounds.grown(distance).has(point) { continue }
     for edge in region.outline.edges {
-      at = edge.nearest(point)
-      if at.distance_to(point) >= distance { continue }
-      along = (edge.to - edge.from).unit()
-      is_paved_on_left = @is_paved(at - along.to_right() * 0.05)
-      if is_paved_on_left == @is_paved(at + along.to_right() * 0.05) { continue }
-      nearest = Curb {
-        at,
-        heading: if is_paved_on_left { along.angle() } else { (-along).angle() },
-      }
-
-      distance = at.distance_to(point)
+      if edge.distance_to(point) >= distance { continue }
+      curb = @curb_at(edge.nearest(point), (edge.to - edge.from).unit()) else continue
+      if running is some(heading) and (heading - curb.heading).cos() < -0.01 { continue }
+      (nearest, distance) = (curb, edge.distance_to(point))
     }
   }
 
   nearest
+}
+
+// An edge is a curb only where it has driveway on just one side.
+fn Ground.curb_at(self, at: Point, along: Point) -> Curb? {
+  aside = along.to_right() * 0.05
+  match (@is_paved(at - aside), @is_paved(at + aside)) {
+    (true, false) => Curb { at, heading: along.angle() }
+    (false, true) => Curb { at, heading: (-along).angle() }
+    else => none
+  }
 }
 
 pub fn rectangle(surface: Surface, low: Point, high: Point, radius: Radius = 0.0) -> Shape {

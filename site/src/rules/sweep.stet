@@ -1,0 +1,110 @@
+// The ground that a bus's body passes over, and what it meets there.
+import ./bus { Build, Pose }
+import ./geometry { Outline, Point }
+import ./ground { Curb, Ground }
+
+// `patches` has the ground that's covered in each step. `corners` and `wheels` each have four
+// traces, in the order front left, front right, rear right and rear left.
+pub type Sweep {
+  pub readonly patches: List<Outline>,
+  pub readonly corners: List<List<Point>>,
+  pub readonly wheels: List<List<Point>>,
+}
+
+pub fn Sweep.new(build: Build, poses: [Pose]) -> Sweep {
+  Sweep {
+    patches: List.filled_by(poses.size, i => patch(build, poses[max(i, 1) - 1], poses[i])),
+    corners: traces_of(poses.map(pose => build.body(pose))),
+    wheels: traces_of(poses.map(pose => build.wheels(pose))),
+  }
+}
+
+fn traces_of(rectangles: [List<Point>]) -> List<List<Point>> {
+  List.filled_by(4, i => rectangles.map(corners => corners[i]))
+}
+
+// The body before and after a step, and what its outer corners pass over in between. In a turn
+// that's a slight hourglass, with its waist at the rear axle.
+fn patch(build: Build, from: Pose, to: Pose) -> Outline {
+  (before, after) = (build.body(from), build.body(to))
+  waist = build.wheels(from.mix(to, 0.5))
+  Outline(
+    if to.heading < from.heading {
+      [after[0], after[1], before[1], waist[2], after[2], before[2], before[3], waist[3]]
+    } else {
+      [before[0], after[0], after[1], waist[2], before[2], before[3], after[3], waist[3]]
+    }
+  )
+}
+
+pub fn Sweep.comes_within(self, obstacle: Outline, margin: F64) -> Bool {
+  @patches.any(it => it.comes_within(obstacle, margin))
+}
+
+pub fn Sweep.hits_building(self, site: Ground) -> Bool {
+  site.regions.any(it => it.surface == :building and @comes_within(it.outline, 0.01))
+}
+
+// An overhang has how many feet it reaches past the curb.
+pub type Danger =
+  | tail_over_sidewalk(F64)
+  | nose_over_sidewalk(F64)
+  | rear_wheel_off
+  | front_wheel_off
+
+// `at` is where it's worst, or for a wheel, where it first leaves the driveway.
+pub data Hazard { danger: Danger, at: Point }
+
+pub fn Sweep.hazards(self, site: Ground) -> List<Hazard> {
+  var found = List<Hazard>()
+  if worst_overhang(@corners[2..], site) is some((at, feet)) {
+    found.push(Hazard { danger: :tail_over_sidewalk(feet), at })
+  }
+
+  if worst_overhang(@corners[..2], site) is some((at, feet)) {
+    found.push(Hazard { danger: :nose_over_sidewalk(feet), at })
+  }
+
+  if first_off_driveway(@wheels[2..], site) is some(at) {
+    found.push(Hazard { danger: :rear_wheel_off, at })
+  }
+
+  if first_off_driveway(@wheels[..2], site) is some(at) {
+    found.push(Hazard { danger: :front_wheel_off, at })
+  }
+
+  found
+}
+
+// An overhang that would be shown as 0.0 ft doesn't count.
+fn worst_overhang(traces: [List<Point>], site: Ground) -> (Point, F64)? {
+  found = traces.flat_map(trace => overhangs(trace, site))
+  found.filter(((_, feet)) => feet > 0.05).max_by(((_, feet)) => feet)
+}
+
+// Each point of a trace that's over a sidewalk, and how far it is from the curb that it crossed. On
+// a narrow island, that may not be the nearest curb.
+fn overhangs(trace: [Point], site: Ground) -> List<(Point, F64)> {
+  var found = List<(Point, F64)>()
+  var crossed: Curb? = none
+  for point in trace {
+    if site.region_at(point) is some(region) and region.surface == :sidewalk {
+      crossed = site.nearest_curb(point, 30.0, running: crossed?.heading)
+      depth =
+        crossed.map(it => it.at.distance_to(point)) else region.outline.distance_to_edge(point)
+      found.push((point, depth))
+    } else {
+      crossed = none
+    }
+  }
+
+  found
+}
+
+fn first_off_driveway(traces: [List<Point>], site: Ground) -> Point? {
+  for trace in traces {
+    if trace.first_where(point => not site.is_paved(point)) is some(point) { return point }
+  }
+
+  none
+}

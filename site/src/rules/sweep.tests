@@ -1,0 +1,71 @@
+import ./ground { rectangle }
+
+// It reaches 28 ft ahead of its rear axle, and 12 ft behind.
+const sample: Build = bus.Measurements {
+  length: 40.0,
+  width: 8.0,
+  wheelbase: 24.0,
+  nose: 4.0,
+  turn_radius: 40.0,
+}
+
+// It starts at (0, 0), facing east, and makes a quarter turn left about this point. Its inner side
+// is 27 ft from there and its outer side 35 ft. So its tail is √(35² + 12²) = 37 ft away, and its
+// nose √(35² + 28²) = 44.82 ft.
+const center = Point(0.0, -31.0)
+
+fn left_turn() -> Sweep {
+  poses = List.filled_by(46, i => {
+    heading = -(F64(i) * 2.0).to_radians()
+    Pose { at: center + Point.toward(heading).to_right() * 31.0, heading }
+  })
+
+  Sweep(sample, poses)
+}
+
+fn post(degrees: F64, radius: F64) -> Outline {
+  at = center + Point.toward(degrees.to_radians()) * radius
+  rectangle(:building, at, at + 0.001).outline()
+}
+
+fn lot_with(shape: ground.Shape) -> Ground {
+  Ground([rectangle(:driveway, Point(-99.0, -99.0), Point(99.0, 99.0)), shape])
+}
+
+test "the nose reaches its whole circle, even between two steps" {
+  degrees = 10.0 + F64(each(0..8)) / 4.0
+  expect left_turn().comes_within(post(degrees, 44.75), 0.01)
+  expect not left_turn().comes_within(post(degrees, 44.9), 0.01)
+}
+
+test "the inner side cuts in where no corner goes" {
+  expect left_turn().comes_within(post(45.0, 26.1), 1.0)
+  expect not left_turn().comes_within(post(45.0, 25.9), 1.0)
+}
+
+test "a tail that swings out 2 ft passes 1.5 ft over a curb that's 6 inches away" {
+  site = lot_with(rectangle(:sidewalk, Point(-50.0, 4.5), Point(50.0, 6.5)))
+  [hazard] = left_turn().hazards(site) else panic("expected one hazard")
+  expect hazard.danger is :tail_over_sidewalk(feet) and feet.is_near(1.5, 0.01)
+  expect hazard.at.distance_to(Point(0.0, 6.0)) < 1.0
+}
+
+test "a tail may swing over a lawn, but not into a building" {
+  lawn = lot_with(rectangle(:lawn, Point(-50.0, 4.5), Point(50.0, 20.0)))
+  expect left_turn().hazards(lawn) == [] and not left_turn().hits_building(lawn)
+  expect left_turn()
+    .hits_building(lot_with(rectangle(:building, Point(-50.0, 4.5), Point(50.0, 20.0))))
+}
+
+test "the nose can pass over a sidewalk that the front wheel misses" {
+  site = lot_with(rectangle(:sidewalk, Point(43.0, -90.0), Point(60.0, 90.0)))
+  [hazard] = left_turn().hazards(site) else panic("expected one hazard")
+  expect hazard.danger is :nose_over_sidewalk(feet) and feet.is_near(1.82, 0.01)
+}
+
+test "a rear wheel clips an island that the front wheels clear" {
+  inside = lot_with(rectangle(:lawn, Point(0.0, -31.0), Point(21.0, -10.0)))
+  expect left_turn().hazards(inside).map(it => it.danger) == [:rear_wheel_off]
+  outside = lot_with(rectangle(:lawn, Point(42.0, -90.0), Point(60.0, 90.0)))
+  expect left_turn().hazards(outside).map(it => it.danger) == [:front_wheel_off]
+}
