@@ -17,15 +17,7 @@ pub fn work_out(blockers: [List<Int>]) -> Outcome {
   }
 
   // An order is only ever withheld for real circles, and every bus in any circle is named.
-  claim if result is :circles(named) {
-    named.size > 0 and (every circle in named { is_circle(blockers, circle) })
-  }
-
-  claim if result is :circles(named) {
-    every bus in 0..blockers.size {
-      is_in_no_circle(blockers, bus) or (any circle in named { circle.has(bus) })
-    }
-  }
+  claim if result is :circles(named) { waiting.names_every_circle(blockers, named) }
 
   order = send_all_that_can_go(blockers)
   for bus in 0..blockers.size {

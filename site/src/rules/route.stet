@@ -46,10 +46,20 @@ pub fn Route.accept(build: Build, take poses: List<Pose>) -> Route {
   Route { build, poses }
 }
 
+// The poses up to the first step that's too tight, or all of them if there's none.
+pub fn Route.as_far_as_possible(build: Build, poses: [Pose]) -> Route {
+  claim identical(result.build, build) and min(poses.size, 1) <= result.poses.size <= poses.size
+  claim every i, pose in result.poses { identical(pose, poses[i]) }
+
+  Route.accept(build, poses) catch stop {
+    Route.accept(build, poses[..stop.reached]) catch _ { panic("these steps have just passed") }
+  }
+}
+
 // The poses of a bus whose front axle follows `track`, however hard it would have to steer. The
 // track's first point is where that axle starts.
 pub fn follow(build: Build, start: Pose, track: [Point]) -> List<Pose> {
-  claim result.size > 0 and identical(result[0], start)
+  claim result.size == max(track.size, 1) and identical(result[0], start)
 
   var poses: List<Pose> = [start]
   for i in 1..track.size { poses.push(steer_to(build, poses[i - 1], track[i])) }

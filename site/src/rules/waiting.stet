@@ -43,6 +43,14 @@ pub spec fn is_in_no_circle(blockers: [List<Int>], bus: Int) -> Bool {
   every circle: [Int] { not (is_circle(blockers, circle) and circle.has(bus)) }
 }
 
+pub spec fn names_every_circle(blockers: [List<Int>], named: [List<Int>]) -> Bool {
+  named.size > 0
+    and (every circle in named { is_circle(blockers, circle) })
+    and (every bus in 0..blockers.size {
+      is_in_no_circle(blockers, bus) or (any circle in named { circle.has(bus) })
+    })
+}
+
 // No bus in a circle can be the first of them to leave.
 pub proof fn order_rules_out_circle(blockers: [List<Int>], order: [Int], circle: [Int]) {
   require is_workable(blockers, order)

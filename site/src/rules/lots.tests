@@ -1,0 +1,55 @@
+// Small plans for tests, whose answers are easy to work out by hand.
+import ./bus
+import ./geometry { Point }
+import ./ground { on_site, rectangle }
+import ./plan { Bus, Plan }
+
+// A bus of 40 by 8 ft with its middle at (x, y), which drives straight east or west to `to_x`.
+pub fn straight(name: Str, x: F64, y: F64, to_x: F64) -> Bus {
+  goal = on_site(Point(to_x, y))
+  var parked = Bus {
+    name,
+    build: bus.Model.conventional.build(),
+    at: goal,
+    heading: 0.0,
+    waypoints: [goal],
+  }
+
+  parked.park(Point(x, y), Point(to_x - x, 0.0).angle())
+  parked
+}
+
+// A driveway of 300 by 60 ft, with a sidewalk along its south side and an exit at each end.
+pub fn lot(take buses: List<Bus>) -> Plan {
+  shapes = [
+    rectangle(:driveway, Point(0.0, 0.0), Point(300.0, 60.0)),
+    rectangle(:sidewalk, Point(0.0, 60.0), Point(300.0, 75.0)),
+  ]
+
+  Plan {
+    ..Plan.empty(),
+    title: "Test lot",
+    shapes,
+    exits: [Point(20.0, 30.0), Point(280.0, 30.0)],
+    buses,
+  }
+}
+
+// 7 is behind 8, which is behind 9. 5 is in the next lane, 2 ft clear of them.
+pub fn queue() -> Plan {
+  lot([
+    straight("7", 80.0, 35.0, 280.0),
+    straight("9", 180.0, 35.0, 280.0),
+    straight("8", 130.0, 35.0, 280.0),
+    straight("5", 80.0, 25.0, 280.0),
+  ])
+}
+
+// 1 and 2 face each other, and 3 is stuck behind 1. 3 is far enough over for 2 to pass it.
+pub fn standoff() -> Plan {
+  lot([
+    straight("3", 70.0, 24.0, 280.0),
+    straight("1", 120.0, 30.0, 280.0),
+    straight("2", 200.0, 36.0, 20.0),
+  ])
+}

@@ -1,0 +1,81 @@
+// All that the supervisor has drawn and entered. It's what is saved, and the rest is worked out.
+import json { Json }
+import unicode
+import ./bus { Build, Pose }
+import ./geometry { Bounds, Outline, Point, shortest_turn }
+import ./ground { Shape, Spot, on_site }
+
+// A path has to bring the front axle within this many feet of an exit.
+pub const exit_radius = 20.0
+
+pub type Name = Text where not it.is_blank() and it.char_count() <= 6, "must be 1 to 6 characters"
+pub type Heading = F64 where it.abs() <= 7.0, "must be an angle in radians"
+pub type Clearance = F64 where 0.1 <= it <= 5.0, "must be from 0.1 to 5 ft"
+
+// A bus in its bay. `at` is the middle of its rear axle, and `waypoints` are its departure path.
+pub data Bus { name: Name, build: Build, at: Spot, heading: Heading, waypoints: List<Spot> = [] }
+
+pub fn Bus.pose(self) -> Pose { Pose { at: @at, heading: @heading } }
+
+pub fn Bus.outline(self) -> Outline { Outline(@build.body(@pose())) }
+
+pub fn Bus.middle(self) -> Point { @build.middle(@pose()) }
+
+pub fn Bus.park(edit self, middle: Point, heading: F64) {
+  @at = on_site(middle - Point.toward(heading) * (@build.length / 2.0 - @build.tail()))
+  @heading = shortest_turn(heading)
+}
+
+// `clearance` is how near a moving bus may come to a parked one. `mark` is the point on the ground
+// that the bay markings are measured from.
+pub data Plan {
+  title: Text,
+  clearance: Clearance,
+  mark: Spot,
+  shapes: List<Shape>,
+  exits: List<Spot>,
+  buses: List<Bus>,
+}
+
+pub Plan is Json
+
+pub fn Plan.empty() -> Plan {
+  Plan {
+    title: "New plan",
+    clearance: 1.0,
+    mark: Point(0.0, 0.0),
+    shapes: [],
+    exits: [],
+    buses: [],
+  }
+}
+
+pub fn Plan.bus_named(self, name: Str) -> Int? {
+  @buses.find_where(it => unicode.name_key(it.name) == unicode.name_key(name))
+}
+
+pub fn Plan.unused_name(self) -> Name {
+  var number = 1
+  while @bus_named("{number}") is not none { number += 1 }
+  "{number}"
+}
+
+pub fn Plan.is_at_exit(self, point: Point) -> Bool {
+  @exits.any(exit => exit.distance_to(point) <= exit_radius)
+}
+
+pub fn Plan.bounds(self) -> Bounds {
+  var points: List<Point> = [@mark]
+  for shape in @shapes { points.extend(shape.outline().corners) }
+  for exit in @exits { points.extend([exit - exit_radius, exit + exit_radius]) }
+  for parked in @buses { points.extend(parked.outline().corners) }
+  Bounds.around(points)
+}
+
+// Bays are lettered as a spreadsheet's columns are, so that they aren't confused with bus numbers.
+pub fn bay_letter(position: Int) -> Text {
+  letter = "{Char(u8(position % 26) + 'A')}"
+  if position < 26 { letter } else { bay_letter(position / 26 - 1) + letter }
+}
+
+expect [0, 25, 26, 52].map(bay_letter) == ["A", "Z", "AA", "BA"]

@@ -1,0 +1,137 @@
+// Checks a whole plan: which paths are accepted, who blocks whom, and in what order buses can go.
+import ./geometry { Point }
+import ./ground { Ground }
+import ./order
+import ./path
+import ./plan { Bus, Plan }
+import ./route { Route, is_within_lock }
+import ./sweep { Hazard, Sweep }
+import ./waiting { is_circle, is_workable }
+
+// `too_tight` has the place where the bus runs out of steering.
+pub type Refusal = no_path | too_tight(Point) | hits_building | misses_exit
+
+// One bus's way out. `track` is the path as it's drawn, and `route` is as much of that as the bus
+// can drive. The path is accepted if there's no `refusal`.
+pub data Trip {
+  track: List<Point>,
+  route: Route,
+  sweep: Sweep,
+  hazards: List<Hazard>,
+  refusal: Refusal?,
+}
+
+// The route is the whole of the path, from the bus's own bay, and never turns tighter than it can.
+spec fn is_drivable(parked: Bus, trip: Trip) -> Bool {
+  poses = trip.route.poses
+  poses.size == trip.track.size
+    and poses.size > 0
+    and identical(poses[0], parked.pose())
+    and (every i in 1..poses.size { is_within_lock(parked.build, poses[i - 1], poses[i]) })
+}
+
+pub fn trip_of(parked: Bus, layout: Plan, site: Ground) -> Trip {
+  claim if result.refusal is none { is_drivable(parked, result) }
+
+  track = path.track(parked.build, parked.pose(), parked.waypoints)
+  driven = Route.as_far_as_possible(parked.build, route.follow(parked.build, parked.pose(), track))
+  swept = Sweep(parked.build, driven.poses)
+  refusal: Refusal? = if track.size < 2 {
+    :no_path
+  } else if driven.poses.size < track.size {
+    :too_tight(track[driven.poses.size])
+  } else if swept.hits_building(site) {
+    :hits_building
+  } else if not layout.is_at_exit(track[track.size - 1]) {
+    :misses_exit
+  } else {
+    none
+  }
+
+  Trip { track, route: driven, hazards: swept.hazards(site), sweep: swept, refusal }
+}
+
+// A plan is `unfinished` while some bus has no accepted path.
+pub type Verdict = order(List<Int>) | circles(List<List<Int>>) | unfinished
+
+// `trips` and `blockers` have an item for each of the plan's buses.
+pub data Review { trips: List<Trip>, blockers: List<List<Int>>, verdict: Verdict }
+
+pub fn Review.of(layout: Plan) -> Review {
+  claim result.trips.size == layout.buses.size and result.blockers.size == layout.buses.size
+  claim every i, trip in result.trips {
+    if trip.refusal is none { is_drivable(layout.buses[i], trip) }
+  }
+
+  claim if result.verdict is :order(turns) { is_workable(result.blockers, turns) }
+  claim if result.verdict is :unfinished {
+    any trip in result.trips { trip.refusal is not none }
+  }
+
+  claim match result.verdict {
+    :circles(named) => waiting.names_every_circle(result.blockers, named)
+    else => every circle: [Int] { not is_circle(result.blockers, circle) }
+  }
+
+  // The harm: no driver is sent off without a path, or into a bus that's still parked.
+  claim if result.verdict is :order(turns) {
+    every turn, leaving in turns {
+      result.trips[leaving].refusal is none
+        and (every other, parked in layout.buses {
+          other == leaving
+            or turns[..turn].has(other)
+            or not result.trips[leaving].sweep.comes_within(parked.outline(), layout.clearance)
+        })
+    }
+  }
+
+  site = Ground(layout.shapes)
+  trips = layout.buses.map(parked => trip_of(parked, layout, site))
+  blockers = List.filled_by(trips.size, i => blockers_of(i, trips[i], layout))
+  verdict: Verdict = match order.work_out(blockers) {
+    :circles(named) => :circles(named)
+    :order(turns) if trips.all(trip => trip.refusal is none) => :order(turns)
+    :order(_) => :unfinished
+  }
+
+  Review { trips, blockers, verdict }
+}
+
+// The other buses that are parked in the way of an accepted path.
+fn blockers_of(leaving: Int, trip: Trip, layout: Plan) -> List<Int> {
+  claim every other in result { 0 <= other < layout.buses.size }
+  claim every other, parked in layout.buses {
+    result.has(other)
+      == (trip.refusal is none
+        and other != leaving
+        and trip.sweep.comes_within(parked.outline(), layout.clearance))
+  }
+
+  var found = List<Int>()
+  if trip.refusal is not none { return found }
+  for other, parked in layout.buses {
+    if other != leaving and trip.sweep.comes_within(parked.outline(), layout.clearance) {
+      found.push(other)
+    }
+  }
+
+  found
+}
+
+pub type Standing = free | waiting | in_circle | refused
+
+pub fn Review.standing(self, position: Int) -> Standing {
+  if @trips[position].refusal is not none { return :refused }
+  if @verdict is :circles(named) and named.any(it => it.has(position)) { return :in_circle }
+  if @blockers[position].is_empty() { :free } else { :waiting }
+}
+
+pub fn Review.buses_that_are(self, standing: Standing) -> List<Int> {
+  @positions().filter(it => @standing(it) == standing)
+}
+
+pub fn Review.held_up_by(self, position: Int) -> List<Int> {
+  @positions().filter(it => @blockers[it].has(position))
+}
+
+pub fn Review.positions(self) -> List<Int> { List.filled_by(@trips.size, i => Int(i)) }

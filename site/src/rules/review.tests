@@ -1,0 +1,44 @@
+import ./lots { lot, queue, standoff, straight }
+
+test "a queue leaves from the front, and the next lane doesn't wait for it" {
+  found = Review.of(queue())
+  expect found.blockers == [[1, 2], [], [1], []]
+  expect found.verdict == :order([1, 3, 2, 0])
+  expect found.buses_that_are(:free) == [1, 3] and found.held_up_by(1) == [0, 2]
+}
+
+test "with more clearance than there is between the lanes, neighbors block each other" {
+  expect Review.of(Plan { ..queue(), clearance: 1.9 }).verdict is :order(_)
+  expect Review.of(Plan { ..queue(), clearance: 2.1 }).verdict == :circles([[0, 3]])
+}
+
+test "buses that face each other are named, even while another has no path" {
+  var layout = standoff()
+  expect Review.of(layout).buses_that_are(:waiting) == [0]
+  layout.buses[0].waypoints = []
+  expect Review.of(layout).verdict == :circles([[1, 2]])
+}
+
+test "there's no order while a path is missing, stops short or hits a building" {
+  var layout = lot([
+    straight("1", 80.0, 10.0, 280.0), straight("2", 80.0, 30.0, 259.0),
+    straight("3", 80.0, 45.0, 280.0),
+  ])
+  layout.buses[0].waypoints = []
+  layout.shapes.push(ground.rectangle(:building, Point(150.0, 48.5), Point(160.0, 58.0)))
+  found = Review.of(layout)
+  expect found.trips.map(it => it.refusal) == [:no_path, :misses_exit, :hits_building]
+  expect found.verdict == :unfinished
+}
+
+test "the same path is accepted for one bus, and too tight for one that turns wider" {
+  // The path leaves at 30°, and 23 ft / tan 30° = 39.84 ft. So the outer front wheel is on a circle
+  // of √(43.84² + 23²) = 49.5 ft, which widens a little during the first step.
+  var layout = lot([straight("1", 229.36, 10.0, 280.0)])
+  layout.buses[0].waypoints = [Point(280.0, 30.0)]
+  layout.buses[0].build.turn_radius = 49.5
+  expect Review.of(layout).verdict == :order([0])
+  layout.buses[0].build.turn_radius = 52.0
+  expect Review.of(layout).trips[0].refusal is some(:too_tight(_))
+  expect Review.of(layout).verdict == :unfinished
+}
