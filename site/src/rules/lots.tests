@@ -6,17 +6,8 @@ import ./plan { Bus, Plan }
 
 // A bus of 40 by 8 ft with its middle at (x, y), which drives straight east or west to `to_x`.
 pub fn straight(name: Str, x: F64, y: F64, to_x: F64) -> Bus {
-  goal = on_site(Point(to_x, y))
-  var parked = Bus {
-    name,
-    build: bus.Model.conventional.build(),
-    at: goal,
-    heading: 0.0,
-    waypoints: [goal],
-  }
-
-  parked.park(Point(x, y), Point(to_x - x, 0.0).angle())
-  parked
+  parked = Bus(name, bus.Model.conventional.build(), Point(x, y), Point(to_x - x, 0.0).angle())
+  Bus { ..parked, waypoints: [on_site(Point(to_x, y))] }
 }
 
 // A driveway of 300 by 60 ft, with a sidewalk along its south side and an exit at each end.

@@ -15,6 +15,12 @@ pub type Clearance = F64 where 0.1 <= it <= 5.0, "must be from 0.1 to 5 ft"
 // A bus in its bay. `at` is the middle of its rear axle, and `waypoints` are its departure path.
 pub data Bus { name: Name, build: Build, at: Spot, heading: Heading, waypoints: List<Spot> = [] }
 
+pub fn Bus.new(take name: Name, build: Build, middle: Point, heading: F64) -> Bus {
+  var placed = Bus { name, build, at: Point(0.0, 0.0), heading: 0.0 }
+  placed.park(middle, heading)
+  placed
+}
+
 pub fn Bus.pose(self) -> Pose { Pose { at: @at, heading: @heading } }
 
 pub fn Bus.outline(self) -> Outline { Outline(@build.body(@pose())) }
