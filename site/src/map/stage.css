@@ -1,0 +1,9 @@
+svg {
+  display: block;
+  width: 100%;
+  height: 100%;
+  background: var(--lawn);
+  touch-action: none;
+  user-select: none;
+  outline-offset: -2px;
+}
