@@ -29,3 +29,8 @@
   grid-template: auto minmax(0, 1fr) / minmax(0, 1fr);
   height: 100dvh;
 }
+
+.planner > main { display: grid; grid-template: minmax(0, 1fr) / minmax(0, 1fr) 350px }
+
+.lead { margin: 0 0 12px }
+.blocking td.wrap { min-width: 0 }

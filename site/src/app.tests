@@ -1,4 +1,6 @@
 import test_tabs { css, open_tab }
+import ./helpers { open_plan, order, verdict }
+import ./rules/lots { lot, queue, standoff, straight }
 
 with test_tabs
 
@@ -6,4 +8,41 @@ test "the first visit shows fourteen buses, of which four can leave at once" {
   tab = open_tab("/")
   expect tab.count(css("#map .bus")) == 14
   expect tab.texts(css("#map .turn[data-standing=free]")) == ["1", "2", "3", "4"]
+}
+
+test "the order lists each bus after those that block it" {
+  tab = open_plan(queue())
+  expect verdict(tab) == ["Every bus can get out", "2 of 4 can leave without waiting."]
+  expect tab.texts(css(".departures li")) == [
+    "1 Bus 9 Bay B Free to leave",
+    "2 Bus 5 Bay D Free to leave",
+    "3 Bus 8 Bay C Waits for 9",
+    "4 Bus 7 Bay A Waits for 9 and 8",
+  ]
+  expect tab.texts(css("#map .turn")) == ["4", "1", "3", "2"]
+}
+
+test "the table says who blocks whom, worst first" {
+  tab = open_plan(queue())
+  tab.click("Who blocks whom")
+  expect tab.texts(css(".blocking tbody tr"))
+    == ["9 8 and 7 Nobody", "8 7 9", "7 Nobody 9 and 8", "5 Nobody Nobody"]
+}
+
+test "a circle is named, and no order is given" {
+  tab = open_plan(standoff())
+  expect verdict(tab)[..2] == ["Gridlock: there's no order", "1 waits for 2, which waits for 1."]
+  expect order(tab) == [] and tab.texts(css("#map .turn")) == ["…", "↻", "↻"]
+}
+
+test "buses that are parked on top of each other are told apart from other circles" {
+  tab = open_plan(lot([straight("1", 80.0, 30.0, 280.0), straight("2", 120.5, 30.0, 280.0)]))
+  expect verdict(tab)[1] == "1 and 2 are parked less than 1 ft apart."
+}
+
+test "a path that stops short holds back the order" {
+  tab = open_plan(lot([straight("1", 80.0, 20.0, 280.0), straight("2", 80.0, 40.0, 200.0)]))
+  expect verdict(tab) == ["No order yet", "There's no accepted path for bus 2."]
+  expect order(tab) == []
+  expect tab.texts(css(".departures .state")) == ["Free to leave", "Path doesn't end at an exit"]
 }

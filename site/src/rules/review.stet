@@ -135,3 +135,8 @@ pub fn Review.held_up_by(self, position: Int) -> List<Int> {
 }
 
 pub fn Review.positions(self) -> List<Int> { List.filled_by(@trips.size, i => Int(i)) }
+
+// The same buses in the order that they leave, if there is one.
+pub fn Review.in_turn(self, positions: [Int]) -> List<Int> {
+  if @verdict is :order(turns) { turns.filter(it => positions.has(it)) } else { positions }
+}

@@ -1,8 +1,11 @@
 // The plan that's open, and all that follows from it.
+import storage
 import ../rules/examples { Example }
 import ../rules/ground { Ground }
 import ../rules/review { Review }
 
-pub var layout = Example.crowded_loop.plan()
+live saved = storage.slot("plan", Example.crowded_loop.plan())
+
+pub live layout = @saved.value
 pub live site = Ground(@layout.shapes)
 pub live findings = Review.of(@layout)

@@ -1,0 +1,18 @@
+// Steps that the page's tests share. Points on the map are in feet.
+import json
+import test_tabs { BrowserTab, css, open_blank_tab }
+import ./rules/plan { Plan }
+
+pub fn open_plan(layout: Plan) -> BrowserTab {
+  tab = open_blank_tab()
+  tab.store(:local, "plan", json.encode(layout))
+  tab.visit("/")
+  tab
+}
+
+pub fn verdict(tab: BrowserTab) -> List<Text> { tab.texts(css(".verdict h2, .verdict p")) }
+
+pub fn order(tab: BrowserTab) -> List<Text> {
+  tab.click("Order")
+  tab.texts(css("ol.departures strong"))
+}

@@ -1,0 +1,45 @@
+// The buses in the order that they leave. If there's no order, they're listed by bay, unnumbered.
+import icons { Icon }
+import ../map/buses { turn_label }
+import ../rules/plan { bay_letter }
+import ../rules/sweep { Hazard }
+import ../state/document
+import ../words
+
+pub view Departures() {
+  if document.findings.verdict is :order(turns) {
+    <ol class="departures" aria-label="Departure order">
+      for position in turns { <Departure position={position}/> }
+    </ol>
+  } else {
+    <ul class="departures" aria-label="Buses">
+      for position in document.findings.positions() { <Departure position={position}/> }
+    </ul>
+  }
+}
+
+view Departure(position: Int) {
+  (layout, findings) = (document.layout, document.findings)
+  parked = layout.buses.get(position) else return
+
+  <li data-standing={findings.standing(position)}>
+    <div class="departure">
+      <span class="turn">{turn_label(findings, position)}</span>
+      <span class="about">
+        <span>
+          <strong>"Bus {parked.name}"</strong> <small>" Bay {bay_letter(position)}"</small>
+        </span>
+        <span class="state">{words.status(layout, findings, position)}</span>
+        <Warnings hazards={findings.trips[position].hazards}/>
+      </span>
+    </div>
+  </li>
+}
+
+pub view Warnings(hazards: [Hazard]) {
+  for i, hazard in hazards key i {
+    <span class="hazard warning">
+      <Icon name={icons.triangle_alert}/>{words.danger(hazard.danger)}
+    </span>
+  }
+}

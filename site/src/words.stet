@@ -1,0 +1,46 @@
+// The sentences and figures that the page and the printed sheet share.
+import ./rules/plan { Plan }
+import ./rules/review { Refusal, Review }
+import ./rules/sweep { Danger }
+
+pub fn feet(length: F64) -> Text { "{length.round_to(1)} ft" }
+
+// Such as "7, 8 and 9".
+pub fn bus_names(layout: Plan, positions: [Int]) -> Text {
+  names = positions.map(it => "{layout.buses[it].name}")
+  last = names.last() else return ""
+  if names.size == 1 { last } else { "{names[..names.size - 1].join(", ")} and {last}" }
+}
+
+pub table refusal(why: Refusal) -> Str {
+  :no_path       => "No path yet"
+  :too_tight(_)  => "Path turns too tightly"
+  :hits_building => "Path hits a building"
+  :misses_exit   => "Path doesn't end at an exit"
+}
+
+pub fn danger(kind: Danger) -> Text {
+  match kind {
+    :tail_over_sidewalk(depth) => "Tail swings {feet(depth)} over the sidewalk"
+    :nose_over_sidewalk(depth) => "Nose swings {feet(depth)} over the sidewalk"
+    :rear_wheel_off => "A rear wheel leaves the driveway"
+    :front_wheel_off => "A front wheel leaves the driveway"
+  }
+}
+
+pub fn status(layout: Plan, findings: Review, position: Int) -> Text {
+  if findings.trips[position].refusal is some(why) { return refusal(why) }
+  blockers = findings.in_turn(findings.blockers[position])
+  if blockers.is_empty() { "Free to leave" } else { "Waits for {bus_names(layout, blockers)}" }
+}
+
+pub fn circle(layout: Plan, members: [Int]) -> Text {
+  if members is [one, other]
+      and layout.buses[one].outline()
+        .comes_within(layout.buses[other].outline(), layout.clearance) {
+    return "{bus_names(layout, members)} are parked less than {feet(layout.clearance)} apart."
+  }
+
+  (first, rest) = (layout.buses[members[0]].name, members[1..] + [members[0]])
+  "{first} waits for {rest.map(it => "{layout.buses[it].name}").join(", which waits for ")}."
+}
