@@ -34,3 +34,14 @@
 
 .lead { margin: 0 0 12px }
 .blocking td.wrap { min-width: 0 }
+
+/* Controls float over the map, which can still be dragged in the gaps between them. */
+.workspace { position: relative; overflow: hidden }
+.overlay { position: absolute; inset-inline: 10px; display: grid; justify-items: center; gap: 6px; pointer-events: none }
+.overlay.top { top: 10px }
+.overlay.bottom { bottom: 10px }
+
+.details { --gap: 12px }
+.details h3 { margin: 0; font-size: 17px }
+.details h3 small { font-size: 13px; font-weight: 400 }
+.report { display: grid; gap: 2px; padding: 9px 12px; border-radius: 8px; background: color-mix(in srgb, var(--standing) 11%, transparent); font-size: 13px }

@@ -16,3 +16,9 @@ pub fn order(tab: BrowserTab) -> List<Text> {
   tab.click("Order")
   tab.texts(css("ol.departures strong"))
 }
+
+pub fn click_at(tab: BrowserTab, x: F64, y: F64) {
+  tab.point_at(css("#map"), x, y)
+  tab.pointer_down()
+  tab.pointer_up()
+}

@@ -1,11 +1,14 @@
 // The map that the plan is drawn on.
 import page
 import extra/gestures
+import ../rules/parts
 import ../state/camera
 import ../state/document
+import ../state/selection
 import ./buses { BusPicture, TurnBadge }
 import ./scenery { Exit, Mark, Surfaces }
 import ./svg
+import ./trips { CircleArrows, Halo, SweptGround, Traces, Tracks, Troubles }
 
 pub view Stage() {
   var pointers = gestures.Pointers.new()
@@ -22,15 +25,42 @@ pub view Stage() {
     viewBox={svg.view_box(camera.shown)}
     on.pointerdown={@pointers.press(event)}
     on.pointermove={if @pointers.move(event) is some(motion) { camera.follow(motion) }}
-    on.pointerup={@pointers.lift(event)}
+    on.pointerup={
+      if @pointers.lift(event) {
+        selection.select(
+          parts.part_at(document.layout, document.site, camera.point_at(event.x, event.y))
+        )
+      }
+    }
     on.pointercancel={@pointers.cancel(event)}
     on.wheel.prevent={camera.follow(gestures.wheel(event, always_zooms: true))}
   >
     <Surfaces site={document.site}/>
     for i, exit in document.layout.exits key i { <Exit at={exit}/> }
     <Mark at={document.layout.mark}/>
+    <Tracks trips={document.findings.trips}/>
+    if selection.chosen_bus is some(position) { <ChosenTrip position={position}/> }
     <ParkedBuses/>
+    if document.findings.verdict is :circles(named) {
+      for i, members in named key i {
+        <CircleArrows layout={document.layout} members={members}/>
+      }
+    }
+    if selection.chosen_bus is some(position) {
+      <Troubles trip={document.findings.trips[position]}/>
+    }
   </svg>
+}
+
+view ChosenTrip(position: Int) {
+  trip = document.findings.trips[position]
+
+  <SweptGround trip={trip} site={document.site}/>
+  <Traces trip={trip}/>
+  <Halo layout={document.layout} position={position}/>
+  for other in document.findings.blockers[position] {
+    <Halo layout={document.layout} position={other} is_blocker={true}/>
+  }
 }
 
 view ParkedBuses() {

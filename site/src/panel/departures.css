@@ -7,3 +7,5 @@ li { margin: 0 }
 small { margin-inline-start: 4px; color: var(--muted-foreground) }
 .state { color: var(--muted-foreground); font-size: 13px }
 .hazard { display: flex; align-items: center; gap: 5px; font-size: 13px }
+.departure:hover { background: var(--muted) }
+.departure[aria-pressed="true"] { background: color-mix(in srgb, var(--bus-yellow) 20%, transparent) }

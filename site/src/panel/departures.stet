@@ -4,6 +4,7 @@ import ../map/buses { turn_label }
 import ../rules/plan { bay_letter }
 import ../rules/sweep { Hazard }
 import ../state/document
+import ../state/selection
 import ../words
 
 pub view Departures() {
@@ -23,7 +24,11 @@ view Departure(position: Int) {
   parked = layout.buses.get(position) else return
 
   <li data-standing={findings.standing(position)}>
-    <div class="departure">
+    <button
+      class="plain departure"
+      aria-pressed={selection.chosen_bus == position}
+      on.click={selection.select(:bus(position))}
+    >
       <span class="turn">{turn_label(findings, position)}</span>
       <span class="about">
         <span>
@@ -32,7 +37,7 @@ view Departure(position: Int) {
         <span class="state">{words.status(layout, findings, position)}</span>
         <Warnings hazards={findings.trips[position].hazards}/>
       </span>
-    </div>
+    </button>
   </li>
 }
 

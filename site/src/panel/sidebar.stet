@@ -1,16 +1,11 @@
 import widgets/tabs
+import ../state/selection { Tab }
 import ./blocking { Blocking }
 import ./departures { Departures }
+import ./details { Details }
 import ./verdict { Verdict }
 
-table Tab  | label: Str {
-  order    | "Order"
-  blocking | "Who blocks whom"
-}
-
 pub view Sidebar() {
-  var tab = Tab.order
-
   <aside>
     <Verdict/>
     <tabs.Tabs
@@ -18,15 +13,16 @@ pub view Sidebar() {
       class="tabs"
       aria-label="Panel"
       items={Tab.all}
-      selected={@tab}
-      on.select={@tab = value}
+      selected={selection.tab}
+      on.select={selection.show(value)}
     >
       view label(item) { {item.label} }
     </tabs.Tabs>
     <tabs.Panel id="panel" class="content">
-      match @tab {
+      match selection.tab {
         :order => <Departures/>
         :blocking => <Blocking/>
+        :details => <Details/>
       }
     </tabs.Panel>
   </aside>

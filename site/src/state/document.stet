@@ -7,5 +7,6 @@ import ../rules/review { Review }
 live saved = storage.slot("plan", Example.crowded_loop.plan())
 
 pub live layout = @saved.value
+pub live is_first_visit = @saved.found is none
 pub live site = Ground(@layout.shapes)
 pub live findings = Review.of(@layout)

@@ -1,0 +1,89 @@
+// Departure paths, and the ground that one bus sweeps.
+import ../rules/bus { Pose }
+import ../rules/geometry { Point }
+import ../rules/ground { Ground }
+import ../rules/plan { Plan }
+import ../rules/review { Trip }
+import ../words
+import ./pins { Callout }
+import ./svg
+
+// The body is outlined once in this many steps.
+const steps_between_ghosts = 20
+
+pub view Tracks(trips: [Trip]) {
+  for i, trip in trips key i {
+    <path class="track" class.refused={trip.refusal is not none} d={svg.line(trip.track)}/>
+  }
+}
+
+// The swept ground is drawn a second time in red, cut to the sidewalks and buildings.
+pub view SweptGround(trip: Trip, site: Ground) {
+  area = trip.sweep.patches.map(it => svg.polygon(it.corners)).join("")
+
+  <clipPath id="keep-clear">
+    for region in site.regions key region.shape {
+      if region.surface is :sidewalk | :building { <path d={svg.polygon(region.outline.corners)}/> }
+    }
+  </clipPath>
+  <path class="swept" d={area}/>
+  <path class="overhang" d={area} clip-path="url(#keep-clear)"/>
+  for step in 0..trip.route.poses.size by steps_between_ghosts {
+    <path class="ghost-body" d={svg.polygon(trip.route.build.body(trip.route.poses[step]))}/>
+  }
+}
+
+pub view Traces(trip: Trip) {
+  <path class="trace tail" d={lines(trip.sweep.corners[2..])}/>
+  <path class="trace rear" d={lines(trip.sweep.wheels[2..])}/>
+  if trip.refusal is some(:too_tight(_)) {
+    <path class="trace front" d={svg.line(trip.track[..trip.route.poses.size])}/>
+    <path class="trace too-tight" d={svg.line(trip.track[trip.route.poses.size - 1..])}/>
+  } else {
+    <path class="trace front" d={svg.line(trip.track)}/>
+  }
+}
+
+fn lines(traces: [List<Point>]) -> Text { traces.map(it => svg.line(it)).join("") }
+
+pub view Troubles(trip: Trip) {
+  for i, hazard in trip.hazards key i {
+    <Callout at={hazard.at} text={words.danger(hazard.danger)} level={i}/>
+  }
+  if trip.refusal is some(:too_tight(at)) {
+    <Callout at={at} text="Too tight for this bus" level={trip.hazards.size}/>
+  }
+}
+
+pub view Halo(layout: Plan, position: Int, is_blocker: Bool = false) {
+  parked = layout.buses[position]
+
+  <path
+    class="halo"
+    class.blocker={is_blocker}
+    data-bus={parked.name}
+    d={svg.polygon(parked.outline().corners)}
+  />
+}
+
+// An arrow from each bus in a circle to the one that it waits for.
+pub view CircleArrows(layout: Plan, members: [Int]) {
+  for i, position in members key i {
+    next = members[(i + 1) % members.size]
+    <Arrow from={layout.buses[position].middle()} to={layout.buses[next].middle()}/>
+  }
+}
+
+// It bows to the left, so the two arrows between a pair of buses don't hide each other.
+view Arrow(from: Point, to: Point) {
+  bend = from.mix(to, 0.5) - (to - from).unit().to_right() * 26.0
+  (start, tip) = (from + (bend - from).unit() * 7.0, to + (bend - to).unit() * 7.0)
+
+  <g class="arrow">
+    <path d="M{start.x} {start.y}Q{bend.x} {bend.y} {tip.x} {tip.y}"/>
+    <path
+      d="M-3 -2.2L0 0L-3 2.2"
+      transform={svg.posed(Pose { at: tip, heading: (tip - bend).angle() })}
+    />
+  </g>
+}

@@ -1,0 +1,40 @@
+import test_tabs { css }
+import ../helpers { click_at, open_plan, verdict }
+import ../rules/lots { lot, queue, standoff, straight }
+
+with test_tabs
+
+test "a chosen bus shows its wheels, its tail and the buses in its way" {
+  tab = open_plan(queue())
+  click_at(tab, 80.0, 35.0)
+
+  // Bus 7's tail is at x = 60, and its axles are at 73 and 96. It drives 184 ft.
+  rear = tab.attribute(css("#map .rear"), "d") else ""
+  expect rear.starts_with("M73 39L") and rear.ends_with("L257 31")
+  tail = tab.attribute(css("#map .tail"), "d") else ""
+  expect tail.starts_with("M60 39L") and tail.ends_with("L244 31")
+  expect ["7", "9", "8", "5"].map(name => tab.count(css(".halo.blocker[data-bus='{name}']")))
+    == [0, 1, 1, 0]
+}
+
+test "a bus can be chosen from the order, and its details read" {
+  tab = open_plan(queue())
+  tab.click(css(".departure", showing: "Bus 8"))
+  tab.click("Details")
+  expect tab.texts(css(".report > *"))
+    == ["Waits for 9", "Holds up 7", "Drives 134 ft, straight out"]
+}
+
+test "a tail that swings over the sidewalk is measured and pointed out" {
+  // Bus 1 is 2 inches from the curb, and leaves in a straight line at 30° to it. By the tractrix's
+  // formula its tail swings out 1.40 ft.
+  var layout = lot([straight("1", 219.3, 55.83, 280.0)])
+  layout.buses[0].waypoints = [Point(280.0, 30.0)]
+  tab = open_plan(layout)
+  click_at(tab, 220.0, 55.0)
+  expect tab.texts(css("#map .callout, .hazard"))
+    == List.filled(2, "Tail swings 1.2 ft over the sidewalk")
+  expect verdict(tab)[2] == "1 path has a warning."
+}
+
+test "the map points round a circle" { expect open_plan(standoff()).count(css("#map .arrow")) == 2 }
