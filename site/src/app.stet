@@ -1,13 +1,24 @@
 // School Bus Loop Fit. rules/ has the geometry and the proofs, state/ has what the page remembers,
 // and map/ and panel/ have its views.
+import widgets/shortcuts
+import widgets/tooltips
 import ./map/legend { Legend }
 import ./map/stage { Stage }
 import ./panel/sidebar { Sidebar }
+import ./state/commands
 import ./state/selection
+import ./top_bar { TopBar }
 
 view Page() {
-  <div class="planner">
-    <h1>"School Bus Loop Fit"</h1>
+  var listener = shortcuts.Listener()
+
+  <div
+    class="planner"
+    on.keydown={
+      if @listener.press(event, commands.all) is some(chosen) { commands.perform(chosen) }
+    }
+  >
+    <TopBar/>
     <main>
       <div class="workspace">
         <Stage/>
@@ -17,5 +28,6 @@ view Page() {
       </div>
       <Sidebar/>
     </main>
+    <tooltips.Tooltips/>
   </div>
 }

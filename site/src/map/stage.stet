@@ -3,6 +3,7 @@ import page
 import extra/gestures
 import ../rules/parts
 import ../state/camera
+import ../state/commands
 import ../state/document
 import ../state/selection
 import ./buses { BusPicture, TurnBadge }
@@ -33,6 +34,7 @@ pub view Stage() {
       }
     }
     on.pointercancel={@pointers.cancel(event)}
+    on.keydown={commands.nudge(event)}
     on.wheel.prevent={camera.follow(gestures.wheel(event, always_zooms: true))}
   >
     <Surfaces site={document.site}/>

@@ -27,7 +27,7 @@ test "a bus can be chosen from the order, and its details read" {
 
 test "a tail that swings over the sidewalk is measured and pointed out" {
   // Bus 1 is 2 inches from the curb, and leaves in a straight line at 30° to it. By the tractrix's
-  // formula its tail swings out 1.40 ft.
+  // formula its tail swings out 1.38 ft.
   var layout = lot([straight("1", 219.3, 55.83, 280.0)])
   layout.buses[0].waypoints = [Point(280.0, 30.0)]
   tab = open_plan(layout)

@@ -1,6 +1,6 @@
-// The parts of a plan that can be pointed at.
+// The parts of a plan that can be pointed at, moved and removed.
 import ./geometry { Point }
-import ./ground { Ground }
+import ./ground { Ground, Spot, on_site }
 import ./plan { Plan, exit_radius }
 
 // Each is known by its position in the plan.
@@ -35,4 +35,62 @@ pub fn part_at(layout: Plan, site: Ground, point: Point) -> Part? {
   }
 
   :shape((try site.region_at(point)).shape)
+}
+
+pub fn Part.is_in(self, layout: Plan) -> Bool {
+  match self {
+    :bus(position) => position < layout.buses.size
+    :waypoint(position, index) =>
+      layout.buses.get(position) is some(it) and index < it.waypoints.size
+    :shape(position) => position < layout.shapes.size
+    :corner(position, index) => layout.shapes.get(position) is some(it) and index < it.corners.size
+    :exit(position) => position < layout.exits.size
+    :mark => true
+  }
+}
+
+// A bus's waypoints stay where they are, so that its path still ends at the exit.
+pub fn Part.move(self, edit layout: Plan, offset: Point) {
+  match self {
+    :bus(position) => shift(edit layout.buses[position].at, offset)
+    :waypoint(position, index) => shift(edit layout.buses[position].waypoints[index], offset)
+    :shape(position) => for edit corner in layout.shapes[position].corners {
+      shift(edit corner.at, offset)
+    }
+    :corner(position, index) => shift(edit layout.shapes[position].corners[index].at, offset)
+    :exit(position) => shift(edit layout.exits[position], offset)
+    :mark => shift(edit layout.mark, offset)
+  }
+}
+
+fn shift(edit spot: Spot, offset: Point) { spot = on_site(spot + offset) }
+
+// A shape keeps at least three corners, and a plan always has its mark.
+pub fn Part.can_remove(self, layout: Plan) -> Bool {
+  match self {
+    :corner(position, _) => layout.shapes[position].corners.size > 3
+    :mark => false
+    else => true
+  }
+}
+
+pub fn Part.remove(self, edit layout: Plan) {
+  require @can_remove(layout)
+
+  match self {
+    :bus(position) => _ = layout.buses.remove(position)
+    :waypoint(position, index) => _ = layout.buses[position].waypoints.remove(index)
+    :shape(position) => _ = layout.shapes.remove(position)
+    :corner(position, index) => _ = layout.shapes[position].corners.remove(index)
+    :exit(position) => _ = layout.exits.remove(position)
+    :mark => {}
+  }
+}
+
+pub fn Part.owner(self) -> Part? {
+  match self {
+    :waypoint(position, _) => :bus(position)
+    :corner(position, _) => :shape(position)
+    else => none
+  }
 }

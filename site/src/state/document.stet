@@ -1,12 +1,63 @@
-// The plan that's open, and all that follows from it.
+// The plan that's open, its history, and all that follows from it.
 import storage
+import extra/undo { History }
 import ../rules/examples { Example }
 import ../rules/ground { Ground }
+import ../rules/plan { Plan }
 import ../rules/review { Review }
 
-live saved = storage.slot("plan", Example.crowded_loop.plan())
+// Undo mustn't erase what another tab has saved.
+live saved = storage.slot("plan", Example.crowded_loop.plan(), on.outside_change: forget_history())
 
-pub live layout = @saved.value
-pub live is_first_visit = @saved.found is none
+var history = History<Plan>.new(max_steps: 200)
+
+// What a drag has done so far. It's shown, but isn't saved until the drag ends. Any other change
+// drops it.
+var draft: Plan? = none
+
+pub live layout = @draft else @saved.value
 pub live site = Ground(@layout.shapes)
 pub live findings = Review.of(@layout)
+
+pub live is_first_visit = @saved.found is none
+pub live has_draft = @draft is not none
+pub live can_undo = @history.can_undo()
+pub live can_redo = @history.can_redo()
+
+// Saves a plan as one step that can be undone.
+pub fn commit(next: Plan) {
+  @draft = none
+  if next == @saved.value { return }
+  @history.record(@saved.value)
+  @saved.set(next)
+}
+
+pub fn change(make_change: fn(edit Plan)) {
+  var next = copy @saved.value
+  make_change(edit next)
+  commit(next)
+}
+
+pub fn show_draft(take next: Plan) { @draft = next }
+
+pub fn keep_draft() {
+  if @draft.take() is some(next) { commit(next) }
+}
+
+pub fn drop_draft() { @draft = none }
+
+// In the middle of a drag, this takes back just the drag.
+pub fn step_back() {
+  var current = copy @saved.value
+  if @draft.take() is none and @history.undo(edit current) { @saved.set(current) }
+}
+
+pub fn step_forward() {
+  var current = copy @saved.value
+  if @draft.take() is none and @history.redo(edit current) { @saved.set(current) }
+}
+
+fn forget_history() {
+  @draft = none
+  @history.clear()
+}

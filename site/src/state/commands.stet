@@ -1,0 +1,84 @@
+// What the keys do. The same list feeds the help sheet.
+import widgets/shortcuts { Command }
+import ../rules/geometry { Point }
+import ../rules/parts { Part }
+import ./camera
+import ./document
+import ./selection
+
+pub type Action = undo | redo | remove | cancel | turn(degrees: F64) | zoom(F64) | show_all
+
+pub live all: List<Command<Action>> = [
+  Command { id: :undo, label: "Undo", keys: "mod+z" },
+  Command { id: :redo, label: "Redo", keys: "mod+shift+z" },
+  Command { id: :remove, label: "Remove what's selected", keys: "delete" },
+  Command { id: :remove, label: "Remove what's selected", keys: "backspace" },
+  Command { id: :cancel, label: "Cancel", keys: "escape" },
+  Command { id: :turn(-1.0), label: "Turn the bay left", keys: "[" },
+  Command { id: :turn(1.0), label: "Turn the bay right", keys: "]" },
+  Command { id: :zoom(1.5), label: "Zoom in", keys: "plus" },
+  Command { id: :zoom(1.0 / 1.5), label: "Zoom out", keys: "-" },
+  Command { id: :show_all, label: "Show the whole site", keys: "0" },
+]
+
+pub fn perform(chosen: Action) {
+  match chosen {
+    :undo => keeping_selection(() => document.step_back())
+    :redo => keeping_selection(() => document.step_forward())
+    :remove => remove()
+    :cancel => cancel()
+    :turn(degrees) => turn_bay(degrees)
+    :zoom(scale) => camera.zoom(scale)
+    :show_all => camera.show_all()
+  }
+}
+
+// Parts are known by position, so once one has come or gone the selection may mean another.
+fn keeping_selection(step: fn()) {
+  before = part_count()
+  step()
+  if part_count() != before { selection.clear() }
+}
+
+fn part_count() -> Int {
+  document.layout.buses.size + document.layout.shapes.size + document.layout.exits.size
+}
+
+fn cancel() {
+  if document.has_draft { document.drop_draft() } else { selection.clear() }
+}
+
+fn remove() {
+  if selection.part is some(part) { remove_part(part) }
+}
+
+pub fn remove_part(part: Part) {
+  if document.has_draft or not part.can_remove(document.layout) { return }
+  document.change(layout => part.remove(edit layout))
+  if part.owner() is some(owner) { selection.select(owner) } else { selection.clear() }
+}
+
+fn turn_bay(degrees: F64) {
+  position = selection.chosen_bus else return
+  if document.has_draft { return }
+  document.change(layout => {
+    edit parked = layout.buses[position]
+    parked.park(parked.middle(), parked.heading + degrees.to_radians())
+  })
+}
+
+// The arrow keys are only taken while the map has the focus, since the panel needs them too.
+pub fn nudge(event: KeyEvent) {
+  direction = match event.key {
+    "ArrowLeft" => Point(-1.0, 0.0)
+    "ArrowRight" => Point(1.0, 0.0)
+    "ArrowUp" => Point(0.0, -1.0)
+    "ArrowDown" => Point(0.0, 1.0)
+    else => return
+  }
+
+  part = selection.part else return
+  if document.has_draft { return }
+  event.prevent_default()
+  document.change(layout => part.move(edit layout, direction * if event.shift { 5.0 } else { 0.5 }))
+}

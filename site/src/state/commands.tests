@@ -1,0 +1,37 @@
+import json
+import test_tabs
+import ../helpers { click_at, open_plan, order, saved }
+import ../rules/lots { queue, standoff }
+
+with test_tabs
+
+test "a removal can be undone and redone, and outlasts a reload" {
+  tab = open_plan(queue())
+  click_at(tab, 180.0, 35.0)
+  tab.press("delete")
+  tab.press("delete")
+  expect order(tab) == ["Bus 8", "Bus 5", "Bus 7"]
+  tab.press("ctrl+z")
+  expect saved(tab) == queue() and tab.is_disabled("Undo")
+  tab.click("Redo")
+  tab.reload()
+  expect order(tab) == ["Bus 8", "Bus 5", "Bus 7"]
+}
+
+test "keys move and turn a bay" {
+  tab = open_plan(queue())
+  click_at(tab, 80.0, 25.0)
+  for key in ["up", "shift+right", "]", "]", "["] { tab.press(key) }
+  moved = saved(tab).buses[3]
+  expect moved.middle().distance_to(Point(85.0, 24.5)) < 1e-6
+  expect moved.heading.to_degrees().is_near(1.0, 1e-6)
+}
+
+test "Undo can't erase what another tab has saved" {
+  tab = open_plan(queue())
+  click_at(tab, 80.0, 25.0)
+  tab.press("up")
+  expect tab.is_enabled("Undo")
+  tab.store(:local, "plan", json.encode(standoff()))
+  expect tab.is_disabled("Undo") and tab.is_visible("Gridlock: there's no order")
+}
