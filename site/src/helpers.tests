@@ -24,3 +24,16 @@ pub fn click_at(tab: BrowserTab, x: F64, y: F64) {
 }
 
 pub fn saved(tab: BrowserTab) -> Plan { json.decode<Plan>(tab.stored(:local, "plan") else "") }
+
+// Presses at the first point and moves through the rest, without letting go.
+pub fn hold(tab: BrowserTab, points: [(F64, F64)]) {
+  for i, (x, y) in points {
+    tab.point_at(css("#map"), x, y)
+    if i == 0 { tab.pointer_down() }
+  }
+}
+
+pub fn drag(tab: BrowserTab, points: [(F64, F64)]) {
+  hold(tab, points)
+  tab.pointer_up()
+}

@@ -5,3 +5,4 @@ text { text-anchor: middle; dominant-baseline: central; font-weight: 800; fill: 
 .glass { fill: #22384c }
 .turn circle { fill: var(--standing); stroke: white; stroke-width: 0.6 }
 .turn text { fill: white; font-weight: 700 }
+.bus, .turn { cursor: var(--part-cursor) }

@@ -1,4 +1,5 @@
 svg {
+  --part-cursor: move;
   display: block;
   width: 100%;
   height: 100%;

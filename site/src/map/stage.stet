@@ -1,19 +1,18 @@
 // The map that the plan is drawn on.
 import page
 import extra/gestures
-import ../rules/parts
 import ../state/camera
 import ../state/commands
 import ../state/document
+import ../state/pointer
 import ../state/selection
 import ./buses { BusPicture, TurnBadge }
+import ./handles { Handles }
 import ./scenery { Exit, Mark, Surfaces }
 import ./svg
 import ./trips { CircleArrows, Halo, SweptGround, Traces, Tracks, Troubles }
 
 pub view Stage() {
-  var pointers = gestures.Pointers.new()
-
   task measure {
     await page.watch_rect("#map", box => if box is some(it) { camera.resize(it.width, it.height) })
   }
@@ -24,16 +23,10 @@ pub view Stage() {
     aria-label="Map of the driveway"
     tabindex="0"
     viewBox={svg.view_box(camera.shown)}
-    on.pointerdown={@pointers.press(event)}
-    on.pointermove={if @pointers.move(event) is some(motion) { camera.follow(motion) }}
-    on.pointerup={
-      if @pointers.lift(event) {
-        selection.select(
-          parts.part_at(document.layout, document.site, camera.point_at(event.x, event.y))
-        )
-      }
-    }
-    on.pointercancel={@pointers.cancel(event)}
+    on.pointerdown={pointer.press(event)}
+    on.pointermove={pointer.move(event)}
+    on.pointerup={pointer.lift(event)}
+    on.pointercancel={pointer.cancel(event)}
     on.keydown={commands.nudge(event)}
     on.wheel.prevent={camera.follow(gestures.wheel(event, always_zooms: true))}
   >
@@ -51,6 +44,7 @@ pub view Stage() {
     if selection.chosen_bus is some(position) {
       <Troubles trip={document.findings.trips[position]}/>
     }
+    <Handles/>
   </svg>
 }
 

@@ -21,6 +21,11 @@ pub fn Point.distance_to(self, other: Point) -> F64 { (other - self).length() }
 
 pub fn Point.mix(self, other: Point, share: F64) -> Point { self + (other - self) * share }
 
+// The nearest point on a grid.
+pub fn Point.snapped(self, grid: F64) -> Point {
+  Point((@x / grid).round(), (@y / grid).round()) * grid
+}
+
 // A vector that's too short to have a direction stays as it is.
 pub fn Point.unit(self) -> Point {
   length = @length()

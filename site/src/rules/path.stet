@@ -60,7 +60,20 @@ fn chase(build: Build, start: Pose, sketch: [Point]) -> List<Point> {
     }
   }
 
+  // That leaves the bus short of the sketch's end, so it goes on for as long as it can aim at that.
+  if driven.size == 1 { return driven }
+  end = sketch[sketch.size - 1]
+  while end.distance_to(build.front_axle(pose)) > 1.0
+      and bearing_to(build, pose, end).abs() <= lock {
+    pose = route.roll(build, pose, bearing_to(build, pose, end))
+    driven.push(build.front_axle(pose))
+  }
+
   driven
+}
+
+fn bearing_to(build: Build, pose: Pose, target: Point) -> F64 {
+  shortest_turn((target - build.front_axle(pose)).angle() - pose.heading)
 }
 
 // The sharpest angle that a proposed path gives the front wheels.
@@ -71,7 +84,7 @@ pub fn usable_lock(build: Build) -> F64 {
 // It's none once the target is reached, or if it's close by and driving on only leaves it behind.
 fn steering_for(build: Build, pose: Pose, target: Point, lock: F64) -> F64? {
   offset = target - build.front_axle(pose)
-  bearing = shortest_turn(offset.angle() - pose.heading)
+  bearing = bearing_to(build, pose, target)
   steering = bearing.clamp(-lock, lock)
   is_missed = (bearing - steering).cos() < 0.2 and offset.length() < 3.0 * build.turn_radius
   if offset.length() < look_ahead or is_missed { none } else { steering }

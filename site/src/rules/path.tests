@@ -24,7 +24,7 @@ test "waypoints that are on top of each other do no harm" {
 }
 
 test "a straight sketch needs one waypoint, and a dot needs none" {
-  expect fit(conventional, start, [Point(0.0, 0.0), Point(100.5, 0.0)]) == [Point(94.5, 0.0)]
+  expect fit(conventional, start, [Point(0.0, 0.0), Point(100.5, 0.0)]) == [Point(100.5, 0.0)]
   expect fit(conventional, start, [Point(3.0, 0.0)]) == []
 }
 
@@ -33,7 +33,7 @@ test "a square corner is eased into a turn that the bus can make" {
   expect not can_drive(square)
   eased = fit(conventional, start, square)
   expect can_drive(eased)
-  expect eased.size <= 14 and eased[eased.size - 1].distance_to(square[3]) < look_ahead
+  expect eased.size <= 14 and eased[eased.size - 1].distance_to(square[3]) < 1.0
 }
 
 test "any scribble becomes a path that the bus can drive" (

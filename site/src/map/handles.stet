@@ -1,0 +1,35 @@
+// The handles of whatever is selected.
+import icons { Icon }
+import ../rules/drags { Handle }
+import ../state/document
+import ../state/pointer
+import ../state/selection
+import ./pins { Pin }
+import ./svg
+
+pub view Handles() {
+  if selection.chosen_shape is some(position) {
+    <path class="frame" d={svg.polygon(document.layout.shapes[position].corners.map(it => it.at))}/>
+  }
+  for i, handle in pointer.handles key i {
+    <Pin at={handle.at}><Knob handle={handle}/></Pin>
+  }
+}
+
+view Knob(handle: Handle) {
+  match handle.grip {
+    :part(part) => <circle class="point" class.chosen={selection.part == part} r="4.5"/>
+    :new_corner(_, _) | :new_waypoint(_, _) => <circle class="spare" r="3.5"/>
+    :swivel(_) => <Button icon={icons.rotate_cw} tip="Drag to turn the bay"/>
+    :tow(position) => <g transform="rotate({document.layout.buses[position].heading.to_degrees()})">
+      <Button icon={icons.arrow_right} tip="Drag to an exit to draw a new path"/>
+    </g>
+  }
+}
+
+view Button(icon: icons.Drawing, tip: Str) {
+  <g class="knob" data-tip={tip}>
+    <circle r="10"/>
+    <Icon name={icon} x="-6.5" y="-6.5" width="13" height="13"/>
+  </g>
+}

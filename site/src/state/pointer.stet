@@ -1,0 +1,105 @@
+// What the mouse and fingers do on the map.
+import extra/gestures
+import ../rules/drags { Drag, Handle }
+import ../rules/geometry { Point }
+import ../rules/parts { Part }
+import ./camera
+import ./document
+import ./selection
+
+var pointers = gestures.Pointers.new()
+
+// A press that hasn't moved yet may still turn out to be a click.
+type Gesture = idle | panning | pressing(Drag) | dragging(Drag)
+
+var gesture = Gesture.idle
+
+pub live handles = drags.handles(document.layout, selection.part, camera.pixel)
+
+pub fn press(event: PointerEvent) {
+  if event.button == 2 { return }
+  @pointers.press(event)
+
+  // A second finger turns whatever the first was doing into a pinch.
+  document.drop_draft()
+  @gesture = :panning
+  if @pointers.count() > 1 or event.button != 0 { return }
+
+  point = camera.point_at(event.x, event.y)
+  reach = camera.pixel * if event.touch { 18.0 } else { 10.0 }
+  if handle_at(point, reach) is some(handle) {
+    @gesture = :pressing(Drag(handle, document.layout, point))
+  }
+}
+
+pub fn move(event: PointerEvent) {
+  point = camera.point_at(event.x, event.y)
+  motion = @pointers.move(event) else return
+  match copy @gesture {
+    :idle => {}
+    :panning => camera.follow(motion)
+    :pressing(drag) => continue_drag(drag, point)
+
+    // Escape, Undo or another tab may have dropped the draft, which ends the drag.
+    :dragging(drag) => if document.has_draft { continue_drag(drag, point) }
+  }
+}
+
+fn continue_drag(take drag: Drag, point: Point) {
+  document.show_draft(drag.move_to(point))
+  selection.select(drag.handle.grip.target())
+  @gesture = :dragging(drag)
+}
+
+pub fn lift(event: PointerEvent) {
+  is_click = @pointers.lift(event) and event.button == 0
+  next: Gesture = if @pointers.count() > 0 { :panning } else { :idle }
+  match replace(edit @gesture, next) {
+    :dragging(_) => document.keep_draft()
+    :pressing(drag) => click_handle(drag.handle)
+    :panning if is_click => click_ground(camera.point_at(event.x, event.y))
+    else => {}
+  }
+}
+
+pub fn cancel(event: PointerEvent) {
+  @pointers.cancel(event)
+  @gesture = :idle
+  document.drop_draft()
+}
+
+fn click_handle(handle: Handle) {
+  if handle.grip is :part(_) | :tow(_) | :swivel(_) { selection.inspect(handle.grip.target()) }
+}
+
+// A click beside a bus only lets go of it, so that the next drag pans and doesn't move the
+// driveway.
+fn click_ground(point: Point) {
+  if selection.chosen_bus is none and part_at(point) is some(part) {
+    selection.inspect(part)
+  } else {
+    selection.clear()
+  }
+}
+
+fn handle_at(point: Point, reach: F64) -> Handle? {
+  if @handles.min_by(it => it.at.distance_to(point)) is some(it)
+      and it.at.distance_to(point) <= reach {
+    return it
+  }
+
+  under = part_at(point)
+  if under is some(:bus(position)) { return Handle { grip: :part(:bus(position)), at: point } }
+  if selection.chosen_bus is some(position)
+      and drags.handle_on_track(document.layout, position, point) is some(it)
+      and it.at.distance_to(point) <= reach * 0.6 {
+    return it
+  }
+
+  // A shape has to be selected before it can be moved.
+  part = try under
+  if part is :shape(position) and selection.chosen_shape != position { return none }
+  Handle { grip: :part(part), at: point }
+}
+
+fn part_at(point: Point) -> Part? { parts.part_at(document.layout, document.site, point) }
