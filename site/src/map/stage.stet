@@ -51,9 +51,9 @@ pub view Stage() {
 view ChosenTrip(position: Int) {
   trip = document.findings.trips[position]
 
+  <Halo layout={document.layout} position={position}/>
   <SweptGround trip={trip} site={document.site}/>
   <Traces trip={trip}/>
-  <Halo layout={document.layout} position={position}/>
   for other in document.findings.blockers[position] {
     <Halo layout={document.layout} position={other} is_blocker={true}/>
   }

@@ -17,6 +17,6 @@
 .tail { stroke: var(--tail); stroke-width: 1.4; stroke-dasharray: 4 4 }
 .too-tight { stroke: #ff5a54; stroke-width: 3; stroke-dasharray: 6 7 }
 
-.halo { stroke: white; stroke-width: 6 }
-.halo.blocker { stroke: #ff5a54 }
+.halo { stroke: #6db0ff; stroke-width: 4 }
+.halo.blocker { stroke: #ff5a54; stroke-width: 6 }
 .arrow path { stroke: #ff6b66; stroke-width: 3 }

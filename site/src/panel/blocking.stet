@@ -30,9 +30,9 @@ fn names_or_nobody(positions: [Int]) -> Text {
 pub view Blocking() {
   live rows = document.findings.positions().map(it => row_for(it)).sorted_by(row => -row.count)
   live columns = [
-    data_table.column("name", "Bus"),
-    data_table.column("holds_up", "Holds up", sortable: false, cell_class: "wrap"),
-    data_table.column("waits_for", "Waits for", sortable: false, cell_class: "wrap"),
+    data_table.column("name", "Bus", width: 64),
+    data_table.column("holds_up", "Holds up", sortable: false, width: 118, cell_class: "wrap"),
+    data_table.column("waits_for", "Waits for", sortable: false, width: 118, cell_class: "wrap"),
   ]
   live table = data_table.table(@rows, row => row.name, @columns, is_paged: false)
 

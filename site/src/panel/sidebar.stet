@@ -18,7 +18,7 @@ pub view Sidebar() {
     >
       view label(item) { {item.label} }
     </tabs.Tabs>
-    <tabs.Panel id="panel" class="content">
+    <tabs.Panel key={selection.tab} id="panel" class="content">
       match selection.tab {
         :order => <Departures/>
         :blocking => <Blocking/>

@@ -9,6 +9,9 @@ import ./plan { Bus, Plan }
 // A sketch stops growing at this many feet, since it's fitted again at each move of the pointer.
 const longest_sketch = 2500.0
 
+// Dragging a waypoint pulls on the others within this many feet.
+const bend_reach = 50.0
+
 // `tow` draws a new path for a bus, and `swivel` turns its bay. `new_waypoint` and `new_corner` add
 // a point at that index.
 pub type Grip =
@@ -96,7 +99,11 @@ pub fn Drag.move_to(edit self, pointer: Point) -> Plan {
     :swivel(position) => swivel(edit layout.buses[position], pointer)
     else => {
       add_point(edit layout, @handle)
-      @handle.grip.target().move(edit layout, (pointer - @trail[0]).snapped(0.5))
+      offset = (pointer - @trail[0]).snapped(0.5)
+      match @handle.grip.target() {
+        :waypoint(position, index) => bend(edit layout.buses[position], index, offset)
+        other => other.move(edit layout, offset)
+      }
     }
   }
 
@@ -110,6 +117,17 @@ fn add_point(edit layout: Plan, handle: Handle) {
     :new_corner(position, index) =>
       layout.shapes[position].corners.insert(index, Corner { at, radius: 0.0 })
     else => {}
+  }
+}
+
+// Nearby waypoints follow part of the way, or a small move would put a kink in the path. The path's
+// end only moves if it's the one that's held.
+fn bend(edit parked: Bus, index: Int, offset: Point) {
+  (held, last) = (copy parked.waypoints[index], parked.waypoints.size - 1)
+  for i in 0..max(last, index + 1) {
+    distance = min(parked.waypoints[i].distance_to(held) / bend_reach, 1.0)
+    share = (1.0 + (distance * math.pi).cos()) / 2.0
+    parked.waypoints[i] = on_site(parked.waypoints[i] + offset * share)
   }
 }
 

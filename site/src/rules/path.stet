@@ -95,13 +95,26 @@ fn steering_for(build: Build, pose: Pose, target: Point, lock: F64) -> F64? {
 pub fn simplify(build: Build, start: Pose, driven: [Point]) -> List<Point> {
   if driven.size < 2 { return [] }
   var kept: List<Int> = [0, driven.size - 1]
-  loop {
-    waypoints = kept[1..].map(i => driven[i])
-    smooth = track(build, start, waypoints)
-    trouble =
-      first_stray(smooth, driven) else first_too_tight(build, start, smooth) else return waypoints
-    span = nearest_open_span(kept, trouble) else return waypoints
+  while first_trouble(build, start, driven, kept) is some(step) {
+    span = nearest_open_span(kept, step) else break
     kept.insert(span + 1, sharpest_bend(driven, kept[span], kept[span + 1]))
+  }
+
+  // A later waypoint often makes an earlier one needless.
+  for i in reverse 1..kept.size - 1 {
+    fewer = kept[..i] + kept[i + 1..]
+    if first_trouble(build, start, driven, fewer) is none { kept = fewer }
+  }
+
+  kept[1..].map(i => driven[i])
+}
+
+fn first_trouble(build: Build, start: Pose, driven: [Point], kept: [Int]) -> Int? {
+  smooth = track(build, start, kept[1..].map(i => driven[i]))
+  if first_stray(smooth, driven) is some(step) {
+    step
+  } else {
+    first_too_tight(build, start, smooth)
   }
 }
 

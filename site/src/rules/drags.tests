@@ -1,0 +1,18 @@
+import ./lots { lot, straight }
+
+test "a dragged waypoint pulls its neighbors along, but not the path's end" {
+  var layout = lot([straight("1", 60.0, 30.0, 280.0)])
+  layout.buses[0].waypoints = [150.0, 230.0, 255.0, 280.0].map(x => on_site(Point(x, 30.0)))
+  at = Point(255.0, 30.0)
+  var drag = Drag(Handle { grip: :part(:waypoint(0, 2)), at }, layout, at)
+  _ = drag.move_to(Point(255.0, 50.0))
+  expect drag.move_to(Point(255.0, 38.0)).buses[0].waypoints.map(it => it.y)
+    == [30.0, 34.0, 38.0, 30.0]
+}
+
+test "a twitch of the tow handle keeps the old path" {
+  layout = lot([straight("1", 60.0, 30.0, 280.0)])
+  at = Point(81.0, 30.0)
+  var drag = Drag(Handle { grip: :tow(0), at }, layout, at)
+  expect drag.move_to(Point(82.0, 31.0)) == layout
+}
