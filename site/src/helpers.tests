@@ -37,3 +37,8 @@ pub fn drag(tab: BrowserTab, points: [(F64, F64)]) {
   hold(tab, points)
   tab.pointer_up()
 }
+
+pub fn enter(tab: BrowserTab, field: Str, text: Str) {
+  tab.type(field, text)
+  tab.press("enter")
+}

@@ -3,15 +3,25 @@ import ../rules/geometry { length_along }
 import ../rules/plan { bay_letter }
 import ../rules/route
 import ../state/document
+import ../state/selection
 import ../words
+import ./bus_form { BusForm }
 import ./departures { Warnings }
+import ./fields { RemoveButton }
+import ./side_view { SideView }
 
 pub view BusDetails(position: Int) {
   parked = document.layout.buses.get(position) else return
 
-  <div class="stack details">
-    <h3>"Bus {parked.name} " <small class="muted">"Bay {bay_letter(position)}"</small></h3>
-    <Report position={position}/>
+  <h3>"Bus {parked.name} " <small class="muted">"Bay {bay_letter(position)}"</small></h3>
+  <SideView build={parked.build}/>
+  <BusForm position={position}/>
+  <Report position={position}/>
+  <div class="row">
+    <RemoveButton part={:bus(position)} label="Remove bus"/>
+    if selection.part is some(part) and part is :waypoint(_, _) {
+      <RemoveButton part={part} label="Remove path point"/>
+    }
   </div>
 }
 

@@ -1,13 +1,122 @@
-// The panel for whatever is selected.
+// The panel for whatever is selected, or else for the whole plan.
+import ../rules/ground { Radius, Surface }
+import ../rules/plan { Clearance, exit_radius }
+import ../state/document
 import ../state/selection
+import ../words
 import ./bus_details { BusDetails }
+import ./fields { NumberField, Problem, RemoveButton }
 
 pub view Details() {
-  match selection.part {
-    some(:bus(position) | :waypoint(position, _)) => <BusDetails
-      key={position}
-      position={position}
-    />
-    else => <p class="muted">"Select something on the map to see its details."</p>
+  <div class="stack details">
+    match selection.part {
+      some(:bus(position) | :waypoint(position, _)) => <BusDetails
+        key={position}
+        position={position}
+      />
+      some(:shape(position)) => <ShapeDetails key={position} position={position}/>
+      some(:corner(position, index)) => <CornerDetails
+        key="{position} {index}"
+        position={position}
+        index={index}
+      />
+      some(:exit(position)) => {
+        <h3>"Exit"</h3>
+        <p>
+          "A path has to end with the front axle inside an exit's circle, which has a radius of {words.feet(exit_radius)}."
+        </p>
+        <div class="row"><RemoveButton part={:exit(position)} label="Remove exit"/></div>
+      }
+      some(:mark) => {
+        <h3>"Measuring mark"</h3>
+        <p>
+          "The printed bay markings are measured from here. Drag it to something that a paint crew can find, such as a flagpole."
+        </p>
+      }
+      none => <PlanDetails/>
+    }
+  </div>
+}
+
+view PlanDetails() {
+  var problem: Text? = none
+
+  fn set_clearance(entered: F64) {
+    @problem = none
+    match Clearance.of(entered) {
+      some(feet) => document.change(it => it.clearance = feet)
+      none => @problem = "The clearance has to be from 0.1 to 5 ft."
+    }
   }
+
+  <h3>"This plan"</h3>
+  <label>
+    "School"
+    <input
+      value={document.layout.title}
+      on.change={document.change(it => it.title = value.trim())}
+    />
+  </label>
+  <NumberField
+    label="Clearance"
+    amount={document.layout.clearance}
+    on.enter={set_clearance(value)}
+  />
+  <Problem message={@problem}/>
+  <small class="muted">"A parked bus blocks any bus whose body would pass closer than this."</small>
+  <p>"Click a bus or a shape on the map to change it."</p>
+}
+
+view ShapeDetails(position: Int) {
+  shape = document.layout.shapes.get(position) else return
+  size = shape.outline().bounds.size()
+
+  <h3>
+    "{shape.surface.label} "
+    <small class="muted">"{words.feet(size.x)} by {words.feet(size.y)}"</small>
+  </h3>
+  <label>
+    "Surface"
+    <select
+      aria-label="Surface"
+      value={shape.surface}
+      on.change={document.change(it => it.shapes[position].surface = value)}
+    >
+      for choice in Surface.all { <option value={choice.name}>{choice.label}</option> }
+    </select>
+  </label>
+  <RadiusField label="Radius of every corner" position={position} from={0} to={shape.corners.size}/>
+  <small class="muted">
+    "Click a corner to round just that one. Drag the dot in the middle of an edge to add a corner."
+  </small>
+  <div class="row"><RemoveButton part={:shape(position)} label="Remove shape"/></div>
+}
+
+view CornerDetails(position: Int, index: Int) {
+  <h3>"Corner"</h3>
+  <RadiusField label="Curb radius" position={position} from={index} to={index + 1}/>
+  <small class="muted">
+    "A curve uses at most half of each edge, so short edges make it tighter than this."
+  </small>
+  <div class="row"><RemoveButton part={:corner(position, index)} label="Remove corner"/></div>
+}
+
+// It shows the largest radius of a run of corners, and sets them all.
+view RadiusField(label: Str, position: Int, from: Int, to: Int) {
+  var problem: Text? = none
+
+  fn set_radius(entered: F64) {
+    @problem = none
+    match Radius.of(entered) {
+      some(radius) => document.change(it => {
+        for i in from..to { it.shapes[position].corners[i].radius = radius }
+      })
+      none => @problem = "The radius has to be from 0 to 200 ft."
+    }
+  }
+
+  roundest = document.layout.shapes[position].corners[from..to].max_by(it => it.radius) else return
+
+  <NumberField label={label} amount={roundest.radius} on.enter={set_radius(value)}/>
+  <Problem message={@problem}/>
 }

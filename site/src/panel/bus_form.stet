@@ -1,0 +1,74 @@
+// A bus's number and measurements. Each entry takes effect at once, or is turned down with a
+// reason.
+import unicode
+import ../rules/bus { Build, Measurements, Model }
+import ../rules/plan { Name }
+import ../state/document
+import ./fields { NumberField, Problem }
+
+pub view BusForm(position: Int) {
+  var problem: Text? = none
+
+  fn measure(entered: Measurements) {
+    @problem = entered.flaw().map(it => "{it.advice}")
+    if Build.of(entered) is some(build) { document.change(it => it.buses[position].build = build) }
+  }
+
+  fn rename(entered: Str) {
+    @problem = none
+    match Name.of(unicode.trim(entered)) {
+      none => @problem = "A bus's number has 1 to 6 characters."
+      some(name) if (document.layout.bus_named(name) else position) != position =>
+        @problem = "There's already a bus {name}."
+      some(name) => document.change(it => it.buses[position].name = copy name)
+    }
+  }
+
+  parked = document.layout.buses[position]
+  now: Measurements = parked.build
+  model = Model.all.first_where(it => it.build() == now)
+
+  <div class="fields">
+    <label>"Number" <input value={"{parked.name}"} on.change={rename(value)}/></label>
+    <label class="double">
+      "Kind"
+      <select
+        aria-label="Kind"
+        value={model}
+        on.change={if value is some(chosen) { measure(chosen.build()) }}
+      >
+        if model is none { <option value="">"As measured"</option> }
+        for choice in Model.all { <option value={choice.name}>{choice.label}</option> }
+      </select>
+    </label>
+    <NumberField
+      label="Length"
+      amount={now.length}
+      on.enter={measure(Measurements { ..now, length: value })}
+    />
+    <NumberField
+      label="Wheelbase"
+      amount={now.wheelbase}
+      on.enter={measure(Measurements { ..now, wheelbase: value })}
+    />
+    <NumberField
+      label="Tightest turn"
+      amount={now.turn_radius}
+      on.enter={measure(Measurements { ..now, turn_radius: value })}
+    />
+    <NumberField
+      label="Width"
+      amount={now.width}
+      on.enter={measure(Measurements { ..now, width: value })}
+    />
+    <NumberField
+      label="Front overhang"
+      amount={now.nose}
+      on.enter={measure(Measurements { ..now, nose: value })}
+    />
+  </div>
+  <Problem message={@problem}/>
+  <small class="muted">
+    "The tightest turn is the curb-to-curb radius, at the outer front wheel."
+  </small>
+}

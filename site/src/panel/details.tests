@@ -1,0 +1,79 @@
+import test_tabs { css, role }
+import ../helpers { click_at, enter, open_plan, order, saved, verdict }
+import ../rules/bus { Measurements }
+import ../rules/geometry { Point }
+import ../rules/lots { lot, queue, straight }
+
+with test_tabs
+
+test "each field sets its own measurement" {
+  tab = open_plan(queue())
+  click_at(tab, 180.0, 35.0)
+  tab.type("Kind", "Flat front (type D)")
+  expect tab.value("Wheelbase") == "20"
+  enter(tab, "Length", "36.5")
+  enter(tab, "Wheelbase", "19")
+  enter(tab, "Tightest turn", "31")
+  enter(tab, "Width", "7")
+  enter(tab, "Front overhang", "6")
+  expect saved(tab).buses[1].build
+    == Measurements { length: 36.5, width: 7.0, wheelbase: 19.0, nose: 6.0, turn_radius: 31.0 }
+  expect tab.texts(css(".side-view text")) == ["11.5 ft", "19 ft", "6 ft"]
+}
+
+test "an accepted path is refused once its bus can't turn that tightly" {
+  var layout = lot([straight("1", 229.36, 10.0, 280.0)])
+  layout.buses[0].waypoints = [Point(280.0, 30.0)]
+  tab = open_plan(layout)
+  click_at(tab, 229.0, 10.0)
+  expect tab.is_visible("Drives 40 ft, turning no tighter than 50.8 ft")
+  enter(tab, "Tightest turn", "50.7")
+  expect verdict(tab)[0] == "Every bus can get out"
+  enter(tab, "Tightest turn", "50.9")
+  expect tab.is_visible("Path turns too tightly") and order(tab) == []
+}
+
+test "a wheelbase in inches, and a number that's taken or blank, are turned down" {
+  tab = open_plan(queue())
+  click_at(tab, 180.0, 35.0)
+  enter(tab, "Wheelbase", "276")
+  expect tab.is_visible("The wheelbase has to be from 8 to 35 ft.")
+    and tab.value("Wheelbase") == "23"
+  enter(tab, "Number", " 8 ")
+  expect tab.is_visible("There's already a bus 8.")
+  enter(tab, "Number", " ")
+  expect tab.is_visible("A bus's number has 1 to 6 characters.") and saved(tab) == queue()
+  enter(tab, "Number", "K-2")
+  expect tab.count(css(".alert")) == 0 and order(tab)[0] == "Bus K-2"
+}
+
+test "an entry that's left by a click on another bus goes to the first" {
+  tab = open_plan(queue())
+  click_at(tab, 180.0, 35.0)
+  tab.type("Length", "35")
+  click_at(tab, 80.0, 25.0)
+  expect saved(tab).buses.map(it => it.build.length) == [40.0, 35.0, 40.0, 40.0]
+  expect tab.value("Length") == "40"
+}
+
+test "the clearance decides how near is too near" {
+  tab = open_plan(queue())
+  tab.click(role(:tab, "Details"))
+  enter(tab, "Clearance", "0")
+  expect tab.is_visible("The clearance has to be from 0.1 to 5 ft.")
+  enter(tab, "Clearance", "2.5")
+  expect verdict(tab)[1] == "7 and 5 are parked less than 2.5 ft apart."
+}
+
+test "corners are rounded together or alone, and a shape keeps three" {
+  tab = open_plan(queue())
+  click_at(tab, 100.0, 10.0)
+  enter(tab, "Radius of every corner", "10")
+  click_at(tab, 300.0, 0.0)
+  enter(tab, "Curb radius", "25")
+  expect saved(tab).shapes[0].corners.map(it => it.radius) == [10.0, 25.0, 10.0, 10.0]
+  tab.click("Remove corner")
+  click_at(tab, 300.0, 60.0)
+  tab.press("delete")
+  expect tab.is_disabled("Remove corner") and saved(tab).shapes[0].corners.size == 3
+}
