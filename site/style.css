@@ -49,3 +49,6 @@
 .fields { display: grid; grid-template-columns: repeat(3, minmax(0, 1fr)); gap: 8px }
 .fields label { gap: 3px; font-size: 13px }
 .fields .double { grid-column: span 2 }
+
+.tray { display: flex; align-items: center; gap: 2px; padding: 4px; border-radius: 11px; background: var(--background); box-shadow: 0 1px 6px #0003; pointer-events: auto }
+.trays { display: flex; justify-content: space-between; gap: 6px; width: 100% }

@@ -1,9 +1,11 @@
 // School Bus Loop Fit. rules/ has the geometry and the proofs, state/ has what the page remembers,
 // and map/ and panel/ have its views.
 import widgets/shortcuts
+import widgets/toasts
 import widgets/tooltips
 import ./map/legend { Legend }
 import ./map/stage { Stage }
+import ./map/toolbar { Toolbar, ZoomButtons }
 import ./panel/sidebar { Sidebar }
 import ./state/commands
 import ./state/selection
@@ -20,14 +22,20 @@ view Page() {
   >
     <TopBar/>
     <main>
-      <div class="workspace">
-        <Stage/>
-        <div class="overlay bottom">
-          if selection.chosen_bus is not none { <Legend/> }
-        </div>
-      </div>
-      <Sidebar/>
+      <Workspace/><Sidebar/>
     </main>
     <tooltips.Tooltips/>
+    <toasts.ToastList/>
+  </div>
+}
+
+view Workspace() {
+  <div class="workspace">
+    <div class="overlay top"><Toolbar/></div>
+    <Stage/>
+    <div class="overlay bottom">
+      if selection.chosen_bus is not none { <Legend/> }
+      <div class="trays"><ZoomButtons/></div>
+    </div>
   </div>
 }

@@ -4,6 +4,8 @@ import ../rules/drags { Handle }
 import ../state/document
 import ../state/pointer
 import ../state/selection
+import ../state/tools
+import ../words
 import ./pins { Pin }
 import ./svg
 
@@ -13,6 +15,20 @@ pub view Handles() {
   }
   for i, handle in pointer.handles key i {
     <Pin at={handle.at}><Knob handle={handle}/></Pin>
+  }
+}
+
+// The shape that's being drawn, with the length of the edge that the next click would add.
+pub view Unfinished() {
+  last = tools.corners.last() else return
+  aim = tools.aim else last
+
+  <path class="frame unfinished" d={svg.line(tools.corners + [aim])}/>
+  for i, corner in tools.corners key i { <Pin at={corner}><circle class="point" r="4.5"/></Pin> }
+  if aim != last {
+    <Pin at={last.mix(aim, 0.5)}>
+      <text class="length" y="-8">{words.feet(last.distance_to(aim))}</text>
+    </Pin>
   }
 }
 

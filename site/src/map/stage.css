@@ -8,3 +8,5 @@ svg {
   user-select: none;
   outline-offset: -2px;
 }
+
+.drawing { --part-cursor: crosshair; cursor: crosshair }

@@ -6,8 +6,9 @@ import ../state/commands
 import ../state/document
 import ../state/pointer
 import ../state/selection
+import ../state/tools
 import ./buses { BusPicture, TurnBadge }
-import ./handles { Handles }
+import ./handles { Handles, Unfinished }
 import ./scenery { Exit, Mark, Surfaces }
 import ./svg
 import ./trips { CircleArrows, Halo, SweptGround, Traces, Tracks, Troubles }
@@ -19,6 +20,7 @@ pub view Stage() {
 
   <svg
     id="map"
+    class.drawing={tools.tool != :select}
     role="application"
     aria-label="Map of the driveway"
     tabindex="0"
@@ -45,6 +47,7 @@ pub view Stage() {
       <Troubles trip={document.findings.trips[position]}/>
     }
     <Handles/>
+    <Unfinished/>
   </svg>
 }
 

@@ -84,7 +84,8 @@ pub fn Grip.target(self) -> Part {
 }
 
 // `before` is the plan as it was at the press, and `trail` is where the pointer has been since.
-pub type Drag { pub readonly handle: Handle, before: Plan, trail: List<Point> } where trail.size > 0
+pub type Drag { pub readonly handle: Handle, pub readonly before: Plan, trail: List<Point> }
+  where trail.size > 0
 
 pub fn Drag.new(handle: Handle, take before: Plan, pointer: Point) -> Drag {
   Drag { handle, before, trail: [pointer] }

@@ -5,10 +5,42 @@ import ../rules/parts { Part }
 import ./camera
 import ./document
 import ./selection
+import ./tools { Tool }
 
-pub type Action = undo | redo | remove | cancel | turn(degrees: F64) | zoom(F64) | show_all
+pub type Action =
+  | undo
+  | redo
+  | remove
+  | cancel
+  | turn(degrees: F64)
+  | zoom(F64)
+  | show_all
+  | pick(Tool)
+  | finish_shape
+  | remove_corner
 
-pub live all: List<Command<Action>> = [
+// While a shape is being drawn, its keys come first.
+pub live all = if tools.corners.is_empty() {
+  general + for_tools()
+} else {
+  for_drawing + general + for_tools()
+}
+
+fn for_tools() -> List<Command<Action>> {
+  Tool.all.map(tool => Command {
+    id: Action.pick(tool),
+    label: "{tool.label} tool",
+    keys: tool.key,
+  })
+}
+
+const for_drawing: List<Command<Action>> = [
+  Command { id: :finish_shape, label: "Finish the shape", keys: "enter" },
+  Command { id: :remove_corner, label: "Take back a corner", keys: "backspace" },
+  Command { id: :remove_corner, label: "Take back a corner", keys: "mod+z" },
+]
+
+const general: List<Command<Action>> = [
   Command { id: :undo, label: "Undo", keys: "mod+z" },
   Command { id: :redo, label: "Redo", keys: "mod+shift+z" },
   Command { id: :remove, label: "Remove what's selected", keys: "delete" },
@@ -30,6 +62,9 @@ pub fn perform(chosen: Action) {
     :turn(degrees) => turn_bay(degrees)
     :zoom(scale) => camera.zoom(scale)
     :show_all => camera.show_all()
+    :pick(tool) => tools.pick(tool)
+    :finish_shape => tools.finish_shape()
+    :remove_corner => tools.remove_corner()
   }
 }
 
@@ -46,6 +81,7 @@ fn part_count() -> Int {
 
 fn cancel() {
   if document.has_draft { document.drop_draft() } else { selection.clear() }
+  tools.pick(:select)
 }
 
 fn remove() {

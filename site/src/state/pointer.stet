@@ -3,14 +3,17 @@ import extra/gestures
 import ../rules/drags { Drag, Handle }
 import ../rules/geometry { Point }
 import ../rules/parts { Part }
+import ../rules/placing
+import ../rules/plan { Plan }
 import ./camera
 import ./document
 import ./selection
+import ./tools
 
 var pointers = gestures.Pointers.new()
 
 // A press that hasn't moved yet may still turn out to be a click.
-type Gesture = idle | panning | pressing(Drag) | dragging(Drag)
+type Gesture = idle | panning | pressing(Drag) | dragging(Drag) | boxing(from: Point)
 
 var gesture = Gesture.idle
 
@@ -27,18 +30,22 @@ pub fn press(event: PointerEvent) {
 
   point = camera.point_at(event.x, event.y)
   reach = camera.pixel * if event.touch { 18.0 } else { 10.0 }
-  if handle_at(point, reach) is some(handle) {
+  if handle_for_tool(point, reach) is some(handle) {
     @gesture = :pressing(Drag(handle, document.layout, point))
+  } else if tools.tool.surface is not none and tools.corners.is_empty() {
+    @gesture = :boxing(point)
   }
 }
 
 pub fn move(event: PointerEvent) {
   point = camera.point_at(event.x, event.y)
+  tools.hover(point)
   motion = @pointers.move(event) else return
   match copy @gesture {
     :idle => {}
     :panning => camera.follow(motion)
-    :pressing(drag) => continue_drag(drag, point)
+    :boxing(from) => continue_box(from, point)
+    :pressing(drag) => if drag.before == document.layout { continue_drag(drag, point) }
 
     // Escape, Undo or another tab may have dropped the draft, which ends the drag.
     :dragging(drag) => if document.has_draft { continue_drag(drag, point) }
@@ -51,13 +58,25 @@ fn continue_drag(take drag: Drag, point: Point) {
   @gesture = :dragging(drag)
 }
 
+// Escape puts the tool down, which ends the rectangle.
+fn continue_box(from: Point, to: Point) {
+  document.drop_draft()
+  surface = tools.tool.surface else return
+  shape = placing.new_rectangle(surface, from, to) else return
+  document.show_draft(Plan { ..document.layout, shapes: document.layout.shapes + [shape] })
+}
+
 pub fn lift(event: PointerEvent) {
   is_click = @pointers.lift(event) and event.button == 0
   next: Gesture = if @pointers.count() > 0 { :panning } else { :idle }
   match replace(edit @gesture, next) {
     :dragging(_) => document.keep_draft()
     :pressing(drag) => click_handle(drag.handle)
-    :panning if is_click => click_ground(camera.point_at(event.x, event.y))
+    :boxing(_) if document.has_draft => {
+      document.keep_draft()
+      tools.inspect_new_shape()
+    }
+    :panning | :boxing(_) if is_click => click(camera.point_at(event.x, event.y))
     else => {}
   }
 }
@@ -72,6 +91,16 @@ fn click_handle(handle: Handle) {
   if handle.grip is :part(_) | :tow(_) | :swivel(_) { selection.inspect(handle.grip.target()) }
 }
 
+fn click(point: Point) {
+  match tools.tool {
+    :select => click_ground(point)
+    :path => selection.clear()
+    :bus => tools.add_bus(point)
+    :exit => tools.add_exit(point)
+    :driveway | :sidewalk | :lawn | :building => tools.add_corner(point)
+  }
+}
+
 // A click beside a bus only lets go of it, so that the next drag pans and doesn't move the
 // driveway.
 fn click_ground(point: Point) {
@@ -80,6 +109,22 @@ fn click_ground(point: Point) {
   } else {
     selection.clear()
   }
+}
+
+fn handle_for_tool(point: Point, reach: F64) -> Handle? {
+  if tools.tool == :path and part_at(point) is some(:bus(position)) {
+    return Handle { grip: :tow(position), at: point }
+  }
+
+  handle = try handle_at(point, reach)
+  if can_hold(tools.tool, handle.grip) { handle } else { none }
+}
+
+table can_hold(tool: tools.Tool, grip: drags.Grip) -> Bool {
+  :select       | _                                       => true
+  :bus or :path | :tow(_) or :swivel(_) or :part(:bus(_)) => true
+  :path         | :new_waypoint(_, _) or :part(:waypoint(_, _)) => true
+  _             | _                                       => false
 }
 
 fn handle_at(point: Point, reach: F64) -> Handle? {
