@@ -1,7 +1,10 @@
 // One bus: how its departure goes, and its measurements.
+import icons { Icon }
 import ../rules/geometry { length_along }
 import ../rules/plan { bay_letter }
 import ../rules/route
+import ../state/camera
+import ../state/commands
 import ../state/document
 import ../state/selection
 import ../words
@@ -18,6 +21,15 @@ pub view BusDetails(position: Int) {
   <BusForm position={position}/>
   <Report position={position}/>
   <div class="row">
+    <button on.click={commands.find_path(position)}><Icon name={icons.route}/>"Find a path"</button>
+    <button
+      class="icon"
+      aria-label="Zoom to this bus"
+      data-tip="Zoom to this bus"
+      on.click={camera.show(parked.outline().bounds.grown(40.0))}
+    >
+      <Icon name={icons.scan_search}/>
+    </button>
     <RemoveButton part={:bus(position)} label="Remove bus"/>
     if selection.part is some(part) and part is :waypoint(_, _) {
       <RemoveButton part={part} label="Remove path point"/>

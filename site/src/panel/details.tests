@@ -2,7 +2,7 @@ import test_tabs { css, role }
 import ../helpers { click_at, enter, open_plan, order, saved, verdict }
 import ../rules/bus { Measurements }
 import ../rules/geometry { Point }
-import ../rules/lots { lot, queue, straight }
+import ../rules/lots { lot, queue, standoff, straight }
 
 with test_tabs
 
@@ -76,4 +76,20 @@ test "corners are rounded together or alone, and a shape keeps three" {
   click_at(tab, 300.0, 60.0)
   tab.press("delete")
   expect tab.is_disabled("Remove corner") and saved(tab).shapes[0].corners.size == 3
+}
+
+test "Find a path breaks a circle" {
+  tab = open_plan(standoff())
+  click_at(tab, 120.0, 30.0)
+  tab.click("Find a path")
+  expect verdict(tab)[0] == "Every bus can get out"
+}
+
+test "Find a path asks for an exit if there's none" {
+  var layout = queue()
+  layout.exits.clear()
+  tab = open_plan(layout)
+  click_at(tab, 180.0, 35.0)
+  tab.click("Find a path")
+  expect tab.is_visible("Mark an exit first, with the Exit tool.") and saved(tab) == layout
 }

@@ -42,4 +42,6 @@ pub fn zoom(scale: F64) {
   follow(Motion { x: @stage_size.x / 2.0, y: @stage_size.y / 2.0, scale })
 }
 
-pub fn show_all() { (@framed, @chosen) = (document.layout.bounds(), none) }
+pub fn show(bounds: Bounds) { (@framed, @chosen) = (bounds, none) }
+
+pub fn show_all() { show(document.layout.bounds()) }

@@ -1,6 +1,9 @@
 // What the keys do. The same list feeds the help sheet.
 import widgets/shortcuts { Command }
+import widgets/toasts
+import ../rules/finder
 import ../rules/geometry { Point }
+import ../rules/ground { on_site }
 import ../rules/parts { Part }
 import ./camera
 import ./document
@@ -92,6 +95,17 @@ pub fn remove_part(part: Part) {
   if document.has_draft or not part.can_remove(document.layout) { return }
   document.change(layout => part.remove(edit layout))
   if part.owner() is some(owner) { selection.select(owner) } else { selection.clear() }
+}
+
+pub fn find_path(position: Int) {
+  if finder.find_path(document.layout, document.site, position) is some(waypoints) {
+    document.change(it => it.buses[position].waypoints = waypoints.map(on_site))
+    selection.select(:bus(position))
+  } else if document.layout.exits.is_empty() {
+    toasts.show("Mark an exit first, with the Exit tool.")
+  } else {
+    toasts.show("No path was found that keeps to the driveway. You can still drag one.")
+  }
 }
 
 fn turn_bay(degrees: F64) {

@@ -1,0 +1,31 @@
+import ./examples { Example }
+import ./ground { on_site }
+import ./lots { lot, queue, straight }
+import ./review { Review }
+
+fn review_with_found_path(take layout: Plan, position: Int) -> Review? {
+  found = try find_path(layout, Ground(layout.shapes), position)
+  layout.buses[position].waypoints = found.map(on_site)
+  Review.of(layout)
+}
+
+test "it goes round a parked bus where there's room" {
+  layout = lot([straight("1", 100.0, 30.0, 280.0), straight("2", 170.0, 30.0, 280.0)])
+  expect review_with_found_path(layout, 0)?.standing(0) == :free
+}
+
+test "every bus in the crowded loop is found a path that stays on the driveway" {
+  set_time_limit(120s)
+  layout = Example.crowded_loop.plan()
+  for position in 0..14 {
+    trip =
+      (review_with_found_path(layout, position) else panic("none for {position}")).trips[position]
+    expect trip.refusal is none
+    expect not trip.hazards.any(it => it.danger is :rear_wheel_off | :front_wheel_off)
+  }
+}
+
+test "there's no path without an exit, or without room to turn round" {
+  expect review_with_found_path(Plan { ..queue(), exits: [] }, 1) is none
+  expect review_with_found_path(Plan { ..queue(), exits: [Point(20.0, 30.0)] }, 1) is none
+}
