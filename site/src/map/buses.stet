@@ -45,10 +45,14 @@ view Body(build: Build) {
 }
 
 // A disc on the back of the roof, with the bus's turn to leave if there's an order.
-pub view TurnBadge(vehicle: Bus, position: Int, findings: Review) {
+pub view TurnBadge(vehicle: Bus, position: Int, findings: Review, scale: F64 = 1.0) {
   at = vehicle.pose().ahead(4.0 - vehicle.build.tail())
 
-  <g class="turn" data-standing={findings.standing(position)} transform={svg.moved_to(at)}>
+  <g
+    class="turn"
+    data-standing={findings.standing(position)}
+    transform="{svg.moved_to(at)} scale({scale})"
+  >
     <circle r="4.7"/>
     <text font-size="5.4">{turn_label(findings, position)}</text>
   </g>

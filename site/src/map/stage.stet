@@ -65,6 +65,11 @@ view ChosenTrip(position: Int) {
 view ParkedBuses() {
   for i, parked in document.layout.buses key i {
     <BusPicture vehicle={parked} pose={parked.pose()}/>
-    <TurnBadge vehicle={parked} position={i} findings={document.findings}/>
+    <TurnBadge
+      vehicle={parked}
+      position={i}
+      findings={document.findings}
+      scale={(camera.pixel * 2.4).clamp(0.55, 1.0)}
+    />
   }
 }

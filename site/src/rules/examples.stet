@@ -32,7 +32,7 @@ fn crowded_loop() -> Plan {
     buses: [
       parked("21", :conventional, Point(5.0, 132.0), 90.0, [Point(5.0, 155.0), Point(5.0, 183.0)]),
       in_loop("34", :transit, Point(5.0, 78.0), 90.0, merge: 16),
-      in_loop("47", :conventional, Point(92.0, 5.0), 180.0, merge: 22),
+      in_loop("47", :conventional, Point(92.0, 4.4), 180.0, merge: 15),
       in_loop("52", :conventional, Point(144.0, 5.0), 180.0),
       in_loop("18", :transit, Point(196.0, 5.0), 180.0),
       in_loop("63", :conventional, Point(248.0, 5.0), 180.0),

@@ -19,22 +19,24 @@ const cell_size = 4.0
 // It goes round the parked buses if it can. Otherwise the bus will have to wait for some.
 pub fn find_path(layout: Plan, site: Ground, position: Int) -> List<Point>? {
   leaving = layout.buses[position]
-  var obstacles = site.regions.filter(it => it.surface == :building).map(it => it.outline)
-  building_count = obstacles.size
-  for other, parked in layout.buses {
-    if other != position { obstacles.push(parked.outline()) }
-  }
+  buildings = site.regions.filter(it => it.surface == :building).map(it => it.outline)
+  var others = layout.buses.map(it => it.outline())
+  _ = others.remove(position)
 
-  var course = Course { layout, site, build: leaving.build, obstacles }
-  driven = course.search(leaving.pose()) else {
-    course.obstacles.truncate(building_count)
-    try course.search(leaving.pose())
-  }
-
+  alone = Course { layout, site, build: leaving.build, obstacles: buildings + others }
+  in_turn = Course { ..alone, obstacles: buildings, delays: others }
+  driven = alone.search(leaving.pose()) else try in_turn.search(leaving.pose())
   path.simplify(leaving.build, leaving.pose(), driven)
 }
 
-data Course { layout: Plan, site: Ground, build: Build, obstacles: List<Outline> }
+// A path can't touch the `obstacles`, and pays for touching the `delays`.
+data Course {
+  layout: Plan,
+  site: Ground,
+  build: Build,
+  obstacles: List<Outline>,
+  delays: List<Outline> = [],
+}
 
 // `poses` are the steps of the move that leads here from the `parent` move.
 data Move { poses: List<Pose>, steering: F64 = 0.0, cost: F64 = 0.0, parent: Int? = none }
@@ -53,7 +55,7 @@ fn Course.search(self, start: Pose) -> List<Point>? {
     if not tried.add(rough_place(pose)) { continue }
     for share in shares_of_lock {
       next = @drive(moves[index], share * path.usable_lock(@build)) else continue
-      remaining = distances.get(cell_of(@build.front_axle(next.end()))) else continue
+      remaining = estimate(distances, @build.front_axle(next.end())) else continue
       queue.push((next.cost + 1.6 * remaining, moves.size), is_cheaper)
       moves.push(Move { ..next, parent: index })
     }
@@ -78,7 +80,7 @@ fn Course.track_to(self, moves: [Move], index: Int) -> List<Point> {
 fn Course.drive(self, from: Move, steering: F64) -> Move? {
   spare = min(from.cost / 30.0, 0.8)
   var poses = List<Pose>(), pose = from.end()
-  var cost = from.cost + 6.0 * (steering - from.steering).abs()
+  var cost = from.cost + 12.0 * (steering - from.steering).abs()
   for _ in 0..steps_in_a_move {
     pose = route.roll(@build, pose, steering)
     body = Outline(@build.body(pose))
@@ -86,6 +88,7 @@ fn Course.drive(self, from: Move, steering: F64) -> Move? {
     wheels = pose.rectangle(@build.wheelbase, 0.0, @build.width + 2.0 * spare)
     if not wheels.all(it => @site.is_paved(it)) { return none }
     if body.corners.any(it => @site.surface_at(it) == :sidewalk) { cost += 6.0 }
+    cost += 0.6 * F64(@delays.count(it => body.comes_within(it, @layout.clearance + spare)))
     cost += step_length * (1.0 + steering.abs())
     poses.push(pose)
   }
@@ -110,6 +113,20 @@ fn Course.distances_to_exit(self) -> Map<(Int, Int), F64> {
   }
 
   distances
+}
+
+// Blends the four cells round a point. With just the nearest, a path would weave from cell to cell.
+fn estimate(distances: Map<(Int, Int), F64>, point: Point) -> F64? {
+  (x, y) = (point.x / cell_size, point.y / cell_size)
+  var total = 0.0
+  for column in [x.floor(), x.floor() + 1.0] {
+    for row in [y.floor(), y.floor() + 1.0] {
+      share = (1.0 - (x - column).abs()) * (1.0 - (y - row).abs())
+      total += share * (try distances.get((whole(column), whole(row))))
+    }
+  }
+
+  total
 }
 
 fn Course.is_open(self, point: Point) -> Bool {
