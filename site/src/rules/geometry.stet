@@ -63,14 +63,14 @@ fn Segment.separates(self, other: Segment) -> Bool {
 pub data Bounds { low: Point, high: Point }
 
 pub fn Bounds.around(points: [Point]) -> Bounds {
-  var low = points.first() else Point(0.0, 0.0)
-  var high = low
+  first = points.first() else Point(0.0, 0.0)
+  var left = first.x, right = first.x, top = first.y, bottom = first.y
   for point in points {
-    low = Point(min(low.x, point.x), min(low.y, point.y))
-    high = Point(max(high.x, point.x), max(high.y, point.y))
+    (left, right) = (min(left, point.x), max(right, point.x))
+    (top, bottom) = (min(top, point.y), max(bottom, point.y))
   }
 
-  Bounds { low, high }
+  Bounds { low: Point(left, top), high: Point(right, bottom) }
 }
 
 fn Segment.bounds(self) -> Bounds {
@@ -111,11 +111,12 @@ pub fn Outline.new(take corners: List<Point>) -> Outline {
   Outline { corners, edges, bounds }
 }
 
+pub fn Outline.has(self, point: Point) -> Bool { @bounds.has(point) and encloses(@edges, point) }
+
 // A point is inside if a line due east from it crosses an odd number of edges.
-pub fn Outline.has(self, point: Point) -> Bool {
-  if not @bounds.has(point) { return false }
+pub fn encloses(edges: [Segment], point: Point) -> Bool {
   var is_inside = false
-  for edge in @edges {
+  for edge in edges {
     if (edge.from.y > point.y) == (edge.to.y > point.y) { continue }
     share = (point.y - edge.from.y) / (edge.to.y - edge.from.y)
     if point.x < edge.from.mix(edge.to, share).x { is_inside = not is_inside }

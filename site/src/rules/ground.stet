@@ -1,6 +1,6 @@
 // The ground is lawn, with shapes laid over it. A curb is wherever the driveway meets anything
 // else.
-import ./geometry { Outline, Point, shortest_turn }
+import ./geometry { Outline, Point, Segment, encloses, shortest_turn }
 
 // How far the site goes from its middle, each way, in feet.
 pub const site_reach = 1500.0
@@ -54,24 +54,46 @@ fn round_off(before: Point, corner: Corner, after: Point) -> List<Point> {
   )
 }
 
-// `shape` is the position of the shape that it was made from.
-pub data Region { shape: Int, surface: Surface, outline: Outline }
+// `shape` is the position of the shape that it was made from. A drag asks about thousands of points
+// in each frame, so `bands` lists the few edges that reach into each east-west strip.
+pub type Region {
+  pub readonly shape: Int,
+  pub readonly surface: Surface,
+  pub readonly outline: Outline,
+  bands: List<List<Segment>>,
+}
+
+const band_height = 4.0
+
+fn Region.new(position: Int, shape: Shape) -> Region {
+  outline = shape.outline()
+  var bands = List.filled(band_of(outline, outline.bounds.high.y) + 1, List<Segment>())
+  for edge in outline.edges {
+    (one, other) = (band_of(outline, edge.from.y), band_of(outline, edge.to.y))
+    for band in min(one, other)..=max(one, other) { bands[band].push(edge) }
+  }
+
+  Region { shape: position, surface: shape.surface, outline, bands }
+}
+
+fn band_of(outline: Outline, y: F64) -> Int {
+  ((y - outline.bounds.low.y) / band_height).to_int_clamped(0, 1000)
+}
+
+fn Region.has(self, point: Point) -> Bool {
+  @outline.bounds.has(point) and encloses(@bands[band_of(@outline, point.y)], point)
+}
 
 // The regions are in order from the bottom up.
 pub type Ground { pub readonly regions: List<Region> }
 
 pub fn Ground.new(shapes: [Shape]) -> Ground {
-  regions = List.filled_by(shapes.size, i => Region {
-    shape: i,
-    surface: shapes[i].surface,
-    outline: shapes[i].outline(),
-  })
-
+  regions = List.filled_by(shapes.size, i => Region(i, shapes[i]))
   Ground { regions: regions.sorted_by(region => Int(region.surface)) }
 }
 
 pub fn Ground.region_at(self, point: Point) -> read Region? {
-  @regions.last_where(region => region.outline.has(point))
+  @regions.last_where(region => region.has(point))
 }
 
 pub fn Ground.surface_at(self, point: Point) -> Surface { @region_at(point)?.surface else :lawn }

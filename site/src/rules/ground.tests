@@ -34,3 +34,10 @@ test "a covered edge isn't a curb, and a curb is on the door's side" {
   expect north.at == Point(50.0, 0.0) and north.heading.cos() == -1.0
   expect street().nearest_curb(Point(50.0, 15.0), 10.0) is none
 }
+
+test "a region's bands agree with its whole outline" (corners: [(i8, i8, u8); 5], x: i8, y: i8) {
+  rounded = corners.map(((a, b, r)) => Corner { at: Point(F64(a), F64(b)), radius: F64(r % 50) })
+  region = Region(0, Shape { surface: :lawn, corners: rounded })
+  point = Point(F64(x), F64(y))
+  expect region.has(point) == region.outline.has(point)
+}
