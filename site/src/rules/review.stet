@@ -26,7 +26,7 @@ spec fn is_drivable(parked: Bus, trip: Trip) -> Bool {
   poses = trip.route.poses
   poses.size == trip.track.size
     and poses.size > 0
-    and identical(poses[0], parked.pose())
+    and poses[0] == parked.pose()
     and (every i in 1..poses.size { is_within_lock(parked.build, poses[i - 1], poses[i]) })
 }
 
@@ -55,9 +55,19 @@ pub fn trip_of(parked: Bus, layout: Plan, site: Ground) -> Trip {
 pub type Verdict = order(List<Int>) | circles(List<List<Int>>) | unfinished
 
 // `trips` and `blockers` have an item for each of the plan's buses.
-pub data Review { trips: List<Trip>, blockers: List<List<Int>>, verdict: Verdict }
+pub type Review {
+  layout: Plan,
+  pub readonly trips: List<Trip>,
+  pub readonly blockers: List<List<Int>>,
+  pub readonly verdict: Verdict,
+}
+  claim @trips.size == @layout.buses.size
+  claim every i, trip in @trips {
+    if trip.refusal is none { is_drivable(@layout.buses[i], trip) }
+  }
 
-pub fn Review.of(layout: Plan) -> Review {
+// A drag changes one bus at a time, so the other trips can come from an `earlier` review.
+pub fn Review.of(layout: Plan, earlier: Review? = none) -> Review {
   claim result.trips.size == layout.buses.size and result.blockers.size == layout.buses.size
   claim every i, trip in result.trips {
     if trip.refusal is none { is_drivable(layout.buses[i], trip) }
@@ -86,7 +96,14 @@ pub fn Review.of(layout: Plan) -> Review {
   }
 
   site = Ground(layout.shapes)
-  trips = layout.buses.map(parked => trip_of(parked, layout, site))
+  trips = List.filled_by(layout.buses.size, i => {
+    if earlier is some(known) and known.has_trip_for(layout, i) {
+      known.trips[i]
+    } else {
+      trip_of(layout.buses[i], layout, site)
+    }
+  })
+
   blockers = List.filled_by(trips.size, i => blockers_of(i, trips[i], layout))
   verdict: Verdict = match order.work_out(blockers) {
     :circles(named) => :circles(named)
@@ -94,7 +111,23 @@ pub fn Review.of(layout: Plan) -> Review {
     :order(_) => :unfinished
   }
 
-  Review { trips, blockers, verdict }
+  Review { layout, trips, blockers, verdict }
+}
+
+// A trip depends on its own bus, the ground and the exits, and not on the other buses.
+fn Review.has_trip_for(self, layout: Plan, position: Int) -> Bool {
+  require 0 <= position < layout.buses.size
+  claim if result {
+    position < @trips.size
+      and identical(@layout.buses[position].build, layout.buses[position].build)
+  }
+
+  // Two equal numbers are identical unless they're zeros.
+  prove layout.buses[position].build.wheelbase + 4.0 >= 12.0
+  position < @trips.size
+    and @layout.buses[position] == layout.buses[position]
+    and @layout.shapes == layout.shapes
+    and @layout.exits == layout.exits
 }
 
 // The other buses that are parked in the way of an accepted path.

@@ -42,3 +42,17 @@ test "the same path is accepted for one bus, and too tight for one that turns wi
   expect Review.of(layout).trips[0].refusal is some(:too_tight(_))
   expect Review.of(layout).verdict == :unfinished
 }
+
+test "an earlier review makes no difference to the answer" {
+  var layout = queue()
+  match each(0..6) {
+    0 => layout.buses[1].at = Point(173.0, 20.0)
+    1 => layout.buses[1].waypoints = []
+    2 => layout.exits.clear()
+    3 => layout.shapes[0].surface = :sidewalk
+    4 => layout.buses.push(straight("4", 200.0, 25.0, 280.0))
+    else => _ = layout.buses.remove(0)
+  }
+
+  expect Review.of(layout, earlier: Review.of(queue())) == Review.of(layout)
+}

@@ -17,7 +17,14 @@ var draft: Plan? = none
 
 pub live layout = @draft else @saved.value
 pub live site = Ground(@layout.shapes)
-pub live findings = Review.of(@layout)
+
+pub live findings = if @draft is some(draft) {
+  Review.of(draft, earlier: @settled)
+} else {
+  @settled
+}
+
+live settled = Review.of(@saved.value)
 
 pub live is_first_visit = @saved.found is none
 pub live has_draft = @draft is not none
