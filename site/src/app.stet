@@ -4,6 +4,7 @@ import widgets/shortcuts
 import widgets/toasts
 import widgets/tooltips
 import ./map/legend { Legend }
+import ./map/player { Player }
 import ./map/stage { Stage }
 import ./map/toolbar { Toolbar, ZoomButtons }
 import ./panel/sidebar { Sidebar }
@@ -35,7 +36,7 @@ view Workspace() {
     <Stage/>
     <div class="overlay bottom">
       if selection.chosen_bus is not none { <Legend/> }
-      <div class="trays"><ZoomButtons/></div>
+      <div class="trays"><ZoomButtons/><Player/></div>
     </div>
   </div>
 }

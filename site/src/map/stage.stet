@@ -5,6 +5,7 @@ import ../state/camera
 import ../state/commands
 import ../state/document
 import ../state/pointer
+import ../state/rehearsal
 import ../state/selection
 import ../state/tools
 import ./buses { BusPicture, TurnBadge }
@@ -37,7 +38,7 @@ pub view Stage() {
     <Mark at={document.layout.mark}/>
     <Tracks trips={document.findings.trips}/>
     if selection.chosen_bus is some(position) { <ChosenTrip position={position}/> }
-    <ParkedBuses/>
+    for position in document.findings.positions() { <BusOnMap position={position}/> }
     if document.findings.verdict is :circles(named) {
       for i, members in named key i {
         <CircleArrows layout={document.layout} members={members}/>
@@ -46,7 +47,7 @@ pub view Stage() {
     if selection.chosen_bus is some(position) {
       <Troubles trip={document.findings.trips[position]}/>
     }
-    <Handles/>
+    if rehearsal.times is none { <Handles/> }
     <Unfinished/>
   </svg>
 }
@@ -62,14 +63,16 @@ view ChosenTrip(position: Int) {
   }
 }
 
-view ParkedBuses() {
-  for i, parked in document.layout.buses key i {
-    <BusPicture vehicle={parked} pose={parked.pose()}/>
-    <TurnBadge
-      vehicle={parked}
-      position={i}
-      findings={document.findings}
-      scale={(camera.pixel * 2.4).clamp(0.55, 1.0)}
-    />
+view BusOnMap(position: Int) {
+  vehicle = document.layout.buses[position]
+
+  match rehearsal.whereabouts(position) {
+    :parked => {
+      scale = (camera.pixel * 2.4).clamp(0.55, 1.0)
+      <BusPicture vehicle={vehicle} pose={vehicle.pose()}/>
+      <TurnBadge vehicle={vehicle} position={position} findings={document.findings} scale={scale}/>
+    }
+    :driving(pose) => <BusPicture vehicle={vehicle} pose={pose}/>
+    :gone => {}
   }
 }

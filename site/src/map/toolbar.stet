@@ -2,6 +2,7 @@
 import icons { Icon }
 import ../state/camera
 import ../state/document
+import ../state/rehearsal
 import ../state/selection
 import ../state/tools { Tool }
 
@@ -33,6 +34,7 @@ pub view Toolbar() {
 }
 
 fn hint() -> Str {
+  if rehearsal.times is not none { return "Drag the slider to look at any moment." }
   match tools.tool {
     :select if document.layout.shapes.is_empty() =>
       "Start with the Driveway tool. Its edges are the curbs."

@@ -6,6 +6,7 @@ import ../rules/route
 import ../state/camera
 import ../state/commands
 import ../state/document
+import ../state/rehearsal
 import ../state/selection
 import ../words
 import ./bus_form { BusForm }
@@ -21,6 +22,12 @@ pub view BusDetails(position: Int) {
   <BusForm position={position}/>
   <Report position={position}/>
   <div class="row">
+    <button
+      disabled={document.findings.trips[position].route.poses.size < 2}
+      on.click={rehearsal.start([position])}
+    >
+      <Icon name={icons.play}/>"Drive it"
+    </button>
     <button on.click={commands.find_path(position)}><Icon name={icons.route}/>"Find a path"</button>
     <button
       class="icon"

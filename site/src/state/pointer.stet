@@ -7,6 +7,7 @@ import ../rules/placing
 import ../rules/plan { Plan }
 import ./camera
 import ./document
+import ./rehearsal
 import ./selection
 import ./tools
 
@@ -26,7 +27,7 @@ pub fn press(event: PointerEvent) {
   // A second finger turns whatever the first was doing into a pinch.
   document.drop_draft()
   @gesture = :panning
-  if @pointers.count() > 1 or event.button != 0 { return }
+  if @pointers.count() > 1 or event.button != 0 or rehearsal.times is not none { return }
 
   point = camera.point_at(event.x, event.y)
   reach = camera.pixel * if event.touch { 18.0 } else { 10.0 }
@@ -92,6 +93,7 @@ fn click_handle(handle: Handle) {
 }
 
 fn click(point: Point) {
+  if rehearsal.times is not none { return rehearsal.stop() }
   match tools.tool {
     :select => click_ground(point)
     :path => selection.clear()

@@ -5,6 +5,7 @@ import ../rules/ground { Surface, on_site }
 import ../rules/placing
 import ./camera
 import ./document
+import ./rehearsal
 import ./selection
 
 pub table Tool | label: Str | key: Str | surface: Surface? {
@@ -26,6 +27,7 @@ pub var aim: Point? = none
 
 pub fn pick(chosen: Tool) {
   (@tool, @corners, @aim) = (chosen, [], none)
+  rehearsal.stop()
   if chosen is not :select | :path { selection.clear() }
 }
 

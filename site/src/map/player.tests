@@ -1,0 +1,33 @@
+import test_tabs { css, wait }
+import ../helpers { click_at, enter, open_plan }
+import ../rules/lots { queue, standoff }
+
+with test_tabs
+
+test "the dismissal plays in order, and ends with the lot empty" {
+  tab = open_plan(queue())
+  tab.set_frame_rate(5)
+  tab.click("Run the dismissal")
+
+  // Bus 7 starts fourth, after three gaps of 3.07 s, and drives 184 ft in 25.1 s.
+  tab.type("Time", "10")
+  expect tab.texts(css(".clock")) == ["0:02 / 0:34 at 5 mph"]
+  expect tab.attribute(css(".bus[data-bus='9'] > g"), "transform")
+    == "translate(188 35) rotate(0.0)"
+  expect tab.texts(css("#map .turn")) == ["4", "3", "2"]
+  tab.click("Play")
+  wait(6s)
+  expect tab.count(css("#map .bus")) == 0 and tab.is_visible("Play")
+  tab.click("Done")
+  expect tab.count(css("#map .bus")) == 4
+}
+
+test "in a gridlock there's no dismissal, but one bus can be driven until the plan changes" {
+  tab = open_plan(standoff())
+  expect not tab.is_visible("Run the dismissal")
+  click_at(tab, 120.0, 30.0)
+  tab.click("Drive it")
+  expect tab.is_visible("Pause")
+  enter(tab, "Length", "38")
+  expect not tab.is_visible("Pause") and tab.count(css("#map .turn")) == 3
+}

@@ -1,0 +1,52 @@
+// A rehearsal of the dismissal. Every bus drives at one speed, so time is counted in steps.
+import ./bus { Pose }
+import ./review { Review, Trip }
+import ./route { step_length }
+
+pub const miles_an_hour = 5.0
+pub const steps_a_second = miles_an_hour * 5280.0 / 3600.0 / step_length
+
+// Each bus starts at least this long after the one before it, which is about three seconds.
+const least_gap = 15
+
+pub data Departure { bus: Int, start: Int }
+pub data Timetable { departures: List<Departure>, steps: Int }
+
+// Each bus sets off in its turn, as soon as it can do so without meeting one that's on its way.
+pub fn Timetable.of(findings: Review, turns: [Int], clearance: F64) -> Timetable {
+  var departures = List<Departure>(), steps = 0
+  for position in turns {
+    trip = findings.trips[position]
+    var start = departures.last().map(it => it.start + least_gap) else 0
+    while departures.any(
+      it => would_meet(findings.trips[it.bus], trip, start - it.start, clearance)
+    ) {
+      start += 3
+    }
+
+    departures.push(Departure { bus: position, start })
+    steps = max(steps, start + trip.route.poses.size - 1)
+  }
+
+  Timetable { departures, steps }
+}
+
+fn would_meet(first: Trip, second: Trip, head_start: Int, clearance: F64) -> Bool {
+  for step, patch in second.sweep.patches {
+    ahead = first.sweep.patches.get(step + head_start) else break
+    if patch.comes_within(ahead, clearance) { return true }
+  }
+
+  false
+}
+
+pub type Whereabouts = parked | driving(Pose) | gone
+
+pub fn Timetable.whereabouts(self, position: Int, poses: [Pose], step: F64) -> Whereabouts {
+  departure = @departures.first_where(it => it.bus == position) else return :parked
+  driven = step - F64(departure.start)
+  if driven <= 0.0 { return :parked }
+  passed = driven.floor().to_int_clamped(0, poses.size)
+  if passed + 1 >= poses.size { return :gone }
+  :driving(poses[passed].mix(poses[passed + 1], driven - F64(passed)))
+}
