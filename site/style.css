@@ -52,3 +52,7 @@
 
 .tray { display: flex; align-items: center; gap: 2px; padding: 4px; border-radius: 11px; background: var(--background); box-shadow: 0 1px 6px #0003; pointer-events: auto }
 .trays { display: flex; justify-content: space-between; gap: 6px; width: 100% }
+
+@media print {
+  .planner > main { display: none }
+}

@@ -1,7 +1,7 @@
 .curb { fill: none; stroke: var(--curb); stroke-width: 1.6; stroke-linejoin: round }
 .driveway { fill: var(--asphalt) }
 .lawn { fill: var(--lawn); stroke: var(--curb); stroke-width: 0.7 }
-.sidewalk { fill: var(--concrete); stroke: var(--concrete); stroke-width: 0.2 }
+.sidewalk { fill: var(--concrete); stroke: var(--sidewalk-edge, var(--concrete)); stroke-width: 0.2 }
 .building { fill: var(--brick); stroke: color-mix(in srgb, var(--brick), black 25%); stroke-width: 0.8 }
 
 text { text-anchor: middle; dominant-baseline: central }

@@ -1,0 +1,38 @@
+// The bays as they're to be painted, in few enough colors for an office printer.
+import ../map/scenery { Exit, Mark, Surfaces }
+import ../map/svg
+import ../rules/bus { Pose }
+import ../rules/geometry { Bounds, Point }
+import ../rules/plan { Bus, bay_letter }
+import ../state/document
+
+pub view Drawing() {
+  site = document.layout.bounds().grown(8.0)
+  frame = Bounds { low: site.low - Point(14.0, 0.0), high: site.high + 14.0 }
+
+  <svg class="drawing" viewBox={svg.view_box(frame)} role="img" aria-label="Drawing of the bays">
+    <Surfaces site={document.site}/>
+    for i, trip in document.findings.trips key i {
+      if trip.refusal is none { <path class="way-out" d={svg.line(trip.track)}/> }
+    }
+    for i, exit in document.layout.exits key i { <Exit at={exit}/> }
+    <Mark at={document.layout.mark}/>
+    for i, parked in document.layout.buses key i { <Bay parked={parked} letter={bay_letter(i)}/> }
+    <g class="scale" transform={svg.moved_to(Point(site.low.x + 8.0, site.high.y + 7.0))}>
+      <path d="M0 -2V1H50V-2M25 -1V1"/>
+      <text x="54" y="1.5">"50 ft. North is up."</text>
+    </g>
+  </svg>
+}
+
+view Bay(parked: Bus, letter: Str) {
+  corners = parked.outline().corners
+  nose = Pose { at: corners[0].mix(corners[1], 0.5), heading: parked.heading }
+
+  <g class="bay">
+    <path class="box" d={svg.polygon(corners)}/>
+    <path d="M-5.5 -2.2L-2.5 0L-5.5 2.2" transform={svg.posed(nose)}/>
+    for i in [1, 2] { <circle r="1" transform={svg.moved_to(corners[i])}/> }
+    <text transform={svg.moved_to(parked.middle())}>{letter}</text>
+  </g>
+}

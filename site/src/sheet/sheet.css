@@ -1,0 +1,10 @@
+.printout { width: 820px; max-width: calc(100vw - 24px) }
+h2, h3, p { margin: 0 }
+section { display: block; margin: 0 0 14px; break-inside: avoid }
+section p { margin-block: 4px }
+section :global(:is(td, th)) { min-width: 0; height: auto; padding-block: 3px; font-size: 13px }
+
+@media print {
+  .printout { width: auto; max-width: none }
+  header button { display: none }
+}

@@ -1,0 +1,44 @@
+import test_tabs { css }
+import ../helpers { drag, open_plan }
+import ../rules/lots { queue, standoff }
+
+with test_tabs
+
+test "the printout has the order, and each bay's corners from the mark" {
+  tab = open_plan(queue())
+  drag(tab, [(0.0, 0.0), (90.5, 35.0)])
+  tab.click("Printout")
+  expect tab.texts(css(".turns tbody tr")) == [
+    "1 9 B Free to leave",
+    "2 5 D Free to leave",
+    "3 8 C Waits for 9",
+    "4 7 A Waits for 9 and 8",
+  ]
+  expect tab.texts(css(".markings tbody tr")) == [
+    "A 7 40 ft × 8 ft 9 ft 6 in E, 4 ft S 30 ft 6 in W, 4 ft S",
+    "B 9 40 ft × 8 ft 109 ft 6 in E, 4 ft S 69 ft 6 in E, 4 ft S",
+    "C 8 40 ft × 8 ft 59 ft 6 in E, 4 ft S 19 ft 6 in E, 4 ft S",
+    "D 5 40 ft × 8 ft 9 ft 6 in E, 6 ft N 30 ft 6 in W, 6 ft N",
+  ]
+  expect tab.texts(css(".bay:has([d='M200 31L200 39L160 39L160 31Z'])")) == ["B"]
+  tab.set_printing(true)
+  expect tab.is_visible("Bay markings") and not tab.is_visible(css("#map"))
+}
+
+test "a gridlock's printout names the circle and has no order" {
+  tab = open_plan(standoff())
+  tab.click("Printout")
+  expect tab.texts(css(".turns :is(p, tr)")) == [
+    "There's no order, because these buses block one another.",
+    "1 waits for 2, which waits for 1.",
+  ]
+}
+
+test "the browser's own Print gives the printout, with its warnings" {
+  var layout = queue()
+  layout.shapes.clear()
+  tab = open_plan(layout)
+  tab.set_printing(true)
+  expect tab.texts(css(".turns tbody tr"))[0]
+    == "1 9 B Free to leave A rear wheel leaves the driveway. A front wheel leaves the driveway"
+}
