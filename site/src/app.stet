@@ -1,5 +1,6 @@
 // School Bus Loop Fit. rules/ has the geometry and the proofs, state/ has what the page remembers,
 // and map/ and panel/ have its views.
+import widgets/dialog
 import widgets/shortcuts
 import widgets/toasts
 import widgets/tooltips
@@ -27,6 +28,7 @@ view Page() {
     </main>
     <tooltips.Tooltips/>
     <toasts.ToastList/>
+    <dialog.ConfirmDialog/>
   </div>
 }
 

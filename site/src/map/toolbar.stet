@@ -1,5 +1,6 @@
 // The tools, and a line that says what to do with the one in hand.
 import icons { Icon }
+import ../icon_button { IconButton }
 import ../state/camera
 import ../state/document
 import ../state/rehearsal
@@ -52,24 +53,8 @@ fn hint() -> Str {
 
 pub view ZoomButtons() {
   <div class="tray" role="group" aria-label="Zoom">
-    <button
-      class="ghost icon"
-      aria-label="Zoom out"
-      data-tip="Zoom out"
-      on.click={camera.zoom(1.0 / 1.5)}
-    >
-      <Icon name={icons.minus}/>
-    </button>
-    <button class="ghost icon" aria-label="Zoom in" data-tip="Zoom in" on.click={camera.zoom(1.5)}>
-      <Icon name={icons.plus}/>
-    </button>
-    <button
-      class="ghost icon"
-      aria-label="Show the whole site"
-      data-tip="Show the whole site"
-      on.click={camera.show_all()}
-    >
-      <Icon name={icons.maximize}/>
-    </button>
+    <IconButton label="Zoom out" icon={icons.minus} on.click={camera.zoom(1.0 / 1.5)}/>
+    <IconButton label="Zoom in" icon={icons.plus} on.click={camera.zoom(1.5)}/>
+    <IconButton label="Show the whole site" icon={icons.maximize} on.click={camera.show_all()}/>
   </div>
 }

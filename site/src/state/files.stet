@@ -1,0 +1,60 @@
+// Opening and saving whole plans.
+import browser
+import json
+import widgets/dialog
+import widgets/toasts
+import ../rules/examples { Example }
+import ../rules/geometry { length_along }
+import ../rules/plan { Plan }
+import ./camera
+import ./document
+import ./selection
+import ./tools
+
+// Each foot of path is swept whenever the page opens, so a file with far more would hang it for
+// good.
+const most_feet_of_path = 200_000.0
+
+pub action open_example(example: Example) {
+  skip if running
+
+  await replace_plan(example.plan())
+}
+
+pub action open_file(file: File) {
+  queue if running
+
+  text = await Files.read_text(file) else ""
+  if json.try_decode<Plan>(text) is some(opened) and is_usable(opened) {
+    await replace_plan(opened)
+  } else {
+    toasts.show("That file isn't a plan that this page can open.", kind: :error)
+  }
+}
+
+fn is_usable(opened: Plan) -> Bool {
+  for position, parked in opened.buses {
+    if opened.bus_named(parked.name) != Int(position) { return false }
+  }
+
+  opened.buses.sum(it => length_along(it.waypoints)) <= most_feet_of_path
+}
+
+// It asks first, unless the plan that's open is an example that hasn't been changed.
+fn replace_plan(opened: Plan) {
+  if not Example.all.any(it => it.plan() == document.layout) {
+    detail =
+      "Undo can bring it back until you leave this page. To keep it, save it to a file first."
+    if not await dialog.confirm("Replace your plan?", detail: detail, accept: "Replace") { return }
+  }
+
+  tools.pick(:select)
+  selection.clear()
+  document.commit(opened)
+  camera.show_all()
+}
+
+pub fn download() {
+  name = if document.layout.title.is_blank() { "Bus loop" } else { document.layout.title }
+  Files.download(File([json.encode(document.layout)], "{name}.json"))
+}

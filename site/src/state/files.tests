@@ -1,0 +1,49 @@
+import test_tabs { css }
+import ../helpers { open_plan, saved, verdict }
+import ../rules/lots { queue, standoff }
+
+with test_tabs
+
+test "an example replaces the person's own plan only if they agree, and can be undone" {
+  tab = open_plan(queue())
+  for answer in ["Cancel", "Replace"] {
+    expect saved(tab) == queue()
+    tab.click("New")
+    tab.click("Gridlock in a small yard")
+    tab.click(answer)
+  }
+
+  expect verdict(tab)[1]
+    == "11 waits for 22, which waits for 33, which waits for 44, which waits for 11."
+  tab.click("New")
+  tab.click("An empty field")
+  expect verdict(tab)[0] == "No buses yet"
+  for _ in 0..2 { tab.click("Undo") }
+  expect saved(tab) == queue()
+}
+
+test "a saved file opens as the same plan" {
+  tab = open_plan(queue())
+  tab.click("Save")
+  file = tab.downloads()[0]
+  expect file.name == "Test lot.json"
+  tab.store(:local, "plan", json.encode(standoff()))
+  tab.add_file(file.name, "application/json", file.body)
+  tab.type(css("header input[type=file]"), file.name)
+  tab.click("Replace")
+  expect saved(tab) == queue()
+}
+
+test "a damaged file is turned down, and the plan is kept" {
+  good = json.encode(queue())
+  tab = open_plan(standoff())
+  bad = each(
+    "hello",
+    good.replace(`"wheelbase":23`, `"wheelbase":230`),
+    good.replace(`"name":"9"`, `"name":"8"`),
+  )
+  tab.add_file("bad.json", "application/json", bad.bytes)
+  tab.type(css("header input[type=file]"), "bad.json")
+  expect tab.is_visible("That file isn't a plan that this page can open.")
+  expect saved(tab) == standoff()
+}
