@@ -37,7 +37,7 @@
 
 /* Controls float over the map, which can still be dragged in the gaps between them. */
 .workspace { position: relative; overflow: hidden }
-.overlay { position: absolute; inset-inline: 10px; display: grid; justify-items: center; gap: 6px; pointer-events: none }
+.overlay { position: absolute; z-index: 1; inset-inline: 10px; display: grid; justify-items: center; gap: 6px; pointer-events: none }
 .overlay.top { top: 10px }
 .overlay.bottom { bottom: 10px }
 

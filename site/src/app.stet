@@ -4,6 +4,7 @@ import widgets/dialog
 import widgets/shortcuts
 import widgets/toasts
 import widgets/tooltips
+import ./map/guides { Photo, ScaleBar }
 import ./map/legend { Legend }
 import ./map/player { Player }
 import ./map/stage { Stage }
@@ -36,9 +37,10 @@ view Workspace() {
   <div class="workspace">
     <div class="overlay top"><Toolbar/></div>
     <Stage/>
+    <Photo/>
     <div class="overlay bottom">
       if selection.chosen_bus is not none { <Legend/> }
-      <div class="trays"><ZoomButtons/><Player/></div>
+      <div class="trays"><ZoomButtons/><ScaleBar/><Player/></div>
     </div>
   </div>
 }

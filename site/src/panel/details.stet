@@ -6,6 +6,7 @@ import ../state/selection
 import ../words
 import ./bus_details { BusDetails }
 import ./fields { NumberField, Problem, RemoveButton }
+import ./photo_fields { PhotoFields }
 
 pub view Details() {
   <div class="stack details">
@@ -64,7 +65,7 @@ view PlanDetails() {
   />
   <Problem message={@problem}/>
   <small class="muted">"A parked bus blocks any bus whose body would pass closer than this."</small>
-  <p>"Click a bus or a shape on the map to change it."</p>
+  <PhotoFields/>
 }
 
 view ShapeDetails(position: Int) {

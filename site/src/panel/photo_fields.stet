@@ -1,0 +1,29 @@
+import icons { Icon }
+import uploads
+import ../state/photo
+import ./fields { NumberField, Problem }
+
+pub view PhotoFields() {
+  var problem: Text? = none
+
+  fn set_width(entered: F64) {
+    @problem = none
+    match photo.Width.of(entered) {
+      some(feet) => photo.resize(feet)
+      none => @problem = "The photo has to be from 20 to 3,000 ft across."
+    }
+  }
+
+  <h3>"Trace your own school"</h3>
+  <p class="muted">"Lay an aerial photo over the map, with north up, and draw along its curbs. The photo isn't saved."</p>
+  if photo.file is not none {
+    <NumberField label="Distance across the photo" amount={photo.width} on.enter={set_width(value)}/>
+    <Problem message={@problem}/>
+  }
+  <div class="row">
+    <uploads.FileButton accept="image/*" multiple={false} on.files={for file in value { photo.show(file) }}>
+      <Icon name={icons.image}/>"Choose a photo"
+    </uploads.FileButton>
+    if photo.file is not none { <button class="ghost" on.click={photo.remove()}>"Remove photo"</button> }
+  </div>
+}
