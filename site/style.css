@@ -36,7 +36,7 @@
 .blocking td.wrap { min-width: 0 }
 
 /* Controls float over the map, which can still be dragged in the gaps between them. */
-.workspace { position: relative; overflow: hidden }
+.workspace { container-type: inline-size; position: relative; overflow: hidden }
 .overlay { position: absolute; z-index: 1; inset-inline: 10px; display: grid; justify-items: center; gap: 6px; pointer-events: none }
 .overlay.top { top: 10px }
 .overlay.bottom { bottom: 10px }
@@ -52,6 +52,11 @@
 
 .tray { display: flex; align-items: center; gap: 2px; padding: 4px; border-radius: 11px; background: var(--background); box-shadow: 0 1px 6px #0003; pointer-events: auto }
 .trays { display: flex; justify-content: space-between; gap: 6px; width: 100% }
+
+@media screen and (max-width: 860px) {
+  .planner { height: auto }
+  .planner > main { grid-template: max(62dvh, 380px) auto / minmax(0, 1fr) }
+}
 
 @media print {
   .planner > main { display: none }

@@ -46,3 +46,15 @@ test "a path that stops short holds back the order" {
   expect order(tab) == []
   expect tab.texts(css(".departures .state")) == ["Free to leave", "Path doesn't end at an exit"]
 }
+
+test "the page fits a phone" {
+  tab = open_plan(queue())
+  tab.resize(375, 740)
+  tab.click("Who blocks whom")
+  expect not tab.overflows_horizontally(css("html, .tools, .trays"))
+}
+
+test "random use causes no panic" {
+  set_time_limit(120s)
+  open_plan(queue()).run_random_steps(80)
+}

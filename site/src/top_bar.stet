@@ -7,7 +7,7 @@ import ./sheet/sheet { Sheet }
 import ./state/commands
 import ./state/document
 import ./state/files
-import ./rules/examples
+import ./rules/examples { Example }
 
 pub view TopBar() {
   var shows_sheet = false
@@ -49,7 +49,7 @@ pub view TopBar() {
 view FileButtons() {
   <menus.Menu class="ghost" aria-label="New">
     view label() { <Caption icon={icons.file_plus} text="New"/> }
-    for example in examples.Example.all {
+    for example in Example.all {
       <menus.MenuItem on.click={files.open_example(example)}>{example.label}</menus.MenuItem>
     }
   </menus.Menu>

@@ -6,3 +6,9 @@ li::before { content: ""; width: 16px }
 .tail::before { border-top: 2px dashed var(--tail) }
 .swept::before { height: 10px; background: var(--bus-yellow); opacity: 0.5 }
 .blocker::before { height: 10px; border: 2px solid #ff5a54; border-radius: 3px }
+
+@container (max-width: 500px) {
+  .legend { gap: 0 8px; padding-inline: 8px; font-size: 10px }
+  li { gap: 3px }
+  li::before { width: 10px }
+}

@@ -1,5 +1,6 @@
 // One bus: how its departure goes, and its measurements.
 import icons { Icon }
+import ../icon_button { IconButton }
 import ../rules/geometry { length_along }
 import ../rules/plan { bay_letter }
 import ../rules/route
@@ -17,7 +18,20 @@ import ./side_view { SideView }
 pub view BusDetails(position: Int) {
   parked = document.layout.buses.get(position) else return
 
-  <h3>"Bus {parked.name} " <small class="muted">"Bay {bay_letter(position)}"</small></h3>
+  <div class="row">
+    <h3>"Bus {parked.name} " <small class="muted">"Bay {bay_letter(position)}"</small></h3>
+    <IconButton
+      class="end"
+      label="Zoom to this bus"
+      icon={icons.scan_search}
+      on.click={camera.show(parked.outline().bounds.grown(40.0))}
+    />
+    <IconButton
+      label="Remove bus"
+      icon={icons.trash_2}
+      on.click={commands.remove_part(:bus(position))}
+    />
+  </div>
   <SideView build={parked.build}/>
   <BusForm position={position}/>
   <Report position={position}/>
@@ -29,15 +43,6 @@ pub view BusDetails(position: Int) {
       <Icon name={icons.play}/>"Drive it"
     </button>
     <button on.click={commands.find_path(position)}><Icon name={icons.route}/>"Find a path"</button>
-    <button
-      class="icon"
-      aria-label="Zoom to this bus"
-      data-tip="Zoom to this bus"
-      on.click={camera.show(parked.outline().bounds.grown(40.0))}
-    >
-      <Icon name={icons.scan_search}/>
-    </button>
-    <RemoveButton part={:bus(position)} label="Remove bus"/>
     if selection.part is some(part) and part is :waypoint(_, _) {
       <RemoveButton part={part} label="Remove path point"/>
     }

@@ -15,15 +15,27 @@ pub view PhotoFields() {
   }
 
   <h3>"Trace your own school"</h3>
-  <p class="muted">"Lay an aerial photo over the map, with north up, and draw along its curbs. The photo isn't saved."</p>
+  <p class="muted">
+    "Lay an aerial photo over the map, with north up, and draw along its curbs. The photo isn't saved."
+  </p>
   if photo.file is not none {
-    <NumberField label="Distance across the photo" amount={photo.width} on.enter={set_width(value)}/>
+    <NumberField
+      label="Distance across the photo"
+      amount={photo.width}
+      on.enter={set_width(value)}
+    />
     <Problem message={@problem}/>
   }
   <div class="row">
-    <uploads.FileButton accept="image/*" multiple={false} on.files={for file in value { photo.show(file) }}>
+    <uploads.FileButton
+      accept="image/*"
+      multiple={false}
+      on.files={for file in value { photo.show(file) }}
+    >
       <Icon name={icons.image}/>"Choose a photo"
     </uploads.FileButton>
-    if photo.file is not none { <button class="ghost" on.click={photo.remove()}>"Remove photo"</button> }
+    if photo.file is not none {
+      <button class="ghost" on.click={photo.remove()}>"Remove photo"</button>
+    }
   </div>
 }

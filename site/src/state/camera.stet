@@ -3,6 +3,9 @@ import extra/gestures { Motion, Placement }
 import ../rules/geometry { Bounds, Point }
 import ./document
 
+// The controls that float over the top and bottom of the map take up this many pixels.
+const room_for_controls = 170.0
+
 var stage_size = Point(900.0, 700.0)
 var framed = document.layout.bounds()
 
@@ -18,7 +21,7 @@ pub live shown = Bounds { low: point_at(0.0, 0.0), high: point_at(@stage_size.x,
 // A plan that has next to nothing in it is shown with room to draw a whole loop.
 fn fitting(bounds: Bounds, stage: Point) -> Placement {
   size = if bounds.size().length() < 100.0 { Point(400.0, 280.0) } else { bounds.size() * 1.04 }
-  scale = min(stage.x / size.x, max(stage.y - 130.0, 100.0) / size.y)
+  scale = min(stage.x / size.x, max(stage.y - room_for_controls, 100.0) / size.y)
   origin = stage / 2.0 - bounds.center() * scale
   Placement { x: origin.x, y: origin.y, scale }
 }
