@@ -11,12 +11,12 @@ pub fn on_site(point: Point) -> Spot {
   Point(point.x.clamp(-site_reach, site_reach), point.y.clamp(-site_reach, site_reach))
 }
 
-// Each surface covers the ones that are listed before it.
-pub table Surface | label: Str {
-  driveway        | "Driveway"
-  lawn            | "Lawn"
-  sidewalk        | "Sidewalk"
-  building        | "Building"
+// A higher layer covers a lower one, and within a layer a later shape covers an earlier one.
+pub table Surface | label: Str | layer: Int {
+  driveway        | "Driveway" | 0
+  lawn            | "Lawn"     | 0
+  sidewalk        | "Sidewalk" | 1
+  building        | "Building" | 2
 }
 
 pub type Radius = F64 where 0.0 <= it <= 200.0, "must be from 0 to 200 ft"
@@ -89,7 +89,7 @@ pub type Ground { pub readonly regions: List<Region> }
 
 pub fn Ground.new(shapes: [Shape]) -> Ground {
   regions = List.filled_by(shapes.size, i => Region(i, shapes[i]))
-  Ground { regions: regions.sorted_by(region => Int(region.surface)) }
+  Ground { regions: regions.sorted_by(region => region.surface.layer) }
 }
 
 pub fn Ground.region_at(self, point: Point) -> read Region? {

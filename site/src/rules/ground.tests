@@ -41,3 +41,13 @@ test "a region's bands agree with its whole outline" (corners: [(i8, i8, u8); 5]
   point = Point(F64(x), F64(y))
   expect region.has(point) == region.outline.has(point)
 }
+
+test "a later driveway cuts through an island" {
+  site = Ground([
+    rectangle(:driveway, Point(0.0, 0.0), Point(100.0, 100.0)),
+    rectangle(:lawn, Point(20.0, 20.0), Point(80.0, 80.0)),
+    rectangle(:driveway, Point(40.0, 0.0), Point(60.0, 100.0)),
+  ])
+
+  expect [10.0, 30.0, 50.0].map(x => site.is_paved(Point(x, 50.0))) == [true, false, true]
+}
