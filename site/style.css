@@ -43,7 +43,8 @@
 
 .details { --gap: 12px }
 .details h3 { margin: 0; font-size: 17px }
-.details h3 small { font-size: 13px; font-weight: 400 }
+.details h3:not(:first-child) { margin-top: 14px }
+.details h3 small { display: inline; font-size: 13px; font-weight: 400 }
 .report { display: grid; gap: 2px; padding: 9px 12px; border-radius: 8px; background: color-mix(in srgb, var(--standing) 11%, transparent); font-size: 13px }
 .details .row { --gap: 6px }
 .fields { display: grid; grid-template-columns: repeat(3, minmax(0, 1fr)); gap: 8px }

@@ -1,5 +1,5 @@
 // School Bus Loop Fit. rules/ has the geometry and the proofs, state/ has what the page remembers,
-// and map/ and panel/ have its views.
+// and map/, panel/ and sheet/ have its views.
 import widgets/dialog
 import widgets/shortcuts
 import widgets/toasts

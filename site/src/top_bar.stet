@@ -7,6 +7,7 @@ import ./sheet/sheet { Sheet }
 import ./state/commands
 import ./state/document
 import ./state/files
+import ./state/selection
 import ./rules/examples { Example }
 
 pub view TopBar() {
@@ -23,7 +24,11 @@ pub view TopBar() {
   <header>
     <img src="/icon.svg" alt="" width="30" height="30"/>
     <h1>"School Bus Loop Fit"</h1>
-    <span class="title muted">{document.layout.title}</span>
+    <span class="title">
+      <button class="ghost" aria-label="Plan settings" on.click={selection.inspect(none)}>
+        {document.layout.title}<Icon name={icons.settings_2}/>
+      </button>
+    </span>
     <IconButton
       label="Undo"
       icon={icons.undo_2}

@@ -12,6 +12,12 @@ pub fn bus_names(layout: Plan, positions: [Int]) -> Text {
   if names.size == 1 { last } else { "{names[..names.size - 1].join(", ")} and {last}" }
 }
 
+// Such as "bus 7", or "buses 7 and 8".
+pub fn refused_buses(layout: Plan, findings: Review) -> Text {
+  refused = findings.buses_that_are(:refused)
+  "{if refused.size == 1 { "bus" } else { "buses" }} {bus_names(layout, refused)}"
+}
+
 pub table refusal(why: Refusal) -> Str {
   :no_path       => "No path yet"
   :too_tight(_)  => "Path turns too tightly"

@@ -6,3 +6,5 @@ text { text-anchor: middle; dominant-baseline: central; font-weight: 800; fill: 
 .turn circle { fill: var(--standing); stroke: white; stroke-width: 0.6 }
 .turn text { fill: white; font-weight: 700 }
 .bus, .turn { cursor: var(--part-cursor) }
+.empty-bay path { fill: none; stroke: #ffffffb0; stroke-width: 0.45 }
+.empty-bay text { fill: #ffffffb0 }

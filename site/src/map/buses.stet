@@ -1,7 +1,7 @@
 // A bus, seen from above.
 import math
 import ../rules/bus { Build, Pose }
-import ../rules/plan { Bus }
+import ../rules/plan { Bus, bay_letter }
 import ../rules/review { Review }
 import ./svg
 
@@ -42,6 +42,14 @@ view Body(build: Build) {
     rx="1"
   />
   <rect class="glass" x={glass} y={0.7 - half} width="1.3" height={build.width - 1.4} rx="0.6"/>
+}
+
+// The paint that shows once a bus has pulled away.
+pub view EmptyBay(vehicle: Bus, position: Int) {
+  <g class="empty-bay">
+    <path d={svg.polygon(vehicle.outline().corners)}/>
+    <text transform={svg.moved_to(vehicle.middle())} font-size="5.4">{bay_letter(position)}</text>
+  </g>
 }
 
 // A disc on the back of the roof, with the bus's turn to leave if there's an order.

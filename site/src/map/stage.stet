@@ -8,7 +8,7 @@ import ../state/pointer
 import ../state/rehearsal
 import ../state/selection
 import ../state/tools
-import ./buses { BusPicture, TurnBadge }
+import ./buses { BusPicture, EmptyBay, TurnBadge }
 import ./handles { Handles, Unfinished }
 import ./scenery { Exit, Mark, Surfaces }
 import ./svg
@@ -36,6 +36,7 @@ pub view Stage() {
     <Surfaces site={document.site}/>
     for i, exit in document.layout.exits key i { <Exit at={exit}/> }
     <Mark at={document.layout.mark}/>
+    for i, vehicle in document.layout.buses key i { <EmptyBay vehicle={vehicle} position={i}/> }
     <Tracks trips={document.findings.trips}/>
     if selection.chosen_bus is some(position) { <ChosenTrip position={position}/> }
     for position in document.findings.positions() { <BusOnMap position={position}/> }

@@ -76,7 +76,7 @@ pub view CircleArrows(layout: Plan, members: [Int]) {
 
 // It bows to the left, so the two arrows between a pair of buses don't hide each other.
 view Arrow(from: Point, to: Point) {
-  bend = from.mix(to, 0.5) - (to - from).unit().to_right() * 26.0
+  bend = from.mix(to, 0.5) - (to - from).unit().to_right() * 44.0
   (start, tip) = (from + (bend - from).unit() * 7.0, to + (bend - to).unit() * 7.0)
 
   <g class="arrow">

@@ -13,6 +13,13 @@ test "a chosen bus shows its wheels, its tail and the buses in its way" {
   expect rear.starts_with("M73 39L") and rear.ends_with("L257 31")
   tail = tab.attribute(css("#map .tail"), "d") else ""
   expect tail.starts_with("M60 39L") and tail.ends_with("L244 31")
+  expect tab.attribute(css("#map .front"), "d") is some(front)
+    and front.starts_with("M96 35L")
+    and front.ends_with("L280 35")
+
+  // The body sweeps from its tail at 60 to its nose at 284, which is 28 times its width.
+  swept = tab.bounding_box(css("#map .swept"))
+  expect (swept.width / swept.height).is_near(28.0, 0.01)
   expect ["7", "9", "8", "5"].map(name => tab.count(css(".halo.blocker[data-bus='{name}']")))
     == [0, 1, 1, 0]
 }

@@ -1,4 +1,4 @@
-import test_tabs { css, role }
+import test_tabs { css }
 import ../helpers { click_at, enter, open_plan, order, saved, verdict }
 import ../rules/bus { Measurements }
 import ../rules/geometry { Point }
@@ -58,7 +58,8 @@ test "an entry that's left by a click on another bus goes to the first" {
 
 test "the clearance decides how near is too near" {
   tab = open_plan(queue())
-  tab.click(role(:tab, "Details"))
+  click_at(tab, 180.0, 35.0)
+  tab.click("Plan settings")
   enter(tab, "Clearance", "0")
   expect tab.is_visible("The clearance has to be from 0.1 to 5 ft.")
   enter(tab, "Clearance", "2.5")

@@ -34,9 +34,7 @@ pub view Verdict() {
         <p class="muted">"Move a bay or change a path to break the circle."</p>
       </Summary>
       :unfinished => <Summary tone="refused" icon={icons.route} title="No order yet">
-        <p>
-          "There's no accepted path for bus {words.bus_names(layout, findings.buses_that_are(:refused))}."
-        </p>
+        <p>"There's no accepted path for {words.refused_buses(layout, findings)}."</p>
       </Summary>
     }
   </div>

@@ -104,7 +104,7 @@ fn angled_bays() -> Plan {
   Plan {
     ..Plan.empty(),
     title: "Cedar Ridge Middle School",
-    mark: Point(104.0, -16.0),
+    mark: Point(70.0, -16.0),
     shapes,
     exits: [Point(0.0, 62.0)],
     buses,
@@ -113,7 +113,7 @@ fn angled_bays() -> Plan {
 
 // Four buses stand in a pinwheel, each with its nose to the side of the next.
 fn gridlock() -> Plan {
-  var yard = Plan { ..Plan.empty(), title: "Pinwheel Yard", mark: Point(-60.0, -60.0) }
+  var yard = Plan { ..Plan.empty(), title: "Pinwheel Yard", mark: Point(-72.0, -72.0) }
   yard.shapes.push(rectangle(:driveway, Point(-56.0, -56.0), Point(56.0, 56.0), radius: 12.0))
   for i, name in ["11", "22", "33", "44"] {
     along = Point.toward((F64(i) * 90.0).to_radians())

@@ -44,7 +44,7 @@ view Order() {
     }
     :unfinished => <p>
       <strong>
-        "There's no order, because there's no accepted path for bus {words.bus_names(layout, findings.buses_that_are(:refused))}."
+        "There's no order, because there's no accepted path for {words.refused_buses(layout, findings)}."
       </strong>
     </p>
   }

@@ -19,7 +19,7 @@ pub live chosen_shape = @part?.its_shape()
 
 pub fn select(chosen: Part?) { @picked = chosen }
 
-pub fn inspect(chosen: Part) { (@picked, @tab) = (chosen, :details) }
+pub fn inspect(chosen: Part?) { (@picked, @tab) = (chosen, :details) }
 
 pub fn clear() {
   (@picked, @tab) = (none, if @tab == :details { :order } else { @tab })

@@ -14,7 +14,7 @@ test "a plan is drawn from an empty field to a departure order" {
   click_at(tab, 110.0, 0.0)
   tab.click("Bus")
   for x in [-100.0, -50.0] { click_at(tab, x, 12.0) }
-  expect verdict(tab)[1] == "There's no accepted path for bus 1 and 2."
+  expect verdict(tab)[1] == "There's no accepted path for buses 1 and 2."
   tab.click("Path")
   for x in [-100.0, -50.0] { drag(tab, [(x, 15.0), (110.0, 10.0)]) }
   expect order(tab) == ["Bus 2", "Bus 1"]
