@@ -23,6 +23,12 @@ pub fn work_out(blockers: [List<Int>]) -> Outcome {
   for bus in 0..blockers.size {
     if not order.has(bus) {
       spec others = range_list(0, bus) + range_list(bus + 1, blockers.size)
+
+      // This bus is stuck, so following those that it waits for leads to a circle.
+      prove every other in 0..blockers.size {
+        other == bus or others[if other < bus { other } else { other - 1 }] == other
+      }
+
       spec circle = waiting.circle_ahead(blockers, order, [bus], others)
       prove not is_in_no_circle(blockers, circle[0])
       return :circles(find_circles(blockers))

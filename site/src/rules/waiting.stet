@@ -56,10 +56,7 @@ pub proof fn order_rules_out_circle(blockers: [List<Int>], order: [Int], circle:
   require is_workable(blockers, order)
   claim not is_circle(blockers, circle)
 
-  if is_circle(blockers, circle) {
-    circle_stays_parked(blockers, order, circle, order.size)
-    prove order.has(circle[0])
-  }
+  if is_circle(blockers, circle) { circle_stays_parked(blockers, order, circle, order.size) }
 }
 
 proof fn circle_stays_parked(blockers: [List<Int>], order: [Int], circle: [Int], turns: Int) {
@@ -68,11 +65,9 @@ proof fn circle_stays_parked(blockers: [List<Int>], order: [Int], circle: [Int],
 
   if turns == 0 { return }
   circle_stays_parked(blockers, order, circle, turns - 1)
-  prove every i in 0..circle.size { order[turns - 1] != circle[i] } by {
-    next = if i + 1 < circle.size { i + 1 } else { 0 }
-    prove blockers[circle[i]].has(circle[next])
-    prove not order[..turns - 1].has(circle[next])
-  }
+
+  // None of them can take this turn either, since the next one in the circle is still parked.
+  prove every i in 0..circle.size { order[turns - 1] != circle[i] }
 }
 
 // If `reached` has everything that `start` waits for, however indirectly, and none of those waits
@@ -84,7 +79,6 @@ pub proof fn no_way_back(blockers: [List<Int>], reached: [Int], start: Int, circ
 
   if is_circle(blockers, circle) and circle.find(start) is some(at) {
     prove every i in at..circle.size { reached.has(circle[i]) }
-    prove reached.has(circle[circle.size - 1])
     prove every i in 0..circle.size { reached.has(circle[i]) and circle[i] != start }
   }
 }
