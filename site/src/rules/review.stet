@@ -73,6 +73,16 @@ pub fn Review.of(layout: Plan, earlier: Review? = none) -> Review {
     if trip.refusal is none { is_drivable(layout.buses[i], trip) }
   }
 
+  // A bus waits for just those that are in the way of its accepted path.
+  claim every leaving, trip in result.trips {
+    every other, parked in layout.buses {
+      result.blockers[leaving].has(other)
+        == (trip.refusal is none
+          and other != leaving
+          and trip.sweep.comes_within(parked.outline(), layout.clearance))
+    }
+  }
+
   claim if result.verdict is :order(turns) { is_workable(result.blockers, turns) }
   claim if result.verdict is :unfinished {
     any trip in result.trips { trip.refusal is not none }
