@@ -16,3 +16,12 @@ test "a twitch of the tow handle keeps the old path" {
   var drag = Drag(Handle { grip: :tow(0), at }, layout, at)
   expect drag.move_to(Point(82.0, 31.0)) == layout
 }
+
+test "a path that's grabbed between two waypoints gets a new one between them" {
+  var layout = lot([straight("1", 60.0, 30.0, 280.0)])
+  layout.buses[0].waypoints = [100.0, 230.0, 280.0].map(x => on_site(Point(x, 30.0)))
+  handle = handle_on_track(layout, 0, Point(160.0, 31.0)) else panic("no handle")
+  var drag = Drag(handle, layout, handle.at)
+  bent = drag.move_to(Point(160.0, 40.0)).buses[0].waypoints
+  expect bent.map(it => it.y.round()) == [30.0, 40.0, 30.0, 30.0]
+}

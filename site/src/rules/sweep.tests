@@ -1,4 +1,5 @@
 import ./ground { rectangle }
+import ./route
 
 // It reaches 28 ft ahead of its rear axle, and 12 ft behind.
 const sample: Build = bus.Measurements {
@@ -68,4 +69,17 @@ test "a rear wheel clips an island that the front wheels clear" {
   expect left_turn().hazards(inside).map(it => it.danger) == [:rear_wheel_off]
   outside = lot_with(rectangle(:lawn, Point(42.0, -90.0), Point(60.0, 90.0)))
   expect left_turn().hazards(outside).map(it => it.danger) == [:front_wheel_off]
+}
+
+test "a step's patch covers the body all through that step, whichever way it turns" {
+  from = Pose { at: Point(0.0, 0.0), heading: 1.0 }
+  to = route.roll(sample, from, each(-0.7, -0.1, 0.0, 0.1, 0.7))
+  body = Outline(sample.body(from.mix(to, each(0.0, 0.3, 1.0))))
+  covered = patch(sample, from, to)
+  for edge in body.edges {
+    for tenth in 0..10 {
+      point = edge.from.mix(edge.to, F64(tenth) / 10.0)
+      expect covered.has(point) or covered.distance_to_edge(point) < 0.02
+    }
+  }
 }
