@@ -6,6 +6,7 @@ svg {
   background: var(--lawn);
   touch-action: none;
   user-select: none;
+  outline-color: var(--handle);
   outline-offset: -2px;
 }
 
