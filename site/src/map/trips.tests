@@ -44,4 +44,11 @@ test "a tail that swings over the sidewalk is measured and pointed out" {
   expect verdict(tab)[2] == "1 path has a warning."
 }
 
-test "the map points round a circle" { expect open_plan(standoff()).count(css("#map .arrow")) == 2 }
+test "the map points round a circle" {
+  tab = open_plan(standoff())
+  one = tab.bounding_box(css("#map .bus[data-bus='1']"))
+  other = tab.bounding_box(css("#map .bus[data-bus='2']"))
+  arrows = tab.bounding_boxes(css("#map .arrow"))
+  expect arrows.size == 2
+  expect arrows.all(it => one.x < it.x < one.x + one.width and it.x + it.width > other.x)
+}
