@@ -1,6 +1,11 @@
 // Plane geometry, in feet. x runs east and y runs south, as on a screen, so an angle grows
 // clockwise from east.
 import math
+import ./distance {
+  Share, apart, between, diagonal, has_ends_in_reach, is_in_reach, point_on, proved_reach,
+}
+
+part proofs/nearest_point
 
 pub data Point { x: F64, y: F64 }
 pub Point is vector
@@ -37,13 +42,37 @@ pub fn shortest_turn(angle: F64) -> F64 { (angle + math.pi).floor_mod(2.0 * math
 
 pub data Segment { from: Point, to: Point }
 
-pub fn Segment.nearest(self, point: Point) -> Point {
+pub fn Segment.nearest(self, point: Point) -> Point { @from.mix(@to, @foot(point)) }
+
+// How far along a perpendicular from the point lands, or the nearer end if that's off the line.
+fn Segment.foot(self, point: Point) -> F64 {
   span = @to - @from
-  if span.dot(span) < 1e-12 { return @from }
-  @from.mix(@to, ((point - @from).dot(span) / span.dot(span)).clamp(0.0, 1.0))
+  if span.dot(span) < 1e-12 { return 0.0 }
+  ((point - @from).dot(span) / span.dot(span)).clamp(0.0, 1.0)
 }
 
-pub fn Segment.distance_to(self, point: Point) -> F64 { @nearest(point).distance_to(point) }
+pub fn Segment.distance_to(self, point: Point) -> F64 {
+  // It's the distance to some point of the line, and no other is nearer.
+  spec is_covered = has_ends_in_reach(self) and is_in_reach(point)
+  claim if is_covered {
+    any share: Share { result == apart(point_on(self, share), point) }
+  }
+
+  claim every share: Share {
+    if is_covered { result <= apart(point_on(self, share), point) + 1e-4 }
+  } by {
+    if is_covered { foot_is_nearest(self, point, share) }
+  }
+
+  feet = @nearest(point).distance_to(point)
+  prove identical(feet, apart(point_on(self, @foot(point)), point))
+  proof if is_covered {
+    foot_is_abreast(self, point)
+    is_some_distance(self, @foot(point), point, feet)
+  }
+
+  feet
+}
 
 // This is 0 if the two cross.
 pub fn Segment.gap_to(self, other: Segment) -> F64 {

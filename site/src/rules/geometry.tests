@@ -28,3 +28,10 @@ test "even steps go round a corner and over a repeated point" {
   expect space_evenly(line, 2.0) == [line[0], Point(2.0, 0.0), Point(3.0, 1.0), line[3]]
   expect space_evenly(line[1..3], 2.0) == [line[1]]
 }
+
+test "a point's distance from a line is to its side, or to the nearer end" {
+  line = Segment { from: Point(0.0, 0.0), to: Point(8.0, 6.0) }
+  points = [Point(1.0, 7.0), Point(-5.0, -12.0), Point(16.0, 21.0)]
+  expect points.map(it => line.distance_to(it)) == [5.0, 13.0, 17.0]
+  expect Segment { from: line.to, to: line.to }.distance_to(line.from) == 10.0
+}
