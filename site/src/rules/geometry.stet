@@ -2,10 +2,12 @@
 // clockwise from east.
 import math
 import ./distance {
-  Share, apart, between, diagonal, has_ends_in_reach, is_in_reach, point_on, proved_reach,
+  Share, apart, between, diagonal, has_ends_in_reach, is_in_reach, point_on, proved_reach, side,
+  stay_apart, have_gap,
 }
 
 part proofs/nearest_point
+part proofs/nearest_pair
 
 pub data Point { x: F64, y: F64 }
 pub Point is vector
@@ -55,7 +57,7 @@ pub fn Segment.distance_to(self, point: Point) -> F64 {
   // It's the distance to some point of the line, and no other is nearer.
   spec is_covered = has_ends_in_reach(self) and is_in_reach(point)
   claim if is_covered {
-    any share: Share { result == apart(point_on(self, share), point) }
+    result >= 0.0 and (any share: Share { result == apart(point_on(self, share), point) })
   }
 
   claim every share: Share {
@@ -76,11 +78,21 @@ pub fn Segment.distance_to(self, point: Point) -> F64 {
 
 // This is 0 if the two cross.
 pub fn Segment.gap_to(self, other: Segment) -> F64 {
-  if @separates(other) and other.separates(self) { return 0.0 }
-  min(
+  spec is_covered = has_ends_in_reach(self) and has_ends_in_reach(other)
+  claim if is_covered { stay_apart(self, other, result) }
+  claim if is_covered { result >= 0.0 and have_gap(self, other, result) }
+
+  if @separates(other) and other.separates(self) {
+    proof if is_covered { no_gap_is_negative(self, other) }
+    return 0.0
+  }
+
+  gap = min(
     min(@distance_to(other.from), @distance_to(other.to)),
     min(other.distance_to(@from), other.distance_to(@to)),
   )
+  proof if is_covered { ends_are_nearest(gap, self, other) }
+  gap
 }
 
 fn Segment.separates(self, other: Segment) -> Bool {

@@ -35,3 +35,17 @@ test "a point's distance from a line is to its side, or to the nearer end" {
   expect points.map(it => line.distance_to(it)) == [5.0, 13.0, 17.0]
   expect Segment { from: line.to, to: line.to }.distance_to(line.from) == 10.0
 }
+
+test "lines that cross, touch or overlap have no gap, and ones that only point at each other do" {
+  line = Segment { from: Point(0.0, 0.0), to: Point(10.0, 0.0) }
+  (from, to, gap) = each(
+    (Point(5.0, -5.0), Point(5.0, 5.0), 0.0),
+    (Point(5.0, 0.0), Point(5.0, 5.0), 0.0),
+    (Point(5.0, 0.0), Point(20.0, 0.0), 0.0),
+    (Point(12.0, 0.0), Point(20.0, 0.0), 2.0),
+    (Point(13.0, -5.0), Point(13.0, 5.0), 3.0),
+    (Point(5.0, 4.0), Point(5.0, 9.0), 4.0),
+  )
+  other = Segment { from, to }
+  expect line.gap_to(other) == gap and other.gap_to(line) == gap
+}

@@ -108,10 +108,12 @@ spec fn turned(way: Point, offset: Point) -> Point {
   Point { x: way.x * offset.x + way.y * offset.y, y: way.x * offset.y - way.y * offset.x }
 }
 
+spec fn is_seen(point: Point) -> Bool { point.x.abs() <= 5e4 and point.y.abs() <= 5e4 }
+
 // x is how far along the line the point is, and y is how far to its right.
 spec fn seen_from(line: Segment, point: Point) -> Point {
   require has_ends_in_reach(line), is_about_in_reach(point)
-  claim result.x.abs() <= 5e4 and result.y.abs() <= 5e4
+  claim is_seen(result)
 
   turned(direction(line), point - line.from)
 }
@@ -251,5 +253,7 @@ proof fn is_some_distance(line: Segment, share: Share, point: Point, feet: F64) 
   require has_ends_in_reach(line),
     is_in_reach(point),
     identical(feet, apart(point_on(line, share), point))
-  claim any found: Share { feet == apart(point_on(line, found), point) }
+  claim feet >= 0.0 and (any found: Share { feet == apart(point_on(line, found), point) })
+
+  is_as_far_back(point_on(line, share), point)
 }
