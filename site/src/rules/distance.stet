@@ -1,6 +1,6 @@
 // What it means for two things to be some distance apart. Only the prover reads this file. It calls
 // nothing in geometry.stet, so that a slip there can't change the claims too.
-import ./geometry { Point, Segment }
+import ./geometry { Bounds, Outline, Point, Segment }
 
 // Rounding grows with the numbers, so the claims are about points within this many feet of the
 // site's middle, each way. The site itself ends at 1,500.
@@ -60,4 +60,56 @@ pub spec fn have_gap(one: Segment, other: Segment, gap: F64) -> Bool {
 
 spec fn passes(line: Segment, point: Point, gap: F64) -> Bool {
   any share: Share { gap == apart(point_on(line, share), point) }
+}
+
+pub spec fn is_in_box(box: Bounds, point: Point) -> Bool {
+  box.low.x <= point.x <= box.high.x and box.low.y <= point.y <= box.high.y
+}
+
+// A line due east from the point crosses this edge.
+pub spec fn is_due_east(edge: Segment, point: Point) -> Bool {
+  (edge.from.y > point.y) != (edge.to.y > point.y)
+    and point.x
+      < between(edge.from.x, edge.to.x, (point.y - edge.from.y) / (edge.to.y - edge.from.y))
+}
+
+// The box holds every corner, so it only settles a point that's within rounding of an edge.
+pub spec fn is_inside(outline: Outline, point: Point) -> Bool {
+  is_in_box(outline.bounds, point)
+    and outline.edges.count(edge => is_due_east(edge, point)) % 2 == 1
+}
+
+pub spec fn is_margin(feet: F64) -> Bool { 0.0 <= feet <= 100.0 }
+
+pub spec fn has_corners_in_reach(outline: Outline) -> Bool {
+  every corner in outline.corners { is_in_reach(corner) }
+}
+
+pub spec fn can_measure(one: Outline, other: Outline, margin: F64) -> Bool {
+  has_corners_in_reach(one) and has_corners_in_reach(other) and is_margin(margin)
+}
+
+// The line starts outside the outline, and never comes within `margin` of an edge.
+pub spec fn is_clear_of(outline: Outline, line: Segment, margin: F64) -> Bool {
+  not is_inside(outline, line.from)
+    and (every edge in outline.edges { stay_apart(edge, line, margin) })
+}
+
+// Neither has a corner inside the other, and their edges are at least `margin` apart all along.
+pub spec fn keep_clear(one: Outline, other: Outline, margin: F64) -> Bool {
+  (every edge in one.edges { is_clear_of(other, edge, margin) })
+    and (every corner in other.corners { not is_inside(one, corner) })
+}
+
+pub spec fn is_close_to(outline: Outline, line: Segment, margin: F64) -> Bool {
+  is_inside(outline, line.from)
+    or (any edge in outline.edges {
+      any gap: F64 { gap < margin and have_gap(edge, line, gap) }
+    })
+}
+
+// One has a corner inside the other, or their edges are less than `margin` apart somewhere.
+pub spec fn come_close(one: Outline, other: Outline, margin: F64) -> Bool {
+  (any edge in one.edges { is_close_to(other, edge, margin) })
+    or (any corner in other.corners { is_inside(one, corner) })
 }

@@ -3,11 +3,13 @@
 import math
 import ./distance {
   Share, apart, between, diagonal, has_ends_in_reach, is_in_reach, point_on, proved_reach, side,
-  stay_apart, have_gap,
+  stay_apart, have_gap, can_measure, come_close, has_corners_in_reach, is_clear_of, is_close_to,
+  is_due_east, is_in_box, is_inside, is_margin, keep_clear,
 }
 
 part proofs/nearest_point
 part proofs/nearest_pair
+part proofs/boxes
 
 pub data Point { x: F64, y: F64 }
 pub Point is vector
@@ -104,6 +106,10 @@ fn Segment.separates(self, other: Segment) -> Bool {
 pub data Bounds { low: Point, high: Point }
 
 pub fn Bounds.around(points: [Point]) -> Bounds {
+  claim if points.all(it => is_in_reach(it)) {
+    every point in points { is_in_box(result, point) }
+  }
+
   first = points.first() else Point(0.0, 0.0)
   var left = first.x, right = first.x, top = first.y, bottom = first.y
   for point in points {
@@ -144,26 +150,41 @@ pub type Outline {
   pub readonly edges: List<Segment>,
   pub readonly bounds: Bounds,
 }
+  claim @edges.size == @corners.size
+  claim every i, edge in @edges {
+    identical(edge.from, @corners[i]) and identical(edge.to, @corners[(i + 1) % @corners.size])
+  }
+  claim if @corners.all(it => is_in_reach(it)) {
+    every corner in @corners { is_in_box(@bounds, corner) }
+  }
 
 pub fn Outline.new(take corners: List<Point>) -> Outline {
+  claim identical(result.corners, corners)
+
   count = corners.size
   edges = List.filled_by(count, i => Segment { from: corners[i], to: corners[(i + 1) % count] })
   bounds = Bounds.around(corners)
   Outline { corners, edges, bounds }
 }
 
-pub fn Outline.has(self, point: Point) -> Bool { @bounds.has(point) and encloses(@edges, point) }
+pub fn Outline.has(self, point: Point) -> Bool {
+  claim result == is_inside(self, point)
+
+  @bounds.has(point) and encloses(@edges, point)
+}
 
 // A point is inside if a line due east from it crosses an odd number of edges.
 pub fn encloses(edges: [Segment], point: Point) -> Bool {
-  var is_inside = false
+  claim result == (edges.count(edge => is_due_east(edge, point)) % 2 == 1)
+
+  var is_odd = false
   for edge in edges {
     if (edge.from.y > point.y) == (edge.to.y > point.y) { continue }
     share = (point.y - edge.from.y) / (edge.to.y - edge.from.y)
-    if point.x < edge.from.mix(edge.to, share).x { is_inside = not is_inside }
+    if point.x < edge.from.mix(edge.to, share).x { is_odd = not is_odd }
   }
 
-  is_inside
+  is_odd
 }
 
 pub fn Outline.distance_to_edge(self, point: Point) -> F64 {
@@ -174,11 +195,29 @@ pub fn Outline.distance_to_edge(self, point: Point) -> F64 {
 
 // Whether any part of the line is inside, or less than `margin` outside.
 pub fn Outline.is_near(self, line: Segment, margin: F64) -> Bool {
+  spec is_covered = has_corners_in_reach(self) and has_ends_in_reach(line) and is_margin(margin)
+  claim if is_covered {
+    if result { is_close_to(self, line, margin) } else { is_clear_of(self, line, margin) }
+  }
+
+  proof if is_covered and not @bounds.is_near(line.bounds(), margin) {
+    far_box_is_clear(self, line, line.bounds(), margin)
+  }
+
   @bounds.is_near(line.bounds(), margin)
     and (@has(line.from) or @edges.any(edge => edge.gap_to(line) < margin))
 }
 
 pub fn Outline.comes_within(self, other: Outline, margin: F64) -> Bool {
+  spec is_covered = can_measure(self, other, margin)
+  claim if is_covered {
+    if result { come_close(self, other, margin) } else { keep_clear(self, other, margin) }
+  }
+
+  proof if is_covered and not @bounds.is_near(other.bounds, margin) {
+    far_boxes_keep_clear(self, other, margin)
+  }
+
   @bounds.is_near(other.bounds, margin)
     and (@edges.any(edge => other.is_near(edge, margin)) or other.corners.any(it => @has(it)))
 }

@@ -49,3 +49,52 @@ test "lines that cross, touch or overlap have no gap, and ones that only point a
   other = Segment { from, to }
   expect line.gap_to(other) == gap and other.gap_to(line) == gap
 }
+
+type Few = Int where 0 <= it <= 12
+type Triangle = [(Few, Few); 3]
+
+// Twice the area of a triangle, which is positive if it goes clockwise.
+fn turning(a: (Int, Int), b: (Int, Int), c: (Int, Int)) -> Int {
+  (b.0 - a.0) * (c.1 - a.1) - (b.1 - a.1) * (c.0 - a.0)
+}
+
+// Two convex shapes are as far apart as their shadows are, in the direction where that's greatest.
+fn widest_shadow_gap(one: [Point], other: [Point]) -> F64 {
+  var widest = 0.0
+  for tenth in 0..3600 {
+    (across, down) =
+      ((F64(tenth) / 10.0).to_radians().cos(), (F64(tenth) / 10.0).to_radians().sin())
+    start = other.map(it => it.x * across + it.y * down).min() else panic("no corners")
+    end = one.map(it => it.x * across + it.y * down).max() else panic("no corners")
+    widest = max(widest, start - end)
+  }
+
+  widest
+}
+
+test "two triangles come within just the gap between their shadows" (
+  one: Triangle,
+  other: Triangle,
+  east: Few,
+  south: Few,
+) {
+  a = Outline(one.map(((x, y)) => Point(F64(x), F64(y))))
+  b = Outline(other.map(((x, y)) => Point(F64(x + east), F64(y + south))))
+  gap = widest_shadow_gap(a.corners, b.corners)
+  expect a.comes_within(b, gap + 0.03) and b.comes_within(a, gap + 0.03)
+  if gap > 0.001 {
+    expect not a.comes_within(b, gap - 0.001) and not b.comes_within(a, gap - 0.001)
+  }
+}
+
+test "a triangle has the points that are on the same side of all its edges" (corners: Triangle) {
+  shape = Outline(corners.map(((x, y)) => Point(F64(x), F64(y))))
+  for x in -1..=13 {
+    for y in -1..=13 {
+      sides = [0, 1, 2].map(i => turning(corners[i], corners[(i + 1) % 3], (x, y)))
+      if sides.has(0) { continue }
+      expect shape.has(Point(F64(x), F64(y)))
+        == (sides.all(it => it > 0) or sides.all(it => it < 0))
+    }
+  }
+}
