@@ -93,8 +93,8 @@ pub fn Pose.rectangle(self, ahead: F64, behind: F64, width: F64) -> List<Point> 
   [front - side, front + side, rear + side, rear - side]
 }
 
-pub fn Measurements.body(self, pose: Pose) -> List<Point> {
-  pose.rectangle(@wheelbase + @nose, @tail(), @width)
+pub fn Measurements.body(self, pose: Pose, spare: F64 = 0.0) -> List<Point> {
+  pose.rectangle(@wheelbase + @nose + spare, @tail() + spare, @width + 2.0 * spare)
 }
 
 pub fn Measurements.wheels(self, pose: Pose) -> List<Point> {

@@ -44,3 +44,21 @@ pub fn standoff() -> Plan {
     straight("2", 200.0, 36.0, 20.0),
   ])
 }
+
+pub type Percent = Int where 0 <= it <= 100
+
+fn part_way(low: F64, high: F64, percent: Percent) -> F64 {
+  min(low + (high - low) * F64(percent) / 100.0, high).round()
+}
+
+// Any bus that can be entered, in whole feet. Each percentage picks from one measurement's range.
+pub fn build_from(picks: [Percent; 5]) -> bus.Build {
+  (wheelbase, nose) = (part_way(8.0, 35.0, picks[0]), part_way(1.0, 12.0, picks[1]))
+  bus.Measurements {
+    length: part_way(max(wheelbase + nose + 1.0, 15.0), 60.0, picks[2]),
+    width: part_way(6.0, 9.0, picks[3]),
+    wheelbase,
+    nose,
+    turn_radius: part_way(wheelbase + 4.0, 100.0, picks[4]),
+  }
+}

@@ -26,8 +26,9 @@ fn traces_of(rectangles: [List<Point>]) -> List<List<Point>> {
 // The body before and after a step, and what its outer corners pass over in between. In a turn
 // that's a slight hourglass, with its waist at the rear axle.
 fn patch(build: Build, from: Pose, to: Pose) -> Outline {
-  (before, after) = (build.body(from), build.body(to))
-  waist = build.wheels(from.mix(to, 0.5))
+  spare = bulge(build, from, to)
+  (before, after) = (build.body(from, spare: spare), build.body(to, spare: spare))
+  waist = from.mix(to, 0.5).rectangle(0.0, 0.0, build.width + 2.0 * spare)
   Outline(
     if to.heading < from.heading {
       [after[0], after[1], before[1], waist[2], after[2], before[2], before[3], waist[3]]
@@ -35,6 +36,13 @@ fn patch(build: Build, from: Pose, to: Pose) -> Outline {
       [before[0], after[0], after[1], waist[2], before[2], before[3], after[3], waist[3]]
     }
   )
+}
+
+// The body moves on arcs and a patch has straight edges, so it's made this much larger all round.
+// For an ordinary bus in its tightest turn, that's about a quarter of an inch.
+fn bulge(build: Build, from: Pose, to: Pose) -> F64 {
+  turn = (to.heading - from.heading).abs()
+  turn * (2.0 * from.at.distance_to(to.at) + turn * build.length) / 8.0
 }
 
 pub fn Sweep.comes_within(self, obstacle: Outline, margin: F64) -> Bool {

@@ -1,4 +1,5 @@
 import ./ground { rectangle }
+import ./lots { Percent, build_from }
 import ./route
 
 // It reaches 28 ft ahead of its rear axle, and 12 ft behind.
@@ -82,4 +83,57 @@ test "a step's patch covers the body all through that step, whichever way it tur
       expect covered.has(point) or covered.distance_to_edge(point) < 0.02
     }
   }
+}
+
+// Where a bus that starts at (0, 0) is after turning about (0, radius). Both are negative for a
+// left turn.
+fn turned(radius: F64, heading: F64) -> Pose {
+  Pose { at: Point(radius * heading.sin(), radius * (1.0 - heading.cos())), heading }
+}
+
+test "a long tail can't swing through something in the middle of a step" {
+  build: Build = bus.Measurements {
+    length: 60.0,
+    width: 9.0,
+    wheelbase: 8.0,
+    nose: 1.0,
+    turn_radius: 12.0,
+  }
+
+  poses = route.Route.accept(build, [turned(5.0, 0.0), turned(5.0, 0.16)]).poses
+  tail = build.body(turned(5.0, 0.08))[3]
+  expect Sweep(build, poses).comes_within(Outline([tail]), 0.1)
+}
+
+test "any bus's patch covers its body all through a step, and little more" (
+  picks: [Percent; 5],
+  slack: Percent,
+  is_left: Bool,
+  is_long: Bool,
+) {
+  build = build_from(picks)
+  radius = (bus.pivot_radius(build) + F64(slack)) * if is_left { -1.0 } else { 1.0 }
+
+  // A path that has just one step can make it half as long again.
+  step = if is_long { 2.25 } else { 1.5 }
+  turn = radius.sign() * step / radius.hypot(build.wheelbase)
+  covered = patch(build, turned(radius, 0.0), turned(radius, turn))
+  bodies = List.filled_by(201, i => Outline(build.body(turned(radius, turn * F64(i) / 200.0))))
+  for i in 0..=200 by 20 {
+    for point in points_around(bodies[i], 40) { expect gap_to(covered, point) < 1e-6 }
+  }
+
+  // That's about an inch for an ordinary bus in its tightest turn.
+  excess = turn.abs() * (step + 10.0 * turn.abs())
+  for point in points_around(covered, 4) { expect bodies.any(it => gap_to(it, point) < excess) }
+}
+
+fn points_around(outline: Outline, per_edge: Size) -> List<Point> {
+  outline.edges.flat_map(
+    edge => List.filled_by(per_edge, i => edge.from.mix(edge.to, F64(i) / F64(per_edge)))
+  )
+}
+
+fn gap_to(outline: Outline, point: Point) -> F64 {
+  if outline.has(point) { 0.0 } else { outline.distance_to_edge(point) }
 }
