@@ -87,13 +87,36 @@ pub fn Pose.mix(self, other: Pose, share: F64) -> Pose {
 // The corners of a rectangle that lies along the bus: front left, front right, rear right and rear
 // left.
 pub fn Pose.rectangle(self, ahead: F64, behind: F64, width: F64) -> List<Point> {
-  along = Point.toward(@heading)
-  side = along.to_right() * (width / 2.0)
-  (front, rear) = (@at + along * ahead, @at - along * behind)
-  [front - side, front + side, rear + side, rear - side]
+  (along, half) = (Point.toward(@heading), width / 2.0)
+  (front, rear) = (@at + along * ahead, @at + along * -behind)
+  (left, right) = (along.to_right() * -half, along.to_right() * half)
+  [front + left, front + right, rear + right, rear + left]
+}
+
+// The point that's so many feet ahead of the middle of the rear axle, and so many to its right.
+pub spec fn place(pose: Pose, ahead: F64, right: F64) -> Point {
+  Point {
+    x: pose.at.x + pose.heading.cos() * ahead + -pose.heading.sin() * right,
+    y: pose.at.y + pose.heading.sin() * ahead + pose.heading.cos() * right,
+  }
+}
+
+// The body that was entered, with `spare` feet more all round.
+pub spec fn corners_of(build: Measurements, pose: Pose, spare: F64) -> [Point] {
+  front = build.wheelbase + build.nose + spare
+  rear = -(build.length - build.wheelbase - build.nose + spare)
+  half = (build.width + 2.0 * spare) / 2.0
+  [
+    place(pose, front, -half),
+    place(pose, front, half),
+    place(pose, rear, half),
+    place(pose, rear, -half),
+  ]
 }
 
 pub fn Measurements.body(self, pose: Pose, spare: F64 = 0.0) -> List<Point> {
+  claim identical(result, corners_of(self, pose, spare))
+
   pose.rectangle(@wheelbase + @nose + spare, @tail() + spare, @width + 2.0 * spare)
 }
 

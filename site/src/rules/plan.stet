@@ -21,9 +21,17 @@ pub fn Bus.new(take name: Name, build: Build, middle: Point, heading: F64) -> Bu
   placed
 }
 
-pub fn Bus.pose(self) -> Pose { Pose { at: @at, heading: @heading } }
+pub fn Bus.pose(self) -> Pose {
+  claim identical(result.at, @at) and identical(result.heading, @heading)
 
-pub fn Bus.outline(self) -> Outline { Outline(@build.body(@pose())) }
+  Pose { at: @at, heading: @heading }
+}
+
+pub fn Bus.outline(self) -> Outline {
+  claim identical(result.corners, bus.corners_of(@build, @pose(), 0.0))
+
+  Outline(@build.body(@pose()))
+}
 
 pub fn Bus.middle(self) -> Point { @build.middle(@pose()) }
 

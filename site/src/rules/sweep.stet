@@ -1,5 +1,6 @@
 // The ground that a bus's body passes over, and what it meets there.
-import ./bus { Build, Pose }
+import ./bus { Build, Pose, corners_of, place }
+import ./distance { can_measure, come_close, keep_clear }
 import ./geometry { Outline, Point }
 import ./ground { Curb, Ground }
 
@@ -11,7 +12,56 @@ pub type Sweep {
   pub readonly wheels: List<List<Point>>,
 }
 
+// There's a patch for the bus where it stands, and then one for each of its steps.
+pub spec fn is_sweep_of(build: Build, poses: [Pose], swept: Sweep) -> Bool {
+  swept.patches.size == poses.size
+    and (every i, covered in swept.patches {
+      is_patch_of(build, poses[max(i, 1) - 1], poses[i], covered)
+    })
+}
+
+// It goes clockwise along the front bumper after the step, in to the waist, along the rear bumper
+// before the step, and back. On the outside of the turn, it takes in both places of each corner.
+pub spec fn is_patch_of(build: Build, from: Pose, to: Pose, covered: Outline) -> Bool {
+  opaque
+
+  spare = bulge(build, from, to)
+  (before, after) = (corners_of(build, from, spare), corners_of(build, to, spare))
+  halfway = Pose {
+    at: from.at + (to.at - from.at) * 0.5,
+    heading: from.heading + (to.heading - from.heading) * 0.5,
+  }
+
+  half = (build.width + 2.0 * spare) / 2.0
+  (left, right) = (place(halfway, 0.0, -half), place(halfway, 0.0, half))
+  if to.heading < from.heading {
+    identical(covered.corners, [
+      after[0],
+      after[1],
+      before[1],
+      right,
+      after[2],
+      before[2],
+      before[3],
+      left,
+    ])
+  } else {
+    identical(covered.corners, [
+      before[0],
+      after[0],
+      after[1],
+      right,
+      before[2],
+      before[3],
+      after[3],
+      left,
+    ])
+  }
+}
+
 pub fn Sweep.new(build: Build, poses: [Pose]) -> Sweep {
+  claim is_sweep_of(build, poses, result)
+
   Sweep {
     patches: List.filled_by(poses.size, i => patch(build, poses[max(i, 1) - 1], poses[i])),
     corners: traces_of(poses.map(pose => build.body(pose))),
@@ -26,14 +76,16 @@ fn traces_of(rectangles: [List<Point>]) -> List<List<Point>> {
 // The body before and after a step, and what its outer corners pass over in between. In a turn
 // that's a slight hourglass, with its waist at the rear axle.
 fn patch(build: Build, from: Pose, to: Pose) -> Outline {
+  claim is_patch_of(build, from, to, result)
+
   spare = bulge(build, from, to)
   (before, after) = (build.body(from, spare: spare), build.body(to, spare: spare))
   waist = from.mix(to, 0.5).rectangle(0.0, 0.0, build.width + 2.0 * spare)
   Outline(
     if to.heading < from.heading {
-      [after[0], after[1], before[1], waist[2], after[2], before[2], before[3], waist[3]]
+      [after[0], after[1], before[1], waist[1], after[2], before[2], before[3], waist[0]]
     } else {
-      [before[0], after[0], after[1], waist[2], before[2], before[3], after[3], waist[3]]
+      [before[0], after[0], after[1], waist[1], before[2], before[3], after[3], waist[0]]
     }
   )
 }
@@ -41,11 +93,31 @@ fn patch(build: Build, from: Pose, to: Pose) -> Outline {
 // The body moves on arcs and a patch has straight edges, so it's made this much larger all round.
 // For an ordinary bus in its tightest turn, that's about a quarter of an inch.
 fn bulge(build: Build, from: Pose, to: Pose) -> F64 {
+  claim not (result < 0.0)
+
   turn = (to.heading - from.heading).abs()
   turn * (2.0 * from.at.distance_to(to.at) + turn * build.length) / 8.0
 }
 
+pub spec fn passes_clear(swept: Sweep, obstacle: Outline, margin: F64) -> Bool {
+  every covered in swept.patches {
+    if can_measure(covered, obstacle, margin) { keep_clear(covered, obstacle, margin) }
+  }
+}
+
+pub spec fn passes_close(swept: Sweep, obstacle: Outline, margin: F64) -> Bool {
+  any covered in swept.patches {
+    if can_measure(covered, obstacle, margin) { come_close(covered, obstacle, margin) }
+  }
+}
+
 pub fn Sweep.comes_within(self, obstacle: Outline, margin: F64) -> Bool {
+  claim if result {
+    passes_close(self, obstacle, margin)
+  } else {
+    passes_clear(self, obstacle, margin)
+  }
+
   @patches.any(it => it.comes_within(obstacle, margin))
 }
 
