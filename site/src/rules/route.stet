@@ -1,5 +1,6 @@
 // How a bus moves along a path, and the rule that no accepted path turns tighter than its bus can.
 import ./bus { Build, Pose, pivot_radius }
+import ./distance { apart }
 import ./geometry { Point }
 
 // A drive is worked out in steps of about this many feet, measured at the front axle.
@@ -8,25 +9,33 @@ pub const step_length = 1.5
 // An accepted path. Only this file can make one. The poses are the ones that are drawn and swept.
 pub type Route { pub readonly build: Build, pub readonly poses: List<Pose> }
   claim every i in 1..@poses.size { is_within_lock(@build, @poses[i - 1], @poses[i]) }
+  claim every i in 1..@poses.size { is_forward(@poses[i - 1], @poses[i]) }
 
 // To turn through an angle, a bus has to cover at least that much of its tightest circle.
 pub spec fn is_within_lock(build: Build, from: Pose, to: Pose) -> Bool {
-  (to.heading - from.heading).abs() * pivot_radius(build) <= from.at.distance_to(to.at)
+  (to.heading - from.heading).abs() * pivot_radius(build) <= apart(from.at, to.at)
 }
 
 // School buses don't back up where there are children.
-spec fn is_forward(from: Pose, to: Pose) -> Bool {
-  (to.at - from.at).dot(Point.toward(from.heading)) > 0.0
+pub spec fn is_forward(from: Pose, to: Pose) -> Bool {
+  (to.at.x - from.at.x) * from.heading.cos() + (to.at.y - from.at.y) * from.heading.sin() > 0.0
+}
+
+pub spec fn can_step(build: Build, from: Pose, to: Pose) -> Bool {
+  is_within_lock(build, from, to) and is_forward(from, to)
+}
+
+// The rear axle is one wheelbase straight behind this point.
+pub spec fn has_front_axle_at(build: Build, pose: Pose, point: Point) -> Bool {
+  identical(pose.at.x, point.x - pose.heading.cos() * build.wheelbase)
+    and identical(pose.at.y, point.y - pose.heading.sin() * build.wheelbase)
 }
 
 // `reached` is how many of the poses the bus gets through.
 pub data TooTight { reached: Size }
 
 pub fn Route.accept(build: Build, take poses: List<Pose>) -> Route {
-  claim succeeds == (every i in 1..poses.size {
-    is_within_lock(build, poses[i - 1], poses[i]) and is_forward(poses[i - 1], poses[i])
-  })
-
+  claim succeeds == (every i in 1..poses.size { can_step(build, poses[i - 1], poses[i]) })
   claim if succeeds {
     identical(result.build, build) and identical(result.poses, poses)
   }
@@ -50,6 +59,8 @@ pub fn Route.accept(build: Build, take poses: List<Pose>) -> Route {
 pub fn Route.as_far_as_possible(build: Build, poses: [Pose]) -> Route {
   claim identical(result.build, build) and min(poses.size, 1) <= result.poses.size <= poses.size
   claim every i, pose in result.poses { identical(pose, poses[i]) }
+  spec reached = result.poses.size
+  claim if reached < poses.size { not can_step(build, poses[reached - 1], poses[reached]) }
 
   Route.accept(build, poses) catch stop {
     Route.accept(build, poses[..stop.reached]) catch _ { panic("these steps have just passed") }
@@ -60,6 +71,7 @@ pub fn Route.as_far_as_possible(build: Build, poses: [Pose]) -> Route {
 // track's first point is where that axle starts.
 pub fn follow(build: Build, start: Pose, track: [Point]) -> List<Pose> {
   claim result.size == max(track.size, 1) and identical(result[0], start)
+  claim every i in 1..track.size { has_front_axle_at(build, result[i], track[i]) }
 
   var poses: List<Pose> = [start]
   for i in 1..track.size { poses.push(steer_to(build, poses[i - 1], track[i])) }

@@ -1,3 +1,5 @@
+import ./lots { Percent, build_from }
+
 // Its rear axle can follow a circle of 28 ft.
 const sample: Build = bus.Measurements {
   length: 40.0,
@@ -10,14 +12,14 @@ const sample: Build = bus.Measurements {
 const start = Pose { at: Point(0.0, 0.0), heading: 0.0 }
 
 // The front axle goes round `center`, which is to the right if its y is positive.
-fn circling(center: Point, steps: Int) -> List<Pose> {
-  spoke = sample.front_axle(start) - center
+fn circling(center: Point, steps: Int, build: Build = sample) -> List<Pose> {
+  spoke = build.front_axle(start) - center
   step = center.y.sign() * step_length / spoke.length()
   track = List.filled_by(
     steps,
     i => center + Point.toward(spoke.angle() + F64(i) * step) * spoke.length(),
   )
-  follow(sample, start, track)
+  follow(build, start, track)
 }
 
 test "a turn just wider than the tightest is accepted, and one just tighter isn't" {
@@ -50,4 +52,38 @@ test "behind a straight pull, the bus lines up as a tractrix does" {
 test "a bus doesn't back up" {
   track = [Point(24.0, 0.0), Point(25.5, 0.0), Point(24.0, 0.0)]
   expect Route.accept(sample, follow(sample, start, track)) fails TooTight { reached: 2 }
+}
+
+test "on any track, the rear wheels roll the way they point and never slide" (
+  picks: [Percent; 5],
+  bends: List<i8>,
+) {
+  build = build_from(picks)
+  var track: List<Point> = [Point(build.wheelbase, 0.0)], course = 0.0
+  for bend in bends {
+    course += F64(bend) / 200.0
+    track.push(track[track.size - 1] + Point(course.cos(), course.sin()) * step_length)
+  }
+
+  // On an arc, the chord runs halfway between the headings at its ends.
+  poses = follow(build, start, track)
+  for i in 1..track.size {
+    (rolled, halfway) =
+      (poses[i].at - poses[i - 1].at, (poses[i].heading + poses[i - 1].heading) / 2.0)
+    expect (rolled.y * halfway.cos() - rolled.x * halfway.sin()).abs() < 1e-9
+  }
+}
+
+test "any bus is accepted on a circle just wider than its tightest, and refused just inside it" (
+  picks: [Percent; 5],
+  is_left: Bool,
+) {
+  build = build_from(picks)
+  for extra in [0.2, -0.01] {
+    // The outer front wheel is on this circle, whose center is in line with the rear axle.
+    radius = build.turn_radius + extra
+    aside = (radius * radius - build.wheelbase * build.wheelbase).sqrt() - build.width / 2.0
+    poses = circling(Point(0.0, if is_left { -aside } else { aside }), 60, build: build)
+    expect Route.as_far_as_possible(build, poses).poses.size == if extra > 0.0 { 60 } else { 1 }
+  }
 }
