@@ -113,3 +113,16 @@ pub spec fn come_close(one: Outline, other: Outline, margin: F64) -> Bool {
   (any edge in one.edges { is_close_to(other, edge, margin) })
     or (any corner in other.corners { is_inside(one, corner) })
 }
+
+// Rounding adds up along a line, so the claims about one stop at this many corners.
+pub spec fn can_walk(line: [Point]) -> Bool {
+  line.size <= 20_000 and (every corner in line { is_in_reach(corner) })
+}
+
+pub spec fn takes_short_steps(points: [Point], most: F64) -> Bool {
+  every n in 1..points.size { apart(points[n - 1], points[n]) <= most }
+}
+
+pub spec fn passes_by(points: [Point], spot: Point, within: F64) -> Bool {
+  any point in points { apart(point, spot) <= within }
+}

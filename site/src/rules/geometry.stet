@@ -3,13 +3,16 @@
 import math
 import ./distance {
   Share, apart, between, diagonal, has_ends_in_reach, is_in_reach, point_on, proved_reach, side,
-  stay_apart, have_gap, can_measure, come_close, has_corners_in_reach, is_clear_of, is_close_to,
-  is_due_east, is_in_box, is_inside, is_margin, keep_clear,
+  stay_apart, have_gap, can_measure, can_walk, passes_by, takes_short_steps, come_close,
+  has_corners_in_reach, is_clear_of, is_close_to, is_due_east, is_in_box, is_inside, is_margin,
+  keep_clear,
 }
 
 part proofs/nearest_point
 part proofs/nearest_pair
 part proofs/boxes
+part proofs/walking
+part proofs/even_steps
 
 pub data Point { x: F64, y: F64 }
 pub Point is vector
@@ -223,6 +226,8 @@ pub fn Outline.comes_within(self, other: Outline, margin: F64) -> Bool {
 }
 
 pub fn length_along(line: [Point]) -> F64 {
+  claim if line.size > 0 { identical(result, along(line, line.size - 1)) }
+
   var length = 0.0
   for i in 1..line.size { length += line[i - 1].distance_to(line[i]) }
   length
@@ -230,21 +235,53 @@ pub fn length_along(line: [Point]) -> F64 {
 
 // Points along a line at equal steps of about `step`, including both of its ends.
 pub fn space_evenly(line: [Point], step: F64) -> List<Point> {
+  claim if line.size > 0 { result.size > 0 and identical(result[0], line[0]) }
+  claim if result.size > 1 {
+    line.size > 1 and identical(result[result.size - 1], line[line.size - 1])
+  }
+
+  claim if can_walk(line) and 1.0 <= step <= 10.0 and line.size > 1 and result.size <= 1_000_000 {
+    takes_short_steps(result, 1.5 * step + 0.25)
+      and (every corner in line { passes_by(result, corner, 0.75 * step + 0.25) })
+  }
+
   if line.size < 2 { return line }
   length = length_along(line)
   count = (length / step).round().to_int_clamped(0, 1_000_000)
   var points: List<Point> = [line[0]]
   var next = 1, passed = 0.0
+  proof if can_walk(line) { ends_are_stops(line) }
+  proof if can_walk(line) and count > 0 { goals_grow(length, 0, count) }
   for n in 1..count {
+    invariant points.size == n and identical(points[0], line[0])
+    invariant 1 <= next < line.size and identical(passed, along(line, next - 1))
+    invariant if can_walk(line) { passed <= length * F64(n) / F64(count) or count == 0 }
+    invariant if can_walk(line) {
+      every done, point in points { is_stop(line, point, goal_of(length, done, count)) }
+    }
+
     goal = length * F64(n) / F64(count)
     while passed + line[next - 1].distance_to(line[next]) < goal {
+      invariant 1 <= next <= line.size and identical(passed, along(line, next - 1))
+      invariant if can_walk(line) { passed <= goal }
+
       passed += line[next - 1].distance_to(line[next])
       next += 1
+    }
+
+    proof if can_walk(line) {
+      stop_is_on_edge(line, next, goal)
+      goals_grow(length, n, count)
     }
 
     points.push(line[next - 1] + (line[next] - line[next - 1]).unit() * (goal - passed))
   }
 
   if count > 0 { points.push(line[line.size - 1]) }
+  proof if can_walk(line) and 1.0 <= step <= 10.0 and count < 1_000_000 {
+    count_is_enough(length, step)
+    spacing_keeps_close(line, points, step)
+  }
+
   points
 }
