@@ -1,8 +1,11 @@
 // A path is a few waypoints for the front axle. This file joins them into a smooth track, and finds
 // waypoints for a line that was drawn by hand. Only Route.accept says whether a path can be driven.
 import ./bus { Build, Pose }
+import ./distance { Share, is_in_reach, passes_by, takes_short_steps }
 import ./geometry { Point, Segment, shortest_turn, space_evenly }
 import ./route { Route, step_length }
+
+part proofs/curve
 
 // How far along a drawn line the driver looks, in feet. It smooths out an unsteady hand.
 const look_ahead = 7.0
@@ -13,23 +16,98 @@ const spare_radius = 1.2
 // How far the smooth track may stray from where the driver went, in feet.
 const most_stray = 0.5
 
+// The track starts at the front axle and ends at the last waypoint. On the way it passes every
+// waypoint, in steps that are too short to hide a turn. A track of one point is no path at all.
+pub spec fn is_track_of(build: Build, start: Pose, waypoints: [Point], points: [Point]) -> Bool {
+  opaque
+
+  axle = Point {
+    x: start.at.x + start.heading.cos() * build.wheelbase,
+    y: start.at.y + start.heading.sin() * build.wheelbase,
+  }
+
+  points.size > 0
+    and identical(points[0], axle)
+    and (points.size == 1
+      or (waypoints.size > 0 and identical(points[points.size - 1], waypoints[waypoints.size - 1])))
+    and (if is_ordinary(axle, waypoints) and points.size <= 1_000_000 {
+      takes_short_steps(points, 2.5)
+        and (every waypoint in waypoints { passes_by(points, waypoint, 1.375) })
+    })
+}
+
+// Rounding adds up along a path, so distances are only claimed for one of these.
+spec fn is_ordinary(axle: Point, waypoints: [Point]) -> Bool {
+  is_near_site(axle)
+    and waypoints.size <= 300
+    and (every waypoint in waypoints { is_near_site(waypoint) })
+}
+
+spec fn is_near_site(point: Point) -> Bool { point.x.abs() <= 2000.0 and point.y.abs() <= 2000.0 }
+
 // Where the front axle is at each step, from the bay to the last waypoint.
 pub fn track(build: Build, start: Pose, waypoints: [Point]) -> List<Point> {
+  claim result.size > 0 and is_track_of(build, start, waypoints, result)
+
   var knots: List<Point> = [build.front_axle(start)]
   knots.extend(waypoints)
+  prove every i, waypoint in waypoints { identical(knots[i + 1], waypoint) }
+  space_evenly(curve_through(knots), step_length)
+}
+
+fn curve_through(knots: [Point]) -> List<Point> {
+  require knots.size > 0
+  claim knots.size <= result.size <= 1 + 64 * (knots.size - 1)
+  claim identical(result[0], knots[0]) and identical(result[result.size - 1], knots[knots.size - 1])
+  claim every knot in knots {
+    any point in result { identical(point, knot) }
+  }
+
+  spec is_covered = every knot in knots { is_near_site(knot) }
+  claim if is_covered {
+    every point in result { is_in_reach(point) }
+  }
+
   last = knots.size - 1
   var curve: List<Point> = [knots[0]]
   for i in 0..last {
-    (from, to) = (knots[i], knots[i + 1])
-    leaving = control_point(knots[max(i - 1, 0)], from, to)
-    arriving = control_point(knots[min(i + 2, last)], to, from)
-    pieces = from.distance_to(to).to_int_clamped(8, 64)
-    for n in 1..=pieces {
-      curve.push(bezier(from, leaving, arriving, to, F64(n) / F64(pieces)))
+    invariant i + 1 <= curve.size <= 1 + 64 * i
+    invariant identical(curve[0], knots[0]) and identical(curve[curve.size - 1], knots[i])
+    invariant every done in 0..=i {
+      any point in curve { identical(point, knots[done]) }
     }
+
+    invariant if is_covered {
+      every point in curve { is_in_reach(point) }
+    }
+
+    curve.extend(
+      bend_between(knots[max(i - 1, 0)], knots[i], knots[i + 1], knots[min(i + 2, last)])
+    )
+    curve.push(knots[i + 1])
   }
 
-  space_evenly(curve, step_length)
+  curve
+}
+
+// The curve's points between `from` and `to`, without those two.
+fn bend_between(before: Point, from: Point, to: Point, after: Point) -> List<Point> {
+  claim result.size < 64
+  spec is_covered =
+    is_near_site(before) and is_near_site(from) and is_near_site(to) and is_near_site(after)
+  claim if is_covered {
+    every point in result { is_in_reach(point) }
+  }
+
+  (leaving, arriving) = (control_point(before, from, to), control_point(after, to, from))
+  pieces = from.distance_to(to).to_int_clamped(8, 64)
+  var points = List<Point>()
+  for n in 1..pieces {
+    proof if is_covered { curve_stays_in_reach(before, from, to, after, n, pieces) }
+    points.push(bezier(from, leaving, arriving, to, F64(n) / F64(pieces)))
+  }
+
+  points
 }
 
 // A short neighbor limits the reach, so that a long straight doesn't bulge beside a tight corner.

@@ -44,3 +44,17 @@ test "any scribble becomes a path that the bus can drive" (
   build = model.build()
   expect can_drive(fit(build, start, sketch), build: build)
 }
+
+test "any track passes its waypoints in the order that they're listed" (spots: List<(i8, i8)>) {
+  waypoints = spots.map(((x, y)) => Point(F64(x), F64(y)))
+  points = track(conventional, start, waypoints)
+  var step = 0
+  for waypoint in waypoints {
+    step += points[step..].find_where(it => it.distance_to(waypoint) <= 1.125)
+      else panic("it's missed")
+  }
+
+  // It doesn't wander, either.
+  straight = geometry.length_along([points[0]] + waypoints)
+  expect geometry.length_along(points) <= 1.4 * straight
+}
