@@ -1,7 +1,8 @@
 // The sentences and figures that the page and the printed sheet share.
 import ./rules/plan { Plan }
-import ./rules/review { Refusal, Review }
+import ./rules/review { Review }
 import ./rules/sweep { Danger }
+import ./rules/trip { Refusal }
 
 pub fn feet(length: F64) -> Text { "{length.round_to(1)} ft" }
 

@@ -3,7 +3,7 @@ import ../rules/bus { Pose }
 import ../rules/geometry { Point }
 import ../rules/ground { Ground }
 import ../rules/plan { Plan }
-import ../rules/review { Trip }
+import ../rules/trip { Trip }
 import ../words
 import ./pins { Callout }
 import ./svg

@@ -87,7 +87,20 @@ fn Region.has(self, point: Point) -> Bool {
 // The regions are in order from the bottom up.
 pub type Ground { pub readonly regions: List<Region> }
 
+spec fn is_region_of(shape: Shape, region: Region) -> Bool {
+  region.surface == shape.surface and identical(region.outline, shape.outline())
+}
+
 pub fn Ground.new(shapes: [Shape]) -> Ground {
+  // No shape is lost, and none is made up.
+  claim every shape in shapes {
+    any region in result.regions { is_region_of(shape, region) }
+  }
+
+  claim every region in result.regions {
+    any shape in shapes { is_region_of(shape, region) }
+  }
+
   regions = List.filled_by(shapes.size, i => Region(i, shapes[i]))
   Ground { regions: regions.sorted_by(region => region.surface.layer) }
 }

@@ -74,10 +74,6 @@ pub fn Plan.unused_name(self) -> Name {
   "{number}"
 }
 
-pub fn Plan.is_at_exit(self, point: Point) -> Bool {
-  @exits.any(exit => exit.distance_to(point) <= exit_radius)
-}
-
 pub fn Plan.bounds(self) -> Bounds {
   var points: List<Point> = [@mark]
   for shape in @shapes { points.extend(shape.outline().corners) }

@@ -1,55 +1,9 @@
 // Checks a whole plan: which paths are accepted, who blocks whom, and in what order buses can go.
-import ./geometry { Point }
 import ./ground { Ground }
 import ./order
-import ./path
-import ./plan { Bus, Plan }
-import ./route { Route, is_within_lock }
-import ./sweep { Hazard, Sweep }
+import ./plan { Plan }
+import ./trip { Trip, is_drivable, trip_of }
 import ./waiting { is_circle, is_workable }
-
-// `too_tight` has the place where the bus runs out of steering.
-pub type Refusal = no_path | too_tight(Point) | hits_building | misses_exit
-
-// One bus's way out. `track` is the path as it's drawn, and `route` is as much of that as the bus
-// can drive. The path is accepted if there's no `refusal`.
-pub data Trip {
-  track: List<Point>,
-  route: Route,
-  sweep: Sweep,
-  hazards: List<Hazard>,
-  refusal: Refusal?,
-}
-
-// The route is the whole of the path, from the bus's own bay, and never turns tighter than it can.
-spec fn is_drivable(parked: Bus, trip: Trip) -> Bool {
-  poses = trip.route.poses
-  poses.size == trip.track.size
-    and poses.size > 0
-    and poses[0] == parked.pose()
-    and (every i in 1..poses.size { is_within_lock(parked.build, poses[i - 1], poses[i]) })
-}
-
-pub fn trip_of(parked: Bus, layout: Plan, site: Ground) -> Trip {
-  claim if result.refusal is none { is_drivable(parked, result) }
-
-  track = path.track(parked.build, parked.pose(), parked.waypoints)
-  driven = Route.as_far_as_possible(parked.build, route.follow(parked.build, parked.pose(), track))
-  swept = Sweep(parked.build, driven.poses)
-  refusal: Refusal? = if track.size < 2 {
-    :no_path
-  } else if driven.poses.size < track.size {
-    :too_tight(track[driven.poses.size])
-  } else if swept.hits_building(site) {
-    :hits_building
-  } else if not layout.is_at_exit(track[track.size - 1]) {
-    :misses_exit
-  } else {
-    none
-  }
-
-  Trip { track, route: driven, hazards: swept.hazards(site), sweep: swept, refusal }
-}
 
 // A plan is `unfinished` while some bus has no accepted path.
 pub type Verdict = order(List<Int>) | circles(List<List<Int>>) | unfinished
@@ -110,7 +64,7 @@ pub fn Review.of(layout: Plan, earlier: Review? = none) -> Review {
     if earlier is some(known) and known.has_trip_for(layout, i) {
       known.trips[i]
     } else {
-      trip_of(layout.buses[i], layout, site)
+      trip_of(layout.buses[i], site, layout.exits)
     }
   })
 
@@ -124,7 +78,6 @@ pub fn Review.of(layout: Plan, earlier: Review? = none) -> Review {
   Review { layout, trips, blockers, verdict }
 }
 
-// A trip depends on its own bus, the ground and the exits, and not on the other buses.
 fn Review.has_trip_for(self, layout: Plan, position: Int) -> Bool {
   require 0 <= position < layout.buses.size
   claim if result {

@@ -1,3 +1,4 @@
+import ./geometry { Point }
 import ./lots { lot, queue, standoff, straight }
 
 test "a queue leaves from the front, and the next lane doesn't wait for it" {

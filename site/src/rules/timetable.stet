@@ -1,7 +1,8 @@
 // A rehearsal of the dismissal. Every bus drives at one speed, so time is counted in steps.
 import ./bus { Pose }
-import ./review { Review, Trip }
+import ./review { Review }
 import ./route { step_length }
+import ./trip { Trip }
 
 pub const miles_an_hour = 5.0
 pub const steps_a_second = miles_an_hour * 5280.0 / 3600.0 / step_length
