@@ -1,8 +1,10 @@
 // Checks a whole plan: which paths are accepted, who blocks whom, and in what order buses can go.
-import ./ground { Ground }
+import ./ground { Ground, Spot }
 import ./order
-import ./plan { Plan }
-import ./trip { Trip, is_drivable, trip_of }
+import ./plan { Bus, Plan }
+import ./sameness { are_same_points, are_same_shapes, is_same_bus }
+import ./sweep { passes_clear, passes_close }
+import ./trip { Trip, is_drivable, is_judged_fairly, is_traced_from, trip_of }
 import ./waiting { is_circle, is_workable }
 
 // A plan is `unfinished` while some bus has no accepted path.
@@ -17,12 +19,23 @@ pub type Review {
 }
   claim @trips.size == @layout.buses.size
   claim every i, trip in @trips {
-    if trip.refusal is none { is_drivable(@layout.buses[i], trip) }
+    is_trip_for(@layout.buses[i], Ground(@layout.shapes), @layout.exits, trip)
   }
+
+// Even a trip that's been reused is just the one that would be worked out now.
+spec fn is_trip_for(parked: Bus, site: Ground, exits: [Spot], trip: Trip) -> Bool {
+  identical(trip, trip_of(parked, site, exits))
+    and is_traced_from(parked, trip)
+    and is_judged_fairly(parked, site, exits, trip)
+}
 
 // A drag changes one bus at a time, so the other trips can come from an `earlier` review.
 pub fn Review.of(layout: Plan, earlier: Review? = none) -> Review {
   claim result.trips.size == layout.buses.size and result.blockers.size == layout.buses.size
+  claim every i, trip in result.trips {
+    is_trip_for(layout.buses[i], Ground(layout.shapes), layout.exits, trip)
+  }
+
   claim every i, trip in result.trips {
     if trip.refusal is none { is_drivable(layout.buses[i], trip) }
   }
@@ -59,6 +72,35 @@ pub fn Review.of(layout: Plan, earlier: Review? = none) -> Review {
     }
   }
 
+  // The same on the ground: all that a bus sweeps keeps the clearance from those still parked, and
+  // stays out of every building that was drawn.
+  claim if result.verdict is :order(turns) {
+    every turn, leaving in turns {
+      every other, parked in layout.buses {
+        other == leaving
+          or turns[..turn].has(other)
+          or passes_clear(result.trips[leaving].sweep, parked.outline(), layout.clearance)
+      }
+    }
+  }
+
+  claim every trip in result.trips {
+    every shape in layout.shapes {
+      if trip.refusal is none and shape.surface == :building {
+        passes_clear(trip.sweep, shape.outline(), 0.01)
+      }
+    }
+  }
+
+  // Nor is anyone kept waiting for a bus that isn't in the way.
+  claim every leaving, trip in result.trips {
+    every other, parked in layout.buses {
+      if result.blockers[leaving].has(other) {
+        passes_close(trip.sweep, parked.outline(), layout.clearance)
+      }
+    }
+  }
+
   site = Ground(layout.shapes)
   trips = List.filled_by(layout.buses.size, i => {
     if earlier is some(known) and known.has_trip_for(layout, i) {
@@ -80,17 +122,16 @@ pub fn Review.of(layout: Plan, earlier: Review? = none) -> Review {
 
 fn Review.has_trip_for(self, layout: Plan, position: Int) -> Bool {
   require 0 <= position < layout.buses.size
-  claim if result {
-    position < @trips.size
-      and identical(@layout.buses[position].build, layout.buses[position].build)
-  }
+  claim result
+    == (position < @trips.size
+      and identical(@layout.buses[position], layout.buses[position])
+      and identical(@layout.shapes, layout.shapes)
+      and identical(@layout.exits, layout.exits))
 
-  // Two equal numbers are identical unless they're zeros.
-  prove layout.buses[position].build.wheelbase + 4.0 >= 12.0
   position < @trips.size
-    and @layout.buses[position] == layout.buses[position]
-    and @layout.shapes == layout.shapes
-    and @layout.exits == layout.exits
+    and is_same_bus(@layout.buses[position], layout.buses[position])
+    and are_same_shapes(@layout.shapes, layout.shapes)
+    and are_same_points(@layout.exits, layout.exits)
 }
 
 // The other buses that are parked in the way of an accepted path.

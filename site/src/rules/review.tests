@@ -46,12 +46,17 @@ test "the same path is accepted for one bus, and too tight for one that turns wi
 
 test "an earlier review makes no difference to the answer" {
   var layout = queue()
-  match each(0..6) {
+  match each(0..11) {
     0 => layout.buses[1].at = Point(173.0, 20.0)
     1 => layout.buses[1].waypoints = []
     2 => layout.exits.clear()
     3 => layout.shapes[0].surface = :sidewalk
     4 => layout.buses.push(straight("4", 200.0, 25.0, 280.0))
+    5 => layout.buses[3].build.width = 9.0
+    6 => layout.buses[3].heading = 0.1
+    7 => layout.buses[3].waypoints[0] = Point(280.0, 35.0)
+    8 => layout.shapes[0].corners[1].at = Point(300.0, 50.0)
+    9 => layout.clearance = 2.1
     else => _ = layout.buses.remove(0)
   }
 

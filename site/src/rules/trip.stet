@@ -31,13 +31,11 @@ pub spec fn is_traced_from(parked: Bus, trip: Trip) -> Bool {
     and is_sweep_of(build, poses, trip.sweep)
 }
 
-// The route is the whole of the path, from the bus's own bay, and never backs up or turns tighter
-// than the bus can.
+// The route is the whole of the path, and never backs up or turns tighter than the bus can.
 pub spec fn is_drivable(parked: Bus, trip: Trip) -> Bool {
   poses = trip.route.poses
   poses.size == trip.track.size
     and poses.size >= 2
-    and poses[0] == parked.pose()
     and (every i in 1..poses.size { can_step(parked.build, poses[i - 1], poses[i]) })
 }
 
