@@ -17,7 +17,12 @@ pub type Review {
   pub readonly blockers: List<List<Int>>,
   pub readonly verdict: Verdict,
 }
-  claim @trips.size == @layout.buses.size
+  claim @trips.size == @layout.buses.size and @blockers.size == @trips.size
+  claim match @verdict {
+    :circles(named) => waiting.names_every_circle(@blockers, named)
+    else => every circle: [Int] { not is_circle(@blockers, circle) }
+  }
+  claim if @verdict is :order(turns) { is_workable(@blockers, turns) }
   claim every i, trip in @trips {
     is_trip_for(@layout.buses[i], Ground(@layout.shapes), @layout.exits, trip)
   }
@@ -50,14 +55,8 @@ pub fn Review.of(layout: Plan, earlier: Review? = none) -> Review {
     }
   }
 
-  claim if result.verdict is :order(turns) { is_workable(result.blockers, turns) }
   claim if result.verdict is :unfinished {
     any trip in result.trips { trip.refusal is not none }
-  }
-
-  claim match result.verdict {
-    :circles(named) => waiting.names_every_circle(result.blockers, named)
-    else => every circle: [Int] { not is_circle(result.blockers, circle) }
   }
 
   // The harm: no driver is sent off without a path, or into a bus that's still parked.
@@ -158,22 +157,43 @@ fn blockers_of(leaving: Int, trip: Trip, layout: Plan) -> List<Int> {
 pub type Standing = free | waiting | in_circle | refused
 
 pub fn Review.standing(self, position: Int) -> Standing {
+  require 0 <= position < @trips.size
+  spec is_accepted = @trips[position].refusal is none
+  claim (result == :refused) == not is_accepted
+  claim (result == :free) == (is_accepted and @blockers[position].is_empty())
+  claim (result == :in_circle) == (is_accepted and not waiting.is_in_no_circle(@blockers, position))
+
   if @trips[position].refusal is not none { return :refused }
   if @verdict is :circles(named) and named.any(it => it.has(position)) { return :in_circle }
   if @blockers[position].is_empty() { :free } else { :waiting }
 }
 
 pub fn Review.buses_that_are(self, standing: Standing) -> List<Int> {
+  claim every position in 0..@trips.size {
+    result.has(position) == (@standing(position) == standing)
+  }
+
+  claim lists_buses_once(result, @trips.size)
+
   @positions().filter(it => @standing(it) == standing)
 }
 
 pub fn Review.held_up_by(self, position: Int) -> List<Int> {
+  claim every other, waits_for in @blockers { result.has(other) == waits_for.has(position) }
+  claim lists_buses_once(result, @trips.size)
+
   @positions().filter(it => @blockers[it].has(position))
+}
+
+spec fn lists_buses_once(positions: [Int], count: Int) -> Bool {
+  waiting.has_no_repeats(positions) and (every position in positions { 0 <= position < count })
 }
 
 pub fn Review.positions(self) -> List<Int> { List.filled_by(@trips.size, i => Int(i)) }
 
 // The same buses in the order that they leave, if there is one.
 pub fn Review.in_turn(self, positions: [Int]) -> List<Int> {
+  claim every position in 0..@trips.size { result.has(position) == positions.has(position) }
+
   if @verdict is :order(turns) { turns.filter(it => positions.has(it)) } else { positions }
 }
