@@ -24,9 +24,22 @@ pub data Corner { at: Spot, radius: Radius }
 pub data Shape { surface: Surface, corners: List<Corner> } where corners.size >= 3
 
 pub fn Shape.outline(self) -> Outline {
+  // A shape with no rounding, as a building usually is, is just as it was drawn.
+  spec is_square_cut = every corner in @corners { corner.radius == 0.0 }
+  claim result.corners.size >= @corners.size
+  claim if is_square_cut {
+    result.corners.size == @corners.size
+      and (every i, corner in @corners { identical(result.corners[i], corner.at) })
+  }
+
   count = @corners.size
   var points = List<Point>()
   for i, corner in @corners {
+    invariant points.size >= i
+    invariant if is_square_cut {
+      points.size == i and (every done in 0..i { identical(points[done], @corners[done].at) })
+    }
+
     points.extend(
       round_off(@corners[(i + count - 1) % count].at, corner, @corners[(i + 1) % count].at)
     )
@@ -42,7 +55,7 @@ fn round_off(before: Point, corner: Corner, after: Point) -> List<Point> {
   turn = shortest_turn(leaving.angle() - arriving.angle())
   sharpness = (turn.abs() / 2.0).tan()
   setback = min(corner.radius * sharpness, min(arriving.length(), leaving.length()) / 2.0)
-  if setback < 0.05 { return [corner.at] }
+  if corner.radius == 0.0 or setback < 0.05 { return [corner.at] }
 
   radius = setback / sharpness
   inward = arriving.unit().to_right() * turn.sign()

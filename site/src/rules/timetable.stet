@@ -15,6 +15,13 @@ pub data Timetable { departures: List<Departure>, steps: Int }
 
 // Each bus sets off in its turn, as soon as it can do so without meeting one that's on its way.
 pub fn Timetable.of(findings: Review, turns: [Int], clearance: F64) -> Timetable {
+  claim result.departures.map(it => it.bus) == turns
+
+  // Three seconds at 5 mph is 22 ft, or 14.7 steps.
+  claim every turn in 1..turns.size {
+    result.departures[turn].start - result.departures[turn - 1].start >= 15
+  }
+
   var departures = List<Departure>(), steps = 0
   for position in turns {
     trip = findings.trips[position]
