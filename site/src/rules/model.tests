@@ -1,0 +1,132 @@
+// Whole plans against a slow, plain model. It takes each bus's track from the review, and then has
+// its own way of moving the bus, placing its body and measuring a gap.
+import ./bus { Build, Model }
+import ./geometry { Point }
+import ./ground { on_site }
+import ./path
+import ./plan { Bus, Plan }
+import ./review { Review }
+import ./timetable { Timetable }
+
+// How far the model and the review may differ, in feet. The model moves in small jumps, and the
+// review's sweep is a little too large in a turn.
+const too_near = 0.02
+const too_far = 0.15
+
+// A bus, by its front axle.
+data Body { build: Build, x: F64, y: F64, heading: F64 }
+
+fn Body.corners(self) -> List<(F64, F64)> {
+  (front, rear, half) = (@build.nose, @build.nose - @build.length, @build.width / 2.0)
+  (east, south) = (@heading.cos(), @heading.sin())
+  [(front, half), (front, -half), (rear, half), (rear, -half)].map(
+    ((ahead, right)) => (@x + east * ahead - south * right, @y + south * ahead + east * right)
+  )
+}
+
+// Each of the other's corners, as feet ahead of this body's middle and feet to its right.
+fn Body.view_of(self, other: Body) -> List<(F64, F64)> {
+  (east, south, back) = (@heading.cos(), @heading.sin(), @build.length / 2.0 - @build.nose)
+  other.corners().map(
+    ((x, y)) => ((x - @x) * east + (y - @y) * south + back, (y - @y) * east - (x - @x) * south)
+  )
+}
+
+// Two rectangles overlap unless one is wholly past a side of the other. Then a corner is nearest.
+fn gap_between(one: Body, other: Body) -> F64 {
+  var is_apart = false, least = F64.infinity()
+  for (build, seen) in [(one.build, one.view_of(other)), (other.build, other.view_of(one))] {
+    (long, wide) = (build.length / 2.0, build.width / 2.0)
+    for sign in [1.0, -1.0] {
+      if seen.all(it => it.0 * sign > long) or seen.all(it => it.1 * sign > wide) {
+        is_apart = true
+      }
+    }
+
+    for (ahead, right) in seen {
+      least = min(least, max(ahead.abs() - long, 0.0).hypot(max(right.abs() - wide, 0.0)))
+    }
+  }
+
+  if is_apart { least } else { 0.0 }
+}
+
+// The front axle is towed along the track, and the rear one is dragged straight toward it.
+fn towed(parked: Bus, track: [Point]) -> List<Body> {
+  var rear = (parked.at.x, parked.at.y)
+  var bodies = List<Body>()
+  for i in 1..track.size {
+    for n in 0..=200 {
+      share = F64(n) / 200.0
+      x = track[i - 1].x * (1.0 - share) + track[i].x * share
+      y = track[i - 1].y * (1.0 - share) + track[i].y * share
+      heading = (y - rear.1).atan2(x - rear.0)
+      rear =
+        (x - heading.cos() * parked.build.wheelbase, y - heading.sin() * parked.build.wheelbase)
+      if n % 20 == 0 { bodies.push(Body { build: parked.build, x, y, heading }) }
+    }
+  }
+
+  bodies
+}
+
+// A bus on a crowded field, and how far to the right its way out is sketched.
+data Sketch { model: Model, x: i8, y: i8, degrees: u16, aside: i8 }
+
+fn field(sketches: [Sketch], tenths: u8) -> Plan {
+  var layout = Plan { ..Plan.empty(), clearance: F64(tenths % 50 + 1) / 10.0 }
+  for i, sketch in sketches {
+    middle = Point(F64(i % 2) * 55.0 + F64(sketch.x) / 8.0, F64(i / 2) * 45.0 + F64(sketch.y) / 8.0)
+    var parked = Bus("{i % 100}", sketch.model.build(), middle, F64(sketch.degrees).to_radians())
+    end = parked.pose().ahead(110.0) + Point.toward(parked.heading).to_right() * F64(sketch.aside)
+    parked.waypoints = path.fit(parked.build, parked.pose(), [end]).map(on_site)
+    layout.exits.push(on_site(end))
+    layout.buses.push(parked)
+  }
+
+  layout
+}
+
+test "a bus waits for just those that it would pass too near" (sketches: [Sketch; 4], tenths: u8) {
+  layout = field(sketches, tenths)
+  found = Review.of(layout)
+  expect found.trips.all(it => it.refusal is none)
+  drives = List.filled_by(4, i => towed(layout.buses[i], found.trips[i].track))
+  for leaving in 0..4 {
+    for other in 0..4 {
+      if other == leaving { continue }
+      gap = drives[leaving].map(it => gap_between(it, drives[other][0])).min()
+        else panic("no drive")
+      if found.blockers[leaving].has(other) {
+        expect gap < layout.clearance + too_far
+      } else {
+        expect gap > layout.clearance - too_near
+      }
+    }
+  }
+}
+
+test "any rehearsal keeps the clearance between all the buses" (sketches: [Sketch; 4], tenths: u8) {
+  layout = field(sketches, tenths)
+  found = Review.of(layout)
+  :order(turns) = found.verdict else return
+  times = Timetable.of(found, turns, layout.clearance)
+  for third in 0..times.steps * 3 {
+    var bodies = List<Body>()
+    for i, vehicle in layout.buses {
+      pose = match times.whereabouts(i, found.trips[i].route.poses, F64(third) / 3.0) {
+        :parked => vehicle.pose()
+        :driving(moving) => moving
+        :gone => continue
+      }
+
+      axle = vehicle.build.front_axle(pose)
+      body = Body { build: vehicle.build, x: axle.x, y: axle.y, heading: pose.heading }
+      for other in bodies {
+        expect gap_between(body, other) > layout.clearance - too_near
+      }
+
+      bodies.push(body)
+    }
+  }
+}
