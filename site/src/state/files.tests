@@ -1,6 +1,6 @@
 import test_tabs { css }
 import ../helpers { open_plan, saved, verdict }
-import ../rules/lots { queue, standoff }
+import ../rules/lots { lot, queue, standoff, straight }
 
 with test_tabs
 
@@ -46,4 +46,13 @@ test "a damaged file is turned down, and the plan is kept" {
   tab.type(css("header input[type=file]"), "bad.json")
   expect tab.is_visible("That file isn't a plan that this page can open.")
   expect saved(tab) == standoff()
+}
+
+test "a file's paths are measured from their bays, even if each has just one point" {
+  // Each of these drives some 2,900 ft, so 70 of them go over the limit.
+  long = lot(List.filled_by(70, i => straight("{i}", -1450.0, F64(i) * 10.0, 1450.0)))
+  tab = open_plan(standoff())
+  tab.add_file("long.json", "application/json", json.encode(long).bytes)
+  tab.type(css("header input[type=file]"), "long.json")
+  expect tab.is_visible("That file isn't a plan that this page can open.")
 }
