@@ -51,3 +51,9 @@ test "a later driveway cuts through an island" {
 
   expect [10.0, 30.0, 50.0].map(x => site.is_paved(Point(x, 50.0))) == [true, false, true]
 }
+
+test "a building covers a sidewalk and a driveway that were drawn after it" {
+  surfaces = [Surface.building, :sidewalk, :driveway]
+  site = Ground(surfaces.map(it => rectangle(it, Point(0.0, 0.0), Point(10.0, 10.0))))
+  expect site.surface_at(Point(5.0, 5.0)) == :building
+}

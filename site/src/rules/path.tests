@@ -58,3 +58,8 @@ test "any track passes its waypoints in the order that they're listed" (spots: L
   straight = geometry.length_along([points[0]] + waypoints)
   expect geometry.length_along(points) <= 1.4 * straight
 }
+
+test "a long straight doesn't bulge beside a tight corner" {
+  points = track(conventional, start, [Point(300.0, 0.0), Point(304.0, 3.0)])
+  expect points.all(it => it.y > -0.5)
+}

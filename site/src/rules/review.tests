@@ -6,6 +6,7 @@ test "a queue leaves from the front, and the next lane doesn't wait for it" {
   expect found.blockers == [[1, 2], [], [1], []]
   expect found.verdict == :order([1, 3, 2, 0])
   expect found.buses_that_are(:free) == [1, 3] and found.held_up_by(1) == [0, 2]
+  expect found.in_turn([0, 1, 2]) == [1, 2, 0]
 }
 
 test "with more clearance than there is between the lanes, neighbors block each other" {

@@ -137,3 +137,41 @@ fn points_around(outline: Outline, per_edge: Size) -> List<Point> {
 fn gap_to(outline: Outline, point: Point) -> F64 {
   if outline.has(point) { 0.0 } else { outline.distance_to_edge(point) }
 }
+
+// The mirror image of the left turn, beside a rectangle.
+fn right_turn_beside(surface: ground.Surface, low: Point, high: Point) -> List<Danger> {
+  poses = List.filled_by(46, i => turned(31.0, (F64(i) * 2.0).to_radians()))
+  Sweep(sample, poses).hazards(lot_with(rectangle(surface, low, high))).map(it => match it.danger {
+    :tail_over_sidewalk(feet) => Danger.tail_over_sidewalk(feet.round_to(1))
+    :nose_over_sidewalk(feet) => :nose_over_sidewalk(feet.round_to(1))
+    other => other
+  })
+}
+
+test "a right turn gets the same warnings, for the corners and wheels on the other side" {
+  expect right_turn_beside(:sidewalk, Point(-50.0, -6.5), Point(50.0, -4.5))
+    == [:tail_over_sidewalk(1.5)]
+  expect right_turn_beside(:sidewalk, Point(-50.0, -9.0), Point(50.0, -5.93))
+    == [:tail_over_sidewalk(0.1)]
+  expect right_turn_beside(:sidewalk, Point(-50.0, -9.0), Point(50.0, -5.96)) == []
+  expect right_turn_beside(:sidewalk, Point(43.0, -90.0), Point(60.0, 90.0))
+    == [:nose_over_sidewalk(1.8)]
+  expect right_turn_beside(:lawn, Point(0.0, 10.0), Point(21.0, 31.0)) == [:rear_wheel_off]
+  expect right_turn_beside(:lawn, Point(42.0, -90.0), Point(60.0, 90.0)) == [:front_wheel_off]
+}
+
+test "a corner that swings over a sidewalk on each side is measured from each one's own curb" {
+  site = Ground([
+    rectangle(:driveway, Point(0.0, 0.0), Point(100.0, 20.0)),
+    rectangle(:sidewalk, Point(0.0, -10.0), Point(100.0, 0.0)),
+    rectangle(:sidewalk, Point(0.0, 20.0), Point(100.0, 30.0)),
+  ])
+
+  trace = [-1.0, 10.0, 22.0].map(y => Point(50.0, y))
+  expect overhangs(trace, site).map(it => it.1) == [1.0, 2.0]
+}
+
+test "a sidewalk with no curb near it is measured from its own edge" {
+  site = Ground([rectangle(:sidewalk, Point(0.0, 0.0), Point(100.0, 10.0))])
+  expect overhangs([Point(50.0, 3.0)], site).map(it => it.1) == [3.0]
+}
