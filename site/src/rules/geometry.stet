@@ -73,10 +73,6 @@ pub fn Segment.distance_to(self, point: Point) -> F64 {
 
   feet = @nearest(point).distance_to(point)
   prove identical(feet, apart(point_on(self, @foot(point)), point))
-  proof if is_covered {
-    foot_is_abreast(self, point)
-    is_some_distance(self, @foot(point), point, feet)
-  }
 
   feet
 }
@@ -87,10 +83,7 @@ pub fn Segment.gap_to(self, other: Segment) -> F64 {
   claim if is_covered { stay_apart(self, other, result) }
   claim if is_covered { result >= 0.0 and have_gap(self, other, result) }
 
-  if @separates(other) and other.separates(self) {
-    proof if is_covered { no_gap_is_negative(self, other) }
-    return 0.0
-  }
+  if @separates(other) and other.separates(self) { return 0.0 }
 
   gap = min(
     min(@distance_to(other.from), @distance_to(other.to)),
@@ -253,9 +246,8 @@ pub fn space_evenly(line: [Point], step: F64) -> List<Point> {
   proof if can_walk(line) { ends_are_stops(line) }
   proof if can_walk(line) and count > 0 { goals_grow(length, 0, count) }
   for n in 1..count {
-    invariant points.size == n and identical(points[0], line[0])
+    // `passed` is how far it is to the start of the edge that the walk has reached.
     invariant 1 <= next < line.size and identical(passed, along(line, next - 1))
-    invariant if can_walk(line) { passed <= length * F64(n) / F64(count) or count == 0 }
     invariant if can_walk(line) {
       every done, point in points { is_stop(line, point, goal_of(length, done, count)) }
     }

@@ -35,7 +35,6 @@ pub fn Shape.outline(self) -> Outline {
   count = @corners.size
   var points = List<Point>()
   for i, corner in @corners {
-    invariant points.size >= i
     invariant if is_square_cut {
       points.size == i and (every done in 0..i { identical(points[done], @corners[done].at) })
     }

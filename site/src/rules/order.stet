@@ -49,6 +49,7 @@ fn send_all_that_can_go(blockers: [List<Int>]) -> List<Int> {
 
   var order = List<Int>()
   loop {
+    // Each wave has only buses whose blockers went in an earlier one.
     invariant has_no_repeats(order) and is_safe(blockers, order)
 
     wave = next_wave(blockers, order)

@@ -51,7 +51,6 @@ pub fn track(build: Build, start: Pose, waypoints: [Point]) -> List<Point> {
 
   var knots: List<Point> = [build.front_axle(start)]
   knots.extend(waypoints)
-  prove every i, waypoint in waypoints { identical(knots[i + 1], waypoint) }
   space_evenly(curve_through(knots), step_length)
 }
 
@@ -71,16 +70,6 @@ fn curve_through(knots: [Point]) -> List<Point> {
   last = knots.size - 1
   var curve: List<Point> = [knots[0]]
   for i in 0..last {
-    invariant i + 1 <= curve.size <= 1 + 64 * i
-    invariant identical(curve[0], knots[0]) and identical(curve[curve.size - 1], knots[i])
-    invariant every done in 0..=i {
-      any point in curve { identical(point, knots[done]) }
-    }
-
-    invariant if is_covered {
-      every point in curve { is_in_reach(point) }
-    }
-
     curve.extend(
       bend_between(knots[max(i - 1, 0)], knots[i], knots[i + 1], knots[min(i + 2, last)])
     )

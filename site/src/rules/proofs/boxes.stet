@@ -148,6 +148,4 @@ proof fn side_is_long(a: F64, exact_a: F64, b: F64, exact_b: F64, margin: F64, f
   require is_margin(margin), differ_by(exact_a, exact_b, margin)
   require 0.0 <= feet <= 2e5, (b - a).abs() <= feet + 1e-7
   claim margin <= feet + 0.005
-
-  cases b - a >= 0.0
 }

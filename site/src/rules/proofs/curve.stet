@@ -24,7 +24,7 @@ proof fn curve_stays_in_reach(
   claim is_in_reach(bezier(from, leaving, arriving, to, F64(n) / F64(pieces)))
 
   control_stays_close(before, from, to)
-  control_stays_close(after, to, from)
+  control_stays_close(after, to, from)  // The other end is the same, backward.
   bezier_stays_in_reach(from, leaving, arriving, to, F64(n) / F64(pieces))
 }
 

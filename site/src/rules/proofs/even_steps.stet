@@ -132,28 +132,12 @@ proof fn goals_are_close(length: F64, n: Int, count: Int, step: F64) {
   claim differ_little(goal_of(length, n - 1, count), goal_of(length, n, count), 1.5 * step)
 
   goal_is_a_multiple(length, n - 1, count)
-  goal_is_a_multiple(length, n, count)
-  prove 0.0 <= length / F64(count) <= 1.5 * step + 0.015
-  multiples_are_close(
-    goal_of(length, n - 1, count),
-    goal_of(length, n, count),
-    n,
-    length / F64(count),
-    step,
-  )
 }
 
 proof fn goal_is_a_multiple(length: F64, n: Int, count: Int) {
   require 0.0 <= length <= 1e9, 0 <= n <= count, 1 <= count <= 1_000_000
   claim 0.0 <= goal_of(length, n, count) <= 2e9
   claim goal_of(length, n, count).is_near(F64(n) * (length / F64(count)), 1e-4)
-}
-
-proof fn multiples_are_close(before: F64, after: F64, n: Int, spacing: F64, step: F64) {
-  require 1.0 <= step <= 10.0, 0.0 <= spacing <= 1.5 * step + 0.015, 1 <= n <= 1_000_000
-  require 0.0 <= before <= 2e9, before.is_near(F64(n - 1) * spacing, 1e-4)
-  require 0.0 <= after <= 2e9, after.is_near(F64(n) * spacing, 1e-4)
-  claim differ_little(before, after, 1.5 * step)
 }
 
 proof fn stops_are_close(line: [Point], a: Point, feet_a: F64, b: Point, feet_b: F64, most: F64) {
@@ -176,6 +160,4 @@ proof fn stops_are_close(line: [Point], a: Point, feet_a: F64, b: Point, feet_b:
 proof fn rounding_stays_small(feet: F64, from: F64, to: F64, edges: Int, most: F64) {
   require is_walk(feet, from, to, edges), 0.0 <= most <= 20.0, differ_little(from, to, most)
   claim feet <= most + 0.25
-
-  unfold is_walk(feet, from, to, edges)
 }

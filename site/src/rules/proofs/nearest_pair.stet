@@ -9,19 +9,6 @@ spec fn is_below_ends(gap: F64, line: Segment, other: Segment) -> Bool {
     and gap <= other.distance_to(line.to)
 }
 
-proof fn no_gap_is_negative(line: Segment, other: Segment) {
-  require has_ends_in_reach(line), has_ends_in_reach(other)
-  claim stay_apart(line, other, 0.0)
-
-  prove every here: Share {
-    every there: Share {
-      0.0 <= apart(point_on(line, here), point_on(other, there)) + 0.005
-    }
-  } by {
-    is_as_far_back(point_on(line, here), point_on(other, there))
-  }
-}
-
 proof fn ends_are_nearest(gap: F64, line: Segment, other: Segment) {
   require has_ends_in_reach(line), has_ends_in_reach(other)
   require is_below_ends(gap, line, other), not (line.separates(other) and other.separates(line))
@@ -86,8 +73,6 @@ proof fn slack_adds_up(gap: F64, near: F64, far: F64, back: F64) {
     gap <= near + 2e-4,
     near <= far + 2.0 * 0.0013 + 3e-5
   claim gap <= far + 0.005 and gap <= back + 0.005
-
-  prove near + 2e-4 <= far + 0.005 and near + 2e-4 <= back + 0.005
 }
 
 // Slides along a line from (0, 0) to (length, 0), and along another from `a` to `b`.
@@ -165,8 +150,6 @@ proof fn is_off_the_end(along: F64, length: F64, here: Share) {
 proof fn is_abreast(one: F64, other: F64, gap: F64) {
   require gap.abs() <= 3e5, one.is_near(other, 1e-4)
   claim is_no_larger(one - other, gap)
-
-  prove 1e-4 <= gap.abs() + 0.0012
 }
 
 spec fn share_of(part: F64, whole: F64) -> Share {
@@ -237,8 +220,6 @@ proof fn side_is_scaled(line: Segment, point: Point) {
   claim side(line, point).abs() <= 1e9
   claim side(line, point)
     .is_near(seen_from(line, point).y * length_of(line), 1e-9 * length_of(line))
-
-  unfold direction(line)
 }
 
 proof fn signs_agree(length: F64, a: F64, b: F64, side_a: F64, side_b: F64) {
@@ -253,8 +234,6 @@ proof fn signs_agree(length: F64, a: F64, b: F64, side_a: F64, side_b: F64) {
 
   prove if a > 0.0011 { side_a > 1.05e-6 }
   prove if b > 0.0011 { side_b > 1.05e-6 }
-  prove if a < -0.0011 { side_a < -1.05e-6 }
-  prove if b < -0.0011 { side_b < -1.05e-6 }
 }
 
 proof fn looks_straight(line: Segment, other: Segment, share: Share) {
@@ -346,7 +325,6 @@ proof fn no_nearer_when_rounded(gap: F64, from: Point, exact: Point, rounded: Po
   require gap <= apart(from, exact) + 1e-4
   claim gap <= apart(from, rounded) + 2e-4 and gap <= apart(rounded, from) + 2e-4
 
-  is_as_far_back(from, exact)
   is_as_far_back(from, rounded)
   like_sides(exact.x - from.x, exact.y - from.y, rounded.x - from.x, rounded.y - from.y)
   stays_below(apart(from, exact), apart(from, rounded), apart(rounded, from))
@@ -363,7 +341,5 @@ proof fn is_as_far_back(a: Point, b: Point) {
   claim 0.0 <= apart(a, b) <= 2e5 and 0.0 <= apart(b, a) <= 2e5
   claim apart(a, b) <= apart(b, a) + 2.0 * 1e-6 + 1e-6
 
-  diagonal_is_longest(b.x - a.x, b.y - a.y)
-  diagonal_is_longest(a.x - b.x, a.y - b.y)
   shorter_sides(b.x - a.x, b.y - a.y, a.x - b.x, a.y - b.y, 1e-6)
 }

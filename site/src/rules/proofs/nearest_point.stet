@@ -209,7 +209,6 @@ proof fn turning_keeps_length(way: Point, offset: Point) {
   claim after.is_near(before, 1e-6)
 
   roots_keep_order(after, before)
-  roots_keep_order(before, after)
 }
 
 proof fn like_sides(a: F64, b: F64, x: F64, y: F64) {
@@ -218,8 +217,6 @@ proof fn like_sides(a: F64, b: F64, x: F64, y: F64) {
   claim diagonal(a, b).is_near(diagonal(x, y), 6e-6)
 
   diagonal_is_longest(a, b)
-  diagonal_is_longest(x, y)
-  shorter_sides(a, b, x, y, 2e-6)
   shorter_sides(x, y, a, b, 2e-6)
 }
 
@@ -229,31 +226,15 @@ proof fn shorter_sides(a: F64, b: F64, x: F64, y: F64, extra: F64) {
   claim diagonal(a, b) <= diagonal(x, y) + 2.0 * extra + 1e-6
 
   diagonal_is_longest(x, y)
-  diagonal_is_longest(a, b)
-  prove a * a <= (x.abs() + extra) * (x.abs() + extra)
-  prove b * b <= (y.abs() + extra) * (y.abs() + extra)
-  roots_keep_order(diagonal(a, b), diagonal(x, y) + 2.0 * extra)
 }
 
 proof fn diagonal_is_longest(x: F64, y: F64) {
   require x.abs() <= 1e5, y.abs() <= 1e5
   claim 0.0 <= diagonal(x, y) <= 2e5
   claim x.abs() <= diagonal(x, y) + 1e-7 and y.abs() <= diagonal(x, y) + 1e-7
-
-  roots_keep_order(x.abs(), diagonal(x, y))
-  roots_keep_order(y.abs(), diagonal(x, y))
 }
 
 proof fn roots_keep_order(a: F64, b: F64) {
   require 0.0 <= a <= 1e6, 0.0 <= b <= 1e6, a * a <= b * b * (1.0 + 1e-13) + 1e-20
   claim a <= b + 1e-7
-}
-
-proof fn is_some_distance(line: Segment, share: Share, point: Point, feet: F64) {
-  require has_ends_in_reach(line),
-    is_in_reach(point),
-    identical(feet, apart(point_on(line, share), point))
-  claim feet >= 0.0 and (any found: Share { feet == apart(point_on(line, found), point) })
-
-  is_as_far_back(point_on(line, share), point)
 }

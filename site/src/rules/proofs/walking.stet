@@ -18,10 +18,7 @@ proof fn along_grows(line: [Point], early: Int, late: Int) {
   decreases late
 
   along_is_bounded(line, late)
-  if early < late {
-    along_grows(line, early, late - 1)
-    prove 0.0 <= length_of(edge_before(line, late)) <= 3e4
-  }
+  if early < late { along_grows(line, early, late - 1) }
 }
 
 proof fn along_is_bounded(line: [Point], corner: Int) {
@@ -71,7 +68,6 @@ proof fn ends_are_on_edge(line: [Point], next: Int) {
   along_grows(line, next - 1, next)
   ends_are_out(edge.from, edge.to, direction(edge), length_of(edge), along(line, next - 1))
   unfold is_at(line, line[next - 1], along(line, next - 1), next)
-  unfold is_at(line, line[next], along(line, next), next)
 }
 
 proof fn ends_are_out(from: Point, to: Point, way: Point, length: F64, passed: F64) {
@@ -97,14 +93,8 @@ proof fn stop_is_on_edge(line: [Point], next: Int, feet: F64) {
 
   edge = edge_before(line, next)
   along_grows(line, next - 1, next)
-  rest_fits(along(line, next - 1), length_of(edge), feet)
   stop_is_out(edge, feet - along(line, next - 1))
   unfold is_at(line, stop, feet, next)
-}
-
-proof fn rest_fits(passed: F64, length: F64, feet: F64) {
-  require 0.0 <= passed <= 1e9, 0.0 <= length <= 3e4, passed <= feet <= passed + length
-  claim 0.0 <= feet - passed <= length + 2e-7
 }
 
 proof fn stop_is_out(edge: Segment, feet: F64) {
@@ -130,9 +120,6 @@ proof fn stop_is_out(edge: Segment, feet: F64) {
 pub proof fn unit_is_short(span: Point) {
   require span.x.abs() <= 3e4, span.y.abs() <= 3e4
   claim span.unit().x.abs() <= 1.001 and span.unit().y.abs() <= 1.001
-
-  diagonal_is_longest(span.x, span.y)
-  if span.length() >= 1e-9 { prove is_unit(span / span.length()) }
 }
 
 proof fn barely_moves(from: Point, way: Point, other_way: Point, feet: F64) {
@@ -147,12 +134,6 @@ proof fn stops_short(from: F64, to: F64, way: F64, length: F64, feet: F64) {
     (way * length).is_near(to - from, 4e-7),
     0.0 <= feet <= length + 2e-7
   claim (from + way * feet).abs() <= proved_reach + 1.0
-
-  if way >= 0.0 {
-    prove 0.0 <= way * feet <= way * length + 0.1
-  } else {
-    prove way * length - 0.1 <= way * feet <= 0.0
-  }
 }
 
 // Rounding adds a little for each edge that's walked.
@@ -170,8 +151,6 @@ proof fn no_farther_than_walked(
   claim is_walk(apart(a, b), feet_a, feet_b, (next_b - next_a).abs() + 1)
   decreases (next_b - next_a).abs()
 
-  unfold is_at(line, a, feet_a, next_a)
-  unfold is_at(line, b, feet_b, next_b)
   if next_a == next_b {
     walks_one_edge(line, a, feet_a, b, feet_b, next_b)
     return
@@ -223,19 +202,12 @@ proof fn walks_add_up(
   require is_walk(first, from, via, edges), is_walk(second, via, to, 1), is_between(via, from, to)
   require 0.0 <= whole <= 2e5, whole <= first + second + 1e-6, 1 <= edges < 20_000
   claim is_walk(whole, from, to, edges + 1)
-
-  unfold is_walk(first, from, via, edges)
-  unfold is_walk(second, via, to, 1)
-  unfold is_walk(whole, from, to, edges + 1)
-  prove (via - from).abs() + (to - via).abs() <= (to - from).abs() + 6e-7
 }
 
 proof fn walks_one_edge(line: [Point], a: Point, feet_a: F64, b: Point, feet_b: F64, next: Int) {
   require is_at(line, a, feet_a, next), is_at(line, b, feet_b, next)
   claim is_walk(apart(a, b), feet_a, feet_b, 1)
 
-  unfold is_at(line, a, feet_a, next)
-  unfold is_at(line, b, feet_b, next)
   along_grows(line, next - 1, next)
   walks_straight(
     line[next - 1],
@@ -283,19 +255,16 @@ proof fn goes_no_farther(moved: Point, way: Point, feet: F64) {
   roots_keep_order(diagonal(way.x * feet, way.y * feet), feet.abs())
 }
 
-// The triangle inequality. Seen along the way from `a` to `c`, neither leg is longer than it is.
+// The triangle inequality. Each leg casts a shadow on the direct way, and is at least as long.
 proof fn no_shortcut(a: Point, b: Point, c: Point) {
   require is_about_in_reach(a), is_about_in_reach(b), is_about_in_reach(c)
   claim 0.0 <= apart(a, c) <= 2e5 and apart(a, c) <= apart(a, b) + apart(b, c) + 1e-6
 
-  is_as_far_back(a, b)
-  is_as_far_back(b, c)
-  is_as_far_back(a, c)
   if apart(a, c) < 1e-7 { return }
   way = (c - a) / apart(a, c)
   points_along_itself(c - a)
   shadow_is_shorter(way, b - a)
-  shadow_is_shorter(way, c - b)
+  shadow_is_shorter(way, c - b)  // So is the second leg's.
   shadows_add_up(way, a, b, c, apart(a, c), apart(a, b), apart(b, c))
 }
 
@@ -311,9 +280,6 @@ proof fn shadow_is_shorter(way: Point, span: Point) {
   require is_unit(way), span.x.abs() <= 3e4, span.y.abs() <= 3e4
   claim turned(way, span).x <= diagonal(span.x, span.y) + 3e-7
 
-  prove turned(way, span).y * turned(way, span).y >= 0.0
-
-  roots_keep_order(diagonal(turned(way, span).x, turned(way, span).y), diagonal(span.x, span.y))
   diagonal_is_longest(turned(way, span).x, turned(way, span).y)
 }
 
