@@ -22,14 +22,27 @@ The plan is kept in the browser, and **Save** writes it to a file. Help lists th
 
 ## The rules
 
-These are proved for every plan, in site/src/rules/route.stet, order.stet and review.stet.
+These are proved. The claims start at `Review.of`, in site/src/rules/review.stet.
 
-- **No accepted path turns tighter than its bus can.** A drive is worked out in steps of about 1.5 ft. In each step of an accepted path, the bus turns no more than it would on its tightest circle. That circle puts the outer front wheel on the radius that was entered. The page checks this each time it reviews a path, and the proof is that nothing is accepted without passing.
+- **No accepted path turns tighter than its bus can.** A drive is worked out in steps of about 1.5 ft. In each step of an accepted path, the bus goes forward, and turns no more than it would on its tightest circle. That circle puts the outer front wheel on the radius that was entered. The page checks this each time it reviews a path, and the proof is that nothing is accepted without passing.
 - **The departure order lists each bus once, after every bus that blocks it.** An order is given exactly when every bus has an accepted path and there's no circle.
 - **If buses block one another in a circle, they are named and no order is given.** Every bus that's in any circle is named, and every circle that's named is real.
-- No bus is sent while its sweep is found to come within the clearance of a bus that's still parked.
+- **The path that's judged is the one that was drawn.** It starts at the parked bus's front axle, passes within 1.4 ft of every waypoint and ends at the last, in steps of at most 2.5 ft. After each step the front axle is on it. The sweep has a patch for every step that's driven, made from the corners of the body that was entered.
+- **No bus is sent while its sweep comes within the clearance of one that's still parked.** That's measured between all the points of their edges, and neither has a corner inside the other. A bus waits only for those that its sweep does come that near, and is called free exactly when its path is accepted and there are none.
+- **An accepted path ends within 20 ft of an exit, and its sweep touches no building.** A path is refused only for a reason that's true: it goes nowhere, the step that's named is too tight or goes backward, its sweep comes within 0.01 ft of a building, or it ends at no exit.
+- A trip that's reused during a drag is just the one that would be worked out afresh.
+- The rehearsal sends the buses in the order that it's given, at least 15 steps apart.
 
-The rest is only tested. That includes the geometry that feeds those rules: smoothing a path, how the rear axle follows the front, the swept shape, and whether that comes near a parked bus. It also includes the sidewalk and curb warnings, Find a path, the rehearsal, the printed measurements, saving, and everything that's drawn. The tests compare with answers worked out by hand, such as the off-tracking and tractrix formulas.
+### Where the proofs stop
+
+- Distances are proved to a sixteenth of an inch, rounding included, for points within 10,000 ft of the site's middle. The site ends at 1,500 ft. That a bus's body stays in that range is only tested, since the prover can't bound a sine.
+- The 1.4 ft and 2.5 ft are proved for a path of up to 300 waypoints and under a million steps, from a front axle within 2,000 ft of the middle. That it takes the waypoints in order, and doesn't wander between them, is only tested.
+- Which way the bus faces after each step, and so how the rear wheels cut in, is only tested.
+- A patch has straight edges, and is grown a little to cover the body's arcs. That it covers the body all through the step, with up to about an inch to spare for an ordinary bus, is only tested.
+- A building with no rounded corners is proved to be as it was drawn. Rounding a corner is only tested.
+- A claim says nothing about a call that panics or never ends.
+
+The rest is only tested: the sidewalk and curb warnings, fitting a path to a drag, Find a path, that moving buses keep apart in the rehearsal, the printed measurements, saving, and everything that's drawn. The tests compare with answers worked out by hand, such as the off-tracking and tractrix formulas. rules/model.tests compares generated plans with a plain model that moves and measures the buses in its own way.
 
 ## What the brief left open
 
@@ -44,6 +57,6 @@ The rest is only tested. That includes the geometry that feeds those rules: smoo
 
 ## The code
 
-Under site/src, rules/ has no state or views, state/ has what the page remembers, and map/, panel/ and sheet/ draw it.
+Under site/src, rules/ has no state or views, state/ has what the page remembers, and map/, panel/ and sheet/ draw it. In rules/, distance.stet and waiting.stet define the words that the claims use, and proofs/ has the lemmas about geometry.
 
 It uses Stet's look, icons, uploads, data_table, gestures, undo, dialog, toasts, tabs, menus, tooltips and shortcuts. It leaves out zoomable, which is for a picture that has edges; sortable, since the order is worked out and not chosen; and panes, since the side panel has one useful width and goes under the map on a phone.
