@@ -1,5 +1,6 @@
 import test_tabs { css }
 import ../helpers { click_at, open_plan, verdict }
+import ../rules/ground { Surface, rectangle }
 import ../rules/lots { lot, queue, standoff, straight }
 
 with test_tabs
@@ -51,4 +52,29 @@ test "the map points round a circle" {
   arrows = tab.bounding_boxes(css("#map .arrow"))
   expect arrows.size == 2
   expect arrows.all(it => one.x < it.x < one.x + one.width and it.x + it.width > other.x)
+}
+
+// The bus drives east, with its wheels at y = 26 and 34.
+fn warnings_for(surface: Surface, low: Point, high: Point) -> List<Text> {
+  var layout = lot([straight("1", 80.0, 30.0, 280.0)])
+  layout.shapes.push(rectangle(surface, low, high))
+  open_plan(layout).texts(css(".hazard"))
+}
+
+test "an island that's narrower than the bus gets a warning, though no wheel touches it" {
+  (low, high) = (Point(120.0, 27.0), Point(200.0, 33.0))
+  expect warnings_for(:sidewalk, low, high)
+    == ["The body passes over a sidewalk", "A curb passes between the wheels"]
+  expect warnings_for(:lawn, low, high) == ["A curb passes between the wheels"]
+}
+
+test "a wheel can't hop over a divider that's narrower than a step" {
+  x = each(150.0, 151.0, 152.0)
+  expect warnings_for(:lawn, Point(x, 0.0), Point(x + 1.0, 60.0))
+    == ["A rear wheel leaves the driveway", "A front wheel leaves the driveway"]
+}
+
+test "a bus that runs right along a curb gets no warning" {
+  expect warnings_for(:sidewalk, Point(0.0, 10.0), Point(300.0, 26.0)) == []
+  expect warnings_for(:sidewalk, Point(0.0, 34.01), Point(300.0, 50.0)) == []
 }
