@@ -1,12 +1,14 @@
 // Whole plans against a slow, plain model. It takes each bus's track from the review, and then has
 // its own way of moving the bus, placing its body and measuring a gap.
-import ./bus { Build, Model }
+import ./bus { Measurements, Model }
 import ./geometry { Point }
-import ./ground { on_site }
+import ./ground { Corner, Shape, Surface, on_site, rectangle }
 import ./path
 import ./plan { Bus, Plan }
 import ./review { Review }
+import ./sweep
 import ./timetable { Timetable }
+import ../words
 
 // How far the model and the review may differ, in feet. The model moves in small jumps, and the
 // review's sweep is a little too large in a turn.
@@ -14,7 +16,7 @@ const too_near = 0.02
 const too_far = 0.15
 
 // A bus, by its front axle.
-data Body { build: Build, x: F64, y: F64, heading: F64 }
+data Body { build: Measurements, x: F64, y: F64, heading: F64 }
 
 fn Body.corners(self) -> List<(F64, F64)> {
   (front, rear, half) = (@build.nose, @build.nose - @build.length, @build.width / 2.0)
@@ -129,4 +131,66 @@ test "any rehearsal keeps the clearance between all the buses" (sketches: [Sketc
       bodies.push(body)
     }
   }
+}
+
+// A rectangle of 1 to 8 ft each way, within 13 ft of some part of a bus on its way out.
+data Island { when: u8, back: u8, aside: i8, length: u8, width: u8, degrees: u8 }
+
+fn Island.beside(self, drive: [Body]) -> Body {
+  passing = drive[(drive.size - 1) * Int(@when) / 255]
+  (back, aside) = (F64(@back) / 255.0 * passing.build.length, F64(@aside) / 10.0)
+  (east, south) = (passing.heading.cos(), passing.heading.sin())
+  (length, width) = (F64(@length % 8 + 1), F64(@width % 8 + 1))
+  Body {
+    build: Measurements { ..passing.build, length, width, nose: length / 2.0 },
+    x: passing.x - east * back - south * aside,
+    y: passing.y - south * back + east * aside,
+    heading: F64(@degrees).to_radians(),
+  }
+}
+
+fn hazards_with(surface: Surface, island: Body, take layout: Plan) -> List<sweep.Danger> {
+  corners = island.corners().map(((x, y)) => Corner { at: on_site(Point(x, y)), radius: 0.0 })
+  layout.shapes = [
+    rectangle(:driveway, Point(-500.0, -500.0), Point(500.0, 500.0)),
+    Shape { surface, corners },
+  ]
+  Review.of(layout).trips[0].hazards.map(it => it.danger)
+}
+
+// Whether this part of the bus passes over the island. It's none if that's too close to call.
+fn passes_over(part: Measurements, drive: [Body], island: Body) -> Bool? {
+  core = Measurements {
+    ..part,
+    length: part.length - 2.0 * too_far,
+    width: part.width - 2.0 * too_far,
+    nose: part.nose - too_far,
+  }
+
+  if drive.any(it => gap_between(Body { ..it, build: core }, island) == 0.0) { return true }
+  if drive.all(it => gap_between(Body { ..it, build: part }, island) > too_far) { return false }
+  none
+}
+
+test "a bus is warned of a sidewalk just when some of its body passes over it" (
+  sketch: Sketch,
+  island: Island,
+) {
+  layout = field([sketch], 10)
+  drive = towed(layout.buses[0], Review.of(layout).trips[0].track)
+  is_over = passes_over(layout.buses[0].build, drive, island.beside(drive)) else return
+  warnings = hazards_with(:sidewalk, island.beside(drive), layout).map(words.danger)
+  expect warnings.any(it => it.contains("sidewalk")) == is_over
+}
+
+test "a bus is warned of a lawn just when it passes under the wheels or between them" (
+  sketch: Sketch,
+  island: Island,
+) {
+  layout = field([sketch], 10)
+  drive = towed(layout.buses[0], Review.of(layout).trips[0].track)
+  build: Measurements = layout.buses[0].build
+  chassis = Measurements { ..build, length: build.wheelbase, nose: 0.0 }
+  is_over = passes_over(chassis, drive, island.beside(drive)) else return
+  expect hazards_with(:lawn, island.beside(drive), layout).is_empty() != is_over
 }
