@@ -50,7 +50,7 @@ The rest is only tested: the sidewalk and curb warnings, fitting a path to a dra
 - Buses only go forward, at a crawl, and can turn their wheels while standing. A body is a rectangle with a wheel at each side of each axle. Allow for mirrors with the clearance, which is 1 ft unless you change it.
 - A parked bus blocks any bus whose body would come closer than the clearance. So two that are parked closer than that block each other, and the page says why.
 - A path is also refused if it hits a building or doesn't end at an exit. A refused path stays on the map to be mended, and there's no order until it is.
-- A wheel off the driveway, or a corner of the body over a sidewalk, is a warning. It's printed beside the order.
+- A wheel off the driveway, a curb between the wheels, or any of the body over a sidewalk is a warning. It's printed beside the order.
 - The order is for buses that leave one at a time. The rehearsal lets them overlap, at 5 mph and at least three seconds apart, so its total time is only a rough guide.
 - Bays are lettered in the order they were placed, so removing one reletters those after it.
 - Find a path can miss a way out that exists. Drawing needs a mouse or a finger. The aerial photo isn't saved.

@@ -30,8 +30,10 @@ pub fn danger(kind: Danger) -> Text {
   match kind {
     :tail_over_sidewalk(depth) => "Tail swings {feet(depth)} over the sidewalk"
     :nose_over_sidewalk(depth) => "Nose swings {feet(depth)} over the sidewalk"
+    :body_over_sidewalk => "The body passes over a sidewalk"
     :rear_wheel_off => "A rear wheel leaves the driveway"
     :front_wheel_off => "A front wheel leaves the driveway"
+    :curb_between_wheels => "A curb passes between the wheels"
   }
 }
 

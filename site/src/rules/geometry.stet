@@ -93,6 +93,15 @@ pub fn Segment.gap_to(self, other: Segment) -> F64 {
   gap
 }
 
+// How far along this line the other one crosses or touches it, from 0 to 1.
+pub fn Segment.crossing(self, other: Segment) -> F64? {
+  (along, across) = (@to - @from, (other.to - other.from).to_right())
+  if along.dot(across) == 0.0 { return none }
+  here = (other.from - @from).dot(across) / along.dot(across)
+  there = (other.from - @from).dot(along.to_right()) / along.dot(across)
+  if 0.0 <= here <= 1.0 and 0.0 <= there <= 1.0 { here } else { none }
+}
+
 fn Segment.separates(self, other: Segment) -> Bool {
   across = (@to - @from).to_right()
   across.dot(other.from - @from) * across.dot(other.to - @from) < -1e-12
@@ -116,7 +125,7 @@ pub fn Bounds.around(points: [Point]) -> Bounds {
   Bounds { low: Point(left, top), high: Point(right, bottom) }
 }
 
-fn Segment.bounds(self) -> Bounds {
+pub fn Segment.bounds(self) -> Bounds {
   low = Point(min(@from.x, @to.x), min(@from.y, @to.y))
   Bounds { low, high: Point(max(@from.x, @to.x), max(@from.y, @to.y)) }
 }

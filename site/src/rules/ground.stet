@@ -1,9 +1,12 @@
 // The ground is lawn, with shapes laid over it. A curb is wherever the driveway meets anything
 // else.
-import ./geometry { Outline, Point, Segment, encloses, shortest_turn }
+import ./geometry { Bounds, Outline, Point, Segment, encloses, shortest_turn }
 
 // How far the site goes from its middle, each way, in feet.
 pub const site_reach = 1500.0
+
+// An overlap that would be shown as 0.0 ft doesn't count.
+pub const least_overlap = 0.05
 
 pub type Spot = Point where it.x.abs() <= site_reach and it.y.abs() <= site_reach, "is off the site"
 
@@ -96,6 +99,19 @@ fn Region.has(self, point: Point) -> Bool {
   @outline.bounds.has(point) and encloses(@bands[band_of(@outline, point.y)], point)
 }
 
+// The edges that may reach into a box. A long one may be listed twice.
+pub fn Region.edges_near(self, box: Bounds) -> List<Segment> {
+  var found = List<Segment>()
+  if not @outline.bounds.is_near(box, 0.0) { return found }
+  for band in band_of(@outline, box.low.y)..=min(band_of(@outline, box.high.y), @bands.size - 1) {
+    for edge in @bands[band] {
+      if edge.bounds().is_near(box, 0.0) { found.push(edge) }
+    }
+  }
+
+  found
+}
+
 // The regions are in order from the bottom up.
 pub type Ground { pub readonly regions: List<Region> }
 
@@ -124,6 +140,39 @@ pub fn Ground.region_at(self, point: Point) -> read Region? {
 pub fn Ground.surface_at(self, point: Point) -> Surface { @region_at(point)?.surface else :lawn }
 
 pub fn Ground.is_paved(self, point: Point) -> Bool { @surface_at(point) == :driveway }
+
+// Where a line first reaches a surface that's wanted, even if it's only a narrow strip.
+pub fn Ground.first_on(self, line: Segment, is_wanted: fn(Surface) -> Bool) -> Point? {
+  var cuts: List<F64> = [0.0, 1.0]
+  for region in @regions {
+    for edge in region.edges_near(line.bounds()) {
+      if line.crossing(edge) is some(share) { cuts.push(share) }
+    }
+  }
+
+  stops = cuts.sorted().map(share => line.from.mix(line.to, share))
+  for i in 1..stops.size {
+    // Rounding can leave a sliver between two shapes that meet.
+    if stops[i - 1].distance_to(stops[i]) < 1e-6 { continue }
+    if is_wanted(@surface_at(stops[i - 1].mix(stops[i], 0.5))) { return stops[i - 1] }
+  }
+
+  none
+}
+
+// A point on a curb that's inside a box, which needn't be upright.
+pub fn Ground.curb_inside(self, box: Outline) -> Point? {
+  for region in @regions {
+    for edge in region.edges_near(box.bounds) {
+      // The point nearest the box's middle may be a corner, where it's unclear which side is paved.
+      for at in [edge.nearest(box.bounds.center()), edge.from.mix(edge.to, 0.001)] {
+        if box.has(at) and @curb_at(at, (edge.to - edge.from).unit()) is not none { return at }
+      }
+    }
+  }
+
+  none
+}
 
 // A bus that faces along `heading` has this curb on its right, where its door is.
 pub data Curb { at: Point, heading: F64 }

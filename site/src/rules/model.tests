@@ -21,7 +21,7 @@ data Body { build: Measurements, x: F64, y: F64, heading: F64 }
 fn Body.corners(self) -> List<(F64, F64)> {
   (front, rear, half) = (@build.nose, @build.nose - @build.length, @build.width / 2.0)
   (east, south) = (@heading.cos(), @heading.sin())
-  [(front, half), (front, -half), (rear, half), (rear, -half)].map(
+  [(front, half), (front, -half), (rear, -half), (rear, half)].map(
     ((ahead, right)) => (@x + east * ahead - south * right, @y + south * ahead + east * right)
   )
 }

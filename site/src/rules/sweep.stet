@@ -1,12 +1,14 @@
 // The ground that a bus's body passes over, and what it meets there.
 import ./bus { Build, Pose, corners_of, place }
 import ./distance { can_measure, come_close, keep_clear }
-import ./geometry { Outline, Point }
-import ./ground { Curb, Ground }
+import ./geometry { Outline, Point, Segment }
+import ./ground { Curb, Ground, least_overlap }
 
 // `patches` has the ground that's covered in each step. `corners` and `wheels` each have four
 // traces, in the order front left, front right, rear right and rear left.
 pub type Sweep {
+  build: Build,
+  poses: List<Pose>,
   pub readonly patches: List<Outline>,
   pub readonly corners: List<List<Point>>,
   pub readonly wheels: List<List<Point>>,
@@ -63,6 +65,8 @@ pub fn Sweep.new(build: Build, poses: [Pose]) -> Sweep {
   claim is_sweep_of(build, poses, result)
 
   Sweep {
+    build,
+    poses,
     patches: List.filled_by(poses.size, i => patch(build, poses[max(i, 1) - 1], poses[i])),
     corners: traces_of(poses.map(pose => build.body(pose))),
     wheels: traces_of(poses.map(pose => build.wheels(pose))),
@@ -78,7 +82,10 @@ fn traces_of(rectangles: [List<Point>]) -> List<List<Point>> {
 fn patch(build: Build, from: Pose, to: Pose) -> Outline {
   claim is_patch_of(build, from, to, result)
 
-  spare = bulge(build, from, to)
+  patch_with_spare(build, from, to, bulge(build, from, to))
+}
+
+fn patch_with_spare(build: Build, from: Pose, to: Pose, spare: F64) -> Outline {
   (before, after) = (build.body(from, spare: spare), build.body(to, spare: spare))
   waist = from.mix(to, 0.5).rectangle(0.0, 0.0, build.width + 2.0 * spare)
   Outline(
@@ -129,10 +136,12 @@ pub fn Sweep.hits_building(self, site: Ground) -> Bool {
 pub type Danger =
   | tail_over_sidewalk(F64)
   | nose_over_sidewalk(F64)
+  | body_over_sidewalk
   | rear_wheel_off
   | front_wheel_off
+  | curb_between_wheels
 
-// `at` is where it's worst, or for a wheel, where it first leaves the driveway.
+// `at` is where a swing is worst, or where anything else first happens.
 pub data Hazard { danger: Danger, at: Point }
 
 pub fn Sweep.hazards(self, site: Ground) -> List<Hazard> {
@@ -145,21 +154,57 @@ pub fn Sweep.hazards(self, site: Ground) -> List<Hazard> {
     found.push(Hazard { danger: :nose_over_sidewalk(feet), at })
   }
 
-  if first_off_driveway(@wheels[2..], site) is some(at) {
-    found.push(Hazard { danger: :rear_wheel_off, at })
+  if @sidewalk_under_body(site, is_swing_known: not found.is_empty()) is some(at) {
+    found.push(Hazard { danger: :body_over_sidewalk, at })
   }
 
-  if first_off_driveway(@wheels[..2], site) is some(at) {
-    found.push(Hazard { danger: :front_wheel_off, at })
+  (rear, front) = (first_off_driveway(@wheels[2..], site), first_off_driveway(@wheels[..2], site))
+  if rear is some(at) { found.push(Hazard { danger: :rear_wheel_off, at }) }
+  if front is some(at) { found.push(Hazard { danger: :front_wheel_off, at }) }
+  if rear is none and front is none and @curb_between_wheels(site) is some(at) {
+    found.push(Hazard { danger: :curb_between_wheels, at })
   }
 
   found
 }
 
-// An overhang that would be shown as 0.0 ft doesn't count.
+// An island or a tip can pass under the body and miss all four corners. A step in which a corner is
+// over the sidewalk is left out if that swing has a warning of its own.
+fn Sweep.sidewalk_under_body(self, site: Ground, is_swing_known: Bool) -> Point? {
+  for step, covered in @patches {
+    last = max(step, 1) - 1
+    if is_swing_known and (@overhangs_at(last, site) or @overhangs_at(step, site)) { continue }
+    for region in site.regions {
+      if region.surface != :sidewalk { continue }
+      edges = region.edges_near(covered.bounds)
+      if edges.is_empty() { continue }
+      core = patch_with_spare(@build, @poses[last], @poses[step], -least_overlap)
+      if edges.first_where(it => core.is_near(it, 0.001)) is some(edge) {
+        return edge.nearest(@build.middle(@poses[step]))
+      }
+    }
+  }
+
+  none
+}
+
+fn Sweep.overhangs_at(self, step: Int, site: Ground) -> Bool {
+  @corners.any(trace => site.surface_at(trace[step]) == :sidewalk)
+}
+
+fn Sweep.curb_between_wheels(self, site: Ground) -> Point? {
+  (ahead, width) = (@build.wheelbase - least_overlap, @build.width - 2.0 * least_overlap)
+  for pose in @poses {
+    chassis = Outline(pose.rectangle(ahead, -least_overlap, width))
+    if site.curb_inside(chassis) is some(at) { return at }
+  }
+
+  none
+}
+
 fn worst_overhang(traces: [List<Point>], site: Ground) -> (Point, F64)? {
   found = traces.flat_map(trace => overhangs(trace, site))
-  found.filter(((_, feet)) => feet > 0.05).max_by(((_, feet)) => feet)
+  found.filter(((_, feet)) => feet > least_overlap).max_by(((_, feet)) => feet)
 }
 
 // Each point of a trace that's over a sidewalk, and how far it is from the curb that it crossed. On
@@ -183,7 +228,11 @@ fn overhangs(trace: [Point], site: Ground) -> List<(Point, F64)> {
 
 fn first_off_driveway(traces: [List<Point>], site: Ground) -> Point? {
   for trace in traces {
-    if trace.first_where(point => not site.is_paved(point)) is some(point) { return point }
+    for step, point in trace {
+      rolled = Segment { from: trace[max(step, 1) - 1], to: point }
+      if site.first_on(rolled, surface => surface != :driveway) is some(at) { return at }
+      if not site.is_paved(point) { return point }
+    }
   }
 
   none
