@@ -175,3 +175,13 @@ test "a sidewalk with no curb near it is measured from its own edge" {
   site = Ground([rectangle(:sidewalk, Point(0.0, 0.0), Point(100.0, 10.0))])
   expect overhangs([Point(50.0, 3.0)], site).map(it => it.1) == [3.0]
 }
+
+test "a tail that swings 1.5 ft past the curb is 6 inches over a sidewalk behind a 1 ft verge" {
+  site = Ground([
+    rectangle(:driveway, Point(-99.0, -99.0), Point(99.0, 4.5)),
+    rectangle(:sidewalk, Point(-50.0, 5.5), Point(50.0, 12.0)),
+  ])
+
+  [hazard] = left_turn().hazards(site) else panic("expected one hazard")
+  expect hazard.danger is :tail_over_sidewalk(feet) and feet.is_near(0.5, 0.01)
+}
