@@ -185,3 +185,23 @@ test "a tail that swings 1.5 ft past the curb is 6 inches over a sidewalk behind
   [hazard] = left_turn().hazards(site) else panic("expected one hazard")
   expect hazard.danger is :tail_over_sidewalk(feet) and feet.is_near(0.5, 0.01)
 }
+
+test "an overhang is measured from where the sidewalk begins, whichever way its curb runs" (
+  degrees: u16,
+  verge: Percent,
+  depth: Percent,
+) {
+  along = Point.toward(F64(degrees).to_radians())
+  (begins, feet) = (F64(verge) / 10.0, F64(depth) / 10.0 + 0.1)
+  site = Ground([strip(:driveway, along, -30.0, 0.0), strip(:sidewalk, along, begins, 25.0)])
+  [(_, found)] = overhangs([along.to_right() * (begins + feet)], site) else panic("it's missed")
+  expect found.is_near(feet, 1e-6)
+}
+
+// It runs past (0, 0), between two distances to the right.
+fn strip(surface: ground.Surface, along: Point, from: F64, to: F64) -> ground.Shape {
+  corners = [(-99.0, from), (99.0, from), (99.0, to), (-99.0, to)].map(
+    ((ahead, right)) => ground.on_site(along * ahead + along.to_right() * right)
+  )
+  ground.Shape { surface, corners: corners.map(at => ground.Corner { at, radius: 0.0 }) }
+}
