@@ -132,7 +132,7 @@ pub fn Sweep.hits_building(self, site: Ground) -> Bool {
   site.regions.any(it => it.surface == :building and @comes_within(it.outline, 0.01))
 }
 
-// An overhang has how many feet it reaches past the curb.
+// An overhang has how many feet of the sidewalk it reaches over.
 pub type Danger =
   | tail_over_sidewalk(F64)
   | nose_over_sidewalk(F64)
@@ -207,8 +207,8 @@ fn worst_overhang(traces: [List<Point>], site: Ground) -> (Point, F64)? {
   found.filter(((_, feet)) => feet > least_overlap).max_by(((_, feet)) => feet)
 }
 
-// Each point of a trace that's over a sidewalk, and how far it is from the curb that it crossed. On
-// a narrow island, that may not be the nearest curb.
+// Each point of a trace that's over a sidewalk, and how far over, going by the curb that it
+// crossed. On a narrow island, that may not be the nearest curb.
 fn overhangs(trace: [Point], site: Ground) -> List<(Point, F64)> {
   var found = List<(Point, F64)>()
   var crossed: Curb? = none
@@ -216,7 +216,7 @@ fn overhangs(trace: [Point], site: Ground) -> List<(Point, F64)> {
     if site.region_at(point) is some(region) and region.surface == :sidewalk {
       crossed = site.nearest_curb(point, 30.0, running: crossed?.heading)
       depth =
-        crossed.map(it => it.at.distance_to(point)) else region.outline.distance_to_edge(point)
+        crossed.map(it => past_verge(it, point, site)) else region.outline.distance_to_edge(point)
       found.push((point, depth))
     } else {
       crossed = none
@@ -224,6 +224,12 @@ fn overhangs(trace: [Point], site: Ground) -> List<(Point, F64)> {
   }
 
   found
+}
+
+// Grass between the curb and the sidewalk doesn't count.
+fn past_verge(curb: Curb, point: Point, site: Ground) -> F64 {
+  begins = site.first_on(Segment { from: curb.at, to: point }, surface => surface == :sidewalk)
+  (begins else point).distance_to(point)
 }
 
 fn first_off_driveway(traces: [List<Point>], site: Ground) -> Point? {
