@@ -63,3 +63,9 @@ test "an earlier review makes no difference to the answer" {
 
   expect Review.of(layout, earlier: Review.of(queue())) == Review.of(layout)
 }
+
+test "buses that are parked exactly the clearance apart don't block each other" {
+  to_x = each(280.0, 20.0)
+  layout = lot([straight("1", 150.0, 10.0, to_x), straight("2", 150.0, 19.0, to_x)])
+  expect Review.of(layout).verdict == :order([0, 1])
+}
