@@ -1,5 +1,5 @@
 import ./geometry { Point }
-import ./lots { lot, queue, standoff, straight }
+import ./lots { Percent, build_from, lot, queue, standoff, straight }
 
 test "a queue leaves from the front, and the next lane doesn't wait for it" {
   found = Review.of(queue())
@@ -68,4 +68,26 @@ test "buses that are parked exactly the clearance apart don't block each other" 
   to_x = each(280.0, 20.0)
   layout = lot([straight("1", 150.0, 10.0, to_x), straight("2", 150.0, 19.0, to_x)])
   expect Review.of(layout).verdict == :order([0, 1])
+}
+
+test "lanes that are exactly the clearance apart are free, and any nearer are not" (
+  picks: [Percent; 5],
+  x: i8,
+  y: i8,
+  degrees: u16,
+  tenths: u8,
+  is_nearer: Bool,
+) {
+  (build, heading) = (build_from(picks), F64(degrees).to_radians())
+  var layout = Plan { ..Plan.empty(), clearance: F64(tenths % 50 + 1) / 10.0 }
+  gap = layout.clearance - if is_nearer { 0.001 } else { 0.0 }
+  for lane in 0..2 {
+    aside = Point.toward(heading).to_right() * (F64(lane) * (build.width + gap))
+    parked = Bus("{lane}", build, Point(F64(x), F64(y)) * 9.0 + aside, heading)
+    exit = ground.on_site(parked.pose().ahead(100.0))
+    layout.exits.push(exit)
+    layout.buses.push(Bus { ..parked, waypoints: [exit] })
+  }
+
+  expect Review.of(layout).verdict == if is_nearer { :circles([[0, 1]]) } else { :order([0, 1]) }
 }
