@@ -14,6 +14,10 @@ part proofs/boxes
 part proofs/walking
 part proofs/even_steps
 
+// A gap that's less than this many feet short of a margin is a tie, and only rounding made it
+// short.
+const tie = 1e-6
+
 pub data Point { x: F64, y: F64 }
 pub Point is vector
 
@@ -80,7 +84,7 @@ pub fn Segment.distance_to(self, point: Point) -> F64 {
 // This is 0 if the two cross.
 pub fn Segment.gap_to(self, other: Segment) -> F64 {
   spec is_covered = has_ends_in_reach(self) and has_ends_in_reach(other)
-  claim if is_covered { stay_apart(self, other, result) }
+  claim if is_covered { stay_apart(self, other, result + tie) }
   claim if is_covered { result >= 0.0 and have_gap(self, other, result) }
 
   if @separates(other) and other.separates(self) { return 0.0 }
@@ -210,7 +214,7 @@ pub fn Outline.is_near(self, line: Segment, margin: F64) -> Bool {
   }
 
   @bounds.is_near(line.bounds(), margin)
-    and (@has(line.from) or @edges.any(edge => edge.gap_to(line) < margin))
+    and (@has(line.from) or @edges.any(edge => edge.gap_to(line) + tie < margin))
 }
 
 pub fn Outline.comes_within(self, other: Outline, margin: F64) -> Bool {

@@ -12,11 +12,11 @@ spec fn is_below_ends(gap: F64, line: Segment, other: Segment) -> Bool {
 proof fn ends_are_nearest(gap: F64, line: Segment, other: Segment) {
   require has_ends_in_reach(line), has_ends_in_reach(other)
   require is_below_ends(gap, line, other), not (line.separates(other) and other.separates(line))
-  claim stay_apart(line, other, gap)
+  claim stay_apart(line, other, gap + tie)
 
   prove every here: Share {
     every there: Share {
-      gap <= apart(point_on(line, here), point_on(other, there)) + 0.005
+      gap + tie <= apart(point_on(line, here), point_on(other, there)) + 0.005
     }
   } by {
     if line.separates(other) {
@@ -30,8 +30,8 @@ proof fn ends_are_nearest(gap: F64, line: Segment, other: Segment) {
 proof fn an_end_is_nearest(gap: F64, line: Segment, here: Share, other: Segment, there: Share) {
   require has_ends_in_reach(line), has_ends_in_reach(other)
   require is_below_ends(gap, line, other), not line.separates(other)
-  claim gap <= apart(point_on(line, here), point_on(other, there)) + 0.005
-  claim gap <= apart(point_on(other, there), point_on(line, here)) + 0.005
+  claim gap + tie <= apart(point_on(line, here), point_on(other, there)) + 0.005
+  claim gap + tie <= apart(point_on(other, there), point_on(line, here)) + 0.005
 
   (length, a, b) = (length_of(line), seen_from(line, other.from), seen_from(line, other.to))
   stays_to_one_side(line, other)
@@ -72,7 +72,7 @@ proof fn slack_adds_up(gap: F64, near: F64, far: F64, back: F64) {
     0.0 <= far <= 2e5,
     gap <= near + 2e-4,
     near <= far + 2.0 * 0.0013 + 3e-5
-  claim gap <= far + 0.005 and gap <= back + 0.005
+  claim gap + tie <= far + 0.005 and gap + tie <= back + 0.005
 }
 
 // Slides along a line from (0, 0) to (length, 0), and along another from `a` to `b`.
