@@ -1,6 +1,7 @@
 import test_tabs { css }
 import ../helpers { drag, open_plan }
 import ../rules/lots { queue, standoff }
+import ../rules/plan { Plan }
 
 with test_tabs
 
@@ -41,4 +42,11 @@ test "the browser's own Print gives the printout, with its warnings" {
   tab.set_printing(true)
   expect tab.texts(css(".turns tbody tr"))[0]
     == "1 9 B Free to leave A rear wheel leaves the driveway. A front wheel leaves the driveway"
+}
+
+test "the printout promises the clearance that was entered, and no more" {
+  tab = open_plan(Plan { ..queue(), clearance: 0.75 })
+  tab.click("Printout")
+  expect tab.texts(css(".turns p"))
+    == ["Send the buses one at a time. Each passes at least 0.75 ft from those still parked."]
 }
