@@ -6,6 +6,11 @@ import ./rules/trip { Refusal }
 
 pub fn feet(length: F64) -> Text { "{length.round_to(1)} ft" }
 
+// A limit can't be rounded to the nearest figure, since it might then be untrue.
+pub fn clearance(layout: Plan) -> Text { "{layout.clearance} ft" }
+
+pub fn feet_rounded_down(length: F64) -> Text { feet((length * 10.0).floor() / 10.0) }
+
 // Such as "7, 8 and 9".
 pub fn bus_names(layout: Plan, positions: [Int]) -> Text {
   names = positions.map(it => "{layout.buses[it].name}")
@@ -47,7 +52,7 @@ pub fn circle(layout: Plan, members: [Int]) -> Text {
   if members is [one, other]
       and layout.buses[one].outline()
         .comes_within(layout.buses[other].outline(), layout.clearance) {
-    return "{bus_names(layout, members)} are parked less than {feet(layout.clearance)} apart."
+    return "{bus_names(layout, members)} are parked less than {clearance(layout)} apart."
   }
 
   (first, rest) = (layout.buses[members[0]].name, members[1..] + [members[0]])

@@ -34,7 +34,7 @@ view Order() {
   match findings.verdict {
     :order(turns) => {
       <p>
-        "Send the buses one at a time. Each passes at least {words.feet(layout.clearance)} from those still parked."
+        "Send the buses one at a time. Each passes at least {words.clearance(layout)} from those still parked."
       </p>
       <Turns turns={turns}/>
     }
