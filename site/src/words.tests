@@ -1,6 +1,6 @@
 // A figure that the page gives as a limit has to be true as it's written.
 import test_tabs { BrowserTab, css }
-import ./helpers { open_plan }
+import ./helpers { open_plan, save_elsewhere }
 import ./rules/geometry { Point }
 import ./rules/lots { lot, straight }
 
@@ -11,28 +11,39 @@ fn figure_after(tab: BrowserTab, phrase: Str) -> F64 {
 }
 
 test "buses keep at least the clearance that's printed" with test_tabs {
-  clearance = 0.7 + F64(each(0..10)) / 100.0
-  tab = open_plan(Plan { ..lot([straight("1", 80.0, 30.0, 280.0)]), clearance })
+  layout = lot([straight("1", 80.0, 30.0, 280.0)])
+  tab = open_plan(layout)
   tab.click("Printout")
-  expect clearance - 0.01 < figure_after(tab, "at least ") <= clearance
+  for digit in 0..10 {
+    entered = 0.7 + F64(digit) / 100.0
+    save_elsewhere(tab, Plan { ..layout, clearance: entered })
+    expect entered - 0.01 < figure_after(tab, "at least ") <= entered
+  }
 }
 
 test "buses that are said to be parked less than some distance apart really are" with test_tabs {
-  clearance = 0.7 + F64(each(0..10)) / 100.0
-  gap = clearance - 0.005
-  buses = [straight("1", 80.0, 20.0, 280.0), straight("2", 80.0, 28.0 + gap, 280.0)]
-  tab = open_plan(Plan { ..lot(buses), clearance })
-  expect gap < figure_after(tab, "less than ") < clearance + 0.01
+  tab = open_plan(lot([]))
+  for digit in 0..10 {
+    entered = 0.7 + F64(digit) / 100.0
+    gap = entered - 0.005
+    buses = [straight("1", 80.0, 20.0, 280.0), straight("2", 80.0, 28.0 + gap, 280.0)]
+    save_elsewhere(tab, Plan { ..lot(buses), clearance: entered })
+    expect gap < figure_after(tab, "less than ") < entered + 0.01
+  }
 }
 
 test "a path suits a bus whose tightest turn is the one that's given for it" with test_tabs {
-  var layout = lot([straight("1", 229.0 + F64(each(0..10)) / 10.0, 10.0, 280.0)])
-  layout.buses[0].waypoints = [Point(280.0, 30.0)]
-  tab = open_plan(layout)
-  tab.click(css(".departure"))
-  tab.click("Details")
-  layout.buses[0].build.turn_radius = figure_after(tab, "no tighter than ")
-  expect Review.of(layout).verdict == :order([0])
-  layout.buses[0].build.turn_radius += 0.1
-  expect Review.of(layout).verdict == :unfinished
+  tab = open_plan(lot([]))
+  for digit in 0..10 {
+    var layout = lot([straight("1", 229.0 + F64(digit) / 10.0, 10.0, 280.0)])
+    layout.buses[0].waypoints = [Point(280.0, 30.0)]
+    save_elsewhere(tab, layout)
+    tab.click("Order")
+    tab.click(css(".departure"))
+    tab.click("Details")
+    layout.buses[0].build.turn_radius = figure_after(tab, "no tighter than ")
+    expect Review.of(layout).verdict == :order([0])
+    layout.buses[0].build.turn_radius += 0.1
+    expect Review.of(layout).verdict == :unfinished
+  }
 }
