@@ -94,3 +94,11 @@ test "Find a path asks for an exit if there's none" {
   tab.click("Find a path")
   expect tab.is_visible("Mark an exit first, with the Exit tool.") and saved(tab) == layout
 }
+
+test "Find a path doesn't erase the path of a bus that's parked at the exit" {
+  tab = open_plan(lot([straight("1", 255.0, 30.0, 295.0)]))
+  tab.click(css(".departure"))
+  tab.click("Details")
+  tab.click("Find a path")
+  expect verdict(tab)[0] == "Every bus can get out"
+}

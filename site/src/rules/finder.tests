@@ -29,3 +29,11 @@ test "there's no path without an exit, or without room to turn round" {
   expect review_with_found_path(Plan { ..queue(), exits: [] }, 1) is none
   expect review_with_found_path(Plan { ..queue(), exits: [Point(20.0, 30.0)] }, 1) is none
 }
+
+test "a path that would swing the tail into a building isn't offered" {
+  long_tail = lots.build_from([0, 0, 93, 0, 0])
+  var layout = lot([plan.Bus("1", long_tail, Point(20.0, 10.0), 0.0)])
+  layout.shapes.push(ground.rectangle(:building, Point(0.0, 0.0), Point(10.0, 5.0)))
+  layout.clearance = 0.1
+  if review_with_found_path(layout, 0) is some(found) { expect found.trips[0].refusal is none }
+}
