@@ -11,7 +11,9 @@ pub fn open_plan(layout: Plan) -> BrowserTab {
 }
 
 // The page hears this as another tab's change. It's much quicker than opening the page again.
-pub fn save_elsewhere(tab: BrowserTab, layout: Plan) { tab.store(:local, "plan", json.encode(layout)) }
+pub fn save_elsewhere(tab: BrowserTab, layout: Plan) {
+  tab.store(:local, "plan", json.encode(layout))
+}
 
 pub fn verdict(tab: BrowserTab) -> List<Text> { tab.texts(css(".verdict h2, .verdict p")) }
 

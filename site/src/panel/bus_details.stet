@@ -60,7 +60,9 @@ view Report(position: Int) {
     if trip.refusal is none {
       length = words.feet(length_along(trip.track).round())
       match route.tightest_turn(trip.route.build, trip.route.poses) {
-        some(radius) => <span>"Drives {length}, turning no tighter than {words.feet_rounded_down(radius)}"</span>
+        some(radius) => <span>
+          "Drives {length}, turning no tighter than {words.feet_rounded_down(radius)}"
+        </span>
         none => <span>"Drives {length}, straight out"</span>
       }
     }

@@ -2,10 +2,11 @@
 // finds is reviewed like a path that was drawn by hand, and it may miss a way that exists.
 import ./bus { Build, Pose }
 import ./geometry { Outline, Point }
-import ./ground { Ground }
+import ./ground { Ground, Spot, on_site }
 import ./path
-import ./plan { Plan, exit_radius }
+import ./plan { Bus, Plan, exit_radius }
 import ./route { step_length }
+import ./trip { trip_of }
 
 const steps_in_a_move = 4
 const shares_of_lock = [0.0, -0.15, 0.15, -0.5, 0.5, -1.0, 1.0]
@@ -17,7 +18,14 @@ const most_cells = 60_000
 const cell_size = 4.0
 
 // It goes round the parked buses if it can. Otherwise the bus will have to wait for some.
-pub fn find_path(layout: Plan, site: Ground, position: Int) -> List<Point>? {
+pub fn find_path(layout: Plan, site: Ground, position: Int) -> List<Spot>? {
+  require 0 <= position < layout.buses.size
+
+  // It takes the place of the path that was drawn, so it has to be one that's accepted.
+  claim if result is some(waypoints) {
+    trip_of(Bus { ..layout.buses[position], waypoints }, site, layout.exits).refusal is none
+  }
+
   leaving = layout.buses[position]
   buildings = site.regions.filter(it => it.surface == :building).map(it => it.outline)
   var others = layout.buses.map(it => it.outline())
@@ -26,7 +34,7 @@ pub fn find_path(layout: Plan, site: Ground, position: Int) -> List<Point>? {
   alone = Course { layout, site, build: leaving.build, obstacles: buildings + others }
   in_turn = Course { ..alone, obstacles: buildings, delays: others }
   driven = alone.search(leaving.pose()) else try in_turn.search(leaving.pose())
-  path.simplify(leaving.build, leaving.pose(), driven)
+  path.simplify(leaving.build, leaving.pose(), driven).map(on_site)
 }
 
 // A path can't touch the `obstacles`, and pays for touching the `delays`.

@@ -1,11 +1,9 @@
 import ./examples { Example }
-import ./ground { on_site }
 import ./lots { lot, queue, straight }
 import ./review { Review }
 
 fn review_with_found_path(take layout: Plan, position: Int) -> Review? {
-  found = try find_path(layout, Ground(layout.shapes), position)
-  layout.buses[position].waypoints = found.map(on_site)
+  layout.buses[position].waypoints = try find_path(layout, Ground(layout.shapes), position)
   Review.of(layout)
 }
 

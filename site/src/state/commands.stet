@@ -3,7 +3,6 @@ import widgets/shortcuts { Command }
 import widgets/toasts
 import ../rules/finder
 import ../rules/geometry { Point }
-import ../rules/ground { on_site }
 import ../rules/parts { Part }
 import ./camera
 import ./document
@@ -99,7 +98,7 @@ pub fn remove_part(part: Part) {
 
 pub fn find_path(position: Int) {
   if finder.find_path(document.layout, document.site, position) is some(waypoints) {
-    document.change(it => it.buses[position].waypoints = waypoints.map(on_site))
+    document.change(it => it.buses[position].waypoints = copy waypoints)
     selection.select(:bus(position))
   } else if document.layout.exits.is_empty() {
     toasts.show("Mark an exit first, with the Exit tool.")
