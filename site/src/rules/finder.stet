@@ -1,4 +1,4 @@
-// Proposes a way out for a bus, by an A* search over short moves. Nothing here is trusted: what it
+// Proposes a way out for a bus, by an A* search over short moves. The search isn't trusted: what it
 // finds is reviewed like a path that was drawn by hand, and it may miss a way that exists.
 import ./bus { Build, Pose }
 import ./geometry { Outline, Point }
@@ -33,8 +33,15 @@ pub fn find_path(layout: Plan, site: Ground, position: Int) -> List<Spot>? {
 
   alone = Course { layout, site, build: leaving.build, obstacles: buildings + others }
   in_turn = Course { ..alone, obstacles: buildings, delays: others }
-  driven = alone.search(leaving.pose()) else try in_turn.search(leaving.pose())
-  path.simplify(leaving.build, leaving.pose(), driven).map(on_site)
+  for course in [alone, in_turn] {
+    driven = course.search(leaving.pose()) else continue
+    waypoints = path.simplify(leaving.build, leaving.pose(), driven).map(on_site)
+    if trip_of(Bus { ..leaving, waypoints }, site, layout.exits).refusal is none {
+      return waypoints
+    }
+  }
+
+  none
 }
 
 // A path can't touch the `obstacles`, and pays for touching the `delays`.
@@ -59,7 +66,9 @@ fn Course.search(self, start: Pose) -> List<Point>? {
   queue.push((0.0, 0), is_cheaper)
   while tried.size < most_tries and queue.pop(is_cheaper) is some((_, index)) {
     pose = moves[index].end()
-    if @is_out(@build.front_axle(pose)) { return @track_to(moves, index) }
+
+    // Even a bus that's parked at the exit needs a path.
+    if index > 0 and @is_out(@build.front_axle(pose)) { return @track_to(moves, index) }
     if not tried.add(rough_place(pose)) { continue }
     for share in shares_of_lock {
       next = @drive(moves[index], share * path.usable_lock(@build)) else continue

@@ -33,5 +33,9 @@ test "a path that would swing the tail into a building isn't offered" {
   var layout = lot([plan.Bus("1", long_tail, Point(20.0, 10.0), 0.0)])
   layout.shapes.push(ground.rectangle(:building, Point(0.0, 0.0), Point(10.0, 5.0)))
   layout.clearance = 0.1
-  if review_with_found_path(layout, 0) is some(found) { expect found.trips[0].refusal is none }
+  expect review_with_found_path(layout, 0)?.standing(0) != :refused
+}
+
+test "a bus that's parked at the exit is found a short path" {
+  expect review_with_found_path(lot([straight("1", 255.0, 30.0, 295.0)]), 0)?.standing(0) == :free
 }
