@@ -102,3 +102,11 @@ test "Find a path doesn't erase the path of a bus that's parked at the exit" {
   tab.click("Find a path")
   expect verdict(tab)[0] == "Every bus can get out"
 }
+
+test "a measurement that's turned down is still reported if she has gone on to the next bus" {
+  tab = open_plan(queue())
+  click_at(tab, 180.0, 35.0)
+  tab.type("Wheelbase", "33")
+  click_at(tab, 80.0, 25.0)
+  expect saved(tab) == queue() and tab.has_text(css("body"), "4 ft more than the wheelbase")
+}
