@@ -110,3 +110,23 @@ test "a measurement that's turned down is still reported if she has gone on to t
   click_at(tab, 80.0, 25.0)
   expect saved(tab) == queue() and tab.has_text(css("body"), "4 ft more than the wheelbase")
 }
+
+test "whichever field turns an entry down, the reason outlasts its panel" {
+  tab = open_plan(queue())
+  for (y, field, reason) in [
+    (35.0, "Number", "1 to 6 characters"),
+    (35.0, "Length", "15 to 60 ft"),
+    (35.0, "Wheelbase", "8 to 35 ft"),
+    (35.0, "Tightest turn", "up to 100 ft"),
+    (35.0, "Width", "6 to 9 ft"),
+    (35.0, "Front overhang", "1 to 12 ft"),
+    (10.0, "Radius of every corner", "0 to 200 ft"),
+    (-10.0, "Clearance", "0.1 to 5 ft"),
+  ] {
+    tab.click("Plan settings")
+    click_at(tab, 180.0, y)
+    tab.type(field, "1234567")
+    tab.click("Order")
+    expect saved(tab) == queue() and tab.has_text(css("body"), reason)
+  }
+}
