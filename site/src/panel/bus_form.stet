@@ -4,22 +4,21 @@ import unicode
 import ../rules/bus { Build, Measurements, Model }
 import ../rules/plan { Name }
 import ../state/document
-import ./fields { NumberField, Problem }
+import ./fields { NumberField, turn_down }
 
 pub view BusForm(position: Int) {
-  var problem: Text? = none
+  fn refuse(reason: Str) { turn_down("Bus {document.layout.buses[position].name}", reason) }
 
   fn measure(entered: Measurements) {
-    @problem = entered.flaw().map(it => "{it.advice}")
+    if entered.flaw() is some(flaw) { refuse(flaw.advice) }
     if Build.of(entered) is some(build) { document.change(it => it.buses[position].build = build) }
   }
 
   fn rename(entered: Str) {
-    @problem = none
     match Name.of(unicode.trim(entered)) {
-      none => @problem = "A bus's number has 1 to 6 characters."
+      none => refuse("A bus's number has 1 to 6 characters.")
       some(name) if (document.layout.bus_named(name) else position) != position =>
-        @problem = "There's already a bus {name}."
+        refuse("There's already a bus {name}.")
       some(name) => document.change(it => it.buses[position].name = copy name)
     }
   }
@@ -67,7 +66,6 @@ pub view BusForm(position: Int) {
       on.enter={measure(Measurements { ..now, nose: value })}
     />
   </div>
-  <Problem message={@problem}/>
   <small class="muted">
     "The tightest turn is the curb-to-curb radius, at the outer front wheel."
   </small>

@@ -5,7 +5,7 @@ import ../state/document
 import ../state/selection
 import ../words
 import ./bus_details { BusDetails }
-import ./fields { NumberField, Problem, RemoveButton }
+import ./fields { NumberField, RemoveButton, turn_down }
 import ./photo_fields { PhotoFields }
 
 pub view Details() {
@@ -40,13 +40,10 @@ pub view Details() {
 }
 
 view PlanDetails() {
-  var problem: Text? = none
-
   fn set_clearance(entered: F64) {
-    @problem = none
     match Clearance.of(entered) {
       some(feet) => document.change(it => it.clearance = feet)
-      none => @problem = "The clearance has to be from 0.1 to 5 ft."
+      none => turn_down("The plan", "The clearance has to be from 0.1 to 5 ft.")
     }
   }
 
@@ -63,7 +60,6 @@ view PlanDetails() {
     amount={document.layout.clearance}
     on.enter={set_clearance(value)}
   />
-  <Problem message={@problem}/>
   <small class="muted">"A parked bus blocks any bus whose body would pass closer than this."</small>
   <PhotoFields/>
 }
@@ -104,20 +100,16 @@ view CornerDetails(position: Int, index: Int) {
 
 // It shows the largest radius of a run of corners, and sets them all.
 view RadiusField(label: Str, position: Int, from: Int, to: Int) {
-  var problem: Text? = none
-
   fn set_radius(entered: F64) {
-    @problem = none
     match Radius.of(entered) {
       some(radius) => document.change(it => {
         for i in from..to { it.shapes[position].corners[i].radius = radius }
       })
-      none => @problem = "The radius has to be from 0 to 200 ft."
+      none => turn_down("The shape", "The radius has to be from 0 to 200 ft.")
     }
   }
 
   roundest = document.layout.shapes[position].corners[from..to].max_by(it => it.radius) else return
 
   <NumberField label={label} amount={roundest.radius} on.enter={set_radius(value)}/>
-  <Problem message={@problem}/>
 }

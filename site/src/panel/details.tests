@@ -37,14 +37,15 @@ test "a wheelbase in inches, and a number that's taken or blank, are turned down
   tab = open_plan(queue())
   click_at(tab, 180.0, 35.0)
   enter(tab, "Wheelbase", "276")
-  expect tab.is_visible("The wheelbase has to be from 8 to 35 ft.")
+  expect tab.is_visible("Bus 9 wasn't changed. The wheelbase has to be from 8 to 35 ft.")
     and tab.value("Wheelbase") == "23"
   enter(tab, "Number", " 8 ")
-  expect tab.is_visible("There's already a bus 8.")
+  expect tab.is_visible("Bus 9 wasn't changed. There's already a bus 8.")
   enter(tab, "Number", " ")
-  expect tab.is_visible("A bus's number has 1 to 6 characters.") and saved(tab) == queue()
+  expect tab.is_visible("Bus 9 wasn't changed. A bus's number has 1 to 6 characters.")
+    and saved(tab) == queue()
   enter(tab, "Number", "K-2")
-  expect tab.count(css(".alert")) == 0 and order(tab)[0] == "Bus K-2"
+  expect tab.count(css("[data-kind=error]")) == 3 and order(tab)[0] == "Bus K-2"
 }
 
 test "an entry that's left by a click on another bus goes to the first" {
@@ -61,7 +62,7 @@ test "the clearance decides how near is too near" {
   click_at(tab, 180.0, 35.0)
   tab.click("Plan settings")
   enter(tab, "Clearance", "0")
-  expect tab.is_visible("The clearance has to be from 0.1 to 5 ft.")
+  expect tab.is_visible("The plan wasn't changed. The clearance has to be from 0.1 to 5 ft.")
   enter(tab, "Clearance", "2.5")
   expect verdict(tab)[1] == "7 and 5 are parked less than 2.5 ft apart."
 }
@@ -125,6 +126,7 @@ test "whichever field turns an entry down, the reason outlasts its panel" {
   ] {
     tab.click("Plan settings")
     click_at(tab, 180.0, y)
+    tab.click("Details")
     tab.type(field, "1234567")
     tab.click("Order")
     expect saved(tab) == queue() and tab.has_text(css("body"), reason)

@@ -1,5 +1,6 @@
 // Controls that the detail panels share.
 import icons { Icon }
+import widgets/toasts
 import ../rules/parts { Part }
 import ../state/commands
 import ../state/document
@@ -20,8 +21,9 @@ pub view NumberField(label: Str, amount: F64, on.enter: F64, unit: Str = "ft") {
   </label>
 }
 
-pub view Problem(message: Text?) {
-  if message is some(text) { <p class="alert danger" role="alert">{text}</p> }
+// The click that ends an entry may also take its panel away, so the reason can't be shown there.
+pub fn turn_down(subject: Str, reason: Str) {
+  toasts.show("{subject} wasn't changed. {reason}", kind: :error, duration: 15s)
 }
 
 pub view RemoveButton(part: Part, label: Str) {

@@ -1,16 +1,13 @@
 import icons { Icon }
 import uploads
 import ../state/photo
-import ./fields { NumberField, Problem }
+import ./fields { NumberField, turn_down }
 
 pub view PhotoFields() {
-  var problem: Text? = none
-
   fn set_width(entered: F64) {
-    @problem = none
     match photo.Width.of(entered) {
       some(feet) => photo.resize(feet)
-      none => @problem = "The photo has to be from 20 to 3,000 ft across."
+      none => turn_down("The photo", "It has to be from 20 to 3,000 ft across.")
     }
   }
 
@@ -24,7 +21,6 @@ pub view PhotoFields() {
       amount={photo.width}
       on.enter={set_width(value)}
     />
-    <Problem message={@problem}/>
   }
   <div class="row">
     <uploads.FileButton
