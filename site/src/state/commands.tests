@@ -1,7 +1,8 @@
 import json
 import test_tabs
-import ../helpers { click_at, open_plan, order, saved }
+import ../helpers { click_at, open_plan, order, save_elsewhere, saved }
 import ../rules/lots { queue, standoff }
+import ../rules/plan { Plan }
 
 with test_tabs
 
@@ -34,4 +35,14 @@ test "Undo can't erase what another tab has saved" {
   expect tab.is_enabled("Undo")
   tab.store(:local, "plan", json.encode(standoff()))
   expect tab.is_disabled("Undo") and tab.is_visible("Gridlock: there's no order")
+}
+
+test "an entry doesn't go to another bus when another tab removes one" {
+  tab = open_plan(queue())
+  click_at(tab, 180.0, 35.0)
+  tab.type("Length", "35")
+  fewer = Plan { ..queue(), buses: queue().buses[1..] }
+  save_elsewhere(tab, fewer)
+  tab.press("enter")
+  expect saved(tab).buses[1..] == fewer.buses[1..]
 }
