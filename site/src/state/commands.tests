@@ -1,5 +1,5 @@
 import json
-import test_tabs
+import test_tabs { css }
 import ../helpers { click_at, open_plan, order, save_elsewhere, saved }
 import ../rules/lots { queue, standoff }
 import ../rules/plan { Plan }
@@ -45,4 +45,17 @@ test "an entry doesn't go to another bus when another tab removes one" {
   save_elsewhere(tab, fewer)
   tab.press("enter")
   expect saved(tab).buses[1..] == fewer.buses[1..]
+}
+
+test "whatever another tab does to the buses, no other bus becomes the selected one" {
+  tab = open_plan(queue())
+  buses = queue().buses
+  for changed in [buses[1..], buses[..1] + buses[2..], buses.reversed(), standoff().buses + buses] {
+    for name in ["7", "9", "8", "5"] {
+      save_elsewhere(tab, queue())
+      tab.click(css(".departure", showing: "Bus {name}"))
+      save_elsewhere(tab, Plan { ..queue(), buses: changed })
+      expect tab.texts(css(".departure[aria-pressed=true] strong")).all(it => it == "Bus {name}")
+    }
+  }
 }
