@@ -6,8 +6,10 @@ import ../rules/ground { Ground }
 import ../rules/plan { Plan }
 import ../rules/review { Review }
 
-// Undo mustn't erase what another tab has saved.
-live saved = storage.slot("plan", Example.crowded_loop.plan(), on.outside_change: forget_history())
+live saved = storage.slot("plan", Example.crowded_loop.plan(), on.outside_change: hear_other_tab())
+
+// How many times another tab has changed the plan.
+pub var outside_changes = 0
 
 var history = History<Plan>.new(max_steps: 200)
 
@@ -64,7 +66,9 @@ pub fn step_forward() {
   if @draft.take() is none and @history.redo(edit current) { @saved.set(current) }
 }
 
-fn forget_history() {
+// Undo mustn't erase what another tab has saved.
+fn hear_other_tab() {
   @draft = none
   @history.clear()
+  @outside_changes += 1
 }

@@ -10,16 +10,23 @@ pub table Tab | label: Str {
 
 // A first visit opens on a bus whose tail swings over the sidewalk.
 var picked: Part? = if document.is_first_visit { :bus(2) } else { none }
+var changes_when_picked = 0
 pub var tab = Tab.order
 
-// Undo or another tab may have taken away what was picked.
-pub live part: Part? = if @picked is some(it) and it.is_in(document.layout) { it } else { none }
+// Another tab may have put something else in the position that was picked.
+live current: Part? = if @changes_when_picked == document.outside_changes { @picked } else { none }
+
+// Undo may have taken it away.
+pub live part: Part? = if @current is some(it) and it.is_in(document.layout) { it } else { none }
 pub live chosen_bus = @part?.its_bus()
 pub live chosen_shape = @part?.its_shape()
 
-pub fn select(chosen: Part?) { @picked = chosen }
+pub fn select(chosen: Part?) { (@picked, @changes_when_picked) = (chosen, document.outside_changes) }
 
-pub fn inspect(chosen: Part?) { (@picked, @tab) = (chosen, :details) }
+pub fn inspect(chosen: Part?) {
+  select(chosen)
+  @tab = :details
+}
 
 pub fn clear() {
   (@picked, @tab) = (none, if @tab == :details { :order } else { @tab })
