@@ -56,3 +56,21 @@ test "a file's paths are measured from their bays, even if each has just one poi
   tab.type(css("header input[type=file]"), "long.json")
   expect tab.is_visible("That file isn't a plan that this page can open.")
 }
+
+test "a key that's held down doesn't push a replaced plan out of Undo's reach" {
+  set_time_limit(120s)
+  tab = open_plan(queue())
+  tab.add_file(
+    "one.json",
+    "application/json",
+    json.encode(lot([straight("1", 80.0, 30.0, 110.0)])).bytes,
+  )
+  tab.type(css("header input[type=file]"), "one.json")
+  tab.click("Replace")
+  tab.click(css(".departure"))
+  tab.key_down("]")
+  for _ in 0..200 { tab.key_repeat("]") }
+  tab.key_up("]")
+  while tab.is_enabled("Undo") { tab.click("Undo") }
+  expect saved(tab) == queue()
+}
