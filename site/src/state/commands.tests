@@ -59,3 +59,23 @@ test "whatever another tab does to the buses, no other bus becomes the selected 
     }
   }
 }
+
+test "each key that moves something is one step of Undo, however long it's held" {
+  tab = open_plan(queue())
+  tab.click(css(".departure", showing: "Bus 5"))
+  tab.focus(css("#map"))
+  var plans: List<Plan> = [queue()]
+  for key in ["left", "left", "right", "up", "down", "[", "]"] {
+    tab.key_down(key)
+    pressed = saved(tab)
+    for _ in 0..3 { tab.key_repeat(key) }
+    tab.key_up(key)
+    expect saved(tab) != pressed
+    plans.push(saved(tab))
+  }
+
+  for step in reverse 0..plans.size - 1 {
+    tab.click("Undo")
+    expect saved(tab) == plans[step]
+  }
+}
