@@ -20,7 +20,7 @@ view Page() {
   <div
     class="planner"
     on.keydown={
-      if @listener.press(event, commands.all) is some(chosen) { commands.perform(chosen) }
+      if @listener.press(event, commands.all) is some(chosen) { commands.perform(chosen, is_repeat: event.repeat) }
     }
   >
     <TopBar/>

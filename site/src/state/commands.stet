@@ -55,13 +55,13 @@ const general: List<Command<Action>> = [
   Command { id: :show_all, label: "Show the whole site", keys: "0" },
 ]
 
-pub fn perform(chosen: Action) {
+pub fn perform(chosen: Action, is_repeat: Bool = false) {
   match chosen {
     :undo => keeping_selection(() => document.step_back())
     :redo => keeping_selection(() => document.step_forward())
     :remove => remove()
     :cancel => cancel()
-    :turn(degrees) => turn_bay(degrees)
+    :turn(degrees) => turn_bay(degrees, is_repeat)
     :zoom(scale) => camera.zoom(scale)
     :show_all => camera.show_all()
     :pick(tool) => tools.pick(tool)
@@ -107,13 +107,13 @@ pub fn find_path(position: Int) {
   }
 }
 
-fn turn_bay(degrees: F64) {
+fn turn_bay(degrees: F64, is_repeat: Bool) {
   position = selection.chosen_bus else return
   if document.has_draft { return }
   document.change(layout => {
     edit parked = layout.buses[position]
     parked.park(parked.middle(), parked.heading + degrees.to_radians())
-  })
+  }, is_repeat: is_repeat)
 }
 
 // The arrow keys are only taken while the map has the focus, since the panel needs them too.
@@ -129,5 +129,6 @@ pub fn nudge(event: KeyEvent) {
   part = selection.part else return
   if document.has_draft { return }
   event.prevent_default()
-  document.change(layout => part.move(edit layout, direction * if event.shift { 5.0 } else { 0.5 }))
+  offset = direction * if event.shift { 5.0 } else { 0.5 }
+  document.change(layout => part.move(edit layout, offset), is_repeat: event.repeat)
 }

@@ -11,7 +11,9 @@ live saved = storage.slot("plan", Example.crowded_loop.plan(), on.outside_change
 // How many times another tab has changed the plan.
 pub var outside_changes = 0
 
-var history = History<Plan>.new(max_steps: 200)
+pub const undo_steps = 200
+
+var history = History<Plan>.new(max_steps: undo_steps)
 
 // What a drag has done so far. It's shown, but isn't saved until the drag ends. Any other change
 // drops it.
@@ -33,18 +35,19 @@ pub live has_draft = @draft is not none
 pub live can_undo = @history.can_undo()
 pub live can_redo = @history.can_redo()
 
-// Saves a plan as one step that can be undone.
-pub fn commit(next: Plan) {
+// Saves a plan as one step that can be undone. A held key's repeats join the step before, or they
+// would soon crowd out all the others.
+pub fn commit(next: Plan, is_repeat: Bool = false) {
   @draft = none
   if next == @saved.value { return }
-  @history.record(@saved.value)
+  if not is_repeat or not @can_undo or @can_redo { @history.record(@saved.value) }
   @saved.set(next)
 }
 
-pub fn change(make_change: fn(edit Plan)) {
+pub fn change(make_change: fn(edit Plan), is_repeat: Bool = false) {
   var next = copy @saved.value
   make_change(edit next)
-  commit(next)
+  commit(next, is_repeat: is_repeat)
 }
 
 pub fn show_draft(take next: Plan) { @draft = next }

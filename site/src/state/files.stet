@@ -43,8 +43,7 @@ fn is_usable(opened: Plan) -> Bool {
 // It asks first, unless the plan that's open is an example that hasn't been changed.
 fn replace_plan(opened: Plan) {
   if not Example.all.any(it => it.plan() == document.layout) {
-    detail =
-      "Undo can bring it back until you leave this page. To keep it, save it to a file first."
+    detail = "To keep it, save it to a file first. Undo only goes back {document.undo_steps} steps, and starts over if you leave this page or make a change in another tab."
     if not await dialog.confirm("Replace your plan?", detail: detail, accept: "Replace") { return }
   }
 
