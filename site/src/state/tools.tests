@@ -55,3 +55,15 @@ test "a shape that's abandoned or has no area isn't added" {
   tab.pointer_up()
   expect saved(tab) == Plan.empty() and tab.count(css("#map .surface")) == 0
 }
+
+test "choosing the tool that's already in hand keeps the corners that have been clicked" {
+  tab = open_plan(Plan.empty())
+  tab.click("Sidewalk")
+  click_at(tab, 10.0, 10.0)
+  tab.click("Sidewalk")
+  click_at(tab, 70.0, 10.0)
+  tab.press("s")
+  click_at(tab, 70.0, 50.0)
+  tab.press("enter")
+  expect saved(tab).shapes.map(it => it.corners.size) == [3]
+}
