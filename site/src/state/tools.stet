@@ -26,7 +26,7 @@ pub var corners: List<Point> = []
 pub var aim: Point? = none
 
 pub fn pick(chosen: Tool) {
-  (@tool, @corners, @aim) = (chosen, [], none)
+  if chosen != @tool { (@tool, @corners, @aim) = (chosen, [], none) }
   rehearsal.stop()
   if chosen is not :select | :path { selection.clear() }
 }
