@@ -74,3 +74,14 @@ test "a key that's held down doesn't push a replaced plan out of Undo's reach" {
   while tab.is_enabled("Undo") { tab.click("Undo") }
   expect saved(tab) == queue()
 }
+
+test "she's told when the plan that the browser kept can't be read" {
+  notice = css("[data-kind=error]")
+  tab = open_plan(queue())
+  expect tab.count(notice) == 0
+  damaged = json.encode(queue()).replace(`"wheelbase":23`, `"wheelbase":230`)
+  tab.store(:local, "plan", damaged)
+  tab.reload()
+  expect tab.has_text(notice, "The plan that was kept in this browser couldn't be read")
+  expect tab.stored(:local, "plan") == damaged
+}
