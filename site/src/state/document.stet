@@ -1,5 +1,6 @@
 // The plan that's open, its history, and all that follows from it.
 import storage
+import widgets/toasts
 import extra/undo { History }
 import ../rules/examples { Example }
 import ../rules/ground { Ground }
@@ -34,6 +35,16 @@ pub live is_first_visit = @saved.found is none
 pub live has_draft = @draft is not none
 pub live can_undo = @history.can_undo()
 pub live can_redo = @history.can_redo()
+
+task report_unreadable_plan {
+  run while @saved.is_unreadable
+
+  toasts.show(
+    "The plan that was kept in this browser couldn't be read, so this is an example. If you saved yours to a file, open that.",
+    kind: :error,
+    duration: 0s,
+  )
+}
 
 // Saves a plan as one step that can be undone. A held key's repeats join the step before, or they
 // would soon crowd out all the others.
