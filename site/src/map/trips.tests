@@ -1,7 +1,8 @@
 import test_tabs { css }
 import ../helpers { click_at, open_plan, verdict }
-import ../rules/ground { Surface, rectangle }
+import ../rules/ground { Corner, Ground, Shape, Surface, rectangle }
 import ../rules/lots { lot, queue, standoff, straight }
+import ../rules/plan { Plan }
 
 with test_tabs
 
@@ -77,4 +78,20 @@ test "a wheel can't hop over a divider that's narrower than a step" {
 test "a bus that runs right along a curb gets no warning" {
   expect warnings_for(:sidewalk, Point(0.0, 10.0), Point(300.0, 26.0)) == []
   expect warnings_for(:sidewalk, Point(0.0, 34.01), Point(300.0, 50.0)) == []
+}
+
+test "a shape that overlaps itself is drawn just where it's judged to be" {
+  // It's a loop that was drawn in one go, and whose ends overlap from x = 40 to 60.
+  ring = [
+    (40.0, 0.0), (200.0, 0.0), (200.0, 120.0), (0.0, 120.0), (0.0, -10.0), (60.0, -10.0),
+    (60.0, 40.0), (30.0, 40.0), (30.0, 90.0), (170.0, 90.0), (170.0, 30.0), (40.0, 30.0),
+  ]
+  corners = ring.map(((x, y)) => Corner { at: Point(x, y), radius: 0.0 })
+  layout = Plan { ..Plan.empty(), shapes: [Shape { surface: :driveway, corners }] }
+  tab = open_plan(layout)
+  for (x, y) in [(20.0, 15.0), (50.0, 15.0), (100.0, 15.0), (100.0, 60.0), (50.0, 35.0)] {
+    tab.point_at(css("#map"), x, y)
+    expect (tab.count(css("#map .driveway:hover")) == 1)
+      == Ground(layout.shapes).is_paved(Point(x, y))
+  }
 }
