@@ -1,6 +1,7 @@
+import random
 import test_tabs { css }
-import ../helpers { click_at, open_plan, verdict }
-import ../rules/ground { Corner, Ground, Shape, Surface, rectangle }
+import ../helpers { click_at, open_plan, save_elsewhere, verdict }
+import ../rules/ground { Corner, Ground, Shape, Surface, on_site, rectangle }
 import ../rules/lots { lot, queue, standoff, straight }
 import ../rules/plan { Plan }
 
@@ -93,5 +94,27 @@ test "a shape that overlaps itself is drawn just where it's judged to be" {
     tab.point_at(css("#map"), x, y)
     expect (tab.count(css("#map .driveway:hover")) == 1)
       == Ground(layout.shapes).is_paved(Point(x, y))
+  }
+}
+
+test "any scribbled shape, of any surface, is drawn just where it's judged to be" {
+  set_time_limit(120s)
+  tab = open_plan(Plan.empty())
+  var rng = random.new(1)
+  for surface in Surface.all {
+    corners = List.filled_by(12, _ => Corner {
+      at: on_site(Point(rng.float() - 0.5, rng.float() - 0.5) * 180.0),
+      radius: F64(rng.below(3)) * 10.0,
+    })
+
+    layout = Plan { ..Plan.empty(), mark: Point(150.0, 0.0), shapes: [Shape { surface, corners }] }
+    save_elsewhere(tab, layout)
+    for _ in 0..12 {
+      point = Point(rng.float() - 0.5, rng.float() - 0.5) * 90.0
+      if layout.shapes[0].outline().distance_to_edge(point) < 1.5 { continue }
+      tab.point_at(css("#map"), point.x, point.y)
+      is_drawn = tab.count(css("#map .surface:hover")) == 1
+      expect is_drawn == (Ground(layout.shapes).region_at(point) is not none)
+    }
   }
 }
