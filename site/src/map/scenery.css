@@ -1,4 +1,7 @@
 .curb { fill: none; stroke: var(--curb); stroke-width: 1.6; stroke-linejoin: round }
+
+/* As in the rules, a shape has a hole wherever it overlaps itself. */
+.surface { fill-rule: evenodd }
 .driveway { fill: var(--asphalt) }
 .lawn { fill: var(--lawn); stroke: var(--curb); stroke-width: 0.7 }
 .sidewalk { fill: var(--concrete); stroke: var(--sidewalk-edge, var(--concrete)); stroke-width: 0.2 }

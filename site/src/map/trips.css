@@ -10,6 +10,7 @@
 
 .swept { fill: var(--bus-yellow); opacity: 0.26 }
 .overhang { fill: var(--alarm) }
+clipPath path { clip-rule: evenodd }
 .ghost-body { stroke: var(--bus-yellow); stroke-opacity: 0.5; stroke-width: 1 }
 
 .front { stroke: var(--front-wheels); stroke-width: 2 }
