@@ -85,3 +85,11 @@ test "she's told when the plan that the browser kept can't be read" {
   expect tab.has_text(notice, "The plan that was kept in this browser couldn't be read")
   expect tab.stored(:local, "plan") == damaged
 }
+
+test "a file can't have more buses than the printout lists" {
+  expect not is_usable(lot(List.filled_by(1001, i => straight("{i}", 80.0, 30.0, 120.0))))
+}
+
+test "a file with as many buses as the printout lists can be opened" {
+  expect is_usable(lot(List.filled_by(1000, i => straight("{i}", 80.0, 30.0, 120.0))))
+}
