@@ -6,6 +6,7 @@ import extra/data_table
 import widgets/dialog
 import ../rules/plan { bay_letter }
 import ../state/document
+import ../state/files
 import ../words
 import ./drawing { Drawing }
 import ./markings
@@ -70,7 +71,7 @@ fn column(field: Str, label: Str) -> data_table.Column {
 }
 
 // A list that isn't paged draws only the rows that are in view, so this asks for one long page.
-const every_row = data_table.Query { page_size: 1000 }
+const every_row = data_table.Query { page_size: files.most_buses }
 
 view Turns(turns: List<Int>) {
   live rows = List.filled_by(turns.size, i => row_for(i, turns[i]))

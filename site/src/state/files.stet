@@ -15,6 +15,9 @@ import ./tools
 // good.
 const most_feet_of_path = 200_000.0
 
+// Each bus is compared with every other, and the printout has room for this many.
+pub const most_buses = 1000
+
 pub action open_example(example: Example) {
   skip if running
 
@@ -33,6 +36,7 @@ pub action open_file(file: File) {
 }
 
 fn is_usable(opened: Plan) -> Bool {
+  if opened.buses.size > most_buses { return false }
   for position, parked in opened.buses {
     if opened.bus_named(parked.name) != Int(position) { return false }
   }
