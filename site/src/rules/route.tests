@@ -87,3 +87,8 @@ test "any bus is accepted on a circle just wider than its tightest, and refused 
     expect Route.as_far_as_possible(build, poses).poses.size == if extra > 0.0 { 60 } else { 1 }
   }
 }
+
+test "a bus can't get round a corner by sliding sideways" {
+  crabbed = Pose { at: Point(0.5, each(1.4, -1.4, 0.001)), heading: 0.0 }
+  expect Route.accept(sample, [start, crabbed]) fails TooTight { reached: 1 }
+}
