@@ -20,7 +20,9 @@ view Page() {
   <div
     class="planner"
     on.keydown={
-      if @listener.press(event, commands.all) is some(chosen) { commands.perform(chosen, is_repeat: event.repeat) }
+      if @listener.press(event, commands.all) is some(chosen) {
+        commands.perform(chosen, is_repeat: event.repeat)
+      }
     }
   >
     <TopBar/>

@@ -7,7 +7,9 @@ import ../state/document
 import ./fields { NumberField, turn_down }
 
 pub view BusForm(position: Int) {
-  fn refuse(reason: Str) { turn_down("Bus {document.layout.buses[position].name}", reason) }
+  fn refuse(reason: Str) {
+    turn_down("Bus {document.layout.buses[position].name}", reason)
+  }
 
   fn measure(entered: Measurements) {
     if entered.flaw() is some(flaw) { refuse(flaw.advice) }

@@ -1,7 +1,7 @@
 // The plan that's open, its history, and all that follows from it.
 import storage
-import widgets/toasts
 import extra/undo { History }
+import widgets/toasts
 import ../rules/examples { Example }
 import ../rules/ground { Ground }
 import ../rules/plan { Plan }

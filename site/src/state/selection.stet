@@ -21,7 +21,9 @@ pub live part: Part? = if @current is some(it) and it.is_in(document.layout) { i
 pub live chosen_bus = @part?.its_bus()
 pub live chosen_shape = @part?.its_shape()
 
-pub fn select(chosen: Part?) { (@picked, @changes_when_picked) = (chosen, document.outside_changes) }
+pub fn select(chosen: Part?) {
+  (@picked, @changes_when_picked) = (chosen, document.outside_changes)
+}
 
 pub fn inspect(chosen: Part?) {
   select(chosen)
