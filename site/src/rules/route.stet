@@ -10,6 +10,7 @@ pub const step_length = 1.5
 pub type Route { pub readonly build: Build, pub readonly poses: List<Pose> }
   claim every i in 1..@poses.size { is_within_lock(@build, @poses[i - 1], @poses[i]) }
   claim every i in 1..@poses.size { is_forward(@poses[i - 1], @poses[i]) }
+  claim every i in 1..@poses.size { is_rolling(@poses[i - 1], @poses[i]) }
 
 // To turn through an angle, a bus has to cover at least that much of its tightest circle.
 pub spec fn is_within_lock(build: Build, from: Pose, to: Pose) -> Bool {
@@ -21,8 +22,15 @@ pub spec fn is_forward(from: Pose, to: Pose) -> Bool {
   (to.at.x - from.at.x) * from.heading.cos() + (to.at.y - from.at.y) * from.heading.sin() > 0.0
 }
 
+// The rear wheels go the way they point. On an arc, that's halfway between the two headings. A bus
+// that could slide would get round any corner without turning at all.
+pub spec fn is_rolling(from: Pose, to: Pose) -> Bool {
+  halfway = (from.heading + to.heading) / 2.0
+  ((to.at.x - from.at.x) * -halfway.sin() + (to.at.y - from.at.y) * halfway.cos()).abs() <= 1e-6
+}
+
 pub spec fn can_step(build: Build, from: Pose, to: Pose) -> Bool {
-  is_within_lock(build, from, to) and is_forward(from, to)
+  is_within_lock(build, from, to) and is_forward(from, to) and is_rolling(from, to)
 }
 
 // The rear axle is one wheelbase straight behind this point.

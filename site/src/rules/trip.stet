@@ -31,7 +31,7 @@ pub spec fn is_traced_from(parked: Bus, trip: Trip) -> Bool {
     and is_sweep_of(build, poses, trip.sweep)
 }
 
-// The route is the whole of the path, and never backs up or turns tighter than the bus can.
+// The route is the whole of the path, and never backs up, slides or turns tighter than the bus can.
 pub spec fn is_drivable(parked: Bus, trip: Trip) -> Bool {
   poses = trip.route.poses
   poses.size == trip.track.size
