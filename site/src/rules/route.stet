@@ -48,19 +48,23 @@ pub fn Route.accept(build: Build, take poses: List<Pose>) -> Route {
     identical(result.build, build) and identical(result.poses, poses)
   }
 
-  radius = pivot_radius(build)
   for i in 1..poses.size {
-    invariant every done in 1..i { is_forward(poses[done - 1], poses[done]) }
+    invariant every done in 1..i { can_step(build, poses[done - 1], poses[done]) }
 
-    (from, to) = (poses[i - 1], poses[i])
-    rolled = to.at - from.at
-    is_gentle = (to.heading - from.heading).abs() * radius <= rolled.length()
-    if not (is_gentle and rolled.dot(Point.toward(from.heading)) > 0.0) {
-      fail TooTight { reached: i }
-    }
+    if not is_possible_step(build, poses[i - 1], poses[i]) { fail TooTight { reached: i } }
   }
 
   Route { build, poses }
+}
+
+fn is_possible_step(build: Build, from: Pose, to: Pose) -> Bool {
+  claim result == can_step(build, from, to)
+
+  rolled = to.at - from.at
+  slid = rolled.dot(Point.toward((from.heading + to.heading) / 2.0).to_right())
+  (to.heading - from.heading).abs() * pivot_radius(build) <= rolled.length()
+    and rolled.dot(Point.toward(from.heading)) > 0.0
+    and slid.abs() <= 1e-6
 }
 
 // The poses up to the first step that's too tight, or all of them if there's none.
