@@ -7,7 +7,20 @@ It's a web page with no server, written in Stet. Stet's pages are experimental, 
     stet run --watch    # serves it at http://127.0.0.1:8080
     stet prove          # proves the claims
     stet test           # runs the tests, which need Chromium
+    stet test --scripts # also prints a PDF and checks it, which needs Python
     stet release        # writes the site to site/dist
+
+## Questions for the owner
+
+The spec doesn't settle these. The first three let the page print an order that a driver couldn't safely follow, so answer them before a release.
+
+1. **Should a bus that's parked in an exit block the others?** Today a bus is gone once its front axle is within 20 ft of an exit. So a path can stop short of a bus that's parked across the exit, as Find a path does, and be sent first. The alternative is to wait for every bus in the exit's circle, but then two that are side by side there would block each other.
+2. **Should the clearance apply to buildings?** Today it doesn't. A path that passes an inch from a wall is accepted with no warning, though the mirrors would hit it. It could be refused, or get a warning.
+3. **Should a path that leaves the driveway be refused?** Today even one that crosses a sidewalk or a lawn only gets warnings, and the page says "Every bus can get out". Refusing it would also refuse a wheel that clips a curb that was traced roughly.
+4. **May buses park bumper to bumper?** Today two that are parked closer than the clearance block each other, even if the front one would just drive away. The alternative is to let a bus go if it never gets any closer.
+5. **Does it have to work with only a keyboard?** Today a keyboard can choose a bus from the list, measure, move, turn or remove it, find it a path, zoom, rehearse and print. It can't draw a shape or a path, place a bus or an exit, pan, or select a shape, a corner, a path point, an exit or the measuring mark. That would take a cursor on the map.
+6. **Should a bay keep its letter?** Today bays are lettered in the order they were placed, so removing one reletters those after it, and a new printout won't match the paint.
+7. **Should the aerial photo be saved?** Today a reload loses it, and it has to be lined up again.
 
 ## Using it
 
@@ -24,12 +37,13 @@ The plan is kept in the browser, and **Save** writes it to a file. Help lists th
 
 These are proved. The claims start at `Review.of`, in site/src/rules/review.stet.
 
-- **No accepted path turns tighter than its bus can.** A drive is worked out in steps of about 1.5 ft. In each step of an accepted path, the bus goes forward, and turns no more than it would on its tightest circle. That circle puts the outer front wheel on the radius that was entered. The page checks this each time it reviews a path, and the proof is that nothing is accepted without passing.
+- **No accepted path turns tighter than its bus can.** A drive is worked out in steps of about 1.5 ft. In each step of an accepted path, the bus goes forward, its rear wheels roll the way they point, and it turns no more than it would on its tightest circle. That circle puts the outer front wheel on the radius that was entered. The page checks this each time it reviews a path, and the proof is that nothing is accepted without passing.
 - **The departure order lists each bus once, after every bus that blocks it.** An order is given exactly when every bus has an accepted path and there's no circle.
 - **If buses block one another in a circle, they are named and no order is given.** Every bus that's in any circle is named, and every circle that's named is real.
 - **The path that's judged is the one that was drawn.** It starts at the parked bus's front axle, passes within 1.4 ft of every waypoint and ends at the last, in steps of at most 2.5 ft. After each step the front axle is on it. The sweep has a patch for every step that's driven, made from the corners of the body that was entered.
 - **No bus is sent while its sweep comes within the clearance of one that's still parked.** That's measured between all the points of their edges, and neither has a corner inside the other. A bus waits only for those that its sweep does come that near, and is called free exactly when its path is accepted and there are none.
-- **An accepted path ends within 20 ft of an exit, and its sweep touches no building.** A path is refused only for a reason that's true: it goes nowhere, the step that's named is too tight or goes backward, its sweep comes within 0.01 ft of a building, or it ends at no exit.
+- **An accepted path ends within 20 ft of an exit, and its sweep touches no building.** A path is refused only for a reason that's true: it goes nowhere, the step that's named is too tight, goes backward or slides, its sweep comes within 0.01 ft of a building, or it ends at no exit.
+- Find a path only ever gives a path that's accepted. That's checked on every call.
 - A trip that's reused during a drag is just the one that would be worked out afresh.
 - The rehearsal sends the buses in the order that it's given, at least 15 steps apart.
 
@@ -37,23 +51,25 @@ These are proved. The claims start at `Review.of`, in site/src/rules/review.stet
 
 - Distances are proved to a sixteenth of an inch, rounding included, for points within 10,000 ft of the site's middle. The site ends at 1,500 ft. That a bus's body stays in that range is only tested, since the prover can't bound a sine.
 - The 1.4 ft and 2.5 ft are proved for a path of up to 300 waypoints and under a million steps, from a front axle within 2,000 ft of the middle. That it takes the waypoints in order, and doesn't wander between them, is only tested.
-- Which way the bus faces after each step, and so how the rear wheels cut in, is only tested.
+- Which way the bus faces after each step is checked not to make the rear wheels slide. That the page finds that heading, and so doesn't refuse a good path, is only tested.
 - A patch has straight edges, and is grown a little to cover the body's arcs. That it covers the body all through the step, with up to about an inch to spare for an ordinary bus, is only tested.
 - A building with no rounded corners is proved to be as it was drawn. Rounding a corner is only tested.
 - A claim says nothing about a call that panics or never ends.
 
-The rest is only tested: the sidewalk and curb warnings, fitting a path to a drag, Find a path, that moving buses keep apart in the rehearsal, the printed measurements, saving, and everything that's drawn. The tests compare with answers worked out by hand, such as the off-tracking and tractrix formulas. rules/model.tests compares generated plans with a plain model that moves and measures the buses in its own way.
+The rest is only tested: the sidewalk and curb warnings, fitting a path to a drag, that Find a path finds one, that moving buses keep apart in the rehearsal, the printed measurements, saving, and everything that's drawn. The tests compare with answers worked out by hand, such as the off-tracking and tractrix formulas. rules/model.tests compares generated plans with a plain model that moves and measures the buses in its own way.
 
 ## What the brief left open
 
 - Lengths are in feet, and doors are on the right. The tightest turn is the curb-to-curb radius.
-- Buses only go forward, at a crawl, and can turn their wheels while standing. A body is a rectangle with a wheel at each side of each axle. Allow for mirrors with the clearance, which is 1 ft unless you change it.
-- A parked bus blocks any bus whose body would come closer than the clearance. So two that are parked closer than that block each other, and the page says why.
+- Buses only go forward, at a crawl, and can turn their wheels while standing. A body is a rectangle with a wheel at each side of each axle. Allow for mirrors between buses with the clearance, which is 1 ft unless you change it.
+- A parked bus blocks any bus whose body would come closer than the clearance. Exactly that far away is clear.
 - A path is also refused if it hits a building or doesn't end at an exit. A refused path stays on the map to be mended, and there's no order until it is.
-- A wheel off the driveway, a curb between the wheels, or any of the body over a sidewalk is a warning. It's printed beside the order.
+- A wheel off the driveway, a curb between the wheels, or any of the body over a sidewalk is a warning. It's printed beside the order. A swing is measured from where the sidewalk begins.
+- A shape has a hole wherever it overlaps itself.
 - The order is for buses that leave one at a time. The rehearsal lets them overlap, at 5 mph and at least three seconds apart, so its total time is only a rough guide.
-- Bays are lettered in the order they were placed, so removing one reletters those after it.
-- Find a path can miss a way out that exists. Drawing needs a mouse or a finger. The aerial photo isn't saved.
+- Find a path can miss a way out that exists. It then leaves the path as it was.
+- Undo goes back 200 steps, and a held key is one. It starts over after a reload, or a change in another tab. Escape or another tool drops a half-drawn shape, and Undo doesn't bring that back.
+- A file can have up to 1,000 buses and 200,000 ft of path. There's no limit on its shapes.
 
 ## The code
 
