@@ -39,3 +39,21 @@ test "a path that would swing the tail into a building isn't offered" {
 test "a bus that's parked at the exit is found a short path" {
   expect review_with_found_path(lot([straight("1", 255.0, 30.0, 295.0)]), 0)?.standing(0) == :free
 }
+
+test "it goes round a narrow divider, wherever that falls in a step" {
+  x = 150.0 + F64(each(0..6)) / 2.0
+  var layout = lot([straight("1", 80.0, 20.0, 280.0)])
+  layout.exits = [Point(280.0, 20.0)]
+  layout.shapes.push(ground.rectangle(:lawn, Point(x, 0.0), Point(x + 0.5, 35.0)))
+  found = review_with_found_path(layout, 0) else panic("none was found")
+  expect found.trips[0].hazards == []
+}
+
+test "it doesn't straddle a narrow island" {
+  y = 17.0 + F64(each(0..6))
+  var layout = lot([straight("1", 80.0, 20.0, 280.0)])
+  layout.exits = [Point(280.0, 20.0)]
+  layout.shapes.push(ground.rectangle(:lawn, Point(150.0, y), Point(200.0, y + 1.0)))
+  found = review_with_found_path(layout, 0) else panic("none was found")
+  expect found.trips[0].hazards == []
+}
