@@ -6,6 +6,7 @@ import ./ground { Ground, Spot, on_site }
 import ./path
 import ./plan { Bus, Plan, exit_radius }
 import ./route { step_length }
+import ./sweep { curb_under }
 import ./trip { trip_of }
 
 const steps_in_a_move = 4
@@ -104,6 +105,7 @@ fn Course.drive(self, from: Move, steering: F64) -> Move? {
     if @obstacles.any(it => body.comes_within(it, @layout.clearance + spare)) { return none }
     wheels = pose.rectangle(@build.wheelbase, 0.0, @build.width + 2.0 * spare)
     if not wheels.all(it => @site.is_paved(it)) { return none }
+    if curb_under(@build, pose, @site) is not none { return none }
     if body.corners.any(it => @site.surface_at(it) == :sidewalk) { cost += 6.0 }
     cost += 0.6 * F64(@delays.count(it => body.comes_within(it, @layout.clearance + spare)))
     cost += step_length * (1.0 + steering.abs())

@@ -46,7 +46,8 @@ test "it goes round a narrow divider, wherever that falls in a step" {
   layout.exits = [Point(280.0, 20.0)]
   layout.shapes.push(ground.rectangle(:lawn, Point(x, 0.0), Point(x + 0.5, 35.0)))
   found = review_with_found_path(layout, 0) else panic("none was found")
-  expect found.trips[0].hazards == []
+  expect found.trips[0].refusal is none
+  expect found.trips[0].hazards.all(it => it.danger is :nose_over_sidewalk(_))
 }
 
 test "it doesn't straddle a narrow island" {

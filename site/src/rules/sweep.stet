@@ -193,13 +193,17 @@ fn Sweep.overhangs_at(self, step: Int, site: Ground) -> Bool {
 }
 
 fn Sweep.curb_between_wheels(self, site: Ground) -> Point? {
-  (ahead, width) = (@build.wheelbase - least_overlap, @build.width - 2.0 * least_overlap)
   for pose in @poses {
-    chassis = Outline(pose.rectangle(ahead, -least_overlap, width))
-    if site.curb_inside(chassis) is some(at) { return at }
+    if curb_under(@build, pose, site) is some(at) { return at }
   }
 
   none
+}
+
+// A point on a curb that's between a bus's four wheels.
+pub fn curb_under(build: Build, pose: Pose, site: Ground) -> Point? {
+  (ahead, width) = (build.wheelbase - least_overlap, build.width - 2.0 * least_overlap)
+  site.curb_inside(Outline(pose.rectangle(ahead, -least_overlap, width)))
 }
 
 fn worst_overhang(traces: [List<Point>], site: Ground) -> (Point, F64)? {
