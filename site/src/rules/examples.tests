@@ -15,3 +15,8 @@ test "nobody waits in the angled bays" {
 }
 
 expect Review.of(gridlock()).verdict == :circles([[0, 1, 2, 3]])
+
+test "the examples' orders" {
+  expect Review.of(crowded_loop()).verdict == :order([0, 1, 2, 8, 3, 9, 4, 10, 5, 11, 12, 6, 13, 7])
+  expect Review.of(angled_bays()).verdict == :order([0, 1, 2, 3, 4, 5, 6, 7, 8, 9])
+}

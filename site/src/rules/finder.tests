@@ -23,6 +23,15 @@ test "every bus in the crowded loop is found a path that stays on the driveway" 
   }
 }
 
+test "every bus in the other examples is found a path" {
+  set_time_limit(120s)
+  layout = each(Example.angled_bays, Example.gridlock).plan()
+  for position in 0..layout.buses.size {
+    expect review_with_found_path(layout, position) is some(found)
+      and found.trips[position].refusal is none
+  }
+}
+
 test "there's no path without an exit, or without room to turn round" {
   expect review_with_found_path(Plan { ..queue(), exits: [] }, 1) is none
   expect review_with_found_path(Plan { ..queue(), exits: [Point(20.0, 30.0)] }, 1) is none
