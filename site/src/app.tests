@@ -1,6 +1,7 @@
 import test_tabs { css, open_tab }
 import ./helpers { open_plan, order, verdict }
-import ./rules/lots { lot, queue, standoff, straight }
+import ./rules/geometry { Point }
+import ./rules/lots { eastbound, lot, queue, standoff, straight, yard }
 
 with test_tabs
 
@@ -38,6 +39,34 @@ test "a circle is named, and no order is given" {
 test "buses that are parked on top of each other are told apart from other circles" {
   tab = open_plan(lot([straight("1", 80.0, 30.0, 280.0), straight("2", 120.5, 30.0, 280.0)]))
   expect verdict(tab)[1] == "1 and 2 are parked less than 1 ft apart."
+}
+
+test "a path that stops short of a bus that's parked across its exit waits for that bus" {
+  var layout =
+    yard([eastbound("2", 50.0, 30.0, to_x: 260.5), eastbound("1", 279.0, 30.0, to_x: 305.0)])
+  layout.exits.push(Point(320.0, 30.0))
+  tab = open_plan(layout)
+  expect order(tab) == ["Bus 1", "Bus 2"]
+  expect tab.texts(css(".departures .state"))
+    == ["Free to leave", "Waits for 1, which is parked in the exit"]
+  tab.click("Who blocks whom")
+  expect tab.texts(css(".blocking tbody tr"))
+    == ["1 2 Nobody", "2 Nobody 1, which is parked in the exit"]
+  tab.click("Printout")
+  expect tab.texts(css(".turns tbody tr"))
+    == ["1 1 B Free to leave", "2 2 A Waits for 1, which is parked in the exit"]
+}
+
+test "two buses that are parked in the exit that they both leave by are a circle" {
+  tab = open_plan(yard([
+    eastbound("1", 245.0, 24.0, to_x: 285.0),
+    eastbound("2", 245.0, 36.0, to_x: 285.0),
+  ]))
+  expect verdict(tab)[..2] == [
+    "Gridlock: there's no order",
+    "1 waits for 2, which waits for 1. Buses 1 and 2 are parked in the exit.",
+  ]
+  expect order(tab) == []
 }
 
 test "a path that stops short holds back the order" {

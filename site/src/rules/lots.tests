@@ -26,6 +26,19 @@ pub fn lot(take buses: List<Bus>) -> Plan {
   }
 }
 
+// The same bus facing east, placed by the middle of its rear axle. Its body is from x - 13 to
+// x + 27, and its front axle is at x + 23.
+pub fn eastbound(name: Str, x: F64, y: F64, to_x: F64 = 280.0) -> Bus {
+  placed = Bus(name, bus.Model.conventional.build(), Point(x, y), 0.0)
+  Bus { ..placed, at: on_site(Point(x, y)), waypoints: [on_site(Point(to_x, y))] }
+}
+
+// A driveway of 340 by 60 ft, with one exit at (280, 30).
+pub fn yard(take buses: List<Bus>) -> Plan {
+  shapes = [rectangle(:driveway, Point(0.0, 0.0), Point(340.0, 60.0))]
+  Plan { ..lot(buses), shapes, exits: [Point(280.0, 30.0)] }
+}
+
 // 7 is behind 8, which is behind 9. 5 is in the next lane, 2 ft clear of them.
 pub fn queue() -> Plan {
   lot([

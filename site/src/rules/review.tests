@@ -1,5 +1,5 @@
 import ./geometry { Point }
-import ./lots { Percent, build_from, lot, queue, standoff, straight }
+import ./lots { Percent, build_from, eastbound, lot, queue, standoff, straight, yard }
 
 test "a queue leaves from the front, and the next lane doesn't wait for it" {
   found = Review.of(queue())
@@ -90,4 +90,10 @@ test "lanes that are exactly the clearance apart are free, and any nearer are no
   }
 
   expect Review.of(layout).verdict == if is_nearer { :circles([[0, 1]]) } else { :order([0, 1]) }
+}
+
+test "a bus whose nose is exactly 20 ft from an exit isn't in it, and one that's any nearer is" {
+  passing = eastbound("2", 50.0, 18.0)
+  expect Review.of(yard([passing, eastbound("1", 233.0, 30.0)])).blockers == [[], []]
+  expect Review.of(yard([passing, eastbound("1", 233.5, 30.0)])).blockers == [[1], []]
 }
