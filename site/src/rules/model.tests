@@ -79,33 +79,70 @@ fn field(sketches: [Sketch], tenths: u8) -> Plan {
   var layout = Plan { ..Plan.empty(), clearance: F64(tenths % 50 + 1) / 10.0 }
   for i, sketch in sketches {
     middle = Point(F64(i % 2) * 55.0 + F64(sketch.x) / 8.0, F64(i / 2) * 45.0 + F64(sketch.y) / 8.0)
-    var parked = Bus("{i % 100}", sketch.model.build(), middle, F64(sketch.degrees).to_radians())
-    end = parked.pose().ahead(110.0) + Point.toward(parked.heading).to_right() * F64(sketch.aside)
-    parked.waypoints = path.fit(parked.build, parked.pose(), [end]).map(on_site)
-    layout.exits.push(on_site(end))
-    layout.buses.push(parked)
+    add_sketch(edit layout, sketch, middle)
   }
 
   layout
 }
 
-test "a bus waits for just those that it would pass too near" (sketches: [Sketch; 4], tenths: u8) {
-  layout = field(sketches, tenths)
+fn add_sketch(edit layout: Plan, sketch: Sketch, middle: Point) {
+  var parked =
+    Bus(layout.unused_name(), sketch.model.build(), middle, F64(sketch.degrees).to_radians())
+  end = parked.pose().ahead(110.0) + Point.toward(parked.heading).to_right() * F64(sketch.aside)
+  parked.waypoints = path.fit(parked.build, parked.pose(), [end]).map(on_site)
+  layout.exits.push(on_site(end))
+  layout.buses.push(parked)
+}
+
+fn Body.distance_to(self, point: Point) -> F64 {
+  speck = Measurements { ..@build, length: 0.0, width: 0.0, nose: 0.0 }
+  gap_between(self, Body { build: speck, x: point.x, y: point.y, heading: 0.0 })
+}
+
+// Whether a drive has to wait for a parked bus. It's none if that's too close to call.
+fn has_to_wait(layout: Plan, drive: [Body], parked: Body) -> Bool? {
+  end = drive[drive.size - 1]
+  exits = layout.exits.filter(it => (it.x - end.x).hypot(it.y - end.y) <= 20.0)
+  if exits.any(it => parked.distance_to(it) < 20.0 - 1e-6) { return true }
+
+  gap = drive.map(it => gap_between(it, parked)).min() else panic("no drive")
+  if gap <= layout.clearance - too_near { return true }
+  if gap >= layout.clearance + too_far { false } else { none }
+}
+
+fn expect_waits_as_modeled(layout: Plan) {
   found = Review.of(layout)
   expect found.trips.all(it => it.refusal is none)
-  drives = List.filled_by(4, i => towed(layout.buses[i], found.trips[i].track))
-  for leaving in 0..4 {
-    for other in 0..4 {
-      if other == leaving { continue }
-      gap = drives[leaving].map(it => gap_between(it, drives[other][0])).min()
-        else panic("no drive")
-      if found.blockers[leaving].has(other) {
-        expect gap < layout.clearance + too_far
-      } else {
-        expect gap > layout.clearance - too_near
+  drives = found.positions().map(i => towed(layout.buses[i], found.trips[i].track))
+  for leaving, drive in drives {
+    for other in found.positions() {
+      if other != leaving and has_to_wait(layout, drive, drives[other][0]) is some(waits) {
+        expect found.blockers[leaving].has(other) == waits
       }
     }
   }
+}
+
+test "a bus waits for just those that are in its way or its exit" (
+  sketches: [Sketch; 4],
+  tenths: u8,
+) {
+  expect_waits_as_modeled(field(sketches, tenths))
+}
+
+test "so it does for a bus that's parked near the end of its path, among several exits" (
+  sketches: [Sketch; 2],
+  place: (i8, i8),
+  exits: [(i8, i8); 2],
+) {
+  var layout = field(sketches[..1], 10)
+  end = layout.exits[0]
+  add_sketch(edit layout, sketches[1], end + Point(F64(place.0), F64(place.1)) / 3.0)
+  for (x, y) in exits {
+    layout.exits.push(on_site(end + Point(F64(x), F64(y)) / 5.0))
+  }
+
+  expect_waits_as_modeled(layout)
 }
 
 test "any rehearsal keeps the clearance between all the buses" (sketches: [Sketch; 4], tenths: u8) {

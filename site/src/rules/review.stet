@@ -1,4 +1,5 @@
 // Checks a whole plan: which paths are accepted, who blocks whom, and in what order buses can go.
+import ./blocks { leaves_exit_open }
 import ./ground { Ground, Spot }
 import ./order
 import ./plan { Bus, Plan }
@@ -79,6 +80,17 @@ pub fn Review.of(layout: Plan, earlier: Review? = none) -> Review {
         other == leaving
           or turns[..turn].has(other)
           or passes_clear(result.trips[leaving].sweep, parked.outline(), layout.clearance)
+      }
+    }
+  }
+
+  // Nor is a driver sent toward an exit that another bus is still parked in.
+  claim if result.verdict is :order(turns) {
+    every turn, leaving in turns {
+      every other, parked in layout.buses {
+        other == leaving
+          or turns[..turn].has(other)
+          or leaves_exit_open(parked, result.trips[leaving], layout.exits)
       }
     }
   }
