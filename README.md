@@ -14,7 +14,6 @@ It's a web page with no server, written in Stet. Stet's pages are experimental, 
 
 The spec doesn't settle these. The first three let the page print an order that a driver couldn't safely follow, so answer them before a release.
 
-1. **Should a bus that's parked in an exit block the others?** Today a bus is gone once its front axle is within 20 ft of an exit. So a path can stop short of a bus that's parked across the exit, as Find a path does, and be sent first. The alternative is to wait for every bus in the exit's circle, but then two that are side by side there would block each other.
 2. **Should the clearance apply to buildings?** Today it doesn't. A path that passes an inch from a wall is accepted with no warning, though the mirrors would hit it. It could be refused, or get a warning.
 3. **Should a path that leaves the driveway be refused?** Today even one that crosses a sidewalk or a lawn only gets warnings, and the page says "Every bus can get out". Refusing it would also refuse a wheel that clips a curb that was traced roughly.
 4. **May buses park bumper to bumper?** Today two that are parked closer than the clearance block each other, even if the front one would just drive away. The alternative is to let a bus go if it never gets any closer.
@@ -41,7 +40,9 @@ These are proved. The claims start at `Review.of`, in site/src/rules/review.stet
 - **The departure order lists each bus once, after every bus that blocks it.** An order is given exactly when every bus has an accepted path and there's no circle.
 - **If buses block one another in a circle, they are named and no order is given.** Every bus that's in any circle is named, and every circle that's named is real.
 - **The path that's judged is the one that was drawn.** It starts at the parked bus's front axle, passes within 1.4 ft of every waypoint and ends at the last, in steps of at most 2.5 ft. After each step the front axle is on it. The sweep has a patch for every step that's driven, made from the corners of the body that was entered.
-- **No bus is sent while its sweep comes within the clearance of one that's still parked.** That's measured between all the points of their edges, and neither has a corner inside the other. A bus waits only for those that its sweep does come that near, and is called free exactly when its path is accepted and there are none.
+- **No bus is sent while its sweep comes within the clearance of one that's still parked.** That's measured between all the points of their edges, and neither has a corner inside the other.
+- **No bus is sent while another is still parked in its exit.** That's one with any of its body less than 20 ft from an exit that the path ends within 20 ft of.
+- **A bus waits only for those that are in its way or in its exit,** and is called free exactly when its path is accepted and there are none.
 - **An accepted path ends within 20 ft of an exit, and its sweep touches no building.** A path is refused only for a reason that's true: it goes nowhere, the step that's named is too tight, goes backward or slides, its sweep comes within 0.01 ft of a building, or it ends at no exit.
 - Find a path only ever gives a path that's accepted. That's checked on every call.
 - A trip that's reused during a drag is just the one that would be worked out afresh.
@@ -63,6 +64,7 @@ The rest is only tested: the sidewalk and curb warnings, fitting a path to a dra
 - Lengths are in feet, and doors are on the right. The tightest turn is the curb-to-curb radius.
 - Buses only go forward, at a crawl, and can turn their wheels while standing. A body is a rectangle with a wheel at each side of each axle. Allow for mirrors between buses with the clearance, which is 1 ft unless you change it.
 - A parked bus blocks any bus whose body would come closer than the clearance. Exactly that far away is clear.
+- A bus that's parked in an exit blocks every other that leaves by it, even if there's room to pass. So two that are parked in one exit and both leave by it are a circle. Where that's the only reason for a wait, the page says that the bus is parked in the exit. Exactly 20 ft away is clear.
 - A path is also refused if it hits a building or doesn't end at an exit. A refused path stays on the map to be mended, and there's no order until it is.
 - A wheel off the driveway, a curb between the wheels, or any of the body over a sidewalk is a warning. It's printed beside the order. A swing is measured from where the sidewalk begins.
 - A shape has a hole wherever it overlaps itself.

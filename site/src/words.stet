@@ -44,11 +44,24 @@ pub fn danger(kind: Danger) -> Text {
 
 pub fn status(layout: Plan, findings: Review, position: Int) -> Text {
   if findings.trips[position].refusal is some(why) { return refusal(why) }
-  blockers = findings.in_turn(findings.blockers[position])
-  if blockers.is_empty() { "Free to leave" } else { "Waits for {bus_names(layout, blockers)}" }
+  if findings.blockers[position].is_empty() { return "Free to leave" }
+  "Waits for {blockers(layout, findings, position)}"
 }
 
-pub fn circle(layout: Plan, members: [Int]) -> Text {
+// Such as "7 and 8", or "7, and for 8, which is parked in the exit".
+pub fn blockers(layout: Plan, findings: Review, position: Int) -> Text {
+  in_exit = findings.in_turn(findings.exit_blockers(position))
+  in_way = findings.in_turn(findings.blockers[position]).filter(it => not in_exit.has(it))
+  if in_exit.is_empty() { return bus_names(layout, in_way) }
+  named = "{bus_names(layout, in_exit)}, which {parked_in_exit(in_exit)}"
+  if in_way.is_empty() { named } else { "{bus_names(layout, in_way)}, and for {named}" }
+}
+
+fn parked_in_exit(positions: [Int]) -> Text {
+  "{if positions.size == 1 { "is" } else { "are" }} parked in the exit"
+}
+
+pub fn circle(layout: Plan, findings: Review, members: [Int]) -> Text {
   if members is [one, other]
       and layout.buses[one].outline()
         .comes_within(layout.buses[other].outline(), layout.clearance) {
@@ -56,5 +69,14 @@ pub fn circle(layout: Plan, members: [Int]) -> Text {
   }
 
   (first, rest) = (layout.buses[members[0]].name, members[1..] + [members[0]])
-  "{first} waits for {rest.map(it => "{layout.buses[it].name}").join(", which waits for ")}."
+  chain =
+    "{first} waits for {rest.map(it => "{layout.buses[it].name}").join(", which waits for ")}."
+  var in_exit = List<Int>()
+  for i, awaited in rest {
+    if findings.exit_blockers(members[i]).has(awaited) { in_exit.push(awaited) }
+  }
+
+  if in_exit.is_empty() { return chain }
+  noun = if in_exit.size == 1 { "Bus" } else { "Buses" }
+  "{chain} {noun} {bus_names(layout, in_exit.sorted())} {parked_in_exit(in_exit)}."
 }

@@ -2,7 +2,7 @@
 import test_tabs { BrowserTab, css }
 import ./helpers { open_plan, save_elsewhere }
 import ./rules/geometry { Point }
-import ./rules/lots { lot, straight }
+import ./rules/lots { eastbound, lot, straight, yard }
 
 fn figure_after(tab: BrowserTab, phrase: Str) -> F64 {
   sentences = tab.texts(css(".turns p, .verdict p, .report span")).join(" ")
@@ -46,4 +46,26 @@ test "a path suits a bus whose tightest turn is the one that's given for it" wit
     layout.buses[0].build.turn_radius += 0.1
     expect Review.of(layout).verdict == :unfinished
   }
+}
+
+test "a bus is said to be parked in the exit only where that's the one reason for a wait" {
+  layout = yard([
+    eastbound("1", 50.0, 30.0),
+    eastbound("2", 150.0, 30.0),
+    eastbound("3", 245.0, 18.0, to_x: 285.0),
+    eastbound("4", 245.0, 42.0, to_x: 285.0),
+    eastbound("5", 50.0, 18.0),
+  ])
+  expect [0, 1, 2, 4].map(it => status(layout, Review.of(layout), it)) == [
+    "Waits for 2, and for 3 and 4, which are parked in the exit",
+    "Waits for 3 and 4, which are parked in the exit",
+    "Waits for 4, which is parked in the exit",
+    "Waits for 3, and for 4, which is parked in the exit",
+  ]
+}
+
+test "in a circle, a bus that's in the way as well isn't said to be parked in the exit" {
+  layout = yard([eastbound("1", 234.0, 30.0), eastbound("2", 276.0, 30.0, to_x: 300.0)])
+  expect circle(layout, Review.of(layout), [0, 1])
+    == "1 waits for 2, which waits for 1. Bus 1 is parked in the exit."
 }

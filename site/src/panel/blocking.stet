@@ -12,10 +12,10 @@ fn row_for(position: Int) -> Row {
   held_up = findings.held_up_by(position)
   Row {
     name: layout.buses[position].name,
-    waits_for: if findings.standing(position) == :refused {
-      "No accepted path"
-    } else {
-      names_or_nobody(findings.blockers[position])
+    waits_for: match findings.standing(position) {
+      :refused => "No accepted path"
+      :free => "Nobody"
+      :waiting | :in_circle => words.blockers(layout, findings, position)
     },
     holds_up: names_or_nobody(held_up),
     count: held_up.size,

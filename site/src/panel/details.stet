@@ -24,7 +24,7 @@ pub view Details() {
       some(:exit(position)) => {
         <h3>"Exit"</h3>
         <p>
-          "A path has to end with the front axle inside an exit's circle, which has a radius of {words.feet(exit_radius)}."
+          "A path has to end with the front axle inside an exit's circle, which has a radius of {words.feet(exit_radius)}. A bus that's parked with any of its body in the circle blocks every other that leaves by it."
         </p>
         <div class="row"><RemoveButton part={:exit(position)} label="Remove exit"/></div>
       }

@@ -30,7 +30,7 @@ pub view Verdict() {
         icon={icons.refresh_cw}
         title="Gridlock: there's no order"
       >
-        for i, members in named key i { <p>{words.circle(layout, members)}</p> }
+        for i, members in named key i { <p>{words.circle(layout, findings, members)}</p> }
         <p class="muted">"Move a bay or change a path to break the circle."</p>
       </Summary>
       :unfinished => <Summary tone="refused" icon={icons.route} title="No order yet">

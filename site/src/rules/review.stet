@@ -1,5 +1,5 @@
 // Checks a whole plan: which paths are accepted, who blocks whom, and in what order buses can go.
-import ./blocks { leaves_exit_open }
+import ./blocks { is_blocked_by, is_in_way, leaves_exit_open, stands_in_exit }
 import ./ground { Ground, Spot }
 import ./order
 import ./plan { Bus, Plan }
@@ -46,13 +46,11 @@ pub fn Review.of(layout: Plan, earlier: Review? = none) -> Review {
     if trip.refusal is none { is_drivable(layout.buses[i], trip) }
   }
 
-  // A bus waits for just those that are in the way of its accepted path.
+  // A bus waits for just those that are in the way of its accepted path, or in its exit.
   claim every leaving, trip in result.trips {
     every other, parked in layout.buses {
       result.blockers[leaving].has(other)
-        == (trip.refusal is none
-          and other != leaving
-          and trip.sweep.comes_within(parked.outline(), layout.clearance))
+        == (trip.refusal is none and other != leaving and is_blocked_by(parked, trip, layout))
     }
   }
 
@@ -67,7 +65,7 @@ pub fn Review.of(layout: Plan, earlier: Review? = none) -> Review {
         and (every other, parked in layout.buses {
           other == leaving
             or turns[..turn].has(other)
-            or not result.trips[leaving].sweep.comes_within(parked.outline(), layout.clearance)
+            or not is_blocked_by(parked, result.trips[leaving], layout)
         })
     }
   }
@@ -103,11 +101,12 @@ pub fn Review.of(layout: Plan, earlier: Review? = none) -> Review {
     }
   }
 
-  // Nor is anyone kept waiting for a bus that isn't in the way.
+  // Nor is anyone kept waiting for a bus that's neither in the way nor in the exit.
   claim every leaving, trip in result.trips {
     every other, parked in layout.buses {
       if result.blockers[leaving].has(other) {
         passes_close(trip.sweep, parked.outline(), layout.clearance)
+          or stands_in_exit(parked, trip, layout.exits)
       }
     }
   }
@@ -145,22 +144,18 @@ fn Review.has_trip_for(self, layout: Plan, position: Int) -> Bool {
     and are_same_points(@layout.exits, layout.exits)
 }
 
-// The other buses that are parked in the way of an accepted path.
+// The other buses that are parked in the way of an accepted path, or in its exit.
 fn blockers_of(leaving: Int, trip: Trip, layout: Plan) -> List<Int> {
   claim every other in result { 0 <= other < layout.buses.size }
   claim every other, parked in layout.buses {
     result.has(other)
-      == (trip.refusal is none
-        and other != leaving
-        and trip.sweep.comes_within(parked.outline(), layout.clearance))
+      == (trip.refusal is none and other != leaving and is_blocked_by(parked, trip, layout))
   }
 
   var found = List<Int>()
   if trip.refusal is not none { return found }
   for other, parked in layout.buses {
-    if other != leaving and trip.sweep.comes_within(parked.outline(), layout.clearance) {
-      found.push(other)
-    }
+    if other != leaving and is_blocked_by(parked, trip, layout) { found.push(other) }
   }
 
   found
@@ -188,6 +183,15 @@ pub fn Review.buses_that_are(self, standing: Standing) -> List<Int> {
   claim lists_buses_once(result, @trips.size)
 
   @positions().filter(it => @standing(it) == standing)
+}
+
+// Those that a bus waits for only because they're parked in its exit.
+pub fn Review.exit_blockers(self, position: Int) -> List<Int> {
+  require 0 <= position < @trips.size
+
+  @blockers[position].filter(
+    it => not is_in_way(@layout.buses[it], @trips[position], @layout.clearance)
+  )
 }
 
 pub fn Review.held_up_by(self, position: Int) -> List<Int> {

@@ -41,7 +41,7 @@ view Order() {
     }
     :circles(named) => {
       <p><strong>"There's no order, because these buses block one another."</strong></p>
-      for i, members in named key i { <p>{words.circle(layout, members)}</p> }
+      for i, members in named key i { <p>{words.circle(layout, findings, members)}</p> }
     }
     :unfinished => <p>
       <strong>
