@@ -69,7 +69,7 @@ The rest is only tested: the sidewalk and curb warnings, fitting a path to a dra
 - A wheel off the driveway, a curb between the wheels, or any of the body over a sidewalk is a warning. It's printed beside the order. A swing is measured from where the sidewalk begins.
 - A shape has a hole wherever it overlaps itself.
 - The order is for buses that leave one at a time. The rehearsal lets them overlap, at 5 mph and at least three seconds apart, so its total time is only a rough guide.
-- Find a path can miss a way out that exists. It then leaves the path as it was.
+- Find a path goes round parked buses, and to an exit that none is parked in, where it can. It can miss a way out that exists. It then leaves the path as it was.
 - Undo goes back 200 steps, and a held key is one. It starts over after a reload, or a change in another tab. Escape or another tool drops a half-drawn shape, and Undo doesn't bring that back.
 - A file can have up to 1,000 buses and 200,000 ft of path. There's no limit on its shapes.
 

@@ -1,5 +1,6 @@
 // Proposes a way out for a bus, by an A* search over short moves. The search isn't trusted: what it
 // finds is reviewed like a path that was drawn by hand, and it may miss a way that exists.
+import ./blocks { is_parked_at }
 import ./bus { Build, Pose }
 import ./geometry { Outline, Point }
 import ./ground { Ground, Spot, on_site }
@@ -18,7 +19,8 @@ const most_cells = 60_000
 
 const cell_size = 4.0
 
-// It goes round the parked buses if it can. Otherwise the bus will have to wait for some.
+// It goes round the parked buses, to an exit that none is parked in, if it can. Otherwise the bus
+// will have to wait for some.
 pub fn find_path(layout: Plan, site: Ground, position: Int) -> List<Spot>? {
   require 0 <= position < layout.buses.size
 
@@ -29,12 +31,24 @@ pub fn find_path(layout: Plan, site: Ground, position: Int) -> List<Spot>? {
 
   leaving = layout.buses[position]
   buildings = site.regions.filter(it => it.surface == :building).map(it => it.outline)
-  var others = layout.buses.map(it => it.outline())
-  _ = others.remove(position)
+  others = layout.buses[..position] + layout.buses[position + 1..]
+  bodies = others.map(it => it.outline())
+  open_exits = layout.exits.filter(exit => not others.any(it => is_parked_at(it, exit)))
 
-  alone = Course { layout, site, build: leaving.build, obstacles: buildings + others }
-  in_turn = Course { ..alone, obstacles: buildings, delays: others }
-  for course in [alone, in_turn] {
+  around = Course {
+    layout,
+    site,
+    build: leaving.build,
+    exits: layout.exits,
+    obstacles: buildings + bodies,
+  }
+
+  var courses: List<Course> = [around, Course { ..around, obstacles: buildings, delays: bodies }]
+  if 0 < open_exits.size < layout.exits.size {
+    courses.insert(0, Course { ..around, exits: open_exits })
+  }
+
+  for course in courses {
     driven = course.search(leaving.pose()) else continue
     waypoints = path.simplify(leaving.build, leaving.pose(), driven).map(on_site)
     if trip_of(Bus { ..leaving, waypoints }, site, layout.exits).refusal is none {
@@ -50,6 +64,7 @@ data Course {
   layout: Plan,
   site: Ground,
   build: Build,
+  exits: List<Spot>,
   obstacles: List<Outline>,
   delays: List<Outline> = [],
 }
@@ -85,7 +100,7 @@ fn Course.search(self, start: Pose) -> List<Point>? {
 fn is_cheaper<T>(a: (F64, T), b: (F64, T)) -> Bool { a.0 < b.0 }
 
 fn Course.is_out(self, point: Point) -> Bool {
-  @layout.exits.any(exit => exit.distance_to(point) < exit_radius * 0.7)
+  @exits.any(exit => exit.distance_to(point) < exit_radius * 0.7)
 }
 
 fn Course.track_to(self, moves: [Move], index: Int) -> List<Point> {
@@ -119,7 +134,7 @@ fn Course.drive(self, from: Move, steering: F64) -> Move? {
 fn Course.distances_to_exit(self) -> Map<(Int, Int), F64> {
   var distances = Map<(Int, Int), F64>(), seen = Set<(Int, Int)>()
   var queue = Heap<(F64, Point)>()
-  for exit in @layout.exits { queue.push((0.0, exit.snapped(cell_size)), is_cheaper) }
+  for exit in @exits { queue.push((0.0, exit.snapped(cell_size)), is_cheaper) }
   while seen.size < most_cells and queue.pop(is_cheaper) is some((distance, point)) {
     if not seen.add(cell_of(point)) or not @is_open(point) { continue }
     distances[cell_of(point)] = distance

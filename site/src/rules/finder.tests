@@ -1,5 +1,5 @@
 import ./examples { Example }
-import ./lots { lot, queue, straight }
+import ./lots { eastbound, lot, queue, straight, yard }
 import ./review { Review }
 
 fn review_with_found_path(take layout: Plan, position: Int) -> Review? {
@@ -66,4 +66,19 @@ test "it doesn't straddle a narrow island" {
   layout.shapes.push(ground.rectangle(:lawn, Point(150.0, y), Point(200.0, y + 1.0)))
   found = review_with_found_path(layout, 0) else panic("none was found")
   expect found.trips[0].hazards == []
+}
+
+test "it drives on to another exit if a bus is parked in the nearest" {
+  var layout = yard([eastbound("1", 50.0, 30.0), eastbound("2", 150.0, 14.0)])
+  layout.exits.push(Point(160.0, 30.0))
+  expect review_with_found_path(layout, 0)?.standing(0) == :free
+}
+
+test "if it has to wait for a bus in the exit, it still goes round the others" {
+  layout = yard([
+    eastbound("1", 50.0, 30.0),
+    eastbound("2", 130.0, 30.0),
+    eastbound("3", 279.0, 30.0),
+  ])
+  expect review_with_found_path(layout, 0)?.blockers[0] == [2]
 }
