@@ -1,8 +1,8 @@
 import random
 import test_tabs { css }
-import ../helpers { click_at, open_plan, save_elsewhere, verdict }
+import ../helpers { click_at, open_plan, order, save_elsewhere, verdict }
 import ../rules/ground { Corner, Ground, Shape, Surface, on_site, rectangle }
-import ../rules/lots { lot, queue, standoff, straight }
+import ../rules/lots { eastbound, lot, queue, standoff, straight, yard }
 import ../rules/plan { Plan }
 
 with test_tabs
@@ -74,6 +74,30 @@ test "a wheel can't hop over a divider that's narrower than a step" {
   x = each(150.0, 151.0, 152.0)
   expect warnings_for(:lawn, Point(x, 0.0), Point(x + 1.0, 60.0))
     == ["A rear wheel leaves the driveway", "A front wheel leaves the driveway"]
+}
+
+fn yard_with(surface: Surface, low: Point, high: Point) -> Plan {
+  var layout = yard([eastbound("1", 50.0, 30.0)])
+  layout.shapes.push(rectangle(surface, low, high))
+  layout
+}
+
+test "a path across a sidewalk or a lawn is refused, and marked where it leaves the driveway" {
+  layout = yard_with(each(Surface.sidewalk, Surface.lawn), Point(120.0, 0.0), Point(140.0, 60.0))
+  tab = open_plan(layout)
+  expect verdict(tab) == ["No order yet", "There's no accepted path for bus 1."]
+  expect order(tab) == [] and tab.texts(css(".departures .state")) == ["Path leaves the driveway"]
+  expect tab.count(css("#map .track.refused")) == 1
+  tab.click(css(".departure"))
+  expect tab.texts(css("#map [transform^='translate(120 30) '] > .callout"))
+    == ["Path leaves the driveway here"]
+}
+
+test "a sidewalk that's only under the wheels, or is within 20 ft of the exit, is a warning" {
+  (low, high) =
+    each((Point(120.0, 33.0), Point(140.0, 60.0)), (Point(270.0, 0.0), Point(275.0, 60.0)))
+  expect verdict(open_plan(yard_with(:sidewalk, low, high)))
+    == ["Every bus can get out", "1 of 1 can leave without waiting.", "1 path has a warning."]
 }
 
 test "a bus that runs right along a curb gets no warning" {
