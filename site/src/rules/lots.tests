@@ -1,7 +1,7 @@
 // Small plans for tests, whose answers are easy to work out by hand.
 import ./bus
 import ./geometry { Point }
-import ./ground { on_site, rectangle }
+import ./ground { Shape, on_site, rectangle }
 import ./plan { Bus, Plan }
 
 // A bus of 40 by 8 ft with its middle at (x, y), which drives straight east or west to `to_x`.
@@ -38,6 +38,9 @@ pub fn yard(take buses: List<Bus>) -> Plan {
   shapes = [rectangle(:driveway, Point(0.0, 0.0), Point(340.0, 60.0))]
   Plan { ..lot(buses), shapes, exits: [Point(280.0, 30.0)] }
 }
+
+// A driveway over the whole site.
+pub fn pavement() -> Shape { rectangle(:driveway, Point(-1500.0, -1500.0), Point(1500.0, 1500.0)) }
 
 // 7 is behind 8, which is behind 9. 5 is in the next lane, 2 ft clear of them.
 pub fn queue() -> Plan {

@@ -2,12 +2,14 @@
 // its own way of moving the bus, placing its body and measuring a gap.
 import ./bus { Measurements, Model }
 import ./geometry { Point }
-import ./ground { Corner, Shape, Surface, on_site, rectangle }
+import ./ground { Corner, Shape, Surface, on_site }
+import ./lots { pavement }
 import ./path
 import ./plan { Bus, Plan }
 import ./review { Review }
 import ./sweep
 import ./timetable { Timetable }
+import ./trip { Trip }
 import ../words
 
 // How far the model and the review may differ, in feet. The model moves in small jumps, and the
@@ -76,7 +78,7 @@ fn towed(parked: Bus, track: [Point]) -> List<Body> {
 data Sketch { model: Model, x: i8, y: i8, degrees: u16, aside: i8 }
 
 fn field(sketches: [Sketch], tenths: u8) -> Plan {
-  var layout = Plan { ..Plan.empty(), clearance: F64(tenths % 50 + 1) / 10.0 }
+  var layout = Plan { ..Plan.empty(), shapes: [pavement()], clearance: F64(tenths % 50 + 1) / 10.0 }
   for i, sketch in sketches {
     middle = Point(F64(i % 2) * 55.0 + F64(sketch.x) / 8.0, F64(i / 2) * 45.0 + F64(sketch.y) / 8.0)
     add_sketch(edit layout, sketch, middle)
@@ -186,13 +188,14 @@ fn Island.beside(self, drive: [Body]) -> Body {
   }
 }
 
-fn hazards_with(surface: Surface, island: Body, take layout: Plan) -> List<sweep.Danger> {
+fn trip_with(surface: Surface, island: Body, take layout: Plan) -> Trip {
   corners = island.corners().map(((x, y)) => Corner { at: on_site(Point(x, y)), radius: 0.0 })
-  layout.shapes = [
-    rectangle(:driveway, Point(-500.0, -500.0), Point(500.0, 500.0)),
-    Shape { surface, corners },
-  ]
-  Review.of(layout).trips[0].hazards.map(it => it.danger)
+  layout.shapes.push(Shape { surface, corners })
+  Review.of(layout).trips[0]
+}
+
+fn hazards_with(surface: Surface, island: Body, layout: Plan) -> List<sweep.Danger> {
+  trip_with(surface, island, layout).hazards.map(it => it.danger)
 }
 
 // Whether this part of the bus passes over the island. It's none if that's too close to call.
@@ -230,4 +233,46 @@ test "a bus is warned of a lawn just when it passes under the wheels or between 
   chassis = Measurements { ..build, length: build.wheelbase, nose: 0.0 }
   is_over = passes_over(chassis, drive, island.beside(drive)) else return
   expect hazards_with(:lawn, island.beside(drive), layout).is_empty() != is_over
+}
+
+// The first place where the front axle is on the island, and outside every exit's circle. Both
+// have to be so by `margin` feet, which may be less than nothing.
+fn first_astray(track: [Point], island: Body, exits: [Point], margin: F64) -> Point? {
+  (east, south) = (island.heading.cos(), island.heading.sin())
+  for i in 1..track.size {
+    for n in 0..=200 {
+      axle = track[i - 1] + (track[i] - track[i - 1]) * (F64(n) / 200.0)
+      (x, y) = (axle.x - island.x, axle.y - island.y)
+      if (x * east + y * south).abs() < island.build.length / 2.0 - margin
+          and (y * east - x * south).abs() < island.build.width / 2.0 - margin
+          and exits.all(it => (it.x - axle.x).hypot(it.y - axle.y) > 20.0 + margin) {
+        return axle
+      }
+    }
+  }
+
+  none
+}
+
+test "a path is refused just when its white line is off the driveway away from every exit" (
+  sketch: Sketch,
+  island: Island,
+  is_lawn: Bool,
+  exit: (u16, u8),
+) {
+  var layout = field([sketch], 10)
+  track = Review.of(layout).trips[0].track
+
+  // The island is near the white line, and the rim of a second exit is near the island.
+  placed =
+    Island { ..island, back: 0, aside: island.aside / 4 }.beside(towed(layout.buses[0], track))
+  to_exit = Point.toward(F64(exit.0).to_radians()) * (17.0 + F64(exit.1) / 20.0)
+  layout.exits.push(on_site(Point(placed.x, placed.y) + to_exit))
+
+  found = trip_with(if is_lawn { :lawn } else { :sidewalk }, placed, layout)
+  if first_astray(track, placed, layout.exits, 0.01) is not none {
+    expect found.refusal is not none
+  }
+
+  if first_astray(track, placed, layout.exits, -0.01) is none { expect found.refusal is none }
 }

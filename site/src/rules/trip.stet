@@ -45,6 +45,7 @@ pub spec fn is_judged_fairly(parked: Bus, site: Ground, exits: [Spot], trip: Tri
   match trip.refusal {
     none => is_drivable(parked, trip)
       and ends_at_exit(trip.track, exits)
+      and (every point in trip.track { not is_astray(point, site, exits) })
       and (every region in site.regions {
         if region.surface == :building { passes_clear(trip.sweep, region.outline, 0.01) }
       })
@@ -64,6 +65,11 @@ pub spec fn is_judged_fairly(parked: Bus, site: Ground, exits: [Spot], trip: Tri
 
 spec fn ends_at_exit(track: [Point], exits: [Spot]) -> Bool {
   track.size > 0 and (any exit in exits { apart(exit, track[track.size - 1]) <= 20.0 })
+}
+
+// It's off the driveway, and more than 20 ft from every exit.
+spec fn is_astray(point: Point, site: Ground, exits: [Spot]) -> Bool {
+  not site.is_paved(point) and not (any exit in exits { apart(exit, point) <= 20.0 })
 }
 
 // A trip depends on its own bus, the ground and the exits, and not on the other buses.
