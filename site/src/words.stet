@@ -25,10 +25,11 @@ pub fn refused_buses(layout: Plan, findings: Review) -> Text {
 }
 
 pub table refusal(why: Refusal) -> Str {
-  :no_path       => "No path yet"
-  :too_tight(_)  => "Path turns too tightly"
-  :hits_building => "Path hits a building"
-  :misses_exit   => "Path doesn't end at an exit"
+  :no_path            => "No path yet"
+  :too_tight(_)       => "Path turns too tightly"
+  :hits_building      => "Path hits a building"
+  :misses_exit        => "Path doesn't end at an exit"
+  :leaves_driveway(_) => "Path leaves the driveway"
 }
 
 pub fn danger(kind: Danger) -> Text {

@@ -53,6 +53,9 @@ pub view Troubles(trip: Trip) {
   if trip.refusal is some(:too_tight(at)) {
     <Callout at={at} text="Too tight for this bus" level={trip.hazards.size}/>
   }
+  if trip.refusal is some(:leaves_driveway(at)) {
+    <Callout at={at} text="Path leaves the driveway here" level={trip.hazards.size}/>
+  }
 }
 
 pub view Halo(layout: Plan, position: Int, is_blocker: Bool = false) {

@@ -106,6 +106,40 @@ pub fn Segment.crossing(self, other: Segment) -> F64? {
   if 0.0 <= here <= 1.0 and 0.0 <= there <= 1.0 { here } else { none }
 }
 
+// How far along it this line crosses a circle, if it's carried on past its ends.
+pub fn Segment.rim_crossings(self, center: Point, radius: F64) -> List<F64> {
+  (along, offset) = ((@to - @from).unit(), center - @from)
+  (length, aside) = (@from.distance_to(@to), offset.dot(along.to_right()))
+  if length < 1e-9 or aside.abs() >= radius { return [] }
+  half_chord = (radius * radius - aside * aside).sqrt()
+  [(offset.dot(along) - half_chord) / length, (offset.dot(along) + half_chord) / length]
+}
+
+// Where the first stretch that's wanted begins. `cuts` has to have each share of the way along at
+// which `is_wanted` may change.
+pub fn Segment.first_stretch(self, cuts: [F64], is_wanted: pure fn(Point) -> Bool) -> Point? {
+  claim if result is not none {
+    any share: Share { is_wanted(point_on(self, share)) }
+  }
+
+  var shares: List<F64> = [0.0, 1.0]
+  for cut in cuts {
+    if 0.0 < cut < 1.0 { shares.push(cut) }
+  }
+
+  shares.sort()
+  for i in 1..shares.size {
+    // Rounding can leave a sliver between two cuts in one place.
+    begins = @from.mix(@to, shares[i - 1])
+    if begins.distance_to(@from.mix(@to, shares[i])) < 1e-6 { continue }
+    middle = (shares[i - 1] + shares[i]) / 2.0
+    prove 0.0 <= middle <= 1.0 and identical(@from.mix(@to, middle), point_on(self, middle))
+    if is_wanted(@from.mix(@to, middle)) { return begins }
+  }
+
+  none
+}
+
 fn Segment.separates(self, other: Segment) -> Bool {
   across = (@to - @from).to_right()
   across.dot(other.from - @from) * across.dot(other.to - @from) < -1e-12

@@ -141,23 +141,28 @@ pub fn Ground.surface_at(self, point: Point) -> Surface { @region_at(point)?.sur
 
 pub fn Ground.is_paved(self, point: Point) -> Bool { @surface_at(point) == :driveway }
 
+// This counts a point that's right on a curb, whichever way the curb runs and the point was
+// rounded.
+pub fn Ground.touches_driveway(self, point: Point) -> Bool {
+  nudges = [Point(1e-6, 1e-6), Point(1e-6, -1e-6), Point(-1e-6, 1e-6), Point(-1e-6, -1e-6)]
+  @is_paved(point) or nudges.any(it => @is_paved(point + it))
+}
+
 // Where a line first reaches a surface that's wanted, even if it's only a narrow strip.
-pub fn Ground.first_on(self, line: Segment, is_wanted: fn(Surface) -> Bool) -> Point? {
-  var cuts: List<F64> = [0.0, 1.0]
+pub fn Ground.first_on(self, line: Segment, is_wanted: pure fn(Surface) -> Bool) -> Point? {
+  line.first_stretch(@crossings(line), point => is_wanted(@surface_at(point)))
+}
+
+// How far along a line it crosses each edge of a shape.
+pub fn Ground.crossings(self, line: Segment) -> List<F64> {
+  var found = List<F64>()
   for region in @regions {
     for edge in region.edges_near(line.bounds()) {
-      if line.crossing(edge) is some(share) { cuts.push(share) }
+      if line.crossing(edge) is some(share) { found.push(share) }
     }
   }
 
-  stops = cuts.sorted().map(share => line.from.mix(line.to, share))
-  for i in 1..stops.size {
-    // Rounding can leave a sliver between two shapes that meet.
-    if stops[i - 1].distance_to(stops[i]) < 1e-6 { continue }
-    if is_wanted(@surface_at(stops[i - 1].mix(stops[i], 0.5))) { return stops[i - 1] }
-  }
-
-  none
+  found
 }
 
 // A point on a curb that's inside a box, which needn't be upright.

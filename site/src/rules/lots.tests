@@ -40,7 +40,9 @@ pub fn yard(take buses: List<Bus>) -> Plan {
 }
 
 // A driveway over the whole site.
-pub fn pavement() -> Shape { rectangle(:driveway, Point(-1500.0, -1500.0), Point(1500.0, 1500.0)) }
+pub fn pavement() -> Shape {
+  rectangle(:driveway, Point(-1500.0, -1500.0), Point(1500.0, 1500.0))
+}
 
 // 7 is behind 8, which is behind 9. 5 is in the next lane, 2 ft clear of them.
 pub fn queue() -> Plan {

@@ -270,9 +270,14 @@ test "a path is refused just when its white line is off the driveway away from e
   layout.exits.push(on_site(Point(placed.x, placed.y) + to_exit))
 
   found = trip_with(if is_lawn { :lawn } else { :sidewalk }, placed, layout)
-  if first_astray(track, placed, layout.exits, 0.01) is not none {
-    expect found.refusal is not none
+  if first_astray(track, placed, layout.exits, 0.01) is some(latest) {
+    expect found.refusal is some(:leaves_driveway(at))
+      and track[0].distance_to(at) <= track[0].distance_to(latest)
   }
 
-  if first_astray(track, placed, layout.exits, -0.01) is none { expect found.refusal is none }
+  if found.refusal is not none {
+    expect found.refusal is some(:leaves_driveway(at))
+      and first_astray(track, placed, layout.exits, -0.01) is some(earliest)
+      and track[0].distance_to(at) > track[0].distance_to(earliest) - 0.01
+  }
 }

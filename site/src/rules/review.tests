@@ -1,5 +1,5 @@
 import ./geometry { Point }
-import ./lots { Percent, build_from, eastbound, lot, queue, standoff, straight, yard }
+import ./lots { Percent, build_from, eastbound, lot, pavement, queue, standoff, straight, yard }
 
 test "a queue leaves from the front, and the next lane doesn't wait for it" {
   found = Review.of(queue())
@@ -79,7 +79,7 @@ test "lanes that are exactly the clearance apart are free, and any nearer are no
   is_nearer: Bool,
 ) {
   (build, heading) = (build_from(picks), F64(degrees).to_radians())
-  var layout = Plan { ..Plan.empty(), clearance: F64(tenths % 50 + 1) / 10.0 }
+  var layout = Plan { ..Plan.empty(), shapes: [pavement()], clearance: F64(tenths % 50 + 1) / 10.0 }
   gap = layout.clearance - if is_nearer { 0.001 } else { 0.0 }
   for lane in 0..2 {
     aside = Point.toward(heading).to_right() * (F64(lane) * (build.width + gap))

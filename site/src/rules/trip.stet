@@ -1,14 +1,15 @@
 // One bus's way out, and whether it's accepted.
-import ./distance { apart }
-import ./geometry { Point }
+import ./distance { Share, apart, point_on }
+import ./geometry { Point, Segment }
 import ./ground { Ground, Spot }
 import ./path { is_track_of }
 import ./plan { Bus, exit_radius }
 import ./route { Route, can_step, has_front_axle_at }
 import ./sweep { Hazard, Sweep, is_sweep_of, passes_clear, passes_close }
 
-// `too_tight` has the place where the bus runs out of steering.
-pub type Refusal = no_path | too_tight(Point) | hits_building | misses_exit
+// `too_tight` has the place where the bus runs out of steering, and `leaves_driveway` has the
+// first where its front axle is off the driveway and away from the exits.
+pub type Refusal = no_path | too_tight(Point) | hits_building | misses_exit | leaves_driveway(Point)
 
 // One bus's way out. `track` is the path as it's drawn, and `route` is as much of that as the bus
 // can drive. The path is accepted if there's no `refusal`.
@@ -60,6 +61,7 @@ pub spec fn is_judged_fairly(parked: Bus, site: Ground, exits: [Spot], trip: Tri
       region.surface == :building and passes_close(trip.sweep, region.outline, 0.01)
     }
     some(:misses_exit) => not ends_at_exit(trip.track, exits)
+    some(:leaves_driveway(_)) => goes_astray(trip.track, site, exits)
   }
 }
 
@@ -67,9 +69,19 @@ spec fn ends_at_exit(track: [Point], exits: [Spot]) -> Bool {
   track.size > 0 and (any exit in exits { apart(exit, track[track.size - 1]) <= 20.0 })
 }
 
-// It's off the driveway, and more than 20 ft from every exit.
-spec fn is_astray(point: Point, site: Ground, exits: [Spot]) -> Bool {
-  not site.is_paved(point) and not (any exit in exits { apart(exit, point) <= 20.0 })
+spec fn goes_astray(track: [Point], site: Ground, exits: [Spot]) -> Bool {
+  opaque
+
+  any step, point in track {
+    has_point_astray(Segment { from: track[max(step, 1) - 1], to: point }, site, exits)
+  }
+}
+
+spec fn has_point_astray(line: Segment, site: Ground, exits: [Spot]) -> Bool {
+  opaque
+
+  is_astray(line.to, site, exits)
+    or (any share: Share { is_astray(point_on(line, share), site, exits) })
 }
 
 // A trip depends on its own bus, the ground and the exits, and not on the other buses.
@@ -88,9 +100,45 @@ pub fn trip_of(parked: Bus, site: Ground, exits: [Spot]) -> Trip {
     :hits_building
   } else if not exits.any(exit => exit.distance_to(track[track.size - 1]) <= exit_radius) {
     :misses_exit
+  } else if first_astray(track, site, exits) is some(at) {
+    :leaves_driveway(at)
   } else {
     none
   }
 
   Trip { track, route: driven, hazards: swept.hazards(site), sweep: swept, refusal }
+}
+
+fn first_astray(track: [Point], site: Ground, exits: [Spot]) -> Point? {
+  claim if result is none {
+    every point in track { not is_astray(point, site, exits) }
+  } else {
+    goes_astray(track, site, exits)
+  }
+
+  for step, point in track {
+    rolled = Segment { from: track[max(step, 1) - 1], to: point }
+    if astray_in_step(rolled, site, exits) is some(at) { return at }
+  }
+
+  none
+}
+
+fn astray_in_step(rolled: Segment, site: Ground, exits: [Spot]) -> Point? {
+  claim if result is none {
+    not is_astray(rolled.to, site, exits)
+  } else {
+    has_point_astray(rolled, site, exits)
+  }
+
+  cuts = site.crossings(rolled) + exits.flat_map(it => rolled.rim_crossings(it, exit_radius))
+  if rolled.first_stretch(cuts, it => is_astray(it, site, exits)) is some(at) { return at }
+  if is_astray(rolled.to, site, exits) { rolled.to } else { none }
+}
+
+fn is_astray(point: Point, site: Ground, exits: [Spot]) -> Bool {
+  claim result
+    == (not site.touches_driveway(point) and not (any exit in exits { apart(exit, point) <= 20.0 }))
+
+  not site.touches_driveway(point) and not exits.any(it => it.distance_to(point) <= exit_radius)
 }

@@ -1,8 +1,8 @@
 import ./distance { proved_reach }
 import ./ground { on_site, rectangle }
-import ./lots { Percent, build_from, straight }
+import ./lots { Percent, build_from, pavement, straight }
 
-const open_field = Ground([])
+const open_field = Ground([pavement()])
 
 test "any bus may drive straight ahead to an exit, wherever it's parked" (
   picks: [Percent; 5],
@@ -61,8 +61,52 @@ test "a sweep from one corner of the site to another stays well inside the proof
   var parked = Bus("1", build_from([0, 0, 100, 100, 0]), corners[0], (-135.0).to_radians())
   parked.waypoints = corners[1..]
   found = trip_of(parked, open_field, corners)
-  expect found.refusal is none
+
+  // It curves off the site, where nothing can be paved, but is swept to its end.
+  expect found.refusal is some(:leaves_driveway(_)) and found.sweep.patches.size == found.track.size
   expect found.sweep.patches.all(
     it => it.corners.all(corner => corner.length() < proved_reach / 2.0)
   )
+}
+
+// The front axle goes east along y = 30, from x = 96 to the exit at 280. There's driveway from x =
+// 0 to `paved_to`, with a lawn over it from `from` to `to`.
+fn first_off(paved_to: F64, from: F64, to: F64) -> F64? {
+  site = Ground([
+    rectangle(:driveway, Point(0.0, 0.0), Point(paved_to, 60.0)),
+    rectangle(:lawn, Point(from, 0.0), Point(to, 60.0)),
+  ])
+  exits = [Point(280.0, 30.0), Point(180.0, 42.0)].map(on_site)
+  refusal = try trip_of(straight("1", 80.0, 30.0, 280.0), site, exits).refusal
+  :leaves_driveway(at) = refusal else panic("it's refused for another reason")
+  at.x.round_to(3)
+}
+
+// The second exit's circle covers the path from x = 164 to 196.
+test "a path is marked at the first place that's off the driveway and outside every exit" {
+  expect first_off(300.0, 120.1, 120.15) == 120.1
+  expect first_off(200.0, 120.0, 130.0) == 120.0
+  expect first_off(300.0, 90.0, 100.0) == 96.0 and first_off(300.0, 70.0, 96.0) is none
+  expect first_off(300.0, 164.0, 196.0) is none
+  expect first_off(300.0, 163.9, 196.0) == 163.9 and first_off(300.0, 164.0, 196.1) == 196.0
+  expect first_off(260.0, 0.0, 1.0) is none and first_off(259.9, 0.0, 1.0) == 259.9
+}
+
+test "a white line that runs right along a curb is on the driveway, on either side of it" {
+  site = Ground([rectangle(:driveway, Point(0.0, 0.0), Point(300.0, 60.0))])
+  for (y, is_on) in [(0.0, true), (60.0, true), (-0.01, false), (60.01, false)] {
+    found = trip_of(straight("1", 80.0, y, 280.0), site, [on_site(Point(280.0, y))])
+    expect (found.refusal is none) == is_on
+  }
+}
+
+test "a path that's off the driveway keeps any other reason that it's refused for" {
+  var parked = straight("1", 80.0, 30.0, 280.0)
+  wall = Ground([rectangle(:building, Point(150.0, 0.0), Point(160.0, 60.0))])
+  expect trip_of(parked, wall, [Point(280.0, 30.0)]).refusal == :hits_building
+  expect trip_of(parked, Ground([]), []).refusal == :misses_exit
+  parked.waypoints = [Point(186.0, 30.0), Point(96.0, 30.0)]
+  expect trip_of(parked, Ground([]), [Point(96.0, 30.0)]).refusal is some(:too_tight(_))
+  parked.waypoints = []
+  expect trip_of(parked, Ground([]), []).refusal == :no_path
 }

@@ -1,5 +1,7 @@
 import test_tabs { css }
 import ../helpers { drag, open_plan }
+import ../rules/geometry { Point }
+import ../rules/ground { rectangle }
 import ../rules/lots { queue, standoff }
 import ../rules/plan { Plan }
 
@@ -37,7 +39,7 @@ test "a gridlock's printout names the circle and has no order" {
 
 test "the browser's own Print gives the printout, with its warnings" {
   var layout = queue()
-  layout.shapes.clear()
+  layout.shapes = [rectangle(:driveway, Point(0.0, 24.0), Point(300.0, 36.0))]
   tab = open_plan(layout)
   tab.set_printing(true)
   expect tab.texts(css(".turns tbody tr"))[0]
