@@ -2,7 +2,8 @@ import test_tabs { css }
 import ../helpers { click_at, enter, open_plan, order, saved, verdict }
 import ../rules/bus { Measurements }
 import ../rules/geometry { Point }
-import ../rules/lots { lot, queue, standoff, straight }
+import ../rules/ground { rectangle }
+import ../rules/lots { eastbound, lot, queue, standoff, straight, yard }
 
 with test_tabs
 
@@ -65,6 +66,23 @@ test "the clearance decides how near is too near" {
   expect tab.is_visible("The plan wasn't changed. The clearance has to be from 0.1 to 5 ft.")
   enter(tab, "Clearance", "2.5")
   expect verdict(tab)[1] == "7 and 5 are parked less than 2.5 ft apart."
+}
+
+test "a path that passes a building closer than the clearance is refused, until either changes" {
+  var layout = yard([eastbound("1", 50.0, 30.0)])
+  layout.shapes.push(rectangle(:building, Point(120.0, 34.5), Point(200.0, 60.0)))
+  tab = open_plan(layout)
+  refused: List<Text> = ["Path is closer to a building than the clearance"]
+  expect tab.texts(css(".departures .state")) == refused and order(tab) == []
+  expect tab.count(css("#map .track.refused")) == 1
+  tab.click("Plan settings")
+  enter(tab, "Clearance", "0.25")
+  expect order(tab) == ["Bus 1"]
+  tab.click("Undo")
+  expect tab.texts(css(".departures .state")) == refused
+  click_at(tab, 160.0, 50.0)
+  tab.press("down")
+  expect saved(tab).shapes[1].corners[0].at.y == 35.0 and order(tab) == ["Bus 1"]
 }
 
 test "corners are rounded together or alone, and a shape keeps three" {
