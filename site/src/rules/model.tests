@@ -281,3 +281,17 @@ test "a path is refused just when its white line is off the driveway away from e
       and track[0].distance_to(at) > track[0].distance_to(earliest) - 0.01
   }
 }
+
+test "a path is refused just when it passes a building closer than the clearance" (
+  sketch: Sketch,
+  island: Island,
+  tenths: u8,
+) {
+  layout = field([sketch], tenths)
+  drive = towed(layout.buses[0], Review.of(layout).trips[0].track)
+  building = island.beside(drive)
+  gap = drive.map(it => gap_between(it, building)).min() else panic("no drive")
+  refusal = trip_with(:building, building, layout).refusal
+  if gap <= layout.clearance - too_near { expect refusal is not none }
+  if gap >= layout.clearance + too_far { expect refusal is none }
+}

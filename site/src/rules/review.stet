@@ -71,7 +71,7 @@ pub fn Review.of(layout: Plan, earlier: Review? = none) -> Review {
   }
 
   // The same on the ground: all that a bus sweeps keeps the clearance from those still parked, and
-  // stays out of every building that was drawn.
+  // from every building that was drawn.
   claim if result.verdict is :order(turns) {
     every turn, leaving in turns {
       every other, parked in layout.buses {
@@ -97,6 +97,7 @@ pub fn Review.of(layout: Plan, earlier: Review? = none) -> Review {
     every shape in layout.shapes {
       if trip.refusal is none and shape.surface == :building {
         passes_clear(trip.sweep, shape.outline(), 0.01)
+          and passes_clear(trip.sweep, shape.outline(), layout.clearance)
       }
     }
   }
