@@ -14,7 +14,6 @@ It's a web page with no server, written in Stet. Stet's pages are experimental, 
 
 The spec doesn't settle these. The first three let the page print an order that a driver couldn't safely follow, so answer them before a release.
 
-2. **Should the clearance apply to buildings?** Today it doesn't. A path that passes an inch from a wall is accepted with no warning, though the mirrors would hit it. It could be refused, or get a warning.
 4. **May buses park bumper to bumper?** Today two that are parked closer than the clearance block each other, even if the front one would just drive away. The alternative is to let a bus go if it never gets any closer.
 5. **Does it have to work with only a keyboard?** Today a keyboard can choose a bus from the list, measure, move, turn or remove it, find it a path, zoom, rehearse and print. It can't draw a shape or a path, place a bus or an exit, pan, or select a shape, a corner, a path point, an exit or the measuring mark. That would take a cursor on the map.
 6. **Should a bay keep its letter?** Today bays are lettered in the order they were placed, so removing one reletters those after it, and a new printout won't match the paint.
@@ -61,10 +60,11 @@ The rest is only tested: the sidewalk and curb warnings, fitting a path to a dra
 ## What the brief left open
 
 - Lengths are in feet, and doors are on the right. The tightest turn is the curb-to-curb radius.
-- Buses only go forward, at a crawl, and can turn their wheels while standing. A body is a rectangle with a wheel at each side of each axle. Allow for mirrors between buses with the clearance, which is 1 ft unless you change it.
+- Buses only go forward, at a crawl, and can turn their wheels while standing. A body is a rectangle with a wheel at each side of each axle. Allow for mirrors with the clearance, which is 1 ft unless you change it.
 - A parked bus blocks any bus whose body would come closer than the clearance. Exactly that far away is clear.
 - A bus that's parked in an exit blocks every other that leaves by it, even if there's room to pass. So two that are parked in one exit and both leave by it are a circle. Where that's the only reason for a wait, the page says that the bus is parked in the exit. Exactly 20 ft away is clear.
 - A path is also refused if it hits a building, doesn't end at an exit, or takes its white line off the driveway anywhere that's more than 20 ft from every exit. The white line is the middle of the front axle, and right on a curb counts as on the driveway. The map marks the first such place when the bus is chosen.
+- The clearance applies to buildings too: a path is refused if its sweep comes closer than that to one, even while the bus is still in its bay. Exactly that far is clear.
 - A refused path stays on the map to be mended, and there's no order until it is.
 - A wheel off the driveway, a curb between the wheels, or any of the body over a sidewalk is a warning. It's printed beside the order. A swing is measured from where the sidewalk begins.
 - A shape has a hole wherever it overlaps itself.

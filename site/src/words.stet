@@ -30,6 +30,7 @@ pub table refusal(why: Refusal) -> Str {
   :hits_building      => "Path hits a building"
   :misses_exit        => "Path doesn't end at an exit"
   :leaves_driveway(_) => "Path leaves the driveway"
+  :near_building => "Path is closer to a building than the clearance"
 }
 
 pub fn danger(kind: Danger) -> Text {

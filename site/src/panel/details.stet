@@ -60,7 +60,9 @@ view PlanDetails() {
     amount={document.layout.clearance}
     on.enter={set_clearance(value)}
   />
-  <small class="muted">"A parked bus blocks any bus whose body would pass closer than this."</small>
+  <small class="muted">
+    "A parked bus blocks any bus whose body would pass closer than this, and a path has to keep this far from buildings."
+  </small>
   <PhotoFields/>
 }
 

@@ -26,7 +26,12 @@ pub fn find_path(layout: Plan, site: Ground, position: Int) -> List<Spot>? {
 
   // It takes the place of the path that was drawn, so it has to be one that's accepted.
   claim if result is some(waypoints) {
-    trip_of(Bus { ..layout.buses[position], waypoints }, site, layout.exits).refusal is none
+    trip_of(
+      Bus { ..layout.buses[position], waypoints },
+      site,
+      layout.exits,
+      layout.clearance,
+    ).refusal is none
   }
 
   leaving = layout.buses[position]
@@ -51,7 +56,7 @@ pub fn find_path(layout: Plan, site: Ground, position: Int) -> List<Spot>? {
   for course in courses {
     driven = course.search(leaving.pose()) else continue
     waypoints = path.simplify(leaving.build, leaving.pose(), driven).map(on_site)
-    if trip_of(Bus { ..leaving, waypoints }, site, layout.exits).refusal is none {
+    if trip_of(Bus { ..leaving, waypoints }, site, layout.exits, layout.clearance).refusal is none {
       return waypoints
     }
   }

@@ -40,8 +40,8 @@ pub fn Bus.park(edit self, middle: Point, heading: F64) {
   @heading = shortest_turn(heading)
 }
 
-// `clearance` is how near a moving bus may come to a parked one. `mark` is the point on the ground
-// that the bay markings are measured from.
+// `clearance` is how near a moving bus may come to a parked one, or to a building. `mark` is the
+// point on the ground that the bay markings are measured from.
 pub data Plan {
   title: Text,
   clearance: Clearance,

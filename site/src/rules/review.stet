@@ -3,7 +3,7 @@ import ./blocks { is_blocked_by, is_in_way, leaves_exit_open, stands_in_exit }
 import ./ground { Ground, Spot }
 import ./order
 import ./plan { Bus, Plan }
-import ./sameness { are_same_points, are_same_shapes, is_same_bus }
+import ./sameness { are_same_points, are_same_shapes, is_same_bus, is_same_number }
 import ./sweep { passes_clear, passes_close }
 import ./trip { Trip, is_drivable, is_judged_fairly, is_traced_from, trip_of }
 import ./waiting { is_circle, is_workable }
@@ -25,21 +25,21 @@ pub type Review {
   }
   claim if @verdict is :order(turns) { is_workable(@blockers, turns) }
   claim every i, trip in @trips {
-    is_trip_for(@layout.buses[i], Ground(@layout.shapes), @layout.exits, trip)
+    is_trip_for(@layout.buses[i], Ground(@layout.shapes), @layout.exits, @layout.clearance, trip)
   }
 
 // Even a trip that's been reused is just the one that would be worked out now.
-spec fn is_trip_for(parked: Bus, site: Ground, exits: [Spot], trip: Trip) -> Bool {
-  identical(trip, trip_of(parked, site, exits))
+spec fn is_trip_for(parked: Bus, site: Ground, exits: [Spot], clearance: F64, trip: Trip) -> Bool {
+  identical(trip, trip_of(parked, site, exits, clearance))
     and is_traced_from(parked, trip)
-    and is_judged_fairly(parked, site, exits, trip)
+    and is_judged_fairly(parked, site, exits, clearance, trip)
 }
 
 // A drag changes one bus at a time, so the other trips can come from an `earlier` review.
 pub fn Review.of(layout: Plan, earlier: Review? = none) -> Review {
   claim result.trips.size == layout.buses.size and result.blockers.size == layout.buses.size
   claim every i, trip in result.trips {
-    is_trip_for(layout.buses[i], Ground(layout.shapes), layout.exits, trip)
+    is_trip_for(layout.buses[i], Ground(layout.shapes), layout.exits, layout.clearance, trip)
   }
 
   claim every i, trip in result.trips {
@@ -117,7 +117,7 @@ pub fn Review.of(layout: Plan, earlier: Review? = none) -> Review {
     if earlier is some(known) and known.has_trip_for(layout, i) {
       known.trips[i]
     } else {
-      trip_of(layout.buses[i], site, layout.exits)
+      trip_of(layout.buses[i], site, layout.exits, layout.clearance)
     }
   })
 
@@ -137,12 +137,14 @@ fn Review.has_trip_for(self, layout: Plan, position: Int) -> Bool {
     == (position < @trips.size
       and identical(@layout.buses[position], layout.buses[position])
       and identical(@layout.shapes, layout.shapes)
-      and identical(@layout.exits, layout.exits))
+      and identical(@layout.exits, layout.exits)
+      and identical(@layout.clearance, layout.clearance))
 
   position < @trips.size
     and is_same_bus(@layout.buses[position], layout.buses[position])
     and are_same_shapes(@layout.shapes, layout.shapes)
     and are_same_points(@layout.exits, layout.exits)
+    and is_same_number(@layout.clearance, layout.clearance)
 }
 
 // The other buses that are parked in the way of an accepted path, or in its exit.

@@ -97,3 +97,38 @@ test "a bus whose nose is exactly 20 ft from an exit isn't in it, and one that's
   expect Review.of(yard([passing, eastbound("1", 233.0, 30.0)])).blockers == [[], []]
   expect Review.of(yard([passing, eastbound("1", 233.5, 30.0)])).blockers == [[1], []]
 }
+
+test "a wall that's exactly the clearance from a path is clear, and any nearer is not" (
+  picks: [Percent; 5],
+  degrees: u16,
+  tenths: u8,
+  is_nearer: Bool,
+) {
+  var parked = Bus("1", build_from(picks), Point(0.0, 0.0), F64(degrees).to_radians())
+  parked.waypoints = [ground.on_site(parked.pose().ahead(150.0))]
+  var layout = Plan { ..Plan.empty(), exits: parked.waypoints, buses: [parked] }
+  layout.clearance = F64(tenths % 50 + 1) / 10.0
+  aside = parked.build.width / 2.0 + layout.clearance - if is_nearer { 0.001 } else { 0.0 }
+  corners = [(60.0, aside), (90.0, aside), (90.0, 20.0)].map(((ahead, right)) => ground.Corner {
+    at: ground.on_site(
+      parked.pose().ahead(ahead) + Point.toward(parked.heading).to_right() * right
+    ),
+    radius: 0.0,
+  })
+
+  layout.shapes = [pavement(), ground.Shape { surface: :building, corners }]
+  expect Review.of(layout).trips[0].refusal == if is_nearer { :near_building } else { none }
+}
+
+test "a new clearance judges a path again, though nothing else has changed" {
+  var layout = yard([eastbound("1", 50.0, 30.0)])
+  layout.shapes.push(ground.rectangle(:building, Point(120.0, 34.5), Point(200.0, 60.0)))
+  found = Review.of(Plan { ..layout, clearance: 0.25 }, earlier: Review.of(layout))
+  expect found.verdict == :order([0]) and Review.of(layout, earlier: found).verdict == :unfinished
+}
+
+test "a path that misses the exit keeps that reason, though it's near a wall too" {
+  var layout = yard([eastbound("1", 50.0, 30.0, to_x: 220.0)])
+  layout.shapes.push(ground.rectangle(:building, Point(120.0, 34.5), Point(200.0, 60.0)))
+  expect Review.of(layout).trips[0].refusal == :misses_exit
+}

@@ -46,7 +46,7 @@ fn is_same_point(one: Point, other: Point) -> Bool {
   is_same_number(one.x, other.x) and is_same_number(one.y, other.y)
 }
 
-fn is_same_number(one: F64, other: F64) -> Bool { one.bits() == other.bits() }
+pub fn is_same_number(one: F64, other: F64) -> Bool { one.bits() == other.bits() }
 
 fn match_in_pairs<T>(these: [T], those: [T], is_match: fn(T, T) -> Bool) -> Bool {
   if these.size != those.size { return false }

@@ -128,8 +128,10 @@ pub fn Sweep.comes_within(self, obstacle: Outline, margin: F64) -> Bool {
   @patches.any(it => it.comes_within(obstacle, margin))
 }
 
-pub fn Sweep.hits_building(self, site: Ground) -> Bool {
-  site.regions.any(it => it.surface == :building and @comes_within(it.outline, 0.01))
+pub fn Sweep.hits_building(self, site: Ground) -> Bool { @nears_building(site, 0.01) }
+
+pub fn Sweep.nears_building(self, site: Ground, margin: F64) -> Bool {
+  site.regions.any(it => it.surface == :building and @comes_within(it.outline, margin))
 }
 
 // An overhang has how many feet of the sidewalk it reaches over.

@@ -9,7 +9,13 @@ import ./sweep { Hazard, Sweep, is_sweep_of, passes_clear, passes_close }
 
 // `too_tight` has the place where the bus runs out of steering, and `leaves_driveway` has the
 // first where its front axle is off the driveway and away from the exits.
-pub type Refusal = no_path | too_tight(Point) | hits_building | misses_exit | leaves_driveway(Point)
+pub type Refusal =
+  | no_path
+  | too_tight(Point)
+  | hits_building
+  | misses_exit
+  | leaves_driveway(Point)
+  | near_building
 
 // One bus's way out. `track` is the path as it's drawn, and `route` is as much of that as the bus
 // can drive. The path is accepted if there's no `refusal`.
@@ -41,14 +47,23 @@ pub spec fn is_drivable(parked: Bus, trip: Trip) -> Bool {
 }
 
 // A path is accepted only if nothing's wrong with it, and is refused only for a reason that's true.
-pub spec fn is_judged_fairly(parked: Bus, site: Ground, exits: [Spot], trip: Trip) -> Bool {
+pub spec fn is_judged_fairly(
+  parked: Bus,
+  site: Ground,
+  exits: [Spot],
+  clearance: F64,
+  trip: Trip,
+) -> Bool {
   reached = trip.route.poses.size
   match trip.refusal {
     none => is_drivable(parked, trip)
       and ends_at_exit(trip.track, exits)
       and (every point in trip.track { not is_astray(point, site, exits) })
       and (every region in site.regions {
-        if region.surface == :building { passes_clear(trip.sweep, region.outline, 0.01) }
+        if region.surface == :building {
+          passes_clear(trip.sweep, region.outline, 0.01)
+            and passes_clear(trip.sweep, region.outline, clearance)
+        }
       })
     some(:no_path) => trip.track.size == 1
     some(:too_tight(at)) => {
@@ -62,6 +77,9 @@ pub spec fn is_judged_fairly(parked: Bus, site: Ground, exits: [Spot], trip: Tri
     }
     some(:misses_exit) => not ends_at_exit(trip.track, exits)
     some(:leaves_driveway(_)) => goes_astray(trip.track, site, exits)
+    some(:near_building) => any region in site.regions {
+      region.surface == :building and passes_close(trip.sweep, region.outline, clearance)
+    }
   }
 }
 
@@ -84,10 +102,11 @@ spec fn has_point_astray(line: Segment, site: Ground, exits: [Spot]) -> Bool {
     or (any share: Share { is_astray(point_on(line, share), site, exits) })
 }
 
-// A trip depends on its own bus, the ground and the exits, and not on the other buses.
-pub fn trip_of(parked: Bus, site: Ground, exits: [Spot]) -> Trip {
+// A trip depends on its own bus, the ground, the exits and the clearance, and not on the other
+// buses.
+pub fn trip_of(parked: Bus, site: Ground, exits: [Spot], clearance: F64) -> Trip {
   claim is_traced_from(parked, result)
-  claim is_judged_fairly(parked, site, exits, result)
+  claim is_judged_fairly(parked, site, exits, clearance, result)
 
   track = path.track(parked.build, parked.pose(), parked.waypoints)
   driven = Route.as_far_as_possible(parked.build, route.follow(parked.build, parked.pose(), track))
@@ -102,6 +121,8 @@ pub fn trip_of(parked: Bus, site: Ground, exits: [Spot]) -> Trip {
     :misses_exit
   } else if first_astray(track, site, exits) is some(at) {
     :leaves_driveway(at)
+  } else if swept.nears_building(site, clearance) {
+    :near_building
   } else {
     none
   }
