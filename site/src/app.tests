@@ -1,7 +1,7 @@
 import test_tabs { css, open_tab }
 import ./helpers { open_plan, order, verdict }
 import ./rules/geometry { Point }
-import ./rules/lots { eastbound, lot, queue, standoff, straight, yard }
+import ./rules/lots { eastbound, lot, nose_to_tail, queue, standoff, straight, yard }
 
 with test_tabs
 
@@ -37,8 +37,28 @@ test "a circle is named, and no order is given" {
 }
 
 test "buses that are parked on top of each other are told apart from other circles" {
-  tab = open_plan(lot([straight("1", 80.0, 30.0, 280.0), straight("2", 120.5, 30.0, 280.0)]))
-  expect verdict(tab)[1] == "1 and 2 are parked less than 1 ft apart."
+  tab = open_plan(yard([eastbound("1", 50.0, 30.0), eastbound("2", 50.0, 38.5)]))
+  expect verdict(tab)[..2]
+    == ["Gridlock: there's no order", "1 and 2 are parked less than 1 ft apart."]
+}
+
+test "buses that are parked nose to tail leave from the front" {
+  tab = open_plan(nose_to_tail(0.5))
+  expect tab.texts(css(".departures li")) == [
+    "1 Bus 3 Bay C Free to leave",
+    "2 Bus 2 Bay B Waits for 3",
+    "3 Bus 1 Bay A Waits for 3 and 2",
+  ]
+}
+
+test "buses that touch are all named in circles" {
+  tab = open_plan(nose_to_tail(0.0))
+  expect verdict(tab)[..3] == [
+    "Gridlock: there's no order",
+    "1 and 2 are parked less than 1 ft apart.",
+    "3 and 2 are parked less than 1 ft apart.",
+  ]
+  expect order(tab) == []
 }
 
 test "a path that stops short of a bus that's parked across its exit waits for that bus" {

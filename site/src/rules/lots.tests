@@ -39,6 +39,11 @@ pub fn yard(take buses: List<Bus>) -> Plan {
   Plan { ..lot(buses), shapes, exits: [Point(280.0, 30.0)] }
 }
 
+// 1 is behind 2, which is behind 3, with `gap` feet between their bumpers.
+pub fn nose_to_tail(gap: F64) -> Plan {
+  yard(List.filled_by(3, i => eastbound("{i + 1}", 20.0 + F64(i) * (40.0 + gap), 30.0)))
+}
+
 // A driveway over the whole site.
 pub fn pavement() -> Shape {
   rectangle(:driveway, Point(-1500.0, -1500.0), Point(1500.0, 1500.0))
