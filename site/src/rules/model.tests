@@ -107,9 +107,28 @@ fn has_to_wait(layout: Plan, drive: [Body], parked: Body) -> Bool? {
   exits = layout.exits.filter(it => (it.x - end.x).hypot(it.y - end.y) <= 20.0)
   if exits.any(it => parked.distance_to(it) < 20.0 - 1e-6) { return true }
 
-  gap = drive.map(it => gap_between(it, parked)).min() else panic("no drive")
-  if gap <= layout.clearance - too_near { return true }
-  if gap >= layout.clearance + too_far { false } else { none }
+  gaps = drive.map(it => gap_between(it, parked))
+  least = gaps.min() else panic("no drive")
+  if least == 0.0 { return true }
+  if least <= allowed_gap(layout, drive[0], parked) - too_near { return true }
+  if least >= layout.clearance + too_far { return false }
+
+  // It's behind, and the drive starts by moving away and never comes back near it.
+  is_leaving = gaps[1] > gaps[0] and gaps[10..].all(it => it > gaps[0] + too_far)
+  if drive[0].has_behind(parked) and gaps[0] > too_near and is_leaving { false } else { none }
+}
+
+fn Body.has_behind(self, other: Body) -> Bool {
+  @view_of(other).all(((ahead, _)) => ahead <= -@build.length / 2.0 + 1e-9)
+}
+
+// How near a bus that leaves from `bay` may come to a parked one.
+fn allowed_gap(layout: Plan, bay: Body, parked: Body) -> F64 {
+  if bay.has_behind(parked) {
+    min(gap_between(bay, parked), layout.clearance)
+  } else {
+    layout.clearance
+  }
 }
 
 fn expect_waits_as_modeled(layout: Plan) {
@@ -145,6 +164,29 @@ test "so it does for a bus that's parked near the end of its path, among several
   }
 
   expect_waits_as_modeled(layout)
+}
+
+// The second bus's nose is from 1 ft ahead of the first's rear bumper to 4 ft behind it. It may be
+// in the next lane, or at an angle.
+data Follower { model: Model, back: u8, aside: i8, degrees: i8 }
+
+fn close_pair(sketch: Sketch, follower: Follower, tenths: u8) -> Plan {
+  var layout = field([sketch], tenths)
+  front = copy layout.buses[0]
+  nose = front.pose().ahead(1.0 - front.build.tail() - F64(follower.back) / 51.0)
+    + Point.toward(front.heading).to_right() * (F64(follower.aside) / 12.0)
+  degrees = sketch.degrees % 360 + u16(360 + Int(follower.degrees) / 4)
+  middle = nose - Point.toward(F64(degrees).to_radians()) * (follower.model.build().length / 2.0)
+  add_sketch(edit layout, Sketch { ..sketch, model: follower.model, degrees }, middle)
+  layout
+}
+
+test "so it does for a bus that's parked close behind, however the one in front turns" (
+  sketch: Sketch,
+  follower: Follower,
+  tenths: u8,
+) {
+  expect_waits_as_modeled(close_pair(sketch, follower, tenths))
 }
 
 test "any rehearsal keeps the clearance between all the buses" (sketches: [Sketch; 4], tenths: u8) {

@@ -1,5 +1,6 @@
 import ./geometry { Point }
 import ./lots { Percent, build_from, eastbound, lot, pavement, queue, standoff, straight, yard }
+import ./path
 
 test "a queue leaves from the front, and the next lane doesn't wait for it" {
   found = Review.of(queue())
@@ -131,4 +132,26 @@ test "a path that misses the exit keeps that reason, though it's near a wall too
   var layout = yard([eastbound("1", 50.0, 30.0, to_x: 220.0)])
   layout.shapes.push(ground.rectangle(:building, Point(120.0, 34.5), Point(200.0, 60.0)))
   expect Review.of(layout).trips[0].refusal == :misses_exit
+}
+
+test "any bus may pull away from one that's right behind it, however sharply it turns" (
+  picks: [Percent; 5],
+  degrees: u16,
+  aside: i8,
+  inches: u8,
+  tenths: u8,
+) {
+  var front = Bus("1", build_from(picks), Point(0.0, 0.0), F64(degrees).to_radians())
+  along = Point.toward(front.heading)
+  end = front.pose().ahead(200.0) + along.to_right() * (F64(aside) * 2.0)
+  front.waypoints = path.fit(front.build, front.pose(), [end]).map(ground.on_site)
+  back = along * -(front.build.length + F64(inches % 72 + 1) / 12.0)
+  layout = Plan {
+    ..lot([front, Bus("2", front.build, back, front.heading)]),
+    clearance: F64(tenths % 50 + 1) / 10.0,
+    shapes: [pavement()],
+    exits: [ground.on_site(end)],
+  }
+
+  expect Review.of(layout).standing(0) == :free
 }
