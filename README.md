@@ -14,7 +14,6 @@ It's a web page with no server, written in Stet. Stet's pages are experimental, 
 
 The spec doesn't settle these. The first three let the page print an order that a driver couldn't safely follow, so answer them before a release.
 
-4. **May buses park bumper to bumper?** Today two that are parked closer than the clearance block each other, even if the front one would just drive away. The alternative is to let a bus go if it never gets any closer.
 5. **Does it have to work with only a keyboard?** Today a keyboard can choose a bus from the list, measure, move, turn or remove it, find it a path, zoom, rehearse and print. It can't draw a shape or a path, place a bus or an exit, pan, or select a shape, a corner, a path point, an exit or the measuring mark. That would take a cursor on the map.
 6. **Should a bay keep its letter?** Today bays are lettered in the order they were placed, so removing one reletters those after it, and a new printout won't match the paint.
 7. **Should the aerial photo be saved?** Today a reload loses it, and it has to be lined up again.
@@ -38,7 +37,7 @@ These are proved. The claims start at `Review.of`, in site/src/rules/review.stet
 - **The departure order lists each bus once, after every bus that blocks it.** An order is given exactly when every bus has an accepted path and there's no circle.
 - **If buses block one another in a circle, they are named and no order is given.** Every bus that's in any circle is named, and every circle that's named is real.
 - **The path that's judged is the one that was drawn.** It starts at the parked bus's front axle, passes within 1.4 ft of every waypoint and ends at the last, in steps of at most 2.5 ft. After each step the front axle is on it. The sweep has a patch for every step that's driven, made from the corners of the body that was entered.
-- **No bus is sent while its sweep comes within the clearance of one that's still parked.** That's measured between all the points of their edges, and neither has a corner inside the other.
+- **No bus is sent while its sweep comes within the clearance of one that's still parked,** unless that one is parked wholly behind it, without touching, and the sweep gets no nearer to it. That's measured between all the points of their edges, and neither has a corner inside the other.
 - **No bus is sent while another is still parked in its exit.** That's one with any of its body less than 20 ft from an exit that the path ends within 20 ft of.
 - **A bus waits only for those that are in its way or in its exit,** and is called free exactly when its path is accepted and there are none.
 - **An accepted path ends within 20 ft of an exit, and its sweep touches no building.** A path is refused only for a reason that's true: it goes nowhere, the step that's named is too tight, goes backward or slides, its sweep comes within 0.01 ft of a building, or it ends at no exit.
@@ -62,6 +61,7 @@ The rest is only tested: the sidewalk and curb warnings, fitting a path to a dra
 - Lengths are in feet, and doors are on the right. The tightest turn is the curb-to-curb radius.
 - Buses only go forward, at a crawl, and can turn their wheels while standing. A body is a rectangle with a wheel at each side of each axle. Allow for mirrors with the clearance, which is 1 ft unless you change it.
 - A parked bus blocks any bus whose body would come closer than the clearance. Exactly that far away is clear.
+- Buses may park nose to tail. One that's wholly behind the line of another's rear bumper blocks it only if that one's path brings them closer than they were parked, and closer than the clearance. Buses that touch or overlap block each other, and a gap under 0.01 ft (an eighth of an inch) counts as touching. Buses side by side need the whole clearance.
 - A bus that's parked in an exit blocks every other that leaves by it, even if there's room to pass. So two that are parked in one exit and both leave by it are a circle. Where that's the only reason for a wait, the page says that the bus is parked in the exit. Exactly 20 ft away is clear.
 - A path is also refused if it hits a building, doesn't end at an exit, or takes its white line off the driveway anywhere that's more than 20 ft from every exit. The white line is the middle of the front axle, and right on a curb counts as on the driveway. The map marks the first such place when the bus is chosen.
 - The clearance applies to buildings too: a path is refused if its sweep comes closer than that to one, even while the bus is still in its bay. Exactly that far is clear.

@@ -1,4 +1,5 @@
 // The sentences and figures that the page and the printed sheet share.
+import ./rules/blocks { are_too_close }
 import ./rules/plan { Plan }
 import ./rules/review { Review }
 import ./rules/sweep { Danger }
@@ -8,6 +9,20 @@ pub fn feet(length: F64) -> Text { "{length.round_to(1)} ft" }
 
 // A limit can't be rounded to the nearest figure, since it might then be untrue.
 pub fn clearance(layout: Plan) -> Text { "{layout.clearance} ft" }
+
+// What an order promises. Two buses in one are only closer than the clearance if they're nose to
+// tail.
+pub fn room_to_pass(layout: Plan) -> Text {
+  promise = "Each passes at least {clearance(layout)} from those still parked."
+  bodies = layout.buses.map(it => it.outline())
+  for i, body in bodies {
+    if bodies[..i].any(it => it.comes_within(body, layout.clearance)) {
+      return "{promise} If one is parked closer than that behind it, it gets no closer."
+    }
+  }
+
+  promise
+}
 
 pub fn feet_rounded_down(length: F64) -> Text { feet((length * 10.0).floor() / 10.0) }
 
@@ -30,7 +45,7 @@ pub table refusal(why: Refusal) -> Str {
   :hits_building      => "Path hits a building"
   :misses_exit        => "Path doesn't end at an exit"
   :leaves_driveway(_) => "Path leaves the driveway"
-  :near_building => "Path is closer to a building than the clearance"
+  :near_building      => "Path is closer to a building than the clearance"
 }
 
 pub fn danger(kind: Danger) -> Text {
@@ -65,8 +80,7 @@ fn parked_in_exit(positions: [Int]) -> Text {
 
 pub fn circle(layout: Plan, findings: Review, members: [Int]) -> Text {
   if members is [one, other]
-      and layout.buses[one].outline()
-        .comes_within(layout.buses[other].outline(), layout.clearance) {
+      and are_too_close(layout.buses[one], layout.buses[other], layout.clearance) {
     return "{bus_names(layout, members)} are parked less than {clearance(layout)} apart."
   }
 

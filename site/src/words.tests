@@ -69,3 +69,8 @@ test "in a circle, a bus that's in the way as well isn't said to be parked in th
   expect circle(layout, Review.of(layout), [0, 1])
     == "1 waits for 2, which waits for 1. Bus 1 is parked in the exit."
 }
+
+test "a circle of buses that are nose to tail isn't put down to how close they're parked" {
+  layout = lots.doubling_back(0.5, 0.3)
+  expect circle(layout, Review.of(layout), [0, 1]) == "1 waits for 2, which waits for 1."
+}

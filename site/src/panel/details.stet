@@ -61,7 +61,7 @@ view PlanDetails() {
     on.enter={set_clearance(value)}
   />
   <small class="muted">
-    "A parked bus blocks any bus whose body would pass closer than this, and a path has to keep this far from buildings."
+    "A parked bus blocks any bus whose body would pass closer than this, unless it's behind that bus and the gap never shrinks. A path has to keep this far from buildings."
   </small>
   <PhotoFields/>
 }

@@ -1,16 +1,57 @@
 // Why one bus has to wait for another that's parked.
 import ./distance { apart, has_corners_in_reach, is_clear_of, is_close_to }
-import ./geometry { Segment }
+import ./geometry { Point, Segment, tie }
 import ./ground { Spot }
 import ./plan { Bus, Plan, exit_radius }
+import ./sweep { closes_gap, keeps_gap, passes_clear, passes_close }
 import ./trip { Trip }
 
-pub fn is_blocked_by(parked: Bus, trip: Trip, layout: Plan) -> Bool {
-  is_in_way(parked, trip, layout.clearance) or is_in_exit(parked, trip, layout.exits)
+// Buses that are less than this many feet apart are touching.
+const touching = 0.01
+
+// No clearance reaches this far, so a bus that's any farther back needs no exception.
+const close_behind = 10.0
+
+// `trip` is the way out for `leaving`.
+pub fn does_block(parked: Bus, leaving: Bus, trip: Trip, layout: Plan) -> Bool {
+  is_in_way(parked, leaving, trip, layout.clearance) or is_in_exit(parked, trip, layout.exits)
 }
 
-pub fn is_in_way(parked: Bus, trip: Trip, clearance: F64) -> Bool {
-  trip.sweep.comes_within(parked.outline(), clearance)
+// Buses are parked nose to tail on purpose, so one that's behind is only in the way of a path that
+// comes nearer to it.
+pub fn is_in_way(parked: Bus, leaving: Bus, trip: Trip, clearance: F64) -> Bool {
+  claim if result {
+    runs_into(parked, leaving, trip, clearance)
+  } else {
+    keeps_away_from(parked, leaving, trip, clearance)
+  }
+
+  body = parked.outline()
+  if not trip.sweep.comes_within(body, clearance) { return false }
+  gap = gap_behind(parked, leaving) else return true
+  trip.sweep.comes_nearer(body, gap)
+}
+
+// How far apart they are, if `parked` is close behind `leaving` and doesn't touch it.
+pub fn gap_behind(parked: Bus, leaving: Bus) -> F64? {
+  spec feet = leaving.outline().gap_to(parked.outline())
+  claim (result is not none) == (is_behind(parked, leaving) and 0.01 <= feet <= 10.0)
+  claim if result is some(gap) { identical(gap, feet) }
+
+  (body, along) = (parked.outline(), Point.toward(leaving.heading))
+  if not body.corners.all(it => (it - leaving.at).dot(along) + leaving.build.tail() <= tie) {
+    return none
+  }
+
+  gap = leaving.outline().gap_to(body)
+  if touching <= gap <= close_behind { gap } else { none }
+}
+
+// Each blocks the other, whatever their paths are.
+pub fn are_too_close(one: Bus, other: Bus, clearance: F64) -> Bool {
+  one.outline().comes_within(other.outline(), clearance)
+    and gap_behind(one, other) is none
+    and gap_behind(other, one) is none
 }
 
 // A path may stop at an exit's rim, but its bus still has to drive through.
@@ -27,6 +68,31 @@ pub fn is_in_exit(parked: Bus, trip: Trip, exits: [Spot]) -> Bool {
 
 pub fn is_parked_at(parked: Bus, exit: Spot) -> Bool {
   parked.outline().is_near(Segment { from: exit, to: exit }, exit_radius)
+}
+
+// No corner of `parked` is ahead of the line of the other's rear bumper, but for rounding.
+spec fn is_behind(parked: Bus, leaving: Bus) -> Bool {
+  (build, at, heading) = (leaving.build, leaving.at, leaving.heading)
+  every corner in parked.outline().corners {
+    (corner.x - at.x) * heading.cos()
+        + (corner.y - at.y) * heading.sin()
+        + (build.length - build.wheelbase - build.nose)
+      <= 1e-6
+  }
+}
+
+// The trip keeps the clearance from the parked bus, or else that's behind it and gets no nearer.
+pub spec fn keeps_away_from(parked: Bus, leaving: Bus, trip: Trip, clearance: F64) -> Bool {
+  passes_clear(trip.sweep, parked.outline(), clearance)
+    or (gap_behind(parked, leaving) is some(gap) and keeps_gap(trip.sweep, parked.outline(), gap))
+}
+
+// It comes within the clearance, and if the parked bus is behind it, nearer than they were parked.
+pub spec fn runs_into(parked: Bus, leaving: Bus, trip: Trip, clearance: F64) -> Bool {
+  passes_close(trip.sweep, parked.outline(), clearance)
+    and (if gap_behind(parked, leaving) is some(gap) {
+      closes_gap(trip.sweep, parked.outline(), gap)
+    })
 }
 
 spec fn leaves_by(trip: Trip, exit: Spot) -> Bool {

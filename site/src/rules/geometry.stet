@@ -16,7 +16,7 @@ part proofs/even_steps
 
 // A gap that's less than this many feet short of a margin is a tie, and only rounding made it
 // short.
-const tie = 1e-6
+pub const tie = 1e-6
 
 pub data Point { x: F64, y: F64 }
 pub Point is vector
@@ -263,6 +263,28 @@ pub fn Outline.comes_within(self, other: Outline, margin: F64) -> Bool {
 
   @bounds.is_near(other.bounds, margin)
     and (@edges.any(edge => other.is_near(edge, margin)) or other.corners.any(it => @has(it)))
+}
+
+// The least distance between an edge of one and an edge of the other.
+pub fn Outline.gap_to(self, other: Outline) -> F64 {
+  claim every edge in @edges {
+    every it in other.edges { not (edge.gap_to(it) < result) }
+  }
+
+  claim result == F64.infinity()
+    or (any edge in @edges {
+      any it in other.edges { result == edge.gap_to(it) }
+    })
+
+  var least = F64.infinity()
+  for edge in @edges {
+    for it in other.edges {
+      gap = edge.gap_to(it)
+      if gap < least { least = gap }
+    }
+  }
+
+  least
 }
 
 pub fn length_along(line: [Point]) -> F64 {

@@ -44,6 +44,20 @@ pub fn nose_to_tail(gap: F64) -> Plan {
   yard(List.filled_by(3, i => eastbound("{i + 1}", 20.0 + F64(i) * (40.0 + gap), 30.0)))
 }
 
+// 2 is `parked` feet behind 1. 1 drives round a loop, and comes back `passing` feet from its side.
+pub fn doubling_back(parked: F64, passing: F64) -> Plan {
+  var front = eastbound("1", 0.0, 0.0)
+  lane = 8.0 + passing
+  turn = [(150.0, 0.0), (260.0, -50.0), (330.0, 0.0), (260.0, 60.0), (190.0, 30.0)]
+  back = [140.0, 120.0, 100.0, 80.0, -150.0].map(x => (x, lane))
+  front.waypoints = (turn + back).map(((x, y)) => on_site(Point(x, y)))
+  Plan {
+    ..lot([front, eastbound("2", -40.0 - parked, 0.0)]),
+    shapes: [pavement()],
+    exits: [on_site(Point(-150.0, lane)), Point(280.0, 0.0)],
+  }
+}
+
 // A driveway over the whole site.
 pub fn pavement() -> Shape {
   rectangle(:driveway, Point(-1500.0, -1500.0), Point(1500.0, 1500.0))

@@ -190,26 +190,44 @@ test "so it does for a bus that's parked close behind, however the one in front 
 }
 
 test "any rehearsal keeps the clearance between all the buses" (sketches: [Sketch; 4], tenths: u8) {
-  layout = field(sketches, tenths)
+  expect_safe_rehearsal(field(sketches, tenths))
+}
+
+test "a rehearsal brings a bus no nearer to one that's still parked close behind it" (
+  sketch: Sketch,
+  follower: Follower,
+  tenths: u8,
+) {
+  expect_safe_rehearsal(close_pair(sketch, follower, tenths))
+}
+
+fn body_of(vehicle: Bus, pose: bus.Pose) -> Body {
+  axle = vehicle.build.front_axle(pose)
+  Body { build: vehicle.build, x: axle.x, y: axle.y, heading: pose.heading }
+}
+
+fn expect_safe_rehearsal(layout: Plan) {
   found = Review.of(layout)
   :order(turns) = found.verdict else return
+  bays = layout.buses.map(it => body_of(it, it.pose()))
   times = Timetable.of(found, turns, layout.clearance)
   for third in 0..times.steps * 3 {
-    var bodies = List<Body>()
-    for i, vehicle in layout.buses {
-      pose = match times.whereabouts(i, found.trips[i].route.poses, F64(third) / 3.0) {
-        :parked => vehicle.pose()
-        :driving(moving) => moving
+    // Each is a bus whose turn is earlier, as it was parked and as it is now.
+    var earlier = List<(Body, Body)>()
+    for i in turns {
+      place = times.whereabouts(i, found.trips[i].route.poses, F64(third) / 3.0)
+      body = match place {
+        :parked => bays[i]
+        :driving(pose) => body_of(layout.buses[i], pose)
         :gone => continue
       }
 
-      axle = vehicle.build.front_axle(pose)
-      body = Body { build: vehicle.build, x: axle.x, y: axle.y, heading: pose.heading }
-      for other in bodies {
-        expect gap_between(body, other) > layout.clearance - too_near
+      for (bay, other) in earlier {
+        allowed = if place == :parked { allowed_gap(layout, bay, body) } else { layout.clearance }
+        expect gap_between(body, other) > allowed - too_near
       }
 
-      bodies.push(body)
+      earlier.push((bays[i], body))
     }
   }
 }

@@ -1,10 +1,12 @@
 // Checks a whole plan: which paths are accepted, who blocks whom, and in what order buses can go.
-import ./blocks { is_blocked_by, is_in_way, leaves_exit_open, stands_in_exit }
+import ./blocks {
+  does_block, is_in_way, keeps_away_from, leaves_exit_open, runs_into, stands_in_exit,
+}
 import ./ground { Ground, Spot }
 import ./order
 import ./plan { Bus, Plan }
 import ./sameness { are_same_points, are_same_shapes, is_same_bus, is_same_number }
-import ./sweep { passes_clear, passes_close }
+import ./sweep { passes_clear }
 import ./trip { Trip, is_drivable, is_judged_fairly, is_traced_from, trip_of }
 import ./waiting { is_circle, is_workable }
 
@@ -50,7 +52,9 @@ pub fn Review.of(layout: Plan, earlier: Review? = none) -> Review {
   claim every leaving, trip in result.trips {
     every other, parked in layout.buses {
       result.blockers[leaving].has(other)
-        == (trip.refusal is none and other != leaving and is_blocked_by(parked, trip, layout))
+        == (trip.refusal is none
+          and other != leaving
+          and does_block(parked, layout.buses[leaving], trip, layout))
     }
   }
 
@@ -65,19 +69,19 @@ pub fn Review.of(layout: Plan, earlier: Review? = none) -> Review {
         and (every other, parked in layout.buses {
           other == leaving
             or turns[..turn].has(other)
-            or not is_blocked_by(parked, result.trips[leaving], layout)
+            or not does_block(parked, layout.buses[leaving], result.trips[leaving], layout)
         })
     }
   }
 
-  // The same on the ground: all that a bus sweeps keeps the clearance from those still parked, and
-  // from every building that was drawn.
+  // The same on the ground: all that a bus sweeps keeps the clearance from those still parked, or
+  // gets no nearer to one that's parked close behind it.
   claim if result.verdict is :order(turns) {
     every turn, leaving in turns {
       every other, parked in layout.buses {
         other == leaving
           or turns[..turn].has(other)
-          or passes_clear(result.trips[leaving].sweep, parked.outline(), layout.clearance)
+          or keeps_away_from(parked, layout.buses[leaving], result.trips[leaving], layout.clearance)
       }
     }
   }
@@ -93,6 +97,7 @@ pub fn Review.of(layout: Plan, earlier: Review? = none) -> Review {
     }
   }
 
+  // An accepted path keeps the clearance from every building that was drawn.
   claim every trip in result.trips {
     every shape in layout.shapes {
       if trip.refusal is none and shape.surface == :building {
@@ -106,7 +111,7 @@ pub fn Review.of(layout: Plan, earlier: Review? = none) -> Review {
   claim every leaving, trip in result.trips {
     every other, parked in layout.buses {
       if result.blockers[leaving].has(other) {
-        passes_close(trip.sweep, parked.outline(), layout.clearance)
+        runs_into(parked, layout.buses[leaving], trip, layout.clearance)
           or stands_in_exit(parked, trip, layout.exits)
       }
     }
@@ -149,16 +154,21 @@ fn Review.has_trip_for(self, layout: Plan, position: Int) -> Bool {
 
 // The other buses that are parked in the way of an accepted path, or in its exit.
 fn blockers_of(leaving: Int, trip: Trip, layout: Plan) -> List<Int> {
+  require 0 <= leaving < layout.buses.size
   claim every other in result { 0 <= other < layout.buses.size }
   claim every other, parked in layout.buses {
     result.has(other)
-      == (trip.refusal is none and other != leaving and is_blocked_by(parked, trip, layout))
+      == (trip.refusal is none
+        and other != leaving
+        and does_block(parked, layout.buses[leaving], trip, layout))
   }
 
   var found = List<Int>()
   if trip.refusal is not none { return found }
   for other, parked in layout.buses {
-    if other != leaving and is_blocked_by(parked, trip, layout) { found.push(other) }
+    if other != leaving and does_block(parked, layout.buses[leaving], trip, layout) {
+      found.push(other)
+    }
   }
 
   found
@@ -193,7 +203,12 @@ pub fn Review.exit_blockers(self, position: Int) -> List<Int> {
   require 0 <= position < @trips.size
 
   @blockers[position].filter(
-    it => not is_in_way(@layout.buses[it], @trips[position], @layout.clearance)
+    it => not is_in_way(
+      @layout.buses[it],
+      @layout.buses[position],
+      @trips[position],
+      @layout.clearance,
+    )
   )
 }
 

@@ -155,3 +155,24 @@ test "any bus may pull away from one that's right behind it, however sharply it 
 
   expect Review.of(layout).standing(0) == :free
 }
+
+test "a bus in the next lane needs the whole clearance, unless it's wholly behind" {
+  // Bus 1's rear bumper is at x = 87, and bus 2's nose is 27 ft ahead of where it's placed.
+  front = eastbound("1", 100.0, 30.0)
+  expect Review.of(yard([front, eastbound("2", 60.0, 38.5)])).verdict == :order([0, 1])
+  expect Review.of(yard([front, eastbound("2", 60.1, 38.5)])).verdict == :circles([[0, 1]])
+}
+
+test "buses that are parked tail to tail are both free, unless they touch" {
+  west = straight("1", 100.0, 30.0, 20.0)
+  expect Review.of(lot([west, straight("2", 140.5, 30.0, 280.0)])).blockers == [[], []]
+  expect Review.of(lot([west, straight("2", 140.0, 30.0, 280.0)])).blockers == [[1], [0]]
+}
+
+test "a bus that's behind still blocks a path that comes back nearer, and within the clearance" {
+  for (parked, passing, waits) in [
+    (0.5, 0.3, true), (0.5, 0.7, false), (3.0, 0.7, true), (3.0, 1.2, false),
+  ] {
+    expect Review.of(lots.doubling_back(parked, passing)).blockers[0].has(1) == waits
+  }
+}

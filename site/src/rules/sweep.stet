@@ -5,11 +5,13 @@ import ./geometry { Outline, Point, Segment }
 import ./ground { Curb, Ground, least_overlap }
 
 // `patches` has the ground that's covered in each step. `corners` and `wheels` each have four
-// traces, in the order front left, front right, rear right and rear left.
+// traces, in the order front left, front right, rear right and rear left. `first_step` is that
+// step's patch with nothing to spare, so it begins just where the bus was parked.
 pub type Sweep {
   build: Build,
   poses: List<Pose>,
   pub readonly patches: List<Outline>,
+  pub readonly first_step: Outline,
   pub readonly corners: List<List<Point>>,
   pub readonly wheels: List<List<Point>>,
 }
@@ -18,16 +20,18 @@ pub type Sweep {
 pub spec fn is_sweep_of(build: Build, poses: [Pose], swept: Sweep) -> Bool {
   swept.patches.size == poses.size
     and (every i, covered in swept.patches {
-      is_patch_of(build, poses[max(i, 1) - 1], poses[i], covered)
+      (from, to) = (poses[max(i, 1) - 1], poses[i])
+      is_patch_of(build, from, to, bulge(build, from, to), covered)
     })
+    and poses.size > 0
+    and is_patch_of(build, poses[0], poses[min(1, poses.size - 1)], 0.0, swept.first_step)
 }
 
 // It goes clockwise along the front bumper after the step, in to the waist, along the rear bumper
 // before the step, and back. On the outside of the turn, it takes in both places of each corner.
-pub spec fn is_patch_of(build: Build, from: Pose, to: Pose, covered: Outline) -> Bool {
+pub spec fn is_patch_of(build: Build, from: Pose, to: Pose, spare: F64, covered: Outline) -> Bool {
   opaque
 
-  spare = bulge(build, from, to)
   (before, after) = (corners_of(build, from, spare), corners_of(build, to, spare))
   halfway = Pose {
     at: from.at + (to.at - from.at) * 0.5,
@@ -62,12 +66,14 @@ pub spec fn is_patch_of(build: Build, from: Pose, to: Pose, covered: Outline) ->
 }
 
 pub fn Sweep.new(build: Build, poses: [Pose]) -> Sweep {
+  require poses.size > 0
   claim is_sweep_of(build, poses, result)
 
   Sweep {
     build,
     poses,
     patches: List.filled_by(poses.size, i => patch(build, poses[max(i, 1) - 1], poses[i])),
+    first_step: patch_with_spare(build, poses[0], poses[min(1, poses.size - 1)], 0.0),
     corners: traces_of(poses.map(pose => build.body(pose))),
     wheels: traces_of(poses.map(pose => build.wheels(pose))),
   }
@@ -80,12 +86,14 @@ fn traces_of(rectangles: [List<Point>]) -> List<List<Point>> {
 // The body before and after a step, and what its outer corners pass over in between. In a turn
 // that's a slight hourglass, with its waist at the rear axle.
 fn patch(build: Build, from: Pose, to: Pose) -> Outline {
-  claim is_patch_of(build, from, to, result)
+  claim is_patch_of(build, from, to, bulge(build, from, to), result)
 
   patch_with_spare(build, from, to, bulge(build, from, to))
 }
 
 fn patch_with_spare(build: Build, from: Pose, to: Pose, spare: F64) -> Outline {
+  claim is_patch_of(build, from, to, spare, result)
+
   (before, after) = (build.body(from, spare: spare), build.body(to, spare: spare))
   waist = from.mix(to, 0.5).rectangle(0.0, 0.0, build.width + 2.0 * spare)
   Outline(
@@ -126,6 +134,33 @@ pub fn Sweep.comes_within(self, obstacle: Outline, margin: F64) -> Bool {
   }
 
   @patches.any(it => it.comes_within(obstacle, margin))
+}
+
+// This is for something that's `gap` behind the parked bus. The first step's own patch is a little
+// too large, so it would seem to back toward that in any turn.
+pub fn Sweep.comes_nearer(self, obstacle: Outline, gap: F64) -> Bool {
+  claim if result { closes_gap(self, obstacle, gap) } else { keeps_gap(self, obstacle, gap) }
+
+  if @first_step.comes_within(obstacle, gap) { return true }
+  for step in 2..@patches.size {
+    if @patches[step].comes_within(obstacle, gap) { return true }
+  }
+
+  false
+}
+
+pub spec fn keeps_gap(swept: Sweep, obstacle: Outline, gap: F64) -> Bool {
+  every step in 1..swept.patches.size {
+    covered = if step == 1 { swept.first_step } else { swept.patches[step] }
+    if can_measure(covered, obstacle, gap) { keep_clear(covered, obstacle, gap) }
+  }
+}
+
+pub spec fn closes_gap(swept: Sweep, obstacle: Outline, gap: F64) -> Bool {
+  any step in 1..max(swept.patches.size, 2) {
+    covered = if step == 1 { swept.first_step } else { swept.patches[step] }
+    if can_measure(covered, obstacle, gap) { come_close(covered, obstacle, gap) }
+  }
 }
 
 pub fn Sweep.hits_building(self, site: Ground) -> Bool { @nears_building(site, 0.01) }

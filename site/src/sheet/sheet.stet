@@ -34,9 +34,7 @@ view Order() {
 
   match findings.verdict {
     :order(turns) => {
-      <p>
-        "Send the buses one at a time. Each passes at least {words.clearance(layout)} from those still parked."
-      </p>
+      <p>"Send the buses one at a time. {words.room_to_pass(layout)}"</p>
       <Turns turns={turns}/>
     }
     :circles(named) => {

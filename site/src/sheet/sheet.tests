@@ -2,7 +2,7 @@ import test_tabs { css }
 import ../helpers { drag, open_plan }
 import ../rules/geometry { Point }
 import ../rules/ground { rectangle }
-import ../rules/lots { queue, standoff }
+import ../rules/lots { nose_to_tail, queue, standoff }
 import ../rules/plan { Plan }
 
 with test_tabs
@@ -51,4 +51,12 @@ test "the printout promises the clearance that was entered, and no more" {
   tab.click("Printout")
   expect tab.texts(css(".turns p"))
     == ["Send the buses one at a time. Each passes at least 0.75 ft from those still parked."]
+}
+
+test "the printout doesn't promise the clearance to buses that are parked nose to tail" {
+  tab = open_plan(nose_to_tail(0.5))
+  tab.click("Printout")
+  expect tab.texts(css(".turns p")) == [
+    "Send the buses one at a time. Each passes at least 1 ft from those still parked. If one is parked closer than that behind it, it gets no closer.",
+  ]
 }

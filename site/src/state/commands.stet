@@ -103,7 +103,9 @@ pub fn find_path(position: Int) {
   } else if document.layout.exits.is_empty() {
     toasts.show("Mark an exit first, with the Exit tool.")
   } else {
-    toasts.show("No path was found that keeps to the driveway and clear of buildings. You can still drag one.")
+    toasts.show(
+      "No path was found that keeps to the driveway and clear of buildings. You can still drag one."
+    )
   }
 }
 
