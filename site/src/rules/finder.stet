@@ -1,6 +1,6 @@
 // Proposes a way out for a bus, by an A* search over short moves. The search isn't trusted: what it
 // finds is reviewed like a path that was drawn by hand, and it may miss a way that exists.
-import ./blocks { is_parked_at }
+import ./blocks { gap_behind, is_parked_at }
 import ./bus { Build, Pose }
 import ./geometry { Outline, Point }
 import ./ground { Ground, Spot, on_site }
@@ -35,18 +35,18 @@ pub fn find_path(layout: Plan, site: Ground, position: Int) -> List<Spot>? {
   }
 
   leaving = layout.buses[position]
-  buildings = site.regions.filter(it => it.surface == :building).map(it => it.outline)
+  buildings = site.regions
+    .filter(it => it.surface == :building)
+    .map(it => Obstacle { outline: it.outline, room: layout.clearance })
   others = layout.buses[..position] + layout.buses[position + 1..]
-  bodies = others.map(it => it.outline())
+  bodies = others.map(it => Obstacle {
+    outline: it.outline(),
+    room: min(gap_behind(it, leaving) else layout.clearance, layout.clearance),
+  })
+
   open_exits = layout.exits.filter(exit => not others.any(it => is_parked_at(it, exit)))
 
-  around = Course {
-    layout,
-    site,
-    build: leaving.build,
-    exits: layout.exits,
-    obstacles: buildings + bodies,
-  }
+  around = Course { site, build: leaving.build, exits: layout.exits, obstacles: buildings + bodies }
 
   var courses: List<Course> = [around, Course { ..around, obstacles: buildings, delays: bodies }]
   if 0 < open_exits.size < layout.exits.size {
@@ -64,14 +64,16 @@ pub fn find_path(layout: Plan, site: Ground, position: Int) -> List<Spot>? {
   none
 }
 
+// A body has to keep `room` feet from it.
+data Obstacle { outline: Outline, room: F64 }
+
 // A path can't touch the `obstacles`, and pays for touching the `delays`.
 data Course {
-  layout: Plan,
   site: Ground,
   build: Build,
   exits: List<Spot>,
-  obstacles: List<Outline>,
-  delays: List<Outline> = [],
+  obstacles: List<Obstacle>,
+  delays: List<Obstacle> = [],
 }
 
 // `poses` are the steps of the move that leads here from the `parent` move.
@@ -122,12 +124,12 @@ fn Course.drive(self, from: Move, steering: F64) -> Move? {
   for _ in 0..steps_in_a_move {
     pose = route.roll(@build, pose, steering)
     body = Outline(@build.body(pose))
-    if @obstacles.any(it => body.comes_within(it, @layout.clearance + spare)) { return none }
+    if @obstacles.any(it => body.comes_within(it.outline, it.room + spare)) { return none }
     wheels = pose.rectangle(@build.wheelbase, 0.0, @build.width + 2.0 * spare)
     if not wheels.all(it => @site.is_paved(it)) { return none }
     if curb_under(@build, pose, @site) is not none { return none }
     if body.corners.any(it => @site.surface_at(it) == :sidewalk) { cost += 6.0 }
-    cost += 0.6 * F64(@delays.count(it => body.comes_within(it, @layout.clearance + spare)))
+    cost += 0.6 * F64(@delays.count(it => body.comes_within(it.outline, it.room + spare)))
     cost += step_length * (1.0 + steering.abs())
     poses.push(pose)
   }
@@ -169,7 +171,7 @@ fn estimate(distances: Map<(Int, Int), F64>, point: Point) -> F64? {
 }
 
 fn Course.is_open(self, point: Point) -> Bool {
-  @is_out(point) or (@site.is_paved(point) and not @obstacles.any(it => it.has(point)))
+  @is_out(point) or (@site.is_paved(point) and not @obstacles.any(it => it.outline.has(point)))
 }
 
 fn cell_of(point: Point) -> (Int, Int) { (whole(point.x / cell_size), whole(point.y / cell_size)) }

@@ -82,3 +82,12 @@ test "if it has to wait for a bus in the exit, it still goes round the others" {
   ])
   expect review_with_found_path(layout, 0)?.blockers[0] == [2]
 }
+
+test "a bus that's parked close behind doesn't stop it from going round one in front" {
+  layout = Plan {
+    ..yard([eastbound("1", 60.5, 30.0), eastbound("2", 20.0, 30.0), eastbound("3", 160.0, 30.0)]),
+    clearance: each(1.0, 3.0, 5.0),
+  }
+
+  expect review_with_found_path(layout, 0)?.standing(0) == :free
+}
