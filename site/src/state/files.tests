@@ -1,5 +1,5 @@
-import test_tabs { css }
-import ../helpers { open_plan, saved, verdict }
+import test_tabs { BrowserTab, css }
+import ../helpers { click_at, open_plan, saved, verdict }
 import ../rules/lots { lot, queue, standoff, straight }
 
 with test_tabs
@@ -92,4 +92,38 @@ test "a file can't have more buses than the printout lists" {
 
 test "a file with as many buses as the printout lists can be opened" {
   expect is_usable(lot(List.filled_by(1000, i => straight("{i}", 80.0, 30.0, 120.0))))
+}
+
+// The printout's drawing, its markings and the list all have just these bays, in this order.
+fn expect_bays(tab: BrowserTab, letters: Str, buses: Str) {
+  expect tab.texts(css("#map .empty-bay")).sorted().join("") == letters
+  listed = tab.texts(css(".departure .about > :first-child"))
+  for i, name in buses.words().list() { expect listed.has("Bus {name} Bay {Char(letters[i])}") }
+  tab.click("Printout")
+  expect tab.texts(css(".drawing .bay")).sorted().join("") == letters
+  expect tab.texts(css(".markings tbody td:nth-child(1)")).join("") == letters
+  expect tab.texts(css(".markings tbody td:nth-child(2)")).join(" ") == buses
+  tab.click("Close")
+}
+
+test "the other bays keep their letters when one is removed, and a new bay fills the gap" {
+  set_time_limit(120s)
+  tab = open_plan(Example.crowded_loop.plan())
+  tab.click(css(".departure", showing: "Bus 34"))
+  tab.press("delete")
+  rest = "47 52 18 63 70 29 85 41 96 38 57 74"
+  expect_bays(tab, "ACDEFGHIJKLMN", "21 {rest}")
+
+  tab.click("Save")
+  tab.click("Undo")
+  expect_bays(tab, "ABCDEFGHIJKLMN", "21 34 {rest}")
+  tab.add_file("maple.json", "application/json", tab.downloads()[0].body)
+  tab.type(css("header input[type=file]"), "maple.json")
+  tab.reload()
+  expect_bays(tab, "ACDEFGHIJKLMN", "21 {rest}")
+
+  tab.click("Bus")
+  for x in [100.0, 200.0] { click_at(tab, x, 185.0) }
+  tab.click("Order")
+  expect_bays(tab, "ABCDEFGHIJKLMNO", "21 1 {rest} 2")
 }
