@@ -15,7 +15,6 @@ It's a web page with no server, written in Stet. Stet's pages are experimental, 
 The spec doesn't settle these. The first three let the page print an order that a driver couldn't safely follow, so answer them before a release.
 
 5. **Does it have to work with only a keyboard?** Today a keyboard can choose a bus from the list, measure, move, turn or remove it, find it a path, zoom, rehearse and print. It can't draw a shape or a path, place a bus or an exit, pan, or select a shape, a corner, a path point, an exit or the measuring mark. That would take a cursor on the map.
-6. **Should a bay keep its letter?** Today bays are lettered in the order they were placed, so removing one reletters those after it, and a new printout won't match the paint.
 7. **Should the aerial photo be saved?** Today a reload loses it, and it has to be lined up again.
 
 ## Using it
@@ -67,6 +66,7 @@ The rest is only tested: the sidewalk and curb warnings, fitting a path to a dra
 - The clearance applies to buildings too: a path is refused if its sweep comes closer than that to one, even while the bus is still in its bay. Exactly that far is clear.
 - A refused path stays on the map to be mended, and there's no order until it is.
 - A wheel off the driveway, a curb between the wheels, or any of the body over a sidewalk is a warning. It's printed beside the order. A swing is measured from where the sidewalk begins.
+- A bay keeps its letter for as long as it exists, and a new one takes the first that's not in use. A plan that was saved before bays kept their letters opens with them in the order that the buses were placed, as it showed them then. A file that gives two bays one letter is turned down, with the reason.
 - A shape has a hole wherever it overlaps itself.
 - The order is for buses that leave one at a time. The rehearsal lets them overlap, at 5 mph and at least three seconds apart, so its total time is only a rough guide.
 - Find a path goes round parked buses, and to an exit that none is parked in, where it can. It can miss a way out that exists. It then leaves the path as it was.

@@ -1,7 +1,7 @@
 // A bus, seen from above.
 import math
 import ../rules/bus { Build, Pose }
-import ../rules/plan { Bus, bay_letter }
+import ../rules/plan { Bus }
 import ../rules/review { Review }
 import ./svg
 
@@ -45,10 +45,10 @@ view Body(build: Build) {
 }
 
 // The paint that shows once a bus has pulled away.
-pub view EmptyBay(vehicle: Bus, position: Int) {
+pub view EmptyBay(vehicle: Bus) {
   <g class="empty-bay">
     <path d={svg.polygon(vehicle.outline().corners)}/>
-    <text transform={svg.moved_to(vehicle.middle())} font-size="5.4">{bay_letter(position)}</text>
+    <text transform={svg.moved_to(vehicle.middle())} font-size="5.4">{vehicle.bay}</text>
   </g>
 }
 

@@ -36,7 +36,7 @@ pub view Stage() {
     <Surfaces site={document.site}/>
     for i, exit in document.layout.exits key i { <Exit at={exit}/> }
     <Mark at={document.layout.mark}/>
-    for i, vehicle in document.layout.buses key i { <EmptyBay vehicle={vehicle} position={i}/> }
+    for i, vehicle in document.layout.buses key i { <EmptyBay vehicle={vehicle}/> }
     <Tracks trips={document.findings.trips}/>
     if selection.chosen_bus is some(position) { <ChosenTrip position={position}/> }
     for position in document.findings.positions() { <BusOnMap position={position}/> }

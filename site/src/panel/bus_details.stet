@@ -2,7 +2,6 @@
 import icons { Icon }
 import ../icon_button { IconButton }
 import ../rules/geometry { length_along }
-import ../rules/plan { bay_letter }
 import ../rules/route
 import ../state/camera
 import ../state/commands
@@ -19,7 +18,7 @@ pub view BusDetails(position: Int) {
   parked = document.layout.buses.get(position) else return
 
   <div class="row">
-    <h3>"Bus {parked.name} " <small class="muted">"Bay {bay_letter(position)}"</small></h3>
+    <h3>"Bus {parked.name} " <small class="muted">"Bay {parked.bay}"</small></h3>
     <IconButton
       class="end"
       label="Zoom to this bus"

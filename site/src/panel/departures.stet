@@ -1,7 +1,6 @@
 // The buses in the order that they leave. If there's no order, they're listed by bay, unnumbered.
 import icons { Icon }
 import ../map/buses { turn_label }
-import ../rules/plan { bay_letter }
 import ../rules/sweep { Hazard }
 import ../state/document
 import ../state/selection
@@ -14,7 +13,7 @@ pub view Departures() {
     </ol>
   } else {
     <ul class="departures" aria-label="Buses">
-      for position in document.findings.positions() { <Departure position={position}/> }
+      for position in document.layout.by_bay() { <Departure position={position}/> }
     </ul>
   }
 }
@@ -32,7 +31,7 @@ view Departure(position: Int) {
       <span class="turn">{turn_label(findings, position)}</span>
       <span class="about">
         <span>
-          <strong>"Bus {parked.name}"</strong> <small>" Bay {bay_letter(position)}"</small>
+          <strong>"Bus {parked.name}"</strong> <small>" Bay {parked.bay}"</small>
         </span>
         <span class="state">{words.status(layout, findings, position)}</span>
         <Warnings hazards={findings.trips[position].hazards}/>

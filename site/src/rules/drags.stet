@@ -4,7 +4,7 @@ import ./geometry { Point, Segment, length_along }
 import ./ground { Corner, on_site }
 import ./parts { Part }
 import ./path
-import ./plan { Bus, Plan }
+import ./plan { Bus, Plan, have_same_letters }
 
 // A sketch stops growing at this many feet, since it's fitted again at each move of the pointer.
 const longest_sketch = 2500.0
@@ -93,6 +93,8 @@ pub fn Drag.new(handle: Handle, take before: Plan, pointer: Point) -> Drag {
 
 // The plan as it would be if the drag ended here.
 pub fn Drag.move_to(edit self, pointer: Point) -> Plan {
+  claim have_same_letters(result, @before)
+
   if length_along(@trail) < longest_sketch { @trail.push(on_site(pointer)) }
   var layout = copy @before
   match @handle.grip {

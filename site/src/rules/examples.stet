@@ -3,7 +3,7 @@ import ./bus { Model }
 import ./geometry { Point, space_evenly }
 import ./ground { Corner, Shape, Surface, on_site, rectangle }
 import ./path
-import ./plan { Bus, Plan }
+import ./plan { Bus, Plan, lettered_in_order }
 
 pub table Example | label: Str {
   crowded_loop    | "Fourteen buses, a loop for eight"
@@ -29,7 +29,7 @@ fn crowded_loop() -> Plan {
     mark: Point(170.0, 52.0),
     shapes: loop_shapes(),
     exits: [Point(16.0, 178.0)],
-    buses: [
+    buses: lettered_in_order([
       parked("21", :conventional, Point(5.0, 132.0), 90.0, [Point(5.0, 155.0), Point(5.0, 183.0)]),
       in_loop("34", :transit, Point(5.0, 78.0), 90.0, merge: 16),
       in_loop("47", :conventional, Point(92.0, 4.4), 180.0, merge: 15),
@@ -44,7 +44,7 @@ fn crowded_loop() -> Plan {
       in_loop("38", :small, Point(266.0, 18.0), 180.0),
       in_loop("57", :conventional, Point(322.0, 82.0), 270.0, merge: 2),
       in_loop("74", :transit, Point(322.0, 134.0), 270.0, merge: 2),
-    ],
+    ]),
   }
 }
 
@@ -107,7 +107,7 @@ fn angled_bays() -> Plan {
     mark: Point(70.0, -16.0),
     shapes,
     exits: [Point(0.0, 62.0)],
-    buses,
+    buses: lettered_in_order(buses),
   }
 }
 
@@ -115,18 +115,19 @@ fn angled_bays() -> Plan {
 fn gridlock() -> Plan {
   var yard = Plan { ..Plan.empty(), title: "Pinwheel Yard", mark: Point(-72.0, -72.0) }
   yard.shapes.push(rectangle(:driveway, Point(-56.0, -56.0), Point(56.0, 56.0), radius: 12.0))
+  var buses = List<Bus>()
   for i, name in ["11", "22", "33", "44"] {
     along = Point.toward((F64(i) * 90.0).to_radians())
     aside = along.to_right() * -20.0
     gate = geometry.Bounds.around([aside * 0.2, aside * 1.8 + along * 104.0])
     yard.shapes.push(rectangle(:driveway, gate.low, gate.high))
     yard.exits.push(on_site(aside + along * 84.0))
-    yard.buses.push(parked(name, :conventional, aside - along * 10.0, F64(i) * 90.0, [
+    buses.push(parked(name, :conventional, aside - along * 10.0, F64(i) * 90.0, [
       aside + along * 90.0,
     ]))
   }
 
-  yard
+  Plan { ..yard, buses: lettered_in_order(buses) }
 }
 
 fn parked(name: Str, model: Model, middle: Point, degrees: F64, way_out: [Point]) -> Bus {

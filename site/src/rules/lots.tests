@@ -2,7 +2,7 @@
 import ./bus
 import ./geometry { Point }
 import ./ground { Shape, on_site, rectangle }
-import ./plan { Bus, Plan }
+import ./plan { Bus, Plan, lettered_in_order }
 
 // A bus of 40 by 8 ft with its middle at (x, y), which drives straight east or west to `to_x`.
 pub fn straight(name: Str, x: F64, y: F64, to_x: F64) -> Bus {
@@ -22,7 +22,7 @@ pub fn lot(take buses: List<Bus>) -> Plan {
     title: "Test lot",
     shapes,
     exits: [Point(20.0, 30.0), Point(280.0, 30.0)],
-    buses,
+    buses: lettered_in_order(buses),
   }
 }
 

@@ -88,8 +88,13 @@ fn field(sketches: [Sketch], tenths: u8) -> Plan {
 }
 
 fn add_sketch(edit layout: Plan, sketch: Sketch, middle: Point) {
-  var parked =
-    Bus(layout.unused_name(), sketch.model.build(), middle, F64(sketch.degrees).to_radians())
+  var parked = Bus(
+    layout.unused_name(),
+    sketch.model.build(),
+    middle,
+    F64(sketch.degrees).to_radians(),
+    bay: layout.unused_letter(),
+  )
   end = parked.pose().ahead(110.0) + Point.toward(parked.heading).to_right() * F64(sketch.aside)
   parked.waypoints = path.fit(parked.build, parked.pose(), [end]).map(on_site)
   layout.exits.push(on_site(end))

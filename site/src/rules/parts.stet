@@ -1,7 +1,7 @@
 // The parts of a plan that can be pointed at, moved and removed.
 import ./geometry { Point }
 import ./ground { Ground, Spot, on_site }
-import ./plan { Plan, exit_radius }
+import ./plan { Plan, exit_radius, have_same_letters }
 
 // Each is known by its position in the plan.
 pub type Part =
@@ -51,6 +51,8 @@ pub fn Part.is_in(self, layout: Plan) -> Bool {
 
 // A bus's waypoints stay where they are, so that its path still ends at the exit.
 pub fn Part.move(self, edit layout: Plan, offset: Point) {
+  claim have_same_letters(layout, old layout)
+
   match self {
     :bus(position) => shift(edit layout.buses[position].at, offset)
     :waypoint(position, index) => shift(edit layout.buses[position].waypoints[index], offset)
@@ -76,6 +78,11 @@ pub fn Part.can_remove(self, layout: Plan) -> Bool {
 
 pub fn Part.remove(self, edit layout: Plan) {
   require @can_remove(layout)
+
+  // Each bus that's left is still in the bay that it was in.
+  claim every parked in layout.buses {
+    any was in (old layout).buses { was.name == parked.name and was.bay == parked.bay }
+  }
 
   match self {
     :bus(position) => _ = layout.buses.remove(position)

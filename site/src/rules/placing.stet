@@ -11,10 +11,11 @@ const curb_gap = 1.0
 // A new bus is built like the last one, and faces so that its door is toward the nearest curb.
 pub fn new_bus(layout: Plan, site: Ground, point: Point) -> Bus {
   build = layout.buses.last()?.build else Model.conventional.build()
-  curb = site.nearest_curb(point, 60.0) else return Bus(layout.unused_name(), build, point, 0.0)
+  (name, bay) = (layout.unused_name(), layout.unused_letter())
+  curb = site.nearest_curb(point, 60.0) else return Bus(name, build, point, 0.0, bay: bay)
   at_curb = curb.at - Point.toward(curb.heading).to_right() * (build.width / 2.0 + curb_gap)
   middle = if curb.at.distance_to(point) < curb_pull { at_curb } else { point }
-  Bus(layout.unused_name(), build, middle, curb.heading)
+  Bus(name, build, middle, curb.heading, bay: bay)
 }
 
 // A corner goes on a whole foot, and lines up with an earlier one that's nearly level with it.

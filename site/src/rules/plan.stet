@@ -4,6 +4,7 @@ import unicode
 import ./bus { Build, Pose }
 import ./geometry { Bounds, Outline, Point, shortest_turn }
 import ./ground { Shape, Spot, on_site }
+import ./letters { Letter, nth_letter }
 
 // A path has to bring the front axle within this many feet of an exit.
 pub const exit_radius = 20.0
@@ -13,10 +14,23 @@ pub type Heading = F64 where it.abs() <= 7.0, "must be an angle in radians"
 pub type Clearance = F64 where 0.1 <= it <= 5.0, "must be from 0.1 to 5 ft"
 
 // A bus in its bay. `at` is the middle of its rear axle, and `waypoints` are its departure path.
-pub data Bus { name: Name, build: Build, at: Spot, heading: Heading, waypoints: List<Spot> = [] }
+pub data Bus {
+  name: Name,
+  bay: Letter,
+  build: Build,
+  at: Spot,
+  heading: Heading,
+  waypoints: List<Spot> = [],
+}
 
-pub fn Bus.new(take name: Name, build: Build, middle: Point, heading: F64) -> Bus {
-  var placed = Bus { name, build, at: Point(0.0, 0.0), heading: 0.0 }
+pub fn Bus.new(
+  take name: Name,
+  build: Build,
+  middle: Point,
+  heading: F64,
+  take bay: Letter = "A",
+) -> Bus {
+  var placed = Bus { name, bay, build, at: Point(0.0, 0.0), heading: 0.0 }
   placed.park(middle, heading)
   placed
 }
@@ -40,6 +54,16 @@ pub fn Bus.park(edit self, middle: Point, heading: F64) {
   @heading = shortest_turn(heading)
 }
 
+pub type Fleet = List<Bus>
+  where letters.repeated(it.map(parked => parked.bay)) is none, "gives two bays one letter"
+
+pub fn lettered_in_order(buses: [Bus]) -> Fleet {
+  claim result.size == buses.size
+  claim every i, parked in result { identical(parked, Bus { ..buses[i], bay: nth_letter(i) }) }
+
+  List.filled_by(buses.size, i => Bus { ..buses[i], bay: nth_letter(i) })
+}
+
 // `clearance` is how near a moving bus may come to a parked one, or to a building. `mark` is the
 // point on the ground that the bay markings are measured from.
 pub data Plan {
@@ -48,10 +72,45 @@ pub data Plan {
   mark: Spot,
   shapes: List<Shape>,
   exits: List<Spot>,
-  buses: List<Bus>,
+  buses: Fleet,
 }
 
-pub Plan is Json
+pub Plan is Json {
+  is_saved = true
+  version = 2
+
+  fn upgrade(take old: PlanV1) -> Plan {
+    Plan {
+      title: old.title,
+      clearance: old.clearance,
+      mark: old.mark,
+      shapes: old.shapes,
+      exits: old.exits,
+      buses: lettered_in_order(old.buses.map(it => Bus {
+        name: it.name,
+        bay: "A",
+        build: it.build,
+        at: it.at,
+        heading: it.heading,
+        waypoints: it.waypoints,
+      })),
+    }
+  }
+}
+
+// A plan as it was saved before bays had letters of their own. They were lettered in order.
+data PlanV1 {
+  title: Text,
+  clearance: Clearance,
+  mark: Spot,
+  shapes: List<Shape>,
+  exits: List<Spot>,
+  buses: List<BusV1>,
+}
+
+data BusV1 { name: Name, build: Build, at: Spot, heading: Heading, waypoints: List<Spot> = [] }
+
+pub PlanV1 is Json
 
 pub fn Plan.empty() -> Plan {
   Plan {
@@ -74,6 +133,19 @@ pub fn Plan.unused_name(self) -> Name {
   "{number}"
 }
 
+pub fn Plan.unused_letter(self) -> Letter { letters.first_unused(@buses.map(it => it.bay)) }
+
+// The buses' positions, from bay A on.
+pub fn Plan.by_bay(self) -> List<Int> {
+  positions = List.filled_by(@buses.size, i => Int(i))
+  positions.sorted_by(i => (@buses[i].bay.size, @buses[i].bay[..]))
+}
+
+pub spec fn have_same_letters(one: Plan, other: Plan) -> Bool {
+  one.buses.size == other.buses.size
+    and (every i, parked in one.buses { parked.bay == other.buses[i].bay })
+}
+
 pub fn Plan.bounds(self) -> Bounds {
   var points: List<Point> = [@mark]
   for shape in @shapes { points.extend(shape.outline().corners) }
@@ -81,11 +153,3 @@ pub fn Plan.bounds(self) -> Bounds {
   for parked in @buses { points.extend(parked.outline().corners) }
   Bounds.around(points)
 }
-
-// Bays are lettered as a spreadsheet's columns are, so that they aren't confused with bus numbers.
-pub fn bay_letter(position: Int) -> Text {
-  letter = "{Char(u8(position % 26) + 'A')}"
-  if position < 26 { letter } else { bay_letter(position / 26 - 1) + letter }
-}
-
-expect [0, 25, 26, 52].map(bay_letter) == ["A", "Z", "AA", "BA"]

@@ -53,7 +53,7 @@ test "an earlier review makes no difference to the answer" {
     1 => layout.buses[1].waypoints = []
     2 => layout.exits.clear()
     3 => layout.shapes[0].surface = :sidewalk
-    4 => layout.buses.push(straight("4", 200.0, 25.0, 280.0))
+    4 => layout.buses.push(Bus { ..straight("4", 200.0, 25.0, 280.0), bay: "E" })
     5 => layout.buses[3].build.width = 9.0
     6 => layout.buses[3].heading = 0.1
     7 => layout.buses[3].waypoints[0] = Point(280.0, 35.0)
@@ -87,7 +87,7 @@ test "lanes that are exactly the clearance apart are free, and any nearer are no
     parked = Bus("{lane}", build, Point(F64(x), F64(y)) * 9.0 + aside, heading)
     exit = ground.on_site(parked.pose().ahead(100.0))
     layout.exits.push(exit)
-    layout.buses.push(Bus { ..parked, waypoints: [exit] })
+    layout.buses.push(Bus { ..parked, bay: layout.unused_letter(), waypoints: [exit] })
   }
 
   expect Review.of(layout).verdict == if is_nearer { :circles([[0, 1]]) } else { :order([0, 1]) }

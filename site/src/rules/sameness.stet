@@ -9,6 +9,7 @@ pub fn is_same_bus(one: Bus, other: Bus) -> Bool {
 
   (a, b) = (one.build, other.build)
   one.name == other.name
+    and one.bay == other.bay
     and is_same_number(a.length, b.length)
     and is_same_number(a.width, b.width)
     and is_same_number(a.wheelbase, b.wheelbase)

@@ -3,7 +3,7 @@ import ../map/scenery { Exit, Mark, Surfaces }
 import ../map/svg
 import ../rules/bus { Pose }
 import ../rules/geometry { Bounds, Point }
-import ../rules/plan { Bus, bay_letter }
+import ../rules/plan { Bus }
 import ../state/document
 
 pub view Drawing() {
@@ -17,7 +17,7 @@ pub view Drawing() {
     }
     for i, exit in document.layout.exits key i { <Exit at={exit}/> }
     <Mark at={document.layout.mark}/>
-    for i, parked in document.layout.buses key i { <Bay parked={parked} letter={bay_letter(i)}/> }
+    for i, parked in document.layout.buses key i { <Bay parked={parked}/> }
     <g class="scale" transform={svg.moved_to(Point(site.low.x + 8.0, site.high.y + 7.0))}>
       <path d="M0 -2V1H50V-2M25 -1V1"/>
       <text x="54" y="1.5">"50 ft. North is up."</text>
@@ -25,7 +25,7 @@ pub view Drawing() {
   </svg>
 }
 
-view Bay(parked: Bus, letter: Str) {
+view Bay(parked: Bus) {
   corners = parked.outline().corners
   nose = Pose { at: corners[0].mix(corners[1], 0.5), heading: parked.heading }
 
@@ -33,6 +33,6 @@ view Bay(parked: Bus, letter: Str) {
     <path class="box" d={svg.polygon(corners)}/>
     <path d="M-5.5 -2.2L-2.5 0L-5.5 2.2" transform={svg.posed(nose)}/>
     for i in [1, 2] { <circle r="1" transform={svg.moved_to(corners[i])}/> }
-    <text transform={svg.moved_to(parked.middle())}>{letter}</text>
+    <text transform={svg.moved_to(parked.middle())}>{parked.bay}</text>
   </g>
 }

@@ -1,18 +1,18 @@
 // What a paint crew needs in order to lay out each bay with a tape.
 import fields
 import ../rules/geometry { Point }
-import ../rules/plan { Plan, bay_letter }
+import ../rules/plan { Plan }
 
 // `front` and `rear` are the corners on the door's side.
 pub data Marking { bay: Text, bus: Text, size: Text, front: Text, rear: Text }
 pub Marking is fields.Fields
 
 pub fn all(layout: Plan) -> List<Marking> {
-  List.filled_by(layout.buses.size, position => {
+  layout.by_bay().map(position => {
     parked = layout.buses[position]
     corners = parked.outline().corners
     Marking {
-      bay: bay_letter(position),
+      bay: parked.bay,
       bus: parked.name,
       size: "{tape(parked.build.length)} × {tape(parked.build.width)}",
       front: directions(corners[1] - layout.mark),

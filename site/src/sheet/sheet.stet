@@ -4,7 +4,6 @@ import icons { Icon }
 import page { Window }
 import extra/data_table
 import widgets/dialog
-import ../rules/plan { bay_letter }
 import ../state/document
 import ../state/files
 import ../words
@@ -56,7 +55,7 @@ fn row_for(turn: Int, position: Int) -> Turn {
   Turn {
     turn: "{turn + 1}",
     bus: document.layout.buses[position].name,
-    bay: bay_letter(position),
+    bay: document.layout.buses[position].bay,
     status: words.status(document.layout, document.findings, position),
     warnings: document.findings.trips[position].hazards
       .map(it => words.danger(it.danger))

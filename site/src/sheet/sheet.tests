@@ -1,5 +1,5 @@
 import test_tabs { css }
-import ../helpers { drag, open_plan }
+import ../helpers { drag, open_plan, save_elsewhere }
 import ../rules/geometry { Point }
 import ../rules/ground { rectangle }
 import ../rules/lots { nose_to_tail, queue, standoff }
@@ -26,6 +26,20 @@ test "the printout has the order, and each bay's corners from the mark" {
   expect tab.texts(css(".bay:has([d='M200 31L200 39L160 39L160 31Z'])")) == ["B"]
   tab.set_printing(true)
   expect tab.is_visible("Bay markings") and not tab.is_visible(css("#map"))
+}
+
+test "the order gives each bus's own bay, and without an order the buses are listed by bay" {
+  var layout = queue()
+  layout.buses[0].bay = "K"
+  tab = open_plan(layout)
+  tab.click("Printout")
+  expect tab.texts(css(".turns tbody td:nth-child(3)")) == ["B", "D", "C", "K"]
+  tab.click("Close")
+  save_elsewhere(tab, Plan { ..layout, exits: [] })
+  expect tab.texts(css(".departures small")) == ["Bay B", "Bay C", "Bay D", "Bay K"]
+  tab.click(css(".departure", showing: "Bus 7"))
+  tab.click("Details")
+  expect tab.texts(css(".details h3")) == ["Bus 7 Bay K"]
 }
 
 test "a gridlock's printout names the circle and has no order" {

@@ -2,7 +2,7 @@ import json
 import test_tabs { css }
 import ../helpers { click_at, open_plan, order, save_elsewhere, saved }
 import ../rules/lots { queue, standoff }
-import ../rules/plan { Plan }
+import ../rules/plan { Plan, lettered_in_order }
 
 with test_tabs
 
@@ -54,7 +54,7 @@ test "whatever another tab does to the buses, no other bus becomes the selected 
     for name in ["7", "9", "8", "5"] {
       save_elsewhere(tab, queue())
       tab.click(css(".departure", showing: "Bus {name}"))
-      save_elsewhere(tab, Plan { ..queue(), buses: changed })
+      save_elsewhere(tab, Plan { ..queue(), buses: lettered_in_order(changed) })
       expect tab.texts(css(".departure[aria-pressed=true] strong")).all(it => it == "Bus {name}")
     }
   }

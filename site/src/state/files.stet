@@ -5,6 +5,7 @@ import widgets/dialog
 import widgets/toasts
 import ../rules/examples { Example }
 import ../rules/geometry { length_along }
+import ../rules/letters { Letter }
 import ../rules/plan { Plan }
 import ./camera
 import ./document
@@ -31,8 +32,24 @@ pub action open_file(file: File) {
   if json.try_decode<Plan>(text) is some(opened) and is_usable(opened) {
     await replace_plan(opened)
   } else {
-    toasts.show("That file isn't a plan that this page can open.", kind: :error)
+    toasts.show(why_turned_down(text), kind: :error)
   }
+}
+
+// A Plan can't hold two bays with one letter, so this reads the letters by themselves.
+fn letters_in(text: Str) -> List<Letter> {
+  var found = List<Letter>()
+  file = json.parse(text)
+  for parked in file.at("buses").items() { found.push(parked.at("bay").decode<Letter>()) }
+  found
+}
+
+fn why_turned_down(text: Str) -> Text {
+  if letters.repeated(letters_in(text) catch _ { [] }) is some(letter) {
+    return "That file can't be opened, because it gives two bays the letter {letter}."
+  }
+
+  "That file isn't a plan that this page can open."
 }
 
 fn is_usable(opened: Plan) -> Bool {

@@ -1,6 +1,8 @@
 import test_tabs { BrowserTab, css }
 import ../helpers { click_at, open_plan, saved, verdict }
-import ../rules/lots { lot, queue, standoff, straight }
+import ../rules/geometry { Point }
+import ../rules/plan { Bus }
+import ../rules/lots { eastbound, lot, queue, standoff, straight }
 
 with test_tabs
 
@@ -126,4 +128,56 @@ test "the other bays keep their letters when one is removed, and a new bay fills
   for x in [100.0, 200.0] { click_at(tab, x, 185.0) }
   tab.click("Order")
   expect_bays(tab, "ABCDEFGHIJKLMNO", "21 1 {rest} 2")
+}
+
+test "a file that gives two bays one letter is turned down, with the reason" {
+  tab = open_plan(standoff())
+  twice = json.encode(queue()).replace(`"bay":"D"`, `"bay":"B"`)
+  tab.add_file("twice.json", "application/json", twice.bytes)
+  tab.type(css("header input[type=file]"), "twice.json")
+  expect tab.is_visible("That file can't be opened, because it gives two bays the letter B.")
+  expect saved(tab) == standoff()
+}
+
+test "a bay's letter can't be missing, blank or a small one that passes for another" {
+  bad = each("", `"bay":"",`, `"bay":"b",`, `"bay":"B ",`)
+  expect json.try_decode<Plan>(json.encode(queue()).replace(`"bay":"D",`, bad)) is none
+}
+
+// As the page wrote it before bays had letters of their own.
+fn old_file(names: [Str]) -> Text {
+  build = `{"length":40,"width":8,"wheelbase":23,"nose":4,"turn_radius":36}`
+  rest = `"at":{"x":50,"y":30},"heading":0.5,"waypoints":[{"x":280,"y":30}]}`
+  buses = names.map(name => `{"name":"` + name + `","build":` + build + "," + rest).join(",")
+  corners = [`{"x":0,"y":0}`, `{"x":340,"y":0}`, `{"x":0,"y":60}`]
+    .map(at => `{"at":` + at + `,"radius":2}`)
+    .join(",")
+  `{"title":"Old lot","clearance":2,"mark":{"x":3,"y":4},"exits":[{"x":280,"y":30}],`
+    + `"shapes":[{"surface":"driveway","corners":[`
+    + corners
+    + `]}],"buses":[`
+    + buses
+    + "]}"
+}
+
+test "a plan from before bays kept their letters opens with the letters that it had" {
+  tab = open_plan(Plan.empty())
+  tab.store(:local, "plan", old_file(["9", "7", "8"]))
+  tab.reload()
+  expect_bays(tab, "ABC", "9 7 8")
+  tab.add_file("old.json", "application/json", old_file(["5", "4"]).bytes)
+  tab.type(css("header input[type=file]"), "old.json")
+  tab.click("Replace")
+  expect_bays(tab, "AB", "5 4")
+}
+
+test "an old plan loses nothing, and its letters go on past Z" {
+  names = List.filled_by(28, i => "{i}")
+  opened = json.decode<Plan>(old_file(names.map(it => it[..])))
+  expect opened.by_bay() == List.filled_by(28, i => Int(i))
+  expect opened.buses[25..].map(it => it.bay) == ["Z", "AA", "AB"]
+    and opened.unused_letter() == "AC"
+  expect (opened.title, opened.clearance, opened.mark) == ("Old lot", 2.0, Point(3.0, 4.0))
+  expect opened.shapes[0].corners.size == 3 and opened.exits == [Point(280.0, 30.0)]
+  expect opened.buses[1] == Bus { ..eastbound("1", 50.0, 30.0), bay: "B", heading: 0.5 }
 }
