@@ -1,6 +1,6 @@
 // Opening and saving whole plans.
 import browser
-import json
+import json { Json }
 import widgets/dialog
 import widgets/toasts
 import ../rules/examples { Example }
@@ -36,16 +36,17 @@ pub action open_file(file: File) {
   }
 }
 
+data Bay is Json { bay: Letter }
+
 // A Plan can't hold two bays with one letter, so this reads the letters by themselves.
-fn letters_in(text: Str) -> List<Letter> {
-  var found = List<Letter>()
-  file = json.parse(text)
-  for parked in file.at("buses").items() { found.push(parked.at("bay").decode<Letter>()) }
-  found
+fn repeated_letter(text: Str) -> Letter? {
+  file = try json.try_decode<Map<Text, json.RawJson>>(text)
+  bays = try json.try_decode<List<Bay>>((try file.get("buses")).text())
+  letters.repeated(bays.map(it => it.bay))
 }
 
 fn why_turned_down(text: Str) -> Text {
-  if letters.repeated(letters_in(text) catch _ { [] }) is some(letter) {
+  if repeated_letter(text) is some(letter) {
     return "That file can't be opened, because it gives two bays the letter {letter}."
   }
 
