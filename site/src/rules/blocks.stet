@@ -1,8 +1,8 @@
-// Why one bus has to wait for another that's parked.
+// Why one bus has to wait for another. `parked` is the outline of that other.
 import ./distance { apart, has_corners_in_reach, is_clear_of, is_close_to }
-import ./geometry { Point, Segment, tie }
+import ./geometry { Outline, Point, Segment, tie }
 import ./ground { Spot }
-import ./plan { Bus, Plan, exit_radius }
+import ./plan { Bus, exit_radius }
 import ./sweep { closes_gap, keeps_gap, passes_clear, passes_close }
 import ./trip { Trip }
 
@@ -12,68 +12,69 @@ const touching = 0.01
 // No clearance reaches this far, so a bus that's any farther back needs no exception.
 const close_behind = 10.0
 
-// `trip` is the way out for `leaving`.
-pub fn does_block(parked: Bus, leaving: Bus, trip: Trip, layout: Plan) -> Bool {
-  is_in_way(parked, leaving, trip, layout.clearance) or is_in_exit(parked, trip, layout.exits)
+// `trip` is the way out for `leaving`, and `reached` has the exits that it ends at.
+pub fn does_block(
+  parked: Outline,
+  leaving: Bus,
+  trip: Trip,
+  reached: [Spot],
+  clearance: F64,
+) -> Bool {
+  is_in_way(parked, leaving, trip, clearance) or reached.any(exit => is_in_exit(parked, exit))
 }
 
 // Buses are parked nose to tail on purpose, so one that's behind is only in the way of a path that
 // comes nearer to it.
-pub fn is_in_way(parked: Bus, leaving: Bus, trip: Trip, clearance: F64) -> Bool {
+pub fn is_in_way(parked: Outline, leaving: Bus, trip: Trip, clearance: F64) -> Bool {
   claim if result {
     runs_into(parked, leaving, trip, clearance)
   } else {
     keeps_away_from(parked, leaving, trip, clearance)
   }
 
-  body = parked.outline()
-  if not trip.sweep.comes_within(body, clearance) { return false }
+  if not trip.sweep.comes_within(parked, clearance) { return false }
   gap = gap_behind(parked, leaving) else return true
-  trip.sweep.comes_nearer(body, gap)
+  trip.sweep.comes_nearer(parked, gap)
 }
 
 // How far apart they are, if `parked` is close behind `leaving` and doesn't touch it.
-pub fn gap_behind(parked: Bus, leaving: Bus) -> F64? {
-  spec feet = leaving.outline().gap_to(parked.outline())
+pub fn gap_behind(parked: Outline, leaving: Bus) -> F64? {
+  spec feet = leaving.outline().gap_to(parked)
   claim (result is not none) == (is_behind(parked, leaving) and 0.01 <= feet <= 10.0)
   claim if result is some(gap) { identical(gap, feet) }
 
-  (body, along) = (parked.outline(), Point.toward(leaving.heading))
-  if not body.corners.all(it => (it - leaving.at).dot(along) + leaving.build.tail() <= tie) {
+  along = Point.toward(leaving.heading)
+  if not parked.corners.all(it => (it - leaving.at).dot(along) + leaving.build.tail() <= tie) {
     return none
   }
 
-  gap = leaving.outline().gap_to(body)
+  gap = leaving.outline().gap_to(parked)
   if touching <= gap <= close_behind { gap } else { none }
 }
 
 // Each blocks the other, whatever their paths are.
 pub fn are_too_close(one: Bus, other: Bus, clearance: F64) -> Bool {
   one.outline().comes_within(other.outline(), clearance)
-    and gap_behind(one, other) is none
-    and gap_behind(other, one) is none
+    and gap_behind(one.outline(), other) is none
+    and gap_behind(other.outline(), one) is none
 }
 
 // A path may stop at an exit's rim, but its bus still has to drive through.
-pub fn is_in_exit(parked: Bus, trip: Trip, exits: [Spot]) -> Bool {
-  claim if result {
-    stands_in_exit(parked, trip, exits)
-  } else {
-    leaves_exit_open(parked, trip, exits)
-  }
+pub fn exits_reached(trip: Trip, exits: [Spot]) -> List<Spot> {
+  claim identical(result, exits.filter(exit => leaves_by(trip, exit)))
 
-  end = trip.track.last() else return false
-  exits.any(exit => exit.distance_to(end) <= exit_radius and is_parked_at(parked, exit))
+  end = trip.track.last() else return []
+  exits.filter(exit => exit.distance_to(end) <= exit_radius)
 }
 
-pub fn is_parked_at(parked: Bus, exit: Spot) -> Bool {
-  parked.outline().is_near(Segment { from: exit, to: exit }, exit_radius)
+pub fn is_in_exit(parked: Outline, exit: Spot) -> Bool {
+  parked.is_near(Segment { from: exit, to: exit }, exit_radius)
 }
 
 // No corner of `parked` is ahead of the line of the other's rear bumper, but for rounding.
-spec fn is_behind(parked: Bus, leaving: Bus) -> Bool {
+spec fn is_behind(parked: Outline, leaving: Bus) -> Bool {
   (build, at, heading) = (leaving.build, leaving.at, leaving.heading)
-  every corner in parked.outline().corners {
+  every corner in parked.corners {
     (corner.x - at.x) * heading.cos()
         + (corner.y - at.y) * heading.sin()
         + (build.length - build.wheelbase - build.nose)
@@ -82,17 +83,15 @@ spec fn is_behind(parked: Bus, leaving: Bus) -> Bool {
 }
 
 // The trip keeps the clearance from the parked bus, or else that's behind it and gets no nearer.
-pub spec fn keeps_away_from(parked: Bus, leaving: Bus, trip: Trip, clearance: F64) -> Bool {
-  passes_clear(trip.sweep, parked.outline(), clearance)
-    or (gap_behind(parked, leaving) is some(gap) and keeps_gap(trip.sweep, parked.outline(), gap))
+pub spec fn keeps_away_from(parked: Outline, leaving: Bus, trip: Trip, clearance: F64) -> Bool {
+  passes_clear(trip.sweep, parked, clearance)
+    or (gap_behind(parked, leaving) is some(gap) and keeps_gap(trip.sweep, parked, gap))
 }
 
 // It comes within the clearance, and if the parked bus is behind it, nearer than they were parked.
-pub spec fn runs_into(parked: Bus, leaving: Bus, trip: Trip, clearance: F64) -> Bool {
-  passes_close(trip.sweep, parked.outline(), clearance)
-    and (if gap_behind(parked, leaving) is some(gap) {
-      closes_gap(trip.sweep, parked.outline(), gap)
-    })
+pub spec fn runs_into(parked: Outline, leaving: Bus, trip: Trip, clearance: F64) -> Bool {
+  passes_close(trip.sweep, parked, clearance)
+    and (if gap_behind(parked, leaving) is some(gap) { closes_gap(trip.sweep, parked, gap) })
 }
 
 spec fn leaves_by(trip: Trip, exit: Spot) -> Bool {
@@ -100,20 +99,20 @@ spec fn leaves_by(trip: Trip, exit: Spot) -> Bool {
 }
 
 // All of the parked bus is at least 20 ft from each exit that the trip ends at.
-pub spec fn leaves_exit_open(parked: Bus, trip: Trip, exits: [Spot]) -> Bool {
+pub spec fn leaves_exit_open(parked: Outline, trip: Trip, exits: [Spot]) -> Bool {
   every exit in exits {
-    if leaves_by(trip, exit) and has_corners_in_reach(parked.outline()) {
-      is_clear_of(parked.outline(), Segment { from: exit, to: exit }, 20.0)
+    if leaves_by(trip, exit) and has_corners_in_reach(parked) {
+      is_clear_of(parked, Segment { from: exit, to: exit }, 20.0)
     }
   }
 }
 
 // Some of it is nearer than that to one of them.
-pub spec fn stands_in_exit(parked: Bus, trip: Trip, exits: [Spot]) -> Bool {
+pub spec fn stands_in_exit(parked: Outline, trip: Trip, exits: [Spot]) -> Bool {
   any exit in exits {
     leaves_by(trip, exit)
-      and (if has_corners_in_reach(parked.outline()) {
-        is_close_to(parked.outline(), Segment { from: exit, to: exit }, 20.0)
+      and (if has_corners_in_reach(parked) {
+        is_close_to(parked, Segment { from: exit, to: exit }, 20.0)
       })
   }
 }

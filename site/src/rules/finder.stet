@@ -1,6 +1,6 @@
 // Proposes a way out for a bus, by an A* search over short moves. The search isn't trusted: what it
 // finds is reviewed like a path that was drawn by hand, and it may miss a way that exists.
-import ./blocks { gap_behind, is_parked_at }
+import ./blocks { gap_behind, is_in_exit }
 import ./bus { Build, Pose }
 import ./geometry { Outline, Point }
 import ./ground { Ground, Spot, on_site }
@@ -41,10 +41,10 @@ pub fn find_path(layout: Plan, site: Ground, position: Int) -> List<Spot>? {
   others = layout.buses[..position] + layout.buses[position + 1..]
   bodies = others.map(it => Obstacle {
     outline: it.outline(),
-    room: min(gap_behind(it, leaving) else layout.clearance, layout.clearance),
+    room: min(gap_behind(it.outline(), leaving) else layout.clearance, layout.clearance),
   })
 
-  open_exits = layout.exits.filter(exit => not others.any(it => is_parked_at(it, exit)))
+  open_exits = layout.exits.filter(exit => not bodies.any(it => is_in_exit(it.outline, exit)))
 
   around = Course { site, build: leaving.build, exits: layout.exits, obstacles: buildings + bodies }
 

@@ -1,6 +1,7 @@
 // Checks a whole plan: which paths are accepted, who blocks whom, and in what order buses can go.
 import ./blocks {
-  does_block, is_in_way, keeps_away_from, leaves_exit_open, runs_into, stands_in_exit,
+  does_block, exits_reached, is_in_way, keeps_away_from, leaves_exit_open, runs_into,
+  stands_in_exit,
 }
 import ./ground { Ground, Spot }
 import ./order
@@ -37,6 +38,20 @@ spec fn is_trip_for(parked: Bus, site: Ground, exits: [Spot], clearance: F64, tr
     and is_judged_fairly(parked, site, exits, clearance, trip)
 }
 
+spec fn is_held_up(layout: Plan, leaving: Bus, trip: Trip, parked: Bus) -> Bool {
+  opaque
+
+  spec body = parked.outline()
+  claim if result {
+    runs_into(body, leaving, trip, layout.clearance) or stands_in_exit(body, trip, layout.exits)
+  } else {
+    keeps_away_from(body, leaving, trip, layout.clearance)
+      and leaves_exit_open(body, trip, layout.exits)
+  }
+
+  does_block(parked.outline(), leaving, trip, exits_reached(trip, layout.exits), layout.clearance)
+}
+
 // A drag changes one bus at a time, so the other trips can come from an `earlier` review.
 pub fn Review.of(layout: Plan, earlier: Review? = none) -> Review {
   claim result.trips.size == layout.buses.size and result.blockers.size == layout.buses.size
@@ -54,7 +69,7 @@ pub fn Review.of(layout: Plan, earlier: Review? = none) -> Review {
       result.blockers[leaving].has(other)
         == (trip.refusal is none
           and other != leaving
-          and does_block(parked, layout.buses[leaving], trip, layout))
+          and is_held_up(layout, layout.buses[leaving], trip, parked))
     }
   }
 
@@ -69,7 +84,7 @@ pub fn Review.of(layout: Plan, earlier: Review? = none) -> Review {
         and (every other, parked in layout.buses {
           other == leaving
             or turns[..turn].has(other)
-            or not does_block(parked, layout.buses[leaving], result.trips[leaving], layout)
+            or not is_held_up(layout, layout.buses[leaving], result.trips[leaving], parked)
         })
     }
   }
@@ -81,7 +96,12 @@ pub fn Review.of(layout: Plan, earlier: Review? = none) -> Review {
       every other, parked in layout.buses {
         other == leaving
           or turns[..turn].has(other)
-          or keeps_away_from(parked, layout.buses[leaving], result.trips[leaving], layout.clearance)
+          or keeps_away_from(
+            parked.outline(),
+            layout.buses[leaving],
+            result.trips[leaving],
+            layout.clearance,
+          )
       }
     }
   }
@@ -92,7 +112,7 @@ pub fn Review.of(layout: Plan, earlier: Review? = none) -> Review {
       every other, parked in layout.buses {
         other == leaving
           or turns[..turn].has(other)
-          or leaves_exit_open(parked, result.trips[leaving], layout.exits)
+          or leaves_exit_open(parked.outline(), result.trips[leaving], layout.exits)
       }
     }
   }
@@ -111,8 +131,8 @@ pub fn Review.of(layout: Plan, earlier: Review? = none) -> Review {
   claim every leaving, trip in result.trips {
     every other, parked in layout.buses {
       if result.blockers[leaving].has(other) {
-        runs_into(parked, layout.buses[leaving], trip, layout.clearance)
-          or stands_in_exit(parked, trip, layout.exits)
+        runs_into(parked.outline(), layout.buses[leaving], trip, layout.clearance)
+          or stands_in_exit(parked.outline(), trip, layout.exits)
       }
     }
   }
@@ -160,13 +180,15 @@ fn blockers_of(leaving: Int, trip: Trip, layout: Plan) -> List<Int> {
     result.has(other)
       == (trip.refusal is none
         and other != leaving
-        and does_block(parked, layout.buses[leaving], trip, layout))
+        and is_held_up(layout, layout.buses[leaving], trip, parked))
   }
 
   var found = List<Int>()
   if trip.refusal is not none { return found }
+  reached = exits_reached(trip, layout.exits)
   for other, parked in layout.buses {
-    if other != leaving and does_block(parked, layout.buses[leaving], trip, layout) {
+    if other != leaving
+        and does_block(parked.outline(), layout.buses[leaving], trip, reached, layout.clearance) {
       found.push(other)
     }
   }
@@ -204,7 +226,7 @@ pub fn Review.exit_blockers(self, position: Int) -> List<Int> {
 
   @blockers[position].filter(
     it => not is_in_way(
-      @layout.buses[it],
+      @layout.buses[it].outline(),
       @layout.buses[position],
       @trips[position],
       @layout.clearance,

@@ -152,7 +152,11 @@ fn astray_in_step(rolled: Segment, site: Ground, exits: [Spot]) -> Point? {
     has_point_astray(rolled, site, exits)
   }
 
-  cuts = site.crossings(rolled) + exits.flat_map(it => rolled.rim_crossings(it, exit_radius))
+  // Most steps are all on the driveway, and needn't be compared with the exits.
+  edges = site.crossings(rolled)
+  if edges.is_empty() and site.is_paved(rolled.from) and site.is_paved(rolled.to) { return none }
+
+  cuts = edges + exits.flat_map(it => rolled.rim_crossings(it, exit_radius))
   if rolled.first_stretch(cuts, it => is_astray(it, site, exits)) is some(at) { return at }
   if is_astray(rolled.to, site, exits) { rolled.to } else { none }
 }
