@@ -47,14 +47,16 @@ pub view Traces(trip: Trip) {
 fn lines(traces: [List<Point>]) -> Text { traces.map(it => svg.line(it)).join("") }
 
 pub view Troubles(trip: Trip) {
-  for i, hazard in trip.hazards key i {
-    <Callout at={hazard.at} text={words.danger(hazard.danger)} level={i}/>
+  // Such a path has a pile of warnings in the same place, which would bury this mark.
+  if trip.refusal is some(:leaves_driveway(at)) {
+    <Callout at={at} text="Path leaves the driveway here"/>
+  } else {
+    for i, hazard in trip.hazards key i {
+      <Callout at={hazard.at} text={words.danger(hazard.danger)} level={i}/>
+    }
   }
   if trip.refusal is some(:too_tight(at)) {
     <Callout at={at} text="Too tight for this bus" level={trip.hazards.size}/>
-  }
-  if trip.refusal is some(:leaves_driveway(at)) {
-    <Callout at={at} text="Path leaves the driveway here" level={trip.hazards.size}/>
   }
 }
 

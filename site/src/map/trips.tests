@@ -91,6 +91,7 @@ test "a path across a sidewalk or a lawn is refused, and marked where it leaves 
   tab.click(css(".departure"))
   expect tab.texts(css("#map [transform^='translate(120 30) '] > .callout"))
     == ["Path leaves the driveway here"]
+  expect tab.count(css("#map .callout")) == 1 and tab.count(css(".hazard")) >= 2
 }
 
 test "a sidewalk that's only under the wheels, or is within 20 ft of the exit, is a warning" {
