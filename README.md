@@ -10,13 +10,6 @@ It's a web page with no server, written in Stet. Stet's pages are experimental, 
     stet test --scripts # also prints a PDF and checks it, which needs Python
     stet release        # writes the site to site/dist
 
-## Questions for the owner
-
-The spec doesn't settle these. The first three let the page print an order that a driver couldn't safely follow, so answer them before a release.
-
-5. **Does it have to work with only a keyboard?** Today a keyboard can choose a bus from the list, measure, move, turn or remove it, find it a path, zoom, rehearse and print. It can't draw a shape or a path, place a bus or an exit, pan, or select a shape, a corner, a path point, an exit or the measuring mark. That would take a cursor on the map.
-7. **Should the aerial photo be saved?** Today a reload loses it, and it has to be lined up again.
-
 ## Using it
 
 It opens on fourteen buses in a loop built for eight. **New** has two more examples and an empty field.
@@ -39,7 +32,10 @@ These are proved. The claims start at `Review.of`, in site/src/rules/review.stet
 - **No bus is sent while its sweep comes within the clearance of one that's still parked,** unless that one is parked wholly behind it, without touching, and the sweep gets no nearer to it. That's measured between all the points of their edges, and neither has a corner inside the other.
 - **No bus is sent while another is still parked in its exit.** That's one with any of its body less than 20 ft from an exit that the path ends within 20 ft of.
 - **A bus waits only for those that are in its way or in its exit,** and is called free exactly when its path is accepted and there are none.
-- **An accepted path ends within 20 ft of an exit, and its sweep touches no building.** A path is refused only for a reason that's true: it goes nowhere, the step that's named is too tight, goes backward or slides, its sweep comes within 0.01 ft of a building, or it ends at no exit.
+- **An accepted path ends within 20 ft of an exit, and its sweep keeps the clearance from every building.**
+- **After each step of an accepted path, its white line is on the driveway or within 20 ft of an exit.** That it stays so between steps is only tested.
+- A path is refused only for a reason that's true: it goes nowhere, the step that's named is too tight, goes backward or slides, its sweep comes within 0.01 ft of a building, it ends at no exit, some of its white line is off the driveway away from the exits, or its sweep comes within the clearance of a building.
+- **No two bays share a letter.** That's checked each time a plan is read or its buses change. Moving, dragging or removing something reletters no bay, and the letter that's picked for a new bay is the first that's not in use. That letters outlast the other edits, Undo, a reload, Save and Open is only tested.
 - Find a path only ever gives a path that's accepted. That's checked on every call.
 - A trip that's reused during a drag is just the one that would be worked out afresh.
 - The rehearsal sends the buses in the order that it's given, at least 15 steps apart.
@@ -50,12 +46,14 @@ These are proved. The claims start at `Review.of`, in site/src/rules/review.stet
 - The 1.4 ft and 2.5 ft are proved for a path of up to 300 waypoints and under a million steps, from a front axle within 2,000 ft of the middle. That it takes the waypoints in order, and doesn't wander between them, is only tested.
 - Which way the bus faces after each step is checked not to make the rear wheels slide. That the page finds that heading, and so doesn't refuse a good path, is only tested.
 - A patch has straight edges, and is grown a little to cover the body's arcs. That it covers the body all through the step, with up to about an inch to spare for an ordinary bus, is only tested.
+- For a bus that's parked close behind, the first step's patch isn't grown, or any turn would seem to back toward it. So the tail's arc may pass up to an eighth of an inch nearer than is measured in that step, for an ordinary bus, and about 2 in for the longest tail that can be entered.
+- Which surface is on top at a point, and so what counts as driveway, is only tested. So is the place that's marked where a path leaves it.
 - A building with no rounded corners is proved to be as it was drawn. Rounding a corner is only tested.
 - A claim says nothing about a call that panics or never ends.
 
-The rest is only tested: the sidewalk and curb warnings, fitting a path to a drag, that Find a path finds one, that moving buses keep apart in the rehearsal, the printed measurements, saving, and everything that's drawn. The tests compare with answers worked out by hand, such as the off-tracking and tractrix formulas. rules/model.tests compares generated plans with a plain model that moves and measures the buses in its own way.
+The rest is only tested: which reason is given when there are several, the sidewalk and curb warnings, fitting a path to a drag, that Find a path finds one, that moving buses keep apart in the rehearsal, the printed measurements, saving, and everything that's drawn. The tests compare with answers worked out by hand, such as the off-tracking and tractrix formulas. rules/model.tests compares generated plans with a plain model that moves and measures the buses in its own way.
 
-## What the brief left open
+## The rules in detail
 
 - Lengths are in feet, and doors are on the right. The tightest turn is the curb-to-curb radius.
 - Buses only go forward, at a crawl, and can turn their wheels while standing. A body is a rectangle with a wheel at each side of each axle. Allow for mirrors with the clearance, which is 1 ft unless you change it.
@@ -63,18 +61,23 @@ The rest is only tested: the sidewalk and curb warnings, fitting a path to a dra
 - Buses may park nose to tail. One that's wholly behind the line of another's rear bumper blocks it only if that one's path brings them closer than they were parked, and closer than the clearance. Buses that touch or overlap block each other, and a gap under 0.01 ft (an eighth of an inch) counts as touching. Buses side by side need the whole clearance.
 - A bus that's parked in an exit blocks every other that leaves by it, even if there's room to pass. So two that are parked in one exit and both leave by it are a circle. Where that's the only reason for a wait, the page says that the bus is parked in the exit. Exactly 20 ft away is clear.
 - A path is also refused if it hits a building, doesn't end at an exit, or takes its white line off the driveway anywhere that's more than 20 ft from every exit. The white line is the middle of the front axle, and right on a curb counts as on the driveway. The map marks the first such place when the bus is chosen.
-- The clearance applies to buildings too: a path is refused if its sweep comes closer than that to one, even while the bus is still in its bay. Exactly that far is clear.
-- A refused path stays on the map to be mended, and there's no order until it is.
+- The clearance applies to buildings too: a path is refused if its sweep comes closer than that to one, even while the bus is still in its bay. Exactly that far is clear. So a bus that's parked closer than that has to be moved before any path is accepted.
+- A refused path stays on the map to be mended, and there's no order until it is. If several things are wrong with it, the page gives the first of these: too tight, hits a building, ends at no exit, leaves the driveway, too near a building.
 - A wheel off the driveway, a curb between the wheels, or any of the body over a sidewalk is a warning. It's printed beside the order. A swing is measured from where the sidewalk begins.
 - A bay keeps its letter for as long as it exists, and a new one takes the first that's not in use. A plan that was saved before bays kept their letters opens with them in the order that the buses were placed, as it showed them then. A file that gives two bays one letter is turned down, with the reason.
 - A shape has a hole wherever it overlaps itself.
 - The order is for buses that leave one at a time. The rehearsal lets them overlap, at 5 mph and at least three seconds apart, so its total time is only a rough guide.
 - Find a path goes round parked buses, and to an exit that none is parked in, where it can. It can miss a way out that exists. It then leaves the path as it was.
+
+## Limits
+
+- Drawing needs a pointer. A keyboard can choose a bus from the list, measure, move, turn or remove it, find it a path, zoom, rehearse and print. It can't draw a shape or a path, place a bus or an exit, pan, or select anything but a bus.
+- The aerial photo isn't saved. After a reload it has to be chosen and lined up again.
 - Undo goes back 200 steps, and a held key is one. It starts over after a reload, or a change in another tab. Escape or another tool drops a half-drawn shape, and Undo doesn't bring that back.
 - A file can have up to 1,000 buses and 200,000 ft of path. There's no limit on its shapes.
 
 ## The code
 
-Under site/src, rules/ has no state or views, state/ has what the page remembers, and map/, panel/ and sheet/ draw it. In rules/, distance.stet and waiting.stet define the words that the claims use, and proofs/ has the lemmas about geometry.
+Under site/src, rules/ has no state or views, state/ has what the page remembers, and map/, panel/ and sheet/ draw it. In rules/, distance.stet and waiting.stet define the words that the claims use, blocks.stet says why one bus waits for another, and proofs/ has the lemmas about geometry.
 
 It uses Stet's look, icons, uploads, data_table, gestures, undo, dialog, toasts, tabs, menus, tooltips and shortcuts. It leaves out zoomable, which is for a picture that has edges; sortable, since the order is worked out and not chosen; and panes, since the side panel has one useful width and goes under the map on a phone.
