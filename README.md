@@ -46,7 +46,7 @@ These are proved. The claims start at `Review.of`, in site/src/rules/review.stet
 - The 1.4 ft and 2.5 ft are proved for a path of up to 300 waypoints and under a million steps, from a front axle within 2,000 ft of the middle. That it takes the waypoints in order, and doesn't wander between them, is only tested.
 - Which way the bus faces after each step is checked not to make the rear wheels slide. That the page finds that heading, and so doesn't refuse a good path, is only tested.
 - A patch has straight edges, and is grown a little to cover the body's arcs. That it covers the body all through the step, with up to about an inch to spare for an ordinary bus, is only tested.
-- For a bus that's parked close behind, the first step's patch isn't grown, or any turn would seem to back toward it. So the tail's arc may pass up to an eighth of an inch nearer than is measured in that step, for an ordinary bus, and about 2 in for the longest tail that can be entered.
+- For a bus that's parked close behind, the first step's patch isn't grown, or any turn would seem to back toward it. So the tail's arc may pass about an eighth of an inch nearer than is measured in that step, for an ordinary bus, and about 2 in for the longest tail that can be entered.
 - Which surface is on top at a point, and so what counts as driveway, is only tested. So is the place that's marked where a path leaves it.
 - A building with no rounded corners is proved to be as it was drawn. Rounding a corner is only tested.
 - A claim says nothing about a call that panics or never ends.

@@ -28,13 +28,7 @@ pub fn first_unused(in_use: [Letter]) -> Letter {
   }
 
   var n: Size = 0
-  while in_use.has(nth_letter(n)) {
-    invariant every earlier in 1..=n {
-      any letter in in_use { place_of(letter.bytes) == earlier }
-    }
-
-    n += 1
-  }
+  while in_use.has(nth_letter(n)) { n += 1 }
 
   nth_letter(n)
 }
