@@ -1,7 +1,7 @@
 // Whole plans against a slow, plain model. It takes each bus's track from the review, and then has
 // its own way of moving the bus, placing its body and measuring a gap.
 import ./bus { Measurements, Model }
-import ./geometry { Point }
+import ./geometry { Point, shortest_turn }
 import ./ground { Corner, Shape, Surface, on_site }
 import ./lots { pavement }
 import ./path
@@ -119,8 +119,20 @@ fn has_to_wait(layout: Plan, drive: [Body], parked: Body) -> Bool? {
   if least >= layout.clearance + too_far { return false }
 
   // It's behind, and the drive starts by moving away and never comes back near it.
-  is_leaving = gaps[1] > gaps[0] and gaps[10..].all(it => it > gaps[0] + too_far)
+  is_leaving = gap_between(just_after_start(drive), parked) > gaps[0]
+    and gaps[10..].all(it => it > gaps[0] + too_far)
   if drive[0].has_behind(parked) and gaps[0] > too_near and is_leaving { false } else { none }
+}
+
+// A tail that swings toward a bus may only come nearer to it for the first fraction of an inch.
+fn just_after_start(drive: [Body]) -> Body {
+  (from, to) = (drive[0], drive[1])
+  Body {
+    ..from,
+    x: from.x + (to.x - from.x) / 1000.0,
+    y: from.y + (to.y - from.y) / 1000.0,
+    heading: from.heading + shortest_turn(to.heading - from.heading) / 1000.0,
+  }
 }
 
 fn Body.has_behind(self, other: Body) -> Bool {
@@ -192,6 +204,13 @@ test "so it does for a bus that's parked close behind, however the one in front 
   tenths: u8,
 ) {
   expect_waits_as_modeled(close_pair(sketch, follower, tenths))
+}
+
+test "a tail that swings a hair nearer to a bus that's behind and beside it has to wait" {
+  sketch = Sketch { model: :transit, x: 0, y: 0, degrees: 0, aside: 23 }
+  layout = close_pair(sketch, Follower { model: :transit, back: 80, aside: -97, degrees: -32 }, 1)
+  expect Review.of(layout).blockers[0] == [1]
+  expect_waits_as_modeled(layout)
 }
 
 test "any rehearsal keeps the clearance between all the buses" (sketches: [Sketch; 4], tenths: u8) {
