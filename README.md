@@ -69,12 +69,23 @@ The rest is only tested: which reason is given when there are several, the sidew
 - The order is for buses that leave one at a time. The rehearsal lets them overlap, at 5 mph and at least three seconds apart, so its total time is only a rough guide.
 - Find a path goes round parked buses, and to an exit that none is parked in, where it can. It can miss a way out that exists. It then leaves the path as it was.
 
+### Arrivals
+
+- Entrances are placed, moved and removed like exits, and may overlap them. A plan without one has no arrivals, on the page or the printout, though it keeps any ways in. Nothing about an entrance or a way in changes a departure.
+- A way in is the white line of a bus that starts out facing along it, and only goes forward. It's refused for the first of these that applies: it turns too tight, it hits a building, it starts more than 20 ft from every entrance, it's off the driveway more than 20 ft from every entrance, it passes a building closer than the clearance, or a corner of the bus stops more than 6 in from that corner of its bay. A refused way in stays on the map.
+- The end of a line that's dragged to a bay is eased, so that the bus stops square, where there's room.
+- A way in has the same warnings as a path, but not for a wheel that hasn't reached the driveway yet.
+- A bus that's in counts as parked exactly in its bay. It waits outside for another if, parked, it would be closer than the clearance to the sweep of that one's accepted way in, or less than 20 ft from an entrance that this way in starts within 20 ft of. Where the entrance is the only reason, the page says so.
+- A bus whose bay is wholly behind another's rear bumper may pull up closer than the clearance, if it's never nearer than where it stops. Buses or bays that touch block each other.
+- The arrival order lists each bus once, after all that it waits for, and each turn goes to the earliest bay letter that can come. There's none while a bus lacks an accepted way in, or if buses wait in a circle. Every bus that's in a circle is named.
+- The page says when the buses can't all get in, whether it's showing the arrival or the departure. The printout has the arrival order, or why there's none.
+
 ## Limits
 
 - Drawing needs a pointer. A keyboard can choose a bus from the list, measure, move, turn or remove it, find it a path, zoom, rehearse and print. It can't draw a shape or a path, place a bus or an exit, pan, or select anything but a bus.
 - The aerial photo isn't saved. After a reload it has to be chosen and lined up again.
 - Undo goes back 200 steps, and a held key is one. It starts over after a reload, or a change in another tab. Escape or another tool drops a half-drawn shape, and Undo doesn't bring that back.
-- A file can have up to 1,000 buses and 200,000 ft of path. There's no limit on its shapes.
+- A file can have up to 1,000 buses and 200,000 ft of path, counting the ways in. There's no limit on its shapes.
 
 ## The code
 
