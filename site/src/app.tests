@@ -27,7 +27,7 @@ test "the table says who blocks whom, worst first" {
   tab = open_plan(queue())
   tab.click("Who blocks whom")
   expect tab.texts(css(".blocking tbody tr"))
-    == ["9 8 and 7 Nobody", "8 7 9", "7 Nobody 9 and 8", "5 Nobody Nobody"]
+    == ["9 buses 8 and 7 Nobody", "8 bus 7 9", "7 Nobody 9 and 8", "5 Nobody Nobody"]
 }
 
 test "a circle is named, and no order is given" {
@@ -71,7 +71,7 @@ test "a path that stops short of a bus that's parked across its exit waits for t
     == ["Free to leave", "Waits for 1, which is parked in the exit"]
   tab.click("Who blocks whom")
   expect tab.texts(css(".blocking tbody tr"))
-    == ["1 2 Nobody", "2 Nobody 1, which is parked in the exit"]
+    == ["1 bus 2 Nobody", "2 Nobody 1, which is parked in the exit"]
   tab.click("Printout")
   expect tab.texts(css(".turns tbody tr"))
     == ["1 1 B Free to leave", "2 2 A Waits for 1, which is parked in the exit"]

@@ -34,9 +34,12 @@ pub fn bus_names(layout: Plan, positions: [Int]) -> Text {
 }
 
 // Such as "bus 7", or "buses 7 and 8".
+pub fn buses(layout: Plan, positions: [Int]) -> Text {
+  "{if positions.size == 1 { "bus" } else { "buses" }} {bus_names(layout, positions)}"
+}
+
 pub fn refused_buses(layout: Plan, findings: Review) -> Text {
-  refused = findings.buses_that_are(:refused)
-  "{if refused.size == 1 { "bus" } else { "buses" }} {bus_names(layout, refused)}"
+  buses(layout, findings.buses_that_are(:refused))
 }
 
 pub table refusal(why: Refusal) -> Str {

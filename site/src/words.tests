@@ -26,8 +26,8 @@ test "buses that are said to be parked less than some distance apart really are"
   for digit in 0..10 {
     entered = 0.7 + F64(digit) / 100.0
     gap = entered - 0.005
-    buses = [straight("1", 80.0, 20.0, 280.0), straight("2", 80.0, 28.0 + gap, 280.0)]
-    save_elsewhere(tab, Plan { ..lot(buses), clearance: entered })
+    pair = [straight("1", 80.0, 20.0, 280.0), straight("2", 80.0, 28.0 + gap, 280.0)]
+    save_elsewhere(tab, Plan { ..lot(pair), clearance: entered })
     expect gap < figure_after(tab, "less than ") < entered + 0.01
   }
 }

@@ -32,7 +32,7 @@ test "a bus can be chosen from the order, and its details read" {
   tab.click(css(".departure", showing: "Bus 8"))
   tab.click("Details")
   expect tab.texts(css(".report > *"))
-    == ["Waits for 9", "Holds up 7", "Drives 134 ft, straight out"]
+    == ["Waits for 9", "Holds up bus 7", "Drives 134 ft, straight out"]
 }
 
 test "a tail that swings over the sidewalk is measured and pointed out" {

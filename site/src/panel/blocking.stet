@@ -24,7 +24,7 @@ fn row_for(position: Int) -> Row {
 
 fn names_or_nobody(positions: [Int]) -> Text {
   if positions.is_empty() { return "Nobody" }
-  words.bus_names(document.layout, document.findings.in_turn(positions))
+  words.buses(document.layout, document.findings.in_turn(positions))
 }
 
 pub view Blocking() {

@@ -55,7 +55,7 @@ view Report(position: Int) {
 
   <div class="report" data-standing={findings.standing(position)}>
     <strong>{words.status(layout, findings, position)}</strong>
-    if not held_up.is_empty() { <span>"Holds up {words.bus_names(layout, held_up)}"</span> }
+    if not held_up.is_empty() { <span>"Holds up {words.buses(layout, held_up)}"</span> }
     if trip.refusal is none {
       length = words.feet(length_along(trip.track).round())
       match route.tightest_turn(trip.route.build, trip.route.poses) {
