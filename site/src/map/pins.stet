@@ -1,6 +1,7 @@
 // Things that keep their size on the screen as the map zooms.
-import ../rules/geometry { Point }
+import ../rules/geometry { Bounds, Point }
 import ../state/camera
+import ./labels { Note }
 import ./svg
 
 // Its children are drawn in pixels.
@@ -8,23 +9,37 @@ pub view Pin(at: Point, children: view()) {
   <g transform="{svg.moved_to(at)} scale({camera.pixel})">children()</g>
 }
 
-// A label on a stalk. It slides sideways to stay on the screen, and `level` lifts it clear of
-// others.
-pub view Callout(at: Point, text: Str, level: Int = 0) {
-  if not camera.shown.has(at) { return }
+// Labels on stalks, which keep clear of each other and of the `handles`. All the places are in feet.
+pub view Callouts(notes: [Note], handles: [Point]) {
+  shown = notes.filter(it => camera.shown.has(it.at))
+  edge = Point(6.0, camera.room_for_controls / 2.0)
+  boxes = labels.lay_out(
+    shown.map(it => Note { ..it, at: on_screen(it.at) }),
+    handles.map(it => on_screen(it)),
+    Bounds { low: edge, high: on_screen(camera.shown.high) - edge },
+  )
 
-  half = F64(text.char_count()) * 3.1 + 10.0
-  (left, right) =
-    ((camera.shown.low.x - at.x) / camera.pixel, (camera.shown.high.x - at.x) / camera.pixel)
-  x = max(left + half + 6.0, min(0.0, right - half - 6.0))
-  y = -32.0 - F64(level) * 26.0
+  // The stalks go first, so that none is drawn across a label.
+  for i, note in shown key i {
+    <Pin at={note.at}>
+      rise = boxes[i].center().y - on_screen(note.at).y
+      <g class="stalk"><path d="M0 {7.0 * rise.sign()}V{rise}"/><circle r="7"/></g>
+    </Pin>
+  }
+  for i, note in shown key i {
+    <Pin at={note.at}>
+      <Label text={note.text} middle={boxes[i].center() - on_screen(note.at)} size={boxes[i].size()}/>
+    </Pin>
+  }
+}
 
-  <Pin at={at}>
-    <g class="callout">
-      <path d="M0 -7V{y}"/>
-      <circle r="7"/>
-      <rect x={x - half} y={y - 11.0} width={half * 2.0} height="22" rx="6"/>
-      <text x={x} y={y} textLength={half * 2.0 - 18.0} lengthAdjust="spacingAndGlyphs">{text}</text>
-    </g>
-  </Pin>
+fn on_screen(point: Point) -> Point { (point - camera.shown.low) / camera.pixel }
+
+view Label(text: Str, middle: Point, size: Point) {
+  corner = middle - size / 2.0
+
+  <g class="callout">
+    <rect x={corner.x} y={corner.y} width={size.x} height={size.y} rx="6"/>
+    <text x={middle.x} y={middle.y} textLength={size.x - 18.0} lengthAdjust="spacingAndGlyphs">{text}</text>
+  </g>
 }

@@ -45,10 +45,10 @@ pub view Stage() {
         <CircleArrows layout={document.layout} members={members}/>
       }
     }
-    if rehearsal.times is none { <Handles/> }
     if selection.chosen_bus is some(position) {
-      <Troubles trip={document.findings.trips[position]}/>
+      <Troubles trip={document.findings.trips[position]} handles={pointer.handles.map(it => it.at)}/>
     }
+    if rehearsal.times is none { <Handles/> }
     <Unfinished/>
   </svg>
 }

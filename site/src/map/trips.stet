@@ -5,7 +5,8 @@ import ../rules/ground { Ground }
 import ../rules/plan { Plan }
 import ../rules/trip { Trip }
 import ../words
-import ./pins { Callout }
+import ./labels { Note }
+import ./pins { Callouts }
 import ./svg
 
 // The body is outlined once in this many steps.
@@ -46,17 +47,17 @@ pub view Traces(trip: Trip) {
 
 fn lines(traces: [List<Point>]) -> Text { traces.map(it => svg.line(it)).join("") }
 
-pub view Troubles(trip: Trip) {
-  // Such a path has a pile of warnings in the same place, which would bury this mark.
-  if trip.refusal is some(:leaves_driveway(at)) {
-    <Callout at={at} text="Path leaves the driveway here"/>
-  } else {
-    for i, hazard in trip.hazards key i {
-      <Callout at={hazard.at} text={words.danger(hazard.danger)} level={i}/>
-    }
-  }
-  if trip.refusal is some(:too_tight(at)) {
-    <Callout at={at} text="Too tight for this bus" level={trip.hazards.size}/>
+pub view Troubles(trip: Trip, handles: [Point]) {
+  <Callouts notes={notes_on(trip)} handles={handles}/>
+}
+
+fn notes_on(trip: Trip) -> List<Note> {
+  warnings = trip.hazards.map(it => Note { at: it.at, text: words.danger(it.danger) })
+  match trip.refusal {
+    // Such a path has a pile of warnings in the same place, which would bury this mark.
+    some(:leaves_driveway(at)) => [Note { at, text: "Path leaves the driveway here" }]
+    some(:too_tight(at)) => warnings + [Note { at, text: "Too tight for this bus" }]
+    else => warnings
   }
 }
 

@@ -1,6 +1,7 @@
 import random
 import test_tabs { css }
-import ../helpers { click_at, open_plan, order, save_elsewhere, verdict }
+import ../helpers { click_at, drag, open_plan, order, save_elsewhere, verdict }
+import ../rules/examples { Example }
 import ../rules/ground { Corner, Ground, Shape, Surface, on_site, rectangle }
 import ../rules/lots { eastbound, lot, queue, standoff, straight, yard }
 import ../rules/plan { Plan }
@@ -45,6 +46,22 @@ test "a tail that swings over the sidewalk is measured and pointed out" {
   expect tab.texts(css("#map .callout, .hazard"))
     == List.filled(2, "Tail swings 1.2 ft over the sidewalk")
   expect verdict(tab)[2] == "1 path has a warning."
+}
+
+test "no label covers another or a handle when 47's path is pulled toward the outer curb" {
+  set_time_limit(120s)
+  tab = open_plan(Example.crowded_loop.plan())
+  tab.click(css(".departure", showing: "Bus 47"))
+  drag(tab, [(35.5, 26.5), (22.0, 14.0)])
+  labels = tab.bounding_boxes(css("#map .callout"))
+  handles = tab.bounding_boxes(css("#map :is(.point, .knob)"))
+  expect labels.size == 4 and handles.size == 7
+  for i, label in labels {
+    for other in labels[..i] + handles {
+      expect max(label.x, other.x) > min(label.x + label.width, other.x + other.width)
+        or max(label.y, other.y) > min(label.y + label.height, other.y + other.height)
+    }
+  }
 }
 
 test "the map points round a circle" {

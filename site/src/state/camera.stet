@@ -4,7 +4,7 @@ import ../rules/geometry { Bounds, Point }
 import ./document
 
 // The controls that float over the top and bottom of the map take up this many pixels.
-const room_for_controls = 170.0
+pub const room_for_controls = 170.0
 
 var stage_size = Point(900.0, 700.0)
 var framed = document.layout.bounds()
