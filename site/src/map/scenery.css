@@ -12,5 +12,8 @@ text { text-anchor: middle; dominant-baseline: central }
 .exit circle { fill: #2fbf6a40; stroke: #35c873; stroke-width: 0.7; stroke-dasharray: 2.5 1.7 }
 .exit text { fill: var(--paint, white); font-size: 7px; font-weight: 800; letter-spacing: 0.6px }
 
+.entrance circle { fill: #3d9bff40; stroke: #5aaaff; stroke-width: 0.7; stroke-dasharray: 2.5 1.7 }
+.entrance text { fill: var(--paint, white); font-size: 5px; font-weight: 800; letter-spacing: 0.2px }
+
 .mark :is(circle, path) { fill: none; stroke: var(--foreground); stroke-width: 0.5 }
 .mark text { fill: var(--foreground); font-size: 5px; opacity: 0.75 }

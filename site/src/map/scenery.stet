@@ -1,4 +1,4 @@
-// What stays put: the ground, the exits and the measuring mark.
+// What stays put: the ground, the entrances, the exits and the measuring mark.
 import ../rules/geometry { Point }
 import ../rules/ground { Ground }
 import ../rules/plan { exit_radius }
@@ -20,6 +20,14 @@ pub view Exit(at: Point) {
   <g class="exit" transform={svg.moved_to(at)}>
     <circle r={exit_radius}/>
     <text>"EXIT"</text>
+  </g>
+}
+
+// Its name is above its middle, so that both can be read where it's on top of an exit.
+pub view Entrance(at: Point) {
+  <g class="entrance" transform={svg.moved_to(at)}>
+    <circle r={exit_radius}/>
+    <text y="-7.5">"ENTRANCE"</text>
   </g>
 }
 

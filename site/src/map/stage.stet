@@ -10,7 +10,7 @@ import ../state/selection
 import ../state/tools
 import ./buses { BusPicture, EmptyBay, TurnBadge }
 import ./handles { Handles, Unfinished }
-import ./scenery { Exit, Mark, Surfaces }
+import ./scenery { Entrance, Exit, Mark, Surfaces }
 import ./svg
 import ./trips { CircleArrows, Halo, SweptGround, Traces, Tracks, Troubles }
 
@@ -35,6 +35,7 @@ pub view Stage() {
   >
     <Surfaces site={document.site}/>
     for i, exit in document.layout.exits key i { <Exit at={exit}/> }
+    for i, entrance in document.layout.entrances key i { <Entrance at={entrance}/> }
     <Mark at={document.layout.mark}/>
     for i, vehicle in document.layout.buses key i { <EmptyBay vehicle={vehicle}/> }
     <Tracks trips={document.findings.trips}/>

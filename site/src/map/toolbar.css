@@ -2,7 +2,7 @@
 .hint { display: flex; align-items: center; gap: 8px; margin: 0; padding: 3px 10px; border-radius: 6px; background: color-mix(in srgb, var(--background) 82%, transparent); font-size: 13px; text-align: center }
 .hint button { pointer-events: auto }
 
-@container (max-width: 720px) {
+@container (max-width: 820px) {
   .tools { gap: 0; width: 100% }
   .tools button { flex: auto; flex-direction: column; gap: 1px; min-width: 0; height: auto; padding: 4px 0; font-size: 10px }
   .tools :global(svg) { width: 16px; height: 16px }

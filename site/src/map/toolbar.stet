@@ -13,6 +13,7 @@ table icon_for(tool: Tool) -> icons.Drawing {
   :sidewalk => icons.footprints
   :lawn     => icons.trees
   :building => icons.school
+  :entrance => icons.log_in
   :exit     => icons.log_out
   :bus      => icons.bus
   :path     => icons.spline
@@ -43,6 +44,7 @@ fn hint() -> Str {
       "Drag the arrow at the bus's nose to an exit, or drag the white line to bend its path."
     :select if selection.chosen_shape is not none => "Drag the shape or its corners."
     :select => "Click a bus to see what it sweeps, or drag it to move its bay."
+    :entrance => "Click where the buses come onto the driveway."
     :exit => "Click where the buses leave the driveway."
     :bus => "Click to place a bus. Near a curb, it pulls up with its door to the curb."
     :path => "Drag from a bus to an exit. It follows as closely as its steering allows."

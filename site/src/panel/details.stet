@@ -28,6 +28,13 @@ pub view Details() {
         </p>
         <div class="row"><RemoveButton part={:exit(position)} label="Remove exit"/></div>
       }
+      some(:entrance(position)) => {
+        <h3>"Entrance"</h3>
+        <p>
+          "A way in has to start with the front axle inside an entrance's circle, which has a radius of {words.feet(exit_radius)}. A bus that would be parked with any of its body in the circle waits for every other that comes in by it."
+        </p>
+        <div class="row"><RemoveButton part={:entrance(position)} label="Remove entrance"/></div>
+      }
       some(:mark) => {
         <h3>"Measuring mark"</h3>
         <p>

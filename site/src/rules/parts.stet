@@ -1,7 +1,7 @@
 // The parts of a plan that can be pointed at, moved and removed.
 import ./geometry { Point }
 import ./ground { Ground, Spot, on_site }
-import ./plan { Plan, exit_radius, have_same_letters }
+import ./plan { Leg, Plan, exit_radius, have_same_letters }
 
 // Each is known by its position in the plan.
 pub type Part =
@@ -10,6 +10,7 @@ pub type Part =
   | shape(Int)
   | corner(shape: Int, index: Int)
   | exit(Int)
+  | entrance(Int)
   | mark
 
 pub fn Part.its_bus(self) -> Int? {
@@ -26,15 +27,21 @@ pub fn Part.its_shape(self) -> Int? {
   }
 }
 
-// What's on top at a point, leaving aside the handles.
-pub fn part_at(layout: Plan, site: Ground, point: Point) -> Part? {
+// What's on top at a point, leaving aside the handles. Where an entrance and an exit overlap, it's
+// the one that `leg` uses.
+pub fn part_at(layout: Plan, site: Ground, point: Point, leg: Leg) -> Part? {
   if layout.buses.find_last_where(it => it.outline().has(point)) is some(i) { return :bus(i) }
   if layout.mark.distance_to(point) <= 5.0 { return :mark }
-  if layout.exits.find_last_where(it => it.distance_to(point) <= exit_radius) is some(i) {
-    return :exit(i)
+  match (gate_at(layout.exits, point), gate_at(layout.entrances, point)) {
+    (some(_), some(i)) if leg == :arrival => :entrance(i)
+    (some(i), _) => :exit(i)
+    (none, some(i)) => :entrance(i)
+    (none, none) => :shape((try site.region_at(point)).shape)
   }
+}
 
-  :shape((try site.region_at(point)).shape)
+fn gate_at(gates: [Spot], point: Point) -> Int? {
+  gates.find_last_where(it => it.distance_to(point) <= exit_radius)
 }
 
 pub fn Part.is_in(self, layout: Plan) -> Bool {
@@ -45,6 +52,7 @@ pub fn Part.is_in(self, layout: Plan) -> Bool {
     :shape(position) => position < layout.shapes.size
     :corner(position, index) => layout.shapes.get(position) is some(it) and index < it.corners.size
     :exit(position) => position < layout.exits.size
+    :entrance(position) => position < layout.entrances.size
     :mark => true
   }
 }
@@ -61,6 +69,7 @@ pub fn Part.move(self, edit layout: Plan, offset: Point) {
     }
     :corner(position, index) => shift(edit layout.shapes[position].corners[index].at, offset)
     :exit(position) => shift(edit layout.exits[position], offset)
+    :entrance(position) => shift(edit layout.entrances[position], offset)
     :mark => shift(edit layout.mark, offset)
   }
 }
@@ -90,6 +99,7 @@ pub fn Part.remove(self, edit layout: Plan) {
     :shape(position) => _ = layout.shapes.remove(position)
     :corner(position, index) => _ = layout.shapes[position].corners.remove(index)
     :exit(position) => _ = layout.exits.remove(position)
+    :entrance(position) => _ = layout.entrances.remove(position)
     :mark => {}
   }
 }

@@ -6,8 +6,15 @@ import ./geometry { Bounds, Outline, Point, shortest_turn }
 import ./ground { Shape, Spot, on_site }
 import ./letters { Letter, nth_letter }
 
-// A path has to bring the front axle within this many feet of an exit.
+// A path has to bring the front axle within this many feet of an exit, and a way in has to start
+// as near to an entrance.
 pub const exit_radius = 20.0
+
+// The two halves of a bus's visit.
+pub table Leg | label: Str {
+  arrival | "Arrival"
+  departure | "Departure"
+}
 
 pub type Name = Text where not it.is_blank() and it.char_count() <= 6, "must be 1 to 6 characters"
 pub type Heading = F64 where it.abs() <= 7.0, "must be an angle in radians"
@@ -72,6 +79,7 @@ pub data Plan {
   mark: Spot,
   shapes: List<Shape>,
   exits: List<Spot>,
+  entrances: List<Spot> = [],
   buses: Fleet,
 }
 
@@ -149,7 +157,7 @@ pub spec fn have_same_letters(one: Plan, other: Plan) -> Bool {
 pub fn Plan.bounds(self) -> Bounds {
   var points: List<Point> = [@mark]
   for shape in @shapes { points.extend(shape.outline().corners) }
-  for exit in @exits { points.extend([exit - exit_radius, exit + exit_radius]) }
+  for gate in @exits + @entrances { points.extend([gate - exit_radius, gate + exit_radius]) }
   for parked in @buses { points.extend(parked.outline().corners) }
   Bounds.around(points)
 }

@@ -78,7 +78,8 @@ fn keeping_selection(step: fn()) {
 }
 
 fn part_count() -> Int {
-  document.layout.buses.size + document.layout.shapes.size + document.layout.exits.size
+  layout = document.layout
+  layout.buses.size + layout.shapes.size + layout.exits.size + layout.entrances.size
 }
 
 fn cancel() {

@@ -4,7 +4,7 @@ import ../rules/drags { Drag, Handle }
 import ../rules/geometry { Point }
 import ../rules/parts { Part }
 import ../rules/placing
-import ../rules/plan { Plan }
+import ../rules/plan { Leg, Plan }
 import ./camera
 import ./document
 import ./rehearsal
@@ -98,6 +98,7 @@ fn click(point: Point) {
     :select => click_ground(point)
     :path => selection.clear()
     :bus => tools.add_bus(point)
+    :entrance => tools.add_entrance(point)
     :exit => tools.add_exit(point)
     :driveway | :sidewalk | :lawn | :building => tools.add_corner(point)
   }
@@ -149,4 +150,8 @@ fn handle_at(point: Point, reach: F64) -> Handle? {
   Handle { grip: :part(part), at: point }
 }
 
-fn part_at(point: Point) -> Part? { parts.part_at(document.layout, document.site, point) }
+// An entrance that's just been put on an exit can be dragged off it again.
+fn part_at(point: Point) -> Part? {
+  on_top: Leg = if selection.part is some(:entrance(_)) { :arrival } else { :departure }
+  parts.part_at(document.layout, document.site, point, on_top)
+}

@@ -14,6 +14,7 @@ pub table Tool | label: Str | key: Str | surface: Surface? {
   sidewalk     | "Sidewalk" | "s"      | :sidewalk
   lawn         | "Lawn"     | "l"      | :lawn
   building     | "Building" | "u"      | :building
+  entrance     | "Entrance" | "n"      | none
   exit         | "Exit"     | "e"      | none
   bus          | "Bus"      | "b"      | none
   path         | "Path"     | "p"      | none
@@ -78,4 +79,10 @@ pub fn add_exit(point: Point) {
   document.change(it => it.exits.push(on_site(point.snapped(1.0))))
   pick(:select)
   selection.inspect(:exit(document.layout.exits.size - 1))
+}
+
+pub fn add_entrance(point: Point) {
+  document.change(it => it.entrances.push(on_site(point.snapped(1.0))))
+  pick(:select)
+  selection.inspect(:entrance(document.layout.entrances.size - 1))
 }

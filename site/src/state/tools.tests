@@ -1,5 +1,6 @@
 import test_tabs { css, role }
 import ../helpers { click_at, drag, hold, open_plan, order, saved, verdict }
+import ../rules/geometry { Point }
 import ../rules/lots { lot }
 import ../rules/plan { Plan }
 
@@ -66,4 +67,20 @@ test "choosing the tool that's already in hand keeps the corners that have been 
   click_at(tab, 70.0, 50.0)
   tab.press("enter")
   expect saved(tab).shapes.map(it => it.corners.size) == [3]
+}
+
+test "an entrance is placed, moved and removed like an exit, even on top of one" {
+  tab = open_plan(lot([]))
+  tab.click("Entrance")
+  click_at(tab, 20.2, 29.9)
+  expect saved(tab) == Plan { ..lot([]), entrances: [Point(20.0, 30.0)] }
+  drag(tab, [(20.0, 30.0), (60.0, 25.0)])
+  tab.press("right")
+  moved = Plan { ..lot([]), entrances: [Point(60.5, 25.0)] }
+  expect saved(tab) == moved
+  tab.click("Remove entrance")
+  expect saved(tab) == lot([]) and tab.count(css("#map .entrance")) == 0
+  tab.click("Undo")
+  tab.reload()
+  expect saved(tab) == moved and tab.texts(css("#map .entrance")) == ["ENTRANCE"]
 }
