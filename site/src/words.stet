@@ -49,6 +49,8 @@ pub table refusal(why: Refusal) -> Str {
   :misses_exit        => "Path doesn't end at an exit"
   :leaves_driveway(_) => "Path leaves the driveway"
   :near_building      => "Path is closer to a building than the clearance"
+  :misses_entrance    => "Way in doesn't start at an entrance"
+  :misses_bay         => "Way in doesn't stop square in the bay"
 }
 
 pub fn danger(kind: Danger) -> Text {

@@ -9,7 +9,8 @@ pub view Pin(at: Point, children: view()) {
   <g transform="{svg.moved_to(at)} scale({camera.pixel})">children()</g>
 }
 
-// Labels on stalks, which keep clear of each other and of the `handles`. All the places are in feet.
+// Labels on stalks, which keep clear of each other and of the `handles`. All the places are in
+// feet.
 pub view Callouts(notes: [Note], handles: [Point]) {
   shown = notes.filter(it => camera.shown.has(it.at))
   edge = Point(6.0, camera.room_for_controls / 2.0)
@@ -28,7 +29,11 @@ pub view Callouts(notes: [Note], handles: [Point]) {
   }
   for i, note in shown key i {
     <Pin at={note.at}>
-      <Label text={note.text} middle={boxes[i].center() - on_screen(note.at)} size={boxes[i].size()}/>
+      <Label
+        text={note.text}
+        middle={boxes[i].center() - on_screen(note.at)}
+        size={boxes[i].size()}
+      />
     </Pin>
   }
 }
@@ -40,6 +45,8 @@ view Label(text: Str, middle: Point, size: Point) {
 
   <g class="callout">
     <rect x={corner.x} y={corner.y} width={size.x} height={size.y} rx="6"/>
-    <text x={middle.x} y={middle.y} textLength={size.x - 18.0} lengthAdjust="spacingAndGlyphs">{text}</text>
+    <text x={middle.x} y={middle.y} textLength={size.x - 18.0} lengthAdjust="spacingAndGlyphs">
+      {text}
+    </text>
   </g>
 }

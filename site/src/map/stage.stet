@@ -47,7 +47,10 @@ pub view Stage() {
       }
     }
     if selection.chosen_bus is some(position) {
-      <Troubles trip={document.findings.trips[position]} handles={pointer.handles.map(it => it.at)}/>
+      <Troubles
+        trip={document.findings.trips[position]}
+        handles={pointer.handles.map(it => it.at)}
+      />
     }
     if rehearsal.times is none { <Handles/> }
     <Unfinished/>

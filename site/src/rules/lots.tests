@@ -2,7 +2,7 @@
 import ./bus
 import ./geometry { Point }
 import ./ground { Shape, on_site, rectangle }
-import ./plan { Bus, Plan, lettered_in_order }
+import ./plan { Bus, Plan, WayIn, lettered_in_order }
 
 // A bus of 40 by 8 ft with its middle at (x, y), which drives straight east or west to `to_x`.
 pub fn straight(name: Str, x: F64, y: F64, to_x: F64) -> Bus {
@@ -37,6 +37,23 @@ pub fn eastbound(name: Str, x: F64, y: F64, to_x: F64 = 280.0) -> Bus {
 pub fn yard(take buses: List<Bus>) -> Plan {
   shapes = [rectangle(:driveway, Point(0.0, 0.0), Point(340.0, 60.0))]
   Plan { ..lot(buses), shapes, exits: [Point(280.0, 30.0)] }
+}
+
+// The bus comes in straight along its own y.
+pub fn coming_from(from_x: F64, parked: Bus) -> Bus {
+  Bus {
+    ..parked,
+    way_in: WayIn { waypoints: [on_site(Point(from_x, parked.at.y))], ends_in_bay: true },
+  }
+}
+
+// The yard with an entrance at (20, 30). Buses 1, 2 and so on face east, and come in from x = 20.
+pub fn school(places: [(F64, F64)]) -> Plan {
+  buses = List.filled_by(
+    places.size,
+    i => coming_from(20.0, eastbound("{i + 1}", places[i].0, places[i].1)),
+  )
+  Plan { ..yard(buses), entrances: [Point(20.0, 30.0)] }
 }
 
 // 1 is behind 2, which is behind 3, with `gap` feet between their bumpers.

@@ -26,6 +26,12 @@ pub spec fn is_track_of(build: Build, start: Pose, waypoints: [Point], points: [
     y: start.at.y + start.heading.sin() * build.wheelbase,
   }
 
+  is_track_from(axle, waypoints, points)
+}
+
+pub spec fn is_track_from(axle: Point, waypoints: [Point], points: [Point]) -> Bool {
+  opaque
+
   points.size > 0
     and identical(points[0], axle)
     and (points.size == 1
@@ -49,7 +55,13 @@ spec fn is_near_site(point: Point) -> Bool { point.x.abs() <= 2000.0 and point.y
 pub fn track(build: Build, start: Pose, waypoints: [Point]) -> List<Point> {
   claim result.size > 0 and is_track_of(build, start, waypoints, result)
 
-  var knots: List<Point> = [build.front_axle(start)]
+  track_from(build.front_axle(start), waypoints)
+}
+
+pub fn track_from(axle: Point, waypoints: [Point]) -> List<Point> {
+  claim result.size > 0 and identical(result[0], axle) and is_track_from(axle, waypoints, result)
+
+  var knots: List<Point> = [axle]
   knots.extend(waypoints)
   space_evenly(curve_through(knots), step_length)
 }

@@ -12,13 +12,18 @@ pub const exit_radius = 20.0
 
 // The two halves of a bus's visit.
 pub table Leg | label: Str {
-  arrival | "Arrival"
-  departure | "Departure"
+  arrival     | "Arrival"
+  departure   | "Departure"
 }
 
 pub type Name = Text where not it.is_blank() and it.char_count() <= 6, "must be 1 to 6 characters"
 pub type Heading = F64 where it.abs() <= 7.0, "must be an angle in radians"
 pub type Clearance = F64 where 0.1 <= it <= 5.0, "must be from 0.1 to 5 ft"
+
+// Where the front axle goes, from its start at the first waypoint. A line that `ends_in_bay` goes
+// on from the last to the bay's front axle, so that end moves with the bay, as a departure path's
+// does.
+pub data WayIn { waypoints: List<Spot> = [], ends_in_bay: Bool = false }
 
 // A bus in its bay. `at` is the middle of its rear axle, and `waypoints` are its departure path.
 pub data Bus {
@@ -28,6 +33,7 @@ pub data Bus {
   at: Spot,
   heading: Heading,
   waypoints: List<Spot> = [],
+  way_in: WayIn = WayIn {},
 }
 
 pub fn Bus.new(
@@ -55,6 +61,16 @@ pub fn Bus.outline(self) -> Outline {
 }
 
 pub fn Bus.middle(self) -> Point { @build.middle(@pose()) }
+
+// The points that its way in joins. With no way in, there's just the parked bus's front axle.
+pub fn Bus.line_in(self) -> List<Point> {
+  claim result.size > 0
+
+  var line = List<Point>()
+  line.extend(@way_in.waypoints)
+  if @way_in.ends_in_bay or line.is_empty() { line.push(@build.front_axle(@pose())) }
+  line
+}
 
 pub fn Bus.park(edit self, middle: Point, heading: F64) {
   @at = on_site(middle - Point.toward(heading) * (@build.length / 2.0 - @build.tail()))

@@ -18,6 +18,8 @@ pub fn is_same_bus(one: Bus, other: Bus) -> Bool {
     and is_same_point(one.at, other.at)
     and is_same_number(one.heading, other.heading)
     and are_same_points(one.waypoints, other.waypoints)
+    and are_same_points(one.way_in.waypoints, other.way_in.waypoints)
+    and one.way_in.ends_in_bay == other.way_in.ends_in_bay
 }
 
 pub fn are_same_shapes(these: [Shape], those: [Shape]) -> Bool {

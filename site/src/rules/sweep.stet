@@ -181,7 +181,8 @@ pub type Danger =
 // `at` is where a swing is worst, or where anything else first happens.
 pub data Hazard { danger: Danger, at: Point }
 
-pub fn Sweep.hazards(self, site: Ground) -> List<Hazard> {
+// A bus that `is_arriving` may start off the driveway, so a wheel only counts once it's been on it.
+pub fn Sweep.hazards(self, site: Ground, is_arriving: Bool = false) -> List<Hazard> {
   var found = List<Hazard>()
   if worst_overhang(@corners[2..], site) is some((at, feet)) {
     found.push(Hazard { danger: :tail_over_sidewalk(feet), at })
@@ -195,10 +196,18 @@ pub fn Sweep.hazards(self, site: Ground) -> List<Hazard> {
     found.push(Hazard { danger: :body_over_sidewalk, at })
   }
 
-  (rear, front) = (first_off_driveway(@wheels[2..], site), first_off_driveway(@wheels[..2], site))
+  starts = @wheels.map(trace => if is_arriving {
+    trace.find_where(it => site.is_paved(it))
+  } else {
+    some(0)
+  })
+
+  rear = first_off_driveway(@wheels[2..], starts[2..], site)
+  front = first_off_driveway(@wheels[..2], starts[..2], site)
+  last_start = starts.filter_map(it => it).max() else @poses.size
   if rear is some(at) { found.push(Hazard { danger: :rear_wheel_off, at }) }
   if front is some(at) { found.push(Hazard { danger: :front_wheel_off, at }) }
-  if rear is none and front is none and @curb_between_wheels(site) is some(at) {
+  if rear is none and front is none and @curb_between_wheels(last_start, site) is some(at) {
     found.push(Hazard { danger: :curb_between_wheels, at })
   }
 
@@ -229,8 +238,8 @@ fn Sweep.overhangs_at(self, step: Int, site: Ground) -> Bool {
   @corners.any(trace => site.surface_at(trace[step]) == :sidewalk)
 }
 
-fn Sweep.curb_between_wheels(self, site: Ground) -> Point? {
-  for pose in @poses {
+fn Sweep.curb_between_wheels(self, from_step: Int, site: Ground) -> Point? {
+  for pose in @poses[from_step..] {
     if curb_under(@build, pose, site) is some(at) { return at }
   }
 
@@ -273,8 +282,10 @@ fn past_verge(curb: Curb, point: Point, site: Ground) -> F64 {
   (begins else point).distance_to(point)
 }
 
-fn first_off_driveway(traces: [List<Point>], site: Ground) -> Point? {
-  for trace in traces {
+// `starts` has the step that each trace counts from, if it ever does.
+fn first_off_driveway(traces: [List<Point>], starts: [Int?], site: Ground) -> Point? {
+  for i, whole in traces {
+    trace = whole[(starts[i] else continue)..]
     for step, point in trace {
       rolled = Segment { from: trace[max(step, 1) - 1], to: point }
       if site.first_on(rolled, surface => surface != :driveway) is some(at) { return at }

@@ -1,4 +1,5 @@
-// One bus's way out, and whether it's accepted.
+// One bus's way out, and whether it's accepted. A way in is a Trip too, and way_in.stet judges
+// that.
 import ./distance { Share, apart, point_on }
 import ./geometry { Point, Segment }
 import ./ground { Ground, Spot }
@@ -8,7 +9,8 @@ import ./route { Route, can_step, has_front_axle_at }
 import ./sweep { Hazard, Sweep, is_sweep_of, passes_clear, passes_close }
 
 // `too_tight` has the place where the bus runs out of steering, and `leaves_driveway` has the
-// first where its front axle is off the driveway and away from the exits.
+// first where its front axle is off the driveway and away from the exits, or for a way in, the
+// entrances. Only a way in can miss an entrance or its bay.
 pub type Refusal =
   | no_path
   | too_tight(Point)
@@ -16,9 +18,11 @@ pub type Refusal =
   | misses_exit
   | leaves_driveway(Point)
   | near_building
+  | misses_entrance
+  | misses_bay
 
-// One bus's way out. `track` is the path as it's drawn, and `route` is as much of that as the bus
-// can drive. The path is accepted if there's no `refusal`.
+// One bus's way out or in. `track` is the path as it's drawn, and `route` is as much of that as the
+// bus can drive. The path is accepted if there's no `refusal`.
 pub data Trip {
   track: List<Point>,
   route: Route,
@@ -80,6 +84,7 @@ pub spec fn is_judged_fairly(
     some(:near_building) => any region in site.regions {
       region.surface == :building and passes_close(trip.sweep, region.outline, clearance)
     }
+    some(:misses_entrance | :misses_bay) => false
   }
 }
 
@@ -87,7 +92,7 @@ spec fn ends_at_exit(track: [Point], exits: [Spot]) -> Bool {
   track.size > 0 and (any exit in exits { apart(exit, track[track.size - 1]) <= 20.0 })
 }
 
-spec fn goes_astray(track: [Point], site: Ground, exits: [Spot]) -> Bool {
+pub spec fn goes_astray(track: [Point], site: Ground, exits: [Spot]) -> Bool {
   opaque
 
   any step, point in track {
@@ -130,7 +135,7 @@ pub fn trip_of(parked: Bus, site: Ground, exits: [Spot], clearance: F64) -> Trip
   Trip { track, route: driven, hazards: swept.hazards(site), sweep: swept, refusal }
 }
 
-fn first_astray(track: [Point], site: Ground, exits: [Spot]) -> Point? {
+pub fn first_astray(track: [Point], site: Ground, exits: [Spot]) -> Point? {
   claim if result is none {
     every point in track { not is_astray(point, site, exits) }
   } else {
@@ -161,7 +166,7 @@ fn astray_in_step(rolled: Segment, site: Ground, exits: [Spot]) -> Point? {
   if is_astray(rolled.to, site, exits) { rolled.to } else { none }
 }
 
-fn is_astray(point: Point, site: Ground, exits: [Spot]) -> Bool {
+pub fn is_astray(point: Point, site: Ground, exits: [Spot]) -> Bool {
   claim result
     == (not site.touches_driveway(point) and not (any exit in exits { apart(exit, point) <= 20.0 }))
 

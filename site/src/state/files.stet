@@ -59,7 +59,8 @@ fn is_usable(opened: Plan) -> Bool {
     if opened.bus_named(parked.name) != Int(position) { return false }
   }
 
-  opened.buses.sum(it => length_along([it.at] + it.waypoints)) <= most_feet_of_path
+  opened.buses.sum(it => length_along([it.at] + it.waypoints) + length_along(it.line_in()))
+    <= most_feet_of_path
 }
 
 // It asks first, unless the plan that's open is an example that hasn't been changed.

@@ -2,7 +2,7 @@ import test_tabs { BrowserTab, css }
 import ../helpers { click_at, open_plan, saved, verdict }
 import ../rules/geometry { Point }
 import ../rules/plan { Bus }
-import ../rules/lots { eastbound, lot, queue, standoff, straight }
+import ../rules/lots { coming_from, eastbound, lot, queue, standoff, straight }
 
 with test_tabs
 
@@ -57,6 +57,13 @@ test "a file's paths are measured from their bays, even if each has just one poi
   tab.add_file("long.json", "application/json", json.encode(long).bytes)
   tab.type(css("header input[type=file]"), "long.json")
   expect tab.is_visible("That file isn't a plan that this page can open.")
+}
+
+test "ways in count toward a file's limit on path" {
+  // Each of these drives some 1,450 ft out and as far in.
+  leaving = List.filled_by(70, i => straight("{i}", 0.0, F64(i) * 10.0, 1450.0))
+  arriving = leaving.map(it => coming_from(-1450.0, it))
+  expect is_usable(lot(leaving)) and is_usable(lot(arriving[..68])) and not is_usable(lot(arriving))
 }
 
 test "a key that's held down doesn't push a replaced plan out of Undo's reach" {

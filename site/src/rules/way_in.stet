@@ -1,0 +1,148 @@
+// One bus's way in, and whether it's accepted.
+import ./bus { Build, Pose, corners_of }
+import ./distance { apart }
+import ./geometry { Point }
+import ./ground { Ground, Spot }
+import ./path { is_track_from }
+import ./plan { Bus, exit_radius }
+import ./route { Route, can_step, has_front_axle_at }
+import ./sweep { Sweep, is_sweep_of, passes_clear, passes_close }
+import ./trip { Refusal, Trip, first_astray, goes_astray, is_astray, is_drivable }
+
+// A corner may stop 6 in from its place. The last digit is for rounding.
+pub const bay_tolerance = 0.500001
+
+// The track comes from the bus's line, the poses from the track, and the sweep from the poses.
+pub spec fn is_traced_in(parked: Bus, trip: Trip) -> Bool {
+  (build, poses, line) = (parked.build, trip.route.poses, parked.line_in())
+  is_track_from(line[0], line[1..], trip.track)
+    and identical(trip.route.build, build)
+    and 1 <= poses.size <= trip.track.size
+    and (every i, pose in poses { has_front_axle_at(build, pose, trip.track[i]) })
+    and (if trip.track.size > 1 {
+      (from, to) = (trip.track[0], trip.track[1])
+      identical(poses[0].heading, (to.y - from.y).atan2(to.x - from.x))
+    })
+    and is_sweep_of(build, poses, trip.sweep)
+}
+
+// A way in is accepted only if nothing's wrong with it, and is refused only for a reason that's
+// true.
+pub spec fn is_judged_fairly_in(
+  parked: Bus,
+  site: Ground,
+  entrances: [Spot],
+  clearance: F64,
+  trip: Trip,
+) -> Bool {
+  reached = trip.route.poses.size
+  match trip.refusal {
+    none => is_drivable(parked, trip)
+      and starts_at_entrance(trip.track, entrances)
+      and (every point in trip.track { not is_astray(point, site, entrances) })
+      and (every region in site.regions {
+        if region.surface == :building {
+          passes_clear(trip.sweep, region.outline, 0.01)
+            and passes_clear(trip.sweep, region.outline, clearance)
+        }
+      })
+      and ends_in_its_bay(parked, trip)
+    some(:no_path) => trip.track.size == 1
+    some(:too_tight(at)) => 1 <= reached < trip.track.size
+      and identical(at, trip.track[reached])
+      and {
+        wanted = route.follow(parked.build, trip.route.poses[0], trip.track)
+        not can_step(parked.build, wanted[reached - 1], wanted[reached])
+      }
+    some(:hits_building) => any region in site.regions {
+      region.surface == :building and passes_close(trip.sweep, region.outline, 0.01)
+    }
+    some(:misses_entrance) => not starts_at_entrance(trip.track, entrances)
+    some(:leaves_driveway(_)) => goes_astray(trip.track, site, entrances)
+    some(:near_building) => any region in site.regions {
+      region.surface == :building and passes_close(trip.sweep, region.outline, clearance)
+    }
+    some(:misses_bay) => not ends_in_its_bay(parked, trip)
+    some(:misses_exit) => false
+  }
+}
+
+spec fn starts_at_entrance(track: [Point], entrances: [Spot]) -> Bool {
+  track.size > 0 and (any entrance in entrances { apart(entrance, track[0]) <= 20.0 })
+}
+
+pub spec fn ends_in_its_bay(parked: Bus, trip: Trip) -> Bool {
+  poses = trip.route.poses
+  poses.size > 0 and is_square(parked, poses[poses.size - 1], 0.500001)
+}
+
+// Each corner of a bus that stands at `stop` is `within` so many feet of that corner of its bay.
+spec fn is_square(parked: Bus, stop: Pose, within: F64) -> Bool {
+  opaque
+
+  (body, bay) = (corners_of(parked.build, stop, 0.0), corners_of(parked.build, parked.pose(), 0.0))
+  every i in 0..4 { apart(body[i], bay[i]) <= within }
+}
+
+// Like a way out, it doesn't depend on the other buses.
+pub fn way_in_of(parked: Bus, site: Ground, entrances: [Spot], clearance: F64) -> Trip {
+  claim is_traced_in(parked, result)
+  claim is_judged_fairly_in(parked, site, entrances, clearance, result)
+
+  track = track_in(parked)
+  driven = Route.as_far_as_possible(parked.build, drive(parked, track))
+  swept = Sweep(parked.build, driven.poses)
+  refusal: Refusal? = if track.size < 2 {
+    :no_path
+  } else if driven.poses.size < track.size {
+    :too_tight(track[driven.poses.size])
+  } else if swept.hits_building(site) {
+    :hits_building
+  } else if not entrances.any(entrance => entrance.distance_to(track[0]) <= exit_radius) {
+    :misses_entrance
+  } else if first_astray(track, site, entrances) is some(at) {
+    :leaves_driveway(at)
+  } else if swept.nears_building(site, clearance) {
+    :near_building
+  } else if not stops_square(parked, driven.poses[track.size - 1], bay_tolerance) {
+    :misses_bay
+  } else {
+    none
+  }
+
+  Trip {
+    track,
+    route: driven,
+    hazards: swept.hazards(site, is_arriving: true),
+    sweep: swept,
+    refusal,
+  }
+}
+
+pub fn track_in(parked: Bus) -> List<Point> {
+  line = parked.line_in()
+  path.track_from(line[0], line[1..])
+}
+
+// The bus starts out facing along the track's first step.
+pub fn drive(parked: Bus, track: [Point]) -> List<Pose> {
+  require track.size > 0
+
+  heading = if track.size > 1 { (track[1] - track[0]).angle() } else { parked.heading }
+  route.follow(parked.build, pose_behind(parked.build, track[0], heading), track)
+}
+
+pub fn pose_behind(build: Build, axle: Point, heading: F64) -> Pose {
+  Pose { at: axle - Point.toward(heading) * build.wheelbase, heading }
+}
+
+pub fn stops_square(parked: Bus, stop: Pose, within: F64) -> Bool {
+  claim result == is_square(parked, stop, within)
+
+  (body, bay) = (parked.build.body(stop), parked.build.body(parked.pose()))
+  for i in 0..4 {
+    if not (body[i].distance_to(bay[i]) <= within) { return false }
+  }
+
+  true
+}
