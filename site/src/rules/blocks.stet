@@ -7,10 +7,10 @@ import ./sweep { closes_gap, keeps_gap, passes_clear, passes_close }
 import ./trip { Trip }
 
 // Buses that are less than this many feet apart are touching.
-const touching = 0.01
+pub const touching = 0.01
 
 // No clearance reaches this far, so a bus that's any farther back needs no exception.
-const close_behind = 10.0
+pub const close_behind = 10.0
 
 // `trip` is the way out for `leaving`, and `reached` has the exits that it ends at.
 pub fn does_block(
@@ -72,7 +72,7 @@ pub fn is_in_exit(parked: Outline, exit: Spot) -> Bool {
 }
 
 // No corner of `parked` is ahead of the line of the other's rear bumper, but for rounding.
-spec fn is_behind(parked: Outline, leaving: Bus) -> Bool {
+pub spec fn is_behind(parked: Outline, leaving: Bus) -> Bool {
   (build, at, heading) = (leaving.build, leaving.at, leaving.heading)
   every corner in parked.corners {
     (corner.x - at.x) * heading.cos()

@@ -1,7 +1,8 @@
-// Turns "who blocks whom" into a departure order, or into the circles that rule one out. A bus is
+// Turns "who blocks whom" into an order, or into the circles that rule one out. A bus is
 // its position in the plan, and `blockers[bus]` lists the buses that it has to wait for.
 import ./waiting {
-  has_no_repeats, is_chain, is_circle, is_in_no_circle, is_safe, is_workable, names_only_buses,
+  follows_ranking, has_no_repeats, is_chain, is_circle, is_in_no_circle, is_safe, is_workable,
+  names_only_buses,
 }
 
 // In a circle each bus waits for the next, and the last waits for the first.
@@ -19,7 +20,38 @@ pub fn work_out(blockers: [List<Int>]) -> Outcome {
   // An order is only ever withheld for real circles, and every bus in any circle is named.
   claim if result is :circles(named) { waiting.names_every_circle(blockers, named) }
 
-  order = send_all_that_can_go(blockers)
+  conclude(blockers, send_all_that_can_go(blockers))
+}
+
+// The same, but each turn goes to the first bus in `ranking` that can take it.
+pub fn work_out_by(blockers: [List<Int>], ranking: [Int]) -> Outcome {
+  proved require names_only_buses(blockers)
+  proved require every bus in ranking { 0 <= bus < blockers.size }
+  proved require every bus in 0..blockers.size { ranking.has(bus) }
+  claim if result is :order(order) {
+    is_workable(blockers, order) and follows_ranking(blockers, ranking, order)
+  }
+
+  claim if result is :order(_) {
+    every circle: [Int] { not is_circle(blockers, circle) }
+  }
+
+  claim if result is :circles(named) { waiting.names_every_circle(blockers, named) }
+
+  conclude(blockers, send_by_rank(blockers, ranking))
+}
+
+// `order` has as many buses as can go.
+fn conclude(blockers: [List<Int>], take order: List<Int>) -> Outcome {
+  proved require names_only_buses(blockers) and has_no_repeats(order) and is_safe(blockers, order)
+  proved require every bus in 0..blockers.size { not is_ready(blockers, order, bus) }
+  claim match result {
+    :order(turns) => identical(turns, order)
+      and is_workable(blockers, turns)
+      and (every circle: [Int] { not is_circle(blockers, circle) })
+    :circles(named) => waiting.names_every_circle(blockers, named)
+  }
+
   for bus in 0..blockers.size {
     if not order.has(bus) {
       spec others = range_list(0, bus) + range_list(bus + 1, blockers.size)
@@ -55,6 +87,26 @@ fn send_all_that_can_go(blockers: [List<Int>]) -> List<Int> {
     wave = next_wave(blockers, order)
     if wave.is_empty() { return order }
     order.extend(wave)
+  }
+}
+
+fn send_by_rank(blockers: [List<Int>], ranking: [Int]) -> List<Int> {
+  proved require every bus in ranking { 0 <= bus < blockers.size }
+  claim has_no_repeats(result) and is_safe(blockers, result)
+  claim follows_ranking(blockers, ranking, result)
+  claim every bus in ranking { not is_ready(blockers, result, bus) }
+
+  // Every bus is asked about at each turn, and a Set answers sooner than the order could.
+  var order = List<Int>(), gone = Set<Int>()
+  loop {
+    invariant has_no_repeats(order) and is_safe(blockers, order)
+    invariant follows_ranking(blockers, ranking, order)
+    invariant every bus: Int { gone.has(bus) == order.has(bus) }
+
+    rank = ranking.find_where(bus => not gone.has(bus) and blockers[bus].all(it => gone.has(it)))
+      else return order
+    order.push(ranking[rank])
+    gone.add(ranking[rank])
   }
 }
 

@@ -42,3 +42,9 @@ test "the buses named are those that end up waiting for themselves" (
 
   for bus in 0..6 { expect named.has(bus) == waits[bus][bus] }
 }
+
+test "by rank, a bus goes as soon as it's the first that can, and doesn't wait for a wave" {
+  expect work_out_by([[], [0], [1, 3], []], [0, 1, 2, 3]) == :order([0, 1, 3, 2])
+  expect work_out_by([[], [0], [1, 3], []], [2, 3, 1, 0]) == :order([3, 0, 1, 2])
+  expect work_out_by([[1], [2], [3], [1], []], [4, 3, 2, 1, 0]) == :circles([[1, 2, 3]])
+}

@@ -6,12 +6,14 @@ import ./ground { Curb, Ground, least_overlap }
 
 // `patches` has the ground that's covered in each step. `corners` and `wheels` each have four
 // traces, in the order front left, front right, rear right and rear left. `first_step` is that
-// step's patch with nothing to spare, so it begins just where the bus was parked.
+// step's patch with nothing to spare, so it begins just where the bus was parked. `last_step`
+// likewise ends just where it stops.
 pub type Sweep {
   build: Build,
   poses: List<Pose>,
   pub readonly patches: List<Outline>,
   pub readonly first_step: Outline,
+  pub readonly last_step: Outline,
   pub readonly corners: List<List<Point>>,
   pub readonly wheels: List<List<Point>>,
 }
@@ -25,6 +27,13 @@ pub spec fn is_sweep_of(build: Build, poses: [Pose], swept: Sweep) -> Bool {
     })
     and poses.size > 0
     and is_patch_of(build, poses[0], poses[min(1, poses.size - 1)], 0.0, swept.first_step)
+    and is_patch_of(
+      build,
+      poses[max(poses.size, 2) - 2],
+      poses[poses.size - 1],
+      0.0,
+      swept.last_step,
+    )
 }
 
 // It goes clockwise along the front bumper after the step, in to the waist, along the rear bumper
@@ -74,6 +83,7 @@ pub fn Sweep.new(build: Build, poses: [Pose]) -> Sweep {
     poses,
     patches: List.filled_by(poses.size, i => patch(build, poses[max(i, 1) - 1], poses[i])),
     first_step: patch_with_spare(build, poses[0], poses[min(1, poses.size - 1)], 0.0),
+    last_step: patch_with_spare(build, poses[max(poses.size, 2) - 2], poses[poses.size - 1], 0.0),
     corners: traces_of(poses.map(pose => build.body(pose))),
     wheels: traces_of(poses.map(pose => build.wheels(pose))),
   }
@@ -159,6 +169,34 @@ pub spec fn keeps_gap(swept: Sweep, obstacle: Outline, gap: F64) -> Bool {
 pub spec fn closes_gap(swept: Sweep, obstacle: Outline, gap: F64) -> Bool {
   any step in 1..max(swept.patches.size, 2) {
     covered = if step == 1 { swept.first_step } else { swept.patches[step] }
+    if can_measure(covered, obstacle, gap) { come_close(covered, obstacle, gap) }
+  }
+}
+
+// The same for something that's `gap` ahead of where the bus stops.
+pub fn Sweep.comes_nearer_ahead(self, obstacle: Outline, gap: F64) -> Bool {
+  claim if result {
+    closes_gap_ahead(self, obstacle, gap)
+  } else {
+    keeps_gap_ahead(self, obstacle, gap)
+  }
+
+  @last_step.comes_within(obstacle, gap)
+    or @before_last_step().any(it => it.comes_within(obstacle, gap))
+}
+
+fn Sweep.before_last_step(self) -> [Outline] { @patches[..max(@patches.size, 1) - 1] }
+
+pub spec fn keeps_gap_ahead(swept: Sweep, obstacle: Outline, gap: F64) -> Bool {
+  every step in 0..swept.patches.size {
+    covered = if step == swept.patches.size - 1 { swept.last_step } else { swept.patches[step] }
+    if can_measure(covered, obstacle, gap) { keep_clear(covered, obstacle, gap) }
+  }
+}
+
+pub spec fn closes_gap_ahead(swept: Sweep, obstacle: Outline, gap: F64) -> Bool {
+  any step in 0..max(swept.patches.size, 1) {
+    covered = if step >= swept.patches.size - 1 { swept.last_step } else { swept.patches[step] }
     if can_measure(covered, obstacle, gap) { come_close(covered, obstacle, gap) }
   }
 }

@@ -1,7 +1,7 @@
 // One bus's way out, and whether it's accepted. A way in is a Trip too, and way_in.stet judges
 // that.
 import ./distance { Share, apart, point_on }
-import ./geometry { Point, Segment }
+import ./geometry { Outline, Point, Segment }
 import ./ground { Ground, Spot }
 import ./path { is_track_of }
 import ./plan { Bus, exit_radius }
@@ -29,6 +29,11 @@ pub data Trip {
   sweep: Sweep,
   hazards: List<Hazard>,
   refusal: Refusal?,
+}
+
+// The bus's body where its route ends.
+pub fn Trip.stop(self) -> Outline {
+  Outline(@route.build.body(@route.poses[@route.poses.size - 1]))
 }
 
 // The track comes from the bus's waypoints, the poses from the track, and the sweep from the poses.

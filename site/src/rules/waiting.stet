@@ -28,6 +28,22 @@ pub spec fn is_workable(blockers: [List<Int>], order: [Int]) -> Bool {
     and is_safe(blockers, order)
 }
 
+// The bus hasn't gone, and all that it waits for have.
+pub spec fn can_go(blockers: [List<Int>], gone: [Int], bus: Int) -> Bool {
+  0 <= bus < blockers.size
+    and not gone.has(bus)
+    and (every other in blockers[bus] { gone.has(other) })
+}
+
+// No bus takes a turn that one who's ahead of it in `ranking` could have had.
+pub spec fn follows_ranking(blockers: [List<Int>], ranking: [Int], order: [Int]) -> Bool {
+  every turn in 0..order.size {
+    every rank in 0..ranking.size {
+      if can_go(blockers, order[..turn], ranking[rank]) { ranking[..rank + 1].has(order[turn]) }
+    }
+  }
+}
+
 // Each bus waits for the next.
 pub spec fn is_chain(blockers: [List<Int>], chain: [Int]) -> Bool {
   chain.size > 0
