@@ -72,7 +72,7 @@ pub fn status(layout: Plan, findings: Review, position: Int) -> Text {
 
 // Such as "7 and 8", or "7, and for 8, which is parked in the exit".
 pub fn blockers(layout: Plan, findings: Review, position: Int) -> Text {
-  in_exit = findings.in_turn(findings.exit_blockers(position))
+  in_exit = findings.in_turn(findings.gate_blockers(position))
   in_way = findings.in_turn(findings.blockers[position]).filter(it => not in_exit.has(it))
   if in_exit.is_empty() { return bus_names(layout, in_way) }
   named = "{bus_names(layout, in_exit)}, which {parked_in_exit(in_exit)}"
@@ -94,7 +94,7 @@ pub fn circle(layout: Plan, findings: Review, members: [Int]) -> Text {
     "{first} waits for {rest.map(it => "{layout.buses[it].name}").join(", which waits for ")}."
   var in_exit = List<Int>()
   for i, awaited in rest {
-    if findings.exit_blockers(members[i]).has(awaited) { in_exit.push(awaited) }
+    if findings.gate_blockers(members[i]).has(awaited) { in_exit.push(awaited) }
   }
 
   if in_exit.is_empty() { return chain }

@@ -56,6 +56,15 @@ pub fn school(places: [(F64, F64)]) -> Plan {
   Plan { ..yard(buses), entrances: [Point(20.0, 30.0)] }
 }
 
+// 1 and 2 come in from opposite ends, each through the other's bay, and then leave back to back.
+pub fn crossed_ways() -> Plan {
+  buses = [
+    coming_from(20.0, eastbound("1", 200.0, 30.0)),
+    coming_from(320.0, straight("2", 113.0, 30.0, 20.0)),
+  ]
+  Plan { ..lot(buses), shapes: yard([]).shapes, entrances: [Point(20.0, 30.0), Point(320.0, 30.0)] }
+}
+
 // 1 is behind 2, which is behind 3, with `gap` feet between their bumpers.
 pub fn nose_to_tail(gap: F64) -> Plan {
   yard(List.filled_by(3, i => eastbound("{i + 1}", 20.0 + F64(i) * (40.0 + gap), 30.0)))

@@ -159,8 +159,26 @@ pub fn Plan.unused_name(self) -> Name {
 
 pub fn Plan.unused_letter(self) -> Letter { letters.first_unused(@buses.map(it => it.bay)) }
 
+// The entrances, or the exits.
+pub fn Plan.gates(self, leg: Leg) -> [Spot] {
+  if leg == :arrival { @entrances } else { @exits }
+}
+
+// AA comes after Z.
+pub spec fn is_earlier_bay(one: Bus, other: Bus) -> Bool {
+  one.bay.size < other.bay.size or (one.bay.size == other.bay.size and one.bay[..] < other.bay[..])
+}
+
 // The buses' positions, from bay A on.
 pub fn Plan.by_bay(self) -> List<Int> {
+  claim every position in result { 0 <= position < @buses.size }
+  claim every position in 0..@buses.size { result.has(position) }
+  claim every later in 0..result.size {
+    every sooner in 0..later {
+      not is_earlier_bay(@buses[result[later]], @buses[result[sooner]])
+    }
+  }
+
   positions = List.filled_by(@buses.size, i => Int(i))
   positions.sorted_by(i => (@buses[i].bay.size, @buses[i].bay[..]))
 }

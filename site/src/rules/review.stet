@@ -1,22 +1,30 @@
 // Checks a whole plan: which paths are accepted, who blocks whom, and in what order buses can go.
+// One review is of the departures, and another is of the arrivals.
 import ./blocks {
   does_block, exits_reached, is_in_way, keeps_away_from, leaves_exit_open, runs_into,
   stands_in_exit,
 }
 import ./ground { Ground, Spot }
 import ./order
-import ./plan { Bus, Plan }
+import ./plan { Bus, Leg, Plan, is_earlier_bay }
 import ./sameness { are_same_points, are_same_shapes, is_same_bus, is_same_number }
+import ./shutting_out {
+  bars_way_in, entrances_used, is_in_any, is_in_way_in, leaves_entrance_open, leaves_way_in_open,
+  stands_in_entrance,
+}
 import ./sweep { passes_clear }
 import ./trip { Trip, is_drivable, is_judged_fairly, is_traced_from, trip_of }
-import ./waiting { is_circle, is_workable }
+import ./waiting { can_go, is_circle, is_workable }
+import ./way_in { ends_in_its_bay, is_judged_fairly_in, is_traced_in, way_in_of }
 
 // A plan is `unfinished` while some bus has no accepted path.
 pub type Verdict = order(List<Int>) | circles(List<List<Int>>) | unfinished
 
-// `trips` and `blockers` have an item for each of the plan's buses.
+// `trips` and `blockers` have an item for each of the plan's buses. A bus's blockers are those
+// that it waits for.
 pub type Review {
   layout: Plan,
+  pub readonly leg: Leg,
   pub readonly trips: List<Trip>,
   pub readonly blockers: List<List<Int>>,
   pub readonly verdict: Verdict,
@@ -28,7 +36,22 @@ pub type Review {
   }
   claim if @verdict is :order(turns) { is_workable(@blockers, turns) }
   claim every i, trip in @trips {
-    is_trip_for(@layout.buses[i], Ground(@layout.shapes), @layout.exits, @layout.clearance, trip)
+    match @leg {
+      :departure => is_trip_for(
+        @layout.buses[i],
+        Ground(@layout.shapes),
+        @layout.exits,
+        @layout.clearance,
+        trip,
+      )
+      :arrival => is_way_in_for(
+        @layout.buses[i],
+        Ground(@layout.shapes),
+        @layout.entrances,
+        @layout.clearance,
+        trip,
+      )
+    }
   }
 
 // Even a trip that's been reused is just the one that would be worked out now.
@@ -36,6 +59,18 @@ spec fn is_trip_for(parked: Bus, site: Ground, exits: [Spot], clearance: F64, tr
   identical(trip, trip_of(parked, site, exits, clearance))
     and is_traced_from(parked, trip)
     and is_judged_fairly(parked, site, exits, clearance, trip)
+}
+
+spec fn is_way_in_for(
+  parked: Bus,
+  site: Ground,
+  entrances: [Spot],
+  clearance: F64,
+  trip: Trip,
+) -> Bool {
+  identical(trip, way_in_of(parked, site, entrances, clearance))
+    and is_traced_in(parked, trip)
+    and is_judged_fairly_in(parked, site, entrances, clearance, trip)
 }
 
 spec fn is_held_up(layout: Plan, leaving: Bus, trip: Trip, parked: Bus) -> Bool {
@@ -139,7 +174,7 @@ pub fn Review.of(layout: Plan, earlier: Review? = none) -> Review {
 
   site = Ground(layout.shapes)
   trips = List.filled_by(layout.buses.size, i => {
-    if earlier is some(known) and known.has_trip_for(layout, i) {
+    if earlier is some(known) and known.has_trip_for(layout, :departure, i) {
       known.trips[i]
     } else {
       trip_of(layout.buses[i], site, layout.exits, layout.clearance)
@@ -153,22 +188,170 @@ pub fn Review.of(layout: Plan, earlier: Review? = none) -> Review {
     :order(_) => :unfinished
   }
 
-  Review { layout, trips, blockers, verdict }
+  Review { layout, leg: :departure, trips, blockers, verdict }
 }
 
-fn Review.has_trip_for(self, layout: Plan, position: Int) -> Bool {
+// Once it's in, `parked` would be in the way of the bus that's `arriving`, or in its entrance.
+spec fn would_shut_out(layout: Plan, parked: Bus, arriving: Bus, trip: Trip) -> Bool {
+  opaque
+
+  spec body = parked.outline()
+  spec bay = arriving.outline()
+  claim if result {
+    bars_way_in(parked, body, bay, trip, layout.clearance)
+      or stands_in_entrance(body, trip, layout.entrances)
+  } else {
+    leaves_way_in_open(parked, body, bay, trip, layout.clearance)
+      and leaves_entrance_open(body, trip, layout.entrances)
+  }
+
+  is_in_way_in(parked, parked.outline(), arriving.outline(), trip, layout.clearance)
+    or is_in_any(parked.outline(), entrances_used(trip, layout.entrances))
+}
+
+pub fn Review.of_arrivals(layout: Plan, earlier: Review? = none) -> Review {
+  claim result.trips.size == layout.buses.size and result.blockers.size == layout.buses.size
+  claim every i, trip in result.trips {
+    is_way_in_for(layout.buses[i], Ground(layout.shapes), layout.entrances, layout.clearance, trip)
+  }
+
+  // A bus waits for just those whose accepted way in it would shut.
+  claim every outside, parked in layout.buses {
+    every other, trip in result.trips {
+      result.blockers[outside].has(other)
+        == (trip.refusal is none
+          and other != outside
+          and would_shut_out(layout, parked, layout.buses[other], trip))
+    }
+  }
+
+  claim if result.verdict is :unfinished {
+    any trip in result.trips { trip.refusal is not none }
+  }
+
+  // Each turn goes to the earliest bay letter that can come.
+  claim if result.verdict is :order(turns) {
+    every turn, arriving in turns {
+      every other, parked in layout.buses {
+        not (can_go(result.blockers, turns[..turn], other)
+          and is_earlier_bay(parked, layout.buses[arriving]))
+      }
+    }
+  }
+
+  // The harm: every driver can steer the whole way in, and ends in the bus's own bay.
+  claim if result.verdict is :order(_) {
+    every i, trip in result.trips {
+      trip.refusal is none
+        and is_drivable(layout.buses[i], trip)
+        and ends_in_its_bay(layout.buses[i], trip)
+    }
+  }
+
+  // Nor is a driver sent too near a bus that's already parked, or to an entrance that one is in.
+  claim if result.verdict is :order(turns) {
+    every turn, arriving in turns {
+      every sooner in 0..turn {
+        (parked, trip) = (layout.buses[turns[sooner]], result.trips[arriving])
+        leaves_way_in_open(
+          parked,
+          parked.outline(),
+          layout.buses[arriving].outline(),
+          trip,
+          layout.clearance,
+        ) and leaves_entrance_open(parked.outline(), trip, layout.entrances)
+      }
+    }
+  }
+
+  // An accepted way in keeps the clearance from every building that was drawn.
+  claim every trip in result.trips {
+    every shape in layout.shapes {
+      if trip.refusal is none and shape.surface == :building {
+        passes_clear(trip.sweep, shape.outline(), layout.clearance)
+      }
+    }
+  }
+
+  // Nor is anyone kept outside who'd be in neither the way nor the entrance.
+  claim every outside, parked in layout.buses {
+    every other, trip in result.trips {
+      if result.blockers[outside].has(other) {
+        bars_way_in(parked, parked.outline(), layout.buses[other].outline(), trip, layout.clearance)
+          or stands_in_entrance(parked.outline(), trip, layout.entrances)
+      }
+    }
+  }
+
+  site = Ground(layout.shapes)
+  trips = List.filled_by(layout.buses.size, i => {
+    if earlier is some(known) and known.has_trip_for(layout, :arrival, i) {
+      known.trips[i]
+    } else {
+      way_in_of(layout.buses[i], site, layout.entrances, layout.clearance)
+    }
+  })
+
+  blockers = waits_outside(layout, trips)
+  verdict: Verdict = match order.work_out_by(blockers, layout.by_bay()) {
+    :circles(named) => :circles(named)
+    :order(turns) if trips.all(trip => trip.refusal is none) => :order(turns)
+    :order(_) => :unfinished
+  }
+
+  Review { layout, leg: :arrival, trips, blockers, verdict }
+}
+
+// For each bus, the others that have to come in before it parks.
+fn waits_outside(layout: Plan, trips: [Trip]) -> List<List<Int>> {
+  require trips.size == layout.buses.size
+  claim result.size == trips.size and waiting.names_only_buses(result)
+  claim every outside, parked in layout.buses {
+    every other, trip in trips {
+      result[outside].has(other)
+        == (trip.refusal is none
+          and other != outside
+          and would_shut_out(layout, parked, layout.buses[other], trip))
+    }
+  }
+
+  bays = layout.buses.map(it => it.outline())
+  used = trips.map(it => entrances_used(it, layout.entrances))
+  List.filled_by(trips.size, outside => {
+    var found = List<Int>()
+    for other, trip in trips {
+      if trip.refusal is none
+          and other != outside
+          and (is_in_way_in(
+            layout.buses[outside],
+            bays[outside],
+            bays[other],
+            trip,
+            layout.clearance,
+          ) or is_in_any(bays[outside], used[other])) {
+        found.push(other)
+      }
+    }
+
+    found
+  })
+}
+
+fn Review.has_trip_for(self, layout: Plan, leg: Leg, position: Int) -> Bool {
   require 0 <= position < layout.buses.size
   claim result
-    == (position < @trips.size
+    == (@leg == leg
+      and position < @trips.size
       and identical(@layout.buses[position], layout.buses[position])
       and identical(@layout.shapes, layout.shapes)
-      and identical(@layout.exits, layout.exits)
+      and identical(@layout.gates(leg), layout.gates(leg))
       and identical(@layout.clearance, layout.clearance))
 
-  position < @trips.size
+  @leg == leg
+    and position < @trips.size
     and is_same_bus(@layout.buses[position], layout.buses[position])
     and are_same_shapes(@layout.shapes, layout.shapes)
-    and are_same_points(@layout.exits, layout.exits)
+    and are_same_points(@layout.gates(leg), layout.gates(leg))
     and is_same_number(@layout.clearance, layout.clearance)
 }
 
@@ -220,18 +403,19 @@ pub fn Review.buses_that_are(self, standing: Standing) -> List<Int> {
   @positions().filter(it => @standing(it) == standing)
 }
 
-// Those that a bus waits for only because they're parked in its exit.
-pub fn Review.exit_blockers(self, position: Int) -> List<Int> {
+// Those that a bus waits for only because they're parked in its exit, or because it would be parked
+// in their entrance.
+pub fn Review.gate_blockers(self, position: Int) -> List<Int> {
   require 0 <= position < @trips.size
 
-  @blockers[position].filter(
-    it => not is_in_way(
-      @layout.buses[it].outline(),
-      @layout.buses[position],
-      @trips[position],
-      @layout.clearance,
-    )
-  )
+  (own, clearance) = (@layout.buses[position], @layout.clearance)
+  @blockers[position].filter(other => {
+    theirs = @layout.buses[other].outline()
+    match @leg {
+      :departure => not is_in_way(theirs, own, @trips[position], clearance)
+      :arrival => not is_in_way_in(own, own.outline(), theirs, @trips[other], clearance)
+    }
+  })
 }
 
 pub fn Review.held_up_by(self, position: Int) -> List<Int> {
@@ -247,7 +431,7 @@ spec fn lists_buses_once(positions: [Int], count: Int) -> Bool {
 
 pub fn Review.positions(self) -> List<Int> { List.filled_by(@trips.size, i => Int(i)) }
 
-// The same buses in the order that they leave, if there is one.
+// The same buses in the order that they go, if there is one.
 pub fn Review.in_turn(self, positions: [Int]) -> List<Int> {
   claim every position in 0..@trips.size { result.has(position) == positions.has(position) }
 
