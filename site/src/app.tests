@@ -1,7 +1,11 @@
 import test_tabs { css, open_tab }
-import ./helpers { open_plan, order, verdict }
+import ./helpers { click_at, drag, enter, open_plan, order, saved, verdict }
 import ./rules/geometry { Point }
-import ./rules/lots { eastbound, lot, nose_to_tail, queue, standoff, straight, yard }
+import ./rules/ground
+import ./rules/plan { Plan }
+import ./rules/lots {
+  crossed_ways, eastbound, lot, nose_to_tail, queue, school, standoff, straight, yard,
+}
 
 with test_tabs
 
@@ -96,8 +100,87 @@ test "a path that stops short holds back the order" {
   expect tab.texts(css(".departures .state")) == ["Free to leave", "Path doesn't end at an exit"]
 }
 
+test "the map and the lists switch between departure and arrival" {
+  tab = open_plan(school([(100.0, 30.0), (150.0, 30.0), (200.0, 30.0)]))
+  expect verdict(tab)[0] == "Every bus can get out" and tab.count(css(".shut-out")) == 0
+  tab.click("Arrival")
+  expect verdict(tab) == ["Every bus can get in", "1 of 3 can come any time."]
+  expect tab.texts(css(".departures li"))
+    == ["1 Bus 3 Bay C Any time", "2 Bus 2 Bay B Waits for 3", "3 Bus 1 Bay A Waits for 3 and 2"]
+  tab.click(css(".departure", showing: "Bus 2"))
+  expect tab.attribute(css("#map .front"), "d") is some(line)
+    and line.starts_with("M20 30L")
+    and line.ends_with("L173 30")
+  expect ["1", "3"].map(name => tab.count(css(".halo.blocker[data-bus='{name}']"))) == [1, 0]
+  tab.click("Details")
+  expect tab.texts(css(".report > *"))
+    == ["Waits for 3", "Holds up bus 1", "Drives 153 ft, straight in"]
+  tab.click("Who blocks whom")
+  expect tab.texts(css(".blocking tbody tr"))
+    == ["3 buses 2 and 1 Nobody", "2 bus 1 3", "1 Nobody 3 and 2"]
+  tab.click("Departure")
+  expect tab.attribute(css("#map .front"), "d") is some(out) and out.starts_with("M173 30L")
+}
+
+test "without an entrance the page has only departures, and Undo brings the arrivals back" {
+  tab = open_plan(school([(100.0, 30.0)]))
+  tab.click("Arrival")
+  click_at(tab, 20.0, 30.0)
+  tab.click("Remove entrance")
+  expect verdict(tab)[0] == "Every bus can get out" and tab.count(css(".legs, .shut-out")) == 0
+  tab.click("Undo")
+  expect verdict(tab)[0] == "Every bus can get in"
+}
+
+test "any edit judges the arrivals again at once" {
+  tab = open_plan(school([(100.0, 18.0), (200.0, 27.0)]))
+  tab.click("Arrival")
+  expect order(tab) == ["Bus 1", "Bus 2"]
+  tab.click("Plan settings")
+  enter(tab, "Clearance", "1.5")
+  expect order(tab) == ["Bus 2", "Bus 1"]
+  helpers.hold(tab, [(20.0, 45.0), (20.0, 55.0)])
+  expect tab.texts(css(".departures .state")) == ["Way in doesn't start at an entrance", "Any time"]
+  expect verdict(tab) == ["The buses can't all get in", "There's no accepted way in for bus 1."]
+  expect tab.count(css("#map .track.refused")) == 1
+}
+
+test "a bus that would be parked in the entrance is told so" {
+  tab = open_plan(school([(53.0, 30.0), (200.0, 18.0)]))
+  tab.click("Arrival")
+  expect tab.texts(css(".departures .state")) == ["Any time", "Any time"]
+  drag(tab, [(60.0, 30.0), (70.0, 30.0), (59.5, 30.0)])
+  expect saved(tab).buses[0].at == Point(52.5, 30.0) and order(tab) == ["Bus 2", "Bus 1"]
+  expect tab.texts(css(".departures .state"))
+    == ["Any time", "Waits for 2 because it would be parked in the entrance"]
+}
+
+test "the page says that the buses can't all get in, whichever way it's showing" {
+  tab = open_plan(crossed_ways())
+  expect tab.texts(css(".departures li"))
+    == ["1 Bus 1 Bay A Free to leave", "2 Bus 2 Bay B Free to leave"]
+  expect tab.texts(css(".shut-out"))
+    == ["The buses can't all get in. Buses 1 and 2 wait for one another to arrive."]
+  tab.click("Arrival")
+  expect verdict(tab)[..2] == ["The buses can't all get in", "1 waits for 2, which waits for 1."]
+  expect order(tab) == [] and tab.count(css("#map .arrow")) == 2
+}
+
+test "a way in across a sidewalk is marked, and the departure order is still given" {
+  var layout = school([(200.0, 30.0)])
+  layout.shapes.push(ground.rectangle(:sidewalk, Point(120.0, 0.0), Point(140.0, 60.0)))
+  tab = open_plan(layout)
+  expect order(tab) == ["Bus 1"]
+  expect tab.texts(css(".shut-out"))
+    == ["The buses can't all get in. There's no accepted way in for bus 1."]
+  tab.click("Arrival")
+  tab.click(css(".departure"))
+  expect tab.texts(css("#map [transform^='translate(120 30) '] > .callout"))
+    == ["Way in leaves the driveway here"]
+}
+
 test "the page fits a phone" {
-  tab = open_plan(queue())
+  tab = open_plan(Plan { ..queue(), entrances: [Point(20.0, 30.0)] })
   tab.resize(375, 740)
   tab.click("Who blocks whom")
   expect not tab.overflows_horizontally(css("html, .tools, .trays"))

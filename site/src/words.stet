@@ -1,6 +1,6 @@
 // The sentences and figures that the page and the printed sheet share.
 import ./rules/blocks { are_too_close }
-import ./rules/plan { Plan }
+import ./rules/plan { Leg, Plan }
 import ./rules/review { Review }
 import ./rules/sweep { Danger }
 import ./rules/trip { Refusal }
@@ -38,19 +38,37 @@ pub fn buses(layout: Plan, positions: [Int]) -> Text {
   "{if positions.size == 1 { "bus" } else { "buses" }} {bus_names(layout, positions)}"
 }
 
-pub fn refused_buses(layout: Plan, findings: Review) -> Text {
-  buses(layout, findings.buses_that_are(:refused))
+pub table path(leg: Leg) -> Str {
+  :arrival   => "way in"
+  :departure => "path"
 }
 
-pub table refusal(why: Refusal) -> Str {
-  :no_path            => "No path yet"
-  :too_tight(_)       => "Path turns too tightly"
-  :hits_building      => "Path hits a building"
-  :misses_exit        => "Path doesn't end at an exit"
-  :leaves_driveway(_) => "Path leaves the driveway"
-  :near_building      => "Path is closer to a building than the clearance"
-  :misses_entrance    => "Way in doesn't start at an entrance"
-  :misses_bay         => "Way in doesn't stop square in the bay"
+// Such as "no accepted path for bus 7".
+pub fn missing_paths(layout: Plan, findings: Review) -> Text {
+  "no accepted {path(findings.leg)} for {buses(layout, findings.buses_that_are(:refused))}"
+}
+
+// It's none if they can.
+pub fn why_not_all_in(layout: Plan, arrivals: Review) -> Text? {
+  match arrivals.verdict {
+    :order(_) => none
+    :circles(_) => "Buses {bus_names(layout, arrivals.buses_that_are(:in_circle))} wait for one another to arrive."
+    :unfinished => "There's {missing_paths(layout, arrivals)}."
+  }
+}
+
+pub fn refusal(leg: Leg, why: Refusal) -> Text {
+  subject = if leg == :arrival { "Way in" } else { "Path" }
+  match why {
+    :no_path => "No {path(leg)} yet"
+    :too_tight(_) => "{subject} turns too tightly"
+    :hits_building => "{subject} hits a building"
+    :misses_exit => "{subject} doesn't end at an exit"
+    :misses_entrance => "{subject} doesn't start at an entrance"
+    :leaves_driveway(_) => "{subject} leaves the driveway"
+    :near_building => "{subject} is closer to a building than the clearance"
+    :misses_bay => "Bus stops more than 6 in out of its bay"
+  }
 }
 
 pub fn danger(kind: Danger) -> Text {
@@ -65,17 +83,24 @@ pub fn danger(kind: Danger) -> Text {
 }
 
 pub fn status(layout: Plan, findings: Review, position: Int) -> Text {
-  if findings.trips[position].refusal is some(why) { return refusal(why) }
-  if findings.blockers[position].is_empty() { return "Free to leave" }
+  if findings.trips[position].refusal is some(why) { return refusal(findings.leg, why) }
+  if findings.blockers[position].is_empty() {
+    return if findings.leg == :arrival { "Any time" } else { "Free to leave" }
+  }
+
   "Waits for {blockers(layout, findings, position)}"
 }
 
 // Such as "7 and 8", or "7, and for 8, which is parked in the exit".
 pub fn blockers(layout: Plan, findings: Review, position: Int) -> Text {
-  in_exit = findings.in_turn(findings.gate_blockers(position))
-  in_way = findings.in_turn(findings.blockers[position]).filter(it => not in_exit.has(it))
-  if in_exit.is_empty() { return bus_names(layout, in_way) }
-  named = "{bus_names(layout, in_exit)}, which {parked_in_exit(in_exit)}"
+  at_gate = findings.in_turn(findings.gate_blockers(position))
+  in_way = findings.in_turn(findings.blockers[position]).filter(it => not at_gate.has(it))
+  if at_gate.is_empty() { return bus_names(layout, in_way) }
+  named = match findings.leg {
+    :arrival => "{bus_names(layout, at_gate)} because it would be parked in the entrance"
+    :departure => "{bus_names(layout, at_gate)}, which {parked_in_exit(at_gate)}"
+  }
+
   if in_way.is_empty() { named } else { "{bus_names(layout, in_way)}, and for {named}" }
 }
 
@@ -92,12 +117,16 @@ pub fn circle(layout: Plan, findings: Review, members: [Int]) -> Text {
   (first, rest) = (layout.buses[members[0]].name, members[1..] + [members[0]])
   chain =
     "{first} waits for {rest.map(it => "{layout.buses[it].name}").join(", which waits for ")}."
-  var in_exit = List<Int>()
+  is_arrival = findings.leg == :arrival
+  var in_gate = List<Int>()
   for i, awaited in rest {
-    if findings.gate_blockers(members[i]).has(awaited) { in_exit.push(awaited) }
+    if findings.gate_blockers(members[i]).has(awaited) {
+      in_gate.push(if is_arrival { members[i] } else { awaited })
+    }
   }
 
-  if in_exit.is_empty() { return chain }
-  noun = if in_exit.size == 1 { "Bus" } else { "Buses" }
-  "{chain} {noun} {bus_names(layout, in_exit.sorted())} {parked_in_exit(in_exit)}."
+  if in_gate.is_empty() { return chain }
+  noun = if in_gate.size == 1 { "Bus" } else { "Buses" }
+  place: Text = if is_arrival { "would be parked in the entrance" } else { parked_in_exit(in_gate) }
+  "{chain} {noun} {bus_names(layout, in_gate.sorted())} {place}."
 }

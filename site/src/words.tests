@@ -74,3 +74,12 @@ test "a circle of buses that are nose to tail isn't put down to how close they'r
   layout = lots.doubling_back(0.5, 0.3)
   expect circle(layout, Review.of(layout), [0, 1]) == "1 waits for 2, which waits for 1."
 }
+
+test "a bus is said to be parked in the entrance only where that's the one reason for its wait" {
+  layout = lots.school([(52.5, 30.0), (200.0, 18.0), (200.0, 30.0)])
+  expect status(layout, Review.of_arrivals(layout), 0)
+    == "Waits for 3, and for 2 because it would be parked in the entrance"
+  pair = lots.school([(40.0, 24.0), (40.0, 36.0)])
+  expect circle(pair, Review.of_arrivals(pair), [0, 1])
+    == "1 waits for 2, which waits for 1. Buses 1 and 2 would be parked in the entrance."
+}

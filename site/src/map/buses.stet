@@ -52,7 +52,7 @@ pub view EmptyBay(vehicle: Bus) {
   </g>
 }
 
-// A disc on the back of the roof, with the bus's turn to leave if there's an order.
+// A disc on the back of the roof, with the bus's turn to go if there's an order.
 pub view TurnBadge(vehicle: Bus, position: Int, findings: Review, scale: F64 = 1.0) {
   at = vehicle.pose().ahead(4.0 - vehicle.build.tail())
 

@@ -9,7 +9,9 @@ import ../state/tools
 pub view Player() {
   if rehearsal.times is some(times) {
     <Controls steps={times.steps}/>
-  } else if document.findings.verdict is :order(turns) and not turns.is_empty() {
+  } else if document.leg == :departure
+      and document.findings.verdict is :order(turns)
+      and not turns.is_empty() {
     <div class="tray">
       <button
         class="primary"

@@ -49,6 +49,7 @@ pub view Stage() {
     if selection.chosen_bus is some(position) {
       <Troubles
         trip={document.findings.trips[position]}
+        leg={document.leg}
         handles={pointer.handles.map(it => it.at)}
       />
     }
@@ -58,12 +59,20 @@ pub view Stage() {
 }
 
 view ChosenTrip(position: Int) {
-  trip = document.findings.trips[position]
+  findings = document.findings
+  trip = findings.trips[position]
+
+  // The buses in an arriving bus's way are those that wait for it.
+  in_its_way = if findings.leg == :arrival {
+    findings.held_up_by(position)
+  } else {
+    findings.blockers[position]
+  }
 
   <Halo layout={document.layout} position={position}/>
   <SweptGround trip={trip} site={document.site}/>
   <Traces trip={trip}/>
-  for other in document.findings.blockers[position] {
+  for other in in_its_way {
     <Halo layout={document.layout} position={other} is_blocker={true}/>
   }
 }

@@ -1,8 +1,8 @@
-// Departure paths, and the ground that one bus sweeps.
+// Departure paths or ways in, and the ground that one bus sweeps.
 import ../rules/bus { Pose }
 import ../rules/geometry { Point }
 import ../rules/ground { Ground }
-import ../rules/plan { Plan }
+import ../rules/plan { Leg, Plan }
 import ../rules/trip { Trip }
 import ../words
 import ./labels { Note }
@@ -32,6 +32,9 @@ pub view SweptGround(trip: Trip, site: Ground) {
   for step in 0..trip.route.poses.size by steps_between_ghosts {
     <path class="ghost-body" d={svg.polygon(trip.route.build.body(trip.route.poses[step]))}/>
   }
+  if trip.refusal == :misses_bay {
+    <path class="ghost-body" d={svg.polygon(trip.stop().corners)}/>
+  }
 }
 
 pub view Traces(trip: Trip) {
@@ -47,16 +50,20 @@ pub view Traces(trip: Trip) {
 
 fn lines(traces: [List<Point>]) -> Text { traces.map(it => svg.line(it)).join("") }
 
-pub view Troubles(trip: Trip, handles: [Point]) {
-  <Callouts notes={notes_on(trip)} handles={handles}/>
+pub view Troubles(trip: Trip, leg: Leg, handles: [Point]) {
+  <Callouts notes={notes_on(trip, leg)} handles={handles}/>
 }
 
-fn notes_on(trip: Trip) -> List<Note> {
+fn notes_on(trip: Trip, leg: Leg) -> List<Note> {
   warnings = trip.hazards.map(it => Note { at: it.at, text: words.danger(it.danger) })
   match trip.refusal {
     // Such a path has a pile of warnings in the same place, which would bury this mark.
-    some(:leaves_driveway(at)) => [Note { at, text: "Path leaves the driveway here" }]
+    some(:leaves_driveway(at)) => [
+      Note { at, text: "{words.refusal(leg, :leaves_driveway(at))} here" },
+    ]
     some(:too_tight(at)) => warnings + [Note { at, text: "Too tight for this bus" }]
+    some(:misses_bay) => warnings
+      + [Note { at: trip.track[trip.track.size - 1], text: words.refusal(leg, :misses_bay) }]
     else => warnings
   }
 }

@@ -13,7 +13,7 @@ fn row_for(position: Int) -> Row {
   Row {
     name: layout.buses[position].name,
     waits_for: match findings.standing(position) {
-      :refused => "No accepted path"
+      :refused => "No accepted {words.path(findings.leg)}"
       :free => "Nobody"
       :waiting | :in_circle => words.blockers(layout, findings, position)
     },

@@ -1,4 +1,4 @@
-// One bus: how its departure goes, and its measurements.
+// One bus: how its departure or arrival goes, and its measurements.
 import icons { Icon }
 import ../icon_button { IconButton }
 import ../rules/geometry { length_along }
@@ -62,7 +62,9 @@ view Report(position: Int) {
         some(radius) => <span>
           "Drives {length}, turning no tighter than {words.feet_rounded_down(radius)}"
         </span>
-        none => <span>"Drives {length}, straight out"</span>
+        none => <span>
+          "Drives {length}, straight {if findings.leg == :arrival { "in" } else { "out" }}"
+        </span>
       }
     }
     <Warnings hazards={trip.hazards}/>

@@ -1,4 +1,5 @@
-// The buses in the order that they leave. If there's no order, they're listed by bay, unnumbered.
+// The buses in the order that they leave, or arrive. If there's no order, they're listed by bay,
+// unnumbered.
 import icons { Icon }
 import ../map/buses { turn_label }
 import ../rules/sweep { Hazard }
@@ -8,7 +9,7 @@ import ../words
 
 pub view Departures() {
   if document.findings.verdict is :order(turns) {
-    <ol class="departures" aria-label="Departure order">
+    <ol class="departures" aria-label="{document.leg.label} order">
       for position in turns { <Departure position={position}/> }
     </ol>
   } else {

@@ -1,4 +1,6 @@
 import widgets/tabs
+import ../rules/plan { Leg }
+import ../state/document
 import ../state/selection { Tab }
 import ./blocking { Blocking }
 import ./departures { Departures }
@@ -7,6 +9,15 @@ import ./verdict { Verdict }
 
 pub view Sidebar() {
   <aside>
+    if document.arrivals is not none {
+      <div class="segmented legs" role="group" aria-label="Show">
+        for leg in Leg.all {
+          <button aria-pressed={document.leg == leg} on.click={selection.show_leg(leg)}>
+            {leg.label}
+          </button>
+        }
+      </div>
+    }
     <Verdict/>
     <tabs.Tabs
       id="panel"

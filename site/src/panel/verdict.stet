@@ -3,8 +3,11 @@ import icons { Icon }
 import ../state/document
 import ../words
 
+const not_all_in = "The buses can't all get in"
+
 pub view Verdict() {
   (layout, findings) = (document.layout, document.findings)
+  is_arrival = findings.leg == :arrival
 
   <div class="verdict" role="status">
     match findings.verdict {
@@ -18,26 +21,48 @@ pub view Verdict() {
       :order(turns) => {
         free = findings.buses_that_are(:free).size
         warned = findings.trips.count(it => not it.hazards.is_empty())
-        <Summary tone="free" icon={icons.check} title="Every bus can get out">
-          <p>"{free} of {turns.size} can leave without waiting."</p>
+        <Summary
+          tone="free"
+          icon={icons.check}
+          title={if is_arrival { "Every bus can get in" } else { "Every bus can get out" }}
+        >
+          <p>
+            "{free} of {turns.size} can {if is_arrival { "come any time" } else { "leave without waiting" }}."
+          </p>
           if warned > 0 {
-            <p class="warning">"{warned.with_noun("path has", "paths have")} a warning."</p>
+            (one, many) = if is_arrival {
+              ("way in has", "ways in have")
+            } else {
+              ("path has", "paths have")
+            }
+            <p class="warning">"{warned.with_noun(one, many)} a warning."</p>
           }
         </Summary>
       }
       :circles(named) => <Summary
         tone="in_circle"
         icon={icons.refresh_cw}
-        title="Gridlock: there's no order"
+        title={if is_arrival { not_all_in } else { "Gridlock: there's no order" }}
       >
         for i, members in named key i { <p>{words.circle(layout, findings, members)}</p> }
-        <p class="muted">"Move a bay or change a path to break the circle."</p>
+        <p class="muted">
+          "Move a bay or change a {words.path(findings.leg)} to break the circle."
+        </p>
       </Summary>
-      :unfinished => <Summary tone="refused" icon={icons.route} title="No order yet">
-        <p>"There's no accepted path for {words.refused_buses(layout, findings)}."</p>
+      :unfinished => <Summary
+        tone="refused"
+        icon={icons.route}
+        title={if is_arrival { not_all_in } else { "No order yet" }}
+      >
+        <p>"There's {words.missing_paths(layout, findings)}."</p>
       </Summary>
     }
   </div>
+  if not is_arrival
+      and document.arrivals is some(arrivals)
+      and words.why_not_all_in(layout, arrivals) is some(why) {
+    <p class="shut-out" role="status"><strong>"{not_all_in}."</strong>" {why}"</p>
+  }
 }
 
 view Summary(tone: Str, icon: icons.Drawing, title: Str, children: view()) {

@@ -4,7 +4,7 @@ import ./geometry { Point, Segment, length_along }
 import ./ground { Corner, on_site }
 import ./parts { Part }
 import ./path
-import ./plan { Bus, Plan, have_same_letters }
+import ./plan { Bus, Leg, Plan, have_same_letters }
 
 // A sketch stops growing at this many feet, since it's fitted again at each move of the pointer.
 const longest_sketch = 2500.0
@@ -24,9 +24,9 @@ pub type Grip =
 pub data Handle { grip: Grip, at: Point }
 
 // `pixel` is the size of one on the screen, in feet.
-pub fn handles(layout: Plan, selected: Part?, pixel: F64) -> List<Handle> {
+pub fn handles(layout: Plan, leg: Leg, selected: Part?, pixel: F64) -> List<Handle> {
   if selected?.its_bus() is some(position) {
-    return bus_handles(layout.buses[position], position, pixel)
+    return bus_handles(layout.buses[position], leg, position, pixel)
   }
 
   position = selected?.its_shape() else return []
@@ -42,8 +42,12 @@ pub fn handles(layout: Plan, selected: Part?, pixel: F64) -> List<Handle> {
   found
 }
 
-fn bus_handles(parked: Bus, position: Int, pixel: F64) -> List<Handle> {
+fn bus_handles(parked: Bus, leg: Leg, position: Int, pixel: F64) -> List<Handle> {
   reach = Point.toward(parked.heading) * (parked.build.length / 2.0 + 14.0 * pixel)
+  if leg == :arrival {
+    return [Handle { grip: :swivel(position), at: parked.middle() - reach }]
+  }
+
   var found = List<Handle>()
   for i, at in parked.waypoints {
     found.push(Handle { grip: :part(:waypoint(position, i)), at })

@@ -12,7 +12,7 @@ pub view Drawing() {
 
   <svg class="drawing" viewBox={svg.view_box(frame)} role="img" aria-label="Drawing of the bays">
     <Surfaces site={document.site}/>
-    for i, trip in document.findings.trips key i {
+    for i, trip in document.departures.trips key i {
       if trip.refusal is none { <path class="way-out" d={svg.line(trip.track)}/> }
     }
     for i, exit in document.layout.exits key i { <Exit at={exit}/> }

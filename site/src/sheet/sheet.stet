@@ -29,7 +29,7 @@ pub view Sheet(on.close) {
 }
 
 view Order() {
-  (layout, findings) = (document.layout, document.findings)
+  (layout, findings) = (document.layout, document.departures)
 
   match findings.verdict {
     :order(turns) => {
@@ -41,9 +41,7 @@ view Order() {
       for i, members in named key i { <p>{words.circle(layout, findings, members)}</p> }
     }
     :unfinished => <p>
-      <strong>
-        "There's no order, because there's no accepted path for {words.refused_buses(layout, findings)}."
-      </strong>
+      <strong>"There's no order, because there's {words.missing_paths(layout, findings)}."</strong>
     </p>
   }
 }
@@ -56,8 +54,8 @@ fn row_for(turn: Int, position: Int) -> Turn {
     turn: "{turn + 1}",
     bus: document.layout.buses[position].name,
     bay: document.layout.buses[position].bay,
-    status: words.status(document.layout, document.findings, position),
-    warnings: document.findings.trips[position].hazards
+    status: words.status(document.layout, document.departures, position),
+    warnings: document.departures.trips[position].hazards
       .map(it => words.danger(it.danger))
       .join(". "),
   }

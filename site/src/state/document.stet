@@ -4,7 +4,7 @@ import extra/undo { History }
 import widgets/toasts
 import ../rules/examples { Example }
 import ../rules/ground { Ground }
-import ../rules/plan { Plan }
+import ../rules/plan { Leg, Plan }
 import ../rules/review { Review }
 
 live saved = storage.slot("plan", Example.crowded_loop.plan(), on.outside_change: hear_other_tab())
@@ -23,13 +23,34 @@ var draft: Plan? = none
 pub live layout = @draft else @saved.value
 pub live site = Ground(@layout.shapes)
 
-pub live findings = if @draft is some(draft) {
+pub live departures = if @draft is some(draft) {
   Review.of(draft, earlier: @settled)
 } else {
   @settled
 }
 
 live settled = Review.of(@saved.value)
+
+pub live arrivals = if @draft is some(draft) {
+  arrivals_of(draft, @settled_arrivals)
+} else {
+  @settled_arrivals
+}
+
+live settled_arrivals = arrivals_of(@saved.value, none)
+
+// A plan with no entrance has no arrivals.
+fn arrivals_of(plan: Plan, earlier: Review?) -> Review? {
+  if plan.entrances.is_empty() { none } else { Review.of_arrivals(plan, earlier: earlier) }
+}
+
+var chosen_leg = Leg.departure
+
+// What the map and the lists show.
+pub live findings = if @chosen_leg == :arrival and @arrivals is some(it) { it } else { @departures }
+pub live leg = @findings.leg
+
+pub fn show(chosen: Leg) { @chosen_leg = chosen }
 
 pub live is_first_visit = @saved.found is none
 pub live has_draft = @draft is not none

@@ -18,7 +18,7 @@ type Gesture = idle | panning | pressing(Drag) | dragging(Drag) | boxing(from: P
 
 var gesture = Gesture.idle
 
-pub live handles = drags.handles(document.layout, selection.part, camera.pixel)
+pub live handles = drags.handles(document.layout, document.leg, selection.part, camera.pixel)
 
 pub fn press(event: PointerEvent) {
   if event.button == 2 { return }
@@ -116,7 +116,11 @@ fn click_ground(point: Point) {
 
 fn handle_for_tool(point: Point, reach: F64) -> Handle? {
   if tools.tool == :path and part_at(point) is some(:bus(position)) {
-    return Handle { grip: :tow(position), at: point }
+    return if document.leg == :departure {
+      Handle { grip: :tow(position), at: point }
+    } else {
+      none
+    }
   }
 
   handle = try handle_at(point, reach)
@@ -138,7 +142,8 @@ fn handle_at(point: Point, reach: F64) -> Handle? {
 
   under = part_at(point)
   if under is some(:bus(position)) { return Handle { grip: :part(:bus(position)), at: point } }
-  if selection.chosen_bus is some(position)
+  if document.leg == :departure
+      and selection.chosen_bus is some(position)
       and drags.handle_on_track(document.layout, position, point) is some(it)
       and it.at.distance_to(point) <= reach * 0.6 {
     return it
@@ -150,8 +155,13 @@ fn handle_at(point: Point, reach: F64) -> Handle? {
   Handle { grip: :part(part), at: point }
 }
 
-// An entrance that's just been put on an exit can be dragged off it again.
+// Of an entrance and an exit that overlap, the one that's selected is on top.
 fn part_at(point: Point) -> Part? {
-  on_top: Leg = if selection.part is some(:entrance(_)) { :arrival } else { :departure }
+  on_top: Leg = match selection.part {
+    some(:entrance(_)) => :arrival
+    some(:exit(_)) => :departure
+    else => document.leg
+  }
+
   parts.part_at(document.layout, document.site, point, on_top)
 }

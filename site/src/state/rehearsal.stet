@@ -43,9 +43,9 @@ task advance {
   @is_playing = false
 }
 
-// A timetable is only good for the plan that it was made from.
+// A timetable is only good for the plan, and the half of the day, that it was made from.
 task stop_at_any_change {
-  restart on document.layout
+  restart on document.layout, document.leg
 
   stop()
 }

@@ -1,5 +1,6 @@
 // What's selected, and which tab of the side panel is showing.
 import ../rules/parts { Part }
+import ../rules/plan { Leg }
 import ./document
 
 pub table Tab | label: Str {
@@ -35,3 +36,9 @@ pub fn clear() {
 }
 
 pub fn show(chosen: Tab) { @tab = chosen }
+
+// A point of one path can't stay selected while the other is shown.
+pub fn show_leg(chosen: Leg) {
+  if @chosen_bus is some(position) { select(:bus(position)) }
+  document.show(chosen)
+}
