@@ -24,6 +24,24 @@ pub fn room_to_pass(layout: Plan) -> Text {
   promise
 }
 
+// The same for an arrival order. There it's where a bus stops that counts, and not its bay.
+pub fn room_to_pull_in(layout: Plan, arrivals: Review) -> Text {
+  promise = "Each passes at least {clearance(layout)} from those already parked."
+  bays = layout.buses.map(it => it.outline())
+  for arriving, trip in arrivals.trips {
+    stop = trip.stop()
+    for other, bay in bays {
+      if other != arriving
+          and stop.comes_within(bay, layout.clearance)
+          and not arrivals.blockers[other].has(arriving) {
+        return "{promise} If it pulls up closer than that behind one, it's never nearer than where it stops."
+      }
+    }
+  }
+
+  promise
+}
+
 pub fn feet_rounded_down(length: F64) -> Text { feet((length * 10.0).floor() / 10.0) }
 
 // Such as "7, 8 and 9".

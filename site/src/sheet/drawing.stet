@@ -1,5 +1,5 @@
 // The bays as they're to be painted, in few enough colors for an office printer.
-import ../map/scenery { Exit, Mark, Surfaces }
+import ../map/scenery { Entrance, Exit, Mark, Surfaces }
 import ../map/svg
 import ../rules/bus { Pose }
 import ../rules/geometry { Bounds, Point }
@@ -15,7 +15,13 @@ pub view Drawing() {
     for i, trip in document.departures.trips key i {
       if trip.refusal is none { <path class="way-out" d={svg.line(trip.track)}/> }
     }
+    if document.arrivals is some(arrivals) {
+      for i, trip in arrivals.trips key i {
+        if trip.refusal is none { <path class="way-in" d={svg.line(trip.track)}/> }
+      }
+    }
     for i, exit in document.layout.exits key i { <Exit at={exit}/> }
+    for i, entrance in document.layout.entrances key i { <Entrance at={entrance}/> }
     <Mark at={document.layout.mark}/>
     for i, parked in document.layout.buses key i { <Bay parked={parked}/> }
     <g class="scale" transform={svg.moved_to(Point(site.low.x + 8.0, site.high.y + 7.0))}>

@@ -2,7 +2,7 @@ import test_tabs { css }
 import ../helpers { drag, open_plan, save_elsewhere }
 import ../rules/geometry { Point }
 import ../rules/ground { rectangle }
-import ../rules/lots { nose_to_tail, queue, standoff }
+import ../rules/lots { crossed_ways, nose_to_tail, queue, school, standoff }
 import ../rules/plan { Plan }
 
 with test_tabs
@@ -73,4 +73,51 @@ test "the printout doesn't promise the clearance to buses that are parked nose t
   expect tab.texts(css(".turns p")) == [
     "Send the buses one at a time. Each passes at least 1 ft from those still parked. If one is parked closer than that behind it, it gets no closer.",
   ]
+}
+
+test "the printout has both orders whichever is showing, and just one without an entrance" {
+  layout = school([(100.0, 30.0), (150.0, 30.0), (200.0, 30.0)])
+  tab = open_plan(layout)
+  tab.click(each("Arrival", "Departure"))
+  tab.click("Printout")
+  leaving: List<Text> = ["1 3 C Free to leave", "2 2 B Waits for 3", "3 1 A Waits for 3 and 2"]
+  expect tab.texts(css(".turns tbody tr")) == leaving
+  expect tab.texts(css(".arrivals :is(p, tbody tr)")) == [
+    "Let the buses in one at a time. Each passes at least 1 ft from those already parked.",
+    "1 3 C Any time",
+    "2 2 B Waits for 3",
+    "3 1 A Waits for 3 and 2",
+  ]
+  expect tab.count(css(".drawing :is(.way-in, .entrance)")) == 4
+
+  save_elsewhere(tab, Plan { ..layout, entrances: [] })
+  expect tab.texts(css(".printout :is(hgroup p, h3)"))
+    == ["Bus bays and departure order", "Departure order", "Bay markings"]
+  expect tab.texts(css(".turns tbody tr")) == leaving
+    and tab.count(css(".drawing :is(.way-in, .entrance)")) == 0
+}
+
+test "an arrival's row has the warnings of its way in, and nose to tail is owned up to" {
+  var layout = school([(100.0, 30.0), (140.5, 30.0)])
+  layout.shapes.push(rectangle(:lawn, Point(50.0, 33.0), Point(60.0, 60.0)))
+  tab = open_plan(layout)
+  tab.click("Printout")
+  expect tab.texts(css(".arrivals :is(p, tbody tr)"))[..2] == [
+    "Let the buses in one at a time. Each passes at least 1 ft from those already parked. If it pulls up closer than that behind one, it's never nearer than where it stops.",
+    "1 2 B Any time A rear wheel leaves the driveway. A front wheel leaves the driveway",
+  ]
+  expect tab.texts(css(".turns tbody tr"))[0] == "1 2 B Free to leave"
+}
+
+test "the printout says why there's no arrival order" {
+  tab = open_plan(crossed_ways())
+  tab.click("Printout")
+  expect tab.texts(css(".arrivals :is(p, tr)")) == [
+    "There's no order, because these buses block one another.",
+    "1 waits for 2, which waits for 1.",
+  ]
+  save_elsewhere(tab, Plan { ..crossed_ways(), entrances: [Point(20.0, 30.0)] })
+  expect tab.texts(css(".arrivals :is(p, tr)"))
+    == ["There's no order, because there's no accepted way in for bus 2."]
+  expect tab.texts(css(".turns tbody tr")) == ["1 1 A Free to leave", "2 2 B Free to leave"]
 }
