@@ -9,9 +9,7 @@ import ../state/tools
 pub view Player() {
   if rehearsal.times is some(times) {
     <Controls steps={times.steps}/>
-  } else if document.leg == :departure
-      and document.findings.verdict is :order(turns)
-      and not turns.is_empty() {
+  } else if document.findings.verdict is :order(turns) and not turns.is_empty() {
     <div class="tray">
       <button
         class="primary"
@@ -21,7 +19,8 @@ pub view Player() {
           rehearsal.start(turns)
         }
       >
-        <Icon name={icons.play}/>"Run the dismissal"
+        <Icon name={icons.play}/>
+        {if document.leg == :arrival { "Run the arrival" } else { "Run the dismissal" }}
       </button>
     </div>
   }

@@ -1,6 +1,8 @@
 import test_tabs { css, wait }
 import ../helpers { click_at, enter, open_plan }
-import ../rules/lots { queue, standoff }
+import ../rules/geometry { Point }
+import ../rules/plan { WayIn }
+import ../rules/lots { queue, school, standoff }
 
 with test_tabs
 
@@ -30,4 +32,35 @@ test "in a gridlock there's no dismissal, but one bus can be driven until the pl
   expect tab.is_visible("Pause")
   enter(tab, "Length", "38")
   expect not tab.is_visible("Pause") and tab.count(css("#map .turn")) == 3
+}
+
+test "the arrival plays in order, from an empty lot to a full one" {
+  tab = open_plan(school([(100.0, 30.0), (150.0, 30.0), (200.0, 30.0)]))
+  tab.set_frame_rate(5)
+  tab.click("Arrival")
+  tab.click("Run the arrival")
+  tab.type("Time", "2")
+  expect tab.texts(css("#map .bus")) == ["3"] and tab.count(css("#map .turn")) == 0
+  expect tab.attribute(css(".bus > g"), "transform") == "translate(0.01 30) rotate(0.0)"
+  tab.click("Play")
+  wait(6s)
+  expect tab.texts(css("#map .turn")) == ["3", "2", "1"] and tab.is_visible("Play")
+  expect tab.attribute(css(".bus[data-bus='2'] > g"), "transform")
+    == "translate(150 30) rotate(0.0)"
+  tab.click("Departure")
+  expect tab.is_visible("Run the dismissal")
+}
+
+test "a bus that's driven along a refused way in stays where that ends" {
+  var layout = school([(200.0, 30.0)])
+  layout.buses[0].way_in = WayIn { waypoints: [Point(20.0, 30.0), Point(123.0, 30.0)] }
+  tab = open_plan(layout)
+  tab.set_frame_rate(5)
+  tab.click("Arrival")
+  expect not tab.is_visible("Run the arrival")
+  click_at(tab, 200.0, 30.0)
+  expect tab.texts(css("#map .callout")) == ["Bus stops more than 6 in out of its bay"]
+  tab.click("Drive it")
+  wait(6s)
+  expect tab.attribute(css(".bus > g"), "transform") == "translate(100 30) rotate(0.0)"
 }

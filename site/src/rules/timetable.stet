@@ -1,5 +1,7 @@
-// A rehearsal of the dismissal. Every bus drives at one speed, so time is counted in steps.
+// A rehearsal of the dismissal or the arrival. Every bus drives at one speed, so time is counted in
+// steps.
 import ./bus { Pose }
+import ./plan { Leg }
 import ./review { Review }
 import ./route { step_length }
 import ./trip { Trip }
@@ -11,7 +13,7 @@ pub const steps_a_second = miles_an_hour * 5280.0 / 3600.0 / step_length
 const least_gap = 15
 
 pub data Departure { bus: Int, start: Int }
-pub data Timetable { departures: List<Departure>, steps: Int }
+pub data Timetable { leg: Leg, departures: List<Departure>, steps: Int }
 
 // Each bus sets off in its turn, as soon as it can do so without meeting one that's on its way.
 pub fn Timetable.of(findings: Review, turns: [Int], clearance: F64) -> Timetable {
@@ -26,9 +28,12 @@ pub fn Timetable.of(findings: Review, turns: [Int], clearance: F64) -> Timetable
   for position in turns {
     trip = findings.trips[position]
     var start = departures.last().map(it => it.start + least_gap) else 0
-    while departures.any(
-      it => would_meet(findings.trips[it.bus], trip, start - it.start, clearance)
-    ) {
+    while departures.any(it => {
+      first = findings.trips[it.bus]
+      would_meet(first, trip, start - it.start, clearance)
+        or (findings.leg == :arrival
+          and would_park_too_soon(first, trip, start - it.start, clearance))
+    }) {
       start += 3
     }
 
@@ -36,7 +41,7 @@ pub fn Timetable.of(findings: Review, turns: [Int], clearance: F64) -> Timetable
     steps = max(steps, start + trip.route.poses.size - 1)
   }
 
-  Timetable { departures, steps }
+  Timetable { leg: findings.leg, departures, steps }
 }
 
 fn would_meet(first: Trip, second: Trip, head_start: Int, clearance: F64) -> Bool {
@@ -48,13 +53,25 @@ fn would_meet(first: Trip, second: Trip, head_start: Int, clearance: F64) -> Boo
   false
 }
 
+// A bus with a short way in could otherwise be parked across that of one that set off before it.
+fn would_park_too_soon(first: Trip, second: Trip, head_start: Int, clearance: F64) -> Bool {
+  stop = second.stop()
+  passed = min(head_start + second.route.poses.size, first.sweep.patches.size)
+  first.sweep.patches[passed..].any(it => it.comes_within(stop, clearance))
+}
+
+// A bus that hasn't arrived yet is `gone` too.
 pub type Whereabouts = parked | driving(Pose) | gone
 
 pub fn Timetable.whereabouts(self, position: Int, poses: [Pose], step: F64) -> Whereabouts {
   departure = @departures.first_where(it => it.bus == position) else return :parked
   driven = step - F64(departure.start)
-  if driven <= 0.0 { return :parked }
+  if @leg == :departure and driven <= 0.0 { return :parked }
+  if driven < 0.0 { return :gone }
   passed = driven.floor().to_int_clamped(0, poses.size)
-  if passed + 1 >= poses.size { return :gone }
+  if passed + 1 >= poses.size {
+    return if @leg == :arrival { :parked } else { :gone }
+  }
+
   :driving(poses[passed].mix(poses[passed + 1], driven - F64(passed)))
 }

@@ -1,4 +1,4 @@
-// Playing a departure on the map.
+// Playing departures or arrivals on the map.
 import ../rules/timetable { Timetable, Whereabouts, steps_a_second }
 import ./document
 
@@ -24,7 +24,18 @@ fn last_step() -> F64 { F64(@times?.steps else 0) }
 
 pub fn whereabouts(position: Int) -> Whereabouts {
   running = @times else return :parked
-  running.whereabouts(position, document.findings.trips[position].route.poses, @step)
+  trip = document.findings.trips[position]
+  place = running.whereabouts(position, trip.route.poses, @step)
+
+  // A way in that's refused may never reach the bay.
+  if running.leg == :arrival
+      and place == :parked
+      and trip.refusal is not none
+      and running.departures.any(it => it.bus == position) {
+    return :driving(trip.route.poses[trip.route.poses.size - 1])
+  }
+
+  place
 }
 
 // A whole dismissal is shown much faster than life, and a single bus slowly enough to watch its
