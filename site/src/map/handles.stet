@@ -16,6 +16,7 @@ pub view Handles() {
   for i, handle in pointer.handles key i {
     <Pin at={handle.at}><Knob handle={handle}/></Pin>
   }
+  if not pointer.sketch.is_empty() { <path class="sketch" d={svg.line(pointer.sketch)}/> }
 }
 
 // The shape that's being drawn, with the length of the edge that the next click would add.
@@ -35,11 +36,15 @@ pub view Unfinished() {
 view Knob(handle: Handle) {
   match handle.grip {
     :part(part) => <circle class="point" class.chosen={selection.part == part} r="4.5"/>
-    :new_corner(_, _) | :new_waypoint(_, _) => <circle class="spare" r="3.5"/>
+    :new_corner(_, _) | :new_waypoint(_, _) | :new_way_in_point(_, _) => <circle
+      class="spare"
+      r="3.5"
+    />
     :swivel(_) => <Button icon={icons.rotate_cw} tip="Drag to turn the bay"/>
     :tow(position) => <g transform="rotate({document.layout.buses[position].heading.to_degrees()})">
       <Button icon={icons.arrow_right} tip="Drag to an exit to draw a new path"/>
     </g>
+    :lead_in(_) => <Button icon={icons.log_in} tip="Drag to the bay to draw a new way in"/>
   }
 }
 

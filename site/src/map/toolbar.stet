@@ -40,6 +40,8 @@ fn hint() -> Str {
   match tools.tool {
     :select if document.layout.shapes.is_empty() =>
       "Start with the Driveway tool. Its edges are the curbs."
+    :select if selection.chosen_bus is not none and document.leg == :arrival =>
+      "Drag the arrow at an entrance to the bus's bay, or drag the white line to bend its way in."
     :select if selection.chosen_bus is not none =>
       "Drag the arrow at the bus's nose to an exit, or drag the white line to bend its path."
     :select if selection.chosen_shape is not none => "Drag the shape or its corners."
@@ -47,6 +49,8 @@ fn hint() -> Str {
     :entrance => "Click where the buses come onto the driveway."
     :exit => "Click where the buses leave the driveway."
     :bus => "Click to place a bus. Near a curb, it pulls up with its door to the curb."
+    :path if document.leg == :arrival =>
+      "Drag from an entrance to a bay. The bus follows as closely as its steering allows."
     :path => "Drag from a bus to an exit. It follows as closely as its steering allows."
     _ if tools.corners.is_empty() => "Click each corner in turn, or drag out a rectangle."
     else => "Click the next corner, or the first one to finish."

@@ -42,7 +42,7 @@ pub view BusDetails(position: Int) {
       <Icon name={icons.play}/>"Drive it"
     </button>
     <button on.click={commands.find_path(position)}><Icon name={icons.route}/>"Find a path"</button>
-    if selection.part is some(part) and part is :waypoint(_, _) {
+    if selection.part is some(part) and part is :waypoint(_, _) | :way_in_point(_, _) {
       <RemoveButton part={part} label="Remove path point"/>
     }
   </div>

@@ -11,7 +11,7 @@ import ./photo_fields { PhotoFields }
 pub view Details() {
   <div class="stack details">
     match selection.part {
-      some(:bus(position) | :waypoint(position, _)) => <BusDetails
+      some(:bus(position) | :waypoint(position, _) | :way_in_point(position, _)) => <BusDetails
         key={position}
         position={position}
       />

@@ -7,6 +7,7 @@ import ./plan { Leg, Plan, exit_radius, have_same_letters }
 pub type Part =
   | bus(Int)
   | waypoint(bus: Int, index: Int)
+  | way_in_point(bus: Int, index: Int)
   | shape(Int)
   | corner(shape: Int, index: Int)
   | exit(Int)
@@ -15,7 +16,7 @@ pub type Part =
 
 pub fn Part.its_bus(self) -> Int? {
   match self {
-    :bus(position) | :waypoint(position, _) => position
+    :bus(position) | :waypoint(position, _) | :way_in_point(position, _) => position
     else => none
   }
 }
@@ -49,6 +50,8 @@ pub fn Part.is_in(self, layout: Plan) -> Bool {
     :bus(position) => position < layout.buses.size
     :waypoint(position, index) =>
       layout.buses.get(position) is some(it) and index < it.waypoints.size
+    :way_in_point(position, index) =>
+      layout.buses.get(position) is some(it) and index < it.way_in.waypoints.size
     :shape(position) => position < layout.shapes.size
     :corner(position, index) => layout.shapes.get(position) is some(it) and index < it.corners.size
     :exit(position) => position < layout.exits.size
@@ -57,13 +60,15 @@ pub fn Part.is_in(self, layout: Plan) -> Bool {
   }
 }
 
-// A bus's waypoints stay where they are, so that its path still ends at the exit.
+// A bus's waypoints stay where they are, so that its paths still reach the exit and the entrance.
 pub fn Part.move(self, edit layout: Plan, offset: Point) {
   claim have_same_letters(layout, old layout)
 
   match self {
     :bus(position) => shift(edit layout.buses[position].at, offset)
     :waypoint(position, index) => shift(edit layout.buses[position].waypoints[index], offset)
+    :way_in_point(position, index) =>
+      shift(edit layout.buses[position].way_in.waypoints[index], offset)
     :shape(position) => for edit corner in layout.shapes[position].corners {
       shift(edit corner.at, offset)
     }
@@ -96,6 +101,7 @@ pub fn Part.remove(self, edit layout: Plan) {
   match self {
     :bus(position) => _ = layout.buses.remove(position)
     :waypoint(position, index) => _ = layout.buses[position].waypoints.remove(index)
+    :way_in_point(position, index) => _ = layout.buses[position].way_in.waypoints.remove(index)
     :shape(position) => _ = layout.shapes.remove(position)
     :corner(position, index) => _ = layout.shapes[position].corners.remove(index)
     :exit(position) => _ = layout.exits.remove(position)
@@ -106,7 +112,7 @@ pub fn Part.remove(self, edit layout: Plan) {
 
 pub fn Part.owner(self) -> Part? {
   match self {
-    :waypoint(position, _) => :bus(position)
+    :waypoint(position, _) | :way_in_point(position, _) => :bus(position)
     :corner(position, _) => :shape(position)
     else => none
   }

@@ -8,10 +8,10 @@ import ./route { Route, step_length }
 part proofs/curve
 
 // How far along a drawn line the driver looks, in feet. It smooths out an unsteady hand.
-const look_ahead = 7.0
+pub const look_ahead = 7.0
 
 // The driver stays a little outside the tightest turn, which leaves room for smoothing.
-const spare_radius = 1.2
+pub const spare_radius = 1.2
 
 // How far the smooth track may stray from where the driver went, in feet.
 const most_stray = 0.5
@@ -128,7 +128,7 @@ pub fn fit(build: Build, start: Pose, sketch: [Point]) -> List<Point> {
 }
 
 // Drives after a point that moves along the sketch, and returns where the front axle went.
-fn chase(build: Build, start: Pose, sketch: [Point]) -> List<Point> {
+pub fn chase(build: Build, start: Pose, sketch: [Point]) -> List<Point> {
   lock = usable_lock(build)
   var pose = start
   var driven: List<Point> = [build.front_axle(start)]
@@ -169,12 +169,21 @@ fn steering_for(build: Build, pose: Pose, target: Point, lock: F64) -> F64? {
   if offset.length() < look_ahead or is_missed { none } else { steering }
 }
 
-// Replaces a track that the bus can drive with a few waypoints. It starts with just the end, and
-// adds one wherever the smooth track first strays or turns too tightly.
+// Replaces a track that the bus can drive with a few waypoints.
 pub fn simplify(build: Build, start: Pose, driven: [Point]) -> List<Point> {
   if driven.size < 2 { return [] }
-  var kept: List<Int> = [0, driven.size - 1]
-  while first_trouble(build, start, driven, kept) is some(step) {
+  fewest_points(
+    driven,
+    [],
+    points => first_trouble(build, start, driven, track(build, start, points)),
+  )
+}
+
+// It starts with just the `pinned` steps and the end, and adds a point wherever there's `trouble`
+// with those that it has. The track's start isn't one of them.
+pub fn fewest_points(driven: [Point], pinned: [Int], trouble: fn([Point]) -> Int?) -> List<Point> {
+  var kept: List<Int> = [0] + pinned + [driven.size - 1]
+  while trouble(kept[1..].map(i => driven[i])) is some(step) {
     span = nearest_open_span(kept, step) else break
     kept.insert(span + 1, sharpest_bend(driven, kept[span], kept[span + 1]))
   }
@@ -182,14 +191,16 @@ pub fn simplify(build: Build, start: Pose, driven: [Point]) -> List<Point> {
   // A later waypoint often makes an earlier one needless.
   for i in reverse 1..kept.size - 1 {
     fewer = kept[..i] + kept[i + 1..]
-    if first_trouble(build, start, driven, fewer) is none { kept = fewer }
+    if not pinned.has(kept[i]) and trouble(fewer[1..].map(it => driven[it])) is none {
+      kept = fewer
+    }
   }
 
   kept[1..].map(i => driven[i])
 }
 
-fn first_trouble(build: Build, start: Pose, driven: [Point], kept: [Int]) -> Int? {
-  smooth = track(build, start, kept[1..].map(i => driven[i]))
+// The step where the smooth track first strays, or else turns too tightly.
+pub fn first_trouble(build: Build, start: Pose, driven: [Point], smooth: [Point]) -> Int? {
   if first_stray(smooth, driven) is some(step) {
     step
   } else {
@@ -214,18 +225,31 @@ fn sharpest_bend(line: [Point], from: Int, to: Int) -> Int {
   best
 }
 
-// Both tracks go in the same steps, so each point need only be compared with a few of the other's.
 fn first_stray(smooth: [Point], driven: [Point]) -> Int? {
   for i, point in smooth {
-    var least = F64.infinity()
-    for j in max(i - 3, 1)..min(i + 4, driven.size) {
-      least = min(least, Segment { from: driven[j - 1], to: driven[j] }.distance_to(point))
-    }
-
-    if least > most_stray { return i }
+    if stray(point, i, driven) > most_stray { return i }
   }
 
   none
+}
+
+// Both tracks go in the same steps, so each point need only be compared with a few of the other's.
+pub fn stray(point: Point, step: Int, driven: [Point]) -> F64 {
+  var least = F64.infinity()
+  for j in max(step - 3, 1)..min(step + 4, driven.size) {
+    least = min(least, Segment { from: driven[j - 1], to: driven[j] }.distance_to(point))
+  }
+
+  least
+}
+
+pub fn nearest_step(points: [Point], point: Point) -> Int {
+  var best = 0
+  for i, it in points {
+    if it.distance_to(point) < points[best].distance_to(point) { best = i }
+  }
+
+  best
 }
 
 fn first_too_tight(build: Build, start: Pose, smooth: [Point]) -> Int? {

@@ -73,15 +73,15 @@ spec fn starts_at_entrance(track: [Point], entrances: [Spot]) -> Bool {
 
 pub spec fn ends_in_its_bay(parked: Bus, trip: Trip) -> Bool {
   poses = trip.route.poses
-  poses.size > 0 and is_square(parked, poses[poses.size - 1], 0.500001)
+  poses.size > 0 and is_square(parked.build, poses[poses.size - 1], parked.pose(), 0.500001)
 }
 
 // Each corner of a bus that stands at `stop` is `within` so many feet of that corner of its bay.
-spec fn is_square(parked: Bus, stop: Pose, within: F64) -> Bool {
+spec fn is_square(build: Build, stop: Pose, bay: Pose, within: F64) -> Bool {
   opaque
 
-  (body, bay) = (corners_of(parked.build, stop, 0.0), corners_of(parked.build, parked.pose(), 0.0))
-  every i in 0..4 { apart(body[i], bay[i]) <= within }
+  (body, paint) = (corners_of(build, stop, 0.0), corners_of(build, bay, 0.0))
+  every i in 0..4 { apart(body[i], paint[i]) <= within }
 }
 
 // Like a way out, it doesn't depend on the other buses.
@@ -104,7 +104,12 @@ pub fn way_in_of(parked: Bus, site: Ground, entrances: [Spot], clearance: F64) -
     :leaves_driveway(at)
   } else if swept.nears_building(site, clearance) {
     :near_building
-  } else if not stops_square(parked, driven.poses[track.size - 1], bay_tolerance) {
+  } else if not stops_square(
+    parked.build,
+    driven.poses[track.size - 1],
+    parked.pose(),
+    bay_tolerance,
+  ) {
     :misses_bay
   } else {
     none
@@ -136,12 +141,12 @@ pub fn pose_behind(build: Build, axle: Point, heading: F64) -> Pose {
   Pose { at: axle - Point.toward(heading) * build.wheelbase, heading }
 }
 
-pub fn stops_square(parked: Bus, stop: Pose, within: F64) -> Bool {
-  claim result == is_square(parked, stop, within)
+pub fn stops_square(build: Build, stop: Pose, bay: Pose, within: F64) -> Bool {
+  claim result == is_square(build, stop, bay, within)
 
-  (body, bay) = (parked.build.body(stop), parked.build.body(parked.pose()))
+  (body, paint) = (build.body(stop), build.body(bay))
   for i in 0..4 {
-    if not (body[i].distance_to(bay[i]) <= within) { return false }
+    if not (body[i].distance_to(paint[i]) <= within) { return false }
   }
 
   true

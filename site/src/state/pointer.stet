@@ -1,10 +1,11 @@
 // What the mouse and fingers do on the map.
 import extra/gestures
+import widgets/toasts
 import ../rules/drags { Drag, Handle }
 import ../rules/geometry { Point }
 import ../rules/parts { Part }
 import ../rules/placing
-import ../rules/plan { Leg, Plan }
+import ../rules/plan { Leg, Plan, exit_radius }
 import ./camera
 import ./document
 import ./rehearsal
@@ -19,6 +20,15 @@ type Gesture = idle | panning | pressing(Drag) | dragging(Drag) | boxing(from: P
 var gesture = Gesture.idle
 
 pub live handles = drags.handles(document.layout, document.leg, selection.part, camera.pixel)
+
+// A way in that isn't any bus's yet, since it hasn't reached a bay.
+pub live sketch: List<Point> = if @gesture is :dragging(drag)
+    and drag.held is none
+    and document.has_draft {
+  drag.trail
+} else {
+  []
+}
 
 pub fn press(event: PointerEvent) {
   if event.button == 2 { return }
@@ -55,7 +65,7 @@ pub fn move(event: PointerEvent) {
 
 fn continue_drag(take drag: Drag, point: Point) {
   document.show_draft(drag.move_to(point))
-  selection.select(drag.handle.grip.target())
+  selection.select(drag.held)
   @gesture = :dragging(drag)
 }
 
@@ -71,7 +81,13 @@ pub fn lift(event: PointerEvent) {
   is_click = @pointers.lift(event) and event.button == 0
   next: Gesture = if @pointers.count() > 0 { :panning } else { :idle }
   match replace(edit @gesture, next) {
-    :dragging(_) => document.keep_draft()
+    :dragging(drag) => {
+      if drag.held is none and document.has_draft {
+        toasts.show("Let go on a bay to give its bus that way in.")
+      }
+
+      document.keep_draft()
+    }
     :pressing(drag) => click_handle(drag.handle)
     :boxing(_) if document.has_draft => {
       document.keep_draft()
@@ -96,7 +112,11 @@ fn click(point: Point) {
   if rehearsal.times is not none { return rehearsal.stop() }
   match tools.tool {
     :select => click_ground(point)
-    :path => selection.clear()
+    :path => if part_at(point) is some(:bus(position)) {
+      selection.inspect(:bus(position))
+    } else {
+      selection.clear()
+    }
     :bus => tools.add_bus(point)
     :entrance => tools.add_entrance(point)
     :exit => tools.add_exit(point)
@@ -115,6 +135,13 @@ fn click_ground(point: Point) {
 }
 
 fn handle_for_tool(point: Point, reach: F64) -> Handle? {
+  // It may start a little outside the entrance, and is then refused for that.
+  if tools.tool == :path
+      and document.leg == :arrival
+      and document.layout.entrances.any(it => it.distance_to(point) <= exit_radius + reach) {
+    return Handle { grip: :lead_in(none), at: point }
+  }
+
   if tools.tool == :path and part_at(point) is some(:bus(position)) {
     return if document.leg == :departure {
       Handle { grip: :tow(position), at: point }
@@ -131,6 +158,7 @@ table can_hold(tool: tools.Tool, grip: drags.Grip) -> Bool {
   :select       | _                                       => true
   :bus or :path | :tow(_) or :swivel(_) or :part(:bus(_)) => true
   :path         | :new_waypoint(_, _) or :part(:waypoint(_, _)) => true
+  :path         | :new_way_in_point(_, _) or :part(:way_in_point(_, _)) => true
   _             | _                                       => false
 }
 
@@ -142,9 +170,8 @@ fn handle_at(point: Point, reach: F64) -> Handle? {
 
   under = part_at(point)
   if under is some(:bus(position)) { return Handle { grip: :part(:bus(position)), at: point } }
-  if document.leg == :departure
-      and selection.chosen_bus is some(position)
-      and drags.handle_on_track(document.layout, position, point) is some(it)
+  if selection.chosen_bus is some(position)
+      and drags.handle_on_track(document.layout, position, point, leg: document.leg) is some(it)
       and it.at.distance_to(point) <= reach * 0.6 {
     return it
   }

@@ -1,7 +1,9 @@
 import json
 import test_tabs { css }
 import ../helpers { click_at, drag, hold, open_plan, order, saved, verdict }
-import ../rules/lots { lot, queue, standoff, straight }
+import ../rules/geometry { Point }
+import ../rules/plan { Plan, WayIn }
+import ../rules/lots { lot, queue, school, standoff, straight }
 
 with test_tabs
 
@@ -76,4 +78,62 @@ test "dragging the ground pans, until a shape is selected" {
   drag(tab, [(150.0, 75.0), (150.0, 95.0)])
   drag(tab, [(100.0, 68.0), (100.0, 63.0)])
   expect saved(tab).shapes[1].corners.map(it => it.at.y) == [55.0, 55.0, 70.0, 90.0, 70.0]
+}
+
+fn open_arrivals(layout: Plan) -> test_tabs.BrowserTab {
+  tab = open_plan(Plan {
+    ..layout,
+    buses: layout.buses.map(it => plan.Bus { ..it, way_in: WayIn {} }),
+  })
+
+  tab.click("Arrival")
+  tab
+}
+
+test "the Path tool gives a way in to the bus that it ends on, and changes nothing else" {
+  layout = school([(100.0, 30.0), (200.0, 30.0)])
+  tab = open_arrivals(layout)
+  tab.click("Path")
+  drag(tab, [(20.0, 30.0), (110.0, 30.0), (160.0, 30.0), (210.0, 30.0)])
+  expect tab.texts(css(".departures .state")) == ["No way in yet", "Any time"]
+  drag(tab, [(20.0, 30.0), (110.0, 30.0)])
+  expect saved(tab) == layout and order(tab) == ["Bus 2", "Bus 1"]
+
+  hold(tab, [(20.0, 30.0), (110.0, 30.0), (160.0, 50.0)])
+  expect tab.count(css("#map .sketch")) == 1
+  tab.pointer_up()
+  expect tab.is_visible("Let go on a bay to give its bus that way in.")
+  drag(tab, [(110.0, 30.0), (280.0, 50.0)])
+  expect saved(tab) == layout and tab.count(css("#map .sketch")) == 0
+  tab.click("Undo")
+  expect verdict(tab)[1] == "There's no accepted way in for bus 1."
+  tab.click("Redo")
+  tab.reload()
+  expect saved(tab) == layout
+}
+
+test "a way in that stops short stays on the map, and its ends can be dragged" {
+  tab = open_arrivals(school([(200.0, 30.0)]))
+  tab.click(css(".departure"))
+  drag(tab, [(20.0, 30.0), (140.0, 30.0)])
+  expect tab.texts(css(".departures .state")) == ["Bus stops more than 6 in out of its bay"]
+  drag(tab, [(140.0, 30.0), (205.0, 30.0)])
+  expect saved(tab) == school([(200.0, 30.0)])
+  drag(tab, [(20.0, 30.0), (40.0, 30.0)])
+  expect order(tab) == ["Bus 1"]
+  tab.focus(css("#map"))
+  tab.press("right")
+  expect saved(tab).buses[0].way_in.waypoints == [Point(40.5, 30.0)]
+  expect tab.texts(css(".departures .state")) == ["Way in doesn't start at an entrance"]
+  tab.press("delete")
+  expect tab.texts(css(".departures .state")) == ["No way in yet"]
+}
+
+test "where an entrance and an exit overlap, a drag moves the one that's for the half that's shown" {
+  tab = open_plan(Plan { ..school([]), exits: [Point(20.0, 30.0)] })
+  drag(tab, [(20.0, 30.0), (25.0, 30.0)])
+  tab.press("escape")
+  tab.click("Arrival")
+  drag(tab, [(20.0, 30.0), (20.0, 40.0)])
+  expect saved(tab).exits == [Point(25.0, 30.0)] and saved(tab).entrances == [Point(20.0, 40.0)]
 }
