@@ -55,14 +55,23 @@ fn up_to_axle(parked: Bus, sketch: [Point]) -> List<Point> {
 }
 
 // A few points of a track that the bus can drive, including both ends and the `pinned` steps. The
-// bus stops as it did on that track.
-pub fn simplify(parked: Bus, driven: [Point], pinned: [Int] = []) -> List<Point> {
+// bus stops as it did on that track, and keeps within an inch of it from the step `close_from` on.
+pub fn simplify(
+  parked: Bus,
+  driven: [Point],
+  pinned: [Int] = [],
+  close_from: Int? = none,
+) -> List<Point> {
   if driven.size < 2 { return driven }
   stop = drive(parked, driven)[driven.size - 1]
   [driven[0]] + path.fewest_points(driven, pinned, points => {
     smooth = path.track_from(driven[0], points)
     poses = drive(parked, smooth)
     if path.first_trouble(parked.build, poses[0], driven, smooth) is some(step) { return step }
+    for step in (close_from else smooth.size)..smooth.size {
+      if path.stray(smooth[step], step, driven) > 1.0 / 12.0 { return step }
+    }
+
     if stops_square(parked.build, poses[poses.size - 1], stop, most_skew) { return none }
     most_skewing(smooth, driven, parked.build.wheelbase)
   })

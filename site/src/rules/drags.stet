@@ -1,11 +1,12 @@
 // The handles on the map, and what dragging does to a plan.
 import math
 import ./approach { distance_to_bay }
+import ./easing { eased }
 import ./geometry { Point, Segment, length_along }
 import ./ground { Corner, Spot, on_site }
 import ./parts { Part }
 import ./path { nearest_step }
-import ./plan { Bus, Leg, Plan, have_same_letters }
+import ./plan { Bus, Leg, Plan, WayIn, have_same_letters }
 import ./way_in { track_in }
 
 // A sketch stops growing at this many feet, since it's fitted again at each move of the pointer.
@@ -219,7 +220,7 @@ fn bend_way_in(edit layout: Plan, position: Int, index: Int, offset: Point) -> P
     way.ends_in_bay = true
   }
 
-  layout.buses[position].way_in = way
+  set_way_in(edit layout, position, way, min(index, way.waypoints.size - 1))
   if layout.buses[position].way_in.waypoints.find(held) is some(now) {
     :way_in_point(position, now)
   } else {
@@ -237,7 +238,13 @@ fn bay_at(layout: Plan, point: Point) -> Int? {
 // Until the sketch is long enough to drive, the old way in is kept.
 fn lead_in(edit layout: Plan, position: Int, sketch: [Point]) {
   way = approach.fit(layout.buses[position], sketch)
-  if way.ends_in_bay or way.waypoints.size > 1 { layout.buses[position].way_in = way }
+  if way.ends_in_bay or way.waypoints.size > 1 { set_way_in(edit layout, position, way, 0) }
+}
+
+// Its end is eased, after the waypoint that's `held`.
+fn set_way_in(edit layout: Plan, position: Int, way: WayIn, held: Int) {
+  layout.buses[position].way_in = way
+  layout.buses[position].way_in = eased(layout, position, held: held)
 }
 
 // The sketch begins where the pointer leaves the bus. Until it does, the old path is kept.

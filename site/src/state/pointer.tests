@@ -137,3 +137,10 @@ test "where an entrance and an exit overlap, a drag moves the one that's for the
   drag(tab, [(20.0, 30.0), (20.0, 40.0)])
   expect saved(tab).exits == [Point(25.0, 30.0)] and saved(tab).entrances == [Point(20.0, 40.0)]
 }
+
+test "a way in that's dragged across a lane is eased until the bus stops square" {
+  tab = open_arrivals(school([(200.0, 10.0)]))
+  tab.click(each(css(".departure"), css(".tools button", text: "Path")))
+  drag(tab, [(20.0, 30.0), (100.0, 30.0), (160.0, 10.0), (223.0, 10.0)])
+  expect verdict(tab) == ["Every bus can get in", "1 of 1 can come any time."]
+}
