@@ -41,7 +41,15 @@ pub view BusDetails(position: Int) {
     >
       <Icon name={icons.play}/>"Drive it"
     </button>
-    <button on.click={commands.find_path(position)}><Icon name={icons.route}/>"Find a path"</button>
+    if document.leg == :arrival {
+      <button on.click={commands.find_way_in(position)}>
+        <Icon name={icons.route}/>"Find a way in"
+      </button>
+    } else {
+      <button on.click={commands.find_path(position)}>
+        <Icon name={icons.route}/>"Find a path"
+      </button>
+    }
     if selection.part is some(part) and part is :waypoint(_, _) | :way_in_point(_, _) {
       <RemoveButton part={part} label="Remove path point"/>
     }

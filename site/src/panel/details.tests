@@ -3,7 +3,7 @@ import ../helpers { click_at, enter, open_plan, order, saved, verdict }
 import ../rules/bus { Measurements }
 import ../rules/geometry { Point }
 import ../rules/ground { rectangle }
-import ../rules/lots { eastbound, lot, queue, standoff, straight, yard }
+import ../rules/lots { eastbound, lot, queue, school, standoff, straight, yard }
 
 with test_tabs
 
@@ -149,4 +149,25 @@ test "whichever field turns an entry down, the reason outlasts its panel" {
     tab.click("Order")
     expect saved(tab) == queue() and tab.has_text(css("body"), reason)
   }
+}
+
+test "the page finds a way in, or says that it found none and leaves the old one" {
+  var layout = school([(200.0, 10.0)])
+  layout.buses[0].way_in.waypoints = []
+  tab = open_plan(layout)
+  tab.click("Arrival")
+  click_at(tab, 200.0, 10.0)
+  tab.click("Find a way in")
+  expect order(tab) == ["Bus 1"] and saved(tab).buses[0].waypoints == layout.buses[0].waypoints
+
+  layout = school([(200.0, 30.0)])
+  layout.shapes = [rectangle(:driveway, Point(0.0, 20.0), Point(340.0, 40.0))]
+  layout.buses[0].heading = 180.0.to_radians()
+  helpers.save_elsewhere(tab, layout)
+  click_at(tab, 200.0, 30.0)
+  tab.click("Find a way in")
+  expect tab.is_visible(
+    "No way in was found that keeps to the driveway and stops square in the bay. You can still drag one."
+  )
+  expect saved(tab) == layout and order(tab) == []
 }

@@ -1,14 +1,16 @@
-// Proposes a way out for a bus, by an A* search over short moves. The search isn't trusted: what it
-// finds is reviewed like a path that was drawn by hand, and it may miss a way that exists.
+// Proposes a way out or in for a bus, by an A* search over short moves. The search isn't trusted:
+// what it finds is reviewed like a path that was drawn by hand, and it may miss a way that exists.
+import ./approach
 import ./blocks { gap_behind, is_in_exit }
 import ./bus { Build, Pose }
 import ./geometry { Outline, Point }
 import ./ground { Ground, Spot, on_site }
 import ./path
-import ./plan { Bus, Plan, exit_radius }
+import ./plan { Bus, Leg, Plan, WayIn, exit_radius }
 import ./route { step_length }
 import ./sweep { curb_under }
 import ./trip { trip_of }
+import ./way_in { way_in_of }
 
 const steps_in_a_move = 4
 const shares_of_lock = [0.0, -0.15, 0.15, -0.5, 0.5, -1.0, 1.0]
@@ -35,26 +37,8 @@ pub fn find_path(layout: Plan, site: Ground, position: Int) -> List<Spot>? {
   }
 
   leaving = layout.buses[position]
-  buildings = site.regions
-    .filter(it => it.surface == :building)
-    .map(it => Obstacle { outline: it.outline, room: layout.clearance })
-  others = layout.buses[..position] + layout.buses[position + 1..]
-  bodies = others.map(it => Obstacle {
-    outline: it.outline(),
-    room: min(gap_behind(it.outline(), leaving) else layout.clearance, layout.clearance),
-  })
-
-  open_exits = layout.exits.filter(exit => not bodies.any(it => is_in_exit(it.outline, exit)))
-
-  around = Course { site, build: leaving.build, exits: layout.exits, obstacles: buildings + bodies }
-
-  var courses: List<Course> = [around, Course { ..around, obstacles: buildings, delays: bodies }]
-  if 0 < open_exits.size < layout.exits.size {
-    courses.insert(0, Course { ..around, exits: open_exits })
-  }
-
-  for course in courses {
-    driven = course.search(leaving.pose()) else continue
+  for course in courses(layout, site, position, :departure) {
+    driven = course.search() else continue
     waypoints = path.simplify(leaving.build, leaving.pose(), driven).map(on_site)
     if trip_of(Bus { ..leaving, waypoints }, site, layout.exits, layout.clearance).refusal is none {
       return waypoints
@@ -64,16 +48,84 @@ pub fn find_path(layout: Plan, site: Ground, position: Int) -> List<Spot>? {
   none
 }
 
+// The search goes back in time from the bay, so whatever it finds stops square.
+pub fn find_way_in(layout: Plan, site: Ground, position: Int) -> WayIn? {
+  require 0 <= position < layout.buses.size
+  claim if result is some(found) {
+    way_in_of(
+      Bus { ..layout.buses[position], way_in: found },
+      site,
+      layout.entrances,
+      layout.clearance,
+    ).refusal is none
+  }
+
+  var arriving = copy layout.buses[position]
+  on_driveway = courses(layout, site, position, :arrival)
+
+  // Some bays can't be reached without a wheel over the curb, which is only a warning.
+  over_curbs = [1.0, 2.5].map(overrun => Course { ..on_driveway[on_driveway.size - 1], overrun })
+  for course in on_driveway + over_curbs {
+    driven = course.search() else continue
+
+    // Its last 75 ft have too little to spare for much smoothing.
+    points = approach.simplify(arriving, driven.reversed(), close_from: max(driven.size - 50, 0))
+    arriving.way_in = WayIn { waypoints: points[..points.size - 1].map(on_site), ends_in_bay: true }
+    if way_in_of(arriving, site, layout.entrances, layout.clearance).refusal is none {
+      return arriving.way_in
+    }
+  }
+
+  none
+}
+
+// The best comes first.
+fn courses(layout: Plan, site: Ground, position: Int, leg: Leg) -> List<Course> {
+  (own, gates) = (layout.buses[position], layout.gates(leg))
+  buildings = site.regions
+    .filter(it => it.surface == :building)
+    .map(it => Obstacle { outline: it.outline, room: layout.clearance })
+  others = layout.buses[..position] + layout.buses[position + 1..]
+  bodies = others.map(it => {
+    gap = if leg == :arrival {
+      gap_behind(own.outline(), it)
+    } else {
+      gap_behind(it.outline(), own)
+    }
+
+    Obstacle { outline: it.outline(), room: min(gap else layout.clearance, layout.clearance) }
+  })
+
+  open_gates = gates.filter(gate => not bodies.any(it => is_in_exit(it.outline, gate)))
+
+  around = Course {
+    site,
+    leg,
+    build: own.build,
+    bay: own.pose(),
+    gates,
+    obstacles: buildings + bodies,
+  }
+
+  var found: List<Course> = [around, Course { ..around, obstacles: buildings, delays: bodies }]
+  if 0 < open_gates.size < gates.size { found.insert(0, Course { ..around, gates: open_gates }) }
+  found
+}
+
 // A body has to keep `room` feet from it.
 data Obstacle { outline: Outline, room: F64 }
 
-// A path can't touch the `obstacles`, and pays for touching the `delays`.
+// A path can't touch the `obstacles`, and pays for touching the `delays`. The `gates` are exits, or
+// for an arrival, entrances. Near the bay, a wheel may go `overrun` feet past a curb.
 data Course {
   site: Ground,
+  leg: Leg,
   build: Build,
-  exits: List<Spot>,
+  bay: Pose,
+  gates: List<Spot>,
   obstacles: List<Obstacle>,
   delays: List<Obstacle> = [],
+  overrun: F64 = 0.0,
 }
 
 // `poses` are the steps of the move that leads here from the `parent` move.
@@ -81,22 +133,26 @@ data Move { poses: List<Pose>, steering: F64 = 0.0, cost: F64 = 0.0, parent: Int
 
 fn Move.end(self) -> Pose { @poses[@poses.size - 1] }
 
-// Returns where the front axle goes.
-fn Course.search(self, start: Pose) -> List<Point>? {
-  distances = @distances_to_exit()
-  var moves: List<Move> = [Move { poses: [start] }]
+// Returns where the front axle goes, from the bay on.
+fn Course.search(self) -> List<Point>? {
+  distances = @distances_to_gate()
+  var moves = @first_moves()
   var queue = Heap<(F64, Int)>(), tried = Set<(Int, Int, Int)>()
-  queue.push((0.0, 0), is_cheaper)
+
+  // The other first moves wait until the search is stuck, however far they've got.
+  at_bay = @promise(distances, moves[0]) else 0.0
+  for index, move in moves { queue.push((at_bay + move.cost, index), is_cheaper) }
+
   while tried.size < most_tries and queue.pop(is_cheaper) is some((_, index)) {
     pose = moves[index].end()
 
-    // Even a bus that's parked at the exit needs a path.
-    if index > 0 and @is_out(@build.front_axle(pose)) { return @track_to(moves, index) }
+    // Even a bus that's parked at the exit needs a path, and one that arrives starts out straight.
+    can_end = index > 0 and (@leg == :departure or moves[index].steering == 0.0)
+    if can_end and @is_out(@build.front_axle(pose)) { return @track_to(moves, index) }
     if not tried.add(rough_place(pose)) { continue }
     for share in shares_of_lock {
       next = @drive(moves[index], share * path.usable_lock(@build)) else continue
-      remaining = estimate(distances, @build.front_axle(next.end())) else continue
-      queue.push((next.cost + 1.6 * remaining, moves.size), is_cheaper)
+      queue.push((@promise(distances, next) else continue, moves.size), is_cheaper)
       moves.push(Move { ..next, parent: index })
     }
   }
@@ -104,10 +160,47 @@ fn Course.search(self, start: Pose) -> List<Point>? {
   none
 }
 
+// To park beside a curb, a bus runs its front wheels along it while its tail draws in. That's too
+// gradual for the search to come upon, so it's given some such endings.
+fn Course.first_moves(self) -> List<Move> {
+  var moves: List<Move> = [Move { poses: [@bay] }]
+  if @leg == :departure { return moves }
+  for last_steering in [0.02, -0.02, 0.05, -0.05, 0.1, -0.1] {
+    var parent = 0, steering = last_steering
+    while steering.abs() < path.usable_lock(@build)
+        and @drive(moves[parent], steering) is some(next) {
+      steering = 1.15 * (@bay.heading - next.end().heading)
+      moves.push(Move { ..next, parent })
+      parent = moves.size - 1
+    }
+  }
+
+  moves
+}
+
+// The lower it is, the sooner a move is followed up. Backward there are more dead ends to get past.
+fn Course.promise(self, distances: Map<(Int, Int), F64>, move: Move) -> F64? {
+  greed = if @leg == :arrival { 2.2 } else { 1.6 }
+  move.cost + greed * (try @remaining(distances, move.end()))
+}
+
+// Backward, it's the rear axle that leads, until it has passed the entrance.
+fn Course.remaining(self, distances: Map<(Int, Int), F64>, pose: Pose) -> F64? {
+  axle = @build.front_axle(pose)
+  if @leg == :departure { return estimate(distances, axle) }
+  if @is_near_gate(axle) { return @gates.map(it => it.distance_to(axle)).min() }
+  (try estimate(distances, pose.at)) + @build.wheelbase
+}
+
+// An arriving bus's rear axle may still be outside the entrance.
+fn Course.is_near_gate(self, axle: Point) -> Bool {
+  @leg == :arrival and @gates.any(it => it.distance_to(axle) < exit_radius + @build.wheelbase)
+}
+
 fn is_cheaper<T>(a: (F64, T), b: (F64, T)) -> Bool { a.0 < b.0 }
 
 fn Course.is_out(self, point: Point) -> Bool {
-  @exits.any(exit => exit.distance_to(point) < exit_radius * 0.7)
+  @gates.any(it => it.distance_to(point) < exit_radius * 0.7)
 }
 
 fn Course.track_to(self, moves: [Move], index: Int) -> List<Point> {
@@ -118,16 +211,23 @@ fn Course.track_to(self, moves: [Move], index: Int) -> List<Point> {
 // Steering costs a little, and swinging over a sidewalk costs a lot. The room that's left for
 // smoothing starts from nothing, so that a bus can leave a tight bay.
 fn Course.drive(self, from: Move, steering: F64) -> Move? {
-  spare = min(from.cost / 30.0, 0.8)
+  spare = min(from.cost / if @leg == :arrival { 150.0 } else { 30.0 }, 0.8)
   var poses = List<Pose>(), pose = from.end()
   var cost = from.cost + 12.0 * (steering - from.steering).abs()
   for _ in 0..steps_in_a_move {
-    pose = route.roll(@build, pose, steering)
+    pose = if @leg == :arrival {
+      route.roll_back(@build, pose, steering)
+    } else {
+      route.roll(@build, pose, steering)
+    }
+
     body = Outline(@build.body(pose))
     if @obstacles.any(it => body.comes_within(it.outline, it.room + spare)) { return none }
-    wheels = pose.rectangle(@build.wheelbase, 0.0, @build.width + 2.0 * spare)
-    if not wheels.all(it => @site.is_paved(it)) { return none }
-    if curb_under(@build, pose, @site) is not none { return none }
+    if not @has_wheels_on_driveway(pose, spare) {
+      if not @may_leave_driveway(pose) { return none }
+      cost += 6.0
+    }
+
     if body.corners.any(it => @site.surface_at(it) == :sidewalk) { cost += 6.0 }
     cost += 0.6 * F64(@delays.count(it => body.comes_within(it.outline, it.room + spare)))
     cost += step_length * (1.0 + steering.abs())
@@ -137,23 +237,52 @@ fn Course.drive(self, from: Move, steering: F64) -> Move? {
   Move { poses, steering, cost }
 }
 
-// How far each cell of open driveway is from an exit, for something that could turn on the spot.
-fn Course.distances_to_exit(self) -> Map<(Int, Int), F64> {
+fn Course.has_wheels_on_driveway(self, pose: Pose, spare: F64) -> Bool {
+  pose.rectangle(@build.wheelbase, 0.0, @build.width + 2.0 * spare).all(it => @site.is_paved(it))
+    and curb_under(@build, pose, @site) is none
+}
+
+fn Course.may_leave_driveway(self, pose: Pose) -> Bool {
+  axle = @build.front_axle(pose)
+
+  // Where a bus comes in, its rear wheels may not have reached the driveway yet.
+  if @is_near_gate(axle)
+      and (@is_out(axle) or @build.wheels(pose)[..2].all(it => @site.is_paved(it))) {
+    return true
+  }
+
+  @overrun > 0.0
+    and pose.at.distance_to(@bay.at) < 4.0 * @build.wheelbase
+    and pose.rectangle(@build.wheelbase, 0.0, @build.width - 2.0 * @overrun)
+      .all(it => @site.is_paved(it))
+}
+
+// How far each cell of open driveway is from a gate, for something that could turn on the spot.
+fn Course.distances_to_gate(self) -> Map<(Int, Int), F64> {
   var distances = Map<(Int, Int), F64>(), seen = Set<(Int, Int)>()
   var queue = Heap<(F64, Point)>()
-  for exit in @exits { queue.push((0.0, exit.snapped(cell_size)), is_cheaper) }
+  for gate in @gates { queue.push((0.0, gate.snapped(cell_size)), is_cheaper) }
   while seen.size < most_cells and queue.pop(is_cheaper) is some((distance, point)) {
     if not seen.add(cell_of(point)) or not @is_open(point) { continue }
     distances[cell_of(point)] = distance
     for eighth in 0..8 {
       step = Point.toward((F64(eighth) * 45.0).to_radians()).snapped(1.0) * cell_size
       if not seen.has(cell_of(point + step)) {
-        queue.push((distance + step.length(), point + step), is_cheaper)
+        queue.push((distance + step.length() + @detour(point + step), point + step), is_cheaper)
       }
     }
   }
 
   distances
+}
+
+// A bus can't turn on the spot, so a way in that passes just ahead of its bay is seldom the short
+// one.
+fn Course.detour(self, point: Point) -> F64 {
+  if @leg == :departure { return 0.0 }
+  (along, offset) = (Point.toward(@bay.heading), point - @bay.ahead(@build.wheelbase + @build.nose))
+  is_ahead = 0.0 <= offset.dot(along) <= 1.5 * cell_size
+  if is_ahead and offset.dot(along.to_right()).abs() < @build.turn_radius { 500.0 } else { 0.0 }
 }
 
 // Blends the four cells round a point. With just the nearest, a path would weave from cell to cell.

@@ -1,5 +1,5 @@
 import ./examples { Example }
-import ./lots { eastbound, lot, queue, straight, yard }
+import ./lots { eastbound, lot, queue, school, straight, yard }
 import ./review { Review }
 
 fn review_with_found_path(take layout: Plan, position: Int) -> Review? {
@@ -90,4 +90,57 @@ test "a bus that's parked close behind doesn't stop it from going round one in f
   }
 
   expect review_with_found_path(layout, 0)?.standing(0) == :free
+}
+
+fn arrivals_with_found_way(take layout: Plan, position: Int) -> Review? {
+  layout.buses[position].way_in = try find_way_in(layout, Ground(layout.shapes), position)
+  Review.of_arrivals(layout)
+}
+
+test "it finds a way into a bay that's across the driveway, even a foot from the curb" {
+  found = arrivals_with_found_way(school([(200.0, each(10.0, 5.0, 55.0))]), 0)
+    else panic("none was found")
+  expect found.verdict == :order([0]) and found.trips[0].hazards == []
+}
+
+test "there's no way in without an entrance, or without room to turn round" {
+  var layout = school([(200.0, 30.0)])
+  expect arrivals_with_found_way(Plan { ..layout, entrances: [] }, 0) is none
+  layout.shapes = [ground.rectangle(:driveway, Point(0.0, 20.0), Point(340.0, 40.0))]
+  expect arrivals_with_found_way(layout, 0) is not none
+  layout.buses[0].heading = 180.0.to_radians()
+  expect arrivals_with_found_way(layout, 0) is none
+}
+
+test "a way in turns round where there's room" {
+  var layout = Plan { ..school([(200.0, 30.0)]), shapes: [lots.pavement()] }
+  layout.buses[0].heading = 180.0.to_radians()
+  expect arrivals_with_found_way(layout, 0)?.standing(0) == :free
+}
+
+test "a way in starts at an entrance that's on the driveway's very edge" {
+  layout = Plan { ..school([(200.0, 30.0)]), entrances: [Point(each(0.0, -10.0), 30.0)] }
+  expect arrivals_with_found_way(layout, 0)?.trips[0].hazards == []
+}
+
+test "a way in goes round a bay where there's room, and pulls up close behind a bus" {
+  layout = school([(90.0, 30.0), (230.0, 30.0), (270.5, 30.0)])
+  expect arrivals_with_found_way(layout, 1)?.held_up_by(1) == []
+}
+
+test "a way in uses another entrance if a bus would be parked in the nearest" {
+  var layout = school([(250.0, 30.0), (150.0, 14.0)])
+  layout.entrances.push(Point(160.0, 30.0))
+  expect arrivals_with_found_way(layout, 0)?.held_up_by(0) == []
+}
+
+test "every bus in the crowded loop is found a way in, and together they make an order" {
+  set_time_limit(120s)
+  var layout = Plan { ..Example.crowded_loop.plan(), entrances: [Point(324.0, 178.0)] }
+  for position in 0..14 {
+    layout.buses[position].way_in =
+      find_way_in(layout, Ground(layout.shapes), position) else panic("none for {position}")
+  }
+
+  expect Review.of_arrivals(layout).verdict is :order(_)
 }

@@ -106,6 +106,15 @@ pub fn roll(build: Build, pose: Pose, steering: F64) -> Pose {
   steer_to(build, pose, build.front_axle(pose) + step)
 }
 
+// Where the bus was one such step ago.
+pub fn roll_back(build: Build, pose: Pose, steering: F64) -> Pose {
+  turn = step_length * steering.sin() / build.wheelbase
+  Pose {
+    at: pose.at - Point.toward(pose.heading - turn / 2.0) * (step_length * steering.cos()),
+    heading: pose.heading - turn,
+  }
+}
+
 // The smallest circle that the outer front wheel follows, to compare with the bus's `turn_radius`.
 // It's none if the path is as good as straight.
 pub fn tightest_turn(build: Build, poses: [Pose]) -> F64? {

@@ -110,6 +110,17 @@ pub fn find_path(position: Int) {
   }
 }
 
+pub fn find_way_in(position: Int) {
+  if finder.find_way_in(document.layout, document.site, position) is some(found) {
+    document.change(it => it.buses[position].way_in = copy found)
+    selection.select(:bus(position))
+  } else {
+    toasts.show(
+      "No way in was found that keeps to the driveway and stops square in the bay. You can still drag one."
+    )
+  }
+}
+
 fn turn_bay(degrees: F64, is_repeat: Bool) {
   position = selection.chosen_bus else return
   if document.has_draft { return }
