@@ -12,6 +12,9 @@ pub view Help(on.close) {
       <li>"Draw the driveway, and lay sidewalks, lawns and buildings over it. Mark the exit."</li>
       <li>"Place each bus in its bay, and enter its measurements under Details."</li>
       <li>"Drag from each bus to the exit, or choose Find a path."</li>
+      <li>
+        "To plan the arrival too, mark an entrance and choose Arrival. With the Path tool, drag from the entrance to each bay, or choose Find a way in."
+      </li>
       <li>"Move bays and paths until you like the order, and then print it."</li>
     </ol>
     <p>

@@ -3,7 +3,7 @@ import ./bus { Model }
 import ./geometry { Point, space_evenly }
 import ./ground { Corner, Shape, Surface, on_site, rectangle }
 import ./path
-import ./plan { Bus, Plan, lettered_in_order }
+import ./plan { Bus, Plan, WayIn, lettered_in_order }
 
 pub table Example | label: Str {
   crowded_loop    | "Fourteen buses, a loop for eight"
@@ -23,12 +23,13 @@ pub fn Example.plan(self) -> Plan {
 
 // Eight buses line the curb, and six more stand in the passing lane.
 fn crowded_loop() -> Plan {
-  Plan {
+  var school = Plan {
     ..Plan.empty(),
     title: "Maple Street Elementary",
     mark: Point(170.0, 52.0),
     shapes: loop_shapes(),
     exits: [Point(16.0, 178.0)],
+    entrances: [Point(324.0, 178.0)],
     buses: lettered_in_order([
       parked("21", :conventional, Point(5.0, 132.0), 90.0, [Point(5.0, 155.0), Point(5.0, 183.0)]),
       in_loop("34", :transit, Point(5.0, 78.0), 90.0, merge: 16),
@@ -45,6 +46,35 @@ fn crowded_loop() -> Plan {
       in_loop("57", :conventional, Point(322.0, 82.0), 270.0, merge: 2),
       in_loop("74", :transit, Point(322.0, 134.0), 270.0, merge: 2),
     ]),
+  }
+
+  for edit arriving in school.buses {
+    waypoints = way_into_loop(arriving.name).map(((x, y)) => on_site(Point(x, y)))
+    arriving.way_in = WayIn { waypoints, ends_in_bay: true }
+  }
+
+  school
+}
+
+// Each bus comes in along the lane that it parks in. 34 and 63 stop so soon after a corner that
+// they only get square by running a front wheel over the curb.
+fn way_into_loop(name: Str) -> List<(F64, F64)> {
+  east_curb: List<(F64, F64)> = [
+    (334.0, 164.0), (334.0, 85.0), (334.0, 60.0), (326.8, 33.0), (307.0, 13.2),
+  ]
+  west_curb =
+    east_curb + [(280.0, 6.0), (255.0, 6.0), (85.0, 6.0), (60.0, 6.0), (33.0, 13.2), (13.2, 33.0)]
+  lane: List<(F64, F64)> = [(322.0, 166.0), (322.0, 70.0), (319.0, 45.0), (304.0, 25.5)]
+  match name {
+    "21" => west_curb + [(6.0, 60.0), (4.8, 85.0), (4.8, 130.0)]
+    "34" => west_curb + [(4.0, 60.0), (2.4, 72.0), (2.4, 83.0)]
+    "47" | "52" | "18" => east_curb + [(280.0, 6.0), (255.0, 5.0)]
+    "63" => east_curb + [(280.0, 4.5), (262.0, 3.0), (243.0, 3.0)]
+    "70" | "29" => [(335.0, 164.0)]
+    "85" | "41" => lane + [(280.0, 18.0), (255.0, 18.0)]
+    "96" => lane + [(280.0, 18.0), (221.0, 17.6), (212.0, 17.3)]
+    "38" => lane + [(290.3, 20.4), (280.1, 18.7), (271.6, 16.3), (264.3, 16.6)]
+    else => lane[..1]
   }
 }
 

@@ -20,3 +20,11 @@ test "the examples' orders" {
   expect Review.of(crowded_loop()).verdict == :order([0, 1, 2, 8, 3, 9, 4, 10, 5, 11, 12, 6, 13, 7])
   expect Review.of(angled_bays()).verdict == :order([0, 1, 2, 3, 4, 5, 6, 7, 8, 9])
 }
+
+test "the crowded loop fills from the far end of the curb, and then of the passing lane" {
+  found = Review.of_arrivals(crowded_loop())
+  expect found.verdict == :order(List.filled_by(14, i => Int(i)))
+  expect found.positions().filter(it => not found.trips[it].hazards.is_empty()) == [1, 4, 5]
+}
+
+expect [angled_bays(), gridlock(), Plan.empty()].all(it => it.entrances.is_empty())

@@ -136,7 +136,7 @@ test "a way in uses another entrance if a bus would be parked in the nearest" {
 
 test "every bus in the crowded loop is found a way in, and together they make an order" {
   set_time_limit(120s)
-  var layout = Plan { ..Example.crowded_loop.plan(), entrances: [Point(324.0, 178.0)] }
+  var layout = Example.crowded_loop.plan()
   for position in 0..14 {
     layout.buses[position].way_in =
       find_way_in(layout, Ground(layout.shapes), position) else panic("none for {position}")

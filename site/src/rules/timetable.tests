@@ -8,6 +8,11 @@ test "no two buses touch at any moment of a rehearsal" {
   expect_apart(layout, Review.of(layout))
 }
 
+test "nor do they as they arrive" {
+  layout = Example.crowded_loop.plan()
+  expect_apart(layout, Review.of_arrivals(layout))
+}
+
 test "a bus with a short way in doesn't park across that of one that's still coming" {
   var layout = school([(260.0, 30.0), (200.0, 30.0)])
   layout.entrances.push(Point(200.0, 30.0))

@@ -188,3 +188,44 @@ test "an old plan loses nothing, and its letters go on past Z" {
   expect opened.shapes[0].corners.size == 3 and opened.exits == [Point(280.0, 30.0)]
   expect opened.buses[1] == Bus { ..eastbound("1", 50.0, 30.0), bay: "B", heading: 0.5 }
 }
+
+fn printed(tab: BrowserTab, part: Str) -> List<Text> {
+  tab.click("Printout")
+  found = tab.texts(css(".printout :is({part})"))
+  tab.click("Close")
+  found
+}
+
+test "Maple Street has an arrival order after a reload, Save and Open, and an old file has none" {
+  set_time_limit(120s)
+  maple = Example.crowded_loop.plan()
+  tab = open_plan(maple)
+  tab.click("Save")
+  tab.reload()
+  arriving = "21 34 47 52 18 63 70 29 85 41 96 38 57 74"
+  expect printed(tab, ".arrivals tbody td:nth-child(2)").join(" ") == arriving
+  expect printed(tab, ".turns tbody td:nth-child(2)").join(" ")
+    == "21 34 47 85 52 41 18 96 63 38 57 70 74 29"
+  as_today = printed(tab, ".turns, .markings")
+
+  // As the page wrote it before there were arrivals.
+  bare = Plan {
+    ..maple,
+    entrances: [],
+    buses: maple.buses.map(it => Bus { ..it, way_in: plan.WayIn {} }),
+  }
+
+  before = json.encode(bare)
+    .replace(`"entrances":[],`, "")
+    .replace(`,"way_in":{"waypoints":[],"ends_in_bay":false}`, "")
+  expect not before.contains("entrances") and not before.contains("way_in")
+  tab.add_file("old.json", "application/json", before.bytes)
+  tab.type(css("header input[type=file]"), "old.json")
+  expect saved(tab) == bare and printed(tab, "section") == as_today
+
+  tab.add_file("new.json", "application/json", tab.downloads()[0].body)
+  tab.type(css("header input[type=file]"), "new.json")
+  tab.click("Replace")
+  expect saved(tab) == maple
+    and printed(tab, ".arrivals tbody td:nth-child(2)").join(" ") == arriving
+}
