@@ -238,11 +238,11 @@ fn bay_at(layout: Plan, point: Point) -> Int? {
 // Until the sketch is long enough to drive, the old way in is kept.
 fn lead_in(edit layout: Plan, position: Int, sketch: [Point]) {
   way = approach.fit(layout.buses[position], sketch)
-  if way.ends_in_bay or way.waypoints.size > 1 { set_way_in(edit layout, position, way, 0) }
+  if way.ends_in_bay or way.waypoints.size > 1 { set_way_in(edit layout, position, way, none) }
 }
 
-// Its end is eased, after the waypoint that's `held`.
-fn set_way_in(edit layout: Plan, position: Int, way: WayIn, held: Int) {
+// Its end is eased, after any waypoint that's `held`.
+fn set_way_in(edit layout: Plan, position: Int, way: WayIn, held: Int?) {
   layout.buses[position].way_in = way
   layout.buses[position].way_in = eased(layout, position, held: held)
 }

@@ -28,18 +28,19 @@ data Harm { is_refused: Bool, buses: Int, warnings: Int }
 Harm is Ordered
 
 // The way in with the nearest ending that does no more harm than its own, or else the least. It's
-// as it was if there's no room. The waypoints up to number `held` aren't touched.
-pub fn eased(layout: Plan, position: Int, held: Int = 0) -> WayIn {
+// as it was if there's no room. If she's adjusting it, the waypoints up to the one that's `held`
+// aren't touched, and nor is an ending that's still good enough.
+pub fn eased(layout: Plan, position: Int, held: Int? = none) -> WayIn {
   parked = layout.buses[position]
   (build, bay, way) = (parked.build, parked.pose(), parked.way_in)
   if not way.ends_in_bay or way.waypoints.is_empty() { return way }
   track = track_in(parked)
   poses = Route.as_far_as_possible(build, drive(parked, track)).poses
-  if stops_within(parked, 2.0 * most_skew) { return way }
+  if stops_within(parked, if held is none { 2.0 * most_skew } else { bay_tolerance }) { return way }
 
   steps = steps_of(way.waypoints, track)
   reach = (reach_in_turns * build.turn_radius / step_length).to_int_clamped(0, track.size)
-  first = max(track.size - reach, steps[held] + 1)
+  first = max(track.size - reach, steps[held else 0] + 1)
   if first >= poses.size { return way }
 
   site = Ground(layout.shapes)

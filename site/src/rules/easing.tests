@@ -3,6 +3,7 @@ import ./ground { rectangle }
 import ./lots { pavement, school }
 import ./review { Review }
 import ./trip { Trip }
+import ./examples
 
 fn points(pairs: [(F64, F64)]) -> List<Point> { pairs.map(((x, y)) => Point(x, y)) }
 
@@ -122,4 +123,11 @@ test "a way in that's bent is eased again, and the point that's held stays under
   bent = drag.move_to(to)
   expect way_of(bent).refusal is none and bent.buses[0].way_in.waypoints[0] == Point(20.0, 30.0)
   expect drag.held is some(:way_in_point(0, index)) and bent.buses[0].way_in.waypoints[index] == to
+}
+
+test "bending a way in far from its bay leaves the rest of it alone" {
+  layout = examples.Example.crowded_loop.plan()
+  before = layout.buses[1].way_in.waypoints
+  var drag = Drag(Handle { grip: :part(:way_in_point(1, 0)), at: before[0] }, layout, before[0])
+  expect drag.move_to(before[0] - Point(2.0, 0.0)).buses[1].way_in.waypoints[1..] == before[1..]
 }
