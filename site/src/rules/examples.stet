@@ -57,7 +57,7 @@ fn crowded_loop() -> Plan {
 }
 
 // Each bus comes in along the lane that it parks in. 34 and 63 stop so soon after a corner that
-// they only get square by running a front wheel over the curb.
+// they run a front wheel over the curb to get square.
 fn way_into_loop(name: Str) -> List<(F64, F64)> {
   east_curb: List<(F64, F64)> = [
     (334.0, 164.0), (334.0, 85.0), (334.0, 60.0), (326.8, 33.0), (307.0, 13.2),

@@ -5,12 +5,14 @@ import ./geometry { Point, shortest_turn }
 import ./ground { Corner, Shape, Surface, on_site }
 import ./lots { pavement }
 import ./path
-import ./plan { Bus, Plan }
+import ./plan { Bus, Plan, WayIn }
 import ./review { Review }
 import ./sweep
 import ./timetable { Timetable }
 import ./trip { Trip }
 import ../words
+import ./approach
+import ./easing
 
 // How far the model and the review may differ, in feet. The model moves in small jumps, and the
 // review's sweep is a little too large in a turn.
@@ -56,8 +58,8 @@ fn gap_between(one: Body, other: Body) -> F64 {
 }
 
 // The front axle is towed along the track, and the rear one is dragged straight toward it.
-fn towed(parked: Bus, track: [Point]) -> List<Body> {
-  var rear = (parked.at.x, parked.at.y)
+fn towed(parked: Bus, track: [Point], from: Point? = none) -> List<Body> {
+  var rear = ((from else parked.at).x, (from else parked.at).y)
   var bodies = List<Body>()
   for i in 1..track.size {
     for n in 0..=200 {
@@ -378,4 +380,161 @@ test "a path is refused just when it passes a building closer than the clearance
   refusal = trip_with(:building, building, layout).refusal
   if gap <= layout.clearance - too_near { expect refusal is not none }
   if gap >= layout.clearance + too_far { expect refusal is none }
+}
+
+// A bus that comes in starts with its rear axle straight behind the line's first step.
+fn towed_in(arriving: Bus, track: [Point]) -> List<Body> {
+  back = (track[0] - track[1]) / (track[0].x - track[1].x).hypot(track[0].y - track[1].y)
+  towed(arriving, track, from: track[0] + back * arriving.build.wheelbase)
+}
+
+// Each bus is dragged in from an entrance of its own, behind it and `aside` to the right.
+fn with_ways_in(take layout: Plan, asides: [i8]) -> Plan {
+  for i, aside in asides {
+    parked = copy layout.buses[i]
+    start =
+      parked.pose().ahead(-90.0) + Point.toward(parked.heading).to_right() * (F64(aside) / 2.0)
+    layout.entrances.push(on_site(start))
+    layout.buses[i].way_in = approach.fit(parked, [start, parked.middle()])
+    layout.buses[i].way_in = easing.eased(layout, i)
+  }
+
+  layout
+}
+
+// Whether a bus that's `parked` would shut out the one that drives to `bay`. It's none if that's
+// too close to call.
+fn shuts_out(layout: Plan, parked: Body, drive: [Body], bay: Body) -> Bool? {
+  entrances = layout.entrances.filter(it => (it.x - drive[0].x).hypot(it.y - drive[0].y) <= 20.0)
+  if entrances.any(it => parked.distance_to(it) < 20.0 - 1e-6) { return true }
+
+  gaps = drive.map(it => gap_between(it, parked))
+  (least, last) = (gaps.min() else panic("no drive"), gaps[gaps.size - 1])
+  if least == 0.0 or gap_between(bay, parked) == 0.0 { return true }
+  if least >= layout.clearance + too_far and gap_between(bay, parked) > too_near { return false }
+  if not parked.has_behind(bay) {
+    return if least <= layout.clearance - too_near { true } else { none }
+  }
+
+  if least <= min(last, layout.clearance) - too_near { return true }
+
+  // It closes in all through its last step, and was never as near before that.
+  is_closing =
+    gaps[gaps.size - 2] > last + 0.05 and gaps[..gaps.size - 10].all(it => it > last + too_far)
+  if is_closing and min(last, gap_between(bay, parked)) > too_near { false } else { none }
+}
+
+fn expect_arrivals_as_modeled(layout: Plan) {
+  found = Review.of_arrivals(layout)
+  expect found.trips.all(it => it.refusal is none)
+  bays = layout.buses.map(it => body_of(it, it.pose()))
+  for arriving, trip in found.trips {
+    drive = towed_in(layout.buses[arriving], trip.track)
+    for other, parked in bays {
+      if other != arriving and shuts_out(layout, parked, drive, bays[arriving]) is some(waits) {
+        expect found.blockers[other].has(arriving) == waits
+      }
+    }
+  }
+
+  var turns = List<Int>()
+  for _ in bays {
+    can_come =
+      found.positions().filter(i => not turns.has(i) and found.blockers[i].all(it => turns.has(it)))
+    turns.push(can_come.min_by(i => layout.buses[i].bay[..]) else break)
+  }
+
+  if turns.size < bays.size {
+    expect found.verdict is :circles(_)
+  } else {
+    expect found.verdict == :order(turns)
+  }
+}
+
+test "a bus waits outside for just those that it would shut out, and the earliest letter goes first" (
+  sketches: [Sketch; 4],
+  asides: [i8; 4],
+  tenths: u8,
+) {
+  layout = with_ways_in(field(sketches, tenths), asides)
+  expect_arrivals_as_modeled(Plan { ..layout, buses: layout.buses.reversed() })
+}
+
+test "so it does where one bay is close behind another" (
+  sketch: Sketch,
+  follower: Follower,
+  asides: [i8; 2],
+  tenths: u8,
+) {
+  expect_arrivals_as_modeled(with_ways_in(close_pair(sketch, follower, tenths), asides))
+}
+
+test "a bus may stop with its side by another's rear corner, on the inside of its turn" {
+  sketch = Sketch { model: :conventional, x: 0, y: 0, degrees: 0, aside: 0 }
+  follower = Follower { model: :transit, back: 134, aside: 93, degrees: 96 }
+  layout = with_ways_in(close_pair(sketch, follower, 1), [0, -3])
+  expect Review.of_arrivals(layout).blockers[0] == []
+  expect_arrivals_as_modeled(layout)
+}
+
+test "a way in is refused just when a corner stops more than 6 in from its own" (
+  sketch: Sketch,
+  end: (i8, i8),
+) {
+  var layout = field([sketch], 10)
+  parked = copy layout.buses[0]
+  start = on_site(
+    parked.pose().ahead(-80.0)
+      + Point.toward(parked.heading).to_right() * (F64(sketch.aside) / 64.0)
+  )
+  stop = parked.build.front_axle(parked.pose()) + Point(F64(end.0), F64(end.1)) / 250.0
+  layout.entrances = [start]
+  layout.buses[0].way_in = WayIn { waypoints: [start, on_site(stop)] }
+  trip = Review.of_arrivals(layout).trips[0]
+  body = towed_in(parked, trip.track).last() else panic("no drive")
+  var worst = 0.0
+  for i, (x, y) in body_of(parked, parked.pose()).corners() {
+    worst = max(worst, (body.corners()[i].0 - x).hypot(body.corners()[i].1 - y))
+  }
+
+  if (worst - 0.5).abs() > 0.001 {
+    expect trip.refusal == if worst > 0.5 { :misses_bay } else { none }
+  }
+}
+
+test "a rehearsal of the arrival keeps the clearance, except where a bus pulls up behind another" (
+  sketches: [Sketch; 4],
+  asides: [i8; 4],
+  tenths: u8,
+) {
+  layout = with_ways_in(field(sketches, tenths), asides)
+  found = Review.of_arrivals(layout)
+  :order(turns) = found.verdict else return
+  times = Timetable.of(found, turns, layout.clearance)
+  for half in 0..=times.steps * 2 {
+    var earlier = List<(Body, Bool)>()
+    for i in turns {
+      (vehicle, poses) = (layout.buses[i], found.trips[i].route.poses)
+      place = times.whereabouts(i, poses, F64(half) / 2.0)
+      (bay, stop) = (body_of(vehicle, vehicle.pose()), body_of(vehicle, poses[poses.size - 1]))
+      body = match place {
+        :parked => stop
+        :driving(pose) => body_of(vehicle, pose)
+        :gone => continue
+      }
+
+      for (other, is_parked) in earlier {
+        is_behind = is_parked and other.has_behind(bay)
+        allowed = if is_behind {
+          min(gap_between(stop, other), layout.clearance)
+        } else {
+          layout.clearance
+        }
+
+        expect gap_between(body, other) > allowed - too_near
+      }
+
+      earlier.push((if place == :parked { bay } else { body }, place == :parked))
+    }
+  }
 }

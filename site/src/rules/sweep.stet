@@ -173,7 +173,9 @@ pub spec fn closes_gap(swept: Sweep, obstacle: Outline, gap: F64) -> Bool {
   }
 }
 
-// The same for something that's `gap` ahead of where the bus stops.
+// The same for something that's `gap` ahead of where the bus stops. On the inside of a turn, even
+// the last step's straight edge is a hair outside the body, so that's allowed a sixteenth of an
+// inch.
 pub fn Sweep.comes_nearer_ahead(self, obstacle: Outline, gap: F64) -> Bool {
   claim if result {
     closes_gap_ahead(self, obstacle, gap)
@@ -181,7 +183,7 @@ pub fn Sweep.comes_nearer_ahead(self, obstacle: Outline, gap: F64) -> Bool {
     keeps_gap_ahead(self, obstacle, gap)
   }
 
-  @last_step.comes_within(obstacle, gap)
+  @last_step.comes_within(obstacle, gap - 0.005)
     or @before_last_step().any(it => it.comes_within(obstacle, gap))
 }
 
@@ -189,15 +191,27 @@ fn Sweep.before_last_step(self) -> [Outline] { @patches[..max(@patches.size, 1) 
 
 pub spec fn keeps_gap_ahead(swept: Sweep, obstacle: Outline, gap: F64) -> Bool {
   every step in 0..swept.patches.size {
-    covered = if step == swept.patches.size - 1 { swept.last_step } else { swept.patches[step] }
-    if can_measure(covered, obstacle, gap) { keep_clear(covered, obstacle, gap) }
+    is_last = step == swept.patches.size - 1
+    (covered, margin) = if is_last {
+      (swept.last_step, gap - 0.005)
+    } else {
+      (swept.patches[step], gap)
+    }
+
+    if can_measure(covered, obstacle, margin) { keep_clear(covered, obstacle, margin) }
   }
 }
 
 pub spec fn closes_gap_ahead(swept: Sweep, obstacle: Outline, gap: F64) -> Bool {
   any step in 0..max(swept.patches.size, 1) {
-    covered = if step >= swept.patches.size - 1 { swept.last_step } else { swept.patches[step] }
-    if can_measure(covered, obstacle, gap) { come_close(covered, obstacle, gap) }
+    is_last = step >= swept.patches.size - 1
+    (covered, margin) = if is_last {
+      (swept.last_step, gap - 0.005)
+    } else {
+      (swept.patches[step], gap)
+    }
+
+    if can_measure(covered, obstacle, margin) { come_close(covered, obstacle, margin) }
   }
 }
 
