@@ -6,7 +6,7 @@ import ./geometry { Point, Segment, length_along }
 import ./ground { Corner, Spot, on_site }
 import ./parts { Part }
 import ./path { nearest_step }
-import ./plan { Bus, Leg, Plan, WayIn, have_same_letters }
+import ./plan { Bus, Leg, Plan, WayIn, have_same_departures, have_same_letters }
 import ./way_in { track_in }
 
 // A sketch stops growing at this many feet, since it's fitted again at each move of the pointer.
@@ -143,6 +143,11 @@ pub fn Drag.new(handle: Handle, take before: Plan, pointer: Point) -> Drag {
 // The plan as it would be if the drag ended here.
 pub fn Drag.move_to(edit self, pointer: Point) -> Plan {
   claim have_same_letters(result, @before)
+  claim if @handle.grip is :lead_in(_)
+      | :new_way_in_point(_, _)
+      | :part(:way_in_point(_, _) | :entrance(_)) {
+    have_same_departures(result, @before)
+  }
 
   if length_along(@trail) < longest_sketch { @trail.push(on_site(pointer)) }
   var layout = copy @before

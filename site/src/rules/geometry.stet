@@ -205,7 +205,8 @@ pub fn Outline.new(take corners: List<Point>) -> Outline {
   claim identical(result.corners, corners)
 
   count = corners.size
-  edges = List.filled_by(count, i => Segment { from: corners[i], to: corners[(i + 1) % count] })
+  var edges = List<Segment>()
+  for i, from in corners { edges.push(Segment { from, to: corners[(i + 1) % count] }) }
   bounds = Bounds.around(corners)
   Outline { corners, edges, bounds }
 }

@@ -1,7 +1,7 @@
 // The parts of a plan that can be pointed at, moved and removed.
 import ./geometry { Point }
 import ./ground { Ground, Spot, on_site }
-import ./plan { Leg, Plan, exit_radius, have_same_letters }
+import ./plan { Leg, Plan, exit_radius, have_same_departures, have_same_letters }
 
 // Each is known by its position in the plan.
 pub type Part =
@@ -63,6 +63,7 @@ pub fn Part.is_in(self, layout: Plan) -> Bool {
 // A bus's waypoints stay where they are, so that its paths still reach the exit and the entrance.
 pub fn Part.move(self, edit layout: Plan, offset: Point) {
   claim have_same_letters(layout, old layout)
+  claim if self is :way_in_point(_, _) | :entrance(_) { have_same_departures(layout, old layout) }
 
   match self {
     :bus(position) => shift(edit layout.buses[position].at, offset)
@@ -97,6 +98,8 @@ pub fn Part.remove(self, edit layout: Plan) {
   claim every parked in layout.buses {
     any was in (old layout).buses { was.name == parked.name and was.bay == parked.bay }
   }
+
+  claim if self is :way_in_point(_, _) | :entrance(_) { have_same_departures(layout, old layout) }
 
   match self {
     :bus(position) => _ = layout.buses.remove(position)

@@ -188,6 +188,17 @@ pub spec fn have_same_letters(one: Plan, other: Plan) -> Bool {
     and (every i, parked in one.buses { parked.bay == other.buses[i].bay })
 }
 
+// They differ only in their entrances and ways in.
+pub spec fn have_same_departures(one: Plan, other: Plan) -> Bool {
+  identical(one.shapes, other.shapes)
+    and identical(one.exits, other.exits)
+    and identical(one.clearance, other.clearance)
+    and one.buses.size == other.buses.size
+    and (every i, parked in one.buses {
+      identical(parked, Bus { ..other.buses[i], way_in: parked.way_in })
+    })
+}
+
 pub fn Plan.bounds(self) -> Bounds {
   var points: List<Point> = [@mark]
   for shape in @shapes { points.extend(shape.outline().corners) }

@@ -4,9 +4,10 @@ import ./blocks {
   does_block, exits_reached, is_in_way, keeps_away_from, leaves_exit_open, runs_into,
   stands_in_exit,
 }
+import ./geometry { Outline }
 import ./ground { Ground, Spot }
 import ./order
-import ./plan { Bus, Leg, Plan, is_earlier_bay }
+import ./plan { Bus, Leg, Plan, have_same_departures, is_earlier_bay }
 import ./sameness { are_same_points, are_same_shapes, is_same_bus, is_same_number }
 import ./shutting_out {
   bars_way_in, entrances_used, is_in_any, is_in_way_in, leaves_entrance_open, leaves_way_in_open,
@@ -191,6 +192,26 @@ pub fn Review.of(layout: Plan, earlier: Review? = none) -> Review {
   Review { layout, leg: :departure, trips, blockers, verdict }
 }
 
+// Whatever the entrances and the ways in are, each departure path is judged the same, and so is
+// each wait. Review.of is proved to have just these trips and waits.
+pub proof fn arrivals_change_no_departure(
+  layout: Plan,
+  other: Plan,
+  leaving: Int,
+  parked: Int,
+  trip: Trip,
+) {
+  require have_same_departures(layout, other)
+  require 0 <= leaving < layout.buses.size and 0 <= parked < layout.buses.size
+  claim identical(
+    trip_of(layout.buses[leaving], Ground(layout.shapes), layout.exits, layout.clearance),
+    trip_of(other.buses[leaving], Ground(other.shapes), other.exits, other.clearance),
+  )
+
+  claim is_held_up(layout, layout.buses[leaving], trip, layout.buses[parked])
+    == is_held_up(other, other.buses[leaving], trip, other.buses[parked])
+}
+
 // Once it's in, `parked` would be in the way of the bus that's `arriving`, or in its entrance.
 spec fn would_shut_out(layout: Plan, parked: Bus, arriving: Bus, trip: Trip) -> Bool {
   opaque
@@ -248,7 +269,21 @@ pub fn Review.of_arrivals(layout: Plan, earlier: Review? = none) -> Review {
     }
   }
 
-  // Nor is a driver sent too near a bus that's already parked, or to an entrance that one is in.
+  // No bus comes after one that would shut it out.
+  claim if result.verdict is :order(turns) {
+    every turn, arriving in turns {
+      every sooner in 0..turn {
+        not would_shut_out(
+          layout,
+          layout.buses[turns[sooner]],
+          layout.buses[arriving],
+          result.trips[arriving],
+        )
+      }
+    }
+  }
+
+  // So no driver is sent too near a bus that's already parked, or to an entrance that one is in.
   claim if result.verdict is :order(turns) {
     every turn, arriving in turns {
       every sooner in 0..turn {
@@ -317,24 +352,51 @@ fn waits_outside(layout: Plan, trips: [Trip]) -> List<List<Int>> {
 
   bays = layout.buses.map(it => it.outline())
   used = trips.map(it => entrances_used(it, layout.entrances))
-  List.filled_by(trips.size, outside => {
-    var found = List<Int>()
-    for other, trip in trips {
-      if trip.refusal is none
-          and other != outside
-          and (is_in_way_in(
-            layout.buses[outside],
-            bays[outside],
-            bays[other],
-            trip,
-            layout.clearance,
-          ) or is_in_any(bays[outside], used[other])) {
-        found.push(other)
-      }
+  List.filled_by(trips.size, outside => shut_out_by(outside, layout, trips, bays, used))
+}
+
+// `bays` and `used` have each bus's outline and entrances, which are worked out just once.
+fn shut_out_by(
+  outside: Int,
+  layout: Plan,
+  trips: [Trip],
+  bays: [Outline],
+  used: [List<Spot>],
+) -> List<Int> {
+  proved require 0 <= outside < trips.size and trips.size == layout.buses.size
+  proved require bays.size == trips.size and used.size == trips.size
+  proved require every i, bay in bays { identical(bay, layout.buses[i].outline()) }
+  proved require every i, trip in trips {
+    identical(used[i], entrances_used(trip, layout.entrances))
+  }
+
+  claim every other in result { 0 <= other < trips.size }
+  claim every other, trip in trips {
+    result.has(other)
+      == (trip.refusal is none
+        and other != outside
+        and would_shut_out(layout, layout.buses[outside], layout.buses[other], trip))
+  }
+
+  var found = List<Int>()
+  for other, trip in trips {
+    invariant every it in found { 0 <= it < other }
+    invariant every done in 0..other {
+      found.has(done)
+        == (trips[done].refusal is none
+          and done != outside
+          and would_shut_out(layout, layout.buses[outside], layout.buses[done], trips[done]))
     }
 
-    found
-  })
+    if trip.refusal is none
+        and other != outside
+        and (is_in_way_in(layout.buses[outside], bays[outside], bays[other], trip, layout.clearance)
+          or is_in_any(bays[outside], used[other])) {
+      found.push(other)
+    }
+  }
+
+  found
 }
 
 fn Review.has_trip_for(self, layout: Plan, leg: Leg, position: Int) -> Bool {

@@ -12,10 +12,24 @@ import ./trip { Refusal, Trip, first_astray, goes_astray, is_astray, is_drivable
 // A corner may stop 6 in from its place. The last digit is for rounding.
 pub const bay_tolerance = 0.500001
 
+// It goes from the first waypoint through the rest, and then to the bay if it's meant to.
+spec fn is_track_in(parked: Bus, track: [Point]) -> Bool {
+  opaque
+
+  axle = Point {
+    x: parked.at.x + parked.heading.cos() * parked.build.wheelbase,
+    y: parked.at.y + parked.heading.sin() * parked.build.wheelbase,
+  }
+
+  drawn: [Point] = parked.way_in.waypoints
+  line = if parked.way_in.ends_in_bay or drawn.is_empty() { drawn + [axle] } else { drawn }
+  is_track_from(line[0], line[1..], track)
+}
+
 // The track comes from the bus's line, the poses from the track, and the sweep from the poses.
 pub spec fn is_traced_in(parked: Bus, trip: Trip) -> Bool {
-  (build, poses, line) = (parked.build, trip.route.poses, parked.line_in())
-  is_track_from(line[0], line[1..], trip.track)
+  (build, poses) = (parked.build, trip.route.poses)
+  is_track_in(parked, trip.track)
     and identical(trip.route.build, build)
     and 1 <= poses.size <= trip.track.size
     and (every i, pose in poses { has_front_axle_at(build, pose, trip.track[i]) })
@@ -125,6 +139,8 @@ pub fn way_in_of(parked: Bus, site: Ground, entrances: [Spot], clearance: F64) -
 }
 
 pub fn track_in(parked: Bus) -> List<Point> {
+  claim result.size > 0 and is_track_in(parked, result)
+
   line = parked.line_in()
   path.track_from(line[0], line[1..])
 }
