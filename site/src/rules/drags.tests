@@ -1,4 +1,4 @@
-import ./lots { lot, straight }
+import ./lots { lot, school, straight }
 
 test "a dragged waypoint pulls its neighbors along, but not the path's end" {
   var layout = lot([straight("1", 60.0, 30.0, 280.0)])
@@ -24,4 +24,26 @@ test "a path that's grabbed between two waypoints gets a new one between them" {
   var drag = Drag(handle, layout, handle.at)
   bent = drag.move_to(Point(160.0, 40.0)).buses[0].waypoints
   expect bent.map(it => it.y.round()) == [30.0, 40.0, 30.0, 30.0]
+}
+
+// Each pull takes one of the bus's handles, or else its white line, and drags it to two places.
+test "however a way in is dragged about, nothing else changes" (pulls: [(u8, [(u8, i8); 2]); 4]) {
+  before = school([(200.0, 30.0), (100.0, 10.0)])
+  var layout = copy before
+  for (pick, places) in pulls {
+    trail = places.map(((x, y)) => Point(F64(x), 30.0 + F64(y) / 4.0))
+    knobs = handles(layout, :arrival, :bus(0), 0.5).filter(it => it.grip is not :swivel(_))
+    handle = if pick % 3 == 0 {
+      handle_on_track(layout, 0, trail[0], leg: :arrival) else continue
+    } else {
+      knobs[Int(pick) % knobs.size]
+    }
+
+    var drag = Drag(handle, layout, handle.at)
+    for point in trail { layout = drag.move_to(point) }
+    expect drag.held is some(part) and part.is_in(layout)
+  }
+
+  layout.buses[0].way_in = copy before.buses[0].way_in
+  expect layout == before
 }
