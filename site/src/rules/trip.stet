@@ -7,6 +7,7 @@ import ./path { is_track_of }
 import ./plan { Bus, exit_radius }
 import ./route { Route, can_step, has_front_axle_at }
 import ./sweep { Hazard, Sweep, is_sweep_of, passes_clear, passes_close }
+import ./bus
 
 // `too_tight` has the place where the bus runs out of steering, and `leaves_driveway` has the
 // first where its front axle is off the driveway and away from the exits, or for a way in, the
@@ -33,6 +34,12 @@ pub data Trip {
 
 // The bus's body where its route ends.
 pub fn Trip.stop(self) -> Outline {
+  require @route.poses.size > 0
+  claim identical(
+    result.corners,
+    bus.corners_of(@route.build, @route.poses[@route.poses.size - 1], 0.0),
+  )
+
   Outline(@route.build.body(@route.poses[@route.poses.size - 1]))
 }
 
