@@ -1,6 +1,6 @@
 # School Bus Loop Fit
 
-A planner for a school's bus loop. It sweeps each bus's body along its way out, shows the rear wheels cutting in and the tail swinging over the sidewalk, works out who blocks whom, and prints the bay markings with a departure order.
+A planner for a school's bus loop. It sweeps each bus's body along its way out, shows the rear wheels cutting in and the tail swinging over the sidewalk, works out who blocks whom, and prints the bay markings with a departure order. With an entrance, it does the same for the way in, and prints an arrival order too.
 
 It's a web page with no server, written in Stet. Stet's pages are experimental, and this one has only been tried in Chromium.
 
@@ -17,7 +17,8 @@ It opens on fourteen buses in a loop built for eight. **New** has two more examp
 1. Draw the **Driveway**, lay **Sidewalk**, **Lawn** and **Building** over it, and mark an **Exit**. Click the plan's title to trace from an aerial photo.
 2. Place each **Bus**, and enter its length, wheelbase and tightest turn under Details.
 3. Drag a **Path** from each bus to an exit, or choose **Find a path**. Drag the white line to adjust it.
-4. **Run the dismissal** to watch it, and open the **Printout**.
+4. For arrivals, mark an **Entrance** and choose **Arrival**, above the lists. Drag a **Path** from the entrance to each bay, or choose a bus and drag the arrow in the entrance, or choose **Find a way in**.
+5. **Run the dismissal** or **Run the arrival** to watch it, and open the **Printout**.
 
 The plan is kept in the browser, and **Save** writes it to a file. Help lists the keys.
 
@@ -40,6 +41,16 @@ These are proved. The claims start at `Review.of`, in site/src/rules/review.stet
 - A trip that's reused during a drag is just the one that would be worked out afresh.
 - The rehearsal sends the buses in the order that it's given, at least 15 steps apart.
 
+So are these, whose claims start at `Review.of_arrivals`.
+
+- **Buses that arrive in the order given each reach their own bay.** Every step of every way in is forward, rolling and no tighter than the bus can turn, and each corner stops within 6 in of its place. The page checks these each time it reviews a way in, and the proof is that no order is given without them.
+- **None passes a bus that's already parked closer than the clearance,** unless its bay is wholly behind that bus, neither it nor its bay touches that bus, and it's never nearer than where it stops. None comes in by an entrance that a parked bus is less than 20 ft from.
+- **The arrival order lists each bus once, after all that it waits for, and each turn goes to the earliest letter that can come.** It's withheld only for a real circle or a way in that's missing or refused, and every bus that's in any circle is named.
+- **A bus waits outside only for an accepted way in** whose sweep it would be too near, whose entrance it would be in, or whose bay its own touches.
+- **An accepted way in starts within 20 ft of an entrance, facing along its first step, and keeps the clearance from every building.** After each step its white line is on the driveway or within 20 ft of an entrance. The line that's judged is the one that's saved, as for a departure, and it's refused only for a reason that's true.
+- **Entrances and ways in change no departure path's verdict, and no wait.** Dragging, moving or removing one changes no shape, exit, bay or departure path. That the departure order then stays the same is only tested, as is placing an entrance.
+- Find a way in only ever gives one that's accepted. That's checked on every call.
+
 ### Where the proofs stop
 
 - Distances are proved to a sixteenth of an inch, rounding included, for points within 10,000 ft of the site's middle. The site ends at 1,500 ft. That a bus's body stays in that range is only tested, since the prover can't bound a sine.
@@ -47,11 +58,12 @@ These are proved. The claims start at `Review.of`, in site/src/rules/review.stet
 - Which way the bus faces after each step is checked not to make the rear wheels slide. That the page finds that heading, and so doesn't refuse a good path, is only tested.
 - A patch has straight edges, and is grown a little to cover the body's arcs. That it covers the body all through the step, with up to about an inch to spare for an ordinary bus, is only tested.
 - For a bus that's parked close behind, the first step's patch isn't grown, or any turn would seem to back toward it. So the tail's arc may pass about an eighth of an inch nearer than is measured in that step, for an ordinary bus, and about 2 in for the longest tail that can be entered.
+- For a bus that pulls up close behind another, the last step's patch isn't grown either, and may be a sixteenth of an inch nearer than where the bus stops.
 - Which surface is on top at a point, and so what counts as driveway, is only tested. So is the place that's marked where a path leaves it.
 - A building with no rounded corners is proved to be as it was drawn. Rounding a corner is only tested.
 - A claim says nothing about a call that panics or never ends.
 
-The rest is only tested: which reason is given when there are several, the sidewalk and curb warnings, fitting a path to a drag, that Find a path finds one, that moving buses keep apart in the rehearsal, the printed measurements, saving, and everything that's drawn. The tests compare with answers worked out by hand, such as the off-tracking and tractrix formulas. rules/model.tests compares generated plans with a plain model that moves and measures the buses in its own way.
+The rest is only tested: which reason is given when there are several, the sidewalk and curb warnings, fitting a path to a drag, easing a way in, that a path or a way in is found, where the labels go, that moving buses keep apart in the rehearsal, the printed measurements, saving, and everything that's drawn. The tests compare with answers worked out by hand, such as the off-tracking and tractrix formulas. rules/model.tests compares generated plans with a plain model that moves and measures the buses in its own way.
 
 ## The rules in detail
 
@@ -71,24 +83,26 @@ The rest is only tested: which reason is given when there are several, the sidew
 
 ### Arrivals
 
-- Entrances are placed, moved and removed like exits, and may overlap them. A plan without one has no arrivals, on the page or the printout, though it keeps any ways in. Nothing about an entrance or a way in changes a departure.
+- Entrances are placed, moved and removed like exits, and may overlap them. There, the pointer takes the one that's selected, or else the entrance while the page shows the arrival. A plan without one has no arrivals, on the page or the printout, though it keeps any ways in. Nothing about an entrance or a way in changes a departure.
 - A way in is the white line of a bus that starts out facing along it, and only goes forward. It's refused for the first of these that applies: it turns too tight, it hits a building, it starts more than 20 ft from every entrance, it's off the driveway more than 20 ft from every entrance, it passes a building closer than the clearance, or a corner of the bus stops more than 6 in from that corner of its bay. A refused way in stays on the map.
-- The end of a line that's dragged to a bay is eased, so that the bus stops square, where there's room.
-- A way in has the same warnings as a path, but not for a wheel that hasn't reached the driveway yet.
+- With the Path tool, a way in goes to the bus that it's let go on, and to none if it's let go elsewhere. From the arrow in an entrance it goes to the chosen bus, and stays on the map if it stops short. Let go anywhere on the bay, or within 3 ft of it, and the line ends at the front axle. That end then moves with the bay, and the other points stay.
+- The end of a dragged line is eased so that the bus stops square, where there's room. Easing changes it as little as it can, at most six tightest turns back from the bay, and looks for an ending that adds no wait or warning. It can miss one that exists. Dragging the white line eases it again if the bus would no longer stop in its bay. Moving the bay, nudging a point or removing one doesn't.
+- A way in has the same warnings as a path, but not for a wheel that hasn't reached the driveway yet. A curb between the wheels counts once every wheel that will reach the driveway has done so.
 - A bus that's in counts as parked exactly in its bay. It waits outside for another if, parked, it would be closer than the clearance to the sweep of that one's accepted way in, or less than 20 ft from an entrance that this way in starts within 20 ft of. Where the entrance is the only reason, the page says so.
-- A bus whose bay is wholly behind another's rear bumper may pull up closer than the clearance, if it's never nearer than where it stops. Buses or bays that touch block each other.
+- A bus whose bay is wholly behind another's rear bumper may pull up closer than the clearance, if it's never nearer than where it stops. Bays that touch block each other, even if a bus stops short, and a bus that would touch a parked one is shut out by it.
 - The arrival order lists each bus once, after all that it waits for, and each turn goes to the earliest bay letter that can come. There's none while a bus lacks an accepted way in, or if buses wait in a circle. Every bus that's in a circle is named.
+- Find a way in goes round parked buses, and uses an entrance that none would be parked in, where it can. If there's no other way, it lets a wheel run up to 2.5 ft over a curb near the bay, with a warning. It can miss a way that exists, and then leaves the old one.
 - The page says when the buses can't all get in, whether it's showing the arrival or the departure. The printout has the arrival order, or why there's none.
 
 ## Limits
 
-- Drawing needs a pointer. A keyboard can choose a bus from the list, measure, move, turn or remove it, find it a path, zoom, rehearse and print. It can't draw a shape or a path, place a bus or an exit, pan, or select anything but a bus.
+- Drawing needs a pointer. A keyboard can choose a bus from the list, measure, move, turn or remove it, find it a path or a way in, zoom, rehearse and print. It can't draw a shape or a path, place a bus, an entrance or an exit, pan, or select anything but a bus.
 - The aerial photo isn't saved. After a reload it has to be chosen and lined up again.
 - Undo goes back 200 steps, and a held key is one. It starts over after a reload, or a change in another tab. Escape or another tool drops a half-drawn shape, and Undo doesn't bring that back.
 - A file can have up to 1,000 buses and 200,000 ft of path, counting the ways in. There's no limit on its shapes.
 
 ## The code
 
-Under site/src, rules/ has no state or views, state/ has what the page remembers, and map/, panel/ and sheet/ draw it. In rules/, distance.stet and waiting.stet define the words that the claims use, blocks.stet says why one bus waits for another, and proofs/ has the lemmas about geometry.
+Under site/src, rules/ has no state or views, state/ has what the page remembers, and map/, panel/ and sheet/ draw it. In rules/, distance.stet and waiting.stet define the words that the claims use, blocks.stet says why one bus waits for another to leave, shutting_out.stet says why one waits outside, and proofs/ has the lemmas about geometry.
 
 It uses Stet's look, icons, uploads, data_table, gestures, undo, dialog, toasts, tabs, menus, tooltips and shortcuts. It leaves out zoomable, which is for a picture that has edges; sortable, since the order is worked out and not chosen; and panes, since the side panel has one useful width and goes under the map on a phone.
