@@ -10,12 +10,16 @@ It's a web page with no server, written in Stet. Stet's pages are experimental, 
     stet test --scripts # also prints a PDF and checks it, which needs Python
     stet release        # writes the site to site/dist
 
+## An open question
+
+**What should Leaves first do for a bus that's blocked?** The ticket puts a ticked bus at the front, and SPEC.md puts every bus after those that block it. Where they clash the page keeps SPEC.md's rule, or it would send a driver into a parked bus. The buses that a ticked one waits for move up with it, so ticking 52 on Maple Street gives 47, 85, 52, 21, 34 and so on. Leaving them in their places would keep the unticked buses in their usual order, but the long route would sit in line.
+
 ## Using it
 
 It opens on fourteen buses in a loop built for eight. **New** has two more examples and an empty field.
 
 1. Draw the **Driveway**, lay **Sidewalk**, **Lawn** and **Building** over it, and mark an **Exit**. Click the plan's title to trace from an aerial photo.
-2. Place each **Bus**, and enter its length, wheelbase and tightest turn under Details.
+2. Place each **Bus**, and enter its length, wheelbase and tightest turn under Details. Tick **Leaves first** there for a bus with a long route.
 3. Drag a **Path** from each bus to an exit, or choose **Find a path**. Drag the white line to adjust it.
 4. For arrivals, mark an **Entrance** and choose **Arrival**, above the lists. Drag a **Path** from the entrance to each bay, or choose a bus and drag the arrow in the entrance, or choose **Find a way in**.
 5. **Run the dismissal** or **Run the arrival** to watch it, and open the **Printout**.
@@ -81,6 +85,14 @@ The rest is only tested: which reason is given when there are several, the sidew
 - The order is for buses that leave one at a time. The rehearsal lets them overlap, at 5 mph and at least three seconds apart, so its total time is only a rough guide.
 - Find a path goes round parked buses, and to an exit that none is parked in, where it can. It can miss a way out that exists. It then leaves the path as it was.
 
+### Leaves first
+
+- Ticked buses go to the front of the departure order, by bay letter, with AA after Z. The others follow in the order that they'd have with nothing ticked.
+- A tick never sends a bus before one that blocks it. All that it waits for, directly or through others, move up to go before it, and no more. Among those too the ticked ones go as soon as they can, by letter, and the rest keep their usual order. So a ticked bus goes ahead of an earlier letter only if that one, or one that's earlier still, has to wait for it.
+- The departure list and the printed departure order say "Long route" beside each ticked bus, and not beside one that only moved up to let it out. The list says so even while there's no order.
+- A tick changes no bay, path, warning or wait, and nothing about arrivals, whose lists don't show it. It doesn't make an order where there's none.
+- A tick stays with its bus through any edit, and is saved with the plan. Ticking or unticking is one step of Undo. A new bus isn't ticked, nor is any in an example or an older plan.
+
 ### Arrivals
 
 - Entrances are placed, moved and removed like exits, and may overlap them. There, the pointer takes the one that's selected, or else the entrance while the page shows the arrival. A plan without one has no arrivals, on the page or the printout, though it keeps any ways in. Nothing about an entrance or a way in changes a departure.
@@ -96,7 +108,7 @@ The rest is only tested: which reason is given when there are several, the sidew
 
 ## Limits
 
-- Drawing needs a pointer. A keyboard can choose a bus from the list, measure, move, turn or remove it, find it a path or a way in, zoom, rehearse and print. It can't draw a shape or a path, place a bus, an entrance or an exit, pan, or select anything but a bus.
+- Drawing needs a pointer. A keyboard can choose a bus from the list, measure, tick, move, turn or remove it, find it a path or a way in, zoom, rehearse and print. It can't draw a shape or a path, place a bus, an entrance or an exit, pan, or select anything but a bus.
 - The aerial photo isn't saved. After a reload it has to be chosen and lined up again.
 - Undo goes back 200 steps, and a held key is one. It starts over after a reload, or a change in another tab. Escape or another tool drops a half-drawn shape, and Undo doesn't bring that back.
 - A file can have up to 1,000 buses and 200,000 ft of path, counting the ways in. There's no limit on its shapes.
