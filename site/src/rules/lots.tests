@@ -39,6 +39,12 @@ pub fn yard(take buses: List<Bus>) -> Plan {
   Plan { ..lot(buses), shapes, exits: [Point(280.0, 30.0)] }
 }
 
+// The same plan, with just these buses ticked to leave first.
+pub fn ticking(take layout: Plan, names: Str) -> Plan {
+  for edit parked in layout.buses { parked.leaves_first = names.words().list().has(parked.name) }
+  layout
+}
+
 // The bus comes in straight along its own y.
 pub fn coming_from(from_x: F64, parked: Bus) -> Bus {
   Bus {

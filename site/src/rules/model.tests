@@ -227,6 +227,35 @@ test "a rehearsal brings a bus no nearer to one that's still parked close behind
   expect_safe_rehearsal(close_pair(sketch, follower, tenths))
 }
 
+// Every order of `left` that sends no bus while one that blocks it is still parked.
+fn workable_orders(blockers: [List<Int>], left: [Int]) -> List<List<Int>> {
+  if left.is_empty() { return [[]] }
+  left.filter(i => not blockers[i].any(it => left.has(it))).flat_map(first => {
+    workable_orders(blockers, left.filter(it => it != first)).map(rest => [first] + rest)
+  })
+}
+
+test "ticked buses leave as early as any order allows, by letter, and the rehearsal is still safe" (
+  sketches: [Sketch; 4],
+  ticks: [Bool; 4],
+  tenths: u8,
+) {
+  var layout = field(sketches, tenths)
+  for i, letter in ["AA", "M", "Z", "K"] { layout.buses[i].bay = letter }
+  plain = Review.of(layout)
+  for i, is_ticked in ticks { layout.buses[i].leaves_first = is_ticked }
+  :order(usual) = plain.verdict else {
+    expect Review.of(layout).verdict == plain.verdict
+    return
+  }
+
+  wished = [3, 1, 2, 0].filter(it => ticks[it]) + usual.filter(it => not ticks[it])
+  best = workable_orders(plain.blockers, usual)
+    .min_by(turns => wished.map(it => turns.find(it) else panic("a bus has no turn")))
+  expect Review.of(layout).verdict == :order(best else panic("there's no order"))
+  expect_safe_rehearsal(layout)
+}
+
 fn body_of(vehicle: Bus, pose: bus.Pose) -> Body {
   axle = vehicle.build.front_axle(pose)
   Body { build: vehicle.build, x: axle.x, y: axle.y, heading: pose.heading }

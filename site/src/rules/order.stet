@@ -41,6 +41,24 @@ pub fn work_out_by(blockers: [List<Int>], ranking: [Int]) -> Outcome {
   conclude(blockers, send_by_rank(blockers, ranking))
 }
 
+// The workable order that's nearest to `wished`. Its first bus goes as soon as it can, then its
+// second, and so on, and each brings forward just those that it has to wait for.
+pub fn nearest_to(blockers: [List<Int>], wished: [Int]) -> List<Int> {
+  // The turns are given out from the last, each to the latest in `wished` that holds up nobody
+  // who's left. That's a ranked order, with time running backward.
+  send_by_rank(turned_round(blockers), wished.reversed()).reversed()
+}
+
+// For each bus, those that wait for it.
+fn turned_round(blockers: [List<Int>]) -> List<List<Int>> {
+  var held_up = List.filled(blockers.size, List<Int>())
+  for bus, waits_for in blockers {
+    for other in waits_for { held_up[other].push(bus) }
+  }
+
+  held_up
+}
+
 // `order` has as many buses as can go.
 fn conclude(blockers: [List<Int>], take order: List<Int>) -> Outcome {
   proved require names_only_buses(blockers) and has_no_repeats(order) and is_safe(blockers, order)

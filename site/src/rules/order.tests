@@ -48,3 +48,33 @@ test "by rank, a bus goes as soon as it's the first that can, and doesn't wait f
   expect work_out_by([[], [0], [1, 3], []], [2, 3, 1, 0]) == :order([3, 0, 1, 2])
   expect work_out_by([[1], [2], [3], [1], []], [4, 3, 2, 1, 0]) == :circles([[1, 2, 3]])
 }
+
+expect nearest_to([], []) == []
+
+// `bus` and all that it waits for, however indirectly.
+fn needed_by(blockers: [List<Int>], bus: Int) -> List<Int> {
+  [bus] + blockers[bus].flat_map(it => needed_by(blockers, it))
+}
+
+// The first that's wished for goes straight after those that it needs, and then the rest go.
+fn plainly_nearest(blockers: [List<Int>], wished: [Int]) -> List<Int> {
+  first = wished.first() else return []
+  needed = needed_by(blockers, first)
+  plainly_nearest(blockers, wished[1..].filter(it => needed.has(it)))
+    + [first]
+    + plainly_nearest(blockers, wished[1..].filter(it => not needed.has(it)))
+}
+
+test "each bus goes as soon as it can without delaying one that's wished to go before it" (
+  pairs: List<(OneOfSix, OneOfSix)>,
+  ranks: [u8; 6],
+) {
+  // A bus only waits for lower numbers, so there's no circle.
+  var blockers = List.filled(6, List<Int>())
+  for (bus, other) in pairs {
+    if other < bus and not blockers[bus].has(other) { blockers[bus].push(other) }
+  }
+
+  wished = List.filled_by(6, i => Int(i)).sorted_by(it => ranks[it])
+  expect nearest_to(blockers, wished) == plainly_nearest(blockers, wished)
+}

@@ -26,6 +26,7 @@ pub type Clearance = F64 where 0.1 <= it <= 5.0, "must be from 0.1 to 5 ft"
 pub data WayIn { waypoints: List<Spot> = [], ends_in_bay: Bool = false }
 
 // A bus in its bay. `at` is the middle of its rear axle, and `waypoints` are its departure path.
+// One that `leaves_first` has a long route, and has been ticked.
 pub data Bus {
   name: Name,
   bay: Letter,
@@ -34,6 +35,7 @@ pub data Bus {
   heading: Heading,
   waypoints: List<Spot> = [],
   way_in: WayIn = WayIn {},
+  leaves_first: Bool = false,
 }
 
 pub fn Bus.new(

@@ -185,11 +185,19 @@ pub fn Review.of(layout: Plan, earlier: Review? = none) -> Review {
   blockers = List.filled_by(trips.size, i => blockers_of(i, trips[i], layout))
   verdict: Verdict = match order.work_out(blockers) {
     :circles(named) => :circles(named)
-    :order(turns) if trips.all(trip => trip.refusal is none) => :order(turns)
+    :order(turns) if trips.all(trip => trip.refusal is none) =>
+      :order(long_routes_first(layout, blockers, turns))
     :order(_) => :unfinished
   }
 
   Review { layout, leg: :departure, trips, blockers, verdict }
+}
+
+// `usual` is the order with nothing ticked. A tick never sends a bus before one that blocks it.
+fn long_routes_first(layout: Plan, blockers: [List<Int>], usual: [Int]) -> List<Int> {
+  if not layout.buses.any(it => it.leaves_first) { return usual }
+  ticked = layout.by_bay().filter(it => layout.buses[it].leaves_first)
+  order.nearest_to(blockers, ticked + usual.filter(it => not layout.buses[it].leaves_first))
 }
 
 // Whatever the entrances and the ways in are, each departure path is judged the same, and so is

@@ -20,6 +20,7 @@ pub fn is_same_bus(one: Bus, other: Bus) -> Bool {
     and are_same_points(one.waypoints, other.waypoints)
     and are_same_points(one.way_in.waypoints, other.way_in.waypoints)
     and one.way_in.ends_in_bay == other.way_in.ends_in_bay
+    and one.leaves_first == other.leaves_first
 }
 
 pub fn are_same_shapes(these: [Shape], those: [Shape]) -> Bool {
