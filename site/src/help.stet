@@ -10,7 +10,9 @@ pub view Help(on.close) {
     </header>
     <ol>
       <li>"Draw the driveway, and lay sidewalks, lawns and buildings over it. Mark the exit."</li>
-      <li>"Place each bus in its bay, and enter its measurements under Details."</li>
+      <li>
+        "Place each bus in its bay, and enter its measurements under Details. Tick Leaves first there if it has a long route."
+      </li>
       <li>"Drag from each bus to the exit, or choose Find a path."</li>
       <li>
         "To plan the arrival too, mark an entrance and choose Arrival. With the Path tool, drag from the entrance to each bay, or choose Find a way in."

@@ -22,6 +22,13 @@ pub fn order(tab: BrowserTab) -> List<Text> {
   tab.texts(css("ol.departures strong"))
 }
 
+pub fn printed(tab: BrowserTab, part: Str) -> List<Text> {
+  tab.click("Printout")
+  found = tab.texts(css(".printout :is({part})"))
+  tab.click("Close")
+  found
+}
+
 pub fn click_at(tab: BrowserTab, x: F64, y: F64) {
   tab.point_at(css("#map"), x, y)
   tab.pointer_down()

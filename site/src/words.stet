@@ -1,6 +1,6 @@
 // The sentences and figures that the page and the printed sheet share.
 import ./rules/blocks { are_too_close }
-import ./rules/plan { Leg, Plan }
+import ./rules/plan { Bus, Leg, Plan }
 import ./rules/review { Review }
 import ./rules/sweep { Danger }
 import ./rules/trip { Refusal }
@@ -98,6 +98,11 @@ pub fn danger(kind: Danger) -> Text {
     :front_wheel_off => "A front wheel leaves the driveway"
     :curb_between_wheels => "A curb passes between the wheels"
   }
+}
+
+// It's said beside a ticked bus, but only of its departure.
+pub fn long_route(parked: Bus, leg: Leg) -> Text? {
+  if parked.leaves_first and leg == :departure { "Long route" } else { none }
 }
 
 pub fn status(layout: Plan, findings: Review, position: Int) -> Text {

@@ -1,5 +1,5 @@
-// A bus's number and measurements. Each entry takes effect at once, or is turned down with a
-// reason.
+// A bus's number and measurements, and whether it leaves first. Each entry takes effect at once, or
+// is turned down with a reason.
 import unicode
 import ../rules/bus { Build, Measurements, Model }
 import ../rules/plan { Name }
@@ -71,4 +71,15 @@ pub view BusForm(position: Int) {
   <small class="muted">
     "The tightest turn is the curb-to-curb radius, at the outer front wheel."
   </small>
+  <label>
+    <input
+      type="checkbox"
+      checked={parked.leaves_first}
+      on.change={document.change(it => it.buses[position].leaves_first = checked)}
+    />
+    "Leaves first"
+  </label>
+  if parked.leaves_first and not document.departures.blockers[position].is_empty() {
+    <small class="muted">"Any bus that blocks it still leaves before it."</small>
+  }
 }

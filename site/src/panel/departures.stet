@@ -33,6 +33,9 @@ view Departure(position: Int) {
       <span class="about">
         <span>
           <strong>"Bus {parked.name}"</strong> <small>" Bay {parked.bay}"</small>
+          if words.long_route(parked, findings.leg) is some(note) {
+            " " <span class="badge">{note}</span>
+          }
         </span>
         <span class="state">{words.status(layout, findings, position)}</span>
         <Warnings hazards={findings.trips[position].hazards}/>

@@ -68,10 +68,14 @@ data Turn { turn: Text, bus: Text, bay: Text, status: Text, warnings: Text }
 Turn is fields.Fields
 
 fn row_for(findings: Review, turn: Int, position: Int) -> Turn {
+  parked = document.layout.buses[position]
   Turn {
     turn: "{turn + 1}",
-    bus: document.layout.buses[position].name,
-    bay: document.layout.buses[position].bay,
+    bus: match words.long_route(parked, findings.leg) {
+      some(note) => "{parked.name} ({note})"
+      none => parked.name
+    },
+    bay: parked.bay,
     status: words.status(document.layout, findings, position),
     warnings: findings.trips[position].hazards.map(it => words.danger(it.danger)).join(". "),
   }

@@ -1,5 +1,5 @@
 import test_tabs { BrowserTab, css }
-import ../helpers { click_at, open_plan, saved, verdict }
+import ../helpers { click_at, open_plan, printed, saved, verdict }
 import ../rules/geometry { Point }
 import ../rules/plan { Bus }
 import ../rules/lots { coming_from, eastbound, lot, queue, standoff, straight }
@@ -189,13 +189,6 @@ test "an old plan loses nothing, and its letters go on past Z" {
   expect opened.buses[1] == Bus { ..eastbound("1", 50.0, 30.0), bay: "B", heading: 0.5 }
 }
 
-fn printed(tab: BrowserTab, part: Str) -> List<Text> {
-  tab.click("Printout")
-  found = tab.texts(css(".printout :is({part})"))
-  tab.click("Close")
-  found
-}
-
 test "Maple Street has an arrival order after a reload, Save and Open, and an old file has none" {
   set_time_limit(120s)
   maple = Example.crowded_loop.plan()
@@ -217,7 +210,7 @@ test "Maple Street has an arrival order after a reload, Save and Open, and an ol
 
   before = json.encode(bare)
     .replace(`"entrances":[],`, "")
-    .replace(`,"way_in":{"waypoints":[],"ends_in_bay":false}`, "")
+    .replace(`,"way_in":{"waypoints":[],"ends_in_bay":false},"leaves_first":false`, "")
   expect not before.contains("entrances") and not before.contains("way_in")
   tab.add_file("old.json", "application/json", before.bytes)
   tab.type(css("header input[type=file]"), "old.json")
