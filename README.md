@@ -31,7 +31,9 @@ The plan is kept in the browser, and **Save** writes it to a file. Help lists th
 These are proved. The claims start at `Review.of`, in site/src/rules/review.stet.
 
 - **No accepted path turns tighter than its bus can.** A drive is worked out in steps of about 1.5 ft. In each step of an accepted path, the bus goes forward, its rear wheels roll the way they point, and it turns no more than it would on its tightest circle. That circle puts the outer front wheel on the radius that was entered. The page checks this each time it reviews a path, and the proof is that nothing is accepted without passing.
-- **The departure order lists each bus once, after every bus that blocks it.** An order is given exactly when every bus has an accepted path and there's no circle.
+- **The departure order lists each bus once, after every bus that blocks it,** whatever is ticked. An order is given exactly when every bus has an accepted path and there's no circle.
+- **Ticked buses go first, by bay letter, and the others keep their usual order, as far as the waits allow.** A bus only goes before one that it should follow if that one, or a bus between them, waits for it. With nothing ticked, the order is the one that comes from the waits alone.
+- **A tick changes no path's or way in's verdict or warnings, and no wait.** That the arrival order then stays the same is only tested, as is that the tick box changes nothing else, and that a tick outlasts edits, Undo, a reload, Save and Open.
 - **If buses block one another in a circle, they are named and no order is given.** Every bus that's in any circle is named, and every circle that's named is real.
 - **The path that's judged is the one that was drawn.** It starts at the parked bus's front axle, passes within 1.4 ft of every waypoint and ends at the last, in steps of at most 2.5 ft. After each step the front axle is on it. The sweep has a patch for every step that's driven, made from the corners of the body that was entered.
 - **No bus is sent while its sweep comes within the clearance of one that's still parked,** unless that one is parked wholly behind it, without touching, and the sweep gets no nearer to it. That's measured between all the points of their edges, and neither has a corner inside the other.
@@ -115,6 +117,6 @@ The rest is only tested: which reason is given when there are several, the sidew
 
 ## The code
 
-Under site/src, rules/ has no state or views, state/ has what the page remembers, and map/, panel/ and sheet/ draw it. In rules/, distance.stet and waiting.stet define the words that the claims use, blocks.stet says why one bus waits for another to leave, shutting_out.stet says why one waits outside, and proofs/ has the lemmas about geometry.
+Under site/src, rules/ has no state or views, state/ has what the page remembers, and map/, panel/ and sheet/ draw it. In rules/, distance.stet and waiting.stet define the words that the claims use, blocks.stet says why one bus waits for another to leave, shutting_out.stet says why one waits outside, and proofs/ has the lemmas about geometry and about reversing an order.
 
 It uses Stet's look, icons, uploads, data_table, gestures, undo, dialog, toasts, tabs, menus, tooltips and shortcuts. It leaves out zoomable, which is for a picture that has edges; sortable, since the order is worked out and not chosen; and panes, since the side panel has one useful width and goes under the map on a phone.

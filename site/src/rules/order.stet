@@ -1,5 +1,6 @@
 // Turns "who blocks whom" into an order, or into the circles that rule one out. A bus is
 // its position in the plan, and `blockers[bus]` lists the buses that it has to wait for.
+import ./proofs/reversing
 import ./waiting {
   follows_ranking, has_no_repeats, is_chain, is_circle, is_in_no_circle, is_safe, is_workable,
   names_only_buses,
@@ -44,16 +45,53 @@ pub fn work_out_by(blockers: [List<Int>], ranking: [Int]) -> Outcome {
 // The workable order that's nearest to `wished`. Its first bus goes as soon as it can, then its
 // second, and so on, and each brings forward just those that it has to wait for.
 pub fn nearest_to(blockers: [List<Int>], wished: [Int]) -> List<Int> {
+  proved require names_only_buses(blockers)
+  proved require every circle: [Int] { not is_circle(blockers, circle) }
+  proved require every bus in wished { 0 <= bus < blockers.size }
+  proved require every bus in 0..blockers.size { wished.has(bus) }
+  claim is_workable(blockers, result) and waiting.keeps_to(blockers, wished, result)
+
   // The turns are given out from the last, each to the latest in `wished` that holds up nobody
   // who's left. That's a ranked order, with time running backward.
-  send_by_rank(turned_round(blockers), wished.reversed()).reversed()
+  held_up = turned_round(blockers)
+  backward = send_by_rank(held_up, wished.reversed())
+  prove every bus in 0..blockers.size { backward.has(bus) } by {
+    reversing.none_is_left(blockers, held_up, backward, bus)
+  }
+
+  proof reversing.works_in_reverse(blockers, held_up, wished, backward)
+  backward.reversed()
 }
 
 // For each bus, those that wait for it.
 fn turned_round(blockers: [List<Int>]) -> List<List<Int>> {
+  proved require names_only_buses(blockers)
+  claim reversing.is_turned_round(blockers, result)
+
   var held_up = List.filled(blockers.size, List<Int>())
   for bus, waits_for in blockers {
-    for other in waits_for { held_up[other].push(bus) }
+    invariant held_up.size == blockers.size and names_only_buses(held_up)
+    invariant every one in 0..blockers.size {
+      every other in 0..blockers.size {
+        held_up[other].has(one) == (one < bus and blockers[one].has(other))
+      }
+    }
+
+    for at, awaited in waits_for {
+      invariant held_up.size == blockers.size and names_only_buses(held_up)
+      invariant every one in 0..blockers.size {
+        every other in 0..blockers.size {
+          held_up[other].has(one)
+            == if one == bus {
+              waits_for[..at].has(other)
+            } else {
+              one < bus and blockers[one].has(other)
+            }
+        }
+      }
+
+      held_up[awaited].push(bus)
+    }
   }
 
   held_up

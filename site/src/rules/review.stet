@@ -88,6 +88,28 @@ spec fn is_held_up(layout: Plan, leaving: Bus, trip: Trip, parked: Bus) -> Bool 
   does_block(parked.outline(), leaving, trip, exits_reached(trip, layout.exits), layout.clearance)
 }
 
+// Ticked buses go first, by bay letter, and the others follow in their `usual` order.
+spec fn should_go_before(layout: Plan, usual: [Int], one: Int, other: Int) -> Bool {
+  (first, second) = (layout.buses[one], layout.buses[other])
+  if second.leaves_first {
+    first.leaves_first and not is_earlier_bay(second, first)
+  } else {
+    first.leaves_first or waiting.is_listed_before(usual, one, other)
+  }
+}
+
+// A bus only goes before one that it should follow if that one, or a bus between them, waits for
+// it. Just one workable order is like that.
+spec fn honors_ticks(layout: Plan, blockers: [List<Int>], usual: [Int], turns: [Int]) -> Bool {
+  (layout.buses.any(it => it.leaves_first) or turns == usual)
+    and (every later in 0..turns.size {
+      every sooner in 0..later {
+        should_go_before(layout, usual, turns[sooner], turns[later])
+          or waiting.is_needed_by(blockers, turns, sooner, later)
+      }
+    })
+}
+
 // A drag changes one bus at a time, so the other trips can come from an `earlier` review.
 pub fn Review.of(layout: Plan, earlier: Review? = none) -> Review {
   claim result.trips.size == layout.buses.size and result.blockers.size == layout.buses.size
@@ -111,6 +133,12 @@ pub fn Review.of(layout: Plan, earlier: Review? = none) -> Review {
 
   claim if result.verdict is :unfinished {
     any trip in result.trips { trip.refusal is not none }
+  }
+
+  // The usual order comes from the waits alone, so no tick has a say in it.
+  claim if result.verdict is :order(turns) {
+    order.work_out(result.blockers) is :order(usual)
+      and honors_ticks(layout, result.blockers, usual, turns)
   }
 
   // The harm: no driver is sent off without a path, or into a bus that's still parked.
@@ -195,6 +223,11 @@ pub fn Review.of(layout: Plan, earlier: Review? = none) -> Review {
 
 // `usual` is the order with nothing ticked. A tick never sends a bus before one that blocks it.
 fn long_routes_first(layout: Plan, blockers: [List<Int>], usual: [Int]) -> List<Int> {
+  proved require blockers.size == layout.buses.size and waiting.names_only_buses(blockers)
+  proved require is_workable(blockers, usual)
+  proved require every circle: [Int] { not is_circle(blockers, circle) }
+  claim is_workable(blockers, result) and honors_ticks(layout, blockers, usual, result)
+
   if not layout.buses.any(it => it.leaves_first) { return usual }
   ticked = layout.by_bay().filter(it => layout.buses[it].leaves_first)
   order.nearest_to(blockers, ticked + usual.filter(it => not layout.buses[it].leaves_first))
@@ -236,6 +269,33 @@ spec fn would_shut_out(layout: Plan, parked: Bus, arriving: Bus, trip: Trip) -> 
 
   is_in_way_in(parked, parked.outline(), arriving.outline(), trip, layout.clearance)
     or is_in_any(parked.outline(), entrances_used(trip, layout.entrances))
+}
+
+// Whichever buses are ticked, each path and each way in is judged the same, warnings and all, and
+// so is each wait. The arrival order follows from those and the letters.
+pub proof fn ticks_change_no_trip_or_wait(
+  layout: Plan,
+  moving: Bus,
+  parked: Bus,
+  ticks: (Bool, Bool),
+  trip: Trip,
+) {
+  spec site = Ground(layout.shapes)
+  spec moving_now = Bus { ..moving, leaves_first: ticks.0 }
+  spec parked_now = Bus { ..parked, leaves_first: ticks.1 }
+  claim identical(
+    trip_of(moving, site, layout.exits, layout.clearance),
+    trip_of(moving_now, site, layout.exits, layout.clearance),
+  )
+
+  claim identical(
+    way_in_of(moving, site, layout.entrances, layout.clearance),
+    way_in_of(moving_now, site, layout.entrances, layout.clearance),
+  )
+
+  claim is_held_up(layout, moving, trip, parked) == is_held_up(layout, moving_now, trip, parked_now)
+  claim would_shut_out(layout, parked, moving, trip)
+    == would_shut_out(layout, parked_now, moving_now, trip)
 }
 
 pub fn Review.of_arrivals(layout: Plan, earlier: Review? = none) -> Review {

@@ -44,6 +44,28 @@ pub spec fn follows_ranking(blockers: [List<Int>], ranking: [Int], order: [Int])
   }
 }
 
+pub spec fn is_listed_before(buses: [Int], one: Int, other: Int) -> Bool {
+  any later in 0..buses.size {
+    any sooner in 0..later { buses[sooner] == one and buses[later] == other }
+  }
+}
+
+// The bus whose turn is `sooner` can't be put off until after the turn that's `later`, since some
+// bus up to that one waits for it.
+pub spec fn is_needed_by(blockers: [List<Int>], order: [Int], sooner: Int, later: Int) -> Bool {
+  any turn in sooner + 1..later + 1 { blockers[order[turn]].has(order[sooner]) }
+}
+
+// Two buses only go the other way round from `wished` if they have to.
+pub spec fn keeps_to(blockers: [List<Int>], wished: [Int], order: [Int]) -> Bool {
+  every later in 0..order.size {
+    every sooner in 0..later {
+      is_listed_before(wished, order[sooner], order[later])
+        or is_needed_by(blockers, order, sooner, later)
+    }
+  }
+}
+
 // Each bus waits for the next.
 pub spec fn is_chain(blockers: [List<Int>], chain: [Int]) -> Bool {
   chain.size > 0
