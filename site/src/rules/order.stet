@@ -71,6 +71,8 @@ fn turned_round(blockers: [List<Int>]) -> List<List<Int>> {
   var held_up = List.filled(blockers.size, List<Int>())
   for bus, waits_for in blockers {
     invariant held_up.size == blockers.size and names_only_buses(held_up)
+
+    // It has just the waits of the buses before this one.
     invariant every one in 0..blockers.size {
       every other in 0..blockers.size {
         held_up[other].has(one) == (one < bus and blockers[one].has(other))

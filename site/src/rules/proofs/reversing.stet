@@ -1,7 +1,7 @@
 // Why an order can be worked out from its last turn to its first, with the waits turned round.
 import ../waiting {
-  can_go, circle_ahead, follows_ranking, is_circle, is_in_no_circle, is_listed_before, is_needed_by,
-  is_safe, is_stuck, is_workable, keeps_to, names_only_buses,
+  can_go, circle_ahead, follows_ranking, is_circle, is_listed_before, is_needed_by, is_safe,
+  is_stuck, is_workable, keeps_to, names_only_buses,
 }
 
 // `held_up[bus]` lists the buses that wait for `bus`.
@@ -29,7 +29,6 @@ pub proof fn none_is_left(blockers: [List<Int>], held_up: [List<Int>], gone: [In
 
     circle = circle_ahead(held_up, gone, [bus], others)
     circle_turns_round(blockers, held_up, circle)
-    prove not is_in_no_circle(blockers, circle.reversed()[0])
   }
 }
 
@@ -85,13 +84,7 @@ proof fn goes_after_its_blocker(
   claim backward.reversed()[..turn].has(other)
 
   last = backward.size - 1
-  prove 0 <= other < blockers.size
   prove held_up[other].has(backward[last - turn]) and backward.has(other)
-  if backward.find(other) is some(at) {
-    prove backward[..at].has(backward[last - turn])
-    prove at > last - turn
-    prove backward.reversed()[..turn][last - at] == other
-  }
 }
 
 // `other` waits for the bus whose turn is `sooner`, and goes no later than `later`.
@@ -107,13 +100,6 @@ proof fn is_needed_for(
   require 0 <= sooner < later < backward.size and held_up[backward.reversed()[sooner]].has(other)
   require not backward[..backward.size - 1 - later].has(other)
   claim is_needed_by(blockers, backward.reversed(), sooner, later)
-
-  (order, last) = (backward.reversed(), backward.size - 1)
-  prove backward[..last - sooner].has(other)
-  if backward[..last - sooner].find(other) is some(at) {
-    prove at >= last - later and order[last - at] == other
-    prove blockers[order[last - at]].has(order[sooner])
-  }
 }
 
 proof fn was_outranked(held_up: [List<Int>], wished: [Int], backward: [Int], turn: Int, bus: Int) {
@@ -121,13 +107,4 @@ proof fn was_outranked(held_up: [List<Int>], wished: [Int], backward: [Int], tur
   require 0 <= turn < backward.size and backward[turn] != bus
   require can_go(held_up, backward[..turn], bus)
   claim is_listed_before(wished, bus, backward[turn])
-
-  (ranking, last) = (wished.reversed(), wished.size - 1)
-  if wished.find(bus) is some(at) {
-    prove ranking[last - at] == bus
-    prove ranking[..last - at + 1].has(backward[turn])
-    if ranking[..last - at + 1].find(backward[turn]) is some(rank) {
-      prove at < last - rank and wished[last - rank] == backward[turn]
-    }
-  }
 }
