@@ -28,48 +28,60 @@ The plan is kept in the browser, and **Save** writes it to a file. Help lists th
 
 ## The rules
 
-These are proved. The claims start at `Review.of`, in site/src/rules/review.stet.
+These are proved, up to the limits under "Where the proofs stop". A path's *white line* is where the middle of the front axle goes. A drive is worked out in *steps* of about 1.5 ft, and its *sweep* is the ground that the body covers, as one *patch* for each step.
 
-- **No accepted path turns tighter than its bus can.** A drive is worked out in steps of about 1.5 ft. In each step of an accepted path, the bus goes forward, its rear wheels roll the way they point, and it turns no more than it would on its tightest circle. That circle puts the outer front wheel on the radius that was entered. The page checks this each time it reviews a path, and the proof is that nothing is accepted without passing.
+### Leaving
+
+The claims start at `Review.of`, in site/src/rules/review.stet.
+
+- **No accepted path turns tighter than its bus can.** In each step the bus goes forward, its rear wheels don't slide, and its outer front wheel turns no tighter than the radius that was entered. The page checks this each time it reviews a path, and the proof is that nothing is accepted without passing.
 - **The departure order lists each bus once, after every bus that blocks it,** whatever is ticked. An order is given exactly when every bus has an accepted path and there's no circle.
-- **Ticked buses go first, by bay letter, and the others keep their usual order, as far as the waits allow.** A bus only goes before one that it should follow if that one, or a bus between them, waits for it. With nothing ticked, the order is the one that comes from the waits alone.
-- **A tick changes no path's or way in's verdict or warnings, and no wait.** That the arrival order then stays the same is only tested, as is that the tick box changes nothing else, and that a tick outlasts edits, Undo, a reload, Save and Open.
-- **If buses block one another in a circle, they are named and no order is given.** Every bus that's in any circle is named, and every circle that's named is real.
-- **The path that's judged is the one that was drawn.** It starts at the parked bus's front axle, passes within 1.4 ft of every waypoint and ends at the last, in steps of at most 2.5 ft. After each step the front axle is on it. The sweep has a patch for every step that's driven, made from the corners of the body that was entered.
-- **No bus is sent while its sweep comes within the clearance of one that's still parked,** unless that one is parked wholly behind it, without touching, and the sweep gets no nearer to it. That's measured between all the points of their edges, and neither has a corner inside the other.
-- **No bus is sent while another is still parked in its exit.** That's one with any of its body less than 20 ft from an exit that the path ends within 20 ft of.
-- **A bus waits only for those that are in its way or in its exit,** and is called free exactly when its path is accepted and there are none.
+- **If buses block one another in a circle, they are named and no order is given.** Every bus that's in any circle is named, and every circle that's named is real. A bus has no waits, and so is in no circle, until its path is accepted.
+- **No bus is sent while its sweep comes within the clearance of one that's still parked.** The exception is a bus that's parked wholly behind it, without touching, if the sweep gets no nearer to that bus.
+- **No bus is sent while another is still parked in its exit.** That means any of the body less than 20 ft from an exit that the path ends within 20 ft of.
+- **A bus waits only for those that are in its way or in its exit.** It's called free exactly when its path is accepted and there are none.
+- **Ticked buses go first, by bay letter, and the others keep their usual order, as far as the waits allow.** A bus only jumps ahead of another if that one, or a bus between them, waits for it. The usual order is the one with nothing ticked. It's proved to respect the waits, but which bus it picks when several could go is only tested.
+- **A tick changes no wait, no warning, and no verdict on a path or a way in.** That the arrival order then stays the same is only tested.
 - **An accepted path ends within 20 ft of an exit, and its sweep keeps the clearance from every building.**
 - **After each step of an accepted path, its white line is on the driveway or within 20 ft of an exit.** That it stays so between steps is only tested.
-- A path is refused only for a reason that's true: it goes nowhere, the step that's named is too tight, goes backward or slides, its sweep comes within 0.01 ft of a building, it ends at no exit, some of its white line is off the driveway away from the exits, or its sweep comes within the clearance of a building.
-- **No two bays share a letter.** That's checked each time a plan is read or its buses change. Moving, dragging or removing something reletters no bay, and the letter that's picked for a new bay is the first that's not in use. That letters outlast the other edits, Undo, a reload, Save and Open is only tested.
-- Find a path only ever gives a path that's accepted. That's checked on every call.
-- A trip that's reused during a drag is just the one that would be worked out afresh.
-- The rehearsal sends the buses in the order that it's given, at least 15 steps apart.
+- **The path that's judged is the one that's saved.** Its white line starts at the parked bus's front axle, passes within 1.4 ft of each of the path's points and ends at the last, in steps of at most 2.5 ft. The front axle follows that line, and each step's patch is made from the body that was entered.
+- **A path is refused only for a reason that's true.** The reasons are that it goes nowhere, can't be steered at the place that's marked, comes within 0.01 ft of a building, ends at no exit, leaves the driveway away from the exits, or passes a building closer than the clearance.
 
-So are these, whose claims start at `Review.of_arrivals`.
+### Arriving
 
-- **Buses that arrive in the order given each reach their own bay.** Every step of every way in is forward, rolling and no tighter than the bus can turn, and each corner stops within 6 in of its place. The page checks these each time it reviews a way in, and the proof is that no order is given without them.
-- **None passes a bus that's already parked closer than the clearance,** unless its bay is wholly behind that bus, neither it nor its bay touches that bus, and it's never nearer than where it stops. None comes in by an entrance that a parked bus is less than 20 ft from.
+The claims start at `Review.of_arrivals`.
+
+- **Every bus in an arrival order can steer its way in, and stops with each corner within 6 in of its place.** Each step passes the same checks as a departure's. The page checks all this each time it reviews a way in, and the proof is that no order is given without it.
+- **No bus passes closer than the clearance to the bay of one that's already in.** The exception is a bus whose own bay is wholly behind that bay. Neither it nor its bay may touch the one ahead, and it's never nearer than where it stops.
+- **No bus comes in by an entrance that's less than 20 ft from the bay of one that's already in.**
 - **The arrival order lists each bus once, after all that it waits for, and each turn goes to the earliest letter that can come.** It's withheld only for a real circle or a way in that's missing or refused, and every bus that's in any circle is named.
-- **A bus waits outside only for an accepted way in** whose sweep it would be too near, whose entrance it would be in, or whose bay its own touches.
-- **An accepted way in starts within 20 ft of an entrance, facing along its first step, and keeps the clearance from every building.** After each step its white line is on the driveway or within 20 ft of an entrance. The line that's judged is the one that's saved, as for a departure, and it's refused only for a reason that's true.
-- **Entrances and ways in change no departure path's verdict, and no wait.** Dragging, moving or removing one changes no shape, exit, bay or departure path. That the departure order then stays the same is only tested, as is placing an entrance.
-- Find a way in only ever gives one that's accepted. That's checked on every call.
+- **A bus waits outside only for one that it would shut out.** That's a bus with an accepted way in, whose sweep it would be too near, whose entrance it would be in, or whose bay its own touches.
+- **An accepted way in starts within 20 ft of an entrance, and keeps the clearance from every building.** The bus starts out facing along it, and after each step its white line is on the driveway or within 20 ft of an entrance. As for a departure, the line that's judged is the one that's saved, and it's refused only for a reason that's true.
+- **Entrances and ways in change no verdict on a departure path, and no wait to leave.** Dragging, moving or removing one changes no shape, exit, bay or departure path. The same is only tested of placing an entrance and finding a way in, and so is that the departure order stays as it was.
+
+### Editing and rehearsing
+
+- **No two bays share a letter.** That's checked each time a plan is read or its buses change. Moving, dragging or removing something reletters no bay, and the letter that's picked for a new bay is the first that's not in use.
+- Find a path and Find a way in only ever give one that's accepted. That's checked on every call.
+- During a drag, each path is judged just as it will be once you let go.
+- The rehearsal's timetable keeps to the order that it's given, with the buses at least three seconds apart.
 
 ### Where the proofs stop
 
-- Distances are proved to a sixteenth of an inch, rounding included, for points within 10,000 ft of the site's middle. The site ends at 1,500 ft. That a bus's body stays in that range is only tested, since the prover can't bound a sine.
-- The 1.4 ft and 2.5 ft are proved for a path of up to 300 waypoints and under a million steps, from a front axle within 2,000 ft of the middle. That it takes the waypoints in order, and doesn't wander between them, is only tested.
-- Which way the bus faces after each step is checked not to make the rear wheels slide. That the page finds that heading, and so doesn't refuse a good path, is only tested.
-- A patch has straight edges, and is grown a little to cover the body's arcs. That it covers the body all through the step, with up to about an inch to spare for an ordinary bus, is only tested.
-- For a bus that's parked close behind, the first step's patch isn't grown, or any turn would seem to back toward it. So the tail's arc may pass about an eighth of an inch nearer than is measured in that step, for an ordinary bus, and about 2 in for the longest tail that can be entered.
-- For a bus that pulls up close behind another, the last step's patch isn't grown either, and may be a sixteenth of an inch nearer than where the bus stops.
+- **The proofs start from the plan as the page holds it.** That what you type, tick or drag gets into the plan is only tested, and on a touch screen an entry can be lost (see REVIEWS.md). It's also only tested that the lists, the map and the printout show the proved answers, and that letters and ticks outlast the other edits, Undo, a reload, Save and Open.
+- **A parked bus counts as exactly in its bay,** though a way in may stop up to 6 in from it. So another bus may pass up to 6 in nearer than the clearance. It could touch if the clearance, or a gap from nose to tail, is 6 in or less.
+- **Nothing is checked past the end of a path,** or before the start of a way in, except for buses that are parked in that exit or entrance. A building there goes unnoticed.
+- **That a patch covers the body all through its step is only tested.** A patch has straight edges, and is grown a little to cover the body's arcs, with up to about an inch to spare for an ordinary bus.
+- When a bus pulls away from one that's parked close behind, its first patch isn't grown, or any turn would seem to back toward that bus. So in that step its tail may pass about an eighth of an inch nearer than is measured, or about 2 in for the longest tail that can be entered.
+- When a bus pulls up close behind another, its last patch isn't grown either, and may be a sixteenth of an inch nearer than where the bus stops.
+- Distances are measured between whole outlines, and not just their corners. They're proved to a sixteenth of an inch, for points within 10,000 ft of the site's middle. The site ends at 1,500 ft. That a bus's body stays in range is only tested.
+- The 1.4 ft and 2.5 ft are proved for a path of up to 300 points and under a million steps, from a front axle within 2,000 ft of the middle. That it takes the points in order, and doesn't wander between them, is only tested.
+- That the page works out which way the bus faces after each step, and so doesn't refuse a good path as too tight, is only tested.
 - Which surface is on top at a point, and so what counts as driveway, is only tested. So is the place that's marked where a path leaves it.
 - A building with no rounded corners is proved to be as it was drawn. Rounding a corner is only tested.
 - A claim says nothing about a call that panics or never ends.
 
-The rest is only tested: which reason is given when there are several, the sidewalk and curb warnings, fitting a path to a drag, easing a way in, that a path or a way in is found, where the labels go, that moving buses keep apart in the rehearsal, the printed measurements, saving, and everything that's drawn. The tests compare with answers worked out by hand, such as the off-tracking and tractrix formulas. rules/model.tests compares generated plans with a plain model that moves and measures the buses in its own way.
+The rest is only tested: the sidewalk and curb warnings, the printed measurements, which reason is given when there are several, fitting a path to a drag, easing a way in, that a path or a way in is found, where the labels go, that moving buses keep apart in the rehearsal, and saving. The tests compare with answers worked out by hand, such as the off-tracking and tractrix formulas. rules/model.tests compares generated plans with a plain model that moves and measures the buses in its own way.
 
 ## The rules in detail
 
