@@ -38,3 +38,41 @@ These follow README.md, but could hurt. Places are in feet, on a driveway of x 0
 - Files that are empty, cut short, doubled, nested, of a later version or begin with a byte order mark. Markup and emoji in names. Replacing a plan and getting it back, ticks from two tabs, and full storage.
 - Entries such as "60 ft" and "59,5", which are turned down with a notice. Printing with an entry half made, and keys pressed under a dialog.
 - Printed PDFs of Maple Street in dark mode and of 60 buses. A plan of 1,000 buses opens in about 2 s, and its printout lists them all.
+
+## 2027-01-08, a second look, of 073303a
+
+The code is the same, so the bugs above still stand. I drove the built page in Chromium, and looked where that review didn't: the warnings, the printed figures, the photo and the keyboard. Places are in feet, with x east and y south. The buses are conventional, and are placed by the rear axle.
+
+### Bugs, worst first
+
+**1. A tail that's parked over an island is said to swing up to nearly twice as far as it does.**
+- Input: the driveway is x 0 to 340 by y -60 to 120, with a sidewalk island at x 60 to 300 by y 60 to 72. A bus at (150, 53.5) faces north, so its rear bumper is at y = 66.5. Its path runs straight north to an exit at (150, -30).
+- Right answer: "Tail swings 6.5 ft over the sidewalk". README.md measures a swing from where the sidewalk begins, and this tail only moves off it.
+- What it did: the list and the printout said 11.5 ft, which is almost the whole island.
+- With the bus at y = 52 it gave 5 ft, which is right. At y = 54 it gave 11 ft for 7, and it gave 7 once the sidewalk had no driveway behind it. On an island 8 ft wide, it gave 8 ft for 4.5.
+
+**2. A click on Leaves first or Find a path is lost if it ends an entry that gets the path refused.**
+- Input: on Maple Street, with a mouse, click bus 85 and type 50 in Tightest turn. Without pressing Enter, click Leaves first.
+- Right answer: the turn is 50 ft and the bus is ticked. Both take effect if the entry is 34.
+- What it did: it took the 50, and the tick box jumped away from under the pointer. The bus wasn't ticked, and no notice showed.
+- Find a path did nothing in the same way, and left "Path turns too tightly", though a second click finds a path. Drive it was lost too. The first two were the same at 1366, 1400 and 1920 wide.
+
+**3. A bus that's flush with a curb is warned or not, depending on which side of the driveway it's on.**
+- Input: the driveway is x 0 to 340 by y 0 to 60. A bus at (100, 56) faces east, and its path runs straight to an exit at (280, 56). Then try its mirror image, with the bus at (100, 4) and the exit at (280, 4). A bus that's placed at the south curb and nudged toward it twice is at just y = 56.
+- Right answer: the same for both, and no warning, since no wheel goes past a curb. trips.tests has "a bus that runs right along a curb gets no warning".
+- What it did: at y = 56 it said "A rear wheel leaves the driveway" and "A front wheel leaves the driveway". At y = 4 it gave no warning. Facing west at y = 4, it warned of the rear wheel alone.
+
+### For the owner to decide
+
+- **The printed drawing can't be read for a site that's long from north to south.** With fourteen buses along one curb of a driveway that's 40 by 800 ft, the bay letters come out at about 2.5 pt, on a drawing that's a thin strip. The tables are still right. Should the drawing get a page of its own?
+- **The aerial photo can't be moved.** README.md says to line it up again after a reload, but the only way that I found is to pan the map and choose the file again, by trial and error. It also stays over the map after New.
+- **Undo brings back a replaced plan, but not the view of it.** If she drew it away from the example's ground (I tried 900 ft east and south), it's off the screen until she chooses Show the whole site, and looks lost.
+
+### Tried, and found right
+
+- Sidewalk and wheel warnings on 779 accepted paths, against a separate model in finer steps, with verges, notches, islands and shapes that meet or overlap. Apart from bug 1, the one fault that I saw was a nose swing that read up to 0.6 ft low where it cut a sidewalk's square corner.
+- The printed corners of 200 bays at random places and angles, each within half an inch.
+- 56 unsteady drags of paths and ways in on Maple Street, with none refused. Find a path and Find a way in for each of its buses, in lanes of 10 to 14 ft at three angles, and on the largest site with no way through, where they gave up within 2 s.
+- The rehearsals of Maple Street as they're drawn, with and without ticks. No two buses came within 2 ft.
+- Choosing, measuring, finding a path, driving and moving a bus by keyboard alone. Who blocks whom, scrolled through 120 buses.
+- The photo's scale through zooms, pans and resizes. Storage that's refused, opening one file twice, and printing with a question or a notice on the screen.
