@@ -10,10 +10,6 @@ It's a web page with no server, written in Stet. Stet's pages are experimental, 
     stet test --scripts # also prints a PDF and checks it, which needs Python
     stet release        # writes the site to site/dist
 
-## An open question
-
-**What should Leaves first do for a bus that's blocked?** The ticket puts a ticked bus at the front, and SPEC.md puts every bus after those that block it. Where they clash the page keeps SPEC.md's rule, or it would send a driver into a parked bus. The buses that a ticked one waits for move up with it, so ticking 52 on Maple Street gives 47, 85, 52, 21, 34 and so on. Leaving them in their places would keep the unticked buses in their usual order, but the long route would sit in line.
-
 ## Using it
 
 It opens on fourteen buses in a loop built for eight. **New** has two more examples and an empty field.
@@ -123,9 +119,11 @@ The rest is only tested: the sidewalk and curb warnings, the printed measurement
 ## Limits
 
 - Drawing needs a pointer. A keyboard can choose a bus from the list, measure, tick, move, turn or remove it, find it a path or a way in, zoom, rehearse and print. It can't draw a shape or a path, place a bus, an entrance or an exit, pan, or select anything but a bus.
-- The aerial photo isn't saved. After a reload it has to be chosen and lined up again.
-- Undo goes back 200 steps, and a held key is one. It starts over after a reload, or a change in another tab. Escape or another tool drops a half-drawn shape, and Undo doesn't bring that back.
-- A file can have up to 1,000 buses and 200,000 ft of path, counting the ways in. There's no limit on its shapes.
+- The aerial photo isn't saved, and can't be moved. It's put in the middle of the view, so to line it up, after a reload too, pan the map and choose the file again. It stays over the map after New.
+- Undo goes back 200 steps. A held key that moves or turns something is one step, but holding Delete can take two: it removes a point or a corner, and then its bus or shape. Undo starts over after a reload, or a change in another tab. Escape or another tool drops a half-drawn shape, and Undo doesn't bring that back.
+- Undo brings back a plan that was replaced, but not the view of it. If it's off the screen, choose **Show the whole site**.
+- A file can have up to 1,000 buses and 200,000 ft of path, counting the ways in. There's no limit on its shapes. The page keeps a larger plan and Save writes it, but Open says only that the file isn't a plan that it can open.
+- The printed drawing doesn't get a page of its own, so it can't be read for a site that's long from north to south. Along 800 ft of driveway, the bay letters are about 2.5 pt. The tables are still right.
 
 ## The code
 
