@@ -54,3 +54,17 @@ pub fn enter(tab: BrowserTab, field: Str, text: Str) {
   tab.type(field, text)
   tab.press("enter")
 }
+
+pub fn open_on_tablet(layout: Plan) -> BrowserTab {
+  tab = open_blank_tab()
+  tab.add_touch_screen()
+  tab.resize(1180, 820)
+  tab.store(:local, "plan", json.encode(layout))
+  tab.visit("/")
+  tab
+}
+
+pub fn tap_at(tab: BrowserTab, x: F64, y: F64) {
+  tab.finger_down(css("#map"), x, y)
+  tab.finger_up()
+}
