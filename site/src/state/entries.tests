@@ -1,7 +1,8 @@
 // What becomes of an entry that isn't ended with Enter.
 import test_tabs { BrowserTab, css }
-import ../helpers { open_on_tablet, printed, saved, tap_at, verdict }
+import ../helpers { enter, open_on_tablet, printed, save_elsewhere, saved, tap_at, verdict }
 import ../rules/examples { Example }
+import ../rules/lots { queue }
 
 with test_tabs
 
@@ -40,4 +41,106 @@ test "so are a number and the clearance, and what isn't a number is turned down"
   tap_at(tab, 222.0, 18.0)
   expect tab.value("Number") == "96" and saved(tab) == before
   expect tab.has_text(css("body"), "Bus 86 wasn't changed.")
+}
+
+type Panel = bus | plan | shape | corner
+
+// Each field that's typed in, with an entry that it takes.
+table Typed   | panel: Panel | label: Str               | entry: Str {
+  number      | :bus         | "Number"                 | "86"
+  length      | :bus         | "Length"                 | "38"
+  wheelbase   | :bus         | "Wheelbase"              | "21"
+  turn        | :bus         | "Tightest turn"          | "60"
+  width       | :bus         | "Width"                  | "7"
+  nose        | :bus         | "Front overhang"         | "6"
+  school      | :plan        | "School"                 | "Elm Park"
+  clearance   | :plan        | "Clearance"              | "1.5"
+  all_corners | :shape       | "Radius of every corner" | "10"
+  one_corner  | :corner      | "Curb radius"            | "25"
+}
+
+// It starts afresh on the queue, with nothing selected and no notices.
+fn show_panel(tab: BrowserTab, panel: Panel) {
+  save_elsewhere(tab, queue())
+  tab.reload()
+  match panel {
+    :bus => tap_at(tab, 180.0, 35.0)
+    :plan => tab.tap("Plan settings")
+    :shape | :corner => tap_at(tab, 100.0, 10.0)
+  }
+
+  if panel == :corner { tap_at(tab, 300.0, 0.0) }
+}
+
+type WayOut = tap_bus | tap_lawn | drag_bus | click_bus | tap_tab | reload
+
+fn leave(tab: BrowserTab, way: WayOut) {
+  match way {
+    :tap_bus => tap_at(tab, 80.0, 25.0)
+    :tap_lawn => tap_at(tab, 150.0, -20.0)
+    :drag_bus => {
+      tab.finger_down(css("#map"), 80.0, 25.0)
+      tab.finger_move(css("#map"), 80.0, 10.0)
+      tab.finger_up()
+    }
+    :click_bus => helpers.click_at(tab, 80.0, 25.0)
+    :tap_tab => tab.tap("Order")
+    :reload => tab.reload()
+  }
+}
+
+fn is_turned_down(tab: BrowserTab) -> Bool { tab.has_text(css("body"), "wasn't changed") }
+
+test "the tests below know of every field" {
+  tab = open_on_tablet(queue())
+  for panel in Panel.all {
+    show_panel(tab, panel)
+    expect tab.count(css("aside input:not([type])")) == Typed.all.count(it => it.panel == panel)
+  }
+}
+
+test "however a field is left, it's as if Enter had been pressed first" {
+  set_time_limit(300s)
+  tab = open_on_tablet(queue())
+  way = each(WayOut.all)
+  for field in Typed.all.filter(it => way == :tap_bus or it is :turn | :clearance) {
+    show_panel(tab, field.panel)
+    enter(tab, field.label, field.entry)
+    expect saved(tab) != queue()
+    leave(tab, way)
+    with_enter = saved(tab)
+
+    show_panel(tab, field.panel)
+    tab.type(field.label, field.entry)
+    leave(tab, way)
+    expect saved(tab) == with_enter and not is_turned_down(tab)
+  }
+}
+
+test "an entry that can't be read is turned down with a notice, in any field" {
+  set_time_limit(120s)
+  tab = open_on_tablet(queue())
+  entry = each("", "about 60 ft")
+  for field in Typed.all.filter(it => it != :school) {
+    show_panel(tab, field.panel)
+    tab.type(field.label, entry)
+    leave(tab, :tap_bus)
+    expect is_turned_down(tab) and saved(tab) == queue()
+  }
+}
+
+test "so is one whose field is taken away, by Escape or by a change in another tab" {
+  set_time_limit(120s)
+  tab = open_on_tablet(queue())
+  for field in Typed.all {
+    show_panel(tab, field.panel)
+    tab.type(field.label, field.entry)
+    tab.press("escape")
+    expect is_turned_down(tab) and saved(tab) == queue()
+  }
+
+  show_panel(tab, :bus)
+  tab.type("Length", "38")
+  save_elsewhere(tab, lots.standoff())
+  expect is_turned_down(tab) and saved(tab) == lots.standoff()
 }
