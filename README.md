@@ -64,7 +64,7 @@ The claims start at `Review.of_arrivals`.
 
 ### Where the proofs stop
 
-- **The proofs start from the plan as the page holds it.** That what you type, tick or drag gets into the plan is only tested, and on a touch screen an entry can be lost (see REVIEWS.md). It's also only tested that the lists, the map and the printout show the proved answers, and that letters and ticks outlast the other edits, Undo, a reload, Save and Open.
+- **The proofs start from the plan as the page holds it.** That what you type, tick or drag gets into the plan is only tested. It's also only tested that the lists, the map and the printout show the proved answers, and that letters and ticks outlast the other edits, Undo, a reload, Save and Open.
 - **A parked bus counts as exactly in its bay,** though a way in may stop up to 6 in from it. So another bus may pass up to 6 in nearer than the clearance. It could touch if the clearance, or a gap from nose to tail, is 6 in or less.
 - **Nothing is checked past the end of a path,** or before the start of a way in, except for buses that are parked in that exit or entrance. A building there goes unnoticed.
 - **That a patch covers the body all through its step is only tested.** A patch has straight edges, and is grown a little to cover the body's arcs, with up to about an inch to spare for an ordinary bus.
@@ -94,6 +94,11 @@ The rest is only tested: the sidewalk and curb warnings, the printed measurement
 - A shape has a hole wherever it overlaps itself.
 - The order is for buses that leave one at a time. The rehearsal lets them overlap, at 5 mph and at least three seconds apart, so its total time is only a rough guide.
 - Find a path goes round parked buses, and to an exit that none is parked in, where it can. It can miss a way out that exists. It then leaves the path as it was.
+
+### Entries
+
+- An entry ends at Enter, or when you leave its field by key, mouse or finger, or leave the page. It goes to the bus, shape or plan that it was typed for, as one step of Undo.
+- One that isn't taken gets a notice that says so. That includes a blank, a number with anything after it, and an entry that's canceled by Escape or by a change in another tab.
 
 ### Leaves first
 

@@ -11,6 +11,7 @@ import ./map/stage { Stage }
 import ./map/toolbar { Toolbar, ZoomButtons }
 import ./panel/sidebar { Sidebar }
 import ./state/commands
+import ./state/entries
 import ./state/selection
 import ./top_bar { TopBar }
 
@@ -19,6 +20,7 @@ view Page() {
 
   <div
     class="planner"
+    on.mount={entries.watch()}
     on.keydown={
       if @listener.press(event, commands.all) is some(chosen) {
         commands.perform(chosen, is_repeat: event.repeat)

@@ -4,12 +4,12 @@ import unicode
 import ../rules/bus { Build, Measurements, Model }
 import ../rules/plan { Name }
 import ../state/document
-import ./fields { NumberField, turn_down }
+import ./fields { Field, NumberField, turn_down }
 
 pub view BusForm(position: Int) {
-  fn refuse(reason: Str) {
-    turn_down("Bus {document.layout.buses[position].name}", reason)
-  }
+  live subject = "Bus {document.layout.buses[position].name}"
+
+  fn refuse(reason: Str) { turn_down(@subject, reason) }
 
   fn measure(entered: Measurements) {
     if entered.flaw() is some(flaw) { refuse(flaw.advice) }
@@ -30,7 +30,7 @@ pub view BusForm(position: Int) {
   model = Model.all.first_where(it => it.build() == now)
 
   <div class="fields">
-    <label>"Number" <input value={"{parked.name}"} on.change={rename(value)}/></label>
+    <Field subject={@subject} label="Number" text={parked.name} on.enter={rename(value)}/>
     <label class="double">
       "Kind"
       <select
@@ -43,26 +43,31 @@ pub view BusForm(position: Int) {
       </select>
     </label>
     <NumberField
+      subject={@subject}
       label="Length"
       amount={now.length}
       on.enter={measure(Measurements { ..now, length: value })}
     />
     <NumberField
+      subject={@subject}
       label="Wheelbase"
       amount={now.wheelbase}
       on.enter={measure(Measurements { ..now, wheelbase: value })}
     />
     <NumberField
+      subject={@subject}
       label="Tightest turn"
       amount={now.turn_radius}
       on.enter={measure(Measurements { ..now, turn_radius: value })}
     />
     <NumberField
+      subject={@subject}
       label="Width"
       amount={now.width}
       on.enter={measure(Measurements { ..now, width: value })}
     />
     <NumberField
+      subject={@subject}
       label="Front overhang"
       amount={now.nose}
       on.enter={measure(Measurements { ..now, nose: value })}

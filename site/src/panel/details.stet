@@ -5,7 +5,7 @@ import ../state/document
 import ../state/selection
 import ../words
 import ./bus_details { BusDetails }
-import ./fields { NumberField, RemoveButton, turn_down }
+import ./fields { Field, NumberField, RemoveButton, turn_down }
 import ./photo_fields { PhotoFields }
 
 pub view Details() {
@@ -55,14 +55,14 @@ view PlanDetails() {
   }
 
   <h3>"This plan"</h3>
-  <label>
-    "School"
-    <input
-      value={document.layout.title}
-      on.change={document.change(it => it.title = value.trim())}
-    />
-  </label>
+  <Field
+    subject="The plan"
+    label="School"
+    text={document.layout.title}
+    on.enter={document.change(it => it.title = value.trim())}
+  />
   <NumberField
+    subject="The plan"
     label="Clearance"
     amount={document.layout.clearance}
     on.enter={set_clearance(value)}
@@ -120,5 +120,10 @@ view RadiusField(label: Str, position: Int, from: Int, to: Int) {
 
   roundest = document.layout.shapes[position].corners[from..to].max_by(it => it.radius) else return
 
-  <NumberField label={label} amount={roundest.radius} on.enter={set_radius(value)}/>
+  <NumberField
+    subject="The shape"
+    label={label}
+    amount={roundest.radius}
+    on.enter={set_radius(value)}
+  />
 }

@@ -1,24 +1,61 @@
 // Controls that the detail panels share.
+import browser
 import icons { Icon }
+import unicode
 import widgets/toasts
 import ../rules/parts { Part }
 import ../state/commands
 import ../state/document
 
-// If the handler turns an entry down, the field goes back to `amount`.
-pub view NumberField(label: Str, amount: F64, on.enter: F64, unit: Str = "ft") {
-  <label>
+// Whatever is typed here reaches `on.enter`, or is turned down with a notice that names `subject`.
+// If the handler changes nothing, the field goes back to `text`.
+pub view Field(subject: Str, label: Str, text: Str, on.enter: Text, unit: Str? = none, ...input) {
+  var is_unfinished = false
+
+  // Escape, or a change in another tab, can take the field away.
+  task report_unfinished {
+    on_exit(() => if @is_unfinished { turn_down(subject, "The entry for {label} was canceled.") })
+    await until false
+  }
+
+  <label
+    on.input={@is_unfinished = true}
+    on.change={@is_unfinished = false}
+    on.focusout={@is_unfinished = false}
+  >
     {label}
     <span class="input">
-      <input
-        inputmode="decimal"
-        aria-label={label}
-        value={amount.round_to(2)}
-        on.change={on.enter(value)}
-      />
-      <span>{unit}</span>
+      <input aria-label={label} value={text} on.change={on.enter(value)} .../>
+      if unit is some(name) { <span>{name}</span> }
     </span>
   </label>
+}
+
+pub view NumberField(subject: Str, label: Str, amount: F64, on.enter: F64) {
+  <Field
+    subject={subject}
+    label={label}
+    text="{amount.round_to(2)}"
+    unit="ft"
+    inputmode="decimal"
+    on.enter={
+      match read_number(value) {
+        some(feet) => on.enter(feet)
+        none => turn_down(subject, "{label} has to be just a number, such as 12.5.")
+      }
+    }
+  />
+}
+
+// It may have the digits and the decimal mark of the reader's language.
+fn read_number(typed: Str) -> F64? {
+  mark = NumberFormat(navigator.language).format_to_parts(0.5).first_where(it => it.type == "decimal")
+  var plain = ""
+  for c in unicode.trim(typed).replace(mark?.value else ".", ".").chars {
+    plain.add(unicode.digit_value(c).map(digit => "{digit}") else "{c}")
+  }
+
+  plain.to_float()
 }
 
 // The click that ends an entry may also take its panel away, so the reason can't be shown there.

@@ -17,6 +17,7 @@ pub view PhotoFields() {
   </p>
   if photo.file is not none {
     <NumberField
+      subject="The photo"
       label="Distance across the photo"
       amount={photo.width}
       on.enter={set_width(value)}
