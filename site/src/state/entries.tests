@@ -43,6 +43,39 @@ test "so are a number and the clearance, and what isn't a number is turned down"
   expect tab.has_text(css("body"), "Bus 86 wasn't changed.")
 }
 
+// On a desktop, 85's Tightest turn has 50 typed in it, which is too wide for its path.
+fn maple_with_entry() -> BrowserTab {
+  tab = helpers.open_plan(Example.crowded_loop.plan())
+  tab.resize(1400, 900)
+  helpers.click_at(tab, 118.0, 18.0)
+  tab.type("Tightest turn", "50")
+  tab
+}
+
+test "a click on Leaves first ends an entry, and ticks the bus" {
+  set_time_limit(120s)
+  tab = maple_with_entry()
+  tab.click("Leaves first")
+  expect saved(tab).buses[8].build.turn_radius == 50.0 and tab.is_checked("Leaves first")
+  expect helpers.order(tab) == []
+  expect tab.texts(css(".departure .about > :has(.badge)")) == ["Bus 85 Bay I Long route"]
+}
+
+test "a click on Find a path ends an entry, and finds a path for the bus as it now is" {
+  set_time_limit(120s)
+  tab = maple_with_entry()
+  tab.click("Find a path")
+  expect saved(tab).buses[8].build.turn_radius == 50.0
+  expect verdict(tab)[0] == "Every bus can get out"
+}
+
+test "a click on the Order tab ends an entry, and shows that tab" {
+  set_time_limit(120s)
+  tab = maple_with_entry()
+  tab.click("Order")
+  expect saved(tab).buses[8].build.turn_radius == 50.0 and tab.count(css(".departure")) == 14
+}
+
 type Panel = bus | plan | shape | corner
 
 // Each field that's typed in, with an entry that it takes.
