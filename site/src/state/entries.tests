@@ -3,6 +3,7 @@ import test_tabs { BrowserTab, css }
 import ../helpers { enter, open_on_tablet, printed, save_elsewhere, saved, tap_at, verdict }
 import ../rules/examples { Example }
 import ../rules/lots { queue }
+import ../rules/plan { Plan }
 
 with test_tabs
 
@@ -176,4 +177,58 @@ test "so is one whose field is taken away, by Escape or by a change in another t
   tab.type("Length", "38")
   save_elsewhere(tab, lots.standoff())
   expect is_turned_down(tab) and saved(tab) == lots.standoff()
+}
+
+// Its bus's tail swings over the sidewalk. Making the bus 30 ft long takes that warning out of the
+// verdict and the report, which moves all that's below them.
+fn show_swinging_bus(tab: BrowserTab) {
+  var layout = lots.lot([lots.straight("1", 219.3, 55.83, 280.0)])
+  layout.buses[0].waypoints = [layout.exits[1]]
+  layout.entrances = [layout.exits[0]]
+  save_elsewhere(tab, layout)
+  tab.reload()
+  tap_at(tab, 219.0, 55.0)
+}
+
+fn outcome(tab: BrowserTab) -> (Plan, Text, Bool) {
+  (saved(tab), tab.screen(), tab.count(css("[aria-label=Width]:focus")) == 1)
+}
+
+test "a control that ends an entry does what it would after Enter, by mouse or by finger" {
+  set_time_limit(300s)
+  tab = open_on_tablet(queue())
+  in_panel: List<Text> = ["Arrival", "Order", "Who blocks whom", "Zoom to this bus", "Remove bus"]
+  in_form: List<Text> = [
+    "Width",
+    css("label", showing: "Width"),
+    "Leaves first",
+    "Drive it",
+    "Find a path",
+  ]
+  elsewhere: List<Text> = ["Plan settings", "New", "Printout", "Path", "Run the dismissal"]
+  for control in each(in_panel, in_form, elsewhere) {
+    show_swinging_bus(tab)
+    top = tab.bounding_box("Order").y
+    enter(tab, "Length", "30")
+    expect tab.bounding_box("Order").y < top
+    tab.click(control)
+    after_enter = outcome(tab)
+    for is_finger in [false, true] {
+      show_swinging_bus(tab)
+      tab.type("Length", "30")
+      if is_finger { tab.tap(control) } else { tab.click(control) }
+      expect outcome(tab) == after_enter
+    }
+  }
+}
+
+test "so does one that the entry's notice comes to cover" {
+  tab = open_on_tablet(queue())
+  tab.resize(1180, 700)
+  tap_at(tab, 180.0, 35.0)
+  tab.type("Length", "99")
+  if each(false, true) { tab.tap("Leaves first") } else { tab.click("Leaves first") }
+  (notice, box) = (tab.bounding_box(css("[data-kind=error]")), tab.bounding_box("Leaves first"))
+  expect notice.y < box.y < notice.y + notice.height
+  expect saved(tab) == lots.ticking(queue(), "9")
 }
