@@ -98,7 +98,8 @@ The rest is only tested: the sidewalk and curb warnings, the printed measurement
 ### Entries
 
 - An entry ends at Enter, or when you leave its field by key, mouse or finger, or leave the page. It goes to the bus, shape or plan that it was typed for, as one step of Undo.
-- One that isn't taken gets a notice that says so. That includes a blank, a number with anything after it, and an entry that's canceled by Escape or by a change in another tab.
+- A click or a tap that ends an entry takes effect too, after the entry.
+- An entry that isn't taken gets a notice that says so. That includes a blank, a number with anything after it, and an entry that's canceled by Escape or by a change in another tab.
 
 ### Leaves first
 
