@@ -160,3 +160,37 @@ test "any scribbled shape, of any surface, is drawn just where it's judged to be
     }
   }
 }
+
+// A bus that's at (150, y) drives straight north or south, away from an island that starts at
+// y = 60.
+fn leaving_island(y: F64, island_end: F64 = 72.0) -> Plan {
+  exit = on_site(Point(150.0, if y < 60.0 { -30.0 } else { 115.0 }))
+  shapes = [
+    rectangle(:driveway, Point(0.0, -60.0), Point(340.0, 120.0)),
+    rectangle(:sidewalk, Point(60.0, 60.0), Point(300.0, island_end)),
+  ]
+
+  Plan { ..yard([lots.heading_for(exit, Point(150.0, y))]), shapes, exits: [exit] }
+}
+
+test "a tail that's parked over an island is measured from the curb that it reaches over" {
+  set_time_limit(120s)
+  tab = open_plan(leaving_island(53.5))
+  expect helpers.printed(tab, ".turns tbody tr")
+    == ["1 1 A Free to leave Tail swings 6.5 ft over the sidewalk"]
+  for (y, island_end, feet) in [
+    (53.5, 72.0, "6.5"), (52.0, 72.0, "5"), (54.0, 72.0, "7"), (58.0, 72.0, "11"),
+    (78.5, 72.0, "6.5"), (51.5, 68.0, "4.5"),
+  ] {
+    save_elsewhere(tab, leaving_island(y, island_end: island_end))
+    expect tab.texts(css(".hazard")) == ["Tail swings {feet} ft over the sidewalk"]
+  }
+
+  save_elsewhere(tab, Example.crowded_loop.plan())
+  expect tab.texts(css(".departure:has(.hazard) :is(strong, .hazard)")) == [
+    "Bus 34",
+    "Tail swings 0.6 ft over the sidewalk",
+    "Bus 47",
+    "Tail swings 1.3 ft over the sidewalk",
+  ]
+}

@@ -33,6 +33,11 @@ pub fn eastbound(name: Str, x: F64, y: F64, to_x: F64 = 280.0) -> Bus {
   Bus { ..placed, at: on_site(Point(x, y)), waypoints: [on_site(Point(to_x, y))] }
 }
 
+// Bus 1, with the middle of its rear axle `at` a point, faces the `end` of its path.
+pub fn heading_for(end: Point, at: Point) -> Bus {
+  Bus { ..eastbound("1", at.x, at.y), heading: (end - at).angle(), waypoints: [on_site(end)] }
+}
+
 // A driveway of 340 by 60 ft, with one exit at (280, 30).
 pub fn yard(take buses: List<Bus>) -> Plan {
   shapes = [rectangle(:driveway, Point(0.0, 0.0), Point(340.0, 60.0))]
