@@ -1,6 +1,7 @@
 import ./ground { rectangle }
 import ./lots { Percent, build_from }
 import ./route
+import ../words
 
 // It reaches 28 ft ahead of its rear axle, and 12 ft behind.
 const sample: Build = bus.Measurements {
@@ -204,4 +205,63 @@ fn strip(surface: ground.Surface, along: Point, from: F64, to: F64) -> ground.Sh
     ((ahead, right)) => ground.on_site(along * ahead + along.to_right() * right)
   )
   ground.Shape { surface, corners: corners.map(at => ground.Corner { at, radius: 0.0 }) }
+}
+
+// A bus that leaves a curb, turned up to a right angle from straight away. Its nearer rear wheel
+// starts up to a tail's length from the curb.
+data Leaving { picks: [Percent; 5], skew: i8, gap: Percent, steering: i8 }
+
+fn Leaving.poses(self, along: Point) -> List<Pose> {
+  (build, skew) = (build_from(@picks), (F64(@skew) * 0.7).to_radians())
+  back = build.tail() * skew.cos() * F64(@gap) / 100.0 + build.width / 2.0 * skew.sin().abs()
+  away = -along.to_right()
+  var poses: List<Pose> = [Pose { at: away * (back + 0.01), heading: away.angle() + skew }]
+  for i in 0..12 {
+    poses.push(route.roll(build, poses[i], F64(@steering) / 400.0))
+  }
+
+  poses
+}
+
+test "any swing is how far it gets over the sidewalk, whatever lies beyond that" (
+  leaving: Leaving,
+  degrees: u16,
+  width: Percent,
+) {
+  (along, far_side) = (Point.toward(F64(degrees).to_radians()), 4.0 + F64(width) / 5.0)
+  (build, poses) = (build_from(leaving.picks), leaving.poses(along))
+  past_curb = poses.flat_map(it => build.body(it)[2..].map(at => at.dot(along.to_right())))
+  reach = min(past_curb.max() else panic("it has corners"), far_side)
+  is_on_driveway = poses.all(pose => build.wheels(pose).all(it => it.dot(along.to_right()) < 0.0))
+  if not is_on_driveway or reach < 0.1 or not past_curb.any(it => 0.0 < it < far_side) { return }
+
+  // Only a corner that crosses the far side has a swing of the whole width.
+  crosses = [2, 3].any(i => {
+    depths = poses.map(it => build.body(it)[i].dot(along.to_right()))
+    depths.any(it => it > far_side) and depths.any(it => it < far_side)
+  })
+
+  if reach == far_side and not crosses { return }
+
+  for beyond in ground.Surface.all.filter(it => it != :sidewalk) {
+    site = Ground([
+      strip(:driveway, along, -99.0, far_side),
+      strip(beyond, along, far_side, 99.0),
+      strip(:sidewalk, along, 0.0, far_side),
+    ])
+
+    expect Sweep(build, poses).hazards(site)[0].danger is :tail_over_sidewalk(feet)
+      and feet.is_near(reach, 0.01)
+  }
+}
+
+test "a tail or a nose near an island's end isn't measured from that end, unless it's over it" {
+  site = lot_with(rectangle(:sidewalk, Point(0.0, 0.0), Point(50.0, 12.0)))
+  (x, tail, nose) = each((25.0, 9.0, 3.0), (4.5, 9.0, 3.0), (4.0, 9.0, 3.0), (-2.0, 2.0, 2.0))
+  facing_away = [Pose { at: Point(x, -3.0), heading: (-90.0).to_radians() }]
+  facing_it = [Pose { at: Point(x, -25.0), heading: 90.0.to_radians() }]
+  expect Sweep(sample, facing_away).hazards(site).map(it => words.danger(it.danger))
+    == [words.danger(:tail_over_sidewalk(tail))]
+  expect Sweep(sample, facing_it).hazards(site).map(it => words.danger(it.danger))
+    == [words.danger(:nose_over_sidewalk(nose))]
 }
