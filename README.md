@@ -89,7 +89,8 @@ The rest is only tested: the sidewalk and curb warnings, the printed measurement
 - A path is also refused if it hits a building, doesn't end at an exit, or takes its white line off the driveway anywhere that's more than 20 ft from every exit. The white line is the middle of the front axle, and right on a curb counts as on the driveway. The map marks the first such place when the bus is chosen.
 - The clearance applies to buildings too: a path is refused if its sweep comes closer than that to one, even while the bus is still in its bay. Exactly that far is clear. So a bus that's parked closer than that has to be moved before any path is accepted.
 - A refused path stays on the map to be mended, and there's no order until it is. If several things are wrong with it, the page gives the first of these: too tight, hits a building, ends at no exit, leaves the driveway, too near a building.
-- A wheel off the driveway, a curb between the wheels, or any of the body over a sidewalk is a warning. It's printed beside the order. A swing is measured from where the sidewalk begins.
+- A wheel off the driveway, a curb between the wheels, or any of the body over a sidewalk is a warning. It's printed beside the order.
+- A swing is measured from the curb that the bus reaches over, whatever lies beyond the sidewalk, and grass before the sidewalk doesn't count. If the body is over two curbs at once, as at an island's corner, it's measured from the nearer. If it's over none, it's measured from the sidewalk's nearest edge.
 - A bay keeps its letter for as long as it exists, and a new one takes the first that's not in use. A plan that was saved before bays kept their letters opens with them in the order that the buses were placed, as it showed them then. A file that gives two bays one letter is turned down, with the reason.
 - A shape has a hole wherever it overlaps itself.
 - The order is for buses that leave one at a time. The rehearsal lets them overlap, at 5 mph and at least three seconds apart, so its total time is only a rough guide.

@@ -237,6 +237,11 @@ pub fn Outline.distance_to_edge(self, point: Point) -> F64 {
   least
 }
 
+// Whether any part of the line is inside, or on an edge.
+pub fn Outline.meets(self, line: Segment) -> Bool {
+  @has(line.from) or @edges.any(edge => edge.crossing(line) is not none)
+}
+
 // Whether any part of the line is inside, or less than `margin` outside.
 pub fn Outline.is_near(self, line: Segment, margin: F64) -> Bool {
   spec is_covered = has_corners_in_reach(self) and has_ends_in_reach(line) and is_margin(margin)

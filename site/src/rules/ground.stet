@@ -1,6 +1,6 @@
 // The ground is lawn, with shapes laid over it. A curb is wherever the driveway meets anything
 // else.
-import ./geometry { Bounds, Outline, Point, Segment, encloses, shortest_turn }
+import ./geometry { Bounds, Outline, Point, Segment, encloses, shortest_turn, tie }
 
 // How far the site goes from its middle, each way, in feet.
 pub const site_reach = 1500.0
@@ -179,18 +179,41 @@ pub fn Ground.curb_inside(self, box: Outline) -> Point? {
   none
 }
 
+// The stretches of curb that reach into a box, each running with the driveway on its left.
+pub fn Ground.curbs_under(self, box: Outline) -> List<Segment> {
+  var found = List<Segment>()
+  for region in @regions {
+    for edge in region.edges_near(box.bounds) {
+      if not box.meets(edge) { continue }
+
+      // Other shapes may cover parts of an edge, and only the parts near the box matter.
+      rim = edge.rim_crossings(box.bounds.center(), box.bounds.size().length())
+      [first, last] = rim.map(share => edge.from.mix(edge.to, share.clamp(0.0, 1.0))) else continue
+      near = Segment { from: first, to: last }
+      ends = ([0.0, 1.0] + @crossings(near)).sorted().map(share => first.mix(last, share))
+      for i in 1..ends.size {
+        (from, to) = (ends[i - 1], ends[i])
+        if from.distance_to(to) < tie or not box.meets(Segment { from, to }) { continue }
+        curb = @curb_at(from.mix(to, 0.5), (to - from).unit()) else continue
+        is_forward = Point.toward(curb.heading).dot(to - from) > 0.0
+        found.push(if is_forward { Segment { from, to } } else { Segment { from: to, to: from } })
+      }
+    }
+  }
+
+  found
+}
+
 // A bus that faces along `heading` has this curb on its right, where its door is.
 pub data Curb { at: Point, heading: F64 }
 
-// With `running`, it only looks at curbs whose heading is within a right angle of that.
-pub fn Ground.nearest_curb(self, point: Point, within: F64, running: F64? = none) -> Curb? {
+pub fn Ground.nearest_curb(self, point: Point, within: F64) -> Curb? {
   var nearest: Curb? = none, distance = within
   for region in @regions {
     if not region.outline.bounds.grown(distance).has(point) { continue }
     for edge in region.outline.edges {
       if edge.distance_to(point) >= distance { continue }
       curb = @curb_at(edge.nearest(point), (edge.to - edge.from).unit()) else continue
-      if running is some(heading) and (heading - curb.heading).cos() < -0.01 { continue }
       (nearest, distance) = (curb, edge.distance_to(point))
     }
   }

@@ -1,8 +1,8 @@
 // The ground that a bus's body passes over, and what it meets there.
 import ./bus { Build, Pose, corners_of, place }
 import ./distance { can_measure, come_close, keep_clear }
-import ./geometry { Outline, Point, Segment }
-import ./ground { Curb, Ground, least_overlap }
+import ./geometry { Outline, Point, Segment, tie }
+import ./ground { Ground, least_overlap }
 
 // `patches` has the ground that's covered in each step. `corners` and `wheels` each have four
 // traces, in the order front left, front right, rear right and rear left. `first_step` is that
@@ -236,15 +236,17 @@ pub data Hazard { danger: Danger, at: Point }
 // A bus that `is_arriving` may start off the driveway, so a wheel only counts once it's been on it.
 pub fn Sweep.hazards(self, site: Ground, is_arriving: Bool = false) -> List<Hazard> {
   var found = List<Hazard>()
-  if worst_overhang(@corners[2..], site) is some((at, feet)) {
+  is_over = @poses.map(pose => corners_over_sidewalk(@build, pose, site))
+  if @worst_overhang([2, 3], is_over, site) is some((at, feet)) {
     found.push(Hazard { danger: :tail_over_sidewalk(feet), at })
   }
 
-  if worst_overhang(@corners[..2], site) is some((at, feet)) {
+  if @worst_overhang([0, 1], is_over, site) is some((at, feet)) {
     found.push(Hazard { danger: :nose_over_sidewalk(feet), at })
   }
 
-  if @sidewalk_under_body(site, is_swing_known: not found.is_empty()) is some(at) {
+  is_warned_of = is_over.map(corners => corners.has(true) and not found.is_empty())
+  if @sidewalk_under_body(site, is_warned_of) is some(at) {
     found.push(Hazard { danger: :body_over_sidewalk, at })
   }
 
@@ -268,10 +270,10 @@ pub fn Sweep.hazards(self, site: Ground, is_arriving: Bool = false) -> List<Haza
 
 // An island or a tip can pass under the body and miss all four corners. A step in which a corner is
 // over the sidewalk is left out if that swing has a warning of its own.
-fn Sweep.sidewalk_under_body(self, site: Ground, is_swing_known: Bool) -> Point? {
+fn Sweep.sidewalk_under_body(self, site: Ground, is_warned_of: [Bool]) -> Point? {
   for step, covered in @patches {
     last = max(step, 1) - 1
-    if is_swing_known and (@overhangs_at(last, site) or @overhangs_at(step, site)) { continue }
+    if is_warned_of[last] or is_warned_of[step] { continue }
     for region in site.regions {
       if region.surface != :sidewalk { continue }
       edges = region.edges_near(covered.bounds)
@@ -284,10 +286,6 @@ fn Sweep.sidewalk_under_body(self, site: Ground, is_swing_known: Bool) -> Point?
   }
 
   none
-}
-
-fn Sweep.overhangs_at(self, step: Int, site: Ground) -> Bool {
-  @corners.any(trace => site.surface_at(trace[step]) == :sidewalk)
 }
 
 fn Sweep.curb_between_wheels(self, from_step: Int, site: Ground) -> Point? {
@@ -304,33 +302,77 @@ pub fn curb_under(build: Build, pose: Pose, site: Ground) -> Point? {
   site.curb_inside(Outline(pose.rectangle(ahead, -least_overlap, width)))
 }
 
-fn worst_overhang(traces: [List<Point>], site: Ground) -> (Point, F64)? {
-  found = traces.flat_map(trace => overhangs(trace, site))
-  found.filter(((_, feet)) => feet > least_overlap).max_by(((_, feet)) => feet)
+// The body's corners, drawn in by a hair. So one that's right on a sidewalk's edge is over the
+// sidewalk just when the body is, whichever way that edge runs.
+fn inner_corners(build: Build, pose: Pose) -> List<Point> {
+  body = build.body(pose)
+  List.filled_by(4, i => body[i].mix(body[(i + 2) % 4], 1e-6))
 }
 
-// Each point of a trace that's over a sidewalk, and how far over, going by the curb that it
-// crossed. On a narrow island, that may not be the nearest curb.
-fn overhangs(trace: [Point], site: Ground) -> List<(Point, F64)> {
+fn corners_over_sidewalk(build: Build, pose: Pose, site: Ground) -> List<Bool> {
+  inner_corners(build, pose).map(it => site.surface_at(it) == :sidewalk)
+}
+
+// `is_over` says which corners are over a sidewalk at each step.
+fn Sweep.worst_overhang(
+  self,
+  corners: [Int],
+  is_over: [List<Bool>],
+  site: Ground,
+) -> (Point, F64)? {
   var found = List<(Point, F64)>()
-  var crossed: Curb? = none
-  for point in trace {
-    if site.region_at(point) is some(region) and region.surface == :sidewalk {
-      crossed = site.nearest_curb(point, 30.0, running: crossed?.heading)
-      depth =
-        crossed.map(it => past_verge(it, point, site)) else region.outline.distance_to_edge(point)
-      found.push((point, depth))
-    } else {
-      crossed = none
+  for corner in corners {
+    for step, pose in @poses {
+      if not is_over[step][corner] { continue }
+
+      // A corner that goes right across a sidewalk is farthest over it between two steps.
+      beside = [step - 1, step + 1].filter(it => 0 <= it < @poses.size and not is_over[it][corner])
+      edges = beside.map(other => last_over_sidewalk(@build, pose, @poses[other], corner, site))
+      found.extend(([pose] + edges).filter_map(it => overhang(@build, it, corner, site)))
     }
   }
 
-  found
+  found.filter(((_, feet)) => feet > least_overlap).max_by(((_, feet)) => feet)
+}
+
+// The pose between two at which a corner is about to come off the sidewalk.
+fn last_over_sidewalk(build: Build, over: Pose, off: Pose, corner: Int, site: Ground) -> Pose {
+  var last = over, first_off = off
+  for _ in 0..16 {
+    middle = last.mix(first_off, 0.5)
+    if corners_over_sidewalk(build, middle, site)[corner] {
+      last = middle
+    } else {
+      first_off = middle
+    }
+  }
+
+  last
+}
+
+// Where a corner is and how far over a sidewalk, if it is. That's measured from the nearest curb
+// that the bus reaches over: one that's under its body, with a wheel on the driveway's side.
+fn overhang(build: Build, pose: Pose, corner: Int, site: Ground) -> (Point, F64)? {
+  body = Outline(inner_corners(build, pose))
+  (point, wheels) = (body.corners[corner], build.wheels(pose))
+  region = try site.region_at(point)
+  if region.surface != :sidewalk { return none }
+
+  reached_over = site.curbs_under(body).filter(curb => {
+    outward = (curb.to - curb.from).unit().to_right()
+    wheels.any(wheel => (wheel - curb.from).dot(outward) < tie)
+  })
+
+  nearest = reached_over.map(it => it.nearest(point)).min_by(it => it.distance_to(point))
+  feet = nearest.map(it => past_verge(it, point, site)) else region.outline.distance_to_edge(point)
+
+  // Otherwise the hair, or a rounding error, would decide whether 0.75 ft is shown as 0.7 or 0.8.
+  (point, feet.round_to(3))
 }
 
 // Grass between the curb and the sidewalk doesn't count.
-fn past_verge(curb: Curb, point: Point, site: Ground) -> F64 {
-  begins = site.first_on(Segment { from: curb.at, to: point }, surface => surface == :sidewalk)
+fn past_verge(curb: Point, point: Point, site: Ground) -> F64 {
+  begins = site.first_on(Segment { from: curb, to: point }, surface => surface == :sidewalk)
   (begins else point).distance_to(point)
 }
 

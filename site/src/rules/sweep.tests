@@ -161,6 +161,12 @@ test "a right turn gets the same warnings, for the corners and wheels on the oth
   expect right_turn_beside(:lawn, Point(42.0, -90.0), Point(60.0, 90.0)) == [:front_wheel_off]
 }
 
+// It's for a bus whose front left corner is `at` a point.
+fn nose_overhang(at: Point, heading: F64, site: Ground) -> F64? {
+  along = Point.toward(heading)
+  overhang(sample, Pose { at: at - along * 28.0 + along.to_right() * 4.0, heading }, 0, site)?.1
+}
+
 test "a corner that swings over a sidewalk on each side is measured from each one's own curb" {
   site = Ground([
     rectangle(:driveway, Point(0.0, 0.0), Point(100.0, 20.0)),
@@ -168,13 +174,14 @@ test "a corner that swings over a sidewalk on each side is measured from each on
     rectangle(:sidewalk, Point(0.0, 20.0), Point(100.0, 30.0)),
   ])
 
-  trace = [-1.0, 10.0, 22.0].map(y => Point(50.0, y))
-  expect overhangs(trace, site).map(it => it.1) == [1.0, 2.0]
+  expect [(-1.0, -90.0), (10.0, 0.0), (22.0, 90.0)].map(
+    ((y, degrees)) => nose_overhang(Point(50.0, y), degrees.to_radians(), site)
+  ) == [1.0, none, 2.0]
 }
 
 test "a sidewalk with no curb near it is measured from its own edge" {
   site = Ground([rectangle(:sidewalk, Point(0.0, 0.0), Point(100.0, 10.0))])
-  expect overhangs([Point(50.0, 3.0)], site).map(it => it.1) == [3.0]
+  expect nose_overhang(Point(50.0, 3.0), 0.0, site) == 3.0
 }
 
 test "a tail that swings 1.5 ft past the curb is 6 inches over a sidewalk behind a 1 ft verge" {
@@ -195,7 +202,8 @@ test "an overhang is measured from where the sidewalk begins, whichever way its 
   along = Point.toward(F64(degrees).to_radians())
   (begins, feet) = (F64(verge) / 10.0, F64(depth) / 10.0 + 0.1)
   site = Ground([strip(:driveway, along, -30.0, 0.0), strip(:sidewalk, along, begins, 25.0)])
-  [(_, found)] = overhangs([along.to_right() * (begins + feet)], site) else panic("it's missed")
+  found = nose_overhang(along.to_right() * (begins + feet), along.to_right().angle(), site)
+    else panic("it's missed")
   expect found.is_near(feet, 1e-6)
 }
 
