@@ -23,3 +23,15 @@ test "a tablet or a phone shows all nine tools, and a tap chooses Path" {
     tab.tap("Select")
   }
 }
+
+test "all nine tools show whole at any width from 375 up, with a mouse or with touch" {
+  set_time_limit(300s)
+  tab = if each(false, true) { open_on_tablet(queue()) } else { helpers.open_plan(queue()) }
+  var cut_off = List<Int>()
+  for width in 375..1400 by 10 {
+    tab.resize(width, 800)
+    if not shows_every_tool(tab) { cut_off.push(width) }
+  }
+
+  expect cut_off == []
+}
