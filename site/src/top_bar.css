@@ -7,3 +7,8 @@ h1 { margin: 0 6px 0 2px; font-size: 17px; white-space: nowrap }
   h1 { flex: 1; font-size: 13px; line-height: 1.15; white-space: normal }
   .title { display: none }
 }
+
+/* A finger's buttons are larger, and would push Printout off a small phone. */
+@media (max-width: 420px) and (pointer: coarse) {
+  header img { display: none }
+}
