@@ -120,7 +120,7 @@ test "a sidewalk that's only under the wheels, or is within 20 ft of the exit, i
 
 test "a bus that runs right along a curb gets no warning" {
   expect warnings_for(:sidewalk, Point(0.0, 10.0), Point(300.0, 26.0)) == []
-  expect warnings_for(:sidewalk, Point(0.0, 34.01), Point(300.0, 50.0)) == []
+  expect warnings_for(:sidewalk, Point(0.0, 34.0), Point(300.0, 50.0)) == []
 }
 
 test "a shape that overlaps itself is drawn just where it's judged to be" {

@@ -114,3 +114,18 @@ test "a path that's off the driveway keeps any other reason that it's refused fo
   parked.waypoints = []
   expect trip_of(parked, Ground([]), [], 1.0).refusal == :no_path
 }
+
+test "a wheel that's right on a curb is on the driveway, and one that's an inch over isn't" {
+  (from, to) = each((100.0, 280.0), (240.0, 60.0))
+  (y, is_off) = each((56.0, false), (4.0, false), (56.1, true), (3.9, true))
+  (at, exit, far) = each(
+    (Point(from, y), Point(to, y), Point(340.0, 60.0)),
+    (Point(y, from), Point(y, to), Point(60.0, 340.0)),
+  )
+
+  site = Ground([rectangle(:driveway, Point(0.0, 0.0), far)])
+  trip = trip_of(lots.heading_for(exit, at), site, [on_site(exit)], 1.0)
+  expect trip.refusal is none
+  expect trip.hazards.map(it => it.danger)
+    == if is_off { [:rear_wheel_off, :front_wheel_off] } else { [] }
+}
