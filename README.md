@@ -89,7 +89,7 @@ The rest is only tested: the sidewalk and curb warnings, the printed measurement
 - A path is also refused if it hits a building, doesn't end at an exit, or takes its white line off the driveway anywhere that's more than 20 ft from every exit. The white line is the middle of the front axle, and right on a curb counts as on the driveway. The map marks the first such place when the bus is chosen.
 - The clearance applies to buildings too: a path is refused if its sweep comes closer than that to one, even while the bus is still in its bay. Exactly that far is clear. So a bus that's parked closer than that has to be moved before any path is accepted.
 - A refused path stays on the map to be mended, and there's no order until it is. If several things are wrong with it, the page gives the first of these: too tight, hits a building, ends at no exit, leaves the driveway, too near a building.
-- A wheel off the driveway, a curb between the wheels, or any of the body over a sidewalk is a warning. It's printed beside the order.
+- A wheel off the driveway, a curb between the wheels, or any of the body over a sidewalk is a warning. It's printed beside the order. A wheel that's right on a curb is on the driveway. A plan gets the same warnings when it's mirrored, or turned by a right angle.
 - A swing is measured from the curb that the bus reaches over, whatever lies beyond the sidewalk, and grass before the sidewalk doesn't count. If the body is over two curbs at once, as at an island's corner, it's measured from the nearer. If it's over none, it's measured from the sidewalk's nearest edge.
 - A bay keeps its letter for as long as it exists, and a new one takes the first that's not in use. A plan that was saved before bays kept their letters opens with them in the order that the buses were placed, as it showed them then. A file that gives two bays one letter is turned down, with the reason.
 - A shape has a hole wherever it overlaps itself.
@@ -130,6 +130,7 @@ The rest is only tested: the sidewalk and curb warnings, the printed measurement
 - Undo goes back 200 steps. A held key that moves or turns something is one step, but holding Delete can take two: it removes a point or a corner, and then its bus or shape. Undo starts over after a reload, or a change in another tab. Escape or another tool drops a half-drawn shape, and Undo doesn't bring that back.
 - Undo brings back a plan that was replaced, but not the view of it. If it's off the screen, choose **Show the whole site**.
 - A file can have up to 1,000 buses and 200,000 ft of path, counting the ways in. There's no limit on its shapes. The page keeps a larger plan and Save writes it, but Open says only that the file isn't a plan that it can open.
+- A swing that peaks between two steps can read low. Where a nose cuts across a sidewalk's square corner, that has been up to 0.6 ft.
 - The printed drawing doesn't get a page of its own, so it can't be read for a site that's long from north to south. Along 800 ft of driveway, the bay letters are about 2.5 pt. The tables are still right.
 
 ## The code

@@ -148,6 +148,14 @@ pub fn Ground.touches_driveway(self, point: Point) -> Bool {
   @is_paved(point) or nudges.any(it => @is_paved(point + it))
 }
 
+// The same for a wheel, but it looks only round the point. At the tip of a thin wedge of driveway,
+// rounding would decide about the point itself, and a mirror image could get another warning.
+pub fn Ground.bears_wheel(self, point: Point) -> Bool {
+  around_wheel.any(it => @is_paved(point + it))
+}
+
+const around_wheel = List.filled_by(8, i => Point.toward((22.5 + F64(i) * 45.0).to_radians()) * tie)
+
 // Where a line first reaches a surface that's wanted, even if it's only a narrow strip.
 pub fn Ground.first_on(self, line: Segment, is_wanted: pure fn(Surface) -> Bool) -> Point? {
   line.first_stretch(@crossings(line), point => is_wanted(@surface_at(point)))
@@ -165,40 +173,44 @@ pub fn Ground.crossings(self, line: Segment) -> List<F64> {
   found
 }
 
-// A point on a curb that's inside a box, which needn't be upright.
+// A point on a curb that reaches into a box, which needn't be upright.
 pub fn Ground.curb_inside(self, box: Outline) -> Point? {
-  for region in @regions {
-    for edge in region.edges_near(box.bounds) {
-      // The point nearest the box's middle may be a corner, where it's unclear which side is paved.
-      for at in [edge.nearest(box.bounds.center()), edge.from.mix(edge.to, 0.001)] {
-        if box.has(at) and @curb_at(at, (edge.to - edge.from).unit()) is not none { return at }
-      }
-    }
-  }
-
-  none
+  @curbs_under(box).first_where(it => box.meets(it))?.nearest(box.bounds.center())
 }
 
-// The stretches of curb that reach into a box, each running with the driveway on its left.
+// The curbs that reach into a box, and their lengths on either side of it. Each runs with the
+// driveway on its left.
 pub fn Ground.curbs_under(self, box: Outline) -> List<Segment> {
   var found = List<Segment>()
   for region in @regions {
     for edge in region.edges_near(box.bounds) {
       if not box.meets(edge) { continue }
-
-      // Other shapes may cover parts of an edge, and only the parts near the box matter.
       rim = edge.rim_crossings(box.bounds.center(), box.bounds.size().length())
-      [first, last] = rim.map(share => edge.from.mix(edge.to, share.clamp(0.0, 1.0))) else continue
-      near = Segment { from: first, to: last }
-      ends = ([0.0, 1.0] + @crossings(near)).sorted().map(share => first.mix(last, share))
-      for i in 1..ends.size {
-        (from, to) = (ends[i - 1], ends[i])
-        if from.distance_to(to) < tie or not box.meets(Segment { from, to }) { continue }
-        curb = @curb_at(from.mix(to, 0.5), (to - from).unit()) else continue
-        is_forward = Point.toward(curb.heading).dot(to - from) > 0.0
-        found.push(if is_forward { Segment { from, to } } else { Segment { from: to, to: from } })
-      }
+      [from, to] = rim.map(share => edge.from.mix(edge.to, share.clamp(0.0, 1.0))) else continue
+      curbs = @curbs_along(Segment { from, to })
+      if curbs.any(it => box.meets(it)) { found.extend(curbs) }
     }
+  }
+
+  found
+}
+
+// Other shapes may cover parts of an edge, so that only some stretches of it are curb.
+fn Ground.curbs_along(self, edge: Segment) -> List<Segment> {
+  // Rounding can make an edge seem to cross itself, or another in the same line, anywhere at all.
+  across = (edge.to - edge.from).unit().to_right()
+  cuts = @regions
+    .flat_map(it => it.edges_near(edge.bounds()))
+    .filter(it => (it.to - it.from).dot(across).abs() > tie)
+    .filter_map(it => edge.crossing(it))
+  ends = ([0.0, 1.0] + cuts).sorted().map(share => edge.from.mix(edge.to, share))
+  var found = List<Segment>()
+  for i in 1..ends.size {
+    (from, to) = (ends[i - 1], ends[i])
+    if from.distance_to(to) < tie { continue }
+    curb = @curb_at(from.mix(to, 0.5), (to - from).unit()) else continue
+    is_forward = Point.toward(curb.heading).dot(to - from) > 0.0
+    found.push(if is_forward { Segment { from, to } } else { Segment { from: to, to: from } })
   }
 
   found

@@ -251,7 +251,7 @@ pub fn Sweep.hazards(self, site: Ground, is_arriving: Bool = false) -> List<Haza
   }
 
   starts = @wheels.map(trace => if is_arriving {
-    trace.find_where(it => site.is_paved(it))
+    trace.find_where(it => site.bears_wheel(it))
   } else {
     some(0)
   })
@@ -382,8 +382,9 @@ fn first_off_driveway(traces: [List<Point>], starts: [Int?], site: Ground) -> Po
     trace = whole[(starts[i] else continue)..]
     for step, point in trace {
       rolled = Segment { from: trace[max(step, 1) - 1], to: point }
-      if site.first_on(rolled, surface => surface != :driveway) is some(at) { return at }
-      if not site.is_paved(point) { return point }
+      off = rolled.first_stretch(site.crossings(rolled), it => not site.bears_wheel(it))
+      if off is some(at) { return at }
+      if not site.bears_wheel(point) { return point }
     }
   }
 

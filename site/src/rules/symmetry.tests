@@ -53,8 +53,13 @@ fn expect_same_warnings(layout: Plan) {
   }
 }
 
-// The bus's sides are at y = 26 and 34. Its bumpers are at x = 87 and 127, and its axles at 100
-// and 123. It comes in with its axles at 7 and 30, and leaves with them at 167 and 190.
+fn through_yard(model: Model) -> Plan {
+  parked = Bus { ..eastbound("1", 100.0, 30.0, to_x: 190.0), build: model.build() }
+  Plan { ..yard([lots.coming_from(30.0, parked)]), entrances: [Point(30.0, 30.0)] }
+}
+
+// A conventional bus's sides are at y = 26 and 34. Its bumpers are at x = 87 and 127, and its axles
+// at 100 and 123. It comes in with its axles at 7 and 30, and leaves with them at 167 and 190.
 const across = [0.0, 20.0, 25.0, 26.0, 27.0, 30.0, 33.0, 34.0, 35.0, 40.0, 60.0]
 const along = [-6.0, 7.0, 30.0, 60.0, 87.0, 90.0, 100.0, 123.0, 127.0, 150.0, 167.0, 190.0, 194.0]
 
@@ -77,13 +82,11 @@ test "a plan gets the same warnings when it's mirrored, or turned by a right ang
   aside: i8,
   turns: Bool,
 ) {
-  var layout = yard([lots.coming_from(30.0, eastbound("1", 100.0, 30.0, to_x: 190.0))])
-  layout.buses[0].build = model.build()
+  var layout = through_yard(model)
   if turns {
     layout.buses[0].waypoints[0] = on_site(Point(190.0, 30.0 + F64(aside / 4)))
   }
 
-  layout.entrances = [Point(30.0, 30.0)]
   layout.shapes = (if is_paved_over { layout.shapes } else { [] }) + patches.map(it => it.shape())
   expect_same_warnings(layout)
 }
@@ -91,4 +94,22 @@ test "a plan gets the same warnings when it's mirrored, or turned by a right ang
 test "so do the examples" {
   set_time_limit(120s)
   expect_same_warnings(each(examples.Example.all).plan())
+}
+
+// Each of these once got another warning in some image. They have a curb that only nicks the
+// chassis, a wheel at the tip of a wedge of driveway, and slanting curbs that are long or thin.
+test "so do some odd shapes" {
+  patches = each<[Patch]>(
+    [Patch { surface: :building, xs: [0, 2], ys: [3, 4], form: :rounded }],
+    [
+      Patch { surface: :lawn, xs: [2, 3], ys: [8, 6], form: :rounded },
+      Patch { surface: :sidewalk, xs: [0, 2], ys: [0, 9], form: :rounded },
+    ],
+    [Patch { surface: :sidewalk, xs: [4, 0], ys: [7, 1], form: :triangle }],
+    [Patch { surface: :sidewalk, xs: [10, 0], ys: [7, 6], form: :triangle }],
+  )
+
+  var layout = through_yard(each(Model.all))
+  layout.shapes.extend(patches.map(it => it.shape()))
+  expect_same_warnings(layout)
 }
