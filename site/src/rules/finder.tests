@@ -144,3 +144,27 @@ test "every bus in the crowded loop is found a way in, and together they make an
 
   expect Review.of_arrivals(layout).verdict is :order(_)
 }
+
+// The buses are 1 ft from a straight curb, with a sidewalk all along it.
+fn along_curb(xs: [F64]) -> Plan {
+  shapes = [
+    ground.rectangle(:driveway, Point(0.0, 0.0), Point(420.0, 40.0)),
+    ground.rectangle(:sidewalk, Point(0.0, 40.0), Point(420.0, 52.0)),
+  ]
+
+  Plan { ..school(xs.map(x => (x, 35.0))), shapes, entrances: [Point(20.0, 20.0)] }
+}
+
+test "buses along a straight curb are found ways in with no warning" {
+  set_time_limit(120s)
+  expect arrivals_with_found_way(along_curb([200.0]), 0)?.trips[0].hazards == []
+
+  var layout = along_curb([100.0, 150.0, 200.0, 250.0, 300.0])
+  for position in 0..5 {
+    layout.buses[position].way_in =
+      find_way_in(layout, Ground(layout.shapes), position) else panic("none for {position}")
+  }
+
+  found = Review.of_arrivals(layout)
+  expect found.trips.all(it => it.hazards == []) and found.verdict == :order([4, 3, 2, 1, 0])
+}
