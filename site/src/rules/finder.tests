@@ -168,3 +168,38 @@ test "buses along a straight curb are found ways in with no warning" {
   found = Review.of_arrivals(layout)
   expect found.trips.all(it => it.hazards == []) and found.verdict == :order([4, 3, 2, 1, 0])
 }
+
+// A bay that's 0 to 3 ft from the curb, and an entrance that's 0 to 20 ft from the bay's line.
+// Another bus may stand behind it, in its lane or the next.
+data Curbside { model: bus.Model, gap: u8, x: u8, entrance: (i8, u8), other: (u8, u8)? }
+
+fn Curbside.plan(self) -> Plan {
+  var layout = along_curb([80.0 + F64(@x % 64)])
+  edit parked = layout.buses[0]
+  parked.build = @model.build()
+  y = 40.0 - parked.build.width / 2.0 - F64(@gap % 7) / 2.0
+  parked.at = on_site(Point(parked.at.x, y))
+  layout.entrances = [on_site(Point(20.0 + F64(@entrance.0 / 4), y - 20.0 + F64(@entrance.1 % 21)))]
+  if @other is some((x, aside)) {
+    behind = eastbound("2", 15.0 + F64(x % 64), 35.0 - F64(aside % 16))
+    layout.buses.push(Bus { ..behind, bay: "B" })
+  }
+
+  layout
+}
+
+test "a way in that's found has a warning only if driving straight would, or would hold up more" (
+  site: Curbside,
+) {
+  set_time_limit(300s)
+  var layout = site.plan()
+  found = arrivals_with_found_way(layout, 0)
+  if found?.trips[0].hazards == [] { return }
+  for feet in -20..=20 {
+    layout.buses[0] = lots.coming_from(layout.entrances[0].x + F64(feet), layout.buses[0])
+    driven = Review.of_arrivals(layout)
+    if driven.trips[0].refusal is none and driven.trips[0].hazards == [] {
+      expect found is some(it) and it.held_up_by(0).size < driven.held_up_by(0).size
+    }
+  }
+}
