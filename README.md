@@ -120,7 +120,8 @@ The rest is only tested: the sidewalk and curb warnings, the printed measurement
 - A bus that's in counts as parked exactly in its bay. It waits outside for another if, parked, it would be closer than the clearance to the sweep of that one's accepted way in, or less than 20 ft from an entrance that this way in starts within 20 ft of. Where the entrance is the only reason, the page says so.
 - A bus whose bay is wholly behind another's rear bumper may pull up closer than the clearance, if it's never nearer than where it stops. Bays that touch block each other, even if a bus stops short, and a bus that would touch a parked one is shut out by it.
 - The arrival order lists each bus once, after all that it waits for, and each turn goes to the earliest bay letter that can come. There's none while a bus lacks an accepted way in, or if buses wait in a circle. Every bus that's in a circle is named.
-- Find a way in goes round parked buses, and uses an entrance that none would be parked in, where it can. If there's no other way, it lets a wheel run up to 2.5 ft over a curb near the bay, with a warning. It can miss a way that exists, and then leaves the old one.
+- Find a way in goes round parked buses, and uses an entrance that none would be parked in, where it can. If there's no other way, it lets a wheel run up to 2.5 ft over a curb near the bay, with a warning.
+- If the way that it finds has a warning, or it finds none, it drives straight in along the bay's own line instead, where that has no warning and makes no more buses wait. Elsewhere it can miss the best way. If it finds none at all, it leaves the old one.
 - The page says when the buses can't all get in, whether it's showing the arrival or the departure. The printout has the arrival order, or why there's none.
 
 ## Limits

@@ -3,13 +3,14 @@
 import ./approach
 import ./blocks { gap_behind, is_in_exit }
 import ./bus { Build, Pose }
-import ./geometry { Outline, Point }
+import ./geometry { Outline, Point, Segment }
 import ./ground { Ground, Spot, on_site }
 import ./path
 import ./plan { Bus, Leg, Plan, WayIn, exit_radius }
 import ./route { step_length }
+import ./shutting_out { entrances_used, is_in_any, is_in_way_in }
 import ./sweep { curb_under }
-import ./trip { trip_of }
+import ./trip { Trip, trip_of }
 import ./way_in { way_in_of }
 
 const steps_in_a_move = 4
@@ -48,7 +49,8 @@ pub fn find_path(layout: Plan, site: Ground, position: Int) -> List<Spot>? {
   none
 }
 
-// The search goes back in time from the bay, so whatever it finds stops square.
+// If the search gives a way with a warning, or none, the bus drives straight in instead, so long as
+// that has no warning and makes no more buses wait.
 pub fn find_way_in(layout: Plan, site: Ground, position: Int) -> WayIn? {
   require 0 <= position < layout.buses.size
   claim if result is some(found) {
@@ -60,7 +62,58 @@ pub fn find_way_in(layout: Plan, site: Ground, position: Int) -> WayIn? {
     ).refusal is none
   }
 
-  var arriving = copy layout.buses[position]
+  var best = search_way_in(layout, site, position), most_waiting: Int = layout.buses.size
+  if best is some(searched) {
+    trip = trip_in(layout, site, position, searched)
+    if trip.hazards.is_empty() { return best }
+    most_waiting = count_waiting(layout, position, trip)
+  }
+
+  for start in straight_starts(layout.buses[position], layout.entrances) {
+    straight = WayIn { waypoints: [start], ends_in_bay: true }
+    trip = trip_in(layout, site, position, straight)
+    if trip.refusal is not none or not trip.hazards.is_empty() { continue }
+    waiting = count_waiting(layout, position, trip)
+    if waiting <= most_waiting { (best, most_waiting) = (straight, waiting - 1) }
+  }
+
+  best
+}
+
+fn trip_in(layout: Plan, site: Ground, position: Int, way: WayIn) -> Trip {
+  way_in_of(Bus { ..layout.buses[position], way_in: way }, site, layout.entrances, layout.clearance)
+}
+
+// How many buses would have to wait outside for one that comes in by this trip.
+fn count_waiting(layout: Plan, position: Int, trip: Trip) -> Int {
+  (bay, used) = (layout.buses[position].outline(), entrances_used(trip, layout.entrances))
+  (layout.buses[..position] + layout.buses[position + 1..]).count(other => {
+    body = other.outline()
+    is_in_way_in(other, body, bay, trip, layout.clearance) or is_in_any(body, used)
+  })
+}
+
+// Some points in an entrance that are straight behind the bay's front axle. Those level with an
+// entrance's middle come first. A later start passes less, so it also tries each side of each rim.
+fn straight_starts(parked: Bus, entrances: [Spot]) -> List<Spot> {
+  (axle, back) = (parked.build.front_axle(parked.pose()), -Point.toward(parked.heading))
+  one_foot = Segment { from: axle, to: axle + back }
+  rims = entrances.flat_map(it => one_foot.rim_crossings(it, exit_radius))
+  middles = entrances.map(it => (it - axle).dot(back))
+
+  // Without the grid, rounding could put a line that just touches an entrance outside it.
+  (middles + rims.flat_map(feet => [feet - 0.01, feet + 0.01]) + [step_length])
+    .filter(feet => feet > 0.0)
+    .map(feet => on_site((axle + back * feet).snapped(1.0 / F64(1 << 30))))
+    .filter(start => entrances.any(it => it.distance_to(start) <= exit_radius))
+}
+
+// The search goes back in time from the bay, so whatever it finds stops square.
+fn search_way_in(layout: Plan, site: Ground, position: Int) -> WayIn? {
+  require 0 <= position < layout.buses.size
+  claim if result is some(found) { trip_in(layout, site, position, found).refusal is none }
+
+  arriving = layout.buses[position]
   on_driveway = courses(layout, site, position, :arrival)
 
   // Some bays can't be reached without a wheel over the curb, which is only a warning.
@@ -70,10 +123,8 @@ pub fn find_way_in(layout: Plan, site: Ground, position: Int) -> WayIn? {
 
     // Its last 75 ft have too little to spare for much smoothing.
     points = approach.simplify(arriving, driven.reversed(), close_from: max(driven.size - 50, 0))
-    arriving.way_in = WayIn { waypoints: points[..points.size - 1].map(on_site), ends_in_bay: true }
-    if way_in_of(arriving, site, layout.entrances, layout.clearance).refusal is none {
-      return arriving.way_in
-    }
+    way = WayIn { waypoints: points[..points.size - 1].map(on_site), ends_in_bay: true }
+    if trip_in(layout, site, position, way).refusal is none { return way }
   }
 
   none

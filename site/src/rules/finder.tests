@@ -194,12 +194,42 @@ test "a way in that's found has a warning only if driving straight would, or wou
   set_time_limit(300s)
   var layout = site.plan()
   found = arrivals_with_found_way(layout, 0)
-  if found?.trips[0].hazards == [] { return }
   for feet in -20..=20 {
     layout.buses[0] = lots.coming_from(layout.entrances[0].x + F64(feet), layout.buses[0])
     driven = Review.of_arrivals(layout)
     if driven.trips[0].refusal is none and driven.trips[0].hazards == [] {
-      expect found is some(it) and it.held_up_by(0).size < driven.held_up_by(0).size
+      expect found is some(it)
+        and (it.trips[0].hazards == [] or it.held_up_by(0).size < driven.held_up_by(0).size)
     }
   }
+}
+
+test "it drives straight in whichever way the curb runs, even from an entrance's very rim" {
+  along = Point.toward(each(0.0, 90.0, 180.0, 270.0).to_radians()).snapped(1.0)
+  (aside, gap) = (each(15.0, 20.0), each(0.0, 1.0))
+  (curb, at) = (along.to_right() * (4.0 + gap), along * 200.0)
+  var layout = school([])
+  layout.buses.push(lots.heading_for(along * 300.0, at))
+  layout.entrances = [on_site(along * 20.0 - along.to_right() * aside)]
+  layout.shapes = [
+    ground.rectangle(:driveway, curb, curb + along * 420.0 - along.to_right() * 40.0),
+    ground.rectangle(:sidewalk, curb, curb + along * 420.0 + along.to_right() * 12.0),
+  ]
+
+  expect arrivals_with_found_way(layout, 0)?.trips[0].hazards == []
+}
+
+test "it keeps a way in that has a warning, if driving straight would make another bus wait" {
+  // Bus 2 is parked in the entrance that's straight behind 1, and a sidewalk crosses the other.
+  var layout = school([(280.0, 30.0), (30.0, 14.0)])
+  layout.entrances.push(Point(110.0, 130.0))
+  layout.shapes = [
+    layout.shapes[0],
+    ground.rectangle(:driveway, Point(95.0, 60.0), Point(125.0, 140.0)),
+    ground.rectangle(:sidewalk, Point(60.0, 140.0), Point(160.0, 160.0)),
+  ]
+
+  expect Review.of_arrivals(layout).trips[0].hazards == []
+  found = arrivals_with_found_way(layout, 0) else panic("none was found")
+  expect found.trips[0].hazards != [] and found.held_up_by(0) == []
 }
