@@ -77,7 +77,7 @@ The claims start at `Review.of_arrivals`.
 - A building with no rounded corners is proved to be as it was drawn. Rounding a corner is only tested.
 - A claim says nothing about a call that panics or never ends.
 
-The rest is only tested: the sidewalk and curb warnings, the printed measurements, which reason is given when there are several, fitting a path to a drag, easing a way in, that a path or a way in is found, where the labels go, that moving buses keep apart in the rehearsal, and saving. The tests compare with answers worked out by hand, such as the off-tracking and tractrix formulas. rules/model.tests compares generated plans with a plain model that moves and measures the buses in its own way.
+The rest is only tested: the sidewalk and curb warnings, the printed measurements, which reason is given when there are several, fitting a path to a drag, easing a way in, that a path or a way in is found, that Find a way in drives straight in where it should, where the labels go, that moving buses keep apart in the rehearsal, and saving. The tests compare with answers worked out by hand, such as the off-tracking and tractrix formulas. rules/model.tests compares generated plans with a plain model that moves and measures the buses in its own way, and rules/symmetry.tests compares their warnings with those of their mirror images.
 
 ## The rules in detail
 
@@ -127,6 +127,8 @@ The rest is only tested: the sidewalk and curb warnings, the printed measurement
 ## Limits
 
 - Drawing needs a pointer. A keyboard can choose a bus from the list, measure, tick, move, turn or remove it, find it a path or a way in, zoom, rehearse and print. It can't draw a shape or a path, place a bus, an entrance or an exit, pan, or select anything but a bus.
+- The page fits a window that's 375 pixels wide or more, and shows all nine tools there. Touch has only been tried in Chromium's emulation.
+- An entry that's turned down as you close or reload the page gets no notice, since the page has gone.
 - The aerial photo isn't saved, and can't be moved. It's put in the middle of the view, so to line it up, after a reload too, pan the map and choose the file again. It stays over the map after New.
 - Undo goes back 200 steps. A held key that moves or turns something is one step, but holding Delete can take two: it removes a point or a corner, and then its bus or shape. Undo starts over after a reload, or a change in another tab. Escape or another tool drops a half-drawn shape, and Undo doesn't bring that back.
 - Undo brings back a plan that was replaced, but not the view of it. If it's off the screen, choose **Show the whole site**.
