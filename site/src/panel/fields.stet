@@ -38,18 +38,17 @@ pub view NumberField(subject: Str, label: Str, amount: F64, on.enter: F64) {
     text="{amount.round_to(2)}"
     unit="ft"
     inputmode="decimal"
-    on.enter={
-      match read_number(value) {
-        some(feet) => on.enter(feet)
-        none => turn_down(subject, "{label} has to be just a number, such as 12.5.")
-      }
-    }
+    on.enter={match read_number(value) {
+      some(feet) => on.enter(feet)
+      none => turn_down(subject, "{label} has to be just a number, such as 12.5.")
+    }}
   />
 }
 
 // It may have the digits and the decimal mark of the reader's language.
 fn read_number(typed: Str) -> F64? {
-  mark = NumberFormat(navigator.language).format_to_parts(0.5).first_where(it => it.type == "decimal")
+  mark =
+    NumberFormat(navigator.language).format_to_parts(0.5).first_where(it => it.type == "decimal")
   var plain = ""
   for c in unicode.trim(typed).replace(mark?.value else ".", ".").chars {
     plain.add(unicode.digit_value(c).map(digit => "{digit}") else "{c}")
