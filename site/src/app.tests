@@ -122,6 +122,23 @@ test "the map and the lists switch between departure and arrival" {
   expect tab.attribute(css("#map .front"), "d") is some(out) and out.starts_with("M173 30L")
 }
 
+test "all of Maple Street's buses can get in, and three ways in have a warning" {
+  tab = open_tab("/")
+  tab.click("Arrival")
+  expect verdict(tab)
+    == ["Every bus can get in", "2 of 14 can come any time.", "3 ways in have a warning."]
+  expect tab.texts(css(".departure:has(.hazard) :is(strong, .hazard)")) == [
+    "Bus 34",
+    "Nose swings 3.5 ft over the sidewalk",
+    "A front wheel leaves the driveway",
+    "Bus 18",
+    "Nose swings 0.6 ft over the sidewalk",
+    "Bus 63",
+    "Nose swings 1.9 ft over the sidewalk",
+    "A front wheel leaves the driveway",
+  ]
+}
+
 test "without an entrance the page has only departures, and Undo brings the arrivals back" {
   tab = open_plan(school([(100.0, 30.0)]))
   tab.click("Arrival")

@@ -68,3 +68,10 @@ pub fn tap_at(tab: BrowserTab, x: F64, y: F64) {
   tab.finger_down(css("#map"), x, y)
   tab.finger_up()
 }
+
+pub fn choose_photo(tab: BrowserTab) {
+  tab.click("Plan settings")
+  picture = `<svg xmlns="http://www.w3.org/2000/svg" width="20" height="10"/>`
+  tab.add_file("school.svg", "image/svg+xml", picture.bytes)
+  tab.type(css("aside input[type=file]"), "school.svg")
+}

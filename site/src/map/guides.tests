@@ -1,15 +1,12 @@
 import test_tabs { becomes_true, css }
-import ../helpers { enter, open_plan }
+import ../helpers { choose_photo, enter, open_plan }
 import ../rules/lots { queue }
 
 with test_tabs
 
 test "the photo and the scale bar are to the map's scale" {
   tab = open_plan(queue())
-  tab.click("Details")
-  picture = `<svg xmlns="http://www.w3.org/2000/svg" width="20" height="10"/>`
-  tab.add_file("school.svg", "image/svg+xml", picture.bytes)
-  tab.type(css("aside input[type=file]"), "school.svg")
+  choose_photo(tab)
   enter(tab, "Distance across the photo", "130")
   tab.click("Zoom out")
 

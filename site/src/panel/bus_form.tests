@@ -1,6 +1,6 @@
 // Leaves first, from its tick box to the list, the map, the rehearsal and the printout.
 import json
-import test_tabs { BrowserTab, css }
+import test_tabs { BrowserTab, css, open_tab }
 import ../helpers { click_at, drag, enter, open_plan, order, printed, saved }
 import ../rules/examples { Example }
 import ../rules/lots { eastbound, queue, standoff, ticking, yard }
@@ -164,3 +164,34 @@ test "a tick stays with a bus that's moved, measured or given a path, as others 
 }
 
 expect Example.all.all(example => example.plan().buses.all(it => not it.leaves_first))
+
+fn measurements(tab: BrowserTab) -> List<Text> {
+  ["Length", "Wheelbase", "Tightest turn", "Width", "Front overhang"].map(it => tab.value(it))
+}
+
+fn kind(tab: BrowserTab) -> List<Text> { tab.texts(css("[aria-label=Kind] option:checked")) }
+
+test "a kind sets all five measurements, as one step of Undo" {
+  set_time_limit(120s)
+  tab = open_tab("/")
+  show_details(tab, "85")
+  enter(tab, "Length", "38")
+  expect kind(tab) == ["As measured"]
+  tab.type("Kind", "Small (type A)")
+  expect measurements(tab) == ["24", "13", "27", "7.5", "3"] and tab.value("Number") == "85"
+  expect kind(tab) == ["Small (type A)"]
+  tab.click("Undo")
+  expect measurements(tab) == ["38", "20", "33", "8", "7"] and kind(tab) == ["As measured"]
+}
+
+test "a number is taken even if another bus has it in small letters" {
+  set_time_limit(120s)
+  tab = open_tab("/")
+  show_details(tab, "85")
+  enter(tab, "Number", "a1")
+  show_details(tab, "96")
+  enter(tab, "Number", "A1")
+  expect tab.is_visible("Bus 96 wasn't changed. There's already a bus A1.")
+  expect tab.value("Number") == "96"
+  expect [8, 10].map(it => saved(tab).buses[it].name) == ["a1", "96"]
+}

@@ -1,4 +1,4 @@
-import test_tabs { css }
+import test_tabs { css, open_tab }
 import ../helpers { click_at, enter, open_plan, order, saved, verdict }
 import ../rules/bus { Measurements }
 import ../rules/geometry { Point }
@@ -96,6 +96,44 @@ test "corners are rounded together or alone, and a shape keeps three" {
   click_at(tab, 300.0, 60.0)
   tab.press("delete")
   expect tab.is_disabled("Remove corner") and saved(tab).shapes[0].corners.size == 3
+}
+
+test "a shape's surface decides whether it's a warning, a refusal or nothing" {
+  var layout = yard([eastbound("1", 50.0, 30.0)])
+  layout.shapes.push(rectangle(:sidewalk, Point(120.0, 33.0), Point(140.0, 60.0)))
+  tab = open_plan(layout)
+  click_at(tab, 130.0, 50.0)
+  tab.type("Surface", "Lawn")
+  tab.click("Order")
+  expect tab.texts(css(".departure :is(.state, .hazard)"))
+    == ["Free to leave", "A rear wheel leaves the driveway", "A front wheel leaves the driveway"]
+
+  tab.click("Details")
+  tab.type("Surface", "Building")
+  tab.click("Order")
+  expect tab.texts(css(".departure .state")) == ["Path hits a building"]
+  expect verdict(tab)[0] == "No order yet"
+
+  tab.click("Details")
+  tab.type("Surface", "Driveway")
+  tab.click("Order")
+  expect tab.texts(css(".departure :is(.state, .hazard)")) == ["Free to leave"]
+}
+
+test "removing the only exit refuses every path, and leaves the arrivals as they were" {
+  set_time_limit(120s)
+  tab = open_tab("/")
+  tab.press("escape")
+  click_at(tab, 16.0, 190.0)
+  tab.click("Remove exit")
+  expect verdict(tab)[0] == "No order yet"
+  expect tab.texts(css(".departure .state")) == List.filled(14, "Path doesn't end at an exit")
+  tab.click("Who blocks whom")
+  expect tab.texts(css(".blocking tbody td:nth-child(2)")) == List.filled(14, "Nobody")
+  expect tab.texts(css(".blocking tbody td:nth-child(3)")) == List.filled(14, "No accepted path")
+  tab.click("Arrival")
+  expect verdict(tab)[0] == "Every bus can get in" and order(tab).size == 14
+  expect tab.texts(css(".departure small")).join("").replace("Bay ", "") == "ABCDEFGHIJKLMN"
 }
 
 test "Find a path breaks a circle" {

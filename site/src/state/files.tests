@@ -1,5 +1,5 @@
-import test_tabs { BrowserTab, css }
-import ../helpers { click_at, open_plan, printed, saved, verdict }
+import test_tabs { BrowserTab, css, open_tab }
+import ../helpers { click_at, enter, open_plan, printed, saved, verdict }
 import ../rules/geometry { Point }
 import ../rules/plan { Bus }
 import ../rules/lots { coming_from, eastbound, lot, queue, standoff, straight }
@@ -34,6 +34,14 @@ test "a saved file opens as the same plan" {
   tab.type(css("header input[type=file]"), file.name)
   tab.click("Replace")
   expect saved(tab) == queue()
+}
+
+test "a plan whose school is blank is saved as Bus loop" {
+  tab = open_tab("/")
+  tab.click("Plan settings")
+  enter(tab, "School", "  ")
+  tab.click("Save")
+  expect tab.downloads().map(it => it.name) == ["Bus loop.json"]
 }
 
 test "a damaged file is turned down, and the plan is kept" {
