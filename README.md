@@ -28,7 +28,7 @@ These are proved, up to the limits under "Where the proofs stop". A path's *whit
 
 ### Leaving
 
-The claims start at `Review.of`, in site/src/rules/review.stet.
+The claims start at `Review.of_departures`, in site/src/rules/review.stet.
 
 - **No accepted path turns tighter than its bus can.** In each step the bus goes forward, its rear wheels don't slide, and its outer front wheel turns no tighter than the radius that was entered. The page checks this each time it reviews a path, and the proof is that nothing is accepted without passing.
 - **The departure order lists each bus once, after every bus that blocks it,** whatever is ticked. An order is given exactly when every bus has an accepted path and there's no circle.

@@ -42,9 +42,9 @@ test "a path suits a bus whose tightest turn is the one that's given for it" wit
     tab.click(css(".departure"))
     tab.click("Details")
     layout.buses[0].build.turn_radius = figure_after(tab, "no tighter than ")
-    expect Review.of(layout).verdict == :order([0])
+    expect Review.of_departures(layout).verdict == :order([0])
     layout.buses[0].build.turn_radius += 0.1
-    expect Review.of(layout).verdict == :unfinished
+    expect Review.of_departures(layout).verdict == :unfinished
   }
 }
 
@@ -56,7 +56,7 @@ test "a bus is said to be parked in the exit only where that's the one reason fo
     eastbound("4", 245.0, 42.0, to_x: 285.0),
     eastbound("5", 50.0, 18.0),
   ])
-  expect [0, 1, 2, 4].map(it => status(layout, Review.of(layout), it)) == [
+  expect [0, 1, 2, 4].map(it => status(layout, Review.of_departures(layout), it)) == [
     "Waits for 2, and for 3 and 4, which are parked in the exit",
     "Waits for 3 and 4, which are parked in the exit",
     "Waits for 4, which is parked in the exit",
@@ -66,13 +66,13 @@ test "a bus is said to be parked in the exit only where that's the one reason fo
 
 test "in a circle, a bus that's in the way as well isn't said to be parked in the exit" {
   layout = yard([eastbound("1", 234.0, 30.0), eastbound("2", 276.0, 30.0, to_x: 300.0)])
-  expect circle(layout, Review.of(layout), [0, 1])
+  expect circle(layout, Review.of_departures(layout), [0, 1])
     == "1 waits for 2, which waits for 1. Bus 1 is parked in the exit."
 }
 
 test "a circle of buses that are nose to tail isn't put down to how close they're parked" {
   layout = lots.doubling_back(0.5, 0.3)
-  expect circle(layout, Review.of(layout), [0, 1]) == "1 waits for 2, which waits for 1."
+  expect circle(layout, Review.of_departures(layout), [0, 1]) == "1 waits for 2, which waits for 1."
 }
 
 test "a bus is said to be parked in the entrance only where that's the one reason for its wait" {

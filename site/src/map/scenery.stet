@@ -1,7 +1,7 @@
 // What stays put: the ground, the entrances, the exits and the measuring mark.
 import ../rules/geometry { Point }
 import ../rules/ground { Ground }
-import ../rules/plan { exit_radius }
+import ../rules/plan { gate_radius }
 import ./svg
 
 // The driveways' curbs are drawn under all of the asphalt, so two that overlap look like one.
@@ -18,7 +18,7 @@ pub view Surfaces(site: Ground) {
 
 pub view Exit(at: Point) {
   <g class="exit" transform={svg.moved_to(at)}>
-    <circle r={exit_radius}/>
+    <circle r={gate_radius}/>
     <text>"EXIT"</text>
   </g>
 }
@@ -26,7 +26,7 @@ pub view Exit(at: Point) {
 // Its name is above its middle, so that both can be read where it's on top of an exit.
 pub view Entrance(at: Point) {
   <g class="entrance" transform={svg.moved_to(at)}>
-    <circle r={exit_radius}/>
+    <circle r={gate_radius}/>
     <text y="-7.5">"ENTRANCE"</text>
   </g>
 }

@@ -1,6 +1,6 @@
 // The panel for whatever is selected, or else for the whole plan.
 import ../rules/ground { Radius, Surface }
-import ../rules/plan { Clearance, exit_radius }
+import ../rules/plan { Clearance, gate_radius }
 import ../state/document
 import ../state/selection
 import ../words
@@ -24,14 +24,14 @@ pub view Details() {
       some(:exit(position)) => {
         <h3>"Exit"</h3>
         <p>
-          "A path has to end with the front axle inside an exit's circle, which has a radius of {words.feet(exit_radius)}. A bus that's parked with any of its body in the circle blocks every other that leaves by it."
+          "A path has to end with the front axle inside an exit's circle, which has a radius of {words.feet(gate_radius)}. A bus that's parked with any of its body in the circle blocks every other that leaves by it."
         </p>
         <div class="row"><RemoveButton part={:exit(position)} label="Remove exit"/></div>
       }
       some(:entrance(position)) => {
         <h3>"Entrance"</h3>
         <p>
-          "A way in has to start with the front axle inside an entrance's circle, which has a radius of {words.feet(exit_radius)}. A bus that would be parked with any of its body in the circle waits for every other that comes in by it."
+          "A way in has to start with the front axle inside an entrance's circle, which has a radius of {words.feet(gate_radius)}. A bus that would be parked with any of its body in the circle waits for every other that comes in by it."
         </p>
         <div class="row"><RemoveButton part={:entrance(position)} label="Remove entrance"/></div>
       }

@@ -2,8 +2,8 @@
 import ./distance { apart, has_corners_in_reach, is_clear_of, is_close_to }
 import ./geometry { Outline, Point, Segment, tie }
 import ./ground { Spot }
-import ./plan { Bus, exit_radius }
-import ./sweep { closes_gap, keeps_gap, passes_clear, passes_close }
+import ./plan { Bus, gate_radius }
+import ./sweep { closes_gap_behind, keeps_gap_behind, passes_clear, passes_close }
 import ./trip { Trip }
 
 // Buses that are less than this many feet apart are touching.
@@ -20,12 +20,12 @@ pub fn does_block(
   reached: [Spot],
   clearance: F64,
 ) -> Bool {
-  is_in_way(parked, leaving, trip, clearance) or reached.any(exit => is_in_exit(parked, exit))
+  is_in_way_out(parked, leaving, trip, clearance) or is_in_any_gate(parked, reached)
 }
 
 // Buses are parked nose to tail on purpose, so one that's behind is only in the way of a path that
 // comes nearer to it.
-pub fn is_in_way(parked: Outline, leaving: Bus, trip: Trip, clearance: F64) -> Bool {
+pub fn is_in_way_out(parked: Outline, leaving: Bus, trip: Trip, clearance: F64) -> Bool {
   claim if result {
     runs_into(parked, leaving, trip, clearance)
   } else {
@@ -34,7 +34,7 @@ pub fn is_in_way(parked: Outline, leaving: Bus, trip: Trip, clearance: F64) -> B
 
   if not trip.sweep.comes_within(parked, clearance) { return false }
   gap = gap_behind(parked, leaving) else return true
-  trip.sweep.comes_nearer(parked, gap)
+  trip.sweep.comes_nearer_behind(parked, gap)
 }
 
 // How far apart they are, if `parked` is close behind `leaving` and doesn't touch it.
@@ -64,11 +64,15 @@ pub fn exits_reached(trip: Trip, exits: [Spot]) -> List<Spot> {
   claim identical(result, exits.filter(exit => leaves_by(trip, exit)))
 
   end = trip.track.last() else return []
-  exits.filter(exit => exit.distance_to(end) <= exit_radius)
+  exits.filter(exit => exit.distance_to(end) <= gate_radius)
 }
 
-pub fn is_in_exit(parked: Outline, exit: Spot) -> Bool {
-  parked.is_near(Segment { from: exit, to: exit }, exit_radius)
+pub fn is_in_gate(body: Outline, gate: Spot) -> Bool {
+  body.is_near(Segment { from: gate, to: gate }, gate_radius)
+}
+
+pub fn is_in_any_gate(body: Outline, gates: [Spot]) -> Bool {
+  gates.any(it => is_in_gate(body, it))
 }
 
 // No corner of `parked` is ahead of the line of the other's rear bumper, but for rounding.
@@ -85,13 +89,13 @@ pub spec fn is_behind(parked: Outline, leaving: Bus) -> Bool {
 // The trip keeps the clearance from the parked bus, or else that's behind it and gets no nearer.
 pub spec fn keeps_away_from(parked: Outline, leaving: Bus, trip: Trip, clearance: F64) -> Bool {
   passes_clear(trip.sweep, parked, clearance)
-    or (gap_behind(parked, leaving) is some(gap) and keeps_gap(trip.sweep, parked, gap))
+    or (gap_behind(parked, leaving) is some(gap) and keeps_gap_behind(trip.sweep, parked, gap))
 }
 
 // It comes within the clearance, and if the parked bus is behind it, nearer than they were parked.
 pub spec fn runs_into(parked: Outline, leaving: Bus, trip: Trip, clearance: F64) -> Bool {
   passes_close(trip.sweep, parked, clearance)
-    and (if gap_behind(parked, leaving) is some(gap) { closes_gap(trip.sweep, parked, gap) })
+    and (if gap_behind(parked, leaving) is some(gap) { closes_gap_behind(trip.sweep, parked, gap) })
 }
 
 spec fn leaves_by(trip: Trip, exit: Spot) -> Bool {

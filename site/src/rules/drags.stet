@@ -33,7 +33,7 @@ pub fn handles(layout: Plan, leg: Leg, selected: Part?, pixel: F64) -> List<Hand
   if selected?.its_bus() is some(position) {
     return match leg {
       :arrival => way_in_handles(layout, position, pixel)
-      :departure => bus_handles(layout.buses[position], position, pixel)
+      :departure => way_out_handles(layout.buses[position], position, pixel)
     }
   }
 
@@ -55,7 +55,7 @@ fn knob_offset(parked: Bus, pixel: F64) -> Point {
   Point.toward(parked.heading) * (parked.build.length / 2.0 + 14.0 * pixel)
 }
 
-fn bus_handles(parked: Bus, position: Int, pixel: F64) -> List<Handle> {
+fn way_out_handles(parked: Bus, position: Int, pixel: F64) -> List<Handle> {
   reach = knob_offset(parked, pixel)
 
   var found = List<Handle>()

@@ -1,7 +1,7 @@
 import ./review { Review }
 
 test "the crowded loop has an order, and keeps every wheel on the driveway" {
-  found = Review.of(crowded_loop())
+  found = Review.of_departures(crowded_loop())
   expect found.verdict is :order(turns) and turns.size == 14
   expect found.buses_that_are(:free) == [0, 1, 2, 8]
   hazards = found.trips.flat_map(it => it.hazards)
@@ -9,16 +9,17 @@ test "the crowded loop has an order, and keeps every wheel on the driveway" {
 }
 
 test "nobody waits in the angled bays" {
-  found = Review.of(angled_bays())
+  found = Review.of_departures(angled_bays())
   expect found.buses_that_are(:free).size == 10
   expect found.trips.flat_map(it => it.hazards) == []
 }
 
-expect Review.of(gridlock()).verdict == :circles([[0, 1, 2, 3]])
+expect Review.of_departures(gridlock()).verdict == :circles([[0, 1, 2, 3]])
 
 test "the examples' orders" {
-  expect Review.of(crowded_loop()).verdict == :order([0, 1, 2, 8, 3, 9, 4, 10, 5, 11, 12, 6, 13, 7])
-  expect Review.of(angled_bays()).verdict == :order([0, 1, 2, 3, 4, 5, 6, 7, 8, 9])
+  expect Review.of_departures(crowded_loop()).verdict
+    == :order([0, 1, 2, 8, 3, 9, 4, 10, 5, 11, 12, 6, 13, 7])
+  expect Review.of_departures(angled_bays()).verdict == :order([0, 1, 2, 3, 4, 5, 6, 7, 8, 9])
 }
 
 test "the crowded loop fills from the far end of the curb, and then of the passing lane" {

@@ -1,16 +1,16 @@
 // Proposes a way out or in for a bus, by an A* search over short moves. The search isn't trusted:
 // what it finds is reviewed like a path that was drawn by hand, and it may miss a way that exists.
 import ./approach
-import ./blocks { gap_behind, is_in_exit }
+import ./blocks { gap_behind, is_in_any_gate, is_in_gate }
 import ./bus { Build, Pose }
 import ./geometry { Outline, Point, Segment }
 import ./ground { Ground, Spot, on_site }
 import ./path
-import ./plan { Bus, Leg, Plan, WayIn, exit_radius }
+import ./plan { Bus, Leg, Plan, WayIn, gate_radius }
 import ./route { step_length }
-import ./shutting_out { entrances_used, is_in_any, is_in_way_in }
+import ./shutting_out { entrances_used, is_in_way_in }
 import ./sweep { curb_under }
-import ./trip { Trip, trip_of }
+import ./trip { Trip, way_out_of }
 import ./way_in { way_in_of }
 
 const steps_in_a_move = 4
@@ -29,7 +29,7 @@ pub fn find_path(layout: Plan, site: Ground, position: Int) -> List<Spot>? {
 
   // It takes the place of the path that was drawn, so it has to be one that's accepted.
   claim if result is some(waypoints) {
-    trip_of(
+    way_out_of(
       Bus { ..layout.buses[position], waypoints },
       site,
       layout.exits,
@@ -41,7 +41,8 @@ pub fn find_path(layout: Plan, site: Ground, position: Int) -> List<Spot>? {
   for course in courses(layout, site, position, :departure) {
     driven = course.search() else continue
     waypoints = path.simplify(leaving.build, leaving.pose(), driven).map(on_site)
-    if trip_of(Bus { ..leaving, waypoints }, site, layout.exits, layout.clearance).refusal is none {
+    if way_out_of(Bus { ..leaving, waypoints }, site, layout.exits, layout.clearance).refusal
+        is none {
       return waypoints
     }
   }
@@ -89,7 +90,7 @@ fn count_waiting(layout: Plan, position: Int, trip: Trip) -> Int {
   (bay, used) = (layout.buses[position].outline(), entrances_used(trip, layout.entrances))
   (layout.buses[..position] + layout.buses[position + 1..]).count(other => {
     body = other.outline()
-    is_in_way_in(other, body, bay, trip, layout.clearance) or is_in_any(body, used)
+    is_in_way_in(other, body, bay, trip, layout.clearance) or is_in_any_gate(body, used)
   })
 }
 
@@ -98,14 +99,14 @@ fn count_waiting(layout: Plan, position: Int, trip: Trip) -> Int {
 fn straight_starts(parked: Bus, entrances: [Spot]) -> List<Spot> {
   (axle, back) = (parked.build.front_axle(parked.pose()), -Point.toward(parked.heading))
   one_foot = Segment { from: axle, to: axle + back }
-  rims = entrances.flat_map(it => one_foot.rim_crossings(it, exit_radius))
+  rims = entrances.flat_map(it => one_foot.rim_crossings(it, gate_radius))
   middles = entrances.map(it => (it - axle).dot(back))
 
   // Without the grid, rounding could put a line that just touches an entrance outside it.
   (middles + rims.flat_map(feet => [feet - 0.01, feet + 0.01]) + [step_length])
     .filter(feet => feet > 0.0)
     .map(feet => on_site((axle + back * feet).snapped(1.0 / F64(1 << 30))))
-    .filter(start => entrances.any(it => it.distance_to(start) <= exit_radius))
+    .filter(start => entrances.any(it => it.distance_to(start) <= gate_radius))
 }
 
 // The search goes back in time from the bay, so whatever it finds stops square.
@@ -147,7 +148,7 @@ fn courses(layout: Plan, site: Ground, position: Int, leg: Leg) -> List<Course> 
     Obstacle { outline: it.outline(), room: min(gap else layout.clearance, layout.clearance) }
   })
 
-  open_gates = gates.filter(gate => not bodies.any(it => is_in_exit(it.outline, gate)))
+  open_gates = gates.filter(gate => not bodies.any(it => is_in_gate(it.outline, gate)))
 
   around = Course {
     site,
@@ -199,7 +200,7 @@ fn Course.search(self) -> List<Point>? {
 
     // Even a bus that's parked at the exit needs a path, and one that arrives starts out straight.
     can_end = index > 0 and (@leg == :departure or moves[index].steering == 0.0)
-    if can_end and @is_out(@build.front_axle(pose)) { return @track_to(moves, index) }
+    if can_end and @is_well_inside_gate(@build.front_axle(pose)) { return @track_to(moves, index) }
     if not tried.add(rough_place(pose)) { continue }
     for share in shares_of_lock {
       next = @drive(moves[index], share * path.usable_lock(@build)) else continue
@@ -245,13 +246,13 @@ fn Course.remaining(self, distances: Map<(Int, Int), F64>, pose: Pose) -> F64? {
 
 // An arriving bus's rear axle may still be outside the entrance.
 fn Course.is_near_gate(self, axle: Point) -> Bool {
-  @leg == :arrival and @gates.any(it => it.distance_to(axle) < exit_radius + @build.wheelbase)
+  @leg == :arrival and @gates.any(it => it.distance_to(axle) < gate_radius + @build.wheelbase)
 }
 
 fn is_cheaper<T>(a: (F64, T), b: (F64, T)) -> Bool { a.0 < b.0 }
 
-fn Course.is_out(self, point: Point) -> Bool {
-  @gates.any(it => it.distance_to(point) < exit_radius * 0.7)
+fn Course.is_well_inside_gate(self, point: Point) -> Bool {
+  @gates.any(it => it.distance_to(point) < gate_radius * 0.7)
 }
 
 fn Course.track_to(self, moves: [Move], index: Int) -> List<Point> {
@@ -298,7 +299,7 @@ fn Course.may_leave_driveway(self, pose: Pose) -> Bool {
 
   // Where a bus comes in, its rear wheels may not have reached the driveway yet.
   if @is_near_gate(axle)
-      and (@is_out(axle) or @build.wheels(pose)[..2].all(it => @site.is_paved(it))) {
+      and (@is_well_inside_gate(axle) or @build.wheels(pose)[..2].all(it => @site.is_paved(it))) {
     return true
   }
 
@@ -351,7 +352,8 @@ fn estimate(distances: Map<(Int, Int), F64>, point: Point) -> F64? {
 }
 
 fn Course.is_open(self, point: Point) -> Bool {
-  @is_out(point) or (@site.is_paved(point) and not @obstacles.any(it => it.outline.has(point)))
+  @is_well_inside_gate(point)
+    or (@site.is_paved(point) and not @obstacles.any(it => it.outline.has(point)))
 }
 
 fn cell_of(point: Point) -> (Int, Int) { (whole(point.x / cell_size), whole(point.y / cell_size)) }

@@ -4,7 +4,7 @@ import ./review { Review }
 
 fn review_with_found_path(take layout: Plan, position: Int) -> Review? {
   layout.buses[position].waypoints = try find_path(layout, Ground(layout.shapes), position)
-  Review.of(layout)
+  Review.of_departures(layout)
 }
 
 test "it goes round a parked bus where there's room" {

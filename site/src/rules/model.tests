@@ -151,7 +151,7 @@ fn allowed_gap(layout: Plan, bay: Body, parked: Body) -> F64 {
 }
 
 fn expect_waits_as_modeled(layout: Plan) {
-  found = Review.of(layout)
+  found = Review.of_departures(layout)
   expect found.trips.all(it => it.refusal is none)
   drives = found.positions().map(i => towed(layout.buses[i], found.trips[i].track))
   for leaving, drive in drives {
@@ -211,7 +211,7 @@ test "so it does for a bus that's parked close behind, however the one in front 
 test "a tail that swings a hair nearer to a bus that's behind and beside it has to wait" {
   sketch = Sketch { model: :transit, x: 0, y: 0, degrees: 0, aside: 23 }
   layout = close_pair(sketch, Follower { model: :transit, back: 80, aside: -97, degrees: -32 }, 1)
-  expect Review.of(layout).blockers[0] == [1]
+  expect Review.of_departures(layout).blockers[0] == [1]
   expect_waits_as_modeled(layout)
 }
 
@@ -242,17 +242,17 @@ test "ticked buses leave as early as any order allows, by letter, and the rehear
 ) {
   var layout = field(sketches, tenths)
   for i, letter in ["AA", "M", "Z", "K"] { layout.buses[i].bay = letter }
-  plain = Review.of(layout)
+  plain = Review.of_departures(layout)
   for i, is_ticked in ticks { layout.buses[i].leaves_first = is_ticked }
   :order(usual) = plain.verdict else {
-    expect Review.of(layout).verdict == plain.verdict
+    expect Review.of_departures(layout).verdict == plain.verdict
     return
   }
 
   wished = [3, 1, 2, 0].filter(it => ticks[it]) + usual.filter(it => not ticks[it])
   best = workable_orders(plain.blockers, usual)
     .min_by(turns => wished.map(it => turns.find(it) else panic("a bus has no turn")))
-  expect Review.of(layout).verdict == :order(best else panic("there's no order"))
+  expect Review.of_departures(layout).verdict == :order(best else panic("there's no order"))
   expect_safe_rehearsal(layout)
 }
 
@@ -262,7 +262,7 @@ fn body_of(vehicle: Bus, pose: bus.Pose) -> Body {
 }
 
 fn expect_safe_rehearsal(layout: Plan) {
-  found = Review.of(layout)
+  found = Review.of_departures(layout)
   :order(turns) = found.verdict else return
   bays = layout.buses.map(it => body_of(it, it.pose()))
   times = Timetable.of(found, turns, layout.clearance)
@@ -306,7 +306,7 @@ fn Island.beside(self, drive: [Body]) -> Body {
 fn trip_with(surface: Surface, island: Body, take layout: Plan) -> Trip {
   corners = island.corners().map(((x, y)) => Corner { at: on_site(Point(x, y)), radius: 0.0 })
   layout.shapes.push(Shape { surface, corners })
-  Review.of(layout).trips[0]
+  Review.of_departures(layout).trips[0]
 }
 
 fn hazards_with(surface: Surface, island: Body, layout: Plan) -> List<sweep.Danger> {
@@ -332,7 +332,7 @@ test "a bus is warned of a sidewalk just when some of its body passes over it" (
   island: Island,
 ) {
   layout = field([sketch], 10)
-  drive = towed(layout.buses[0], Review.of(layout).trips[0].track)
+  drive = towed(layout.buses[0], Review.of_departures(layout).trips[0].track)
   is_over = passes_over(layout.buses[0].build, drive, island.beside(drive)) else return
   warnings = hazards_with(:sidewalk, island.beside(drive), layout).map(words.danger)
   expect warnings.any(it => it.contains("sidewalk")) == is_over
@@ -343,7 +343,7 @@ test "a bus is warned of a lawn just when it passes under the wheels or between 
   island: Island,
 ) {
   layout = field([sketch], 10)
-  drive = towed(layout.buses[0], Review.of(layout).trips[0].track)
+  drive = towed(layout.buses[0], Review.of_departures(layout).trips[0].track)
   build: Measurements = layout.buses[0].build
   chassis = Measurements { ..build, length: build.wheelbase, nose: 0.0 }
   is_over = passes_over(chassis, drive, island.beside(drive)) else return
@@ -376,7 +376,7 @@ test "a path is refused just when its white line is off the driveway away from e
   exit: (u16, u8),
 ) {
   var layout = field([sketch], 10)
-  track = Review.of(layout).trips[0].track
+  track = Review.of_departures(layout).trips[0].track
 
   // The island is near the white line, and the rim of a second exit is near the island.
   placed =
@@ -403,7 +403,7 @@ test "a path is refused just when it passes a building closer than the clearance
   tenths: u8,
 ) {
   layout = field([sketch], tenths)
-  drive = towed(layout.buses[0], Review.of(layout).trips[0].track)
+  drive = towed(layout.buses[0], Review.of_departures(layout).trips[0].track)
   building = island.beside(drive)
   gap = drive.map(it => gap_between(it, building)).min() else panic("no drive")
   refusal = trip_with(:building, building, layout).refusal

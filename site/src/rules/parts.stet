@@ -1,7 +1,7 @@
 // The parts of a plan that can be pointed at, moved and removed.
 import ./geometry { Point }
 import ./ground { Ground, Spot, on_site }
-import ./plan { Leg, Plan, exit_radius, have_same_departures, have_same_letters }
+import ./plan { Leg, Plan, gate_radius, have_same_departures, have_same_letters }
 
 // Each is known by its position in the plan.
 pub type Part =
@@ -42,7 +42,7 @@ pub fn part_at(layout: Plan, site: Ground, point: Point, leg: Leg) -> Part? {
 }
 
 fn gate_at(gates: [Spot], point: Point) -> Int? {
-  gates.find_last_where(it => it.distance_to(point) <= exit_radius)
+  gates.find_last_where(it => it.distance_to(point) <= gate_radius)
 }
 
 pub fn Part.is_in(self, layout: Plan) -> Bool {

@@ -6,9 +6,9 @@ import ./geometry { Bounds, Outline, Point, shortest_turn }
 import ./ground { Shape, Spot, on_site }
 import ./letters { Letter, nth_letter }
 
-// A path has to bring the front axle within this many feet of an exit, and a way in has to start
-// as near to an entrance.
-pub const exit_radius = 20.0
+// A gate is an exit or an entrance. A way out has to bring the front axle within this many feet of
+// an exit, and a way in has to start as near to an entrance.
+pub const gate_radius = 20.0
 
 // The two halves of a bus's visit.
 pub table Leg | label: Str {
@@ -204,7 +204,7 @@ pub spec fn have_same_departures(one: Plan, other: Plan) -> Bool {
 pub fn Plan.bounds(self) -> Bounds {
   var points: List<Point> = [@mark]
   for shape in @shapes { points.extend(shape.outline().corners) }
-  for gate in @exits + @entrances { points.extend([gate - exit_radius, gate + exit_radius]) }
+  for gate in @exits + @entrances { points.extend([gate - gate_radius, gate + gate_radius]) }
   for parked in @buses { points.extend(parked.outline().corners) }
   Bounds.around(points)
 }

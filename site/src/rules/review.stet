@@ -1,8 +1,8 @@
 // Checks a whole plan: which paths are accepted, who blocks whom, and in what order buses can go.
 // One review is of the departures, and another is of the arrivals.
 import ./blocks {
-  does_block, exits_reached, is_in_way, keeps_away_from, leaves_exit_open, runs_into,
-  stands_in_exit,
+  does_block, is_in_any_gate, exits_reached, is_in_way_out, keeps_away_from, leaves_exit_open,
+  runs_into, stands_in_exit,
 }
 import ./geometry { Outline }
 import ./ground { Ground, Spot }
@@ -10,11 +10,11 @@ import ./order
 import ./plan { Bus, Leg, Plan, have_same_departures, is_earlier_bay }
 import ./sameness { are_same_points, are_same_shapes, is_same_bus, is_same_number }
 import ./shutting_out {
-  bars_way_in, entrances_used, is_in_any, is_in_way_in, leaves_entrance_open, leaves_way_in_open,
+  bars_way_in, entrances_used, is_in_way_in, leaves_entrance_open, leaves_way_in_open,
   stands_in_entrance,
 }
 import ./sweep { passes_clear }
-import ./trip { Trip, is_drivable, is_judged_fairly, is_traced_from, trip_of }
+import ./trip { Trip, is_drivable, is_judged_fairly_out, is_traced_out, way_out_of }
 import ./waiting { can_go, is_circle, is_workable }
 import ./way_in { ends_in_its_bay, is_judged_fairly_in, is_traced_in, way_in_of }
 
@@ -38,7 +38,7 @@ pub type Review {
   claim if @verdict is :order(turns) { is_workable(@blockers, turns) }
   claim every i, trip in @trips {
     match @leg {
-      :departure => is_trip_for(
+      :departure => is_way_out_for(
         @layout.buses[i],
         Ground(@layout.shapes),
         @layout.exits,
@@ -56,10 +56,16 @@ pub type Review {
   }
 
 // Even a trip that's been reused is just the one that would be worked out now.
-spec fn is_trip_for(parked: Bus, site: Ground, exits: [Spot], clearance: F64, trip: Trip) -> Bool {
-  identical(trip, trip_of(parked, site, exits, clearance))
-    and is_traced_from(parked, trip)
-    and is_judged_fairly(parked, site, exits, clearance, trip)
+spec fn is_way_out_for(
+  parked: Bus,
+  site: Ground,
+  exits: [Spot],
+  clearance: F64,
+  trip: Trip,
+) -> Bool {
+  identical(trip, way_out_of(parked, site, exits, clearance))
+    and is_traced_out(parked, trip)
+    and is_judged_fairly_out(parked, site, exits, clearance, trip)
 }
 
 spec fn is_way_in_for(
@@ -111,10 +117,10 @@ spec fn honors_ticks(layout: Plan, blockers: [List<Int>], usual: [Int], turns: [
 }
 
 // A drag changes one bus at a time, so the other trips can come from an `earlier` review.
-pub fn Review.of(layout: Plan, earlier: Review? = none) -> Review {
+pub fn Review.of_departures(layout: Plan, earlier: Review? = none) -> Review {
   claim result.trips.size == layout.buses.size and result.blockers.size == layout.buses.size
   claim every i, trip in result.trips {
-    is_trip_for(layout.buses[i], Ground(layout.shapes), layout.exits, layout.clearance, trip)
+    is_way_out_for(layout.buses[i], Ground(layout.shapes), layout.exits, layout.clearance, trip)
   }
 
   claim every i, trip in result.trips {
@@ -206,7 +212,7 @@ pub fn Review.of(layout: Plan, earlier: Review? = none) -> Review {
     if earlier is some(known) and known.has_trip_for(layout, :departure, i) {
       known.trips[i]
     } else {
-      trip_of(layout.buses[i], site, layout.exits, layout.clearance)
+      way_out_of(layout.buses[i], site, layout.exits, layout.clearance)
     }
   })
 
@@ -234,7 +240,7 @@ fn long_routes_first(layout: Plan, blockers: [List<Int>], usual: [Int]) -> List<
 }
 
 // Whatever the entrances and the ways in are, each departure path is judged the same, and so is
-// each wait. Review.of is proved to have just these trips and waits.
+// each wait. Review.of_departures is proved to have just these trips and waits.
 pub proof fn arrivals_change_no_departure(
   layout: Plan,
   other: Plan,
@@ -245,8 +251,8 @@ pub proof fn arrivals_change_no_departure(
   require have_same_departures(layout, other)
   require 0 <= leaving < layout.buses.size and 0 <= parked < layout.buses.size
   claim identical(
-    trip_of(layout.buses[leaving], Ground(layout.shapes), layout.exits, layout.clearance),
-    trip_of(other.buses[leaving], Ground(other.shapes), other.exits, other.clearance),
+    way_out_of(layout.buses[leaving], Ground(layout.shapes), layout.exits, layout.clearance),
+    way_out_of(other.buses[leaving], Ground(other.shapes), other.exits, other.clearance),
   )
 
   claim is_held_up(layout, layout.buses[leaving], trip, layout.buses[parked])
@@ -268,7 +274,7 @@ spec fn would_shut_out(layout: Plan, parked: Bus, arriving: Bus, trip: Trip) -> 
   }
 
   is_in_way_in(parked, parked.outline(), arriving.outline(), trip, layout.clearance)
-    or is_in_any(parked.outline(), entrances_used(trip, layout.entrances))
+    or is_in_any_gate(parked.outline(), entrances_used(trip, layout.entrances))
 }
 
 // Whichever buses are ticked, each path and each way in is judged the same, warnings and all, and
@@ -284,8 +290,8 @@ pub proof fn ticks_change_no_trip_or_wait(
   spec moving_now = Bus { ..moving, leaves_first: ticks.0 }
   spec parked_now = Bus { ..parked, leaves_first: ticks.1 }
   claim identical(
-    trip_of(moving, site, layout.exits, layout.clearance),
-    trip_of(moving_now, site, layout.exits, layout.clearance),
+    way_out_of(moving, site, layout.exits, layout.clearance),
+    way_out_of(moving_now, site, layout.exits, layout.clearance),
   )
 
   claim identical(
@@ -459,7 +465,7 @@ fn shut_out_by(
     if trip.refusal is none
         and other != outside
         and (is_in_way_in(layout.buses[outside], bays[outside], bays[other], trip, layout.clearance)
-          or is_in_any(bays[outside], used[other])) {
+          or is_in_any_gate(bays[outside], used[other])) {
       found.push(other)
     }
   }
@@ -542,7 +548,7 @@ pub fn Review.gate_blockers(self, position: Int) -> List<Int> {
   @blockers[position].filter(other => {
     theirs = @layout.buses[other].outline()
     match @leg {
-      :departure => not is_in_way(theirs, own, @trips[position], clearance)
+      :departure => not is_in_way_out(theirs, own, @trips[position], clearance)
       :arrival => not is_in_way_in(own, own.outline(), theirs, @trips[other], clearance)
     }
   })

@@ -6,7 +6,7 @@ import ./lots {
 import ./path
 
 test "a queue leaves from the front, and the next lane doesn't wait for it" {
-  found = Review.of(queue())
+  found = Review.of_departures(queue())
   expect found.blockers == [[1, 2], [], [1], []]
   expect found.verdict == :order([1, 3, 2, 0])
   expect found.buses_that_are(:free) == [1, 3] and found.held_up_by(1) == [0, 2]
@@ -14,15 +14,15 @@ test "a queue leaves from the front, and the next lane doesn't wait for it" {
 }
 
 test "with more clearance than there is between the lanes, neighbors block each other" {
-  expect Review.of(Plan { ..queue(), clearance: 1.9 }).verdict is :order(_)
-  expect Review.of(Plan { ..queue(), clearance: 2.1 }).verdict == :circles([[0, 3]])
+  expect Review.of_departures(Plan { ..queue(), clearance: 1.9 }).verdict is :order(_)
+  expect Review.of_departures(Plan { ..queue(), clearance: 2.1 }).verdict == :circles([[0, 3]])
 }
 
 test "buses that face each other are named, even while another has no path" {
   var layout = standoff()
-  expect Review.of(layout).buses_that_are(:waiting) == [0]
+  expect Review.of_departures(layout).buses_that_are(:waiting) == [0]
   layout.buses[0].waypoints = []
-  expect Review.of(layout).verdict == :circles([[1, 2]])
+  expect Review.of_departures(layout).verdict == :circles([[1, 2]])
 }
 
 test "there's no order while a path is missing, stops short or hits a building" {
@@ -32,7 +32,7 @@ test "there's no order while a path is missing, stops short or hits a building" 
   ])
   layout.buses[0].waypoints = []
   layout.shapes.push(ground.rectangle(:building, Point(150.0, 48.5), Point(160.0, 58.0)))
-  found = Review.of(layout)
+  found = Review.of_departures(layout)
   expect found.trips.map(it => it.refusal) == [:no_path, :misses_exit, :hits_building]
   expect found.verdict == :unfinished
 }
@@ -43,10 +43,10 @@ test "the same path is accepted for one bus, and too tight for one that turns wi
   var layout = lot([straight("1", 229.36, 10.0, 280.0)])
   layout.buses[0].waypoints = [Point(280.0, 30.0)]
   layout.buses[0].build.turn_radius = 49.5
-  expect Review.of(layout).verdict == :order([0])
+  expect Review.of_departures(layout).verdict == :order([0])
   layout.buses[0].build.turn_radius = 52.0
-  expect Review.of(layout).trips[0].refusal is some(:too_tight(_))
-  expect Review.of(layout).verdict == :unfinished
+  expect Review.of_departures(layout).trips[0].refusal is some(:too_tight(_))
+  expect Review.of_departures(layout).verdict == :unfinished
 }
 
 test "an earlier review makes no difference to the answer" {
@@ -66,13 +66,14 @@ test "an earlier review makes no difference to the answer" {
     else => _ = layout.buses.remove(0)
   }
 
-  expect Review.of(layout, earlier: Review.of(queue())) == Review.of(layout)
+  expect Review.of_departures(layout, earlier: Review.of_departures(queue()))
+    == Review.of_departures(layout)
 }
 
 test "buses that are parked exactly the clearance apart don't block each other" {
   to_x = each(280.0, 20.0)
   layout = lot([straight("1", 150.0, 10.0, to_x), straight("2", 150.0, 19.0, to_x)])
-  expect Review.of(layout).verdict == :order([0, 1])
+  expect Review.of_departures(layout).verdict == :order([0, 1])
 }
 
 test "lanes that are exactly the clearance apart are free, and any nearer are not" (
@@ -94,13 +95,14 @@ test "lanes that are exactly the clearance apart are free, and any nearer are no
     layout.buses.push(Bus { ..parked, bay: layout.unused_letter(), waypoints: [exit] })
   }
 
-  expect Review.of(layout).verdict == if is_nearer { :circles([[0, 1]]) } else { :order([0, 1]) }
+  expect Review.of_departures(layout).verdict
+    == if is_nearer { :circles([[0, 1]]) } else { :order([0, 1]) }
 }
 
 test "a bus whose nose is exactly 20 ft from an exit isn't in it, and one that's any nearer is" {
   passing = eastbound("2", 50.0, 18.0)
-  expect Review.of(yard([passing, eastbound("1", 233.0, 30.0)])).blockers == [[], []]
-  expect Review.of(yard([passing, eastbound("1", 233.5, 30.0)])).blockers == [[1], []]
+  expect Review.of_departures(yard([passing, eastbound("1", 233.0, 30.0)])).blockers == [[], []]
+  expect Review.of_departures(yard([passing, eastbound("1", 233.5, 30.0)])).blockers == [[1], []]
 }
 
 test "a wall that's exactly the clearance from a path is clear, and any nearer is not" (
@@ -122,20 +124,23 @@ test "a wall that's exactly the clearance from a path is clear, and any nearer i
   })
 
   layout.shapes = [pavement(), ground.Shape { surface: :building, corners }]
-  expect Review.of(layout).trips[0].refusal == if is_nearer { :near_building } else { none }
+  expect Review.of_departures(layout).trips[0].refusal
+    == if is_nearer { :near_building } else { none }
 }
 
 test "a new clearance judges a path again, though nothing else has changed" {
   var layout = yard([eastbound("1", 50.0, 30.0)])
   layout.shapes.push(ground.rectangle(:building, Point(120.0, 34.5), Point(200.0, 60.0)))
-  found = Review.of(Plan { ..layout, clearance: 0.25 }, earlier: Review.of(layout))
-  expect found.verdict == :order([0]) and Review.of(layout, earlier: found).verdict == :unfinished
+  found =
+    Review.of_departures(Plan { ..layout, clearance: 0.25 }, earlier: Review.of_departures(layout))
+  expect found.verdict == :order([0])
+    and Review.of_departures(layout, earlier: found).verdict == :unfinished
 }
 
 test "a path that misses the exit keeps that reason, though it's near a wall too" {
   var layout = yard([eastbound("1", 50.0, 30.0, to_x: 220.0)])
   layout.shapes.push(ground.rectangle(:building, Point(120.0, 34.5), Point(200.0, 60.0)))
-  expect Review.of(layout).trips[0].refusal == :misses_exit
+  expect Review.of_departures(layout).trips[0].refusal == :misses_exit
 }
 
 test "any bus may pull away from one that's right behind it, however sharply it turns" (
@@ -157,27 +162,28 @@ test "any bus may pull away from one that's right behind it, however sharply it 
     exits: [ground.on_site(end)],
   }
 
-  expect Review.of(layout).standing(0) == :free
+  expect Review.of_departures(layout).standing(0) == :free
 }
 
 test "a bus in the next lane needs the whole clearance, unless it's wholly behind" {
   // Bus 1's rear bumper is at x = 87, and bus 2's nose is 27 ft ahead of where it's placed.
   front = eastbound("1", 100.0, 30.0)
-  expect Review.of(yard([front, eastbound("2", 60.0, 38.5)])).verdict == :order([0, 1])
-  expect Review.of(yard([front, eastbound("2", 60.1, 38.5)])).verdict == :circles([[0, 1]])
+  expect Review.of_departures(yard([front, eastbound("2", 60.0, 38.5)])).verdict == :order([0, 1])
+  expect Review.of_departures(yard([front, eastbound("2", 60.1, 38.5)])).verdict
+    == :circles([[0, 1]])
 }
 
 test "buses that are parked tail to tail are both free, unless they touch" {
   west = straight("1", 100.0, 30.0, 20.0)
-  expect Review.of(lot([west, straight("2", 140.5, 30.0, 280.0)])).blockers == [[], []]
-  expect Review.of(lot([west, straight("2", 140.0, 30.0, 280.0)])).blockers == [[1], [0]]
+  expect Review.of_departures(lot([west, straight("2", 140.5, 30.0, 280.0)])).blockers == [[], []]
+  expect Review.of_departures(lot([west, straight("2", 140.0, 30.0, 280.0)])).blockers == [[1], [0]]
 }
 
 test "a bus that's behind still blocks a path that comes back nearer, and within the clearance" {
   for (parked, passing, waits) in [
     (0.5, 0.3, true), (0.5, 0.7, false), (3.0, 0.7, true), (3.0, 1.2, false),
   ] {
-    expect Review.of(lots.doubling_back(parked, passing)).blockers[0].has(1) == waits
+    expect Review.of_departures(lots.doubling_back(parked, passing)).blockers[0].has(1) == waits
   }
 }
 
@@ -219,7 +225,7 @@ test "a bus that's parked in one entrance doesn't wait for those that use anothe
 
 test "buses can be a circle on the way in, and free on the way out" {
   expect Review.of_arrivals(lots.crossed_ways()).verdict == :circles([[0, 1]])
-  expect Review.of(lots.crossed_ways()).blockers == [[], []]
+  expect Review.of_departures(lots.crossed_ways()).blockers == [[], []]
 }
 
 test "each turn goes to the earliest letter that can come, whatever order the buses were placed in" {
@@ -235,7 +241,7 @@ test "there's no arrival order while a way in is missing or refused, and nobody 
   layout.buses[1].way_in = each(plan.WayIn {}, lots.coming_from(40.5, layout.buses[1]).way_in)
   found = Review.of_arrivals(layout)
   expect found.verdict == :unfinished and found.blockers == [[], []]
-  expect Review.of(layout).verdict == :order([1, 0])
+  expect Review.of_departures(layout).verdict == :order([1, 0])
 }
 
 test "an earlier review makes no difference to the arrivals" {
@@ -250,9 +256,9 @@ test "an earlier review makes no difference to the arrivals" {
     else => layout.buses[0].build.width = 9.0
   }
 
-  for earlier in [Review.of_arrivals(before), Review.of(before)] {
+  for earlier in [Review.of_arrivals(before), Review.of_departures(before)] {
     expect Review.of_arrivals(layout, earlier: earlier) == Review.of_arrivals(layout)
-    expect Review.of(layout, earlier: earlier) == Review.of(layout)
+    expect Review.of_departures(layout, earlier: earlier) == Review.of_departures(layout)
   }
 }
 
@@ -261,20 +267,20 @@ test "entrances and ways in change nothing about the departures" (
   ways: [([(u8, i8); 2], Bool); 3],
 ) {
   var layout = each(queue(), standoff())
-  before = Review.of(layout)
+  before = Review.of_departures(layout)
   layout.entrances = entrances.map(((x, y)) => ground.on_site(Point(F64(x), F64(y))))
   for i, (points, ends_in_bay) in ways {
     waypoints = points.map(((x, y)) => ground.on_site(Point(F64(x), F64(y))))
     layout.buses[i].way_in = plan.WayIn { waypoints, ends_in_bay }
   }
 
-  after = Review.of(layout)
+  after = Review.of_departures(layout)
   expect (after.trips, after.blockers, after.verdict)
     == (before.trips, before.blockers, before.verdict)
 }
 
 fn order_with(layout: Plan, ticked: Str) -> Text {
-  :order(turns) = Review.of(ticking(layout, ticked)).verdict else return "no order"
+  :order(turns) = Review.of_departures(ticking(layout, ticked)).verdict else return "no order"
   turns.map(it => "{layout.buses[it].name}").join(" ")
 }
 
@@ -312,7 +318,7 @@ test "a ticked bus that's blocked brings forward just those that it has to wait 
 }
 
 test "a tick gives no order to a circle, or to a plan that lacks a path" {
-  expect Review.of(ticking(standoff(), "1")).verdict == :circles([[1, 2]])
+  expect Review.of_departures(ticking(standoff(), "1")).verdict == :circles([[1, 2]])
   var layout = queue()
   layout.buses[0].waypoints = []
   expect order_with(layout, "5") == "no order"
@@ -321,10 +327,10 @@ test "a tick gives no order to a circle, or to a plan that lacks a path" {
 test "ticks change no path, warning or wait, and nothing about arrivals" (ticks: [Bool; 4]) {
   var layout = school([(100.0, 30.0), (200.0, 30.0), (200.0, 18.0), (200.0, 42.0)])
   layout.shapes.push(ground.rectangle(:sidewalk, Point(0.0, 45.0), Point(340.0, 60.0)))
-  (leaving, arriving) = (Review.of(layout), Review.of_arrivals(layout))
+  (leaving, arriving) = (Review.of_departures(layout), Review.of_arrivals(layout))
   for i, is_ticked in ticks { layout.buses[i].leaves_first = is_ticked }
 
-  (left, arrived) = (Review.of(layout), Review.of_arrivals(layout))
+  (left, arrived) = (Review.of_departures(layout), Review.of_arrivals(layout))
   expect (left.trips, left.blockers) == (leaving.trips, leaving.blockers)
   expect (arrived.trips, arrived.blockers, arrived.verdict)
     == (arriving.trips, arriving.blockers, arriving.verdict)

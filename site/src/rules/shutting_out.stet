@@ -1,12 +1,12 @@
 // Why one bus has to wait outside for another: once `parked`, it would shut that other out. `body`
 // is its outline there, and `bay` and `trip` are the other's bay and way in.
-import ./blocks { close_behind, gap_behind, is_behind, is_in_exit, touching }
+import ./blocks { close_behind, gap_behind, is_behind, touching }
 import ./distance {
   apart, can_measure, come_close, has_corners_in_reach, is_clear_of, is_close_to, keep_clear,
 }
 import ./geometry { Outline, Segment }
 import ./ground { Spot }
-import ./plan { Bus, exit_radius }
+import ./plan { Bus, gate_radius }
 import ./sweep { closes_gap_ahead, keeps_gap_ahead, passes_clear, passes_close }
 import ./trip { Trip }
 
@@ -44,11 +44,7 @@ pub fn entrances_used(trip: Trip, entrances: [Spot]) -> List<Spot> {
   claim identical(result, entrances.filter(entrance => comes_by(trip, entrance)))
 
   start = trip.track.first() else return []
-  entrances.filter(entrance => entrance.distance_to(start) <= exit_radius)
-}
-
-pub fn is_in_any(body: Outline, entrances: [Spot]) -> Bool {
-  entrances.any(it => is_in_exit(body, it))
+  entrances.filter(entrance => entrance.distance_to(start) <= gate_radius)
 }
 
 // The bays don't touch, and the way in keeps the clearance from the parked bus, or else pulls up

@@ -148,8 +148,12 @@ pub fn Sweep.comes_within(self, obstacle: Outline, margin: F64) -> Bool {
 
 // This is for something that's `gap` behind the parked bus. The first step's own patch is a little
 // too large, so it would seem to back toward that in any turn.
-pub fn Sweep.comes_nearer(self, obstacle: Outline, gap: F64) -> Bool {
-  claim if result { closes_gap(self, obstacle, gap) } else { keeps_gap(self, obstacle, gap) }
+pub fn Sweep.comes_nearer_behind(self, obstacle: Outline, gap: F64) -> Bool {
+  claim if result {
+    closes_gap_behind(self, obstacle, gap)
+  } else {
+    keeps_gap_behind(self, obstacle, gap)
+  }
 
   if @first_step.comes_within(obstacle, gap) { return true }
   for step in 2..@patches.size {
@@ -159,14 +163,14 @@ pub fn Sweep.comes_nearer(self, obstacle: Outline, gap: F64) -> Bool {
   false
 }
 
-pub spec fn keeps_gap(swept: Sweep, obstacle: Outline, gap: F64) -> Bool {
+pub spec fn keeps_gap_behind(swept: Sweep, obstacle: Outline, gap: F64) -> Bool {
   every step in 1..swept.patches.size {
     covered = if step == 1 { swept.first_step } else { swept.patches[step] }
     if can_measure(covered, obstacle, gap) { keep_clear(covered, obstacle, gap) }
   }
 }
 
-pub spec fn closes_gap(swept: Sweep, obstacle: Outline, gap: F64) -> Bool {
+pub spec fn closes_gap_behind(swept: Sweep, obstacle: Outline, gap: F64) -> Bool {
   any step in 1..max(swept.patches.size, 2) {
     covered = if step == 1 { swept.first_step } else { swept.patches[step] }
     if can_measure(covered, obstacle, gap) { come_close(covered, obstacle, gap) }

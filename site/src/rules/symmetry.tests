@@ -41,7 +41,7 @@ fn Flip.plan(self, take layout: Plan) -> Plan {
 }
 
 fn warnings(layout: Plan) -> List<List<Text>> {
-  trips = Review.of(layout).trips + Review.of_arrivals(layout).trips
+  trips = Review.of_departures(layout).trips + Review.of_arrivals(layout).trips
   trips.map(trip => trip.hazards.map(it => words.danger(it.danger)))
 }
 

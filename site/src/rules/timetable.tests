@@ -5,7 +5,7 @@ import ./plan { Plan }
 
 test "no two buses touch at any moment of a rehearsal" {
   layout = each(Example.crowded_loop, Example.angled_bays).plan()
-  expect_apart(layout, Review.of(layout))
+  expect_apart(layout, Review.of_departures(layout))
 }
 
 test "nor do they as they arrive" {

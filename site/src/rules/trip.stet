@@ -4,7 +4,7 @@ import ./distance { Share, apart, point_on }
 import ./geometry { Outline, Point, Segment }
 import ./ground { Ground, Spot }
 import ./path { is_track_of }
-import ./plan { Bus, exit_radius }
+import ./plan { Bus, gate_radius }
 import ./route { Route, can_step, has_front_axle_at }
 import ./sweep { Hazard, Sweep, is_sweep_of, passes_clear, passes_close }
 import ./bus
@@ -44,7 +44,7 @@ pub fn Trip.stop(self) -> Outline {
 }
 
 // The track comes from the bus's waypoints, the poses from the track, and the sweep from the poses.
-pub spec fn is_traced_from(parked: Bus, trip: Trip) -> Bool {
+pub spec fn is_traced_out(parked: Bus, trip: Trip) -> Bool {
   (build, poses) = (parked.build, trip.route.poses)
   is_track_of(build, parked.pose(), parked.waypoints, trip.track)
     and identical(trip.route.build, build)
@@ -63,7 +63,7 @@ pub spec fn is_drivable(parked: Bus, trip: Trip) -> Bool {
 }
 
 // A path is accepted only if nothing's wrong with it, and is refused only for a reason that's true.
-pub spec fn is_judged_fairly(
+pub spec fn is_judged_fairly_out(
   parked: Bus,
   site: Ground,
   exits: [Spot],
@@ -104,26 +104,26 @@ spec fn ends_at_exit(track: [Point], exits: [Spot]) -> Bool {
   track.size > 0 and (any exit in exits { apart(exit, track[track.size - 1]) <= 20.0 })
 }
 
-pub spec fn goes_astray(track: [Point], site: Ground, exits: [Spot]) -> Bool {
+pub spec fn goes_astray(track: [Point], site: Ground, gates: [Spot]) -> Bool {
   opaque
 
   any step, point in track {
-    has_point_astray(Segment { from: track[max(step, 1) - 1], to: point }, site, exits)
+    has_point_astray(Segment { from: track[max(step, 1) - 1], to: point }, site, gates)
   }
 }
 
-spec fn has_point_astray(line: Segment, site: Ground, exits: [Spot]) -> Bool {
+spec fn has_point_astray(line: Segment, site: Ground, gates: [Spot]) -> Bool {
   opaque
 
-  is_astray(line.to, site, exits)
-    or (any share: Share { is_astray(point_on(line, share), site, exits) })
+  is_astray(line.to, site, gates)
+    or (any share: Share { is_astray(point_on(line, share), site, gates) })
 }
 
-// A trip depends on its own bus, the ground, the exits and the clearance, and not on the other
+// A way out depends on its own bus, the ground, the exits and the clearance, and not on the other
 // buses.
-pub fn trip_of(parked: Bus, site: Ground, exits: [Spot], clearance: F64) -> Trip {
-  claim is_traced_from(parked, result)
-  claim is_judged_fairly(parked, site, exits, clearance, result)
+pub fn way_out_of(parked: Bus, site: Ground, exits: [Spot], clearance: F64) -> Trip {
+  claim is_traced_out(parked, result)
+  claim is_judged_fairly_out(parked, site, exits, clearance, result)
 
   track = path.track(parked.build, parked.pose(), parked.waypoints)
   driven = Route.as_far_as_possible(parked.build, route.follow(parked.build, parked.pose(), track))
@@ -134,7 +134,7 @@ pub fn trip_of(parked: Bus, site: Ground, exits: [Spot], clearance: F64) -> Trip
     :too_tight(track[driven.poses.size])
   } else if swept.hits_building(site) {
     :hits_building
-  } else if not exits.any(exit => exit.distance_to(track[track.size - 1]) <= exit_radius) {
+  } else if not exits.any(exit => exit.distance_to(track[track.size - 1]) <= gate_radius) {
     :misses_exit
   } else if first_astray(track, site, exits) is some(at) {
     :leaves_driveway(at)
@@ -147,40 +147,40 @@ pub fn trip_of(parked: Bus, site: Ground, exits: [Spot], clearance: F64) -> Trip
   Trip { track, route: driven, hazards: swept.hazards(site), sweep: swept, refusal }
 }
 
-pub fn first_astray(track: [Point], site: Ground, exits: [Spot]) -> Point? {
+pub fn first_astray(track: [Point], site: Ground, gates: [Spot]) -> Point? {
   claim if result is none {
-    every point in track { not is_astray(point, site, exits) }
+    every point in track { not is_astray(point, site, gates) }
   } else {
-    goes_astray(track, site, exits)
+    goes_astray(track, site, gates)
   }
 
   for step, point in track {
     rolled = Segment { from: track[max(step, 1) - 1], to: point }
-    if astray_in_step(rolled, site, exits) is some(at) { return at }
+    if astray_in_step(rolled, site, gates) is some(at) { return at }
   }
 
   none
 }
 
-fn astray_in_step(rolled: Segment, site: Ground, exits: [Spot]) -> Point? {
+fn astray_in_step(rolled: Segment, site: Ground, gates: [Spot]) -> Point? {
   claim if result is none {
-    not is_astray(rolled.to, site, exits)
+    not is_astray(rolled.to, site, gates)
   } else {
-    has_point_astray(rolled, site, exits)
+    has_point_astray(rolled, site, gates)
   }
 
-  // Most steps are all on the driveway, and needn't be compared with the exits.
+  // Most steps are all on the driveway, and needn't be compared with the gates.
   edges = site.crossings(rolled)
   if edges.is_empty() and site.is_paved(rolled.from) and site.is_paved(rolled.to) { return none }
 
-  cuts = edges + exits.flat_map(it => rolled.rim_crossings(it, exit_radius))
-  if rolled.first_stretch(cuts, it => is_astray(it, site, exits)) is some(at) { return at }
-  if is_astray(rolled.to, site, exits) { rolled.to } else { none }
+  cuts = edges + gates.flat_map(it => rolled.rim_crossings(it, gate_radius))
+  if rolled.first_stretch(cuts, it => is_astray(it, site, gates)) is some(at) { return at }
+  if is_astray(rolled.to, site, gates) { rolled.to } else { none }
 }
 
-pub fn is_astray(point: Point, site: Ground, exits: [Spot]) -> Bool {
+pub fn is_astray(point: Point, site: Ground, gates: [Spot]) -> Bool {
   claim result
-    == (not site.touches_driveway(point) and not (any exit in exits { apart(exit, point) <= 20.0 }))
+    == (not site.touches_driveway(point) and not (any gate in gates { apart(gate, point) <= 20.0 }))
 
-  not site.touches_driveway(point) and not exits.any(it => it.distance_to(point) <= exit_radius)
+  not site.touches_driveway(point) and not gates.any(it => it.distance_to(point) <= gate_radius)
 }

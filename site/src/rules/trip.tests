@@ -14,16 +14,16 @@ test "any bus may drive straight ahead to an exit, wherever it's parked" (
   var parked = Bus("1", build_from(picks), Point(F64(x), F64(y)) * 9.0, F64(degrees).to_radians())
   exit = on_site(parked.pose().ahead(parked.build.wheelbase + 1.0 + F64(feet)))
   parked.waypoints = [exit]
-  expect trip_of(parked, open_field, [exit], 1.0).refusal is none
+  expect way_out_of(parked, open_field, [exit], 1.0).refusal is none
 }
 
 test "a path has to end within 20 ft of an exit, and passing one isn't enough" {
   parked = straight("1", 80.0, 30.0, 280.0)
   exits = [Point(292.0, 46.0), Point(292.0, 46.1), Point(200.0, 30.0)].map(on_site)
-  expect exits.map(it => trip_of(parked, open_field, [it], 1.0).refusal)
+  expect exits.map(it => way_out_of(parked, open_field, [it], 1.0).refusal)
     == [none, :misses_exit, :misses_exit]
-  expect trip_of(parked, open_field, exits.reversed(), 1.0).refusal is none
-  expect trip_of(parked, open_field, [], 1.0).refusal == :misses_exit
+  expect way_out_of(parked, open_field, exits.reversed(), 1.0).refusal is none
+  expect way_out_of(parked, open_field, [], 1.0).refusal == :misses_exit
 }
 
 fn refusal_beside(low: Point, high: Point) -> Refusal? {
@@ -31,7 +31,7 @@ fn refusal_beside(low: Point, high: Point) -> Refusal? {
     rectangle(:building, low, high),
     rectangle(:driveway, Point(0.0, 0.0), Point(300.0, 60.0)),
   ])
-  trip_of(straight("1", 80.0, 30.0, 280.0), site, [Point(280.0, 30.0)], 1.0).refusal
+  way_out_of(straight("1", 80.0, 30.0, 280.0), site, [Point(280.0, 30.0)], 1.0).refusal
 }
 
 // The body covers x from 60 to 284, and y from 26 to 34. The clearance is 1 ft.
@@ -53,7 +53,7 @@ test refusal_beside {
 test "a path that's too tight is driven, and swept, up to the place that's named" {
   var parked = straight("1", 80.0, 30.0, 280.0)
   parked.waypoints = [Point(186.0, 30.0), Point(96.0, 30.0)]
-  found = trip_of(parked, open_field, [Point(96.0, 30.0)], 1.0)
+  found = way_out_of(parked, open_field, [Point(96.0, 30.0)], 1.0)
   expect found.refusal is some(:too_tight(at)) and at.distance_to(Point(184.5, 30.0)) < 1e-6
   expect found.route.poses.size == 61 and found.sweep.patches.size == 61
 }
@@ -64,7 +64,7 @@ test "a sweep from one corner of the site to another stays well inside the proof
     [(1.0, 1.0), (-1.0, -1.0), (1.0, -1.0), (-1.0, 1.0)].map(((x, y)) => on_site(Point(x, y) * 1e6))
   var parked = Bus("1", build_from([0, 0, 100, 100, 0]), corners[0], (-135.0).to_radians())
   parked.waypoints = corners[1..]
-  found = trip_of(parked, open_field, corners, 1.0)
+  found = way_out_of(parked, open_field, corners, 1.0)
 
   // It curves off the site, where nothing can be paved, but is swept to its end.
   expect found.refusal is some(:leaves_driveway(_)) and found.sweep.patches.size == found.track.size
@@ -81,7 +81,7 @@ fn first_off(paved_to: F64, from: F64, to: F64) -> F64? {
     rectangle(:lawn, Point(from, 0.0), Point(to, 60.0)),
   ])
   exits = [Point(280.0, 30.0), Point(180.0, 42.0)].map(on_site)
-  refusal = try trip_of(straight("1", 80.0, 30.0, 280.0), site, exits, 1.0).refusal
+  refusal = try way_out_of(straight("1", 80.0, 30.0, 280.0), site, exits, 1.0).refusal
   :leaves_driveway(at) = refusal else panic("it's refused for another reason")
   at.x.round_to(3)
 }
@@ -99,7 +99,7 @@ test "a path is marked at the first place that's off the driveway and outside ev
 test "a white line that runs right along a curb is on the driveway, on either side of it" {
   site = Ground([rectangle(:driveway, Point(0.0, 0.0), Point(300.0, 60.0))])
   for (y, is_on) in [(0.0, true), (60.0, true), (-0.01, false), (60.01, false)] {
-    found = trip_of(straight("1", 80.0, y, 280.0), site, [on_site(Point(280.0, y))], 1.0)
+    found = way_out_of(straight("1", 80.0, y, 280.0), site, [on_site(Point(280.0, y))], 1.0)
     expect (found.refusal is none) == is_on
   }
 }
@@ -107,12 +107,12 @@ test "a white line that runs right along a curb is on the driveway, on either si
 test "a path that's off the driveway keeps any other reason that it's refused for" {
   var parked = straight("1", 80.0, 30.0, 280.0)
   wall = Ground([rectangle(:building, Point(150.0, 0.0), Point(160.0, 60.0))])
-  expect trip_of(parked, wall, [Point(280.0, 30.0)], 1.0).refusal == :hits_building
-  expect trip_of(parked, Ground([]), [], 1.0).refusal == :misses_exit
+  expect way_out_of(parked, wall, [Point(280.0, 30.0)], 1.0).refusal == :hits_building
+  expect way_out_of(parked, Ground([]), [], 1.0).refusal == :misses_exit
   parked.waypoints = [Point(186.0, 30.0), Point(96.0, 30.0)]
-  expect trip_of(parked, Ground([]), [Point(96.0, 30.0)], 1.0).refusal is some(:too_tight(_))
+  expect way_out_of(parked, Ground([]), [Point(96.0, 30.0)], 1.0).refusal is some(:too_tight(_))
   parked.waypoints = []
-  expect trip_of(parked, Ground([]), [], 1.0).refusal == :no_path
+  expect way_out_of(parked, Ground([]), [], 1.0).refusal == :no_path
 }
 
 test "a wheel that's right on a curb is on the driveway, and one that's an inch over isn't" {
@@ -124,7 +124,7 @@ test "a wheel that's right on a curb is on the driveway, and one that's an inch 
   )
 
   site = Ground([rectangle(:driveway, Point(0.0, 0.0), far)])
-  trip = trip_of(lots.heading_for(exit, at), site, [on_site(exit)], 1.0)
+  trip = way_out_of(lots.heading_for(exit, at), site, [on_site(exit)], 1.0)
   expect trip.refusal is none
   expect trip.hazards.map(it => it.danger)
     == if is_off { [:rear_wheel_off, :front_wheel_off] } else { [] }

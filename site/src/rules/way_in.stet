@@ -4,7 +4,7 @@ import ./distance { apart }
 import ./geometry { Point }
 import ./ground { Ground, Spot }
 import ./path { is_track_from }
-import ./plan { Bus, exit_radius }
+import ./plan { Bus, gate_radius }
 import ./route { Route, can_step, has_front_axle_at }
 import ./sweep { Sweep, is_sweep_of, passes_clear, passes_close }
 import ./trip { Refusal, Trip, first_astray, goes_astray, is_astray, is_drivable }
@@ -112,7 +112,7 @@ pub fn way_in_of(parked: Bus, site: Ground, entrances: [Spot], clearance: F64) -
     :too_tight(track[driven.poses.size])
   } else if swept.hits_building(site) {
     :hits_building
-  } else if not entrances.any(entrance => entrance.distance_to(track[0]) <= exit_radius) {
+  } else if not entrances.any(entrance => entrance.distance_to(track[0]) <= gate_radius) {
     :misses_entrance
   } else if first_astray(track, site, entrances) is some(at) {
     :leaves_driveway(at)

@@ -24,12 +24,12 @@ pub live layout = @draft else @saved.value
 pub live site = Ground(@layout.shapes)
 
 pub live departures = if @draft is some(draft) {
-  Review.of(draft, earlier: @settled)
+  Review.of_departures(draft, earlier: @settled_departures)
 } else {
-  @settled
+  @settled_departures
 }
 
-live settled = Review.of(@saved.value)
+live settled_departures = Review.of_departures(@saved.value)
 
 pub live arrivals = if @draft is some(draft) {
   arrivals_of(draft, @settled_arrivals)

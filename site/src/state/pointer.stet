@@ -5,7 +5,7 @@ import ../rules/drags { Drag, Handle }
 import ../rules/geometry { Point }
 import ../rules/parts { Part }
 import ../rules/placing
-import ../rules/plan { Leg, Plan, exit_radius }
+import ../rules/plan { Leg, Plan, gate_radius }
 import ./camera
 import ./document
 import ./rehearsal
@@ -138,7 +138,7 @@ fn handle_for_tool(point: Point, reach: F64) -> Handle? {
   // It may start a little outside the entrance, and is then refused for that.
   if tools.tool == :path
       and document.leg == :arrival
-      and document.layout.entrances.any(it => it.distance_to(point) <= exit_radius + reach) {
+      and document.layout.entrances.any(it => it.distance_to(point) <= gate_radius + reach) {
     return Handle { grip: :lead_in(none), at: point }
   }
 
