@@ -18,7 +18,7 @@ test "the first visit shows fourteen buses, of which four can leave at once" {
 test "the order lists each bus after those that block it" {
   tab = open_plan(queue())
   expect verdict(tab) == ["Every bus can get out", "2 of 4 can leave without waiting."]
-  expect tab.texts(css(".departures li")) == [
+  expect tab.texts(css(".bus-list li")) == [
     "1 Bus 9 Bay B Free to leave",
     "2 Bus 5 Bay D Free to leave",
     "3 Bus 8 Bay C Waits for 9",
@@ -48,7 +48,7 @@ test "buses that are parked on top of each other are told apart from other circl
 
 test "buses that are parked nose to tail leave from the front" {
   tab = open_plan(nose_to_tail(0.5))
-  expect tab.texts(css(".departures li")) == [
+  expect tab.texts(css(".bus-list li")) == [
     "1 Bus 3 Bay C Free to leave",
     "2 Bus 2 Bay B Waits for 3",
     "3 Bus 1 Bay A Waits for 3 and 2",
@@ -71,7 +71,7 @@ test "a path that stops short of a bus that's parked across its exit waits for t
   layout.exits.push(Point(320.0, 30.0))
   tab = open_plan(layout)
   expect order(tab) == ["Bus 1", "Bus 2"]
-  expect tab.texts(css(".departures .state"))
+  expect tab.texts(css(".bus-list .state"))
     == ["Free to leave", "Waits for 1, which is parked in the exit"]
   tab.click("Who blocks whom")
   expect tab.texts(css(".blocking tbody tr"))
@@ -97,7 +97,7 @@ test "a path that stops short holds back the order" {
   tab = open_plan(lot([straight("1", 80.0, 20.0, 280.0), straight("2", 80.0, 40.0, 200.0)]))
   expect verdict(tab) == ["No order yet", "There's no accepted path for bus 2."]
   expect order(tab) == []
-  expect tab.texts(css(".departures .state")) == ["Free to leave", "Path doesn't end at an exit"]
+  expect tab.texts(css(".bus-list .state")) == ["Free to leave", "Path doesn't end at an exit"]
 }
 
 test "the map and the lists switch between departure and arrival" {
@@ -105,9 +105,9 @@ test "the map and the lists switch between departure and arrival" {
   expect verdict(tab)[0] == "Every bus can get out" and tab.count(css(".shut-out")) == 0
   tab.click("Arrival")
   expect verdict(tab) == ["Every bus can get in", "1 of 3 can come any time."]
-  expect tab.texts(css(".departures li"))
+  expect tab.texts(css(".bus-list li"))
     == ["1 Bus 3 Bay C Any time", "2 Bus 2 Bay B Waits for 3", "3 Bus 1 Bay A Waits for 3 and 2"]
-  tab.click(css(".departure", showing: "Bus 2"))
+  tab.click(css(".bus-row", showing: "Bus 2"))
   expect tab.attribute(css("#map .front"), "d") is some(line)
     and line.starts_with("M20 30L")
     and line.ends_with("L173 30")
@@ -127,7 +127,7 @@ test "all of Maple Street's buses can get in, and three ways in have a warning" 
   tab.click("Arrival")
   expect verdict(tab)
     == ["Every bus can get in", "2 of 14 can come any time.", "3 ways in have a warning."]
-  expect tab.texts(css(".departure:has(.hazard) :is(strong, .hazard)")) == [
+  expect tab.texts(css(".bus-row:has(.hazard) :is(strong, .hazard)")) == [
     "Bus 34",
     "Nose swings 3.5 ft over the sidewalk",
     "A front wheel leaves the driveway",
@@ -157,7 +157,7 @@ test "any edit judges the arrivals again at once" {
   enter(tab, "Clearance", "1.5")
   expect order(tab) == ["Bus 2", "Bus 1"]
   helpers.hold(tab, [(20.0, 45.0), (20.0, 55.0)])
-  expect tab.texts(css(".departures .state")) == ["Way in doesn't start at an entrance", "Any time"]
+  expect tab.texts(css(".bus-list .state")) == ["Way in doesn't start at an entrance", "Any time"]
   expect verdict(tab) == ["The buses can't all get in", "There's no accepted way in for bus 1."]
   expect tab.count(css("#map .track.refused")) == 1
 }
@@ -165,16 +165,16 @@ test "any edit judges the arrivals again at once" {
 test "a bus that would be parked in the entrance is told so" {
   tab = open_plan(school([(53.0, 30.0), (200.0, 18.0)]))
   tab.click("Arrival")
-  expect tab.texts(css(".departures .state")) == ["Any time", "Any time"]
+  expect tab.texts(css(".bus-list .state")) == ["Any time", "Any time"]
   drag(tab, [(60.0, 30.0), (70.0, 30.0), (59.5, 30.0)])
   expect saved(tab).buses[0].at == Point(52.5, 30.0) and order(tab) == ["Bus 2", "Bus 1"]
-  expect tab.texts(css(".departures .state"))
+  expect tab.texts(css(".bus-list .state"))
     == ["Any time", "Waits for 2 because it would be parked in the entrance"]
 }
 
 test "the page says that the buses can't all get in, whichever way it's showing" {
   tab = open_plan(crossed_ways())
-  expect tab.texts(css(".departures li"))
+  expect tab.texts(css(".bus-list li"))
     == ["1 Bus 1 Bay A Free to leave", "2 Bus 2 Bay B Free to leave"]
   expect tab.texts(css(".shut-out"))
     == ["The buses can't all get in. Buses 1 and 2 wait for one another to arrive."]
@@ -191,7 +191,7 @@ test "a way in across a sidewalk is marked, and the departure order is still giv
   expect tab.texts(css(".shut-out"))
     == ["The buses can't all get in. There's no accepted way in for bus 1."]
   tab.click("Arrival")
-  tab.click(css(".departure"))
+  tab.click(css(".bus-row"))
   expect tab.texts(css("#map [transform^='translate(120 30) '] > .callout"))
     == ["Way in leaves the driveway here"]
 }

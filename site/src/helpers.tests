@@ -19,7 +19,7 @@ pub fn verdict(tab: BrowserTab) -> List<Text> { tab.texts(css(".verdict h2, .ver
 
 pub fn order(tab: BrowserTab) -> List<Text> {
   tab.click("Order")
-  tab.texts(css("ol.departures strong"))
+  tab.texts(css("ol.bus-list strong"))
 }
 
 pub fn printed(tab: BrowserTab, part: Str) -> List<Text> {

@@ -39,7 +39,7 @@ test "a path suits a bus whose tightest turn is the one that's given for it" wit
     layout.buses[0].waypoints = [Point(280.0, 30.0)]
     save_elsewhere(tab, layout)
     tab.click("Order")
-    tab.click(css(".departure"))
+    tab.click(css(".bus-row"))
     tab.click("Details")
     layout.buses[0].build.turn_radius = figure_after(tab, "no tighter than ")
     expect Review.of_departures(layout).verdict == :order([0])

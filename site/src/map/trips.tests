@@ -30,7 +30,7 @@ test "a chosen bus shows its wheels, its tail and the buses in its way" {
 
 test "a bus can be chosen from the order, and its details read" {
   tab = open_plan(queue())
-  tab.click(css(".departure", showing: "Bus 8"))
+  tab.click(css(".bus-row", showing: "Bus 8"))
   tab.click("Details")
   expect tab.texts(css(".report > *"))
     == ["Waits for 9", "Holds up bus 7", "Drives 134 ft, straight out"]
@@ -51,7 +51,7 @@ test "a tail that swings over the sidewalk is measured and pointed out" {
 test "no label covers another or a handle when 47's path is pulled toward the outer curb" {
   set_time_limit(120s)
   tab = open_plan(Example.crowded_loop.plan())
-  tab.click(css(".departure", showing: "Bus 47"))
+  tab.click(css(".bus-row", showing: "Bus 47"))
   drag(tab, [(35.5, 26.5), (22.0, 14.0)])
   labels = tab.bounding_boxes(css("#map .callout"))
   handles = tab.bounding_boxes(css("#map :is(.point, .knob)"))
@@ -103,9 +103,9 @@ test "a path across a sidewalk or a lawn is refused, and marked where it leaves 
   layout = yard_with(each(Surface.sidewalk, Surface.lawn), Point(120.0, 0.0), Point(140.0, 60.0))
   tab = open_plan(layout)
   expect verdict(tab) == ["No order yet", "There's no accepted path for bus 1."]
-  expect order(tab) == [] and tab.texts(css(".departures .state")) == ["Path leaves the driveway"]
+  expect order(tab) == [] and tab.texts(css(".bus-list .state")) == ["Path leaves the driveway"]
   expect tab.count(css("#map .track.refused")) == 1
-  tab.click(css(".departure"))
+  tab.click(css(".bus-row"))
   expect tab.texts(css("#map [transform^='translate(120 30) '] > .callout"))
     == ["Path leaves the driveway here"]
   expect tab.count(css("#map .callout")) == 1 and tab.count(css(".hazard")) >= 2
@@ -187,7 +187,7 @@ test "a tail that's parked over an island is measured from the curb that it reac
   }
 
   save_elsewhere(tab, Example.crowded_loop.plan())
-  expect tab.texts(css(".departure:has(.hazard) :is(strong, .hazard)")) == [
+  expect tab.texts(css(".bus-row:has(.hazard) :is(strong, .hazard)")) == [
     "Bus 34",
     "Tail swings 0.6 ft over the sidewalk",
     "Bus 47",

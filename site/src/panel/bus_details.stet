@@ -10,7 +10,7 @@ import ../state/rehearsal
 import ../state/selection
 import ../words
 import ./bus_form { BusForm }
-import ./departures { Warnings }
+import ./bus_list { Warnings }
 import ./fields { RemoveButton }
 import ./side_view { SideView }
 

@@ -11,7 +11,7 @@ const hint = "Any bus that blocks it still leaves before it."
 
 fn show_details(tab: BrowserTab, name: Str) {
   tab.click("Order")
-  tab.click(css(".departure", showing: "Bus {name}"))
+  tab.click(css(".bus-row", showing: "Bus {name}"))
   tab.click("Details")
 }
 
@@ -25,7 +25,7 @@ fn listed(tab: BrowserTab) -> Text { order(tab).join(" ").replace("Bus ", "") }
 
 fn long_routes(tab: BrowserTab) -> List<Text> {
   tab.click("Order")
-  tab.texts(css(".departure .about > :has(.badge)"))
+  tab.texts(css(".bus-row .about > :has(.badge)"))
 }
 
 fn printed_order(tab: BrowserTab) -> Text { printed(tab, ".turns tbody td:nth-child(2)").join(" ") }
@@ -60,7 +60,7 @@ test "each tick is one step of Undo, and unticking gives the printout as it was"
   as_today = printed(tab, "section")
   for name in ["85", "34"] { tick(tab, name) }
   expect listed(tab) == "34 85 21 47 52 41 18 96 63 38 57 70 74 29"
-  expect tab.texts(css(".departures li"))[0]
+  expect tab.texts(css(".bus-list li"))[0]
     == "1 Bus 34 Bay B Long route Free to leave Tail swings 0.6 ft over the sidewalk"
   tab.click("Undo")
   expect listed(tab) == "85 21 34 47 52 41 18 96 63 38 57 70 74 29"

@@ -73,13 +73,13 @@ test "a path that passes a building closer than the clearance is refused, until 
   layout.shapes.push(rectangle(:building, Point(120.0, 34.5), Point(200.0, 60.0)))
   tab = open_plan(layout)
   refused: List<Text> = ["Path is closer to a building than the clearance"]
-  expect tab.texts(css(".departures .state")) == refused and order(tab) == []
+  expect tab.texts(css(".bus-list .state")) == refused and order(tab) == []
   expect tab.count(css("#map .track.refused")) == 1
   tab.click("Plan settings")
   enter(tab, "Clearance", "0.25")
   expect order(tab) == ["Bus 1"]
   tab.click("Undo")
-  expect tab.texts(css(".departures .state")) == refused
+  expect tab.texts(css(".bus-list .state")) == refused
   click_at(tab, 160.0, 50.0)
   tab.press("down")
   expect saved(tab).shapes[1].corners[0].at.y == 35.0 and order(tab) == ["Bus 1"]
@@ -105,19 +105,19 @@ test "a shape's surface decides whether it's a warning, a refusal or nothing" {
   click_at(tab, 130.0, 50.0)
   tab.type("Surface", "Lawn")
   tab.click("Order")
-  expect tab.texts(css(".departure :is(.state, .hazard)"))
+  expect tab.texts(css(".bus-row :is(.state, .hazard)"))
     == ["Free to leave", "A rear wheel leaves the driveway", "A front wheel leaves the driveway"]
 
   tab.click("Details")
   tab.type("Surface", "Building")
   tab.click("Order")
-  expect tab.texts(css(".departure .state")) == ["Path hits a building"]
+  expect tab.texts(css(".bus-row .state")) == ["Path hits a building"]
   expect verdict(tab)[0] == "No order yet"
 
   tab.click("Details")
   tab.type("Surface", "Driveway")
   tab.click("Order")
-  expect tab.texts(css(".departure :is(.state, .hazard)")) == ["Free to leave"]
+  expect tab.texts(css(".bus-row :is(.state, .hazard)")) == ["Free to leave"]
 }
 
 test "removing the only exit refuses every path, and leaves the arrivals as they were" {
@@ -127,13 +127,13 @@ test "removing the only exit refuses every path, and leaves the arrivals as they
   click_at(tab, 16.0, 190.0)
   tab.click("Remove exit")
   expect verdict(tab)[0] == "No order yet"
-  expect tab.texts(css(".departure .state")) == List.filled(14, "Path doesn't end at an exit")
+  expect tab.texts(css(".bus-row .state")) == List.filled(14, "Path doesn't end at an exit")
   tab.click("Who blocks whom")
   expect tab.texts(css(".blocking tbody td:nth-child(2)")) == List.filled(14, "Nobody")
   expect tab.texts(css(".blocking tbody td:nth-child(3)")) == List.filled(14, "No accepted path")
   tab.click("Arrival")
   expect verdict(tab)[0] == "Every bus can get in" and order(tab).size == 14
-  expect tab.texts(css(".departure small")).join("").replace("Bay ", "") == "ABCDEFGHIJKLMN"
+  expect tab.texts(css(".bus-row small")).join("").replace("Bay ", "") == "ABCDEFGHIJKLMN"
 }
 
 test "Find a path breaks a circle" {
@@ -154,7 +154,7 @@ test "Find a path asks for an exit if there's none" {
 
 test "Find a path doesn't erase the path of a bus that's parked at the exit" {
   tab = open_plan(lot([straight("1", 255.0, 30.0, 295.0)]))
-  tab.click(css(".departure"))
+  tab.click(css(".bus-row"))
   tab.click("Details")
   tab.click("Find a path")
   expect verdict(tab)[0] == "Every bus can get out"

@@ -3,7 +3,7 @@ import ../rules/plan { Leg }
 import ../state/document
 import ../state/selection { Tab }
 import ./blocking { Blocking }
-import ./departures { Departures }
+import ./bus_list { BusList }
 import ./details { Details }
 import ./verdict { Verdict }
 
@@ -31,7 +31,7 @@ pub view Sidebar() {
     </tabs.Tabs>
     <tabs.Panel key={selection.tab} id="panel" class="content">
       match selection.tab {
-        :order => <Departures/>
+        :order => <BusList/>
         :blocking => <Blocking/>
         :details => <Details/>
       }

@@ -12,23 +12,25 @@ pub const steps_a_second = miles_an_hour * 5280.0 / 3600.0 / step_length
 // Each bus starts at least this long after the one before it, which is about three seconds.
 const least_gap = 15
 
-pub data Departure { bus: Int, start: Int }
-pub data Timetable { leg: Leg, departures: List<Departure>, steps: Int }
+// One bus's turn to leave or to come in, which begins at the step `start`.
+pub data Drive { bus: Int, start: Int }
+
+pub data Timetable { leg: Leg, drives: List<Drive>, steps: Int }
 
 // Each bus sets off in its turn, as soon as it can do so without meeting one that's on its way.
 pub fn Timetable.of(findings: Review, turns: [Int], clearance: F64) -> Timetable {
-  claim result.departures.map(it => it.bus) == turns
+  claim result.drives.map(it => it.bus) == turns
 
   // Three seconds at 5 mph is 22 ft, or 14.7 steps.
   claim every turn in 1..turns.size {
-    result.departures[turn].start - result.departures[turn - 1].start >= 15
+    result.drives[turn].start - result.drives[turn - 1].start >= 15
   }
 
-  var departures = List<Departure>(), steps = 0
+  var drives = List<Drive>(), steps = 0
   for position in turns {
     trip = findings.trips[position]
-    var start = departures.last().map(it => it.start + least_gap) else 0
-    while departures.any(it => {
+    var start = drives.last().map(it => it.start + least_gap) else 0
+    while drives.any(it => {
       first = findings.trips[it.bus]
       would_meet(first, trip, start - it.start, clearance)
         or (findings.leg == :arrival
@@ -37,11 +39,11 @@ pub fn Timetable.of(findings: Review, turns: [Int], clearance: F64) -> Timetable
       start += 3
     }
 
-    departures.push(Departure { bus: position, start })
+    drives.push(Drive { bus: position, start })
     steps = max(steps, start + trip.route.poses.size - 1)
   }
 
-  Timetable { leg: findings.leg, departures, steps }
+  Timetable { leg: findings.leg, drives, steps }
 }
 
 fn would_meet(first: Trip, second: Trip, head_start: Int, clearance: F64) -> Bool {
@@ -64,8 +66,8 @@ fn would_park_too_soon(first: Trip, second: Trip, head_start: Int, clearance: F6
 pub type Whereabouts = parked | driving(Pose) | gone
 
 pub fn Timetable.whereabouts(self, position: Int, poses: [Pose], step: F64) -> Whereabouts {
-  departure = @departures.first_where(it => it.bus == position) else return :parked
-  driven = step - F64(departure.start)
+  drive = @drives.first_where(it => it.bus == position) else return :parked
+  driven = step - F64(drive.start)
   if @leg == :departure and driven <= 0.0 { return :parked }
   if driven < 0.0 { return :gone }
   passed = driven.floor().to_int_clamped(0, poses.size)

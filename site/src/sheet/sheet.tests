@@ -52,8 +52,8 @@ test "the order gives each bus's own bay, and without an order the buses are lis
   expect tab.texts(css(".turns tbody td:nth-child(3)")) == ["B", "D", "C", "K"]
   tab.click("Close")
   save_elsewhere(tab, Plan { ..layout, exits: [] })
-  expect tab.texts(css(".departures small")) == ["Bay B", "Bay C", "Bay D", "Bay K"]
-  tab.click(css(".departure", showing: "Bus 7"))
+  expect tab.texts(css(".bus-list small")) == ["Bay B", "Bay C", "Bay D", "Bay K"]
+  tab.click(css(".bus-row", showing: "Bus 7"))
   tab.click("Details")
   expect tab.texts(css(".details h3")) == ["Bus 7 Bay K"]
 }

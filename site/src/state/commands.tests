@@ -53,16 +53,16 @@ test "whatever another tab does to the buses, no other bus becomes the selected 
   for changed in [buses[1..], buses[..1] + buses[2..], buses.reversed(), standoff().buses + buses] {
     for name in ["7", "9", "8", "5"] {
       save_elsewhere(tab, queue())
-      tab.click(css(".departure", showing: "Bus {name}"))
+      tab.click(css(".bus-row", showing: "Bus {name}"))
       save_elsewhere(tab, Plan { ..queue(), buses: lettered_in_order(changed) })
-      expect tab.texts(css(".departure[aria-pressed=true] strong")).all(it => it == "Bus {name}")
+      expect tab.texts(css(".bus-row[aria-pressed=true] strong")).all(it => it == "Bus {name}")
     }
   }
 }
 
 test "each key that moves something is one step of Undo, however long it's held" {
   tab = open_plan(queue())
-  tab.click(css(".departure", showing: "Bus 5"))
+  tab.click(css(".bus-row", showing: "Bus 5"))
   tab.focus(css("#map"))
   var plans: List<Plan> = [queue()]
   for key in ["left", "left", "right", "up", "down", "[", "]"] {

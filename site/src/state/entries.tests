@@ -59,7 +59,7 @@ test "a click on Leaves first ends an entry, and ticks the bus" {
   tab.click("Leaves first")
   expect saved(tab).buses[8].build.turn_radius == 50.0 and tab.is_checked("Leaves first")
   expect helpers.order(tab) == []
-  expect tab.texts(css(".departure .about > :has(.badge)")) == ["Bus 85 Bay I Long route"]
+  expect tab.texts(css(".bus-row .about > :has(.badge)")) == ["Bus 85 Bay I Long route"]
 }
 
 test "a click on Find a path ends an entry, and finds a path for the bus as it now is" {
@@ -74,7 +74,7 @@ test "a click on the Order tab ends an entry, and shows that tab" {
   set_time_limit(120s)
   tab = maple_with_entry()
   tab.click("Order")
-  expect saved(tab).buses[8].build.turn_radius == 50.0 and tab.count(css(".departure")) == 14
+  expect saved(tab).buses[8].build.turn_radius == 50.0 and tab.count(css(".bus-row")) == 14
 }
 
 type Panel = bus | plan | shape | corner

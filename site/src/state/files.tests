@@ -84,7 +84,7 @@ test "a key that's held down doesn't push a replaced plan out of Undo's reach" {
   )
   tab.type(css("header input[type=file]"), "one.json")
   tab.click("Replace")
-  tab.click(css(".departure"))
+  tab.click(css(".bus-row"))
   tab.key_down("]")
   for _ in 0..200 { tab.key_repeat("]") }
   tab.key_up("]")
@@ -114,7 +114,7 @@ test "a file with as many buses as the printout lists can be opened" {
 // The printout's drawing, its markings and the list all have just these bays, in this order.
 fn expect_bays(tab: BrowserTab, letters: Str, buses: Str) {
   expect tab.texts(css("#map .empty-bay")).sorted().join("") == letters
-  listed = tab.texts(css(".departure .about > :first-child"))
+  listed = tab.texts(css(".bus-row .about > :first-child"))
   for i, name in buses.words().list() { expect listed.has("Bus {name} Bay {Char(letters[i])}") }
   tab.click("Printout")
   expect tab.texts(css(".drawing .bay")).sorted().join("") == letters
@@ -126,7 +126,7 @@ fn expect_bays(tab: BrowserTab, letters: Str, buses: Str) {
 test "the other bays keep their letters when one is removed, and a new bay fills the gap" {
   set_time_limit(120s)
   tab = open_plan(Example.crowded_loop.plan())
-  tab.click(css(".departure", showing: "Bus 34"))
+  tab.click(css(".bus-row", showing: "Bus 34"))
   tab.press("delete")
   rest = "47 52 18 63 70 29 85 41 96 38 57 74"
   expect_bays(tab, "ACDEFGHIJKLMN", "21 {rest}")

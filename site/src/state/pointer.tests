@@ -95,7 +95,7 @@ test "the Path tool gives a way in to the bus that it ends on, and changes nothi
   tab = open_arrivals(layout)
   tab.click("Path")
   drag(tab, [(20.0, 30.0), (110.0, 30.0), (160.0, 30.0), (210.0, 30.0)])
-  expect tab.texts(css(".departures .state")) == ["No way in yet", "Any time"]
+  expect tab.texts(css(".bus-list .state")) == ["No way in yet", "Any time"]
   drag(tab, [(20.0, 30.0), (110.0, 30.0)])
   expect saved(tab) == layout and order(tab) == ["Bus 2", "Bus 1"]
 
@@ -114,9 +114,9 @@ test "the Path tool gives a way in to the bus that it ends on, and changes nothi
 
 test "a way in that stops short stays on the map, and its ends can be dragged" {
   tab = open_arrivals(school([(200.0, 30.0)]))
-  tab.click(css(".departure"))
+  tab.click(css(".bus-row"))
   drag(tab, [(20.0, 30.0), (140.0, 30.0)])
-  expect tab.texts(css(".departures .state")) == ["Bus stops more than 6 in out of its bay"]
+  expect tab.texts(css(".bus-list .state")) == ["Bus stops more than 6 in out of its bay"]
   drag(tab, [(140.0, 30.0), (205.0, 30.0)])
   expect saved(tab) == school([(200.0, 30.0)])
   drag(tab, [(20.0, 30.0), (40.0, 30.0)])
@@ -124,9 +124,9 @@ test "a way in that stops short stays on the map, and its ends can be dragged" {
   tab.focus(css("#map"))
   tab.press("right")
   expect saved(tab).buses[0].way_in.waypoints == [Point(40.5, 30.0)]
-  expect tab.texts(css(".departures .state")) == ["Way in doesn't start at an entrance"]
+  expect tab.texts(css(".bus-list .state")) == ["Way in doesn't start at an entrance"]
   tab.press("delete")
-  expect tab.texts(css(".departures .state")) == ["No way in yet"]
+  expect tab.texts(css(".bus-list .state")) == ["No way in yet"]
 }
 
 test "where an entrance and an exit overlap, a drag moves the one that's for the half that's shown" {
@@ -140,7 +140,7 @@ test "where an entrance and an exit overlap, a drag moves the one that's for the
 
 test "a way in that's dragged across a lane is eased until the bus stops square" {
   tab = open_arrivals(school([(200.0, 10.0)]))
-  tab.click(each(css(".departure"), css(".tools button", text: "Path")))
+  tab.click(each(css(".bus-row"), css(".tools button", text: "Path")))
   drag(tab, [(20.0, 30.0), (100.0, 30.0), (160.0, 10.0), (223.0, 10.0)])
   expect verdict(tab) == ["Every bus can get in", "1 of 1 can come any time."]
 }

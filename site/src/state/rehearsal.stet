@@ -31,7 +31,7 @@ pub fn whereabouts(position: Int) -> Whereabouts {
   if running.leg == :arrival
       and place == :parked
       and trip.refusal is not none
-      and running.departures.any(it => it.bus == position) {
+      and running.drives.any(it => it.bus == position) {
     return :driving(trip.route.poses[trip.route.poses.size - 1])
   }
 
@@ -46,7 +46,7 @@ task advance {
   var last_frame = await Window.next_frame()
   while @step < last_step() {
     now = await Window.next_frame()
-    speed = if @times?.departures.size == 1 { 3.0 } else { 8.0 }
+    speed = if @times?.drives.size == 1 { 3.0 } else { 8.0 }
     seconds = min(now - last_frame, 250.0) / 1000.0 * speed
     (@step, last_frame) = (min(@step + seconds * steps_a_second, last_step()), now)
   }

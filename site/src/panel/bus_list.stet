@@ -7,25 +7,25 @@ import ../state/document
 import ../state/selection
 import ../words
 
-pub view Departures() {
+pub view BusList() {
   if document.findings.verdict is :order(turns) {
-    <ol class="departures" aria-label="{document.leg.label} order">
-      for position in turns { <Departure position={position}/> }
+    <ol class="bus-list" aria-label="{document.leg.label} order">
+      for position in turns { <BusRow position={position}/> }
     </ol>
   } else {
-    <ul class="departures" aria-label="Buses">
-      for position in document.layout.by_bay() { <Departure position={position}/> }
+    <ul class="bus-list" aria-label="Buses">
+      for position in document.layout.by_bay() { <BusRow position={position}/> }
     </ul>
   }
 }
 
-view Departure(position: Int) {
+view BusRow(position: Int) {
   (layout, findings) = (document.layout, document.findings)
   parked = layout.buses.get(position) else return
 
   <li data-standing={findings.standing(position)}>
     <button
-      class="plain departure"
+      class="plain bus-row"
       aria-pressed={selection.chosen_bus == position}
       on.click={selection.select(:bus(position))}
     >
