@@ -10,8 +10,9 @@ import ./plan { Bus, Leg, Plan, WayIn, gate_radius }
 import ./route { step_length }
 import ./shutting_out { entrances_used, is_in_way_in }
 import ./sweep { curb_under }
-import ./trip { Trip, way_out_of }
+import ./trip { Trip }
 import ./way_in { way_in_of }
+import ./way_out { way_out_of }
 
 const steps_in_a_move = 4
 const shares_of_lock = [0.0, -0.15, 0.15, -0.5, 0.5, -1.0, 1.0]

@@ -14,9 +14,10 @@ import ./shutting_out {
   stands_in_entrance,
 }
 import ./sweep { passes_clear }
-import ./trip { Trip, is_drivable, is_judged_fairly_out, is_traced_out, way_out_of }
+import ./trip { Trip, is_drivable }
 import ./waiting { can_go, is_circle, is_workable }
 import ./way_in { ends_in_its_bay, is_judged_fairly_in, is_traced_in, way_in_of }
+import ./way_out { is_judged_fairly_out, is_traced_out, way_out_of }
 
 // A plan is `unfinished` while some bus has no accepted path.
 pub type Verdict = order(List<Int>) | circles(List<List<Int>>) | unfinished

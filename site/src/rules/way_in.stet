@@ -4,10 +4,10 @@ import ./distance { apart }
 import ./geometry { Point }
 import ./ground { Ground, Spot }
 import ./path { is_track_from }
-import ./plan { Bus, gate_radius }
-import ./route { Route, can_step, has_front_axle_at }
-import ./sweep { Sweep, is_sweep_of, passes_clear, passes_close }
-import ./trip { Refusal, Trip, first_astray, goes_astray, is_astray, is_drivable }
+import ./plan { Bus }
+import ./route { can_step, has_front_axle_at }
+import ./sweep { is_sweep_of, passes_clear, passes_close }
+import ./trip { Trip, goes_astray, is_astray, is_drivable }
 
 // A corner may stop 6 in from its place. The last digit is for rounding.
 pub const bay_tolerance = 0.500001
@@ -104,38 +104,14 @@ pub fn way_in_of(parked: Bus, site: Ground, entrances: [Spot], clearance: F64) -
   claim is_judged_fairly_in(parked, site, entrances, clearance, result)
 
   track = track_in(parked)
-  driven = Route.as_far_as_possible(parked.build, drive(parked, track))
-  swept = Sweep(parked.build, driven.poses)
-  refusal: Refusal? = if track.size < 2 {
-    :no_path
-  } else if driven.poses.size < track.size {
-    :too_tight(track[driven.poses.size])
-  } else if swept.hits_building(site) {
-    :hits_building
-  } else if not entrances.any(entrance => entrance.distance_to(track[0]) <= gate_radius) {
-    :misses_entrance
-  } else if first_astray(track, site, entrances) is some(at) {
-    :leaves_driveway(at)
-  } else if swept.nears_building(site, clearance) {
-    :near_building
-  } else if not stops_square(
-    parked.build,
-    driven.poses[track.size - 1],
-    parked.pose(),
-    bay_tolerance,
-  ) {
-    :misses_bay
-  } else {
-    none
+  poses = drive(parked, track)
+  var found = Trip.judged(:arrival, parked.build, track, poses, site, entrances, clearance)
+  stop = found.route.poses[found.route.poses.size - 1]
+  if found.refusal is none and not stops_square(parked.build, stop, parked.pose(), bay_tolerance) {
+    found.refusal = :misses_bay
   }
 
-  Trip {
-    track,
-    route: driven,
-    hazards: swept.hazards(site, is_arriving: true),
-    sweep: swept,
-    refusal,
-  }
+  found
 }
 
 pub fn track_in(parked: Bus) -> List<Point> {

@@ -1,6 +1,7 @@
 import ./distance { proved_reach }
 import ./ground { on_site, rectangle }
 import ./lots { Percent, build_from, pavement, straight }
+import ./trip { Refusal }
 
 const open_field = Ground([pavement()])
 
