@@ -1,5 +1,5 @@
 // The sentences and figures that the page and the printed sheet share.
-import ./rules/blocks { are_too_close }
+import ./rules/parking { are_too_close }
 import ./rules/plan { Bus, Leg, Plan }
 import ./rules/review { Review }
 import ./rules/sweep { Danger }

@@ -1,14 +1,14 @@
 // Proposes a way out or in for a bus, by an A* search over short moves. The search isn't trusted:
 // what it finds is reviewed like a path that was drawn by hand, and it may miss a way that exists.
 import ./approach
-import ./blocks { gap_behind, is_in_any_gate, is_in_gate }
 import ./bus { Build, Pose }
 import ./geometry { Outline, Point, Segment }
 import ./ground { Ground, Spot, on_site }
+import ./parking { Parked, gap_behind }
 import ./path
 import ./plan { Bus, Leg, Plan, WayIn, gate_radius }
 import ./route { step_length }
-import ./shutting_out { entrances_used, is_in_way_in }
+import ./shutting_out { Arriving, does_shut_out }
 import ./sweep { curb_under }
 import ./trip { Trip }
 import ./way_in { way_in_of }
@@ -88,11 +88,9 @@ fn trip_in(layout: Plan, site: Ground, position: Int, way: WayIn) -> Trip {
 
 // How many buses would have to wait outside for one that comes in by this trip.
 fn count_waiting(layout: Plan, position: Int, trip: Trip) -> Int {
-  (bay, used) = (layout.buses[position].outline(), entrances_used(trip, layout.entrances))
-  (layout.buses[..position] + layout.buses[position + 1..]).count(other => {
-    body = other.outline()
-    is_in_way_in(other, body, bay, trip, layout.clearance) or is_in_any_gate(body, used)
-  })
+  arriving = Arriving(layout.buses[position], trip, layout.entrances)
+  others = layout.buses[..position] + layout.buses[position + 1..]
+  others.count(it => does_shut_out(Parked(it), arriving, layout.clearance))
 }
 
 // Some points in an entrance that are straight behind the bay's front axle. Those level with an
@@ -139,17 +137,17 @@ fn courses(layout: Plan, site: Ground, position: Int, leg: Leg) -> List<Course> 
     .filter(it => it.surface == :building)
     .map(it => Obstacle { outline: it.outline, room: layout.clearance })
   others = layout.buses[..position] + layout.buses[position + 1..]
-  bodies = others.map(it => {
-    gap = if leg == :arrival {
-      gap_behind(own.outline(), it)
-    } else {
-      gap_behind(it.outline(), own)
+  parked = others.map(it => Parked(it))
+  bodies = parked.map(it => {
+    gap = match leg {
+      :arrival => gap_behind(own.outline(), it.vehicle)
+      :departure => gap_behind(it.body, own)
     }
 
-    Obstacle { outline: it.outline(), room: min(gap else layout.clearance, layout.clearance) }
+    Obstacle { outline: it.body, room: min(gap else layout.clearance, layout.clearance) }
   })
 
-  open_gates = gates.filter(gate => not bodies.any(it => is_in_gate(it.outline, gate)))
+  open_gates = gates.filter(gate => not parked.any(it => it.is_in_gate(gate)))
 
   around = Course {
     site,

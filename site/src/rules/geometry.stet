@@ -18,6 +18,9 @@ part proofs/even_steps
 // short.
 pub const tie = 1e-6
 
+// Two outlines that are less than this many feet apart are touching.
+pub const touching = 0.01
+
 pub data Point { x: F64, y: F64 }
 pub Point is vector
 

@@ -1,16 +1,16 @@
 // Checks a whole plan: which paths are accepted, who blocks whom, and in what order buses can go.
 // One review is of the departures, and another is of the arrivals.
 import ./blocks {
-  does_block, is_in_any_gate, exits_reached, is_in_way_out, keeps_away_from, leaves_exit_open,
-  runs_into, stands_in_exit,
+  Leaving, bars_way_out, does_block, is_in_way_out, leaves_exit_open, leaves_way_out_open,
+  stands_in_exit,
 }
-import ./geometry { Outline }
 import ./ground { Ground, Spot }
 import ./order
+import ./parking { Parked }
 import ./plan { Bus, Leg, Plan, have_same_departures, is_earlier_bay }
 import ./sameness { are_same_points, are_same_shapes, is_same_bus, is_same_number }
 import ./shutting_out {
-  bars_way_in, entrances_used, is_in_way_in, leaves_entrance_open, leaves_way_in_open,
+  Arriving, bars_way_in, does_shut_out, is_in_way_in, leaves_entrance_open, leaves_way_in_open,
   stands_in_entrance,
 }
 import ./sweep { passes_clear }
@@ -84,15 +84,15 @@ spec fn is_way_in_for(
 spec fn is_held_up(layout: Plan, leaving: Bus, trip: Trip, parked: Bus) -> Bool {
   opaque
 
-  spec body = parked.outline()
   claim if result {
-    runs_into(body, leaving, trip, layout.clearance) or stands_in_exit(body, trip, layout.exits)
+    bars_way_out(parked, leaving, trip, layout.clearance)
+      or stands_in_exit(parked, trip, layout.exits)
   } else {
-    keeps_away_from(body, leaving, trip, layout.clearance)
-      and leaves_exit_open(body, trip, layout.exits)
+    leaves_way_out_open(parked, leaving, trip, layout.clearance)
+      and leaves_exit_open(parked, trip, layout.exits)
   }
 
-  does_block(parked.outline(), leaving, trip, exits_reached(trip, layout.exits), layout.clearance)
+  does_block(Parked(parked), Leaving(leaving, trip, layout.exits), layout.clearance)
 }
 
 // Ticked buses go first, by bay letter, and the others follow in their `usual` order.
@@ -167,8 +167,8 @@ pub fn Review.of_departures(layout: Plan, earlier: Review? = none) -> Review {
       every other, parked in layout.buses {
         other == leaving
           or turns[..turn].has(other)
-          or keeps_away_from(
-            parked.outline(),
+          or leaves_way_out_open(
+            parked,
             layout.buses[leaving],
             result.trips[leaving],
             layout.clearance,
@@ -183,7 +183,7 @@ pub fn Review.of_departures(layout: Plan, earlier: Review? = none) -> Review {
       every other, parked in layout.buses {
         other == leaving
           or turns[..turn].has(other)
-          or leaves_exit_open(parked.outline(), result.trips[leaving], layout.exits)
+          or leaves_exit_open(parked, result.trips[leaving], layout.exits)
       }
     }
   }
@@ -202,8 +202,8 @@ pub fn Review.of_departures(layout: Plan, earlier: Review? = none) -> Review {
   claim every leaving, trip in result.trips {
     every other, parked in layout.buses {
       if result.blockers[leaving].has(other) {
-        runs_into(parked.outline(), layout.buses[leaving], trip, layout.clearance)
-          or stands_in_exit(parked.outline(), trip, layout.exits)
+        bars_way_out(parked, layout.buses[leaving], trip, layout.clearance)
+          or stands_in_exit(parked, trip, layout.exits)
       }
     }
   }
@@ -217,7 +217,7 @@ pub fn Review.of_departures(layout: Plan, earlier: Review? = none) -> Review {
     }
   })
 
-  blockers = List.filled_by(trips.size, i => blockers_of(i, trips[i], layout))
+  blockers = waits_to_leave(layout, trips)
   verdict: Verdict = match order.work_out(blockers) {
     :circles(named) => :circles(named)
     :order(turns) if trips.all(trip => trip.refusal is none) =>
@@ -264,18 +264,15 @@ pub proof fn arrivals_change_no_departure(
 spec fn would_shut_out(layout: Plan, parked: Bus, arriving: Bus, trip: Trip) -> Bool {
   opaque
 
-  spec body = parked.outline()
-  spec bay = arriving.outline()
   claim if result {
-    bars_way_in(parked, body, bay, trip, layout.clearance)
-      or stands_in_entrance(body, trip, layout.entrances)
+    bars_way_in(parked, arriving, trip, layout.clearance)
+      or stands_in_entrance(parked, trip, layout.entrances)
   } else {
-    leaves_way_in_open(parked, body, bay, trip, layout.clearance)
-      and leaves_entrance_open(body, trip, layout.entrances)
+    leaves_way_in_open(parked, arriving, trip, layout.clearance)
+      and leaves_entrance_open(parked, trip, layout.entrances)
   }
 
-  is_in_way_in(parked, parked.outline(), arriving.outline(), trip, layout.clearance)
-    or is_in_any_gate(parked.outline(), entrances_used(trip, layout.entrances))
+  does_shut_out(Parked(parked), Arriving(arriving, trip, layout.entrances), layout.clearance)
 }
 
 // Whichever buses are ticked, each path and each way in is judged the same, warnings and all, and
@@ -363,13 +360,8 @@ pub fn Review.of_arrivals(layout: Plan, earlier: Review? = none) -> Review {
     every turn, arriving in turns {
       every sooner in 0..turn {
         (parked, trip) = (layout.buses[turns[sooner]], result.trips[arriving])
-        leaves_way_in_open(
-          parked,
-          parked.outline(),
-          layout.buses[arriving].outline(),
-          trip,
-          layout.clearance,
-        ) and leaves_entrance_open(parked.outline(), trip, layout.entrances)
+        leaves_way_in_open(parked, layout.buses[arriving], trip, layout.clearance)
+          and leaves_entrance_open(parked, trip, layout.entrances)
       }
     }
   }
@@ -387,8 +379,8 @@ pub fn Review.of_arrivals(layout: Plan, earlier: Review? = none) -> Review {
   claim every outside, parked in layout.buses {
     every other, trip in result.trips {
       if result.blockers[outside].has(other) {
-        bars_way_in(parked, parked.outline(), layout.buses[other].outline(), trip, layout.clearance)
-          or stands_in_entrance(parked.outline(), trip, layout.entrances)
+        bars_way_in(parked, layout.buses[other], trip, layout.clearance)
+          or stands_in_entrance(parked, trip, layout.entrances)
       }
     }
   }
@@ -425,50 +417,47 @@ fn waits_outside(layout: Plan, trips: [Trip]) -> List<List<Int>> {
     }
   }
 
-  bays = layout.buses.map(it => it.outline())
-  used = trips.map(it => entrances_used(it, layout.entrances))
-  List.filled_by(trips.size, outside => shut_out_by(outside, layout, trips, bays, used))
+  arriving = List.filled_by(trips.size, i => Arriving(layout.buses[i], trips[i], layout.entrances))
+  List.filled_by(trips.size, outside => {
+    parked = Parked(layout.buses[outside])
+    others_where(
+      trips.size,
+      outside,
+      other => trips[other].refusal is none
+        and does_shut_out(parked, arriving[other], layout.clearance),
+    )
+  })
 }
 
-// `bays` and `used` have each bus's outline and entrances, which are worked out just once.
-fn shut_out_by(
-  outside: Int,
-  layout: Plan,
-  trips: [Trip],
-  bays: [Outline],
-  used: [List<Spot>],
-) -> List<Int> {
-  proved require 0 <= outside < trips.size and trips.size == layout.buses.size
-  proved require bays.size == trips.size and used.size == trips.size
-  proved require every i, bay in bays { identical(bay, layout.buses[i].outline()) }
-  proved require every i, trip in trips {
-    identical(used[i], entrances_used(trip, layout.entrances))
+// For each bus, the others that are parked in the way of its accepted path, or in its exit.
+fn waits_to_leave(layout: Plan, trips: [Trip]) -> List<List<Int>> {
+  require trips.size == layout.buses.size
+  claim result.size == trips.size and waiting.names_only_buses(result)
+  claim every leaving, trip in trips {
+    every other, parked in layout.buses {
+      result[leaving].has(other)
+        == (trip.refusal is none
+          and other != leaving
+          and is_held_up(layout, layout.buses[leaving], trip, parked))
+    }
   }
 
-  claim every other in result { 0 <= other < trips.size }
-  claim every other, trip in trips {
-    result.has(other)
-      == (trip.refusal is none
-        and other != outside
-        and would_shut_out(layout, layout.buses[outside], layout.buses[other], trip))
-  }
+  parked = List.filled_by(trips.size, i => Parked(layout.buses[i]))
+  List.filled_by(trips.size, own => {
+    if trips[own].refusal is not none { return [] }
+    leaving = Leaving(layout.buses[own], trips[own], layout.exits)
+    others_where(trips.size, own, other => does_block(parked[other], leaving, layout.clearance))
+  })
+}
+
+// The positions of the buses, apart from `own`, that pass a test.
+fn others_where(count: Size, own: Int, passes: pure fn(Int) -> Bool) -> List<Int> {
+  claim every other in result { 0 <= other < count }
+  claim every other in 0..count { result.has(other) == (other != own and passes(other)) }
 
   var found = List<Int>()
-  for other, trip in trips {
-    invariant every it in found { 0 <= it < other }
-    invariant every done in 0..other {
-      found.has(done)
-        == (trips[done].refusal is none
-          and done != outside
-          and would_shut_out(layout, layout.buses[outside], layout.buses[done], trips[done]))
-    }
-
-    if trip.refusal is none
-        and other != outside
-        and (is_in_way_in(layout.buses[outside], bays[outside], bays[other], trip, layout.clearance)
-          or is_in_any_gate(bays[outside], used[other])) {
-      found.push(other)
-    }
+  for other in 0..count {
+    if other != own and passes(other) { found.push(other) }
   }
 
   found
@@ -490,30 +479,6 @@ fn Review.has_trip_for(self, layout: Plan, leg: Leg, position: Int) -> Bool {
     and are_same_shapes(@layout.shapes, layout.shapes)
     and are_same_points(@layout.gates(leg), layout.gates(leg))
     and is_same_number(@layout.clearance, layout.clearance)
-}
-
-// The other buses that are parked in the way of an accepted path, or in its exit.
-fn blockers_of(leaving: Int, trip: Trip, layout: Plan) -> List<Int> {
-  require 0 <= leaving < layout.buses.size
-  claim every other in result { 0 <= other < layout.buses.size }
-  claim every other, parked in layout.buses {
-    result.has(other)
-      == (trip.refusal is none
-        and other != leaving
-        and is_held_up(layout, layout.buses[leaving], trip, parked))
-  }
-
-  var found = List<Int>()
-  if trip.refusal is not none { return found }
-  reached = exits_reached(trip, layout.exits)
-  for other, parked in layout.buses {
-    if other != leaving
-        and does_block(parked.outline(), layout.buses[leaving], trip, reached, layout.clearance) {
-      found.push(other)
-    }
-  }
-
-  found
 }
 
 pub type Standing = free | waiting | in_circle | refused
@@ -546,13 +511,21 @@ pub fn Review.gate_blockers(self, position: Int) -> List<Int> {
   require 0 <= position < @trips.size
 
   (own, clearance) = (@layout.buses[position], @layout.clearance)
-  @blockers[position].filter(other => {
-    theirs = @layout.buses[other].outline()
-    match @leg {
-      :departure => not is_in_way_out(theirs, own, @trips[position], clearance)
-      :arrival => not is_in_way_in(own, own.outline(), theirs, @trips[other], clearance)
+  match @leg {
+    :departure => {
+      leaving = Leaving(own, @trips[position], @layout.exits)
+      @blockers[position].filter(
+        other => not is_in_way_out(Parked(@layout.buses[other]), leaving, clearance)
+      )
     }
-  })
+    :arrival => {
+      parked = Parked(own)
+      @blockers[position].filter(other => {
+        arriving = Arriving(@layout.buses[other], @trips[other], @layout.entrances)
+        not is_in_way_in(parked, arriving, clearance)
+      })
+    }
+  }
 }
 
 pub fn Review.held_up_by(self, position: Int) -> List<Int> {

@@ -7,7 +7,7 @@ import ./way_in { way_in_of }
 fn shuts_out(parked: Bus, arriving: Bus, clearance: F64 = 1.0) -> Bool {
   trip = way_in_of(arriving, Ground([pavement()]), arriving.way_in.waypoints[..1], clearance)
   expect trip.refusal is none
-  is_in_way_in(parked, parked.outline(), arriving.outline(), trip, clearance)
+  is_in_way_in(Parked(parked), Arriving(arriving, trip, []), clearance)
 }
 
 // Its nose stops at x = 127.

@@ -1,7 +1,7 @@
 // The ground that a bus's body passes over, and what it meets there.
 import ./bus { Build, Pose, corners_of, place }
 import ./distance { can_measure, come_close, keep_clear }
-import ./geometry { Outline, Point, Segment, tie }
+import ./geometry { Outline, Point, Segment, tie, touching }
 import ./ground { Ground, least_overlap }
 
 // `patches` has the ground that's covered in each step. `corners` and `wheels` each have four
@@ -219,7 +219,7 @@ pub spec fn closes_gap_ahead(swept: Sweep, obstacle: Outline, gap: F64) -> Bool 
   }
 }
 
-pub fn Sweep.hits_building(self, site: Ground) -> Bool { @nears_building(site, 0.01) }
+pub fn Sweep.hits_building(self, site: Ground) -> Bool { @nears_building(site, touching) }
 
 pub fn Sweep.nears_building(self, site: Ground, margin: F64) -> Bool {
   site.regions.any(it => it.surface == :building and @comes_within(it.outline, margin))

@@ -29,7 +29,7 @@ pub data Trip {
   sweep: Sweep,
   hazards: List<Hazard>,
   refusal: Refusal?,
-}
+} where route.poses.size > 0
 
 // The trip of a bus that would have to take these `poses` to follow the `track`. It's refused for
 // the first reason that applies. That a way in misses its bay comes last, and is left to way_in_of.
@@ -72,7 +72,6 @@ fn is_at_gate(point: Point, gates: [Spot]) -> Bool {
 
 // The bus's body where its route ends.
 pub fn Trip.stop(self) -> Outline {
-  require @route.poses.size > 0
   claim identical(
     result.corners,
     bus.corners_of(@route.build, @route.poses[@route.poses.size - 1], 0.0),
