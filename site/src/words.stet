@@ -1,8 +1,8 @@
 // The sentences and figures that the page and the printed sheet share.
+import ./rules/hazards { Danger }
 import ./rules/parking { are_too_close }
 import ./rules/plan { Bus, Leg, Plan }
 import ./rules/review { Review }
-import ./rules/sweep { Danger }
 import ./rules/trip { Refusal }
 
 pub fn feet(length: F64) -> Text { "{length.round_to(1)} ft" }

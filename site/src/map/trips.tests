@@ -135,7 +135,7 @@ test "a shape that overlaps itself is drawn just where it's judged to be" {
   for (x, y) in [(20.0, 15.0), (50.0, 15.0), (100.0, 15.0), (100.0, 60.0), (50.0, 35.0)] {
     tab.point_at(css("#map"), x, y)
     expect (tab.count(css("#map .driveway:hover")) == 1)
-      == Ground(layout.shapes).is_paved(Point(x, y))
+      == Ground(layout.shapes).is_paved_exactly_at(Point(x, y))
   }
 }
 

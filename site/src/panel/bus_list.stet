@@ -2,7 +2,7 @@
 // unnumbered.
 import icons { Icon }
 import ../map/buses { turn_label }
-import ../rules/sweep { Hazard }
+import ../rules/hazards { Hazard }
 import ../state/document
 import ../state/selection
 import ../words

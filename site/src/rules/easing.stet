@@ -4,6 +4,7 @@ import ./approach { most_skew }
 import ./bus { Build, Pose, pivot_radius }
 import ./geometry { Outline, Point, shortest_turn, space_evenly }
 import ./ground { Ground, on_site }
+import ./hazards { hazards_of }
 import ./path { nearest_step, spare_radius }
 import ./plan { Bus, Plan, WayIn }
 import ./route { Route, step_length }
@@ -95,7 +96,7 @@ fn harm_of(layout: Plan, site: Ground, others: [Outline], build: Build, poses: [
     is_refused: swept.nears_building(site, layout.clearance)
       or first_astray(poses.map(it => build.front_axle(it)), site, layout.entrances) is not none,
     buses: others.count(it => swept.comes_within(it, layout.clearance)),
-    warnings: swept.hazards(site, is_arriving: true).size,
+    warnings: hazards_of(swept, site, :arrival).size,
   }
 }
 

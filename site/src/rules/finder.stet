@@ -4,12 +4,12 @@ import ./approach
 import ./bus { Build, Pose }
 import ./geometry { Outline, Point, Segment }
 import ./ground { Ground, Spot, on_site }
+import ./hazards { straddled_curb }
 import ./parking { Parked, gap_behind }
 import ./path
 import ./plan { Bus, Leg, Plan, WayIn, gate_radius }
 import ./route { step_length }
 import ./shutting_out { Arriving, does_shut_out }
-import ./sweep { curb_under }
 import ./trip { Trip }
 import ./way_in { way_in_of }
 import ./way_out { way_out_of }
@@ -289,8 +289,9 @@ fn Course.drive(self, from: Move, steering: F64) -> Move? {
 }
 
 fn Course.has_wheels_on_driveway(self, pose: Pose, spare: F64) -> Bool {
-  pose.rectangle(@build.wheelbase, 0.0, @build.width + 2.0 * spare).all(it => @site.is_paved(it))
-    and curb_under(@build, pose, @site) is none
+  pose.rectangle(@build.wheelbase, 0.0, @build.width + 2.0 * spare)
+      .all(it => @site.is_paved_exactly_at(it))
+    and straddled_curb(@build, pose, @site) is none
 }
 
 fn Course.may_leave_driveway(self, pose: Pose) -> Bool {
@@ -298,14 +299,15 @@ fn Course.may_leave_driveway(self, pose: Pose) -> Bool {
 
   // Where a bus comes in, its rear wheels may not have reached the driveway yet.
   if @is_near_gate(axle)
-      and (@is_well_inside_gate(axle) or @build.wheels(pose)[..2].all(it => @site.is_paved(it))) {
+      and (@is_well_inside_gate(axle)
+        or @build.wheels(pose)[..2].all(it => @site.is_paved_exactly_at(it))) {
     return true
   }
 
   @overrun > 0.0
     and pose.at.distance_to(@bay.at) < 4.0 * @build.wheelbase
     and pose.rectangle(@build.wheelbase, 0.0, @build.width - 2.0 * @overrun)
-      .all(it => @site.is_paved(it))
+      .all(it => @site.is_paved_exactly_at(it))
 }
 
 // How far each cell of open driveway is from a gate, for something that could turn on the spot.
@@ -352,7 +354,7 @@ fn estimate(distances: Map<(Int, Int), F64>, point: Point) -> F64? {
 
 fn Course.is_open(self, point: Point) -> Bool {
   @is_well_inside_gate(point)
-    or (@site.is_paved(point) and not @obstacles.any(it => it.outline.has(point)))
+    or (@site.is_paved_exactly_at(point) and not @obstacles.any(it => it.outline.has(point)))
 }
 
 fn cell_of(point: Point) -> (Int, Int) { (whole(point.x / cell_size), whole(point.y / cell_size)) }

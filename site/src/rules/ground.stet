@@ -5,9 +5,6 @@ import ./geometry { Bounds, Outline, Point, Segment, encloses, shortest_turn, ti
 // How far the site goes from its middle, each way, in feet.
 pub const site_reach = 1500.0
 
-// An overlap that would be shown as 0.0 ft doesn't count.
-pub const least_overlap = 0.05
-
 pub type Spot = Point where it.x.abs() <= site_reach and it.y.abs() <= site_reach, "is off the site"
 
 pub fn on_site(point: Point) -> Spot {
@@ -139,19 +136,22 @@ pub fn Ground.region_at(self, point: Point) -> read Region? {
 
 pub fn Ground.surface_at(self, point: Point) -> Surface { @region_at(point)?.surface else :lawn }
 
-pub fn Ground.is_paved(self, point: Point) -> Bool { @surface_at(point) == :driveway }
+// Right on a curb, rounding decides this. So it suits a search, a shortcut or a point that's beside
+// a curb, and a refusal or a warning uses one of the next two.
+pub fn Ground.is_paved_exactly_at(self, point: Point) -> Bool { @surface_at(point) == :driveway }
 
-// This counts a point that's right on a curb, whichever way the curb runs and the point was
-// rounded.
-pub fn Ground.touches_driveway(self, point: Point) -> Bool {
+// This decides whether a path is refused. It counts a point that's right on a curb, whichever way
+// the curb runs and the point was rounded.
+pub fn Ground.is_paved_for_white_line(self, point: Point) -> Bool {
   nudges = [Point(1e-6, 1e-6), Point(1e-6, -1e-6), Point(-1e-6, 1e-6), Point(-1e-6, -1e-6)]
-  @is_paved(point) or nudges.any(it => @is_paved(point + it))
+  @is_paved_exactly_at(point) or nudges.any(it => @is_paved_exactly_at(point + it))
 }
 
-// The same for a wheel, but it looks only round the point. At the tip of a thin wedge of driveway,
-// rounding would decide about the point itself, and a mirror image could get another warning.
-pub fn Ground.bears_wheel(self, point: Point) -> Bool {
-  around_wheel.any(it => @is_paved(point + it))
+// This decides a warning. It counts the curb too, but looks only round the point. At the tip of a
+// thin wedge of driveway, rounding would decide about the point itself, and a mirror image could
+// get another warning.
+pub fn Ground.is_paved_for_wheel(self, point: Point) -> Bool {
+  around_wheel.any(it => @is_paved_exactly_at(point + it))
 }
 
 const around_wheel = List.filled_by(8, i => Point.toward((22.5 + F64(i) * 45.0).to_radians()) * tie)
@@ -173,14 +173,9 @@ pub fn Ground.crossings(self, line: Segment) -> List<F64> {
   found
 }
 
-// A point on a curb that reaches into a box, which needn't be upright.
-pub fn Ground.curb_inside(self, box: Outline) -> Point? {
-  @curbs_under(box).first_where(it => box.meets(it))?.nearest(box.bounds.center())
-}
-
-// The curbs that reach into a box, and their lengths on either side of it. Each runs with the
-// driveway on its left.
-pub fn Ground.curbs_under(self, box: Outline) -> List<Segment> {
+// The curbs that reach into a box, which needn't be upright, and their lengths on either side of
+// it. Each runs with the driveway on its left.
+pub fn Ground.curbs_crossing(self, box: Outline) -> List<Segment> {
   var found = List<Segment>()
   for region in @regions {
     for edge in region.edges_near(box.bounds) {
@@ -236,7 +231,7 @@ pub fn Ground.nearest_curb(self, point: Point, within: F64) -> Curb? {
 // An edge is a curb only where it has driveway on just one side.
 fn Ground.curb_at(self, at: Point, along: Point) -> Curb? {
   aside = along.to_right() * 0.05
-  match (@is_paved(at - aside), @is_paved(at + aside)) {
+  match (@is_paved_exactly_at(at - aside), @is_paved_exactly_at(at + aside)) {
     (true, false) => Curb { at, heading: along.angle() }
     (false, true) => Curb { at, heading: (-along).angle() }
     else => none

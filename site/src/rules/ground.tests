@@ -49,7 +49,8 @@ test "a later driveway cuts through an island" {
     rectangle(:driveway, Point(40.0, 0.0), Point(60.0, 100.0)),
   ])
 
-  expect [10.0, 30.0, 50.0].map(x => site.is_paved(Point(x, 50.0))) == [true, false, true]
+  expect [10.0, 30.0, 50.0].map(x => site.is_paved_exactly_at(Point(x, 50.0)))
+    == [true, false, true]
 }
 
 test "a building covers a sidewalk and a driveway that were drawn after it" {

@@ -3,11 +3,11 @@
 import ./bus { Measurements, Model }
 import ./geometry { Point, shortest_turn }
 import ./ground { Corner, Shape, Surface, on_site }
+import ./hazards { Danger }
 import ./lots { pavement }
 import ./path
 import ./plan { Bus, Plan, WayIn }
 import ./review { Review }
-import ./sweep
 import ./timetable { Timetable }
 import ./trip { Trip }
 import ../words
@@ -309,7 +309,7 @@ fn trip_with(surface: Surface, island: Body, take layout: Plan) -> Trip {
   Review.of_departures(layout).trips[0]
 }
 
-fn hazards_with(surface: Surface, island: Body, layout: Plan) -> List<sweep.Danger> {
+fn hazards_with(surface: Surface, island: Body, layout: Plan) -> List<Danger> {
   trip_with(surface, island, layout).hazards.map(it => it.danger)
 }
 

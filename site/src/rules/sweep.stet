@@ -1,16 +1,17 @@
-// The ground that a bus's body passes over, and what it meets there.
+// The ground that a bus's body passes over, and how near that comes to a building or a parked bus.
+// The warnings, which aren't proved, are in hazards.stet.
 import ./bus { Build, Pose, corners_of, place }
 import ./distance { can_measure, come_close, keep_clear }
-import ./geometry { Outline, Point, Segment, tie, touching }
-import ./ground { Ground, least_overlap }
+import ./geometry { Outline, Point, touching }
+import ./ground { Ground }
 
 // `patches` has the ground that's covered in each step. `corners` and `wheels` each have four
 // traces, in the order front left, front right, rear right and rear left. `first_step` is that
 // step's patch with nothing to spare, so it begins just where the bus was parked. `last_step`
 // likewise ends just where it stops.
 pub type Sweep {
-  build: Build,
-  poses: List<Pose>,
+  pub readonly build: Build,
+  pub readonly poses: List<Pose>,
   pub readonly patches: List<Outline>,
   pub readonly first_step: Outline,
   pub readonly last_step: Outline,
@@ -91,6 +92,11 @@ pub fn Sweep.new(build: Build, poses: [Pose]) -> Sweep {
 
 fn traces_of(rectangles: [List<Point>]) -> List<List<Point>> {
   List.filled_by(4, i => rectangles.map(corners => corners[i]))
+}
+
+// One step's patch, with `spare` feet more all round, or less if that's negative.
+pub fn Sweep.patch_at(self, step: Int, spare: F64) -> Outline {
+  patch_with_spare(@build, @poses[max(step, 1) - 1], @poses[step], spare)
 }
 
 // The body before and after a step, and what its outer corners pass over in between. In a turn
@@ -223,174 +229,4 @@ pub fn Sweep.hits_building(self, site: Ground) -> Bool { @nears_building(site, t
 
 pub fn Sweep.nears_building(self, site: Ground, margin: F64) -> Bool {
   site.regions.any(it => it.surface == :building and @comes_within(it.outline, margin))
-}
-
-// An overhang has how many feet of the sidewalk it reaches over.
-pub type Danger =
-  | tail_over_sidewalk(F64)
-  | nose_over_sidewalk(F64)
-  | body_over_sidewalk
-  | rear_wheel_off
-  | front_wheel_off
-  | curb_between_wheels
-
-// `at` is where a swing is worst, or where anything else first happens.
-pub data Hazard { danger: Danger, at: Point }
-
-// A bus that `is_arriving` may start off the driveway, so a wheel only counts once it's been on it.
-pub fn Sweep.hazards(self, site: Ground, is_arriving: Bool = false) -> List<Hazard> {
-  var found = List<Hazard>()
-  is_over = @poses.map(pose => corners_over_sidewalk(@build, pose, site))
-  if @worst_overhang([2, 3], is_over, site) is some((at, feet)) {
-    found.push(Hazard { danger: :tail_over_sidewalk(feet), at })
-  }
-
-  if @worst_overhang([0, 1], is_over, site) is some((at, feet)) {
-    found.push(Hazard { danger: :nose_over_sidewalk(feet), at })
-  }
-
-  is_warned_of = is_over.map(corners => corners.has(true) and not found.is_empty())
-  if @sidewalk_under_body(site, is_warned_of) is some(at) {
-    found.push(Hazard { danger: :body_over_sidewalk, at })
-  }
-
-  starts = @wheels.map(trace => if is_arriving {
-    trace.find_where(it => site.bears_wheel(it))
-  } else {
-    some(0)
-  })
-
-  rear = first_off_driveway(@wheels[2..], starts[2..], site)
-  front = first_off_driveway(@wheels[..2], starts[..2], site)
-  last_start = starts.filter_map(it => it).max() else @poses.size
-  if rear is some(at) { found.push(Hazard { danger: :rear_wheel_off, at }) }
-  if front is some(at) { found.push(Hazard { danger: :front_wheel_off, at }) }
-  if rear is none and front is none and @curb_between_wheels(last_start, site) is some(at) {
-    found.push(Hazard { danger: :curb_between_wheels, at })
-  }
-
-  found
-}
-
-// An island or a tip can pass under the body and miss all four corners. A step in which a corner is
-// over the sidewalk is left out if that swing has a warning of its own.
-fn Sweep.sidewalk_under_body(self, site: Ground, is_warned_of: [Bool]) -> Point? {
-  for step, covered in @patches {
-    last = max(step, 1) - 1
-    if is_warned_of[last] or is_warned_of[step] { continue }
-    for region in site.regions {
-      if region.surface != :sidewalk { continue }
-      edges = region.edges_near(covered.bounds)
-      if edges.is_empty() { continue }
-      core = patch_with_spare(@build, @poses[last], @poses[step], -least_overlap)
-      if edges.first_where(it => core.is_near(it, 0.001)) is some(edge) {
-        return edge.nearest(@build.middle(@poses[step]))
-      }
-    }
-  }
-
-  none
-}
-
-fn Sweep.curb_between_wheels(self, from_step: Int, site: Ground) -> Point? {
-  for pose in @poses[from_step..] {
-    if curb_under(@build, pose, site) is some(at) { return at }
-  }
-
-  none
-}
-
-// A point on a curb that's between a bus's four wheels.
-pub fn curb_under(build: Build, pose: Pose, site: Ground) -> Point? {
-  (ahead, width) = (build.wheelbase - least_overlap, build.width - 2.0 * least_overlap)
-  site.curb_inside(Outline(pose.rectangle(ahead, -least_overlap, width)))
-}
-
-// The body's corners, drawn in by a hair. So one that's right on a sidewalk's edge is over the
-// sidewalk just when the body is, whichever way that edge runs.
-fn inner_corners(build: Build, pose: Pose) -> List<Point> {
-  body = build.body(pose)
-  List.filled_by(4, i => body[i].mix(body[(i + 2) % 4], 1e-6))
-}
-
-fn corners_over_sidewalk(build: Build, pose: Pose, site: Ground) -> List<Bool> {
-  inner_corners(build, pose).map(it => site.surface_at(it) == :sidewalk)
-}
-
-// `is_over` says which corners are over a sidewalk at each step.
-fn Sweep.worst_overhang(
-  self,
-  corners: [Int],
-  is_over: [List<Bool>],
-  site: Ground,
-) -> (Point, F64)? {
-  var found = List<(Point, F64)>()
-  for corner in corners {
-    for step, pose in @poses {
-      if not is_over[step][corner] { continue }
-
-      // A corner that goes right across a sidewalk is farthest over it between two steps.
-      beside = [step - 1, step + 1].filter(it => 0 <= it < @poses.size and not is_over[it][corner])
-      edges = beside.map(other => last_over_sidewalk(@build, pose, @poses[other], corner, site))
-      found.extend(([pose] + edges).filter_map(it => overhang(@build, it, corner, site)))
-    }
-  }
-
-  found.filter(((_, feet)) => feet > least_overlap).max_by(((_, feet)) => feet)
-}
-
-// The pose between two at which a corner is about to come off the sidewalk.
-fn last_over_sidewalk(build: Build, over: Pose, off: Pose, corner: Int, site: Ground) -> Pose {
-  var last = over, first_off = off
-  for _ in 0..16 {
-    middle = last.mix(first_off, 0.5)
-    if corners_over_sidewalk(build, middle, site)[corner] {
-      last = middle
-    } else {
-      first_off = middle
-    }
-  }
-
-  last
-}
-
-// Where a corner is and how far over a sidewalk, if it is. That's measured from the nearest curb
-// that the bus reaches over: one that's under its body, with a wheel on the driveway's side.
-fn overhang(build: Build, pose: Pose, corner: Int, site: Ground) -> (Point, F64)? {
-  body = Outline(inner_corners(build, pose))
-  (point, wheels) = (body.corners[corner], build.wheels(pose))
-  region = try site.region_at(point)
-  if region.surface != :sidewalk { return none }
-
-  reached_over = site.curbs_under(body).filter(curb => {
-    outward = (curb.to - curb.from).unit().to_right()
-    wheels.any(wheel => (wheel - curb.from).dot(outward) < tie)
-  })
-
-  nearest = reached_over.map(it => it.nearest(point)).min_by(it => it.distance_to(point))
-  feet = nearest.map(it => past_verge(it, point, site)) else region.outline.distance_to_edge(point)
-
-  // Otherwise the hair, or a rounding error, would decide whether 0.75 ft is shown as 0.7 or 0.8.
-  (point, feet.round_to(3))
-}
-
-// Grass between the curb and the sidewalk doesn't count.
-fn past_verge(curb: Point, point: Point, site: Ground) -> F64 {
-  begins = site.first_on(Segment { from: curb, to: point }, surface => surface == :sidewalk)
-  (begins else point).distance_to(point)
-}
-
-// `starts` has the step that each trace counts from, if it ever does.
-fn first_off_driveway(traces: [List<Point>], starts: [Int?], site: Ground) -> Point? {
-  for i, whole in traces {
-    trace = whole[(starts[i] else continue)..]
-    for step, point in trace {
-      rolled = Segment { from: trace[max(step, 1) - 1], to: point }
-      off = rolled.first_stretch(site.crossings(rolled), it => not site.bears_wheel(it))
-      if off is some(at) { return at }
-      if not site.bears_wheel(point) { return point }
-    }
-  }
-
-  none
 }

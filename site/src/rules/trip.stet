@@ -4,9 +4,10 @@ import ./bus { Build, Pose }
 import ./distance { Share, apart, point_on }
 import ./geometry { Outline, Point, Segment }
 import ./ground { Ground, Spot }
+import ./hazards { Hazard, hazards_of }
 import ./plan { Bus, Leg, gate_radius }
 import ./route { Route, can_step }
-import ./sweep { Hazard, Sweep }
+import ./sweep { Sweep }
 
 // `too_tight` has the place where the bus runs out of steering, and `leaves_driveway` has the
 // first where its front axle is off the driveway and away from its leg's gates. Only a way out
@@ -62,8 +63,7 @@ pub fn Trip.judged(
     none
   }
 
-  hazards = swept.hazards(site, is_arriving: leg == :arrival)
-  Trip { track, route: driven, sweep: swept, hazards, refusal }
+  Trip { track, route: driven, hazards: hazards_of(swept, site, leg), sweep: swept, refusal }
 }
 
 fn is_at_gate(point: Point, gates: [Spot]) -> Bool {
@@ -127,7 +127,11 @@ fn astray_in_step(rolled: Segment, site: Ground, gates: [Spot]) -> Point? {
 
   // Most steps are all on the driveway, and needn't be compared with the gates.
   edges = site.crossings(rolled)
-  if edges.is_empty() and site.is_paved(rolled.from) and site.is_paved(rolled.to) { return none }
+  if edges.is_empty()
+      and site.is_paved_exactly_at(rolled.from)
+      and site.is_paved_exactly_at(rolled.to) {
+    return none
+  }
 
   cuts = edges + gates.flat_map(it => rolled.rim_crossings(it, gate_radius))
   if rolled.first_stretch(cuts, it => is_astray(it, site, gates)) is some(at) { return at }
@@ -136,7 +140,8 @@ fn astray_in_step(rolled: Segment, site: Ground, gates: [Spot]) -> Point? {
 
 pub fn is_astray(point: Point, site: Ground, gates: [Spot]) -> Bool {
   claim result
-    == (not site.touches_driveway(point) and not (any gate in gates { apart(gate, point) <= 20.0 }))
+    == (not site.is_paved_for_white_line(point)
+      and not (any gate in gates { apart(gate, point) <= 20.0 }))
 
-  not site.touches_driveway(point) and not is_at_gate(point, gates)
+  not site.is_paved_for_white_line(point) and not is_at_gate(point, gates)
 }

@@ -1,7 +1,7 @@
 import ./ground { Shape, on_site, rectangle }
+import ./hazards { Danger }
 import ./lots { Percent, build_from, coming_from, eastbound, pavement, school }
 import ./plan { WayIn }
-import ./sweep { Danger }
 
 // The bay's front axle is at (223, 30), and its body goes from x = 187 to 227.
 const lone = coming_from(20.0, eastbound("1", 200.0, 30.0))
