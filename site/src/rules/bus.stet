@@ -84,8 +84,19 @@ pub fn Pose.mix(self, other: Pose, share: F64) -> Pose {
   Pose { at: @at.mix(other.at, share), heading: @heading + (other.heading - @heading) * share }
 }
 
-// The corners of a rectangle that lies along the bus: front left, front right, rear right and rear
-// left.
+// A corner of a bus's body, or the wheel that's nearest to it.
+pub type BusCorner = front_left | front_right | rear_right | rear_left
+
+pub const front_corners: List<BusCorner> = [:front_left, :front_right]
+pub const rear_corners: List<BusCorner> = [:rear_right, :rear_left]
+
+// The door is on the right.
+pub const door_corners: List<BusCorner> = [:front_right, :rear_right]
+
+// Picks this one from a body, a set of wheels, or anything else that's in Pose.rectangle's order.
+pub fn BusCorner.of(self, rectangle: [Point]) -> Point { rectangle[Int(self)] }
+
+// The corners of a rectangle that lies along the bus, in the order that BusCorner lists them.
 pub fn Pose.rectangle(self, ahead: F64, behind: F64, width: F64) -> List<Point> {
   (along, half) = (Point.toward(@heading), width / 2.0)
   (front, rear) = (@at + along * ahead, @at + along * -behind)

@@ -1,6 +1,6 @@
 // The warnings on a trip: where the body is over a sidewalk, or a wheel is off the driveway. They
 // refuse nothing and hold nobody up, and unlike the sweep they're only tested.
-import ./bus { Build, Pose }
+import ./bus { Build, BusCorner, Pose, front_corners, rear_corners }
 import ./geometry { Outline, Point, Segment, tie }
 import ./ground { Ground }
 import ./plan { Leg }
@@ -22,75 +22,36 @@ pub type Danger =
 pub data Hazard { danger: Danger, at: Point }
 
 pub fn hazards_of(swept: Sweep, site: Ground, leg: Leg) -> List<Hazard> {
+  body_hazards(swept, site) + wheel_hazards(swept, site, leg)
+}
+
+// Where the bus is after a step, and which of its corners are then over a sidewalk.
+data Step { pose: Pose, over_sidewalk: List<BusCorner> }
+
+fn body_hazards(swept: Sweep, site: Ground) -> List<Hazard> {
+  build = swept.build
+  steps = swept.poses.map(pose => {
+    body = inner_corners(build, pose)
+    Step { pose, over_sidewalk: BusCorner.all.filter(it => is_sidewalk(it.of(body), site)) }
+  })
+
   var found = List<Hazard>()
-  is_over = swept.poses.map(pose => corners_over_sidewalk(swept.build, pose, site))
-  if worst_overhang(swept, [2, 3], is_over, site) is some((at, feet)) {
+  if worst_overhang(build, steps, rear_corners, site) is some((at, feet)) {
     found.push(Hazard { danger: :tail_over_sidewalk(feet), at })
   }
 
-  if worst_overhang(swept, [0, 1], is_over, site) is some((at, feet)) {
+  if worst_overhang(build, steps, front_corners, site) is some((at, feet)) {
     found.push(Hazard { danger: :nose_over_sidewalk(feet), at })
   }
 
-  is_warned_of = is_over.map(corners => corners.has(true) and not found.is_empty())
-  if sidewalk_under_body(swept, site, is_warned_of) is some(at) {
+  if sidewalk_under_body(swept, steps, site, has_swing_warning: not found.is_empty()) is some(at) {
     found.push(Hazard { danger: :body_over_sidewalk, at })
-  }
-
-  // A bus that's arriving may start off the driveway, so a wheel only counts once it's been on it.
-  starts = swept.wheels.map(trace => if leg == :arrival {
-    trace.find_where(it => site.is_paved_for_wheel(it))
-  } else {
-    some(0)
-  })
-
-  rear = first_off_driveway(swept.wheels[2..], starts[2..], site)
-  front = first_off_driveway(swept.wheels[..2], starts[..2], site)
-  last_start = starts.filter_map(it => it).max() else swept.poses.size
-  if rear is some(at) { found.push(Hazard { danger: :rear_wheel_off, at }) }
-  if front is some(at) { found.push(Hazard { danger: :front_wheel_off, at }) }
-  if rear is none and front is none and first_straddled_curb(swept, last_start, site) is some(at) {
-    found.push(Hazard { danger: :curb_between_wheels, at })
   }
 
   found
 }
 
-// An island or a tip can pass under the body and miss all four corners. A step in which a corner is
-// over the sidewalk is left out if that swing has a warning of its own.
-fn sidewalk_under_body(swept: Sweep, site: Ground, is_warned_of: [Bool]) -> Point? {
-  for step, covered in swept.patches {
-    last = max(step, 1) - 1
-    if is_warned_of[last] or is_warned_of[step] { continue }
-    for region in site.regions {
-      if region.surface != :sidewalk { continue }
-      edges = region.edges_near(covered.bounds)
-      if edges.is_empty() { continue }
-      core = swept.patch_at(step, -least_overlap)
-      if edges.first_where(it => core.is_near(it, 0.001)) is some(edge) {
-        return edge.nearest(swept.build.middle(swept.poses[step]))
-      }
-    }
-  }
-
-  none
-}
-
-fn first_straddled_curb(swept: Sweep, from_step: Int, site: Ground) -> Point? {
-  for pose in swept.poses[from_step..] {
-    if straddled_curb(swept.build, pose, site) is some(at) { return at }
-  }
-
-  none
-}
-
-// A point on a curb that's between a bus's four wheels.
-pub fn straddled_curb(build: Build, pose: Pose, site: Ground) -> Point? {
-  (ahead, width) = (build.wheelbase - least_overlap, build.width - 2.0 * least_overlap)
-  chassis = Outline(pose.rectangle(ahead, -least_overlap, width))
-  curb = try site.curbs_crossing(chassis).first_where(it => chassis.meets(it))
-  curb.nearest(chassis.bounds.center())
-}
+fn is_sidewalk(point: Point, site: Ground) -> Bool { site.surface_at(point) == :sidewalk }
 
 // The body's corners, drawn in by a hair. So one that's right on a sidewalk's edge is over the
 // sidewalk just when the body is, whichever way that edge runs.
@@ -99,28 +60,24 @@ fn inner_corners(build: Build, pose: Pose) -> List<Point> {
   List.filled_by(4, i => body[i].mix(body[(i + 2) % 4], 1e-6))
 }
 
-fn corners_over_sidewalk(build: Build, pose: Pose, site: Ground) -> List<Bool> {
-  inner_corners(build, pose).map(it => site.surface_at(it) == :sidewalk)
-}
-
-// `is_over` says which corners are over a sidewalk at each step.
+// Where any of these corners is farthest over a sidewalk, and how far that is.
 fn worst_overhang(
-  swept: Sweep,
-  corners: [Int],
-  is_over: [List<Bool>],
+  build: Build,
+  steps: [Step],
+  corners: [BusCorner],
   site: Ground,
 ) -> (Point, F64)? {
   var found = List<(Point, F64)>()
   for corner in corners {
-    for step, pose in swept.poses {
-      if not is_over[step][corner] { continue }
+    for i, step in steps {
+      if not step.over_sidewalk.has(corner) { continue }
 
       // A corner that goes right across a sidewalk is farthest over it between two steps.
-      beside =
-        [step - 1, step + 1].filter(it => 0 <= it < swept.poses.size and not is_over[it][corner])
-      edges =
-        beside.map(other => last_over_sidewalk(swept.build, pose, swept.poses[other], corner, site))
-      found.extend(([pose] + edges).filter_map(it => overhang(swept.build, it, corner, site)))
+      beside = [i - 1, i + 1].filter(
+        it => 0 <= it < steps.size and not steps[it].over_sidewalk.has(corner)
+      )
+      edges = beside.map(it => last_over_sidewalk(build, step.pose, steps[it].pose, corner, site))
+      found.extend(([step.pose] + edges).filter_map(it => overhang(build, it, corner, site)))
     }
   }
 
@@ -128,11 +85,17 @@ fn worst_overhang(
 }
 
 // The pose between two at which a corner is about to come off the sidewalk.
-fn last_over_sidewalk(build: Build, over: Pose, off: Pose, corner: Int, site: Ground) -> Pose {
+fn last_over_sidewalk(
+  build: Build,
+  over: Pose,
+  off: Pose,
+  corner: BusCorner,
+  site: Ground,
+) -> Pose {
   var last = over, first_off = off
   for _ in 0..16 {
     middle = last.mix(first_off, 0.5)
-    if corners_over_sidewalk(build, middle, site)[corner] {
+    if is_sidewalk(corner.of(inner_corners(build, middle)), site) {
       last = middle
     } else {
       first_off = middle
@@ -144,9 +107,9 @@ fn last_over_sidewalk(build: Build, over: Pose, off: Pose, corner: Int, site: Gr
 
 // Where a corner is and how far over a sidewalk, if it is. That's measured from the nearest curb
 // that the bus reaches over: one that's under its body, with a wheel on the driveway's side.
-fn overhang(build: Build, pose: Pose, corner: Int, site: Ground) -> (Point, F64)? {
+fn overhang(build: Build, pose: Pose, corner: BusCorner, site: Ground) -> (Point, F64)? {
   body = Outline(inner_corners(build, pose))
-  (point, wheels) = (body.corners[corner], build.wheels(pose))
+  (point, wheels) = (corner.of(body.corners), build.wheels(pose))
   region = try site.region_at(point)
   if region.surface != :sidewalk { return none }
 
@@ -168,10 +131,71 @@ fn past_verge(curb: Point, point: Point, site: Ground) -> F64 {
   (begins else point).distance_to(point)
 }
 
-// `starts` has the step that each trace counts from, if it ever does.
-fn first_off_driveway(traces: [List<Point>], starts: [Int?], site: Ground) -> Point? {
-  for i, whole in traces {
-    trace = whole[(starts[i] else continue)..]
+// An island or a tip can pass under the body and miss all four corners. A step in which a corner is
+// over the sidewalk is left out if that swing has a warning of its own.
+fn sidewalk_under_body(
+  swept: Sweep,
+  steps: [Step],
+  site: Ground,
+  has_swing_warning: Bool,
+) -> Point? {
+  for i, covered in swept.patches {
+    is_swinging = steps[max(i, 1) - 1..=i].any(it => not it.over_sidewalk.is_empty())
+    if has_swing_warning and is_swinging { continue }
+    for region in site.regions {
+      if region.surface != :sidewalk { continue }
+      edges = region.edges_near(covered.bounds)
+      if edges.is_empty() { continue }
+      core = swept.patch_at(i, -least_overlap)
+      if edges.first_where(it => core.is_near(it, 0.001)) is some(edge) {
+        return edge.nearest(swept.build.middle(steps[i].pose))
+      }
+    }
+  }
+
+  none
+}
+
+// Where a wheel is at each step, and the step that it counts from, if it ever does.
+data Wheel { trace: [Point], counts_from: Int? }
+
+// A bus that's arriving may start off the driveway, so a wheel only counts once it's been on it.
+fn Wheel.new(trace: [Point], site: Ground, leg: Leg) -> Wheel {
+  from trace
+
+  match leg {
+    :departure => Wheel { trace, counts_from: 0 }
+    :arrival => Wheel { trace, counts_from: trace.find_where(it => site.is_paved_for_wheel(it)) }
+  }
+}
+
+fn wheel_hazards(swept: Sweep, site: Ground, leg: Leg) -> List<Hazard> {
+  rear = rear_corners.map(it => Wheel(swept.wheel_trace(it), site, leg))
+  front = front_corners.map(it => Wheel(swept.wheel_trace(it), site, leg))
+  var found = List<Hazard>()
+  if first_off_driveway(rear, site) is some(at) {
+    found.push(Hazard { danger: :rear_wheel_off, at })
+  }
+
+  if first_off_driveway(front, site) is some(at) {
+    found.push(Hazard { danger: :front_wheel_off, at })
+  }
+
+  // A wheel that crosses a curb has said as much already.
+  if not found.is_empty() { return found }
+  all_count_from = (front + rear).filter_map(it => it.counts_from).max() else return []
+  for pose in swept.poses[all_count_from..] {
+    if straddled_curb(swept.build, pose, site) is some(at) {
+      return [Hazard { danger: :curb_between_wheels, at }]
+    }
+  }
+
+  []
+}
+
+fn first_off_driveway(wheels: [Wheel], site: Ground) -> Point? {
+  for wheel in wheels {
+    trace = wheel.trace[(wheel.counts_from else continue)..]
     for step, point in trace {
       rolled = Segment { from: trace[max(step, 1) - 1], to: point }
       off = rolled.first_stretch(site.crossings(rolled), it => not site.is_paved_for_wheel(it))
@@ -181,4 +205,12 @@ fn first_off_driveway(traces: [List<Point>], starts: [Int?], site: Ground) -> Po
   }
 
   none
+}
+
+// A point on a curb that's between a bus's four wheels.
+pub fn straddled_curb(build: Build, pose: Pose, site: Ground) -> Point? {
+  (ahead, width) = (build.wheelbase - least_overlap, build.width - 2.0 * least_overlap)
+  chassis = Outline(pose.rectangle(ahead, -least_overlap, width))
+  curb = try site.curbs_crossing(chassis).first_where(it => chassis.meets(it))
+  curb.nearest(chassis.bounds.center())
 }

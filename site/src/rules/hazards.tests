@@ -65,7 +65,12 @@ test "a right turn gets the same warnings, for the corners and wheels on the oth
 // It's for a bus whose front left corner is `at` a point.
 fn nose_overhang(at: Point, heading: F64, site: Ground) -> F64? {
   along = Point.toward(heading)
-  overhang(sample, Pose { at: at - along * 28.0 + along.to_right() * 4.0, heading }, 0, site)?.1
+  overhang(
+    sample,
+    Pose { at: at - along * 28.0 + along.to_right() * 4.0, heading },
+    :front_left,
+    site,
+  )?.1
 }
 
 test "a corner that swings over a sidewalk on each side is measured from each one's own curb" {

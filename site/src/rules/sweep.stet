@@ -1,22 +1,21 @@
 // The ground that a bus's body passes over, and how near that comes to a building or a parked bus.
 // The warnings, which aren't proved, are in hazards.stet.
-import ./bus { Build, Pose, corners_of, place }
+import ./bus { Build, BusCorner, Pose, corners_of, place }
 import ./distance { can_measure, come_close, keep_clear }
 import ./geometry { Outline, Point, touching }
 import ./ground { Ground }
 
-// `patches` has the ground that's covered in each step. `corners` and `wheels` each have four
-// traces, in the order front left, front right, rear right and rear left. `first_step` is that
-// step's patch with nothing to spare, so it begins just where the bus was parked. `last_step`
-// likewise ends just where it stops.
+// `patches` has the ground that's covered in each step. `first_step` is that step's patch with
+// nothing to spare, so it begins just where the bus was parked. `last_step` likewise ends just
+// where it stops. `corners` and `wheels` have a trace for each BusCorner.
 pub type Sweep {
   pub readonly build: Build,
   pub readonly poses: List<Pose>,
   pub readonly patches: List<Outline>,
   pub readonly first_step: Outline,
   pub readonly last_step: Outline,
-  pub readonly corners: List<List<Point>>,
-  pub readonly wheels: List<List<Point>>,
+  corners: List<List<Point>>,
+  wheels: List<List<Point>>,
 }
 
 // There's a patch for the bus where it stands, and then one for each of its steps.
@@ -91,8 +90,13 @@ pub fn Sweep.new(build: Build, poses: [Pose]) -> Sweep {
 }
 
 fn traces_of(rectangles: [List<Point>]) -> List<List<Point>> {
-  List.filled_by(4, i => rectangles.map(corners => corners[i]))
+  BusCorner.all.map(corner => rectangles.map(it => corner.of(it)))
 }
+
+// Where one corner of the body is at each step.
+pub fn Sweep.corner_trace(self, corner: BusCorner) -> [Point] { @corners[Int(corner)] }
+
+pub fn Sweep.wheel_trace(self, wheel: BusCorner) -> [Point] { @wheels[Int(wheel)] }
 
 // One step's patch, with `spare` feet more all round, or less if that's negative.
 pub fn Sweep.patch_at(self, step: Int, spare: F64) -> Outline {

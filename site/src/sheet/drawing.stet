@@ -1,7 +1,7 @@
 // The bays as they're to be painted, in few enough colors for an office printer.
 import ../map/scenery { Entrance, Exit, Mark, Surfaces }
 import ../map/svg
-import ../rules/bus { Pose }
+import ../rules/bus { BusCorner, Pose, door_corners }
 import ../rules/geometry { Bounds, Point }
 import ../rules/plan { Bus }
 import ../state/document
@@ -33,12 +33,13 @@ pub view Drawing() {
 
 view Bay(parked: Bus) {
   corners = parked.outline().corners
-  nose = Pose { at: corners[0].mix(corners[1], 0.5), heading: parked.heading }
+  bumper = BusCorner.front_left.of(corners).mix(BusCorner.front_right.of(corners), 0.5)
+  nose = Pose { at: bumper, heading: parked.heading }
 
   <g class="bay">
     <path class="box" d={svg.polygon(corners)}/>
     <path d="M-5.5 -2.2L-2.5 0L-5.5 2.2" transform={svg.posed(nose)}/>
-    for i in [1, 2] { <circle r="1" transform={svg.moved_to(corners[i])}/> }
+    for corner in door_corners { <circle r="1" transform={svg.moved_to(corner.of(corners))}/> }
     <text transform={svg.moved_to(parked.middle())}>{parked.bay}</text>
   </g>
 }

@@ -1,5 +1,6 @@
 // What a paint crew needs in order to lay out each bay with a tape.
 import fields
+import ../rules/bus { BusCorner }
 import ../rules/geometry { Point }
 import ../rules/plan { Plan }
 
@@ -15,8 +16,8 @@ pub fn all(layout: Plan) -> List<Marking> {
       bay: parked.bay,
       bus: parked.name,
       size: "{tape(parked.build.length)} × {tape(parked.build.width)}",
-      front: directions(corners[1] - layout.mark),
-      rear: directions(corners[2] - layout.mark),
+      front: directions(BusCorner.front_right.of(corners) - layout.mark),
+      rear: directions(BusCorner.rear_right.of(corners) - layout.mark),
     }
   })
 }
