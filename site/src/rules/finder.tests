@@ -1,6 +1,7 @@
 import ./examples { Example }
 import ./lots { eastbound, lot, queue, school, straight, yard }
 import ./review { Review }
+import ./bus
 
 fn review_with_found_path(take layout: Plan, position: Int) -> Review? {
   layout.buses[position].waypoints = try find_path(layout, Ground(layout.shapes), position)
