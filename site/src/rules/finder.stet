@@ -22,6 +22,12 @@ const overruns = [1.0, 2.5]
 // The last 75 ft of a way in have too little to spare for much smoothing.
 const closely_fitted_steps = 50
 
+// A straight way in is tried from this many feet to each side of an entrance's rim.
+const beside_rim = 0.01
+
+// Without this grid, rounding could put a line that just touches an entrance outside it.
+const fine_grid = 1.0 / F64(1 << 30)
+
 // It goes round the parked buses, to an exit that none is parked in, if it can. Otherwise the bus
 // will have to wait for some.
 pub fn find_path(layout: Plan, site: Ground, position: Int) -> List<Spot>? {
@@ -63,26 +69,31 @@ pub fn find_way_in(layout: Plan, site: Ground, position: Int) -> WayIn? {
     ).refusal is none
   }
 
-  var best = searched_way_in(layout, site, position), most_waiting: Int = layout.buses.size
-  if best is some(searched) {
-    trip = trip_in(layout, site, position, searched)
-    if trip.hazards.is_empty() { return best }
-    most_waiting = count_waiting(layout, position, trip)
-  }
+  searched = searched_way_in(layout, site, position)
+  if searched is some(it) and it.trip.hazards.is_empty() { return it.way }
 
-  for start in straight_starts(layout.buses[position], layout.entrances) {
-    straight = WayIn { waypoints: [start], ends_in_bay: true }
-    trip = trip_in(layout, site, position, straight)
-    if trip.refusal is not none or not trip.hazards.is_empty() { continue }
-    waiting = count_waiting(layout, position, trip)
-    if waiting <= most_waiting { (best, most_waiting) = (straight, waiting - 1) }
-  }
-
-  best
+  // A tie goes to the first, so the search's way, which has a warning, comes last.
+  var offers = straight_ways_in(layout, site, position)
+  if take searched is some(it) { offers.push(it) }
+  offers.min_by(it => count_waiting(layout, position, it.trip))?.way
 }
 
-fn trip_in(layout: Plan, site: Ground, position: Int, way: WayIn) -> Trip {
-  way_in_of(Bus { ..layout.buses[position], way_in: way }, site, layout.entrances, layout.clearance)
+// A way in that's accepted, and the trip that it makes.
+data Offer { way: WayIn, trip: Trip }
+
+spec fn is_accepted(layout: Plan, site: Ground, position: Int, way: WayIn) -> Bool {
+  arriving = Bus { ..layout.buses[position], way_in: way }
+  way_in_of(arriving, site, layout.entrances, layout.clearance).refusal is none
+}
+
+// It's none if this way in is refused.
+fn offer_of(layout: Plan, site: Ground, position: Int, way: WayIn) -> Offer? {
+  require 0 <= position < layout.buses.size
+  claim if result is some(it) { is_accepted(layout, site, position, it.way) }
+
+  arriving = Bus { ..layout.buses[position], way_in: way }
+  trip = way_in_of(arriving, site, layout.entrances, layout.clearance)
+  if trip.refusal is none { Offer { way, trip } } else { none }
 }
 
 // How many buses would have to wait outside for one that comes in by this trip.
@@ -92,6 +103,21 @@ fn count_waiting(layout: Plan, position: Int, trip: Trip) -> Int {
   others.count(it => does_shut_out(Parked(it), arriving, layout.clearance))
 }
 
+// The ways in along the bay's own line that have no warning.
+fn straight_ways_in(layout: Plan, site: Ground, position: Int) -> List<Offer> {
+  require 0 <= position < layout.buses.size
+  claim every it in result { is_accepted(layout, site, position, it.way) }
+
+  var found = List<Offer>()
+  for start in straight_starts(layout.buses[position], layout.entrances) {
+    straight = WayIn { waypoints: [start], ends_in_bay: true }
+    offer = offer_of(layout, site, position, straight) else continue
+    if offer.trip.hazards.is_empty() { found.push(offer) }
+  }
+
+  found
+}
+
 // Some points in an entrance that are straight behind the bay's front axle. Those level with an
 // entrance's middle come first. A later start passes less, so it also tries each side of each rim.
 fn straight_starts(parked: Bus, entrances: [Spot]) -> List<Spot> {
@@ -99,17 +125,16 @@ fn straight_starts(parked: Bus, entrances: [Spot]) -> List<Spot> {
   one_foot = Segment { from: axle, to: axle + back }
   rims = entrances.flat_map(it => one_foot.rim_crossings(it, gate_radius))
   middles = entrances.map(it => (it - axle).dot(back))
-
-  // Without the grid, rounding could put a line that just touches an entrance outside it.
-  (middles + rims.flat_map(feet => [feet - 0.01, feet + 0.01]) + [step_length])
+  (middles + rims.flat_map(feet => [feet - beside_rim, feet + beside_rim]) + [step_length])
     .filter(feet => feet > 0.0)
-    .map(feet => on_site((axle + back * feet).snapped(1.0 / F64(1 << 30))))
+    .map(feet => on_site((axle + back * feet).snapped(fine_grid)))
     .filter(start => entrances.any(it => it.distance_to(start) <= gate_radius))
 }
 
-fn searched_way_in(layout: Plan, site: Ground, position: Int) -> WayIn? {
+// A wheel only goes over a curb if no course can be driven without that.
+fn searched_way_in(layout: Plan, site: Ground, position: Int) -> Offer? {
   require 0 <= position < layout.buses.size
-  claim if result is some(found) { trip_in(layout, site, position, found).refusal is none }
+  claim if result is some(it) { is_accepted(layout, site, position, it.way) }
 
   ranked = courses(layout, site, position, :arrival)
   for course in ranked {
@@ -124,18 +149,19 @@ fn searched_way_in(layout: Plan, site: Ground, position: Int) -> WayIn? {
   none
 }
 
-fn way_in_along(layout: Plan, site: Ground, position: Int, course: Course, overrun: F64) -> WayIn? {
+fn way_in_along(layout: Plan, site: Ground, position: Int, course: Course, overrun: F64) -> Offer? {
   require 0 <= position < layout.buses.size
-  claim if result is some(found) { trip_in(layout, site, position, found).refusal is none }
+  claim if result is some(it) { is_accepted(layout, site, position, it.way) }
 
   driven = try search_way_in(course, overrun)
   close_from = max(driven.size - closely_fitted_steps, 0)
   points = approach.simplify(layout.buses[position], driven, close_from: close_from)
   way = WayIn { waypoints: points[..points.size - 1].map(on_site), ends_in_bay: true }
-  if trip_in(layout, site, position, way).refusal is none { way } else { none }
+  offer_of(layout, site, position, way)
 }
 
-// The best comes first.
+// The best comes first: round the parked buses to a gate that none is in, then round them to any
+// gate, and last through as few of them as it can.
 fn courses(layout: Plan, site: Ground, position: Int, leg: Leg) -> List<Course> {
   (own, gates) = (layout.buses[position], layout.gates(leg))
   buildings = site.regions
