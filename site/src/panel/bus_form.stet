@@ -4,74 +4,72 @@ import unicode
 import ../rules/bus { Build, Measurements, Model }
 import ../rules/plan { Name }
 import ../state/document
-import ./fields { Field, NumberField, turn_down }
+import ../state/entries { Entry }
+import ./fields { Field, NumberField }
+
+// The measurements, in the order that the form has them.
+table Figure  | label: Str {
+  length      | "Length"
+  wheelbase   | "Wheelbase"
+  turn_radius | "Tightest turn"
+  width       | "Width"
+  nose        | "Front overhang"
+}
+
+fn figure_in(measured: Measurements, figure: Figure) -> edit F64 {
+  match figure {
+    :length => measured.length
+    :wheelbase => measured.wheelbase
+    :turn_radius => measured.turn_radius
+    :width => measured.width
+    :nose => measured.nose
+  }
+}
 
 pub view BusForm(position: Int) {
-  live subject = "Bus {document.layout.buses[position].name}"
+  fn set_build(build: Build) { document.change(it => it.buses[position].build = build) }
 
-  fn refuse(reason: Str) { turn_down(@subject, reason) }
-
-  fn measure(entered: Measurements) {
-    if entered.flaw() is some(flaw) { refuse(flaw.advice) }
-    if Build.of(entered) is some(build) { document.change(it => it.buses[position].build = build) }
+  fn measure(figure: Figure, entry: Entry<F64>) {
+    var entered: Measurements = document.layout.buses[position].build
+    figure_in(edit entered, figure) = entry.typed
+    if entered.flaw() is some(flaw) { entry.turn_down(flaw.advice) }
+    if Build.of(entered) is some(build) { set_build(build) }
   }
 
-  fn rename(entered: Str) {
-    match Name.of(unicode.trim(entered)) {
-      none => refuse("A bus's number has 1 to 6 characters.")
+  fn rename(entry: Entry<Text>) {
+    match Name.of(unicode.trim(entry.typed)) {
+      none => entry.turn_down("A bus's number has 1 to 6 characters.")
       some(name) if (document.layout.bus_named(name) else position) != position =>
-        refuse("There's already a bus {name}.")
+        entry.turn_down("There's already a bus {name}.")
       some(name) => document.change(it => it.buses[position].name = copy name)
     }
   }
 
   parked = document.layout.buses[position]
-  now: Measurements = parked.build
-  model = Model.all.first_where(it => it.build() == now)
+  subject = "Bus {parked.name}"
+  model = Model.all.first_where(it => it.build() == parked.build)
 
   <div class="fields">
-    <Field subject={@subject} label="Number" text={parked.name} on.enter={rename(value)}/>
+    <Field subject={subject} label="Number" text={parked.name} on.enter={rename(value)}/>
     <label class="double">
       "Kind"
       <select
         aria-label="Kind"
         value={model}
-        on.change={if value is some(chosen) { measure(chosen.build()) }}
+        on.change={if value is some(chosen) { set_build(chosen.build()) }}
       >
         if model is none { <option value="">"As measured"</option> }
         for choice in Model.all { <option value={choice.name}>{choice.label}</option> }
       </select>
     </label>
-    <NumberField
-      subject={@subject}
-      label="Length"
-      amount={now.length}
-      on.enter={measure(Measurements { ..now, length: value })}
-    />
-    <NumberField
-      subject={@subject}
-      label="Wheelbase"
-      amount={now.wheelbase}
-      on.enter={measure(Measurements { ..now, wheelbase: value })}
-    />
-    <NumberField
-      subject={@subject}
-      label="Tightest turn"
-      amount={now.turn_radius}
-      on.enter={measure(Measurements { ..now, turn_radius: value })}
-    />
-    <NumberField
-      subject={@subject}
-      label="Width"
-      amount={now.width}
-      on.enter={measure(Measurements { ..now, width: value })}
-    />
-    <NumberField
-      subject={@subject}
-      label="Front overhang"
-      amount={now.nose}
-      on.enter={measure(Measurements { ..now, nose: value })}
-    />
+    for figure in Figure.all {
+      <NumberField
+        subject={subject}
+        label={figure.label}
+        amount={figure_in(parked.build, figure)}
+        on.enter={measure(figure, value)}
+      />
+    }
   </div>
   <small class="muted">
     "The tightest turn is the curb-to-curb radius, at the outer front wheel."

@@ -2,10 +2,11 @@
 import ../rules/ground { Radius, Surface }
 import ../rules/plan { Clearance, gate_radius }
 import ../state/document
+import ../state/entries { Entry }
 import ../state/selection
 import ../words
 import ./bus_details { BusDetails }
-import ./fields { Field, NumberField, RemoveButton, turn_down }
+import ./fields { Field, NumberField, RemoveButton }
 import ./photo_fields { PhotoFields }
 
 pub view Details() {
@@ -47,22 +48,24 @@ pub view Details() {
 }
 
 view PlanDetails() {
-  fn set_clearance(entered: F64) {
-    match Clearance.of(entered) {
+  fn set_clearance(entry: Entry<F64>) {
+    match Clearance.of(entry.typed) {
       some(feet) => document.change(it => it.clearance = feet)
-      none => turn_down("The plan", "The clearance has to be from 0.1 to 5 ft.")
+      none => entry.turn_down("The clearance has to be from 0.1 to 5 ft.")
     }
   }
 
+  subject = "The plan"
+
   <h3>"This plan"</h3>
   <Field
-    subject="The plan"
+    subject={subject}
     label="School"
     text={document.layout.title}
-    on.enter={document.change(it => it.title = value.trim())}
+    on.enter={document.change(it => it.title = value.typed.trim())}
   />
   <NumberField
-    subject="The plan"
+    subject={subject}
     label="Clearance"
     amount={document.layout.clearance}
     on.enter={set_clearance(value)}
@@ -109,12 +112,12 @@ view CornerDetails(position: Int, index: Int) {
 
 // It shows the largest radius of a run of corners, and sets them all.
 view RadiusField(label: Str, position: Int, from: Int, to: Int) {
-  fn set_radius(entered: F64) {
-    match Radius.of(entered) {
+  fn set_radius(entry: Entry<F64>) {
+    match Radius.of(entry.typed) {
       some(radius) => document.change(it => {
         for i in from..to { it.shapes[position].corners[i].radius = radius }
       })
-      none => turn_down("The shape", "The radius has to be from 0 to 200 ft.")
+      none => entry.turn_down("The radius has to be from 0 to 200 ft.")
     }
   }
 

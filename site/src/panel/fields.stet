@@ -2,19 +2,30 @@
 import browser
 import icons { Icon }
 import unicode
-import widgets/toasts
 import ../rules/parts { Part }
 import ../state/commands
 import ../state/document
+import ../state/entries { Entry }
 
 // Whatever is typed here reaches `on.enter`, or is turned down with a notice that names `subject`.
-// If the handler changes nothing, the field goes back to `text`.
-pub view Field(subject: Str, label: Str, text: Str, on.enter: Text, unit: Str? = none, ...input) {
+// If the handler changes nothing, the field goes back to `text`. state/entries.stet says when an
+// entry ends, so a field that's made without this view can lose what's typed in it.
+pub view Field(
+  subject: Str,
+  label: Str,
+  text: Str,
+  on.enter: Entry<Text>,
+  unit: Str? = none,
+  ...input,
+) {
   var is_unfinished = false
 
   // Escape, or a change in another tab, can take the field away.
   task report_unfinished {
-    on_exit(() => if @is_unfinished { turn_down(subject, "The entry for {label} was canceled.") })
+    on_exit(() => if @is_unfinished {
+      Entry { subject, typed: () }.turn_down("The entry for {label} was canceled.")
+    })
+
     await until false
   }
 
@@ -25,22 +36,28 @@ pub view Field(subject: Str, label: Str, text: Str, on.enter: Text, unit: Str? =
   >
     {label}
     <span class="input">
-      <input aria-label={label} value={text} on.change={on.enter(value)} .../>
+      <input
+        class={entries.field_class}
+        aria-label={label}
+        value={text}
+        on.change={on.enter(Entry { subject, typed: value })}
+        ...
+      />
       if unit is some(name) { <span>{name}</span> }
     </span>
   </label>
 }
 
-pub view NumberField(subject: Str, label: Str, amount: F64, on.enter: F64) {
+pub view NumberField(subject: Str, label: Str, amount: F64, on.enter: Entry<F64>) {
   <Field
     subject={subject}
     label={label}
     text="{amount.round_to(2)}"
     unit="ft"
     inputmode="decimal"
-    on.enter={match read_number(value) {
-      some(feet) => on.enter(feet)
-      none => turn_down(subject, "{label} has to be just a number, such as 12.5.")
+    on.enter={match read_number(value.typed) {
+      some(feet) => on.enter(Entry { subject, typed: feet })
+      none => value.turn_down("{label} has to be just a number, such as 12.5.")
     }}
   />
 }
@@ -55,11 +72,6 @@ fn read_number(typed: Str) -> F64? {
   }
 
   plain.to_float()
-}
-
-// The click that ends an entry may also take its panel away, so the reason can't be shown there.
-pub fn turn_down(subject: Str, reason: Str) {
-  toasts.show("{subject} wasn't changed. {reason}", kind: :error, duration: 15s)
 }
 
 pub view RemoveButton(part: Part, label: Str) {

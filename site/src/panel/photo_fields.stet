@@ -1,13 +1,14 @@
 import icons { Icon }
 import uploads
+import ../state/entries { Entry }
 import ../state/photo
-import ./fields { NumberField, turn_down }
+import ./fields { NumberField }
 
 pub view PhotoFields() {
-  fn set_width(entered: F64) {
-    match photo.Width.of(entered) {
+  fn set_width(entry: Entry<F64>) {
+    match photo.Width.of(entry.typed) {
       some(feet) => photo.resize(feet)
-      none => turn_down("The photo", "It has to be from 20 to 3,000 ft across.")
+      none => entry.turn_down("It has to be from 20 to 3,000 ft across.")
     }
   }
 

@@ -39,7 +39,9 @@ view Bay(parked: Bus) {
   <g class="bay">
     <path class="box" d={svg.polygon(corners)}/>
     <path d="M-5.5 -2.2L-2.5 0L-5.5 2.2" transform={svg.posed(nose)}/>
-    for corner in door_corners { <circle r="1" transform={svg.moved_to(corner.of(corners))}/> }
+    for corner in door_corners {
+      <circle r="1" transform={svg.moved_to(corner.of(corners))}/>
+    }
     <text transform={svg.moved_to(parked.middle())}>{parked.bay}</text>
   </g>
 }

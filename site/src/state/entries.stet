@@ -1,8 +1,19 @@
-// When an entry ends. The browser hands one over as its field loses the focus, which isn't always
-// the right moment.
+// When an entry ends, and how it's turned down. The fields that entries are typed in are in
+// panel/fields.stet. The browser hands an entry over as its field loses the focus, which isn't
+// always the right moment.
 import browser
+import widgets/toasts
 
-const text_fields = "aside input:not([type])"
+// Field gives its input this class, and the listeners here know a field by nothing else.
+pub const field_class: Literal = "entry-field"
+
+// What was typed in a field. `subject` is what it was typed for, such as "Bus 7".
+pub data Entry<T> { subject: Text, typed: T }
+
+// The click that ends an entry may also take its panel away, so the reason can't be shown there.
+pub fn Entry.turn_down(self, reason: Str) {
+  toasts.show("{@subject} wasn't changed. {reason}", kind: :error, duration: 15s)
+}
 
 // The control that's being pressed, while a field still has the focus.
 var pressed: Element? = none
@@ -23,13 +34,13 @@ pub fn watch() {
   window.on_pagehide(_ => end_entry())
 }
 
-fn focused_field() -> Element? { document.query_selector("{text_fields}:focus") }
+fn focused_field() -> Element? { document.query_selector(".{field_class}:focus") }
 
 fn end_entry() { focused_field()?.blur() }
 
 // A field or a select needs no click, since it takes the focus as it's pressed.
 fn hold_focus(event: Event) {
-  is_held = focused_field() is not none and target(event, "{text_fields}, select") is none
+  is_held = focused_field() is not none and target(event, ".{field_class}, select") is none
   @pressed = if is_held { target(event, "button, label") } else { none }
   if @pressed is not none { event.prevent_default() }
 }

@@ -125,11 +125,13 @@ fn leave(tab: BrowserTab, way: WayOut) {
 
 fn is_turned_down(tab: BrowserTab) -> Bool { tab.has_text(css("body"), "wasn't changed") }
 
-test "the tests below know of every field" {
+test "the tests below know of every field, and so do the listeners" {
   tab = open_on_tablet(queue())
   for panel in Panel.all {
     show_panel(tab, panel)
-    expect tab.count(css("aside input:not([type])")) == Typed.all.count(it => it.panel == panel)
+    known = Typed.all.count(it => it.panel == panel)
+    expect tab.count(css("aside input:not([type=checkbox], [type=file])")) == known
+    expect tab.count(css(".{field_class}")) == known
   }
 }
 
