@@ -75,3 +75,9 @@ pub fn choose_photo(tab: BrowserTab) {
   tab.add_file("school.svg", "image/svg+xml", picture.bytes)
   tab.type(css("aside input[type=file]"), "school.svg")
 }
+
+pub fn show_details(tab: BrowserTab, name: Str) {
+  tab.click("Order")
+  tab.click(css(".bus-row", showing: "Bus {name}"))
+  tab.click("Details")
+}

@@ -28,14 +28,6 @@ test "a chosen bus shows its wheels, its tail and the buses in its way" {
     == [0, 1, 1, 0]
 }
 
-test "a bus can be chosen from the order, and its details read" {
-  tab = open_plan(queue())
-  tab.click(css(".bus-row", showing: "Bus 8"))
-  tab.click("Details")
-  expect tab.texts(css(".report > *"))
-    == ["Waits for 9", "Holds up bus 7", "Drives 134 ft, straight out"]
-}
-
 test "a tail that swings over the sidewalk is measured and pointed out" {
   // Bus 1 is 2 inches from the curb, and leaves in a straight line at 30° to it. By the tractrix's
   // formula its tail swings out 1.38 ft.

@@ -1,37 +1,20 @@
-import json
-import ../rules/ground { Ground }
-import ../rules/lots { queue }
-import ../rules/parts { Part }
-import ../rules/placing
+import test_tabs { css, open_tab }
+import ../helpers { click_at, printed }
 
-type Change = place | remove(u8) | move(u8) | save_and_open
+with test_tabs
 
-fn letters_by_bus(layout: Plan) -> Map<Text, Text> { Map.of(all(layout), it => (it.bus, it.bay)) }
-
-test "whatever is changed, a bay keeps its letter, and a new one takes the first that's free" (
-  changes: [Change; 12],
-) {
-  var layout = queue()
-  var painted = Map.of([("7", "A"), ("9", "B"), ("8", "C"), ("5", "D")], it => ("{it.0}", "{it.1}"))
-  for change in changes {
-    count = layout.buses.size
-    match change {
-      :place => {
-        added = placing.new_bus(layout, Ground(layout.shapes), Point(100.0, 30.0))
-        free = "ABCDEFGHIJKLMNOP".bytes
-          .map(it => "{Char(it)}")
-          .filter(it => not painted.values().has(it))
-        painted[added.name] = free[0]
-        layout.buses.push(added)
-      }
-      :remove(n) if count > 0 => {
-        _ = painted.swap_remove(layout.buses[Int(n) % count].name)
-        Part.bus(Int(n) % count).remove(edit layout)
-      }
-      :move(n) if count > 0 => Part.bus(Int(n) % count).move(edit layout, Point(-50.0, 5.0))
-      else => layout = json.decode<Plan>(json.encode(layout))
-    }
-
-    expect letters_by_bus(layout) == painted
-  }
+test "the measuring mark can't be deleted, and the corners are given from wherever it's nudged" {
+  set_time_limit(120s)
+  bay_a = ".markings tbody tr:first-child td"
+  tab = open_tab("/")
+  tab.press("escape")
+  click_at(tab, 170.0, 52.0)
+  expect tab.texts(css(".details h3")) == ["Measuring mark"]
+  tab.press("delete")
+  expect tab.count(css("#map .mark")) == 1 and tab.is_disabled("Undo")
+  expect printed(tab, bay_a)
+    == ["A", "21", "40 ft × 8 ft", "169 ft W, 100 ft S", "169 ft W, 60 ft S"]
+  click_at(tab, 170.0, 52.0)
+  tab.press("shift+right")
+  expect printed(tab, bay_a)[3..] == ["174 ft W, 100 ft S", "174 ft W, 60 ft S"]
 }

@@ -1,5 +1,5 @@
-import test_tabs { css, open_tab }
-import ../helpers { click_at, drag, open_plan, printed, save_elsewhere }
+import test_tabs { css }
+import ../helpers { drag, open_plan, save_elsewhere }
 import ../rules/geometry { Point }
 import ../rules/ground { rectangle }
 import ../rules/lots { crossed_ways, nose_to_tail, queue, school, standoff }
@@ -26,22 +26,6 @@ test "the printout has the order, and each bay's corners from the mark" {
   expect tab.texts(css(".bay:has([d='M200 31L200 39L160 39L160 31Z'])")) == ["B"]
   tab.set_printing(true)
   expect tab.is_visible("Bay markings") and not tab.is_visible(css("#map"))
-}
-
-test "the measuring mark can't be deleted, and the corners are given from wherever it's nudged" {
-  set_time_limit(120s)
-  bay_a = ".markings tbody tr:first-child td"
-  tab = open_tab("/")
-  tab.press("escape")
-  click_at(tab, 170.0, 52.0)
-  expect tab.texts(css(".details h3")) == ["Measuring mark"]
-  tab.press("delete")
-  expect tab.count(css("#map .mark")) == 1 and tab.is_disabled("Undo")
-  expect printed(tab, bay_a)
-    == ["A", "21", "40 ft × 8 ft", "169 ft W, 100 ft S", "169 ft W, 60 ft S"]
-  click_at(tab, 170.0, 52.0)
-  tab.press("shift+right")
-  expect printed(tab, bay_a)[3..] == ["174 ft W, 100 ft S", "174 ft W, 60 ft S"]
 }
 
 test "the order gives each bus's own bay, and without an order the buses are listed by bay" {

@@ -37,16 +37,6 @@ test "Undo can't erase what another tab has saved" {
   expect tab.is_disabled("Undo") and tab.is_visible("Gridlock: there's no order")
 }
 
-test "an entry doesn't go to another bus when another tab removes one" {
-  tab = open_plan(queue())
-  click_at(tab, 180.0, 35.0)
-  tab.type("Length", "35")
-  fewer = Plan { ..queue(), buses: queue().buses[1..] }
-  save_elsewhere(tab, fewer)
-  tab.press("enter")
-  expect saved(tab).buses[1..] == fewer.buses[1..]
-}
-
 test "whatever another tab does to the buses, no other bus becomes the selected one" {
   tab = open_plan(queue())
   buses = queue().buses

@@ -1,11 +1,61 @@
 // What becomes of an entry that isn't ended with Enter.
 import test_tabs { BrowserTab, css }
-import ../helpers { enter, open_on_tablet, printed, save_elsewhere, saved, tap_at, verdict }
+import ../helpers {
+  click_at, enter, open_on_tablet, open_plan, printed, save_elsewhere, saved, tap_at, verdict,
+}
 import ../rules/examples { Example }
 import ../rules/lots { queue }
 import ../rules/plan { Plan }
 
 with test_tabs
+
+test "an entry that's left by a click on another bus goes to the first" {
+  tab = open_plan(queue())
+  click_at(tab, 180.0, 35.0)
+  tab.type("Length", "35")
+  click_at(tab, 80.0, 25.0)
+  expect saved(tab).buses.map(it => it.build.length) == [40.0, 35.0, 40.0, 40.0]
+  expect tab.value("Length") == "40"
+}
+
+test "a measurement that's turned down is still reported if she has gone on to the next bus" {
+  tab = open_plan(queue())
+  click_at(tab, 180.0, 35.0)
+  tab.type("Wheelbase", "33")
+  click_at(tab, 80.0, 25.0)
+  expect saved(tab) == queue() and tab.has_text(css("body"), "4 ft more than the wheelbase")
+}
+
+test "whichever field turns an entry down, the reason outlasts its panel" {
+  tab = open_plan(queue())
+  for (y, field, reason) in [
+    (35.0, "Number", "1 to 6 characters"),
+    (35.0, "Length", "15 to 60 ft"),
+    (35.0, "Wheelbase", "8 to 35 ft"),
+    (35.0, "Tightest turn", "up to 100 ft"),
+    (35.0, "Width", "6 to 9 ft"),
+    (35.0, "Front overhang", "1 to 12 ft"),
+    (10.0, "Radius of every corner", "0 to 200 ft"),
+    (-10.0, "Clearance", "0.1 to 5 ft"),
+  ] {
+    tab.click("Plan settings")
+    click_at(tab, 180.0, y)
+    tab.click("Details")
+    tab.type(field, "1234567")
+    tab.click("Order")
+    expect saved(tab) == queue() and tab.has_text(css("body"), reason)
+  }
+}
+
+test "an entry doesn't go to another bus when another tab removes one" {
+  tab = open_plan(queue())
+  click_at(tab, 180.0, 35.0)
+  tab.type("Length", "35")
+  fewer = Plan { ..queue(), buses: queue().buses[1..] }
+  save_elsewhere(tab, fewer)
+  tab.press("enter")
+  expect saved(tab).buses[1..] == fewer.buses[1..]
+}
 
 // On Maple Street, the middle of bus 85 is at (118, 18), and that of bus 96 at (222, 18).
 test "a tightest turn that's left by a tap on another bus is taken, for the first" {
@@ -46,9 +96,9 @@ test "so are a number and the clearance, and what isn't a number is turned down"
 
 // On a desktop, 85's Tightest turn has 50 typed in it, which is too wide for its path.
 fn maple_with_entry() -> BrowserTab {
-  tab = helpers.open_plan(Example.crowded_loop.plan())
+  tab = open_plan(Example.crowded_loop.plan())
   tab.resize(1400, 900)
-  helpers.click_at(tab, 118.0, 18.0)
+  click_at(tab, 118.0, 18.0)
   tab.type("Tightest turn", "50")
   tab
 }
@@ -117,7 +167,7 @@ fn leave(tab: BrowserTab, way: WayOut) {
       tab.finger_move(css("#map"), 80.0, 10.0)
       tab.finger_up()
     }
-    :click_bus => helpers.click_at(tab, 80.0, 25.0)
+    :click_bus => click_at(tab, 80.0, 25.0)
     :tap_tab => tab.tap("Order")
     :reload => tab.reload()
   }
