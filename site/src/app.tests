@@ -4,7 +4,8 @@ import ./rules/geometry { Point }
 import ./rules/ground
 import ./rules/plan { Plan }
 import ./rules/lots {
-  crossed_ways, eastbound, lot, nose_to_tail, queue, school, standoff, straight, yard,
+  bus_by_middle, bus_by_rear_axle, crossed_ways, lot_with_entrance, nose_to_tail, one_exit_lot,
+  queue, standoff, two_exit_lot,
 }
 
 with test_tabs
@@ -41,7 +42,9 @@ test "a circle is named, and no order is given" {
 }
 
 test "buses that are parked on top of each other are told apart from other circles" {
-  tab = open_plan(yard([eastbound("1", 50.0, 30.0), eastbound("2", 50.0, 38.5)]))
+  tab = open_plan(one_exit_lot([
+    bus_by_rear_axle("1", 50.0, 30.0), bus_by_rear_axle("2", 50.0, 38.5),
+  ]))
   expect verdict(tab)[..2]
     == ["Gridlock: there's no order", "1 and 2 are parked less than 1 ft apart."]
 }
@@ -66,8 +69,10 @@ test "buses that touch are all named in circles" {
 }
 
 test "a path that stops short of a bus that's parked across its exit waits for that bus" {
-  var layout =
-    yard([eastbound("2", 50.0, 30.0, to_x: 260.5), eastbound("1", 279.0, 30.0, to_x: 305.0)])
+  var layout = one_exit_lot([
+    bus_by_rear_axle("2", 50.0, 30.0, to_x: 260.5),
+    bus_by_rear_axle("1", 279.0, 30.0, to_x: 305.0),
+  ])
   layout.exits.push(Point(320.0, 30.0))
   tab = open_plan(layout)
   expect order(tab) == ["Bus 1", "Bus 2"]
@@ -82,9 +87,9 @@ test "a path that stops short of a bus that's parked across its exit waits for t
 }
 
 test "two buses that are parked in the exit that they both leave by are a circle" {
-  tab = open_plan(yard([
-    eastbound("1", 245.0, 24.0, to_x: 285.0),
-    eastbound("2", 245.0, 36.0, to_x: 285.0),
+  tab = open_plan(one_exit_lot([
+    bus_by_rear_axle("1", 245.0, 24.0, to_x: 285.0),
+    bus_by_rear_axle("2", 245.0, 36.0, to_x: 285.0),
   ]))
   expect verdict(tab)[..2] == [
     "Gridlock: there's no order",
@@ -94,14 +99,16 @@ test "two buses that are parked in the exit that they both leave by are a circle
 }
 
 test "a path that stops short holds back the order" {
-  tab = open_plan(lot([straight("1", 80.0, 20.0, 280.0), straight("2", 80.0, 40.0, 200.0)]))
+  tab = open_plan(two_exit_lot([
+    bus_by_middle("1", 80.0, 20.0, 280.0), bus_by_middle("2", 80.0, 40.0, 200.0),
+  ]))
   expect verdict(tab) == ["No order yet", "There's no accepted path for bus 2."]
   expect order(tab) == []
   expect tab.texts(css(".bus-list .state")) == ["Free to leave", "Path doesn't end at an exit"]
 }
 
 test "the map and the lists switch between departure and arrival" {
-  tab = open_plan(school([(100.0, 30.0), (150.0, 30.0), (200.0, 30.0)]))
+  tab = open_plan(lot_with_entrance([(100.0, 30.0), (150.0, 30.0), (200.0, 30.0)]))
   expect verdict(tab)[0] == "Every bus can get out" and tab.count(css(".shut-out")) == 0
   tab.click("Arrival")
   expect verdict(tab) == ["Every bus can get in", "1 of 3 can come any time."]
@@ -140,7 +147,7 @@ test "all of Maple Street's buses can get in, and three ways in have a warning" 
 }
 
 test "without an entrance the page has only departures, and Undo brings the arrivals back" {
-  tab = open_plan(school([(100.0, 30.0)]))
+  tab = open_plan(lot_with_entrance([(100.0, 30.0)]))
   tab.click("Arrival")
   click_at(tab, 20.0, 30.0)
   tab.click("Remove entrance")
@@ -150,7 +157,7 @@ test "without an entrance the page has only departures, and Undo brings the arri
 }
 
 test "any edit judges the arrivals again at once" {
-  tab = open_plan(school([(100.0, 18.0), (200.0, 27.0)]))
+  tab = open_plan(lot_with_entrance([(100.0, 18.0), (200.0, 27.0)]))
   tab.click("Arrival")
   expect order(tab) == ["Bus 1", "Bus 2"]
   tab.click("Plan settings")
@@ -163,7 +170,7 @@ test "any edit judges the arrivals again at once" {
 }
 
 test "a bus that would be parked in the entrance is told so" {
-  tab = open_plan(school([(53.0, 30.0), (200.0, 18.0)]))
+  tab = open_plan(lot_with_entrance([(53.0, 30.0), (200.0, 18.0)]))
   tab.click("Arrival")
   expect tab.texts(css(".bus-list .state")) == ["Any time", "Any time"]
   drag(tab, [(60.0, 30.0), (70.0, 30.0), (59.5, 30.0)])
@@ -184,7 +191,7 @@ test "the page says that the buses can't all get in, whichever way it's showing"
 }
 
 test "a way in across a sidewalk is marked, and the departure order is still given" {
-  var layout = school([(200.0, 30.0)])
+  var layout = lot_with_entrance([(200.0, 30.0)])
   layout.shapes.push(ground.rectangle(:sidewalk, Point(120.0, 0.0), Point(140.0, 60.0)))
   tab = open_plan(layout)
   expect order(tab) == ["Bus 1"]

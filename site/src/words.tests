@@ -2,7 +2,7 @@
 import test_tabs { BrowserTab, css }
 import ./helpers { open_plan, save_elsewhere }
 import ./rules/geometry { Point }
-import ./rules/lots { eastbound, lot, straight, yard }
+import ./rules/lots { bus_by_middle, bus_by_rear_axle, one_exit_lot, two_exit_lot }
 
 fn figure_after(tab: BrowserTab, phrase: Str) -> F64 {
   sentences = tab.texts(css(".turns p, .verdict p, .report span")).join(" ")
@@ -11,7 +11,7 @@ fn figure_after(tab: BrowserTab, phrase: Str) -> F64 {
 }
 
 test "buses keep at least the clearance that's printed" with test_tabs {
-  layout = lot([straight("1", 80.0, 30.0, 280.0)])
+  layout = two_exit_lot([bus_by_middle("1", 80.0, 30.0, 280.0)])
   tab = open_plan(layout)
   tab.click("Printout")
   for digit in 0..10 {
@@ -22,20 +22,20 @@ test "buses keep at least the clearance that's printed" with test_tabs {
 }
 
 test "buses that are said to be parked less than some distance apart really are" with test_tabs {
-  tab = open_plan(lot([]))
+  tab = open_plan(two_exit_lot([]))
   for digit in 0..10 {
     entered = 0.7 + F64(digit) / 100.0
     gap = entered - 0.005
-    pair = [straight("1", 80.0, 20.0, 280.0), straight("2", 80.0, 28.0 + gap, 280.0)]
-    save_elsewhere(tab, Plan { ..lot(pair), clearance: entered })
+    pair = [bus_by_middle("1", 80.0, 20.0, 280.0), bus_by_middle("2", 80.0, 28.0 + gap, 280.0)]
+    save_elsewhere(tab, Plan { ..two_exit_lot(pair), clearance: entered })
     expect gap < figure_after(tab, "less than ") < entered + 0.01
   }
 }
 
 test "a path suits a bus whose tightest turn is the one that's given for it" with test_tabs {
-  tab = open_plan(lot([]))
+  tab = open_plan(two_exit_lot([]))
   for digit in 0..10 {
-    var layout = lot([straight("1", 229.0 + F64(digit) / 10.0, 10.0, 280.0)])
+    var layout = two_exit_lot([bus_by_middle("1", 229.0 + F64(digit) / 10.0, 10.0, 280.0)])
     layout.buses[0].waypoints = [Point(280.0, 30.0)]
     save_elsewhere(tab, layout)
     tab.click("Order")
@@ -49,12 +49,12 @@ test "a path suits a bus whose tightest turn is the one that's given for it" wit
 }
 
 test "a bus is said to be parked in the exit only where that's the one reason for a wait" {
-  layout = yard([
-    eastbound("1", 50.0, 30.0),
-    eastbound("2", 150.0, 30.0),
-    eastbound("3", 245.0, 18.0, to_x: 285.0),
-    eastbound("4", 245.0, 42.0, to_x: 285.0),
-    eastbound("5", 50.0, 18.0),
+  layout = one_exit_lot([
+    bus_by_rear_axle("1", 50.0, 30.0),
+    bus_by_rear_axle("2", 150.0, 30.0),
+    bus_by_rear_axle("3", 245.0, 18.0, to_x: 285.0),
+    bus_by_rear_axle("4", 245.0, 42.0, to_x: 285.0),
+    bus_by_rear_axle("5", 50.0, 18.0),
   ])
   expect [0, 1, 2, 4].map(it => status(layout, Review.of_departures(layout), it)) == [
     "Waits for 2, and for 3 and 4, which are parked in the exit",
@@ -65,7 +65,10 @@ test "a bus is said to be parked in the exit only where that's the one reason fo
 }
 
 test "in a circle, a bus that's in the way as well isn't said to be parked in the exit" {
-  layout = yard([eastbound("1", 234.0, 30.0), eastbound("2", 276.0, 30.0, to_x: 300.0)])
+  layout = one_exit_lot([
+    bus_by_rear_axle("1", 234.0, 30.0),
+    bus_by_rear_axle("2", 276.0, 30.0, to_x: 300.0),
+  ])
   expect circle(layout, Review.of_departures(layout), [0, 1])
     == "1 waits for 2, which waits for 1. Bus 1 is parked in the exit."
 }
@@ -76,10 +79,10 @@ test "a circle of buses that are nose to tail isn't put down to how close they'r
 }
 
 test "a bus is said to be parked in the entrance only where that's the one reason for its wait" {
-  layout = lots.school([(52.5, 30.0), (200.0, 18.0), (200.0, 30.0)])
+  layout = lots.lot_with_entrance([(52.5, 30.0), (200.0, 18.0), (200.0, 30.0)])
   expect status(layout, Review.of_arrivals(layout), 0)
     == "Waits for 3, and for 2 because it would be parked in the entrance"
-  pair = lots.school([(40.0, 24.0), (40.0, 36.0)])
+  pair = lots.lot_with_entrance([(40.0, 24.0), (40.0, 36.0)])
   expect circle(pair, Review.of_arrivals(pair), [0, 1])
     == "1 waits for 2, which waits for 1. Buses 1 and 2 would be parked in the entrance."
 }

@@ -2,7 +2,7 @@ import test_tabs { css, wait }
 import ../helpers { click_at, enter, open_plan }
 import ../rules/geometry { Point }
 import ../rules/plan { WayIn }
-import ../rules/lots { queue, school, standoff }
+import ../rules/lots { lot_with_entrance, queue, standoff }
 
 with test_tabs
 
@@ -35,7 +35,7 @@ test "in a gridlock there's no dismissal, but one bus can be driven until the pl
 }
 
 test "the arrival plays in order, from an empty lot to a full one" {
-  tab = open_plan(school([(100.0, 30.0), (150.0, 30.0), (200.0, 30.0)]))
+  tab = open_plan(lot_with_entrance([(100.0, 30.0), (150.0, 30.0), (200.0, 30.0)]))
   tab.set_frame_rate(5)
   tab.click("Arrival")
   tab.click("Run the arrival")
@@ -52,7 +52,7 @@ test "the arrival plays in order, from an empty lot to a full one" {
 }
 
 test "a bus that's driven along a refused way in stays where that ends" {
-  var layout = school([(200.0, 30.0)])
+  var layout = lot_with_entrance([(200.0, 30.0)])
   layout.buses[0].way_in = WayIn { waypoints: [Point(20.0, 30.0), Point(123.0, 30.0)] }
   tab = open_plan(layout)
   tab.set_frame_rate(5)

@@ -3,7 +3,7 @@ import test_tabs { css }
 import ../helpers { click_at, drag, open_plan, order, save_elsewhere, verdict }
 import ../rules/examples { Example }
 import ../rules/ground { Corner, Ground, Shape, Surface, on_site, rectangle }
-import ../rules/lots { eastbound, lot, queue, standoff, straight, yard }
+import ../rules/lots { bus_by_middle, one_bus_passing, one_exit_lot, queue, standoff, two_exit_lot }
 import ../rules/plan { Plan }
 
 with test_tabs
@@ -31,7 +31,7 @@ test "a chosen bus shows its wheels, its tail and the buses in its way" {
 test "a tail that swings over the sidewalk is measured and pointed out" {
   // Bus 1 is 2 inches from the curb, and leaves in a straight line at 30° to it. By the tractrix's
   // formula its tail swings out 1.38 ft.
-  var layout = lot([straight("1", 219.3, 55.83, 280.0)])
+  var layout = two_exit_lot([bus_by_middle("1", 219.3, 55.83, 280.0)])
   layout.buses[0].waypoints = [Point(280.0, 30.0)]
   tab = open_plan(layout)
   click_at(tab, 220.0, 55.0)
@@ -65,11 +65,8 @@ test "the map points round a circle" {
   expect arrows.all(it => one.x < it.x < one.x + one.width and it.x + it.width > other.x)
 }
 
-// The bus drives east, with its wheels at y = 26 and 34.
 fn warnings_for(surface: Surface, low: Point, high: Point) -> List<Text> {
-  var layout = lot([straight("1", 80.0, 30.0, 280.0)])
-  layout.shapes.push(rectangle(surface, low, high))
-  open_plan(layout).texts(css(".hazard"))
+  open_plan(one_bus_passing(surface, low, high)).texts(css(".hazard"))
 }
 
 test "an island that's narrower than the bus gets a warning, though no wheel touches it" {
@@ -85,14 +82,9 @@ test "a wheel can't hop over a divider that's narrower than a step" {
     == ["A rear wheel leaves the driveway", "A front wheel leaves the driveway"]
 }
 
-fn yard_with(surface: Surface, low: Point, high: Point) -> Plan {
-  var layout = yard([eastbound("1", 50.0, 30.0)])
-  layout.shapes.push(rectangle(surface, low, high))
-  layout
-}
-
 test "a path across a sidewalk or a lawn is refused, and marked where it leaves the driveway" {
-  layout = yard_with(each(Surface.sidewalk, Surface.lawn), Point(120.0, 0.0), Point(140.0, 60.0))
+  layout =
+    one_bus_passing(each(Surface.sidewalk, Surface.lawn), Point(120.0, 0.0), Point(140.0, 60.0))
   tab = open_plan(layout)
   expect verdict(tab) == ["No order yet", "There's no accepted path for bus 1."]
   expect order(tab) == [] and tab.texts(css(".bus-list .state")) == ["Path leaves the driveway"]
@@ -106,7 +98,7 @@ test "a path across a sidewalk or a lawn is refused, and marked where it leaves 
 test "a sidewalk that's only under the wheels, or is within 20 ft of the exit, is a warning" {
   (low, high) =
     each((Point(120.0, 33.0), Point(140.0, 60.0)), (Point(270.0, 0.0), Point(275.0, 60.0)))
-  expect verdict(open_plan(yard_with(:sidewalk, low, high)))
+  expect verdict(open_plan(one_bus_passing(:sidewalk, low, high)))
     == ["Every bus can get out", "1 of 1 can leave without waiting.", "1 path has a warning."]
 }
 
@@ -162,7 +154,7 @@ fn leaving_island(y: F64, island_end: F64 = 72.0) -> Plan {
     rectangle(:sidewalk, Point(60.0, 60.0), Point(300.0, island_end)),
   ]
 
-  Plan { ..yard([lots.heading_for(exit, Point(150.0, y))]), shapes, exits: [exit] }
+  Plan { ..one_exit_lot([lots.heading_for(exit, Point(150.0, y))]), shapes, exits: [exit] }
 }
 
 test "a tail that's parked over an island is measured from the curb that it reaches over" {

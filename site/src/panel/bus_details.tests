@@ -3,7 +3,7 @@ import test_tabs { css }
 import ../helpers { click_at, open_plan, order, saved, verdict }
 import ../rules/geometry { Point }
 import ../rules/ground { rectangle }
-import ../rules/lots { lot, queue, school, standoff, straight }
+import ../rules/lots { bus_by_middle, lot_with_entrance, queue, standoff, two_exit_lot }
 
 with test_tabs
 
@@ -32,7 +32,7 @@ test "Find a path asks for an exit if there's none" {
 }
 
 test "Find a path doesn't erase the path of a bus that's parked at the exit" {
-  tab = open_plan(lot([straight("1", 255.0, 30.0, 295.0)]))
+  tab = open_plan(two_exit_lot([bus_by_middle("1", 255.0, 30.0, 295.0)]))
   tab.click(css(".bus-row"))
   tab.click("Details")
   tab.click("Find a path")
@@ -40,7 +40,7 @@ test "Find a path doesn't erase the path of a bus that's parked at the exit" {
 }
 
 test "the page finds a way in, or says that it found none and leaves the old one" {
-  var layout = school([(200.0, 10.0)])
+  var layout = lot_with_entrance([(200.0, 10.0)])
   layout.buses[0].way_in.waypoints = []
   tab = open_plan(layout)
   tab.click("Arrival")
@@ -48,7 +48,7 @@ test "the page finds a way in, or says that it found none and leaves the old one
   tab.click("Find a way in")
   expect order(tab) == ["Bus 1"] and saved(tab).buses[0].waypoints == layout.buses[0].waypoints
 
-  layout = school([(200.0, 30.0)])
+  layout = lot_with_entrance([(200.0, 30.0)])
   layout.shapes = [rectangle(:driveway, Point(0.0, 20.0), Point(340.0, 40.0))]
   layout.buses[0].heading = 180.0.to_radians()
   helpers.save_elsewhere(tab, layout)

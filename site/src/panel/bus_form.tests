@@ -2,7 +2,7 @@
 import test_tabs { BrowserTab, css, open_tab }
 import ../helpers { click_at, enter, open_plan, order, saved, show_details, verdict }
 import ../rules/geometry { Point }
-import ../rules/lots { lot, queue, straight }
+import ../rules/lots { bus_by_middle, queue, two_exit_lot }
 
 with test_tabs
 
@@ -22,7 +22,7 @@ test "each field sets its own measurement" {
 }
 
 test "an accepted path is refused once its bus can't turn that tightly" {
-  var layout = lot([straight("1", 229.36, 10.0, 280.0)])
+  var layout = two_exit_lot([bus_by_middle("1", 229.36, 10.0, 280.0)])
   layout.buses[0].waypoints = [Point(280.0, 30.0)]
   tab = open_plan(layout)
   click_at(tab, 229.0, 10.0)

@@ -2,8 +2,7 @@
 import test_tabs { css, open_tab }
 import ../helpers { click_at, enter, open_plan, order, saved, verdict }
 import ../rules/geometry { Point }
-import ../rules/ground { rectangle }
-import ../rules/lots { eastbound, queue, yard }
+import ../rules/lots { one_bus_passing, queue }
 
 with test_tabs
 
@@ -18,8 +17,7 @@ test "the clearance decides how near is too near" {
 }
 
 test "a path that passes a building closer than the clearance is refused, until either changes" {
-  var layout = yard([eastbound("1", 50.0, 30.0)])
-  layout.shapes.push(rectangle(:building, Point(120.0, 34.5), Point(200.0, 60.0)))
+  layout = one_bus_passing(:building, Point(120.0, 34.5), Point(200.0, 60.0))
   tab = open_plan(layout)
   refused: List<Text> = ["Path is closer to a building than the clearance"]
   expect tab.texts(css(".bus-list .state")) == refused and order(tab) == []
@@ -48,8 +46,7 @@ test "corners are rounded together or alone, and a shape keeps three" {
 }
 
 test "a shape's surface decides whether it's a warning, a refusal or nothing" {
-  var layout = yard([eastbound("1", 50.0, 30.0)])
-  layout.shapes.push(rectangle(:sidewalk, Point(120.0, 33.0), Point(140.0, 60.0)))
+  layout = one_bus_passing(:sidewalk, Point(120.0, 33.0), Point(140.0, 60.0))
   tab = open_plan(layout)
   click_at(tab, 130.0, 50.0)
   tab.type("Surface", "Lawn")

@@ -3,7 +3,7 @@ import json
 import test_tabs { BrowserTab, css }
 import ../helpers { click_at, drag, enter, open_plan, order, printed, saved, show_details }
 import ../rules/examples { Example }
-import ../rules/lots { eastbound, queue, standoff, ticking, yard }
+import ../rules/lots { bus_by_rear_axle, one_exit_lot, queue, standoff, ticking }
 
 with test_tabs
 
@@ -141,7 +141,9 @@ test "a tick stays with a bus that's renumbered, and a new bus or an older file 
 }
 
 test "a tick stays with a bus that's moved, measured or given a path, as others are removed" {
-  tab = open_plan(yard(List.filled_by(3, i => eastbound("{i + 1}", 100.0, 18.0 + F64(i) * 12.0))))
+  tab = open_plan(
+    one_exit_lot(List.filled_by(3, i => bus_by_rear_axle("{i + 1}", 100.0, 18.0 + F64(i) * 12.0)))
+  )
   tick(tab, "3")
   enter(tab, "Length", "38")
   drag(tab, [(105.0, 42.0), (125.0, 42.0)])

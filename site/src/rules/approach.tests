@@ -1,10 +1,10 @@
 import ./ground { Ground }
-import ./lots { eastbound, pavement }
+import ./lots { bus_by_rear_axle, pavement }
 import ./way_in { way_in_of }
 import ./bus
 
 // Its body goes from x = 187 to 227, and its front axle is at 223.
-const lone = eastbound("1", 200.0, 30.0)
+const lone = bus_by_rear_axle("1", 200.0, 30.0)
 
 test "a straight sketch to any part of the bay needs only its start" {
   end = Point(each(185.0, 200.0, 223.0, 229.0), 30.0)

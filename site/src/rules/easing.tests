@@ -1,6 +1,6 @@
 import ./drags { Drag, Handle }
 import ./ground { rectangle }
-import ./lots { pavement, school }
+import ./lots { lot_with_entrance, pavement }
 import ./review { Review }
 import ./trip { Trip }
 import ./examples
@@ -23,7 +23,7 @@ fn worst_corner(layout: Plan) -> F64 {
 const lane_change = points([(20.0, 30.0), (100.0, 30.0), (160.0, 10.0), (223.0, 10.0)])
 
 test "a line that would leave the tail out is eased, and hardly moves" {
-  layout = dragged(school([(200.0, 10.0)]), lane_change)
+  layout = dragged(lot_with_entrance([(200.0, 10.0)]), lane_change)
   trip = way_of(layout)
   expect trip.refusal is none and trip.hazards == [] and worst_corner(layout) < 0.2
   edges = Outline(lane_change).edges[..3]
@@ -31,7 +31,7 @@ test "a line that would leave the tail out is eased, and hardly moves" {
 }
 
 test "with no room to turn round, nothing that's dragged is accepted" (turns: [(u8, i8); 3]) {
-  var layout = school([(200.0, 30.0)])
+  var layout = lot_with_entrance([(200.0, 30.0)])
   layout.shapes = [rectangle(:driveway, Point(0.0, 20.0), Point(340.0, 40.0))]
   layout.buses[0].heading = 180.0.to_radians()
   for count in [0, 3] {
@@ -79,7 +79,7 @@ test "a line that hooks round just before the bay is eased from farther back" {
 }
 
 test "a bus swings out to turn into a bay that's square to the lane" {
-  var layout = Plan { ..school([(150.0, 50.0)]), shapes: [pavement()] }
+  var layout = Plan { ..lot_with_entrance([(150.0, 50.0)]), shapes: [pavement()] }
   layout.buses[0].heading = 90.0.to_radians()
   expect way_of(dragged(layout, points([(20.0, 30.0), (150.0, 30.0), (150.0, 73.0)]))).refusal
     is none
@@ -87,11 +87,11 @@ test "a bus swings out to turn into a bay that's square to the lane" {
 
 test "easing keeps clear of a wall, a curb or a bus that the line itself kept clear of" {
   // The bay's north side is at y = 6.
-  var layout = school([(200.0, 10.0)])
+  var layout = lot_with_entrance([(200.0, 10.0)])
   match each(0..3) {
     0 => layout.shapes.push(rectangle(:building, Point(150.0, 0.0), Point(240.0, 4.4)))
     1 => layout.shapes.push(rectangle(:lawn, Point(150.0, 0.0), Point(240.0, 5.4)))
-    else => layout = school([(200.0, 10.0), (200.0, 0.4)])
+    else => layout = lot_with_entrance([(200.0, 10.0), (200.0, 0.4)])
   }
 
   found = Review.of_arrivals(dragged(layout, lane_change))
@@ -102,7 +102,7 @@ test "easing keeps clear of a wall, a curb or a bus that the line itself kept cl
 
 test "where there's no room, the line stays as it was drawn" {
   // The bus has to pass south of one wall, and can't swing north of its bay for another.
-  var layout = school([(200.0, 10.0)])
+  var layout = lot_with_entrance([(200.0, 10.0)])
   layout.shapes.push(rectangle(:building, Point(150.0, 0.0), Point(160.0, 16.0)))
   layout.shapes.push(rectangle(:building, Point(160.0, 0.0), Point(240.0, 3.5)))
   trail = points([(20.0, 30.0), (165.0, 30.0), (223.0, 10.0)])
@@ -115,7 +115,7 @@ test "a way in that's bent is eased again, and the point that's held stays under
   x: u8,
   y: i8,
 ) {
-  layout = school([(200.0, 30.0)])
+  layout = lot_with_entrance([(200.0, 30.0)])
   handle = drags.handle_on_track(layout, 0, Point(70.0 + F64(x) / 4.0, 30.0), leg: :arrival)
     else panic("no handle")
   var drag = Drag(handle, layout, handle.at)

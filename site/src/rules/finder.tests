@@ -1,5 +1,7 @@
 import ./examples { Example }
-import ./lots { eastbound, lot, queue, school, straight, yard }
+import ./lots {
+  bus_by_middle, bus_by_rear_axle, lot_with_entrance, one_exit_lot, queue, two_exit_lot,
+}
 import ./review { Review }
 import ./bus
 
@@ -9,7 +11,8 @@ fn review_with_found_path(take layout: Plan, position: Int) -> Review? {
 }
 
 test "it goes round a parked bus where there's room" {
-  layout = lot([straight("1", 100.0, 30.0, 280.0), straight("2", 170.0, 30.0, 280.0)])
+  layout =
+    two_exit_lot([bus_by_middle("1", 100.0, 30.0, 280.0), bus_by_middle("2", 170.0, 30.0, 280.0)])
   expect review_with_found_path(layout, 0)?.standing(0) == :free
 }
 
@@ -40,19 +43,21 @@ test "there's no path without an exit, or without room to turn round" {
 
 test "a path that would swing the tail into a building isn't offered" {
   long_tail = lots.build_from([0, 0, 93, 0, 0])
-  var layout = lot([plan.Bus("1", long_tail, Point(20.0, 10.0), 0.0)])
+  var layout = two_exit_lot([plan.Bus("1", long_tail, Point(20.0, 10.0), 0.0)])
   layout.shapes.push(ground.rectangle(:building, Point(0.0, 0.0), Point(10.0, 5.0)))
   layout.clearance = 0.1
   expect review_with_found_path(layout, 0)?.standing(0) != :refused
 }
 
 test "a bus that's parked at the exit is found a short path" {
-  expect review_with_found_path(lot([straight("1", 255.0, 30.0, 295.0)]), 0)?.standing(0) == :free
+  expect review_with_found_path(two_exit_lot([bus_by_middle("1", 255.0, 30.0, 295.0)]), 0)
+      ?.standing(0)
+    == :free
 }
 
 test "it goes round a narrow divider, wherever that falls in a step" {
   x = 150.0 + F64(each(0..6)) / 2.0
-  var layout = lot([straight("1", 80.0, 20.0, 280.0)])
+  var layout = two_exit_lot([bus_by_middle("1", 80.0, 20.0, 280.0)])
   layout.exits = [Point(280.0, 20.0)]
   layout.shapes.push(ground.rectangle(:lawn, Point(x, 0.0), Point(x + 0.5, 35.0)))
   found = review_with_found_path(layout, 0) else panic("none was found")
@@ -62,7 +67,7 @@ test "it goes round a narrow divider, wherever that falls in a step" {
 
 test "it doesn't straddle a narrow island" {
   y = 17.0 + F64(each(0..6))
-  var layout = lot([straight("1", 80.0, 20.0, 280.0)])
+  var layout = two_exit_lot([bus_by_middle("1", 80.0, 20.0, 280.0)])
   layout.exits = [Point(280.0, 20.0)]
   layout.shapes.push(ground.rectangle(:lawn, Point(150.0, y), Point(200.0, y + 1.0)))
   found = review_with_found_path(layout, 0) else panic("none was found")
@@ -70,23 +75,26 @@ test "it doesn't straddle a narrow island" {
 }
 
 test "it drives on to another exit if a bus is parked in the nearest" {
-  var layout = yard([eastbound("1", 50.0, 30.0), eastbound("2", 150.0, 14.0)])
+  var layout = one_exit_lot([bus_by_rear_axle("1", 50.0, 30.0), bus_by_rear_axle("2", 150.0, 14.0)])
   layout.exits.push(Point(160.0, 30.0))
   expect review_with_found_path(layout, 0)?.standing(0) == :free
 }
 
 test "if it has to wait for a bus in the exit, it still goes round the others" {
-  layout = yard([
-    eastbound("1", 50.0, 30.0),
-    eastbound("2", 130.0, 30.0),
-    eastbound("3", 279.0, 30.0),
+  layout = one_exit_lot([
+    bus_by_rear_axle("1", 50.0, 30.0),
+    bus_by_rear_axle("2", 130.0, 30.0),
+    bus_by_rear_axle("3", 279.0, 30.0),
   ])
   expect review_with_found_path(layout, 0)?.blockers[0] == [2]
 }
 
 test "a bus that's parked close behind doesn't stop it from going round one in front" {
   layout = Plan {
-    ..yard([eastbound("1", 60.5, 30.0), eastbound("2", 20.0, 30.0), eastbound("3", 160.0, 30.0)]),
+    ..one_exit_lot([
+      bus_by_rear_axle("1", 60.5, 30.0), bus_by_rear_axle("2", 20.0, 30.0),
+      bus_by_rear_axle("3", 160.0, 30.0),
+    ]),
     clearance: each(1.0, 3.0, 5.0),
   }
 
@@ -99,13 +107,13 @@ fn arrivals_with_found_way(take layout: Plan, position: Int) -> Review? {
 }
 
 test "it finds a way into a bay that's across the driveway, even a foot from the curb" {
-  found = arrivals_with_found_way(school([(200.0, each(10.0, 5.0, 55.0))]), 0)
+  found = arrivals_with_found_way(lot_with_entrance([(200.0, each(10.0, 5.0, 55.0))]), 0)
     else panic("none was found")
   expect found.verdict == :order([0]) and found.trips[0].hazards == []
 }
 
 test "there's no way in without an entrance, or without room to turn round" {
-  var layout = school([(200.0, 30.0)])
+  var layout = lot_with_entrance([(200.0, 30.0)])
   expect arrivals_with_found_way(Plan { ..layout, entrances: [] }, 0) is none
   layout.shapes = [ground.rectangle(:driveway, Point(0.0, 20.0), Point(340.0, 40.0))]
   expect arrivals_with_found_way(layout, 0) is not none
@@ -114,23 +122,23 @@ test "there's no way in without an entrance, or without room to turn round" {
 }
 
 test "a way in turns round where there's room" {
-  var layout = Plan { ..school([(200.0, 30.0)]), shapes: [lots.pavement()] }
+  var layout = Plan { ..lot_with_entrance([(200.0, 30.0)]), shapes: [lots.pavement()] }
   layout.buses[0].heading = 180.0.to_radians()
   expect arrivals_with_found_way(layout, 0)?.standing(0) == :free
 }
 
 test "a way in starts at an entrance that's on the driveway's very edge" {
-  layout = Plan { ..school([(200.0, 30.0)]), entrances: [Point(each(0.0, -10.0), 30.0)] }
+  layout = Plan { ..lot_with_entrance([(200.0, 30.0)]), entrances: [Point(each(0.0, -10.0), 30.0)] }
   expect arrivals_with_found_way(layout, 0)?.trips[0].hazards == []
 }
 
 test "a way in goes round a bay where there's room, and pulls up close behind a bus" {
-  layout = school([(90.0, 30.0), (230.0, 30.0), (270.5, 30.0)])
+  layout = lot_with_entrance([(90.0, 30.0), (230.0, 30.0), (270.5, 30.0)])
   expect arrivals_with_found_way(layout, 1)?.held_up_by(1) == []
 }
 
 test "a way in uses another entrance if a bus would be parked in the nearest" {
-  var layout = school([(250.0, 30.0), (150.0, 14.0)])
+  var layout = lot_with_entrance([(250.0, 30.0), (150.0, 14.0)])
   layout.entrances.push(Point(160.0, 30.0))
   expect arrivals_with_found_way(layout, 0)?.held_up_by(0) == []
 }
@@ -153,7 +161,7 @@ fn along_curb(xs: [F64]) -> Plan {
     ground.rectangle(:sidewalk, Point(0.0, 40.0), Point(420.0, 52.0)),
   ]
 
-  Plan { ..school(xs.map(x => (x, 35.0))), shapes, entrances: [Point(20.0, 20.0)] }
+  Plan { ..lot_with_entrance(xs.map(x => (x, 35.0))), shapes, entrances: [Point(20.0, 20.0)] }
 }
 
 test "buses along a straight curb are found ways in with no warning" {
@@ -182,7 +190,7 @@ fn Curbside.plan(self) -> Plan {
   parked.at = on_site(Point(parked.at.x, y))
   layout.entrances = [on_site(Point(20.0 + F64(@entrance.0 / 4), y - 20.0 + F64(@entrance.1 % 21)))]
   if @other is some((x, aside)) {
-    behind = eastbound("2", 15.0 + F64(x % 64), 35.0 - F64(aside % 16))
+    behind = bus_by_rear_axle("2", 15.0 + F64(x % 64), 35.0 - F64(aside % 16))
     layout.buses.push(Bus { ..behind, bay: "B" })
   }
 
@@ -209,7 +217,7 @@ test "it drives straight in whichever way the curb runs, even from an entrance's
   along = Point.toward(each(0.0, 90.0, 180.0, 270.0).to_radians()).snapped(1.0)
   (aside, gap) = (each(15.0, 20.0), each(0.0, 1.0))
   (curb, at) = (along.to_right() * (4.0 + gap), along * 200.0)
-  var layout = school([])
+  var layout = lot_with_entrance([])
   layout.buses.push(lots.heading_for(along * 300.0, at))
   layout.entrances = [on_site(along * 20.0 - along.to_right() * aside)]
   layout.shapes = [
@@ -222,7 +230,7 @@ test "it drives straight in whichever way the curb runs, even from an entrance's
 
 test "it keeps a way in that has a warning, if driving straight would make another bus wait" {
   // Bus 2 is parked in the entrance that's straight behind 1, and a sidewalk crosses the other.
-  var layout = school([(280.0, 30.0), (30.0, 14.0)])
+  var layout = lot_with_entrance([(280.0, 30.0), (30.0, 14.0)])
   layout.entrances.push(Point(110.0, 130.0))
   layout.shapes = [
     layout.shapes[0],

@@ -1,6 +1,6 @@
 import ./geometry { Point }
 import ./ground { Ground, on_site }
-import ./lots { Percent, build_from, coming_from, eastbound, pavement }
+import ./lots { Percent, build_from, bus_by_rear_axle, coming_from, pavement }
 import ./plan { WayIn }
 import ./way_in { way_in_of }
 
@@ -11,19 +11,19 @@ fn shuts_out(parked: Bus, arriving: Bus, clearance: F64 = 1.0) -> Bool {
 }
 
 // Its nose stops at x = 127.
-const behind = coming_from(20.0, eastbound("1", 100.0, 30.0))
+const behind = coming_from(20.0, bus_by_rear_axle("1", 100.0, 30.0))
 
 test "a bus may pull up close behind another, but not touch it" {
-  expect [140.5, 140.02, 140.0, 139.0].map(x => shuts_out(eastbound("2", x, 30.0), behind))
+  expect [140.5, 140.02, 140.0, 139.0].map(x => shuts_out(bus_by_rear_axle("2", x, 30.0), behind))
     == [false, false, true, true]
 }
 
 test "a bus in the next lane needs the whole clearance, unless the bay is wholly behind it" {
-  expect [140.0, 139.9].map(x => shuts_out(eastbound("2", x, 38.5), behind)) == [false, true]
+  expect [140.0, 139.9].map(x => shuts_out(bus_by_rear_axle("2", x, 38.5), behind)) == [false, true]
 }
 
 test "buses that are nose to nose need the whole clearance" {
-  expect [147.5, 148.0].map(x => shuts_out(lots.straight("2", x, 30.0, 20.0), behind))
+  expect [147.5, 148.0].map(x => shuts_out(lots.bus_by_middle("2", x, 30.0, 20.0), behind))
     == [true, false]
 }
 
@@ -32,11 +32,11 @@ fn stopping_at(x: F64) -> Bus {
 }
 
 test "bays that touch block, though the bus stops short and keeps the clearance" {
-  expect shuts_out(eastbound("2", 140.0, 30.0), stopping_at(122.6), clearance: 0.25)
+  expect shuts_out(bus_by_rear_axle("2", 140.0, 30.0), stopping_at(122.6), clearance: 0.25)
 }
 
 test "a bus that overshoots its bay is measured from where it stops" {
-  expect [123.3, 123.4].map(x => shuts_out(eastbound("2", 140.4, 30.0), stopping_at(x)))
+  expect [123.3, 123.4].map(x => shuts_out(bus_by_rear_axle("2", 140.4, 30.0), stopping_at(x)))
     == [false, true]
 }
 
@@ -48,7 +48,7 @@ test "a bus that passes nearer than where it stops is shut out" {
     last = [-100.0, -80.0, -60.0].map(x => (x, 30.0))
     waypoints = (by + loop_back + last).map(((x, y)) => on_site(Point(x, y)))
     looping = Bus { ..behind, way_in: WayIn { waypoints, ends_in_bay: true } }
-    expect shuts_out(eastbound("2", 140.5, 30.0), looping) == is_shut_out
+    expect shuts_out(bus_by_rear_axle("2", 140.5, 30.0), looping) == is_shut_out
   }
 }
 

@@ -4,7 +4,7 @@ import ./bus { Model }
 import ./examples
 import ./geometry { Point }
 import ./ground { Shape, Surface, on_site, rectangle }
-import ./lots { eastbound, yard }
+import ./lots { bus_by_rear_axle, one_exit_lot }
 import ./plan { Bus, Plan, WayIn }
 import ./review { Review }
 import ../words
@@ -54,8 +54,8 @@ fn expect_same_warnings(layout: Plan) {
 }
 
 fn through_yard(model: Model) -> Plan {
-  parked = Bus { ..eastbound("1", 100.0, 30.0, to_x: 190.0), build: model.build() }
-  Plan { ..yard([lots.coming_from(30.0, parked)]), entrances: [Point(30.0, 30.0)] }
+  parked = Bus { ..bus_by_rear_axle("1", 100.0, 30.0, to_x: 190.0), build: model.build() }
+  Plan { ..one_exit_lot([lots.coming_from(30.0, parked)]), entrances: [Point(30.0, 30.0)] }
 }
 
 // A conventional bus's sides are at y = 26 and 34. Its bumpers are at x = 87 and 127, and its axles

@@ -1,6 +1,6 @@
 import ./examples { Example }
 import ./geometry { Outline, Point }
-import ./lots { coming_from, school }
+import ./lots { coming_from, lot_with_entrance }
 import ./plan { Plan }
 
 test "no two buses touch at any moment of a rehearsal" {
@@ -14,7 +14,7 @@ test "nor do they as they arrive" {
 }
 
 test "a bus with a short way in doesn't park across that of one that's still coming" {
-  var layout = school([(260.0, 30.0), (200.0, 30.0)])
+  var layout = lot_with_entrance([(260.0, 30.0), (200.0, 30.0)])
   layout.entrances.push(Point(200.0, 30.0))
   layout.buses[1] = coming_from(200.0, layout.buses[1])
   expect_apart(layout, Review.of_arrivals(layout))

@@ -1,13 +1,13 @@
 import ./ground { Shape, on_site, rectangle }
 import ./hazards { Danger }
-import ./lots { Percent, build_from, coming_from, eastbound, pavement, school }
+import ./lots { Percent, build_from, bus_by_rear_axle, coming_from, lot_with_entrance, pavement }
 import ./plan { WayIn }
 
 // The bay's front axle is at (223, 30), and its body goes from x = 187 to 227.
-const lone = coming_from(20.0, eastbound("1", 200.0, 30.0))
+const lone = coming_from(20.0, bus_by_rear_axle("1", 200.0, 30.0))
 
 fn judged(parked: Bus, shapes: [Shape] = [], clearance: F64 = 1.0) -> Trip {
-  layout = school([])
+  layout = lot_with_entrance([])
   way_in_of(parked, Ground(layout.shapes + shapes), layout.entrances, clearance)
 }
 
@@ -35,7 +35,7 @@ test "a way in across a sidewalk is marked where it leaves the driveway" {
 test "a way in may be off the driveway near an entrance, but not near an exit" {
   expect judged(lone, shapes: [rectangle(:lawn, Point(0.0, 0.0), Point(40.0, 60.0))]).refusal
     is none
-  far = coming_from(20.0, eastbound("1", 270.0, 30.0))
+  far = coming_from(20.0, bus_by_rear_axle("1", 270.0, 30.0))
   expect judged(far, shapes: [rectangle(:lawn, Point(275.0, 0.0), Point(280.0, 60.0))]).refusal
     is some(:leaves_driveway(_))
 }

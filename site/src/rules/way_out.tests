@@ -1,6 +1,6 @@
 import ./distance { proved_reach }
 import ./ground { on_site, rectangle }
-import ./lots { Percent, build_from, pavement, straight }
+import ./lots { Percent, build_from, bus_by_middle, pavement }
 import ./trip { Refusal }
 
 const open_field = Ground([pavement()])
@@ -19,7 +19,7 @@ test "any bus may drive straight ahead to an exit, wherever it's parked" (
 }
 
 test "a path has to end within 20 ft of an exit, and passing one isn't enough" {
-  parked = straight("1", 80.0, 30.0, 280.0)
+  parked = bus_by_middle("1", 80.0, 30.0, 280.0)
   exits = [Point(292.0, 46.0), Point(292.0, 46.1), Point(200.0, 30.0)].map(on_site)
   expect exits.map(it => way_out_of(parked, open_field, [it], 1.0).refusal)
     == [none, :misses_exit, :misses_exit]
@@ -32,7 +32,7 @@ fn refusal_beside(low: Point, high: Point) -> Refusal? {
     rectangle(:building, low, high),
     rectangle(:driveway, Point(0.0, 0.0), Point(300.0, 60.0)),
   ])
-  way_out_of(straight("1", 80.0, 30.0, 280.0), site, [Point(280.0, 30.0)], 1.0).refusal
+  way_out_of(bus_by_middle("1", 80.0, 30.0, 280.0), site, [Point(280.0, 30.0)], 1.0).refusal
 }
 
 // The body covers x from 60 to 284, and y from 26 to 34. The clearance is 1 ft.
@@ -52,7 +52,7 @@ test refusal_beside {
 }
 
 test "a path that's too tight is driven, and swept, up to the place that's named" {
-  var parked = straight("1", 80.0, 30.0, 280.0)
+  var parked = bus_by_middle("1", 80.0, 30.0, 280.0)
   parked.waypoints = [Point(186.0, 30.0), Point(96.0, 30.0)]
   found = way_out_of(parked, open_field, [Point(96.0, 30.0)], 1.0)
   expect found.refusal is some(:too_tight(at)) and at.distance_to(Point(184.5, 30.0)) < 1e-6
@@ -82,7 +82,7 @@ fn first_off(paved_to: F64, from: F64, to: F64) -> F64? {
     rectangle(:lawn, Point(from, 0.0), Point(to, 60.0)),
   ])
   exits = [Point(280.0, 30.0), Point(180.0, 42.0)].map(on_site)
-  refusal = try way_out_of(straight("1", 80.0, 30.0, 280.0), site, exits, 1.0).refusal
+  refusal = try way_out_of(bus_by_middle("1", 80.0, 30.0, 280.0), site, exits, 1.0).refusal
   :leaves_driveway(at) = refusal else panic("it's refused for another reason")
   at.x.round_to(3)
 }
@@ -100,13 +100,13 @@ test "a path is marked at the first place that's off the driveway and outside ev
 test "a white line that runs right along a curb is on the driveway, on either side of it" {
   site = Ground([rectangle(:driveway, Point(0.0, 0.0), Point(300.0, 60.0))])
   for (y, is_on) in [(0.0, true), (60.0, true), (-0.01, false), (60.01, false)] {
-    found = way_out_of(straight("1", 80.0, y, 280.0), site, [on_site(Point(280.0, y))], 1.0)
+    found = way_out_of(bus_by_middle("1", 80.0, y, 280.0), site, [on_site(Point(280.0, y))], 1.0)
     expect (found.refusal is none) == is_on
   }
 }
 
 test "a path that's off the driveway keeps any other reason that it's refused for" {
-  var parked = straight("1", 80.0, 30.0, 280.0)
+  var parked = bus_by_middle("1", 80.0, 30.0, 280.0)
   wall = Ground([rectangle(:building, Point(150.0, 0.0), Point(160.0, 60.0))])
   expect way_out_of(parked, wall, [Point(280.0, 30.0)], 1.0).refusal == :hits_building
   expect way_out_of(parked, Ground([]), [], 1.0).refusal == :misses_exit

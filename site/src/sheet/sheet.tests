@@ -2,7 +2,7 @@ import test_tabs { css }
 import ../helpers { drag, open_plan, save_elsewhere }
 import ../rules/geometry { Point }
 import ../rules/ground { rectangle }
-import ../rules/lots { crossed_ways, nose_to_tail, queue, school, standoff }
+import ../rules/lots { crossed_ways, lot_with_entrance, nose_to_tail, queue, standoff }
 import ../rules/plan { Plan }
 
 with test_tabs
@@ -76,7 +76,7 @@ test "the printout doesn't promise the clearance to buses that are parked nose t
 }
 
 test "the printout has both orders whichever is showing, and just one without an entrance" {
-  layout = school([(100.0, 30.0), (150.0, 30.0), (200.0, 30.0)])
+  layout = lot_with_entrance([(100.0, 30.0), (150.0, 30.0), (200.0, 30.0)])
   tab = open_plan(layout)
   tab.click(each("Arrival", "Departure"))
   tab.click("Printout")
@@ -98,7 +98,7 @@ test "the printout has both orders whichever is showing, and just one without an
 }
 
 test "an arrival's row has the warnings of its way in, and nose to tail is owned up to" {
-  var layout = school([(100.0, 30.0), (140.5, 30.0)])
+  var layout = lot_with_entrance([(100.0, 30.0), (140.5, 30.0)])
   layout.shapes.push(rectangle(:lawn, Point(50.0, 33.0), Point(60.0, 60.0)))
   tab = open_plan(layout)
   tab.click("Printout")

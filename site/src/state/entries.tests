@@ -234,7 +234,7 @@ test "so is one whose field is taken away, by Escape or by a change in another t
 // Its bus's tail swings over the sidewalk. Making the bus 30 ft long takes that warning out of the
 // verdict and the report, which moves all that's below them.
 fn show_swinging_bus(tab: BrowserTab) {
-  var layout = lots.lot([lots.straight("1", 219.3, 55.83, 280.0)])
+  var layout = lots.two_exit_lot([lots.bus_by_middle("1", 219.3, 55.83, 280.0)])
   layout.buses[0].waypoints = [layout.exits[1]]
   layout.entrances = [layout.exits[0]]
   save_elsewhere(tab, layout)

@@ -2,7 +2,7 @@ import test_tabs { BrowserTab, css, open_tab }
 import ../helpers { click_at, enter, open_plan, printed, saved, verdict }
 import ../rules/geometry { Point }
 import ../rules/plan { Bus }
-import ../rules/lots { coming_from, eastbound, lot, queue, standoff, straight }
+import ../rules/lots { bus_by_middle, bus_by_rear_axle, coming_from, queue, standoff, two_exit_lot }
 
 with test_tabs
 
@@ -60,7 +60,7 @@ test "a damaged file is turned down, and the plan is kept" {
 
 test "a file's paths are measured from their bays, even if each has just one point" {
   // Each of these drives some 2,900 ft, so 70 of them go over the limit.
-  long = lot(List.filled_by(70, i => straight("{i}", -1450.0, F64(i) * 10.0, 1450.0)))
+  long = two_exit_lot(List.filled_by(70, i => bus_by_middle("{i}", -1450.0, F64(i) * 10.0, 1450.0)))
   tab = open_plan(standoff())
   tab.add_file("long.json", "application/json", json.encode(long).bytes)
   tab.type(css("header input[type=file]"), "long.json")
@@ -69,9 +69,11 @@ test "a file's paths are measured from their bays, even if each has just one poi
 
 test "ways in count toward a file's limit on path" {
   // Each of these drives some 1,450 ft out and as far in.
-  leaving = List.filled_by(70, i => straight("{i}", 0.0, F64(i) * 10.0, 1450.0))
+  leaving = List.filled_by(70, i => bus_by_middle("{i}", 0.0, F64(i) * 10.0, 1450.0))
   arriving = leaving.map(it => coming_from(-1450.0, it))
-  expect is_usable(lot(leaving)) and is_usable(lot(arriving[..68])) and not is_usable(lot(arriving))
+  expect is_usable(two_exit_lot(leaving))
+    and is_usable(two_exit_lot(arriving[..68]))
+    and not is_usable(two_exit_lot(arriving))
 }
 
 test "a key that's held down doesn't push a replaced plan out of Undo's reach" {
@@ -80,7 +82,7 @@ test "a key that's held down doesn't push a replaced plan out of Undo's reach" {
   tab.add_file(
     "one.json",
     "application/json",
-    json.encode(lot([straight("1", 80.0, 30.0, 110.0)])).bytes,
+    json.encode(two_exit_lot([bus_by_middle("1", 80.0, 30.0, 110.0)])).bytes,
   )
   tab.type(css("header input[type=file]"), "one.json")
   tab.click("Replace")
@@ -104,11 +106,13 @@ test "she's told when the plan that the browser kept can't be read" {
 }
 
 test "a file can't have more buses than the printout lists" {
-  expect not is_usable(lot(List.filled_by(1001, i => straight("{i}", 80.0, 30.0, 120.0))))
+  expect not is_usable(
+    two_exit_lot(List.filled_by(1001, i => bus_by_middle("{i}", 80.0, 30.0, 120.0)))
+  )
 }
 
 test "a file with as many buses as the printout lists can be opened" {
-  expect is_usable(lot(List.filled_by(1000, i => straight("{i}", 80.0, 30.0, 120.0))))
+  expect is_usable(two_exit_lot(List.filled_by(1000, i => bus_by_middle("{i}", 80.0, 30.0, 120.0))))
 }
 
 // The printout's drawing, its markings and the list all have just these bays, in this order.
@@ -194,7 +198,7 @@ test "an old plan loses nothing, and its letters go on past Z" {
     and opened.unused_letter() == "AC"
   expect (opened.title, opened.clearance, opened.mark) == ("Old lot", 2.0, Point(3.0, 4.0))
   expect opened.shapes[0].corners.size == 3 and opened.exits == [Point(280.0, 30.0)]
-  expect opened.buses[1] == Bus { ..eastbound("1", 50.0, 30.0), bay: "B", heading: 0.5 }
+  expect opened.buses[1] == Bus { ..bus_by_rear_axle("1", 50.0, 30.0), bay: "B", heading: 0.5 }
 }
 
 test "Maple Street has an arrival order after a reload, Save and Open, and an old file has none" {

@@ -3,12 +3,14 @@ import test_tabs { css }
 import ../helpers { click_at, drag, hold, open_plan, order, saved, verdict }
 import ../rules/geometry { Point }
 import ../rules/plan { Plan, WayIn }
-import ../rules/lots { lot, queue, school, standoff, straight }
+import ../rules/lots { bus_by_middle, lot_with_entrance, queue, standoff, two_exit_lot }
 
 with test_tabs
 
 test "dragging a path round the bus in front frees the one behind" {
-  tab = open_plan(lot([straight("1", 60.0, 45.0, 280.0), straight("2", 170.0, 45.0, 280.0)]))
+  tab = open_plan(two_exit_lot([
+    bus_by_middle("1", 60.0, 45.0, 280.0), bus_by_middle("2", 170.0, 45.0, 280.0),
+  ]))
   expect order(tab) == ["Bus 2", "Bus 1"]
   click_at(tab, 60.0, 45.0)
   drag(tab, [(85.0, 45.0), (130.0, 28.0), (280.0, 28.0)])
@@ -18,7 +20,7 @@ test "dragging a path round the bus in front frees the one behind" {
 }
 
 test "a path that's bent too sharply is refused, until that point is removed" {
-  tab = open_plan(lot([straight("1", 60.0, 45.0, 280.0)]))
+  tab = open_plan(two_exit_lot([bus_by_middle("1", 60.0, 45.0, 280.0)]))
   click_at(tab, 60.0, 45.0)
   drag(tab, [(150.0, 45.0), (90.0, 8.0)])
   expect verdict(tab)[0] == "No order yet" and order(tab) == []
@@ -28,7 +30,7 @@ test "a path that's bent too sharply is refused, until that point is removed" {
 }
 
 test "a bay is moved by its bus, and turned by the handle behind it" {
-  tab = open_plan(lot([straight("1", 60.0, 30.0, 280.0)]))
+  tab = open_plan(two_exit_lot([bus_by_middle("1", 60.0, 30.0, 280.0)]))
   drag(tab, [(65.0, 30.0), (105.0, 25.0)])
   drag(tab, [(75.0, 25.0), (80.0, 45.0)])
   moved = saved(tab).buses[0]
@@ -91,7 +93,7 @@ fn open_arrivals(layout: Plan) -> test_tabs.BrowserTab {
 }
 
 test "the Path tool gives a way in to the bus that it ends on, and changes nothing else" {
-  layout = school([(100.0, 30.0), (200.0, 30.0)])
+  layout = lot_with_entrance([(100.0, 30.0), (200.0, 30.0)])
   tab = open_arrivals(layout)
   tab.click("Path")
   drag(tab, [(20.0, 30.0), (110.0, 30.0), (160.0, 30.0), (210.0, 30.0)])
@@ -113,12 +115,12 @@ test "the Path tool gives a way in to the bus that it ends on, and changes nothi
 }
 
 test "a way in that stops short stays on the map, and its ends can be dragged" {
-  tab = open_arrivals(school([(200.0, 30.0)]))
+  tab = open_arrivals(lot_with_entrance([(200.0, 30.0)]))
   tab.click(css(".bus-row"))
   drag(tab, [(20.0, 30.0), (140.0, 30.0)])
   expect tab.texts(css(".bus-list .state")) == ["Bus stops more than 6 in out of its bay"]
   drag(tab, [(140.0, 30.0), (205.0, 30.0)])
-  expect saved(tab) == school([(200.0, 30.0)])
+  expect saved(tab) == lot_with_entrance([(200.0, 30.0)])
   drag(tab, [(20.0, 30.0), (40.0, 30.0)])
   expect order(tab) == ["Bus 1"]
   tab.focus(css("#map"))
@@ -130,7 +132,7 @@ test "a way in that stops short stays on the map, and its ends can be dragged" {
 }
 
 test "where an entrance and an exit overlap, a drag moves the one that's for the half that's shown" {
-  tab = open_plan(Plan { ..school([]), exits: [Point(20.0, 30.0)] })
+  tab = open_plan(Plan { ..lot_with_entrance([]), exits: [Point(20.0, 30.0)] })
   drag(tab, [(20.0, 30.0), (25.0, 30.0)])
   tab.press("escape")
   tab.click("Arrival")
@@ -139,7 +141,7 @@ test "where an entrance and an exit overlap, a drag moves the one that's for the
 }
 
 test "a way in that's dragged across a lane is eased until the bus stops square" {
-  tab = open_arrivals(school([(200.0, 10.0)]))
+  tab = open_arrivals(lot_with_entrance([(200.0, 10.0)]))
   tab.click(each(css(".bus-row"), css(".tools button", text: "Path")))
   drag(tab, [(20.0, 30.0), (100.0, 30.0), (160.0, 10.0), (223.0, 10.0)])
   expect verdict(tab) == ["Every bus can get in", "1 of 1 can come any time."]

@@ -1,7 +1,7 @@
 import test_tabs { css, role }
 import ../helpers { click_at, drag, hold, open_plan, order, saved, verdict }
 import ../rules/geometry { Point }
-import ../rules/lots { lot }
+import ../rules/lots { two_exit_lot }
 import ../rules/plan { Plan }
 
 with test_tabs
@@ -22,7 +22,7 @@ test "a plan is drawn from an empty field to a departure order" {
 }
 
 test "a bus pulls up to the curb with its door toward it, and a double click adds just one" {
-  tab = open_plan(lot([]))
+  tab = open_plan(two_exit_lot([]))
   tab.press("b")
   for (x, y) in [(100.0, 50.5), (100.0, 50.5), (100.0, 2.0), (200.0, 40.0)] { click_at(tab, x, y) }
   expect saved(tab).buses.map(it => (it.middle().y.round(), it.heading.cos()))
@@ -70,16 +70,16 @@ test "choosing the tool that's already in hand keeps the corners that have been 
 }
 
 test "an entrance is placed, moved and removed like an exit, even on top of one" {
-  tab = open_plan(lot([]))
+  tab = open_plan(two_exit_lot([]))
   tab.click("Entrance")
   click_at(tab, 20.2, 29.9)
-  expect saved(tab) == Plan { ..lot([]), entrances: [Point(20.0, 30.0)] }
+  expect saved(tab) == Plan { ..two_exit_lot([]), entrances: [Point(20.0, 30.0)] }
   drag(tab, [(20.0, 30.0), (60.0, 25.0)])
   tab.press("right")
-  moved = Plan { ..lot([]), entrances: [Point(60.5, 25.0)] }
+  moved = Plan { ..two_exit_lot([]), entrances: [Point(60.5, 25.0)] }
   expect saved(tab) == moved
   tab.click("Remove entrance")
-  expect saved(tab) == lot([]) and tab.count(css("#map .entrance")) == 0
+  expect saved(tab) == two_exit_lot([]) and tab.count(css("#map .entrance")) == 0
   tab.click("Undo")
   tab.reload()
   expect saved(tab) == moved and tab.texts(css("#map .entrance")) == ["ENTRANCE"]

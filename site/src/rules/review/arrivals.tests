@@ -1,14 +1,14 @@
 import ../geometry { Point }
-import ../lots { queue, school, standoff }
+import ../lots { lot_with_entrance, queue, standoff }
 
 test "a queue arrives from the front, with no warning for starting off the driveway" {
-  found = Review.of_arrivals(school([(100.0, 30.0), (150.0, 30.0), (200.0, 30.0)]))
+  found = Review.of_arrivals(lot_with_entrance([(100.0, 30.0), (150.0, 30.0), (200.0, 30.0)]))
   expect found.blockers == [[1, 2], [2], []] and found.verdict == :order([2, 1, 0])
   expect found.trips.flat_map(it => it.hazards) == []
 }
 
 test "a way in may pass a bay at exactly the clearance" {
-  layout = school([(100.0, 18.0), (200.0, 27.0)])
+  layout = lot_with_entrance([(100.0, 18.0), (200.0, 27.0)])
   found = Review.of_arrivals(layout)
   expect found.blockers == [[], []] and found.verdict == :order([0, 1])
   wider = Review.of_arrivals(Plan { ..layout, clearance: 1.5 })
@@ -16,22 +16,23 @@ test "a way in may pass a bay at exactly the clearance" {
 }
 
 test "buses arrive nose to tail, unless they touch" {
-  expect Review.of_arrivals(school([(100.0, 30.0), (140.5, 30.0), (181.0, 30.0)])).verdict
-    == :order([2, 1, 0])
-  touching = Review.of_arrivals(school([(100.0, 30.0), (140.0, 30.0), (180.0, 30.0)]))
+  expect Review.of_arrivals(lot_with_entrance([
+    (100.0, 30.0), (140.5, 30.0), (181.0, 30.0),
+  ])).verdict == :order([2, 1, 0])
+  touching = Review.of_arrivals(lot_with_entrance([(100.0, 30.0), (140.0, 30.0), (180.0, 30.0)]))
   expect touching.verdict is :circles(_) and touching.buses_that_are(:in_circle) == [0, 1, 2]
 }
 
 test "a bus whose tail is exactly 20 ft from an entrance isn't in it, and one that's any nearer is" {
-  clear = Review.of_arrivals(school([(53.0, 30.0), (200.0, 18.0)]))
+  clear = Review.of_arrivals(lot_with_entrance([(53.0, 30.0), (200.0, 18.0)]))
   expect clear.blockers == [[], []] and clear.verdict == :order([0, 1])
-  nearer = Review.of_arrivals(school([(52.5, 30.0), (200.0, 18.0)]))
+  nearer = Review.of_arrivals(lot_with_entrance([(52.5, 30.0), (200.0, 18.0)]))
   expect nearer.verdict == :order([1, 0]) and nearer.gate_blockers(0) == [1]
-  expect Review.of_arrivals(school([(52.5, 30.0), (200.0, 30.0)])).gate_blockers(0) == []
+  expect Review.of_arrivals(lot_with_entrance([(52.5, 30.0), (200.0, 30.0)])).gate_blockers(0) == []
 }
 
 test "a bus that's parked in one entrance doesn't wait for those that use another" {
-  var layout = school([(52.5, 30.0), (200.0, 18.0)])
+  var layout = lot_with_entrance([(52.5, 30.0), (200.0, 18.0)])
   layout.entrances.push(Point(100.0, 18.0))
   layout.buses[1] = lots.coming_from(100.0, layout.buses[1])
   expect Review.of_arrivals(layout).blockers == [[], []]
@@ -44,14 +45,14 @@ test "buses can be a circle on the way in, and free on the way out" {
 
 test "each turn goes to the earliest letter that can come, whatever order the buses were placed in" {
   // The first waits for the second, and the others wait for nobody.
-  var layout = school([(100.0, 30.0), (200.0, 30.0), (200.0, 18.0), (200.0, 42.0)])
+  var layout = lot_with_entrance([(100.0, 30.0), (200.0, 30.0), (200.0, 18.0), (200.0, 42.0)])
   layout.buses[2].bay = "AA"
   layout.buses[3].bay = "Z"
   expect Review.of_arrivals(layout).verdict == :order([1, 0, 3, 2])
 }
 
 test "there's no arrival order while a way in is missing or refused, and nobody waits for that bus" {
-  var layout = school([(100.0, 30.0), (200.0, 30.0)])
+  var layout = lot_with_entrance([(100.0, 30.0), (200.0, 30.0)])
   layout.buses[1].way_in = each(plan.WayIn {}, lots.coming_from(40.5, layout.buses[1]).way_in)
   found = Review.of_arrivals(layout)
   expect found.verdict == :unfinished and found.blockers == [[], []]
@@ -59,7 +60,7 @@ test "there's no arrival order while a way in is missing or refused, and nobody 
 }
 
 test "an earlier review makes no difference to the arrivals" {
-  before = school([(100.0, 30.0), (200.0, 30.0)])
+  before = lot_with_entrance([(100.0, 30.0), (200.0, 30.0)])
   var layout = copy before
   match each(0..6) {
     0 => layout.buses[1].at = Point(200.0, 18.0)

@@ -1,5 +1,8 @@
 import ../geometry { Point }
-import ../lots { Percent, build_from, eastbound, lot, pavement, queue, standoff, straight, yard }
+import ../lots {
+  Percent, build_from, bus_by_middle, bus_by_rear_axle, one_bus_passing, one_exit_lot, pavement,
+  queue, standoff, two_exit_lot,
+}
 import ../path
 
 test "a queue leaves from the front, and the next lane doesn't wait for it" {
@@ -23,9 +26,9 @@ test "buses that face each other are named, even while another has no path" {
 }
 
 test "there's no order while a path is missing, stops short or hits a building" {
-  var layout = lot([
-    straight("1", 80.0, 10.0, 280.0), straight("2", 80.0, 30.0, 259.0),
-    straight("3", 80.0, 45.0, 280.0),
+  var layout = two_exit_lot([
+    bus_by_middle("1", 80.0, 10.0, 280.0), bus_by_middle("2", 80.0, 30.0, 259.0),
+    bus_by_middle("3", 80.0, 45.0, 280.0),
   ])
   layout.buses[0].waypoints = []
   layout.shapes.push(ground.rectangle(:building, Point(150.0, 48.5), Point(160.0, 58.0)))
@@ -37,7 +40,7 @@ test "there's no order while a path is missing, stops short or hits a building" 
 test "the same path is accepted for one bus, and too tight for one that turns wider" {
   // The path leaves at 30°, and 23 ft / tan 30° = 39.84 ft. So the outer front wheel is on a circle
   // of √(43.84² + 23²) = 49.5 ft, which widens a little during the first step.
-  var layout = lot([straight("1", 229.36, 10.0, 280.0)])
+  var layout = two_exit_lot([bus_by_middle("1", 229.36, 10.0, 280.0)])
   layout.buses[0].waypoints = [Point(280.0, 30.0)]
   layout.buses[0].build.turn_radius = 49.5
   expect Review.of_departures(layout).verdict == :order([0])
@@ -53,7 +56,7 @@ test "an earlier review makes no difference to the answer" {
     1 => layout.buses[1].waypoints = []
     2 => layout.exits.clear()
     3 => layout.shapes[0].surface = :sidewalk
-    4 => layout.buses.push(Bus { ..straight("4", 200.0, 25.0, 280.0), bay: "E" })
+    4 => layout.buses.push(Bus { ..bus_by_middle("4", 200.0, 25.0, 280.0), bay: "E" })
     5 => layout.buses[3].build.width = 9.0
     6 => layout.buses[3].heading = 0.1
     7 => layout.buses[3].waypoints[0] = Point(280.0, 35.0)
@@ -69,7 +72,8 @@ test "an earlier review makes no difference to the answer" {
 
 test "buses that are parked exactly the clearance apart don't block each other" {
   to_x = each(280.0, 20.0)
-  layout = lot([straight("1", 150.0, 10.0, to_x), straight("2", 150.0, 19.0, to_x)])
+  layout =
+    two_exit_lot([bus_by_middle("1", 150.0, 10.0, to_x), bus_by_middle("2", 150.0, 19.0, to_x)])
   expect Review.of_departures(layout).verdict == :order([0, 1])
 }
 
@@ -97,9 +101,11 @@ test "lanes that are exactly the clearance apart are free, and any nearer are no
 }
 
 test "a bus whose nose is exactly 20 ft from an exit isn't in it, and one that's any nearer is" {
-  passing = eastbound("2", 50.0, 18.0)
-  expect Review.of_departures(yard([passing, eastbound("1", 233.0, 30.0)])).blockers == [[], []]
-  expect Review.of_departures(yard([passing, eastbound("1", 233.5, 30.0)])).blockers == [[1], []]
+  passing = bus_by_rear_axle("2", 50.0, 18.0)
+  expect Review.of_departures(one_exit_lot([passing, bus_by_rear_axle("1", 233.0, 30.0)])).blockers
+    == [[], []]
+  expect Review.of_departures(one_exit_lot([passing, bus_by_rear_axle("1", 233.5, 30.0)])).blockers
+    == [[1], []]
 }
 
 test "a wall that's exactly the clearance from a path is clear, and any nearer is not" (
@@ -126,8 +132,7 @@ test "a wall that's exactly the clearance from a path is clear, and any nearer i
 }
 
 test "a new clearance judges a path again, though nothing else has changed" {
-  var layout = yard([eastbound("1", 50.0, 30.0)])
-  layout.shapes.push(ground.rectangle(:building, Point(120.0, 34.5), Point(200.0, 60.0)))
+  layout = one_bus_passing(:building, Point(120.0, 34.5), Point(200.0, 60.0))
   found =
     Review.of_departures(Plan { ..layout, clearance: 0.25 }, earlier: Review.of_departures(layout))
   expect found.verdict == :order([0])
@@ -135,7 +140,7 @@ test "a new clearance judges a path again, though nothing else has changed" {
 }
 
 test "a path that misses the exit keeps that reason, though it's near a wall too" {
-  var layout = yard([eastbound("1", 50.0, 30.0, to_x: 220.0)])
+  var layout = one_exit_lot([bus_by_rear_axle("1", 50.0, 30.0, to_x: 220.0)])
   layout.shapes.push(ground.rectangle(:building, Point(120.0, 34.5), Point(200.0, 60.0)))
   expect Review.of_departures(layout).trips[0].refusal == :misses_exit
 }
@@ -153,7 +158,7 @@ test "any bus may pull away from one that's right behind it, however sharply it 
   front.waypoints = path.fit(front.build, front.pose(), [end]).map(ground.on_site)
   back = along * -(front.build.length + F64(inches % 72 + 1) / 12.0)
   layout = Plan {
-    ..lot([front, Bus("2", front.build, back, front.heading)]),
+    ..two_exit_lot([front, Bus("2", front.build, back, front.heading)]),
     clearance: F64(tenths % 50 + 1) / 10.0,
     shapes: [pavement()],
     exits: [ground.on_site(end)],
@@ -164,16 +169,19 @@ test "any bus may pull away from one that's right behind it, however sharply it 
 
 test "a bus in the next lane needs the whole clearance, unless it's wholly behind" {
   // Bus 1's rear bumper is at x = 87, and bus 2's nose is 27 ft ahead of where it's placed.
-  front = eastbound("1", 100.0, 30.0)
-  expect Review.of_departures(yard([front, eastbound("2", 60.0, 38.5)])).verdict == :order([0, 1])
-  expect Review.of_departures(yard([front, eastbound("2", 60.1, 38.5)])).verdict
+  front = bus_by_rear_axle("1", 100.0, 30.0)
+  expect Review.of_departures(one_exit_lot([front, bus_by_rear_axle("2", 60.0, 38.5)])).verdict
+    == :order([0, 1])
+  expect Review.of_departures(one_exit_lot([front, bus_by_rear_axle("2", 60.1, 38.5)])).verdict
     == :circles([[0, 1]])
 }
 
 test "buses that are parked tail to tail are both free, unless they touch" {
-  west = straight("1", 100.0, 30.0, 20.0)
-  expect Review.of_departures(lot([west, straight("2", 140.5, 30.0, 280.0)])).blockers == [[], []]
-  expect Review.of_departures(lot([west, straight("2", 140.0, 30.0, 280.0)])).blockers == [[1], [0]]
+  west = bus_by_middle("1", 100.0, 30.0, 20.0)
+  expect Review.of_departures(two_exit_lot([west, bus_by_middle("2", 140.5, 30.0, 280.0)])).blockers
+    == [[], []]
+  expect Review.of_departures(two_exit_lot([west, bus_by_middle("2", 140.0, 30.0, 280.0)])).blockers
+    == [[1], [0]]
 }
 
 test "a bus that's behind still blocks a path that comes back nearer, and within the clearance" {

@@ -1,6 +1,6 @@
 import ../examples { Example }
 import ../geometry { Point }
-import ../lots { eastbound, queue, school, standoff, ticking, yard }
+import ../lots { bus_by_rear_axle, lot_with_entrance, one_exit_lot, queue, standoff, ticking }
 
 fn order_with(layout: Plan, ticked: Str) -> Text {
   :order(turns) = Review.of_departures(ticking(layout, ticked)).verdict else return "no order"
@@ -20,7 +20,8 @@ test "ticked buses go first, by bay, and the others follow as they were" {
 }
 
 test "a ticked bus in bay AA goes after one in bay Z" {
-  var layout = yard(List.filled_by(3, i => eastbound("{i + 1}", 100.0, 18.0 + F64(i) * 12.0)))
+  var layout =
+    one_exit_lot(List.filled_by(3, i => bus_by_rear_axle("{i + 1}", 100.0, 18.0 + F64(i) * 12.0)))
   layout.buses[0].bay = "AA"
   layout.buses[2].bay = "Z"
   expect order_with(layout, "") == "1 2 3" and order_with(layout, "1 3") == "3 1 2"
@@ -48,7 +49,7 @@ test "a tick gives no order to a circle, or to a plan that lacks a path" {
 }
 
 test "ticks change no path, warning or wait, and nothing about arrivals" (ticks: [Bool; 4]) {
-  var layout = school([(100.0, 30.0), (200.0, 30.0), (200.0, 18.0), (200.0, 42.0)])
+  var layout = lot_with_entrance([(100.0, 30.0), (200.0, 30.0), (200.0, 18.0), (200.0, 42.0)])
   layout.shapes.push(ground.rectangle(:sidewalk, Point(0.0, 45.0), Point(340.0, 60.0)))
   (leaving, arriving) = (Review.of_departures(layout), Review.of_arrivals(layout))
   for i, is_ticked in ticks { layout.buses[i].leaves_first = is_ticked }
