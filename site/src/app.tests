@@ -16,6 +16,27 @@ test "the first visit shows fourteen buses, of which four can leave at once" {
   expect tab.texts(css("#map .turn[data-standing=free]")) == ["1", "2", "3", "4"]
 }
 
+test "README.md's example runs as shown" {
+  set_time_limit(120s)
+  tab = open_tab("/")
+  helpers.show_details(tab, "85")
+  enter(tab, "Tightest turn", "50")
+  expect tab.is_visible("Path turns too tightly") and verdict(tab)[0] == "No order yet"
+  tab.click("Find a path")
+  expect verdict(tab)[0] == "Every bus can get out"
+  tab.click("Leaves first")
+  tab.click("Printout")
+  expect tab.is_enabled("Print")
+    and tab.texts(css(".turns tr"))[..6] == [
+      "Turn Bus Bay When Watch for",
+      "1 85 (Long route) I Free to leave",
+      "2 21 A Free to leave",
+      "3 34 B Free to leave Tail swings 0.6 ft over the sidewalk",
+      "4 47 C Free to leave Tail swings 1.3 ft over the sidewalk",
+      "5 52 D Waits for 85 and 47",
+    ]
+}
+
 test "the order lists each bus after those that block it" {
   tab = open_plan(queue())
   expect verdict(tab) == ["Every bus can get out", "2 of 4 can leave without waiting."]
