@@ -1,5 +1,5 @@
 // Departure paths or ways in, and the ground that one bus sweeps.
-import ../rules/bus { Pose, rear_corners }
+import ../rules/bus { Pose }
 import ../rules/geometry { Point }
 import ../rules/ground { Ground }
 import ../rules/plan { Leg, Plan }
@@ -38,11 +38,8 @@ pub view SweptGround(trip: Trip, site: Ground) {
 }
 
 pub view Traces(trip: Trip) {
-  tail = rear_corners.map(it => svg.line(trip.sweep.corner_trace(it)))
-  rear_wheels = rear_corners.map(it => svg.line(trip.sweep.wheel_trace(it)))
-
-  <path class="trace tail" d={tail.join("")}/>
-  <path class="trace rear" d={rear_wheels.join("")}/>
+  <path class="trace tail" d={lines(trip.sweep.tail)}/>
+  <path class="trace rear" d={lines(trip.sweep.rear_wheels)}/>
   if trip.refusal is some(:too_tight(_)) {
     <path class="trace front" d={svg.line(trip.track[..trip.route.poses.size])}/>
     <path class="trace too-tight" d={svg.line(trip.track[trip.route.poses.size - 1..])}/>
@@ -50,6 +47,8 @@ pub view Traces(trip: Trip) {
     <path class="trace front" d={svg.line(trip.track)}/>
   }
 }
+
+fn lines(traces: [List<Point>]) -> Text { traces.map(it => svg.line(it)).join("") }
 
 pub view Troubles(trip: Trip, leg: Leg, handles: [Point]) {
   <Callouts notes={notes_on(trip, leg)} handles={handles}/>

@@ -28,6 +28,8 @@ pub fn hazards_of(swept: Sweep, site: Ground, leg: Leg) -> List<Hazard> {
 // Where the bus is after a step, and which of its corners are then over a sidewalk.
 data Step { pose: Pose, over_sidewalk: List<BusCorner> }
 
+fn Step.is_swinging(self) -> Bool { not @over_sidewalk.is_empty() }
+
 fn body_hazards(swept: Sweep, site: Ground) -> List<Hazard> {
   build = swept.build
   steps = swept.poses.map(pose => {
@@ -67,21 +69,30 @@ fn worst_overhang(
   corners: [BusCorner],
   site: Ground,
 ) -> (Point, F64)? {
-  var found = List<(Point, F64)>()
-  for corner in corners {
-    for i, step in steps {
-      if not step.over_sidewalk.has(corner) { continue }
+  found = corners.flat_map(corner => {
+    poses_over_sidewalk(build, steps, corner, site)
+      .filter_map(it => overhang(build, it, corner, site))
+  })
 
-      // A corner that goes right across a sidewalk is farthest over it between two steps.
-      beside = [i - 1, i + 1].filter(
-        it => 0 <= it < steps.size and not steps[it].over_sidewalk.has(corner)
-      )
-      edges = beside.map(it => last_over_sidewalk(build, step.pose, steps[it].pose, corner, site))
-      found.extend(([step.pose] + edges).filter_map(it => overhang(build, it, corner, site)))
+  found.filter(((_, feet)) => feet > least_overlap).max_by(((_, feet)) => feet)
+}
+
+// The poses at which a corner's swing is measured.
+fn poses_over_sidewalk(build: Build, steps: [Step], corner: BusCorner, site: Ground) -> List<Pose> {
+  var poses = List<Pose>()
+  for i, step in steps {
+    if not step.over_sidewalk.has(corner) { continue }
+    poses.push(step.pose)
+
+    // A corner that goes right across a sidewalk is farthest over it between two steps.
+    for other in [i - 1, i + 1] {
+      if steps.get(other) is some(beside) and not beside.over_sidewalk.has(corner) {
+        poses.push(last_over_sidewalk(build, step.pose, beside.pose, corner, site))
+      }
     }
   }
 
-  found.filter(((_, feet)) => feet > least_overlap).max_by(((_, feet)) => feet)
+  poses
 }
 
 // The pose between two at which a corner is about to come off the sidewalk.
@@ -140,8 +151,10 @@ fn sidewalk_under_body(
   has_swing_warning: Bool,
 ) -> Point? {
   for i, covered in swept.patches {
-    is_swinging = steps[max(i, 1) - 1..=i].any(it => not it.over_sidewalk.is_empty())
-    if has_swing_warning and is_swinging { continue }
+    if has_swing_warning and (steps[max(i, 1) - 1].is_swinging() or steps[i].is_swinging()) {
+      continue
+    }
+
     for region in site.regions {
       if region.surface != :sidewalk { continue }
       edges = region.edges_near(covered.bounds)
@@ -170,8 +183,8 @@ fn Wheel.new(trace: [Point], site: Ground, leg: Leg) -> Wheel {
 }
 
 fn wheel_hazards(swept: Sweep, site: Ground, leg: Leg) -> List<Hazard> {
-  rear = rear_corners.map(it => Wheel(swept.wheel_trace(it), site, leg))
-  front = front_corners.map(it => Wheel(swept.wheel_trace(it), site, leg))
+  rear = swept.rear_wheels.map(trace => Wheel(trace, site, leg))
+  front = swept.front_wheels.map(trace => Wheel(trace, site, leg))
   var found = List<Hazard>()
   if first_off_driveway(rear, site) is some(at) {
     found.push(Hazard { danger: :rear_wheel_off, at })

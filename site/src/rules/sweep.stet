@@ -1,21 +1,22 @@
 // The ground that a bus's body passes over, and how near that comes to a building or a parked bus.
 // The warnings, which aren't proved, are in hazards.stet.
-import ./bus { Build, BusCorner, Pose, corners_of, place }
+import ./bus { Build, BusCorner, Pose, corners_of, front_corners, place, rear_corners }
 import ./distance { can_measure, come_close, keep_clear }
 import ./geometry { Outline, Point, touching }
 import ./ground { Ground }
 
 // `patches` has the ground that's covered in each step. `first_step` is that step's patch with
 // nothing to spare, so it begins just where the bus was parked. `last_step` likewise ends just
-// where it stops. `corners` and `wheels` have a trace for each BusCorner.
+// where it stops. The last three each have two traces, one for each side of the bus.
 pub type Sweep {
   pub readonly build: Build,
   pub readonly poses: List<Pose>,
   pub readonly patches: List<Outline>,
   pub readonly first_step: Outline,
   pub readonly last_step: Outline,
-  corners: List<List<Point>>,
-  wheels: List<List<Point>>,
+  pub readonly tail: List<List<Point>>,
+  pub readonly front_wheels: List<List<Point>>,
+  pub readonly rear_wheels: List<List<Point>>,
 }
 
 // There's a patch for the bus where it stands, and then one for each of its steps.
@@ -78,25 +79,23 @@ pub fn Sweep.new(build: Build, poses: [Pose]) -> Sweep {
   require poses.size > 0
   claim is_sweep_of(build, poses, result)
 
+  wheels = poses.map(pose => build.wheels(pose))
   Sweep {
     build,
     poses,
     patches: List.filled_by(poses.size, i => patch(build, poses[max(i, 1) - 1], poses[i])),
     first_step: patch_with_spare(build, poses[0], poses[min(1, poses.size - 1)], 0.0),
     last_step: patch_with_spare(build, poses[max(poses.size, 2) - 2], poses[poses.size - 1], 0.0),
-    corners: traces_of(poses.map(pose => build.body(pose))),
-    wheels: traces_of(poses.map(pose => build.wheels(pose))),
+    tail: traces_of(rear_corners, poses.map(pose => build.body(pose))),
+    front_wheels: traces_of(front_corners, wheels),
+    rear_wheels: traces_of(rear_corners, wheels),
   }
 }
 
-fn traces_of(rectangles: [List<Point>]) -> List<List<Point>> {
-  BusCorner.all.map(corner => rectangles.map(it => corner.of(it)))
+// For each of these corners, where it is at each step.
+fn traces_of(corners: [BusCorner], rectangles: [List<Point>]) -> List<List<Point>> {
+  corners.map(corner => rectangles.map(it => corner.of(it)))
 }
-
-// Where one corner of the body is at each step.
-pub fn Sweep.corner_trace(self, corner: BusCorner) -> [Point] { @corners[Int(corner)] }
-
-pub fn Sweep.wheel_trace(self, wheel: BusCorner) -> [Point] { @wheels[Int(wheel)] }
 
 // One step's patch, with `spare` feet more all round, or less if that's negative.
 pub fn Sweep.patch_at(self, step: Int, spare: F64) -> Outline {
