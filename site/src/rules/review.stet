@@ -80,6 +80,9 @@ fn others_where(count: Size, own: Int, passes: pure fn(Int) -> Bool) -> List<Int
 
   var found = List<Int>()
   for other in 0..count {
+    invariant every it in found { 0 <= it < other }
+    invariant every done in 0..other { found.has(done) == (done != own and passes(done)) }
+
     if other != own and passes(other) { found.push(other) }
   }
 
